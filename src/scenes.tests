@@ -1,0 +1,22 @@
+// Helpers for the tests that run the real server on a simulated network, disk and clock.
+import json
+import server/scenarios { Reply, TestClient, as_user }
+
+const owner_token = "a-long-token-for-the-owner"
+pub const server_settings: List<Text> = ["OWNER_TOKEN={owner_token}"]
+
+pub fn with_token(name: Str, token: Str) -> TestClient {
+  as_user(name).with_header("authorization", "Bearer {token}")
+}
+
+pub fn owner() -> TestClient { with_token("owner", owner_token) }
+
+pub data Hired { id: Text, client: TestClient }
+
+pub fn hire(name: Str, role: Str) -> Hired {
+  reply = owner().post("/people", json.object().put("name", name).put("role", role).finish())
+  Hired { id: reply.text_at("id"), client: with_token(name, reply.text_at("token")) }
+}
+
+// The status and the error's code, as in "409 frozen".
+pub fn refusal(reply: Reply) -> Text { "{reply.status()} {reply.text_at("error")}" }
