@@ -26,3 +26,31 @@ test "a person needs a name, and can't be a second owner" {
     expect owner().post("/people", `{"name":"bo","role":"owner"}`).status() == 400
   })
 }
+
+test "a token stops working once it's replaced or revoked" {
+  with_server(() => {
+    cy = hire("cy", "staff")
+    expect cy.client.get("/people").text_at("items.0.id") == cy.id
+    expect cy.client.post("/people/{cy.id}/token", "").status() == 403
+    expect cy.client.delete("/people/{cy.id}/token").status() == 403
+
+    renewed = with_token("cy", owner().post("/people/{cy.id}/token", "").text_at("token"))
+    expect cy.client.get("/people").status() == 401
+    expect renewed.get("/people").status() == 200
+
+    expect owner().delete("/people/{cy.id}/token").status() == 204
+    expect renewed.get("/people").status() == 401
+    expect owner().get("/people").json_at("items.0.has_token") == "false"
+    expect owner().delete("/people/nobody/token").status() == 404
+  })
+}
+
+test "people are listed in pages, for the shop alone" {
+  with_server(() => {
+    (ann, sue) = (hire("ann", "installer"), hire("sue", "surveyor"))
+    first = owner().get("/people?limit=1")
+    expect first.int_at("items.size") == 1 and first.text_at("items.0.name") == "ann"
+    expect owner().get("/people?from={first.text_at("next")}").text_at("items.0.name") == "sue"
+    expect ann.client.get("/people").status() == 403 and sue.client.get("/people").status() == 403
+  })
+}

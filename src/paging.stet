@@ -1,0 +1,12 @@
+// How a list is asked for and sent, a page at a time.
+import json { Json }
+import server/http
+
+pub type PageSize = Int where 1 <= it <= 200
+
+pub data Wanted { from: Text = "", limit: PageSize = 50 }
+pub Wanted is http.Query
+
+// `next` is the `from` of the following page, and is left out of the last one.
+pub data Page<T> { items: List<T>, next: Text? }
+pub Page<T: Json> is Json
