@@ -2,13 +2,17 @@
 import error
 import server/http { SignedIn }
 import server/saved_state { Tx }
+import ./order { Order }
 import ./person { Actor, Role }
+import ./state { State }
 
-pub type Action = see_people | manage_people
+pub type Action = see_people | manage_people | see_orders | submit
 
 table may(role: Role, action: Action) -> Bool {
   :staff or :owner | :see_people    => true
   :owner           | :manage_people => true
+  :installer       | :submit        => true
+  _                | :see_orders    => true
   _                | _              => false
 }
 
@@ -27,4 +31,21 @@ fn permit(id: Str, rank: Int, action: Action) -> Actor {
   }
 
   Actor { id, role }
+}
+
+// Returns the installer to whose orders this caller is limited, or none if they may see them all.
+pub fn only_orders_of(actor: Actor) -> Text? {
+  if actor.role is :installer { actor.id } else { none }
+}
+
+// Another installer's order gets 404, as if it didn't exist.
+pub fn find_order(state: State, actor: Actor, id: Str) -> Order {
+  claim if succeeds and actor.role is :installer { result.installer == actor.id }
+
+  found = error.found(state.orders.get(id))
+  if only_orders_of(actor) is some(installer) and found.installer != installer {
+    fail error.not_found()
+  }
+
+  found
 }

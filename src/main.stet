@@ -7,12 +7,14 @@ import system
 import server/config
 import server/http
 import server/saved_state
+import ./order_routes
 import ./people_routes
 import ./person
 import ./state { database }
 
 fn add_routes(edit router: http.Router<Text>) {
   people_routes.add_routes(edit router)
+  order_routes.add_routes(edit router)
   router.health("/healthz", () => true)
 }
 

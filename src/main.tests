@@ -1,6 +1,8 @@
 // These tests run the real server on a simulated network, disk and clock.
+import json
 import server/scenarios { anonymous, kill, start }
-import ./scenes { hire, owner, refusal, server_settings, with_token }
+import ./samples { window_of }
+import ./scenes { hire, open_shop, owner, Shop, refusal, server_settings, with_token }
 
 with scenarios
 
@@ -52,5 +54,43 @@ test "people are listed in pages, for the shop alone" {
     expect first.int_at("items.size") == 1 and first.text_at("items.0.name") == "ann"
     expect owner().get("/people?from={first.text_at("next")}").text_at("items.0.name") == "sue"
     expect ann.client.get("/people").status() == 403 and sue.client.get("/people").status() == 403
+  })
+}
+
+test "an order is seen by its installer, surveyors and the shop, and by nobody else" {
+  with_server(() => {
+    Shop { ann, bo, sue, cy } = open_shop()
+    id = ann.submit(window_of(:annealed))
+    expect ann.order(id).json_at("details") == json.encode(window_of(:annealed))
+    expect ann.order(id).text_at("measurer") == ann.id
+
+    list = each("/orders", "/orders?stage=submitted")
+    for client in [ann.client, sue.client, cy.client, owner()] {
+      expect client.get("/orders/{id}").text_at("stage") == "submitted"
+      expect client.get(list).text_at("items.0.id") == id
+    }
+
+    expect bo.order(id).status() == 404 and bo.order(id).body == bo.order("missing").body
+    expect bo.client.get(list).int_at("items.size") == 0
+  })
+}
+
+test "only an installer submits an order, and it has to be complete and in range" {
+  with_server(() => {
+    Shop { ann, sue, cy, .. } = open_shop()
+    body = json.encode(window_of(:annealed))
+    for client in [sue.client, cy.client, owner()] {
+      expect client.post("/orders", body).status() == 403
+    }
+
+    for (good, bad) in [
+      ("1000", "0"),
+      ("1000", "20001"),
+      ("900", "-1"),
+      (`"sill_mm":900,`, ""),
+      ("annealed", "wired"),
+    ] {
+      expect ann.client.post("/orders", body.replace(good, bad)).status() == 400
+    }
   })
 }

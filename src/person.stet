@@ -37,3 +37,14 @@ pub data Person { name: Name, role: HiredRole, token_hash: Text? }
 
 // Whoever is making a request.
 pub data Actor { id: Text, role: Role }
+
+// Someone who can be responsible for a size.
+pub type Party = shop | person(Text)
+
+// A person's id is 32 hex digits, so it can't be mistaken for the shop's.
+pub fn Party.id(self) -> Text {
+  match self {
+    :shop => "shop"
+    :person(id) => id
+  }
+}

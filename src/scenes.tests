@@ -1,6 +1,7 @@
 // Helpers for the tests that run the real server on a simulated network, disk and clock.
 import json
 import server/scenarios { Reply, TestClient, as_user }
+import ./order { Details }
 
 const owner_token = "a-long-token-for-the-owner"
 pub const server_settings: List<Text> = ["OWNER_TOKEN={owner_token}"]
@@ -20,3 +21,22 @@ pub fn hire(name: Str, role: Str) -> Hired {
 
 // The status and the error's code, as in "409 frozen".
 pub fn refusal(reply: Reply) -> Text { "{reply.status()} {reply.text_at("error")}" }
+
+pub data Shop { ann: Hired, bo: Hired, sue: Hired, cy: Hired }
+
+// Ann and Bo install, Sue surveys, and Cy cuts.
+pub fn open_shop() -> Shop {
+  Shop {
+    ann: hire("ann", "installer"),
+    bo: hire("bo", "installer"),
+    sue: hire("sue", "surveyor"),
+    cy: hire("cy", "staff"),
+  }
+}
+
+// Returns the new order's id.
+pub fn Hired.submit(self, details: Details) -> Text {
+  @client.post("/orders", json.encode(details)).text_at("id")
+}
+
+pub fn Hired.order(self, id: Str) -> Reply { @client.get("/orders/{id}") }

@@ -2,6 +2,7 @@
 import error
 import server/saved_state { Tx }
 import server/store
+import ./order { Order, Stage }
 import ./person { Person, Role }
 
 pub data PersonIndexes { token_hash: store.Index<Text> }
@@ -12,8 +13,23 @@ pub PersonIndexes is store.Indexes<Text, Person> {
   }
 }
 
+pub data OrderIndexes {
+  installer: store.Index<Text>,
+  stage: store.Index<Text>,
+  installer_and_stage: store.Index<(Text, Text)>,
+}
+
+pub OrderIndexes is store.Indexes<Text, Order> {
+  fn add_keys(edit self, _id: Text, order: Order) {
+    @installer.add(order.installer)
+    @stage.add(order.stage.name)
+    @installer_and_stage.add((order.installer, order.stage.name))
+  }
+}
+
 pub type State {
   pub people: store.Table<Text, Person, store.InMemory, PersonIndexes> = store.Table(),
+  pub orders: store.Table<Text, Order, store.InMemory, OrderIndexes> = store.Table(),
 }
 
 pub State is store.Tables
@@ -30,10 +46,35 @@ pub State is saved_state.Stored {
   // This runs after every change, and nothing is saved if a rule is broken.
   fn rules(before: State, after: State, edit tx: Tx) {
     // A new table won't compile until it's listed here.
-    State { people } = after
+    State { people, orders } = after
 
     by_owner = people.all_changes(before.people, (_, _, _) => tx.role == Role.owner.rank)
     kept_by_owner = tx.keeps_rule("only the owner manages people", by_owner)
     proved require kept_by_owner
+
+    own_orders = orders.all_changes(before.orders, (_, was, now) => is_own_order(tx, was, now))
+    kept_own_orders = tx.keeps_rule("an order stays with its installer", own_orders)
+    proved require kept_own_orders
+
+    // A request may break this rule, so it has a message and isn't proved.
+    within_quota = tx.role != Role.installer.rank
+      or orders.size() == before.orders.size()
+      or orders.count_by(it => it.installer_and_stage, (tx.user_id, Stage.submitted.name)) <= 10_000
+    tx.guard_rule(
+      "an installer can't add to 10,000 orders that are waiting for a survey",
+      within_quota,
+      message: "You have too many orders waiting for a survey.",
+    )
   }
+}
+
+// The functions below are each given a row as it `was` before a change and as it is `now`, with
+// none for a row that's missing. They don't call the code that makes the changes, so that one slip
+// can't be in both.
+
+// No order is removed or handed to another installer, and no installer changes another's.
+fn is_own_order(tx: Tx, was: Order?, now: Order?) -> Bool {
+  order = now else return false
+  if was is some(earlier) and earlier.installer != order.installer { return false }
+  tx.role != Role.installer.rank or order.installer == tx.user_id
 }

@@ -1,5 +1,6 @@
 // These tests break each rule in `State.rules` on purpose. The routes never do, so nothing else
 // would notice if a rule were weakened or removed.
+import ./samples { window_of }
 
 // Returns the name of the first rule that this edit breaks. Each role's name is also its user's id.
 fn broken_rule(before: State, role: Role, make_edit: fn(edit State)) -> Text? {
@@ -14,4 +15,38 @@ test "only the owner manages people" {
   expect broken_rule(State {}, :owner, state => state.people.put("ann", ann)) is none
   expect broken_rule(State {}, :staff, state => state.people.put("ann", ann))
     == "only the owner manages people"
+}
+
+// The same for a change to one order, which is missing before or after it if it's none.
+fn broken_by(role: Role, was: Order?, now: Order?) -> Text? {
+  var before = State {}
+  if was is some(earlier) { before.orders.put("o", earlier) }
+  broken_rule(before, role, state => {
+    if now is some(later) { state.orders.put("o", later) } else { state.orders.remove("o") }
+  })
+}
+
+const submitted = Order {
+  installer: "installer",
+  details: window_of(:tempered),
+  measurer: :person("installer"),
+}
+
+test "an order stays with its installer" {
+  rule = "an order stays with its installer"
+  others = Order { ..submitted, installer: "bo" }
+  expect broken_by(:installer, none, submitted) is none
+  expect broken_by(:installer, none, others) == rule
+  expect broken_by(:installer, others, Order { ..others, revision: 2 }) == rule
+  expect broken_by(:staff, submitted, others) == rule
+  expect broken_by(:owner, submitted, none) == rule
+}
+
+test "an installer can't add to 10,000 orders that are waiting for a survey" {
+  var full = State {}
+  for i in 1..10_000 { full.orders.put("{i}", submitted) }
+  expect broken_rule(full, :installer, state => state.orders.put("last", submitted)) is none
+  full.orders.put("last", submitted)
+  expect broken_rule(full, :installer, state => state.orders.put("extra", submitted))
+    == "You have too many orders waiting for a survey."
 }

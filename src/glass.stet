@@ -1,0 +1,5 @@
+// The kinds of glass that the shop sells.
+import json { Json }
+
+pub type Glass = annealed | laminated | tempered
+pub Glass is Json

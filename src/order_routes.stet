@@ -1,0 +1,69 @@
+// The routes that take an order from its submission to its cutting.
+import json { Json }
+import server/http { Request, Response, SignedIn }
+import server/verbs { Verbs }
+import ./access
+import ./order { Details, Order, Stage }
+import ./paging { Page, PageSize }
+import ./state { database }
+
+pub fn add_routes(edit router: http.Router<Text>) {
+  router.read("GET /orders", list)
+  router.read("GET /orders/:id", show)
+  router.write("POST /orders", submit)
+}
+
+data OrderReply is Json {
+  id: Text,
+  revision: Int,
+  stage: Stage,
+  installer: Text,
+  details: Details,
+  measurer: Text,
+}
+
+fn reply_for(id: Str, shown: Order) -> OrderReply {
+  OrderReply {
+    id,
+    revision: shown.revision,
+    stage: shown.stage,
+    installer: shown.installer,
+    details: shown.details,
+    measurer: shown.measurer.id(),
+  }
+}
+
+data WantedOrders is http.Query { stage: Stage?, from: Text = "", limit: PageSize = 50 }
+
+fn list(caller: SignedIn<Text>, request: Request, wanted: WantedOrders) -> Page<OrderReply> {
+  actor = access.reader(caller, :see_orders)
+  WantedOrders { stage, from, limit } = wanted
+  database.read(request, state => {
+    page = match (access.only_orders_of(actor), stage) {
+      (none, none) => state.orders.all().page(from, limit, reply_for)
+      (none, some(at)) =>
+        state.orders.all_with_key(it => it.stage, at.name).page(from, limit, reply_for)
+      (some(installer), none) =>
+        state.orders.all_with_key(it => it.installer, installer).page(from, limit, reply_for)
+      (some(installer), some(at)) => state.orders
+        .all_with_key(it => it.installer_and_stage, (installer, at.name))
+        .page(from, limit, reply_for)
+    }
+
+    Page { items: page.items, next: page.next }
+  })
+}
+
+fn show(caller: SignedIn<Text>, request: Request, id: Str) -> OrderReply {
+  actor = access.reader(caller, :see_orders)
+  database.read(request, state => reply_for(id, access.find_order(state, actor, id)))
+}
+
+fn submit(caller: SignedIn<Text>, request: Request, details: Details) -> Response {
+  database.write(request, caller, (state, tx) => {
+    installer = access.writer(tx, :submit)
+    (id, submitted) = (tx.new_id(), order.submit(installer.id, details))
+    state.orders.insert(id, submitted)
+    http.json_of(201, reply_for(id, submitted))
+  })
+}

@@ -1,0 +1,24 @@
+// Values that many tests start from.
+import ./glass { Glass }
+import ./opening { Dimensions, Location, Opening, Side }
+import ./order { Details }
+
+pub fn size(width_mm: Side, height_mm: Side = 1200) -> Dimensions {
+  Dimensions { width_mm, height_mm }
+}
+
+// A window that's well above the floor and far from a door.
+pub fn window(width_mm: Side = 1000) -> Opening {
+  location = Location {
+    address: "1 Elm St",
+    setting: :ordinary,
+    sill_mm: 900,
+    door_distance_mm: 3000,
+  }
+
+  Opening { kind: :window, size: size(width_mm), location }
+}
+
+pub fn window_of(glass: Glass, width_mm: Side = 1000) -> Details {
+  Details { opening: window(width_mm), glass }
+}
