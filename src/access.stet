@@ -6,14 +6,16 @@ import ./order { Order }
 import ./person { Actor, Role }
 import ./state { State }
 
-pub type Action = see_people | manage_people | see_orders | submit
+pub type Action = see_people | manage_people | see_orders | submit | amend | survey
 
 table may(role: Role, action: Action) -> Bool {
-  :staff or :owner | :see_people    => true
-  :owner           | :manage_people => true
-  :installer       | :submit        => true
-  _                | :see_orders    => true
-  _                | _              => false
+  :staff or :owner               | :see_people    => true
+  :owner                         | :manage_people => true
+  :installer                     | :submit        => true
+  _                              | :see_orders    => true
+  :installer or :staff or :owner | :amend         => true
+  :surveyor                      | :survey        => true
+  _                              | _              => false
 }
 
 // Returns who is asking, or fails with 403 if their role may not take this action.

@@ -1,7 +1,7 @@
 // These tests run the real server on a simulated network, disk and clock.
 import json
 import server/scenarios { anonymous, kill, start }
-import ./samples { window_of }
+import ./samples { window, window_of }
 import ./scenes { hire, open_shop, owner, Shop, refusal, server_settings, with_token }
 
 with scenarios
@@ -92,5 +92,35 @@ test "only an installer submits an order, and it has to be complete and in range
     ] {
       expect ann.client.post("/orders", body.replace(good, bad)).status() == 400
     }
+  })
+}
+
+test "only a surveyor confirms or corrects, and only the installer or the shop amends" {
+  with_server(() => {
+    Shop { ann, bo, sue, cy } = open_shop()
+    id = ann.submit(window_of(:annealed))
+    for other in [ann, cy] {
+      expect other.step(id, "confirm").status() == 403
+      expect other.correct(id, window(1010)).status() == 403
+    }
+
+    expect sue.step(id, "confirm").text_at("surveyor") == sue.id
+    expect sue.client.get("/orders?stage=submitted").int_at("items.size") == 0
+    expect sue.correct(id, window(1010)).text_at("measurer") == sue.id
+
+    expect sue.amend(id, window_of(:laminated)).status() == 403
+    expect bo.amend(id, window_of(:laminated)).status() == 404
+    expect cy.amend(id, window_of(:laminated, 1020)).text_at("measurer") == "shop"
+    expect ann.amend(id, window_of(:laminated)).text_at("measurer") == ann.id
+  })
+}
+
+test "a surveyor can't confirm measurements that changed after they looked" {
+  with_server(() => {
+    Shop { ann, sue, .. } = open_shop()
+    id = ann.submit(window_of(:annealed))
+    expect ann.amend(id, window_of(:annealed, 1010)).int_at("revision") == 2
+    expect refusal(sue.client.post("/orders/{id}/confirm", `{"revision":1}`))
+      == "409 stale_revision"
   })
 }

@@ -3,12 +3,13 @@ import json { Json }
 import ./glass { Glass }
 import ./opening { Opening }
 import ./person { Party }
+import ./refusal { Refusal }
 
 // What is ordered.
 pub data Details { opening: Opening, glass: Glass }
 pub Details is Json
 
-pub type Stage = submitted
+pub type Stage = submitted | surveyed
 pub Stage is Json
 
 pub data Order {
@@ -16,9 +17,41 @@ pub data Order {
   details: Details,
   measurer: Party,  // whoever supplied the size that's in `details`
   stage: Stage = :submitted,
-  revision: Int = 1,  // goes up with each step
+  surveyor: Text? = none,  // whoever checked the opening that's in `details`
+  revision: Int = 1,       // goes up with each step
 }
 
 pub fn submit(installer: Str, details: Details) -> Order {
   Order { installer, details, measurer: :person(installer) }
+}
+
+// Changes the details on behalf of the installer or the shop.
+pub fn Order.amend(edit self, details: Details, by: Party) {
+  @check_change(details)
+  @revise(details, by)
+}
+
+// The size stays the responsibility of whoever supplied it.
+pub fn Order.confirm(edit self, surveyor: Str) {
+  if @stage is not :submitted { fail Refusal.already_surveyed }
+  @surveyor = surveyor
+  @stage = :surveyed
+}
+
+pub fn Order.correct(edit self, opening: Opening, surveyor: Str) {
+  @amend(Details { opening, glass: @details.glass }, :person(surveyor))
+  @confirm(surveyor)
+}
+
+fn Order.check_change(self, details: Details) {
+  if details == @details { fail Refusal.unchanged }
+}
+
+// Replaces the details, and withdraws whatever was agreed about the old ones. A survey is of the
+// opening, so it outlasts a change of glass.
+fn Order.revise(edit self, details: Details, by: Party) {
+  if details.opening.size != @details.opening.size { @measurer = by }
+  if details.opening != @details.opening { @surveyor = none }
+  @stage = if @surveyor is none { :submitted } else { :surveyed }
+  @details = details
 }

@@ -3,14 +3,20 @@ import json { Json }
 import server/http { Request, Response, SignedIn }
 import server/verbs { Verbs }
 import ./access
+import ./opening { Opening }
 import ./order { Details, Order, Stage }
 import ./paging { Page, PageSize }
-import ./state { database }
+import ./person { Actor }
+import ./refusal { Refusal }
+import ./state { database, State }
 
 pub fn add_routes(edit router: http.Router<Text>) {
   router.read("GET /orders", list)
   router.read("GET /orders/:id", show)
   router.write("POST /orders", submit)
+  router.write("POST /orders/:id/amend", amend)
+  router.write("POST /orders/:id/confirm", confirm)
+  router.write("POST /orders/:id/correct", correct)
 }
 
 data OrderReply is Json {
@@ -20,6 +26,7 @@ data OrderReply is Json {
   installer: Text,
   details: Details,
   measurer: Text,
+  surveyor: Text?,
 }
 
 fn reply_for(id: Str, shown: Order) -> OrderReply {
@@ -30,6 +37,7 @@ fn reply_for(id: Str, shown: Order) -> OrderReply {
     installer: shown.installer,
     details: shown.details,
     measurer: shown.measurer.id(),
+    surveyor: shown.surveyor,
   }
 }
 
@@ -65,5 +73,47 @@ fn submit(caller: SignedIn<Text>, request: Request, details: Details) -> Respons
     (id, submitted) = (tx.new_id(), order.submit(installer.id, details))
     state.orders.insert(id, submitted)
     http.json_of(201, reply_for(id, submitted))
+  })
+}
+
+// Takes one step with an order, saves it and returns it. The caller names the revision that they
+// looked at, so that nobody vouches for, or cuts to, details that have since been changed.
+fn take_step(
+  edit state: State,
+  actor: Actor,
+  id: Str,
+  revision: Int,
+  step: fn(edit Order) fails Refusal,
+) -> Response {
+  var changed = access.find_order(state, actor, id)
+  if changed.revision != revision { fail Refusal.stale_revision.error() }
+  step(edit changed) catch refusal { fail refusal.error() }
+  changed.revision += 1
+  state.orders.put(id, changed)
+  http.json_of(200, reply_for(id, changed))
+}
+
+data Seen is Json { revision: Int }
+data Amendment is Json { revision: Int, details: Details }
+data Correction is Json { revision: Int, opening: Opening }
+
+fn amend(caller: SignedIn<Text>, request: Request, id: Str, body: Amendment) -> Response {
+  database.write(request, caller, (state, tx) => {
+    actor = access.writer(tx, :amend)
+    take_step(edit state, actor, id, body.revision, it => it.amend(body.details, actor.party()))
+  })
+}
+
+fn confirm(caller: SignedIn<Text>, request: Request, id: Str, body: Seen) -> Response {
+  database.write(request, caller, (state, tx) => {
+    surveyor = access.writer(tx, :survey)
+    take_step(edit state, surveyor, id, body.revision, it => it.confirm(surveyor.id))
+  })
+}
+
+fn correct(caller: SignedIn<Text>, request: Request, id: Str, body: Correction) -> Response {
+  database.write(request, caller, (state, tx) => {
+    surveyor = access.writer(tx, :survey)
+    take_step(edit state, surveyor, id, body.revision, it => it.correct(body.opening, surveyor.id))
   })
 }

@@ -48,3 +48,11 @@ pub fn Party.id(self) -> Text {
     :person(id) => id
   }
 }
+
+// The shop answers for what its staff and its owner do.
+pub fn Actor.party(self) -> Party {
+  match @role {
+    :installer | :surveyor => :person(@id)
+    :staff | :owner => :shop
+  }
+}

@@ -1,6 +1,7 @@
 // Helpers for the tests that run the real server on a simulated network, disk and clock.
 import json
 import server/scenarios { Reply, TestClient, as_user }
+import ./opening { Opening }
 import ./order { Details }
 
 const owner_token = "a-long-token-for-the-owner"
@@ -40,3 +41,21 @@ pub fn Hired.submit(self, details: Details) -> Text {
 }
 
 pub fn Hired.order(self, id: Str) -> Reply { @client.get("/orders/{id}") }
+
+// Starts a request's body with the order's latest revision.
+fn seen(id: Str) -> json.Writer {
+  json.object().put("revision", owner().get("/orders/{id}").int_at("revision"))
+}
+
+// Takes a step that needs only the revision, such as "confirm".
+pub fn Hired.step(self, id: Str, name: Str) -> Reply {
+  @client.post("/orders/{id}/{name}", seen(id).finish())
+}
+
+pub fn Hired.amend(self, id: Str, details: Details) -> Reply {
+  @client.post("/orders/{id}/amend", seen(id).put("details", details).finish())
+}
+
+pub fn Hired.correct(self, id: Str, opening: Opening) -> Reply {
+  @client.post("/orders/{id}/correct", seen(id).put("opening", opening).finish())
+}

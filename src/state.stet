@@ -3,7 +3,7 @@ import error
 import server/saved_state { Tx }
 import server/store
 import ./order { Order, Stage }
-import ./person { Person, Role }
+import ./person { Party, Person, Role }
 
 pub data PersonIndexes { token_hash: store.Index<Text> }
 
@@ -56,6 +56,17 @@ pub State is saved_state.Stored {
     kept_own_orders = tx.keeps_rule("an order stays with its installer", own_orders)
     proved require kept_own_orders
 
+    true_measurer =
+      orders.all_changes(before.orders, (_, was, now) => has_true_measurer(tx, was, now))
+    kept_true_measurer =
+      tx.keeps_rule("whoever supplies a size is responsible for it", true_measurer)
+    proved require kept_true_measurer
+
+    true_survey = orders.all_changes(before.orders, (_, was, now) => has_true_survey(tx, was, now))
+    kept_true_survey =
+      tx.keeps_rule("a survey is by a surveyor, of the opening as it is", true_survey)
+    proved require kept_true_survey
+
     // A request may break this rule, so it has a message and isn't proved.
     within_quota = tx.role != Role.installer.rank
       or orders.size() == before.orders.size()
@@ -78,3 +89,23 @@ fn is_own_order(tx: Tx, was: Order?, now: Order?) -> Bool {
   if was is some(earlier) and earlier.installer != order.installer { return false }
   tx.role != Role.installer.rank or order.installer == tx.user_id
 }
+
+fn has_true_measurer(tx: Tx, was: Order?, now: Order?) -> Bool {
+  order = now else return true
+  if was is some(earlier) and earlier.details.opening.size == order.details.opening.size {
+    return order.measurer == earlier.measurer
+  }
+
+  order.measurer == if is_shop(tx) { Party.shop } else { Party.person(tx.user_id) }
+}
+
+fn has_true_survey(tx: Tx, was: Order?, now: Order?) -> Bool {
+  order = now else return true
+  surveyor = order.surveyor else return order.stage is :submitted
+  if tx.role == Role.surveyor.rank and surveyor == tx.user_id { return true }
+  was is some(earlier)
+    and earlier.surveyor == surveyor
+    and earlier.details.opening == order.details.opening
+}
+
+fn is_shop(tx: Tx) -> Bool { tx.role == Role.staff.rank or tx.role == Role.owner.rank }

@@ -50,3 +50,24 @@ test "an installer can't add to 10,000 orders that are waiting for a survey" {
   expect broken_rule(full, :installer, state => state.orders.put("extra", submitted))
     == "You have too many orders waiting for a survey."
 }
+
+test "whoever supplies a size is responsible for it" {
+  rule = "whoever supplies a size is responsible for it"
+  wider = Order { ..submitted, details: window_of(:tempered, 1010) }
+  expect broken_by(:staff, submitted, Order { ..wider, measurer: :shop }) is none
+  expect broken_by(:staff, submitted, wider) == rule
+  expect broken_by(:installer, submitted, Order { ..submitted, measurer: :shop }) == rule
+  expect broken_by(:installer, none, Order { ..submitted, measurer: :person("bo") }) == rule
+}
+
+const surveyed = Order { ..submitted, stage: :surveyed, surveyor: "surveyor" }
+
+test "a survey is by a surveyor, of the opening as it is" {
+  rule = "a survey is by a surveyor, of the opening as it is"
+  expect broken_by(:surveyor, submitted, surveyed) is none
+  expect broken_by(:installer, submitted, surveyed) == rule
+  expect broken_by(:installer, submitted, Order { ..surveyed, surveyor: "installer" }) == rule
+  expect broken_by(:installer, submitted, Order { ..surveyed, surveyor: none }) == rule
+  expect broken_by(:installer, surveyed, Order { ..surveyed, details: window_of(:tempered, 1010) })
+    == rule
+}

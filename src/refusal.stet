@@ -1,0 +1,11 @@
+// The reasons for which the shop's rules turn a request down. Each is sent as a 409, with its name
+// as the error's code.
+import error
+
+pub table Refusal  | message: Literal {
+  stale_revision   | "The order has changed since that revision."
+  unchanged        | "The order already has those details."
+  already_surveyed | "Those measurements have already been surveyed."
+}
+
+pub fn Refusal.error(self) -> error.Error { error.conflict("{@message}", code: "{self}") }
