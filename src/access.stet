@@ -6,16 +6,26 @@ import ./order { Order }
 import ./person { Actor, Role }
 import ./state { State }
 
-pub type Action = see_people | manage_people | see_orders | submit | amend | survey
+pub type Action =
+  | see_people
+  | manage_people
+  | see_orders
+  | submit
+  | amend
+  | survey
+  | see_hazard_rules
+  | set_hazard_rules
 
 table may(role: Role, action: Action) -> Bool {
-  :staff or :owner               | :see_people    => true
-  :owner                         | :manage_people => true
-  :installer                     | :submit        => true
-  _                              | :see_orders    => true
-  :installer or :staff or :owner | :amend         => true
-  :surveyor                      | :survey        => true
-  _                              | _              => false
+  :staff or :owner               | :see_people       => true
+  :owner                         | :manage_people    => true
+  :installer                     | :submit           => true
+  _                              | :see_orders       => true
+  :installer or :staff or :owner | :amend            => true
+  :surveyor                      | :survey           => true
+  _                              | :see_hazard_rules => true
+  :staff or :owner               | :set_hazard_rules => true
+  _                              | _                 => false
 }
 
 // Returns who is asking, or fails with 403 if their role may not take this action.

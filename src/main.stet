@@ -7,6 +7,7 @@ import system
 import server/config
 import server/http
 import server/saved_state
+import ./hazard_routes
 import ./order_routes
 import ./people_routes
 import ./person
@@ -14,6 +15,7 @@ import ./state { database }
 
 fn add_routes(edit router: http.Router<Text>) {
   people_routes.add_routes(edit router)
+  hazard_routes.add_routes(edit router)
   order_routes.add_routes(edit router)
   router.health("/healthz", () => true)
 }
@@ -23,7 +25,7 @@ fn main() {
   host = settings.host("HOST") else "127.0.0.1"
   port = settings.port("PORT") else 8080
   owner_token = config.token_from_env("OWNER_TOKEN", person.owner_id)
-  http_config = http.Config { max_body: 65_536, logged_params: ["id"] }
+  http_config = http.Config { max_body: 262_144, logged_params: ["id"] }
 
   // Check the settings first, since opening the data may upgrade it, and that can't be undone.
   http_config.validate(host)

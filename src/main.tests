@@ -1,8 +1,8 @@
 // These tests run the real server on a simulated network, disk and clock.
 import json
 import server/scenarios { anonymous, kill, start }
-import ./samples { window, window_of }
-import ./scenes { hire, open_shop, owner, Shop, refusal, server_settings, with_token }
+import ./samples { door, window, window_of }
+import ./scenes { door_rule, hire, open_shop, owner, Shop, refusal, server_settings, with_token }
 
 with scenarios
 
@@ -122,5 +122,20 @@ test "a surveyor can't confirm measurements that changed after they looked" {
     expect ann.amend(id, window_of(:annealed, 1010)).int_at("revision") == 2
     expect refusal(sue.client.post("/orders/{id}/confirm", `{"revision":1}`))
       == "409 stale_revision"
+  })
+}
+
+test "the shop supplies the hazard rules, and an order shows which ones cover it" {
+  with_server(() => {
+    Shop { ann, sue, cy, .. } = open_shop()
+    id = ann.submit(window_of(:annealed))
+    expect ann.client.get("/hazard-rules").status() == 404
+    expect ann.set_rules("[]").status() == 403 and sue.set_rules("[]").status() == 403
+    expect cy.set_rules(`[{"name":"low","max_sil_mm":800}]`).status() == 400
+
+    expect cy.set_rules(door_rule).status() == 200
+    expect ann.client.get("/hazard-rules").json_at("rules") == door_rule
+    expect ann.order(id).json_at("hazards") == "[]"
+    expect sue.correct(id, door()).json_at("hazards") == `["door"]`
   })
 }

@@ -8,6 +8,8 @@ pub type Distance = Int where 0 <= it <= 1_000_000
 // The size of a pane, or of the pane that an opening takes.
 pub data Dimensions { width_mm: Side, height_mm: Side }
 
+pub fn Dimensions.area_mm2(self) -> Int { @width_mm * @height_mm }
+
 pub type Kind = window | door
 pub type Setting = ordinary | bathroom | stairway | balcony | poolside | overhead
 

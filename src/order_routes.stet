@@ -3,6 +3,7 @@ import json { Json }
 import server/http { Request, Response, SignedIn }
 import server/verbs { Verbs }
 import ./access
+import ./hazard
 import ./opening { Opening }
 import ./order { Details, Order, Stage }
 import ./paging { Page, PageSize }
@@ -27,9 +28,10 @@ data OrderReply is Json {
   details: Details,
   measurer: Text,
   surveyor: Text?,
+  hazards: List<Text>,  // under the rules as they are now
 }
 
-fn reply_for(id: Str, shown: Order) -> OrderReply {
+fn reply_for(state: State, id: Str, shown: Order) -> OrderReply {
   OrderReply {
     id,
     revision: shown.revision,
@@ -38,6 +40,7 @@ fn reply_for(id: Str, shown: Order) -> OrderReply {
     details: shown.details,
     measurer: shown.measurer.id(),
     surveyor: shown.surveyor,
+    hazards: hazard.names_of_hazards(state.hazard_rules else [], shown.details.opening),
   }
 }
 
@@ -48,14 +51,16 @@ fn list(caller: SignedIn<Text>, request: Request, wanted: WantedOrders) -> Page<
   WantedOrders { stage, from, limit } = wanted
   database.read(request, state => {
     page = match (access.only_orders_of(actor), stage) {
-      (none, none) => state.orders.all().page(from, limit, reply_for)
-      (none, some(at)) =>
-        state.orders.all_with_key(it => it.stage, at.name).page(from, limit, reply_for)
-      (some(installer), none) =>
-        state.orders.all_with_key(it => it.installer, installer).page(from, limit, reply_for)
+      (none, none) => state.orders.all().page(from, limit, (id, row) => reply_for(state, id, row))
+      (none, some(at)) => state.orders
+        .all_with_key(it => it.stage, at.name)
+        .page(from, limit, (id, row) => reply_for(state, id, row))
+      (some(installer), none) => state.orders
+        .all_with_key(it => it.installer, installer)
+        .page(from, limit, (id, row) => reply_for(state, id, row))
       (some(installer), some(at)) => state.orders
         .all_with_key(it => it.installer_and_stage, (installer, at.name))
-        .page(from, limit, reply_for)
+        .page(from, limit, (id, row) => reply_for(state, id, row))
     }
 
     Page { items: page.items, next: page.next }
@@ -64,7 +69,7 @@ fn list(caller: SignedIn<Text>, request: Request, wanted: WantedOrders) -> Page<
 
 fn show(caller: SignedIn<Text>, request: Request, id: Str) -> OrderReply {
   actor = access.reader(caller, :see_orders)
-  database.read(request, state => reply_for(id, access.find_order(state, actor, id)))
+  database.read(request, state => reply_for(state, id, access.find_order(state, actor, id)))
 }
 
 fn submit(caller: SignedIn<Text>, request: Request, details: Details) -> Response {
@@ -72,7 +77,7 @@ fn submit(caller: SignedIn<Text>, request: Request, details: Details) -> Respons
     installer = access.writer(tx, :submit)
     (id, submitted) = (tx.new_id(), order.submit(installer.id, details))
     state.orders.insert(id, submitted)
-    http.json_of(201, reply_for(id, submitted))
+    http.json_of(201, reply_for(state, id, submitted))
   })
 }
 
@@ -90,7 +95,7 @@ fn take_step(
   step(edit changed) catch refusal { fail refusal.error() }
   changed.revision += 1
   state.orders.put(id, changed)
-  http.json_of(200, reply_for(id, changed))
+  http.json_of(200, reply_for(state, id, changed))
 }
 
 data Seen is Json { revision: Int }

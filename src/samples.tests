@@ -19,6 +19,8 @@ pub fn window(width_mm: Side = 1000) -> Opening {
   Opening { kind: :window, size: size(width_mm), location }
 }
 
+pub fn door() -> Opening { Opening { ..window(), kind: :door } }
+
 pub fn window_of(glass: Glass, width_mm: Side = 1000) -> Details {
   Details { opening: window(width_mm), glass }
 }

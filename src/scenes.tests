@@ -35,6 +35,12 @@ pub fn open_shop() -> Shop {
   }
 }
 
+pub fn Hired.set_rules(self, rules: Str) -> Reply {
+  @client.put("/hazard-rules", "\{\"rules\":{rules}}")
+}
+
+pub const door_rule = `[{"name":"door","kind":"door"}]`
+
 // Returns the new order's id.
 pub fn Hired.submit(self, details: Details) -> Text {
   @client.post("/orders", json.encode(details)).text_at("id")

@@ -2,6 +2,7 @@
 import error
 import server/saved_state { Tx }
 import server/store
+import ./hazard { HazardRules }
 import ./order { Order, Stage }
 import ./person { Party, Person, Role }
 
@@ -30,6 +31,7 @@ pub OrderIndexes is store.Indexes<Text, Order> {
 pub type State {
   pub people: store.Table<Text, Person, store.InMemory, PersonIndexes> = store.Table(),
   pub orders: store.Table<Text, Order, store.InMemory, OrderIndexes> = store.Table(),
+  pub hazard_rules: HazardRules? = none,  // none until the shop supplies them
 }
 
 pub State is store.Tables
@@ -46,11 +48,15 @@ pub State is saved_state.Stored {
   // This runs after every change, and nothing is saved if a rule is broken.
   fn rules(before: State, after: State, edit tx: Tx) {
     // A new table won't compile until it's listed here.
-    State { people, orders } = after
+    State { people, orders, hazard_rules } = after
 
     by_owner = people.all_changes(before.people, (_, _, _) => tx.role == Role.owner.rank)
     kept_by_owner = tx.keeps_rule("only the owner manages people", by_owner)
     proved require kept_by_owner
+
+    by_shop = is_shop(tx) or hazard_rules == before.hazard_rules
+    kept_by_shop = tx.keeps_rule("only the shop sets the hazard rules", by_shop)
+    proved require kept_by_shop
 
     own_orders = orders.all_changes(before.orders, (_, was, now) => is_own_order(tx, was, now))
     kept_own_orders = tx.keeps_rule("an order stays with its installer", own_orders)

@@ -71,3 +71,12 @@ test "a survey is by a surveyor, of the opening as it is" {
   expect broken_by(:installer, surveyed, Order { ..surveyed, details: window_of(:tempered, 1010) })
     == rule
 }
+
+test "only the shop sets the hazard rules" {
+  expect broken_rule(State {}, :staff, state => state.hazard_rules = some([])) is none
+  expect broken_rule(
+    State {},
+    each(Role.installer, :surveyor),
+    state => state.hazard_rules = some([]),
+  ) == "only the shop sets the hazard rules"
+}
