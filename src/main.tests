@@ -1,6 +1,7 @@
 // These tests run the real server on a simulated network, disk and clock.
 import json
 import server/scenarios { anonymous, kill, start }
+import ./order { Details }
 import ./samples { door, window, window_of }
 import ./scenes { door_rule, hire, open_shop, owner, Shop, refusal, server_settings, with_token }
 
@@ -137,5 +138,31 @@ test "the shop supplies the hazard rules, and an order shows which ones cover it
     expect ann.client.get("/hazard-rules").json_at("rules") == door_rule
     expect ann.order(id).json_at("hazards") == "[]"
     expect sue.correct(id, door()).json_at("hazards") == `["door"]`
+  })
+}
+
+test "an order is approved by the shop, once it's surveyed and there are hazard rules" {
+  with_server(() => {
+    Shop { ann, sue, cy, .. } = open_shop()
+    id = ann.submit(window_of(:annealed))
+    expect refusal(cy.step(id, "approve")) == "409 not_surveyed"
+    _ = sue.step(id, "confirm")
+    expect refusal(cy.step(id, "approve")) == "409 no_hazard_rules"
+    _ = cy.set_rules(door_rule)
+    expect ann.step(id, "approve").status() == 403 and sue.step(id, "approve").status() == 403
+    expect cy.step(id, "approve").text_at("stage") == "approved"
+  })
+}
+
+test "a hazard zone isn't approved without safety glass" {
+  with_server(() => {
+    Shop { ann, sue, cy, .. } = open_shop()
+    _ = cy.set_rules(door_rule)
+    id = ann.submit(window_of(:annealed))
+    _ = sue.correct(id, door())
+    expect refusal(cy.step(id, "approve")) == "409 needs_safety_glass"
+
+    _ = ann.amend(id, Details { opening: door(), glass: each(:tempered, :laminated) })
+    expect cy.step(id, "approve").text_at("stage") == "approved"
   })
 }

@@ -35,3 +35,20 @@ test "a change of glass keeps the survey and the measurer" {
   order.amend(window_of(:laminated), :shop)
   expect order.stage is :surveyed and order.measurer == :person("ann")
 }
+
+fn approved(glass: Glass) -> Order {
+  var order = surveyed(glass)
+  order.approve(some([]))
+  order
+}
+
+test "any change withdraws an approval" {
+  var order = approved(:tempered)
+  expect order.approve(some([])) fails :already_approved
+  order.amend(window_of(:annealed), :person("ann"))
+  expect order.stage is :surveyed
+
+  order = approved(:tempered)
+  order.correct(window(1010), "sue")
+  expect order.stage is :surveyed
+}

@@ -18,6 +18,7 @@ pub fn add_routes(edit router: http.Router<Text>) {
   router.write("POST /orders/:id/amend", amend)
   router.write("POST /orders/:id/confirm", confirm)
   router.write("POST /orders/:id/correct", correct)
+  router.write("POST /orders/:id/approve", approve)
 }
 
 data OrderReply is Json {
@@ -120,5 +121,12 @@ fn correct(caller: SignedIn<Text>, request: Request, id: Str, body: Correction) 
   database.write(request, caller, (state, tx) => {
     surveyor = access.writer(tx, :survey)
     take_step(edit state, surveyor, id, body.revision, it => it.correct(body.opening, surveyor.id))
+  })
+}
+
+fn approve(caller: SignedIn<Text>, request: Request, id: Str, body: Seen) -> Response {
+  database.write(request, caller, (state, tx) => {
+    (actor, rules) = (access.writer(tx, :approve), state.hazard_rules)
+    take_step(edit state, actor, id, body.revision, it => it.approve(rules))
   })
 }

@@ -2,10 +2,14 @@
 // as the error's code.
 import error
 
-pub table Refusal  | message: Literal {
-  stale_revision   | "The order has changed since that revision."
-  unchanged        | "The order already has those details."
-  already_surveyed | "Those measurements have already been surveyed."
+pub table Refusal    | message: Literal {
+  stale_revision     | "The order has changed since that revision."
+  unchanged          | "The order already has those details."
+  already_surveyed   | "Those measurements have already been surveyed."
+  not_surveyed       | "A surveyor has to confirm or correct the measurements first."
+  already_approved   | "The order has already been approved."
+  no_hazard_rules    | "The shop has to supply its hazard rules first."
+  needs_safety_glass | "The opening is in a hazard zone, so it needs tempered or laminated glass."
 }
 
 pub fn Refusal.error(self) -> error.Error { error.conflict("{@message}", code: "{self}") }

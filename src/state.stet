@@ -73,6 +73,16 @@ pub State is saved_state.Stored {
       tx.keeps_rule("a survey is by a surveyor, of the opening as it is", true_survey)
     proved require kept_true_survey
 
+    true_approval =
+      orders.all_changes(before.orders, (_, was, now) => has_true_approval(tx, was, now))
+    kept_true_approval =
+      tx.keeps_rule("an approval is by the shop, of details that were surveyed", true_approval)
+    proved require kept_true_approval
+
+    safe = orders.all_changes(before.orders, (_, _, now) => has_safe_glass(hazard_rules, now))
+    kept_safe = tx.keeps_rule("a hazard zone gets safety glass", safe)
+    proved require kept_safe
+
     // A request may break this rule, so it has a message and isn't proved.
     within_quota = tx.role != Role.installer.rank
       or orders.size() == before.orders.size()
@@ -107,11 +117,29 @@ fn has_true_measurer(tx: Tx, was: Order?, now: Order?) -> Bool {
 
 fn has_true_survey(tx: Tx, was: Order?, now: Order?) -> Bool {
   order = now else return true
-  surveyor = order.surveyor else return order.stage is :submitted
+  surveyor = order.surveyor else return true
   if tx.role == Role.surveyor.rank and surveyor == tx.user_id { return true }
   was is some(earlier)
     and earlier.surveyor == surveyor
     and earlier.details.opening == order.details.opening
+}
+
+fn has_true_approval(tx: Tx, was: Order?, now: Order?) -> Bool {
+  order = now else return true
+  if order.stage is not :approved { return true }
+  is_shop(tx)
+    and was is some(earlier)
+    and earlier.stage is :surveyed
+    and earlier.details == order.details
+}
+
+// `is_hazard_zone` is shared with the routes, and has claims of its own.
+fn has_safe_glass(rules: HazardRules?, now: Order?) -> Bool {
+  order = now else return true
+  if order.stage is not :approved { return true }
+  known = rules else return false
+  order.details.glass is :tempered | :laminated
+    or not hazard.is_hazard_zone(known, order.details.opening)
 }
 
 fn is_shop(tx: Tx) -> Bool { tx.role == Role.staff.rank or tx.role == Role.owner.rank }

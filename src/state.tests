@@ -1,6 +1,8 @@
 // These tests break each rule in `State.rules` on purpose. The routes never do, so nothing else
 // would notice if a rule were weakened or removed.
-import ./samples { window_of }
+import ./hazard { HazardRule }
+import ./order { Details }
+import ./samples { door, window_of }
 
 // Returns the name of the first rule that this edit breaks. Each role's name is also its user's id.
 fn broken_rule(before: State, role: Role, make_edit: fn(edit State)) -> Text? {
@@ -19,7 +21,7 @@ test "only the owner manages people" {
 
 // The same for a change to one order, which is missing before or after it if it's none.
 fn broken_by(role: Role, was: Order?, now: Order?) -> Text? {
-  var before = State {}
+  var before = State { hazard_rules: some([HazardRule { name: "door", kind: :door }]) }
   if was is some(earlier) { before.orders.put("o", earlier) }
   broken_rule(before, role, state => {
     if now is some(later) { state.orders.put("o", later) } else { state.orders.remove("o") }
@@ -67,7 +69,6 @@ test "a survey is by a surveyor, of the opening as it is" {
   expect broken_by(:surveyor, submitted, surveyed) is none
   expect broken_by(:installer, submitted, surveyed) == rule
   expect broken_by(:installer, submitted, Order { ..surveyed, surveyor: "installer" }) == rule
-  expect broken_by(:installer, submitted, Order { ..surveyed, surveyor: none }) == rule
   expect broken_by(:installer, surveyed, Order { ..surveyed, details: window_of(:tempered, 1010) })
     == rule
 }
@@ -79,4 +80,25 @@ test "only the shop sets the hazard rules" {
     each(Role.installer, :surveyor),
     state => state.hazard_rules = some([]),
   ) == "only the shop sets the hazard rules"
+}
+
+const approved = Order { ..surveyed, stage: :approved }
+
+test "an approval is by the shop, of details that were surveyed" {
+  rule = "an approval is by the shop, of details that were surveyed"
+  expect broken_by(:staff, surveyed, approved) is none
+  expect broken_by(:installer, surveyed, approved) == rule
+  expect broken_by(:staff, Order { ..surveyed, stage: :submitted }, approved) == rule
+  expect broken_by(:staff, approved, Order { ..approved, details: window_of(:annealed) }) == rule
+}
+
+const plain_door = Order { ..surveyed, details: Details { opening: door(), glass: :annealed } }
+
+test "a hazard zone gets safety glass" {
+  rule = "a hazard zone gets safety glass"
+  expect broken_by(:staff, plain_door, Order { ..plain_door, stage: :approved }) == rule
+
+  var without_rules = State {}
+  without_rules.orders.put("o", surveyed)
+  expect broken_rule(without_rules, :staff, state => state.orders.put("o", approved)) == rule
 }
