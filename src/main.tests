@@ -166,3 +166,26 @@ test "a hazard zone isn't approved without safety glass" {
     expect cy.step(id, "approve").text_at("stage") == "approved"
   })
 }
+
+test "the shop records a cut, which freezes a tempered unit's order for everyone" {
+  with_server(() => {
+    shop = open_shop()
+    Shop { ann, sue, cy, .. } = shop
+    id = shop.approved_order(window_of(:tempered))
+    expect ann.step(id, "cut").status() == 403 and sue.step(id, "cut").status() == 403
+    expect cy.step(id, "cut").text_at("pane.cutter") == cy.id
+
+    expect refusal(ann.amend(id, window_of(:tempered, 990))) == "409 frozen"
+    expect refusal(cy.amend(id, window_of(:laminated))) == "409 frozen"
+    expect refusal(sue.correct(id, door())) == "409 frozen"
+  })
+}
+
+test "a new hazard rule stops an approved order from being cut in ordinary glass" {
+  with_server(() => {
+    shop = open_shop()
+    id = shop.approved_order(window_of(:annealed))
+    _ = shop.cy.set_rules(`[{"name":"low","max_sill_mm":900}]`)
+    expect refusal(shop.cy.step(id, "cut")) == "409 needs_safety_glass"
+  })
+}

@@ -10,6 +10,10 @@ pub data Dimensions { width_mm: Side, height_mm: Side }
 
 pub fn Dimensions.area_mm2(self) -> Int { @width_mm * @height_mm }
 
+pub fn Dimensions.can_be_trimmed_to(self, other: Dimensions) -> Bool {
+  other.width_mm <= @width_mm and other.height_mm <= @height_mm
+}
+
 pub type Kind = window | door
 pub type Setting = ordinary | bathroom | stairway | balcony | poolside | overhead
 

@@ -2,7 +2,7 @@
 import json { Json }
 import ./glass { Glass }
 import ./hazard { HazardRules }
-import ./opening { Opening }
+import ./opening { Dimensions, Opening }
 import ./person { Party }
 import ./refusal { Refusal }
 
@@ -10,8 +10,12 @@ import ./refusal { Refusal }
 pub data Details { opening: Opening, glass: Glass }
 pub Details is Json
 
-pub type Stage = submitted | surveyed | approved
+pub type Stage = submitted | surveyed | approved | cut
 pub Stage is Json
+
+// What the shop cut a pane to. An order that's waiting for a trim has other details than these, so
+// blame goes by this record.
+pub data Pane { size: Dimensions, glass: Glass, measurer: Party, cutter: Text, cut_at: Moment }
 
 pub data Order {
   installer: Text,
@@ -19,8 +23,12 @@ pub data Order {
   measurer: Party,  // whoever supplied the size that's in `details`
   stage: Stage = :submitted,
   surveyor: Text? = none,  // whoever checked the opening that's in `details`
+  pane: Pane? = none,      // the latest cut
   revision: Int = 1,       // goes up with each step
-} where surveyor is not none or stage is :submitted
+}
+  where surveyor is not none or stage is :submitted,
+    // A tempered pane is never trimmed, so its order never goes back to an earlier stage.
+    pane?.glass != :tempered or stage is :cut
 
 pub fn submit(installer: Str, details: Details) -> Order {
   Order { installer, details, measurer: :person(installer) }
@@ -57,6 +65,22 @@ pub fn Order.approve(edit self, rules: HazardRules?) {
   @stage = :approved
 }
 
+// Safety is checked again, since the rules may have changed after the approval.
+pub fn Order.record_cut(edit self, rules: HazardRules?, cutter: Str, now: Moment) {
+  if @stage is :submitted | :surveyed { fail Refusal.not_approved }
+  if @stage is not :approved { fail Refusal.already_cut }
+  @check_safety(rules)
+  @pane = Pane {
+    size: @details.opening.size,
+    glass: @details.glass,
+    measurer: @measurer,
+    cutter,
+    cut_at: now,
+  }
+
+  @stage = :cut
+}
+
 // A shop that has supplied no rules yet hasn't said that any opening is safe.
 fn Order.check_safety(self, rules: HazardRules?) {
   known = rules else fail Refusal.no_hazard_rules
@@ -65,7 +89,16 @@ fn Order.check_safety(self, rules: HazardRules?) {
   }
 }
 
+// A tempered pane can't be altered at all. Any other can be trimmed, which takes the order through
+// its survey, approval and cutting again.
 fn Order.check_change(self, details: Details) {
+  if @pane is some(pane) {
+    if pane.glass is :tempered { fail Refusal.frozen }
+    if details.glass != pane.glass or not pane.size.can_be_trimmed_to(details.opening.size) {
+      fail Refusal.needs_remake
+    }
+  }
+
   if details == @details { fail Refusal.unchanged }
 }
 

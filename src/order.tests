@@ -52,3 +52,38 @@ test "any change withdraws an approval" {
   order.correct(window(1010), "sue")
   expect order.stage is :surveyed
 }
+
+fn cut(glass: Glass) -> Order {
+  var order = approved(glass)
+  order.record_cut(some([]), "cy", Moment.epoch())
+  order
+}
+
+test "an order is cut once, after it's approved" {
+  var early = surveyed(:annealed), late = cut(:annealed)
+  expect early.record_cut(some([]), "cy", Moment.epoch()) fails :not_approved
+  expect late.record_cut(some([]), "cy", Moment.epoch()) fails :already_cut
+}
+
+test "nothing about a cut tempered unit can be changed" (details: Details) {
+  var order = cut(:tempered)
+  expect order.amend(details, :shop) fails :frozen
+  expect order.correct(details.opening, "sue") fails :frozen
+  expect order == cut(:tempered)
+}
+
+test "any other cut pane can only be trimmed, and its record changes when it's cut again" {
+  glass = each(Glass.annealed, :laminated)
+  var order = cut(glass), taller = window()
+  taller.size.height_mm += 1
+  expect order.correct(taller, "sue") fails :needs_remake
+  expect order.amend(window_of(:tempered), :shop) fails :needs_remake
+
+  order.correct(window(990), "sue")
+  expect order.stage is :surveyed and order.pane == cut(glass).pane
+  expect order.correct(window(1001), "sue") fails :needs_remake
+
+  order.approve(some([]))
+  order.record_cut(some([]), "cy", Moment.epoch())
+  expect order.pane?.measurer == :person("sue") and order.pane?.size == window(990).size
+}

@@ -4,8 +4,8 @@ import server/http { Request, Response, SignedIn }
 import server/verbs { Verbs }
 import ./access
 import ./hazard
-import ./opening { Opening }
-import ./order { Details, Order, Stage }
+import ./opening { Dimensions, Opening }
+import ./order { Details, Order, Pane, Stage }
 import ./paging { Page, PageSize }
 import ./person { Actor }
 import ./refusal { Refusal }
@@ -19,6 +19,18 @@ pub fn add_routes(edit router: http.Router<Text>) {
   router.write("POST /orders/:id/confirm", confirm)
   router.write("POST /orders/:id/correct", correct)
   router.write("POST /orders/:id/approve", approve)
+  router.write("POST /orders/:id/cut", cut)
+}
+
+data PaneReply is Json { size: Dimensions, measurer: Text, cutter: Text, cut_at: Moment }
+
+fn pane_reply(pane: Pane) -> PaneReply {
+  PaneReply {
+    size: pane.size,
+    measurer: pane.measurer.id(),
+    cutter: pane.cutter,
+    cut_at: pane.cut_at,
+  }
 }
 
 data OrderReply is Json {
@@ -30,6 +42,7 @@ data OrderReply is Json {
   measurer: Text,
   surveyor: Text?,
   hazards: List<Text>,  // under the rules as they are now
+  pane: PaneReply?,
 }
 
 fn reply_for(state: State, id: Str, shown: Order) -> OrderReply {
@@ -42,6 +55,7 @@ fn reply_for(state: State, id: Str, shown: Order) -> OrderReply {
     measurer: shown.measurer.id(),
     surveyor: shown.surveyor,
     hazards: hazard.names_of_hazards(state.hazard_rules else [], shown.details.opening),
+    pane: shown.pane.map(pane_reply),
   }
 }
 
@@ -128,5 +142,12 @@ fn approve(caller: SignedIn<Text>, request: Request, id: Str, body: Seen) -> Res
   database.write(request, caller, (state, tx) => {
     (actor, rules) = (access.writer(tx, :approve), state.hazard_rules)
     take_step(edit state, actor, id, body.revision, it => it.approve(rules))
+  })
+}
+
+fn cut(caller: SignedIn<Text>, request: Request, id: Str, body: Seen) -> Response {
+  database.write(request, caller, (state, tx) => {
+    (cutter, rules) = (access.writer(tx, :cut), state.hazard_rules)
+    take_step(edit state, cutter, id, body.revision, it => it.record_cut(rules, cutter.id, tx.now))
   })
 }

@@ -10,6 +10,10 @@ pub table Refusal    | message: Literal {
   already_approved   | "The order has already been approved."
   no_hazard_rules    | "The shop has to supply its hazard rules first."
   needs_safety_glass | "The opening is in a hazard zone, so it needs tempered or laminated glass."
+  not_approved       | "The order has to be approved before it's cut."
+  already_cut        | "The order has already been cut."
+  frozen             | "A tempered unit has been cut for this order, so any change means a remake."
+  needs_remake       | "The pane has been cut, so it can't become larger or another kind of glass."
 }
 
 pub fn Refusal.error(self) -> error.Error { error.conflict("{@message}", code: "{self}") }

@@ -65,3 +65,12 @@ pub fn Hired.amend(self, id: Str, details: Details) -> Reply {
 pub fn Hired.correct(self, id: Str, opening: Opening) -> Reply {
   @client.post("/orders/{id}/correct", seen(id).put("opening", opening).finish())
 }
+
+// Takes a new order of Ann's as far as its approval, and returns its id.
+pub fn Shop.approved_order(self, details: Details) -> Text {
+  expect @cy.set_rules(door_rule).status() == 200
+  id = @ann.submit(details)
+  expect @sue.step(id, "confirm").status() == 200
+  expect @cy.step(id, "approve").status() == 200
+  id
+}

@@ -62,6 +62,10 @@ pub State is saved_state.Stored {
     kept_own_orders = tx.keeps_rule("an order stays with its installer", own_orders)
     proved require kept_own_orders
 
+    frozen = orders.all_changes(before.orders, (_, was, now) => stays_frozen(was, now))
+    kept_frozen = tx.keeps_rule("a cut tempered unit's order is frozen", frozen)
+    proved require kept_frozen
+
     true_measurer =
       orders.all_changes(before.orders, (_, was, now) => has_true_measurer(tx, was, now))
     kept_true_measurer =
@@ -82,6 +86,11 @@ pub State is saved_state.Stored {
     safe = orders.all_changes(before.orders, (_, _, now) => has_safe_glass(hazard_rules, now))
     kept_safe = tx.keeps_rule("a hazard zone gets safety glass", safe)
     proved require kept_safe
+
+    true_cut = orders.all_changes(before.orders, (_, was, now) => has_true_cut(tx, was, now))
+    kept_true_cut =
+      tx.keeps_rule("a cut is by the shop, to the details that were approved", true_cut)
+    proved require kept_true_cut
 
     // A request may break this rule, so it has a message and isn't proved.
     within_quota = tx.role != Role.installer.rank
@@ -104,6 +113,12 @@ fn is_own_order(tx: Tx, was: Order?, now: Order?) -> Bool {
   order = now else return false
   if was is some(earlier) and earlier.installer != order.installer { return false }
   tx.role != Role.installer.rank or order.installer == tx.user_id
+}
+
+fn stays_frozen(was: Order?, now: Order?) -> Bool {
+  earlier = was else return true
+  if earlier.pane?.glass != :tempered { return true }
+  now is some(order) and order.details == earlier.details and order.pane == earlier.pane
 }
 
 fn has_true_measurer(tx: Tx, was: Order?, now: Order?) -> Bool {
@@ -136,10 +151,22 @@ fn has_true_approval(tx: Tx, was: Order?, now: Order?) -> Bool {
 // `is_hazard_zone` is shared with the routes, and has claims of its own.
 fn has_safe_glass(rules: HazardRules?, now: Order?) -> Bool {
   order = now else return true
-  if order.stage is not :approved { return true }
+  if order.stage is not :approved | :cut { return true }
   known = rules else return false
   order.details.glass is :tempered | :laminated
     or not hazard.is_hazard_zone(known, order.details.opening)
+}
+
+fn has_true_cut(tx: Tx, was: Order?, now: Order?) -> Bool {
+  order = now else return true
+  if order.stage is not :cut { return order.pane == was?.pane }
+  (earlier, pane) = (was else return false, order.pane else return false)
+  is_shop(tx)
+    and earlier.stage is :approved
+    and earlier.details == order.details
+    and pane.size == earlier.details.opening.size
+    and pane.glass == earlier.details.glass
+    and pane.measurer == earlier.measurer
 }
 
 fn is_shop(tx: Tx) -> Bool { tx.role == Role.staff.rank or tx.role == Role.owner.rank }

@@ -1,8 +1,8 @@
 // These tests break each rule in `State.rules` on purpose. The routes never do, so nothing else
 // would notice if a rule were weakened or removed.
 import ./hazard { HazardRule }
-import ./order { Details }
-import ./samples { door, window_of }
+import ./order { Details, Pane }
+import ./samples { door, size, window_of }
 
 // Returns the name of the first rule that this edit breaks. Each role's name is also its user's id.
 fn broken_rule(before: State, role: Role, make_edit: fn(edit State)) -> Text? {
@@ -101,4 +101,45 @@ test "a hazard zone gets safety glass" {
   var without_rules = State {}
   without_rules.orders.put("o", surveyed)
   expect broken_rule(without_rules, :staff, state => state.orders.put("o", approved)) == rule
+}
+
+fn as_cut(order: Order) -> Order {
+  Details { opening, glass } = order.details
+  pane = Pane {
+    size: opening.size,
+    glass,
+    measurer: order.measurer,
+    cutter: "staff",
+    cut_at: Moment.epoch(),
+  }
+
+  Order { ..order, stage: :cut, pane }
+}
+
+test "a hazard zone isn't cut in ordinary glass" {
+  approved_door = Order { ..plain_door, stage: :approved }
+  expect broken_by(:staff, approved_door, as_cut(approved_door))
+    == "a hazard zone gets safety glass"
+}
+
+test "a cut is by the shop, to the details that were approved" {
+  rule = "a cut is by the shop, to the details that were approved"
+  cut = as_cut(approved)
+  pane = cut.pane else panic("it was cut")
+  expect broken_by(:staff, approved, cut) is none
+  expect broken_by(:installer, approved, cut) == rule
+  expect broken_by(:staff, surveyed, cut) == rule
+  expect broken_by(:staff, approved, Order { ..cut, pane: Pane { ..pane, size: size(990) } })
+    == rule
+  expect broken_by(:staff, approved, Order { ..cut, pane: Pane { ..pane, measurer: :shop } })
+    == rule
+  trimmable = Order { ..surveyed, details: window_of(:annealed) }
+  expect broken_by(:staff, as_cut(trimmable), trimmable) == rule
+}
+
+test "a cut tempered unit's order is frozen" {
+  rule = "a cut tempered unit's order is frozen"
+  cut = as_cut(approved)
+  expect broken_by(:owner, cut, Order { ..cut, details: window_of(:tempered, 990) }) == rule
+  expect broken_by(:owner, cut, approved) == rule
 }
