@@ -64,6 +64,7 @@ test "an order is seen by its installer, surveyors and the shop, and by nobody e
     id = ann.submit(window_of(:annealed))
     expect ann.order(id).json_at("details") == json.encode(window_of(:annealed))
     expect ann.order(id).text_at("measurer") == ann.id
+    expect ann.order(id).json_at("price") == "72.00"
 
     list = each("/orders", "/orders?stage=submitted")
     for client in [ann.client, sue.client, cy.client, owner()] {

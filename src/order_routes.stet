@@ -3,6 +3,7 @@ import json { Json }
 import server/http { Request, Response, SignedIn }
 import server/verbs { Verbs }
 import ./access
+import ./glass { Money }
 import ./hazard
 import ./opening { Dimensions, Opening }
 import ./order { Details, Order, Pane, Stage }
@@ -39,6 +40,7 @@ data OrderReply is Json {
   stage: Stage,
   installer: Text,
   details: Details,
+  price: Money,
   measurer: Text,
   surveyor: Text?,
   hazards: List<Text>,  // under the rules as they are now
@@ -52,6 +54,7 @@ fn reply_for(state: State, id: Str, shown: Order) -> OrderReply {
     stage: shown.stage,
     installer: shown.installer,
     details: shown.details,
+    price: shown.details.glass.price(shown.details.opening.size),
     measurer: shown.measurer.id(),
     surveyor: shown.surveyor,
     hazards: hazard.names_of_hazards(state.hazard_rules else [], shown.details.opening),
