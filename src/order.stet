@@ -10,7 +10,7 @@ import ./refusal { Refusal }
 pub data Details { opening: Opening, glass: Glass }
 pub Details is Json
 
-pub type Stage = submitted | surveyed | approved | cut
+pub type Stage = submitted | surveyed | approved | cut | remade
 pub Stage is Json
 
 // What the shop cut a pane to. An order that's waiting for a trim has other details than these, so
@@ -24,11 +24,13 @@ pub data Order {
   stage: Stage = :submitted,
   surveyor: Text? = none,  // whoever checked the opening that's in `details`
   pane: Pane? = none,      // the latest cut
-  revision: Int = 1,       // goes up with each step
+  replaces: Text? = none,  // the order that this is a remake of
+  replaced_by: Text? = none,
+  revision: Int = 1,  // goes up with each step
 }
-  where surveyor is not none or stage is :submitted,
+  where surveyor is not none or stage is :submitted | :remade,
     // A tempered pane is never trimmed, so its order never goes back to an earlier stage.
-    pane?.glass != :tempered or stage is :cut
+    pane?.glass != :tempered or stage is :cut | :remade
 
 pub fn submit(installer: Str, details: Details) -> Order {
   Order { installer, details, measurer: :person(installer) }
@@ -81,6 +83,25 @@ pub fn Order.record_cut(edit self, rules: HazardRules?, cutter: Str, now: Moment
   @stage = :cut
 }
 
+// Closes this order, whose id is `id`, and returns the one that replaces it. That's revised from
+// this one as an amendment would be, so the shop is responsible for its size if that's new.
+pub fn Order.close_for_remake(edit self, id: Str, replacement_id: Str, details: Details) -> Order {
+  if @stage is :remade { fail Refusal.already_remade }
+  @stage = :remade
+  @replaced_by = replacement_id
+
+  var replacement = Order {
+    installer: @installer,
+    details: @details,
+    measurer: @measurer,
+    surveyor: @surveyor,
+    replaces: id,
+  }
+
+  replacement.revise(details, :shop)
+  replacement
+}
+
 // A shop that has supplied no rules yet hasn't said that any opening is safe.
 fn Order.check_safety(self, rules: HazardRules?) {
   known = rules else fail Refusal.no_hazard_rules
@@ -92,6 +113,7 @@ fn Order.check_safety(self, rules: HazardRules?) {
 // A tempered pane can't be altered at all. Any other can be trimmed, which takes the order through
 // its survey, approval and cutting again.
 fn Order.check_change(self, details: Details) {
+  if @stage is :remade { fail Refusal.already_remade }
   if @pane is some(pane) {
     if pane.glass is :tempered { fail Refusal.frozen }
     if details.glass != pane.glass or not pane.size.can_be_trimmed_to(details.opening.size) {

@@ -87,3 +87,19 @@ test "any other cut pane can only be trimmed, and its record changes when it's c
   order.record_cut(some([]), "cy", Moment.epoch())
   expect order.pane?.measurer == :person("sue") and order.pane?.size == window(990).size
 }
+
+test "a replacement keeps the survey and the measurer only as far as the opening is the same" {
+  var miscut = cut(:tempered), mismeasured = cut(:tempered)
+  same = miscut.close_for_remake("old", "new", window_of(:tempered))
+  expect same.stage is :surveyed and same.measurer == :person("ann") and same.pane is none
+
+  wider = mismeasured.close_for_remake("old", "new", window_of(:tempered, 1100))
+  expect wider.stage is :submitted and wider.measurer == :shop
+}
+
+test "an order that has been remade is closed" {
+  var order = cut(:annealed)
+  _ = order.close_for_remake("old", "new", window_of(:annealed))
+  expect order.close_for_remake("old", "newer", window_of(:annealed)) fails :already_remade
+  expect order.amend(window_of(:annealed, 990), :shop) fails :already_remade
+}

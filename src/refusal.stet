@@ -14,6 +14,9 @@ pub table Refusal    | message: Literal {
   already_cut        | "The order has already been cut."
   frozen             | "A tempered unit has been cut for this order, so any change means a remake."
   needs_remake       | "The pane has been cut, so it can't become larger or another kind of glass."
+  not_cut            | "Nothing has been cut for this order, so amend it instead."
+  already_remade     | "The order has been remade. Use its replacement."
+  pane_fits          | "The pane fits and nothing else has changed, so it needs no remake."
 }
 
 pub fn Refusal.error(self) -> error.Error { error.conflict("{@message}", code: "{self}") }

@@ -1,0 +1,54 @@
+// Who pays for a remake, and how much.
+import ./blame { Cause, Inspection }
+import ./glass { Money }
+import ./opening { Dimensions, Opening }
+import ./order { Details, Order }
+import ./person { Party }
+import ./refusal { Refusal }
+
+pub data Debit {
+  payer: Party,
+  amount: Money,
+  cause: Cause,
+  cut_to: Dimensions,
+  found: Inspection,
+  debited_at: Moment,
+}
+
+// Returns the debit for remaking this order to the `wanted` details. The amount is the price of the
+// pane that's wasted, so nobody pays extra because its replacement is larger or of better glass.
+pub fn for_remake(original: Order, wanted: Details, found: Inspection, now: Moment) -> Debit {
+  // A pane that doesn't fit can always be remade.
+  claim if original.pane is some(cut) and blame.cause_of_misfit(cut.size, found) is not none {
+    succeeds
+  }
+
+  pane = original.pane else fail Refusal.not_cut
+  misfit = blame.cause_of_misfit(pane.size, found)
+  is_resized = found.opening_was_altered and found.opening != pane.size
+  if misfit is none and not is_resized and not differ_beyond_size(original.details, wanted) {
+    fail Refusal.pane_fits
+  }
+
+  cause = misfit else :change
+  payer: Party = match cause {
+    :miscut => :shop
+    :mismeasured => pane.measurer
+    :change => :person(original.installer)
+  }
+
+  Debit {
+    payer,
+    amount: pane.glass.price(pane.size),
+    cause,
+    cut_to: pane.size,
+    found,
+    debited_at: now,
+  }
+}
+
+// Measuring an opening again seldom gives quite the same size, and that alone isn't a change to
+// charge the installer for.
+fn differ_beyond_size(a: Details, b: Details) -> Bool {
+  a.glass != b.glass or Opening { ..a.opening, size: b.opening.size } != b.opening
+}
