@@ -15,19 +15,20 @@ pub type Action =
   | survey
   | approve
   | cut
+  | remake
   | see_hazard_rules
   | set_hazard_rules
 
 table may(role: Role, action: Action) -> Bool {
-  :staff or :owner               | :see_people                           => true
-  :owner                         | :manage_people                        => true
-  :installer                     | :submit                               => true
-  _                              | :see_orders                           => true
-  :installer or :staff or :owner | :amend                                => true
-  :surveyor                      | :survey                               => true
-  _                              | :see_hazard_rules                     => true
-  :staff or :owner               | :set_hazard_rules or :approve or :cut => true
-  _                              | _                                     => false
+  :staff or :owner               | :see_people       => true
+  :owner                         | :manage_people    => true
+  :installer                     | :submit           => true
+  _                              | :see_orders       => true
+  :installer or :staff or :owner | :amend            => true
+  :surveyor                      | :survey           => true
+  _                              | :see_hazard_rules => true
+  :staff or :owner               | :set_hazard_rules or :approve or :cut or :remake => true
+  _                              | _                 => false
 }
 
 // Returns who is asking, or fails with 403 if their role may not take this action.

@@ -2,7 +2,7 @@
 import json
 import server/scenarios { anonymous, kill, start }
 import ./order { Details }
-import ./samples { door, window, window_of }
+import ./samples { door, size, window, window_of }
 import ./scenes { door_rule, hire, open_shop, owner, Shop, refusal, server_settings, with_token }
 
 with scenarios
@@ -188,5 +188,41 @@ test "a new hazard rule stops an approved order from being cut in ordinary glass
     id = shop.approved_order(window_of(:annealed))
     _ = shop.cy.set_rules(`[{"name":"low","max_sill_mm":900}]`)
     expect refusal(shop.cy.step(id, "cut")) == "409 needs_safety_glass"
+  })
+}
+
+test "a wrong size is debited once, and its replacement starts from the survey" {
+  with_server(() => {
+    shop = open_shop()
+    Shop { ann, sue, cy, .. } = shop
+    (id, wider) = (shop.approved_order(window_of(:tempered)), window_of(:tempered, 1100))
+    expect refusal(cy.remake(id, wider, size(1000))) == "409 not_cut"
+    _ = cy.step(id, "cut")
+    expect refusal(cy.remake(id, window_of(:tempered), size(1000))) == "409 pane_fits"
+    expect ann.remake(id, wider, size(990)).status() == 403
+    expect sue.remake(id, wider, size(990)).status() == 403
+
+    remade = cy.remake(id, wider, size(1000))
+    expect remade.text_at("debit.payer") == ann.id and remade.json_at("debit.amount") == "144.00"
+    expect refusal(cy.remake(id, wider, size(1000))) == "409 already_remade"
+
+    expect ann.order(id).json_at("details") == json.encode(window_of(:tempered))
+    replacement = ann.order(ann.order(id).text_at("replaced_by"))
+    expect replacement.text_at("stage") == "submitted" and replacement.text_at("replaces") == id
+  })
+}
+
+test "each remake in a chain is charged for its own mistake" {
+  with_server(() => {
+    shop = open_shop()
+    Shop { sue, cy, .. } = shop
+    first = cy.remake(shop.cut_order(window_of(:tempered)), window_of(:tempered), size(990))
+    expect first.text_at("debit.payer") == "shop" and first.text_at("debit.cause") == "miscut"
+
+    id = first.text_at("replacement.id")
+    _ = sue.correct(id, window(1050))
+    _ = cy.step(id, "approve")
+    _ = cy.step(id, "cut")
+    expect cy.remake(id, window_of(:tempered), size(1050)).text_at("debit.payer") == sue.id
   })
 }

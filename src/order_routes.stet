@@ -1,8 +1,11 @@
-// The routes that take an order from its submission to its cutting.
+// The routes that take an order from its submission to its cutting, and remake it.
 import json { Json }
 import server/http { Request, Response, SignedIn }
 import server/verbs { Verbs }
 import ./access
+import ./blame { Inspection }
+import ./debit
+import ./debit_routes { DebitReply }
 import ./glass { Money }
 import ./hazard
 import ./opening { Dimensions, Opening }
@@ -21,6 +24,7 @@ pub fn add_routes(edit router: http.Router<Text>) {
   router.write("POST /orders/:id/correct", correct)
   router.write("POST /orders/:id/approve", approve)
   router.write("POST /orders/:id/cut", cut)
+  router.write("POST /orders/:id/remake", remake)
 }
 
 data PaneReply is Json { size: Dimensions, measurer: Text, cutter: Text, cut_at: Moment }
@@ -45,6 +49,8 @@ data OrderReply is Json {
   surveyor: Text?,
   hazards: List<Text>,  // under the rules as they are now
   pane: PaneReply?,
+  replaces: Text?,
+  replaced_by: Text?,
 }
 
 fn reply_for(state: State, id: Str, shown: Order) -> OrderReply {
@@ -59,6 +65,8 @@ fn reply_for(state: State, id: Str, shown: Order) -> OrderReply {
     surveyor: shown.surveyor,
     hazards: hazard.names_of_hazards(state.hazard_rules else [], shown.details.opening),
     pane: shown.pane.map(pane_reply),
+    replaces: shown.replaces,
+    replaced_by: shown.replaced_by,
   }
 }
 
@@ -99,8 +107,15 @@ fn submit(caller: SignedIn<Text>, request: Request, details: Details) -> Respons
   })
 }
 
-// Takes one step with an order, saves it and returns it. The caller names the revision that they
+// Returns an order's next revision, for the caller to change and save. They name the one that they
 // looked at, so that nobody vouches for, or cuts to, details that have since been changed.
+fn next_revision(state: State, actor: Actor, id: Str, seen: Int) -> Order {
+  current = access.find_order(state, actor, id)
+  if current.revision != seen { fail Refusal.stale_revision.error() }
+  Order { ..current, revision: seen + 1 }
+}
+
+// Takes one step with an order, saves it and responds with it.
 fn take_step(
   edit state: State,
   actor: Actor,
@@ -108,10 +123,8 @@ fn take_step(
   revision: Int,
   step: fn(edit Order) fails Refusal,
 ) -> Response {
-  var changed = access.find_order(state, actor, id)
-  if changed.revision != revision { fail Refusal.stale_revision.error() }
+  var changed = next_revision(state, actor, id, revision)
   step(edit changed) catch refusal { fail refusal.error() }
-  changed.revision += 1
   state.orders.put(id, changed)
   http.json_of(200, reply_for(state, id, changed))
 }
@@ -152,5 +165,39 @@ fn cut(caller: SignedIn<Text>, request: Request, id: Str, body: Seen) -> Respons
   database.write(request, caller, (state, tx) => {
     (cutter, rules) = (access.writer(tx, :cut), state.hazard_rules)
     take_step(edit state, cutter, id, body.revision, it => it.record_cut(rules, cutter.id, tx.now))
+  })
+}
+
+// `details` are the replacement's, so their size is the one that the opening really takes.
+data RemakeRequest is Json {
+  revision: Int,
+  details: Details,
+  measured_pane: Dimensions,
+  opening_was_altered: Bool = false,
+}
+
+data RemakeReply is Json { replacement: OrderReply, debit: DebitReply }
+
+fn remake(caller: SignedIn<Text>, request: Request, id: Str, body: RemakeRequest) -> Response {
+  RemakeRequest { revision, details, measured_pane, opening_was_altered } = body
+  found = Inspection { pane: measured_pane, opening: details.opening.size, opening_was_altered }
+  database.write(request, caller, (state, tx) => {
+    var original = next_revision(state, access.writer(tx, :remake), id, revision)
+    replacement_id = tx.new_id()
+    replacement = original.close_for_remake(id, replacement_id, details) catch refusal {
+      fail refusal.error()
+    }
+
+    charge = debit.for_remake(original, details, found, tx.now) catch refusal {
+      fail refusal.error()
+    }
+
+    state.orders.put(id, original)
+    state.orders.insert(replacement_id, replacement)
+    state.debits.insert(id, charge)
+    http.json_of(201, RemakeReply {
+      replacement: reply_for(state, replacement_id, replacement),
+      debit: debit_routes.reply_for(id, charge),
+    })
   })
 }

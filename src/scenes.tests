@@ -1,7 +1,7 @@
 // Helpers for the tests that run the real server on a simulated network, disk and clock.
 import json
 import server/scenarios { Reply, TestClient, as_user }
-import ./opening { Opening }
+import ./opening { Dimensions, Opening }
 import ./order { Details }
 
 const owner_token = "a-long-token-for-the-owner"
@@ -73,4 +73,18 @@ pub fn Shop.approved_order(self, details: Details) -> Text {
   expect @sue.step(id, "confirm").status() == 200
   expect @cy.step(id, "approve").status() == 200
   id
+}
+
+pub fn Shop.cut_order(self, details: Details) -> Text {
+  id = @approved_order(details)
+  expect @cy.step(id, "cut").status() == 200
+  id
+}
+
+pub fn remake_body(id: Str, details: Details, measured_pane: Dimensions) -> Text {
+  seen(id).put("details", details).put("measured_pane", measured_pane).finish()
+}
+
+pub fn Hired.remake(self, id: Str, details: Details, measured_pane: Dimensions) -> Reply {
+  @client.post("/orders/{id}/remake", remake_body(id, details, measured_pane))
 }

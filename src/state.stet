@@ -2,6 +2,8 @@
 import error
 import server/saved_state { Tx }
 import server/store
+import ./blame
+import ./debit { Debit }
 import ./hazard { HazardRules }
 import ./order { Order, Stage }
 import ./person { Party, Person, Role }
@@ -31,7 +33,8 @@ pub OrderIndexes is store.Indexes<Text, Order> {
 pub type State {
   pub people: store.Table<Text, Person, store.InMemory, PersonIndexes> = store.Table(),
   pub orders: store.Table<Text, Order, store.InMemory, OrderIndexes> = store.Table(),
-  pub hazard_rules: HazardRules? = none,  // none until the shop supplies them
+  pub debits: store.Table<Text, Debit> = store.Table(),  // by the id of the order that was remade
+  pub hazard_rules: HazardRules? = none,                 // none until the shop supplies them
 }
 
 pub State is store.Tables
@@ -48,7 +51,7 @@ pub State is saved_state.Stored {
   // This runs after every change, and nothing is saved if a rule is broken.
   fn rules(before: State, after: State, edit tx: Tx) {
     // A new table won't compile until it's listed here.
-    State { people, orders, hazard_rules } = after
+    State { people, orders, debits, hazard_rules } = after
 
     by_owner = people.all_changes(before.people, (_, _, _) => tx.role == Role.owner.rank)
     kept_by_owner = tx.keeps_rule("only the owner manages people", by_owner)
@@ -58,7 +61,10 @@ pub State is saved_state.Stored {
     kept_by_shop = tx.keeps_rule("only the shop sets the hazard rules", by_shop)
     proved require kept_by_shop
 
-    own_orders = orders.all_changes(before.orders, (_, was, now) => is_own_order(tx, was, now))
+    own_orders = orders.all_changes(
+      before.orders,
+      (_, was, now) => is_own_order(tx, was else before.original_of(now), now),
+    )
     kept_own_orders = tx.keeps_rule("an order stays with its installer", own_orders)
     proved require kept_own_orders
 
@@ -66,13 +72,18 @@ pub State is saved_state.Stored {
     kept_frozen = tx.keeps_rule("a cut tempered unit's order is frozen", frozen)
     proved require kept_frozen
 
-    true_measurer =
-      orders.all_changes(before.orders, (_, was, now) => has_true_measurer(tx, was, now))
+    true_measurer = orders.all_changes(
+      before.orders,
+      (_, was, now) => has_true_measurer(tx, was else before.original_of(now), now),
+    )
     kept_true_measurer =
       tx.keeps_rule("whoever supplies a size is responsible for it", true_measurer)
     proved require kept_true_measurer
 
-    true_survey = orders.all_changes(before.orders, (_, was, now) => has_true_survey(tx, was, now))
+    true_survey = orders.all_changes(
+      before.orders,
+      (_, was, now) => has_true_survey(tx, was else before.original_of(now), now),
+    )
     kept_true_survey =
       tx.keeps_rule("a survey is by a surveyor, of the opening as it is", true_survey)
     proved require kept_true_survey
@@ -92,6 +103,24 @@ pub State is saved_state.Stored {
       tx.keeps_rule("a cut is by the shop, to the details that were approved", true_cut)
     proved require kept_true_cut
 
+    remakes_debited =
+      orders.all_changes(before.orders, (id, was, now) => is_true_remake(after, id, was, now))
+    kept_remakes_debited = tx.keeps_rule("an order is remade once, with a debit", remakes_debited)
+    proved require kept_remakes_debited
+
+    right_debits = debits.all_changes(before.debits, (id, was, now) => {
+      was is not none
+        or (is_shop(tx) and is_right_debit(before.orders.get(id), orders.get(id), now))
+    })
+
+    kept_right_debits =
+      tx.keeps_rule("a debit is for a remake, to whoever was responsible", right_debits)
+    proved require kept_right_debits
+
+    fixed_debits = debits.all_old_rows(before.debits, _ => false)
+    kept_fixed_debits = tx.keeps_rule("a debit is never changed or removed", fixed_debits)
+    proved require kept_fixed_debits
+
     // A request may break this rule, so it has a message and isn't proved.
     within_quota = tx.role != Role.installer.rank
       or orders.size() == before.orders.size()
@@ -103,6 +132,9 @@ pub State is saved_state.Stored {
     )
   }
 }
+
+// A remake's new order is judged as a change to the one that it replaces.
+fn State.original_of(self, order: Order?) -> Order? { @orders.get(try order?.replaces) }
 
 // The functions below are each given a row as it `was` before a change and as it is `now`, with
 // none for a row that's missing. They don't call the code that makes the changes, so that one slip
@@ -167,6 +199,33 @@ fn has_true_cut(tx: Tx, was: Order?, now: Order?) -> Bool {
     and pane.size == earlier.details.opening.size
     and pane.glass == earlier.details.glass
     and pane.measurer == earlier.measurer
+}
+
+// A remade order is final and has a debit, and it's the only way to get a replacement.
+fn is_true_remake(after: State, id: Str, was: Order?, now: Order?) -> Bool {
+  if was?.stage == :remade { return false }
+  order = now else return true
+  if order.stage is :remade and not after.debits.has(id) { return false }
+  if was is some(earlier) { return order.replaces == earlier.replaces }
+  order.replaces is none
+    or (after.original_of(order) is some(original)
+      and original.stage is :remade
+      and original.replaced_by == id)
+}
+
+// `was` and `now` are the debit's order. `cause_of_misfit` and `price` are shared with the routes,
+// and have claims of their own.
+fn is_right_debit(was: Order?, now: Order?, added: Debit?) -> Bool {
+  (order, debit) = (was else return false, added else return false)
+  pane = order.pane else return false
+  is_right_payer = match blame.cause_of_misfit(pane.size, debit.found) {
+    some(:miscut) => debit.payer is :shop
+    some(:mismeasured) => debit.payer == pane.measurer
+    some(:change) | none => debit.payer == :person(order.installer)
+  }
+
+  is_being_remade = order.stage is not :remade and now?.stage == :remade
+  is_being_remade and is_right_payer and debit.amount == pane.glass.price(pane.size)
 }
 
 fn is_shop(tx: Tx) -> Bool { tx.role == Role.staff.rank or tx.role == Role.owner.rank }

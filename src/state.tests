@@ -1,5 +1,6 @@
 // These tests break each rule in `State.rules` on purpose. The routes never do, so nothing else
 // would notice if a rule were weakened or removed.
+import ./blame { Inspection }
 import ./hazard { HazardRule }
 import ./order { Details, Pane }
 import ./samples { door, size, window_of }
@@ -142,4 +143,68 @@ test "a cut tempered unit's order is frozen" {
   cut = as_cut(approved)
   expect broken_by(:owner, cut, Order { ..cut, details: window_of(:tempered, 990) }) == rule
   expect broken_by(:owner, cut, approved) == rule
+}
+
+// Ann's 1000 mm pane was cut well, and the opening takes 1100 mm.
+const fair_debit = Debit {
+  payer: :person("installer"),
+  amount: 144.00,
+  cause: :mismeasured,
+  cut_to: size(1000),
+  found: Inspection { pane: size(1000), opening: size(1100), opening_was_altered: false },
+  debited_at: Moment.epoch(),
+}
+
+const replacement = Order { ..surveyed, replaces: "o" }
+
+fn with_cut_order() -> State {
+  var state = State {}
+  state.orders.put("o", as_cut(approved))
+  state
+}
+
+fn save_remake(edit state: State, debit: Debit?) {
+  state.orders.put("o", Order { ..as_cut(approved), stage: :remade, replaced_by: "r" })
+  state.orders.put("r", replacement)
+  if debit is some(charge) { state.debits.put("o", charge) }
+}
+
+fn with_remake() -> State {
+  var state = with_cut_order()
+  save_remake(edit state, fair_debit)
+  state
+}
+
+test "an order is remade once, with a debit" {
+  rule = "an order is remade once, with a debit"
+  expect broken_rule(with_cut_order(), :staff, state => save_remake(edit state, fair_debit)) is none
+  expect broken_rule(with_cut_order(), :staff, state => save_remake(edit state, none)) == rule
+  expect broken_rule(with_remake(), :staff, state => state.orders.put("second", replacement))
+    == rule
+  expect broken_rule(with_remake(), :staff, state => {
+    _ = state.orders.update("o", it => { it.replaced_by = "second" })
+  }) == rule
+}
+
+test "a debit is for a remake, to whoever was responsible" {
+  rule = "a debit is for a remake, to whoever was responsible"
+  unfair = each(
+    Debit { ..fair_debit, payer: :person("surveyor") },
+    Debit { ..fair_debit, payer: :shop },
+    Debit { ..fair_debit, amount: 144.01 },
+    Debit { ..fair_debit, found: Inspection { ..fair_debit.found, pane: size(990) } },
+  )
+  expect broken_rule(with_cut_order(), :staff, state => save_remake(edit state, unfair)) == rule
+  expect broken_rule(with_cut_order(), :staff, state => state.debits.put("o", fair_debit)) == rule
+  expect broken_rule(with_cut_order(), :installer, state => save_remake(edit state, fair_debit))
+    == rule
+}
+
+test "a debit is never changed or removed" {
+  rule = "a debit is never changed or removed"
+  expect broken_rule(with_remake(), :owner, state => state.debits.remove("o")) == rule
+  expect broken_rule(with_remake(), :owner, state => state.debits.put("o", Debit {
+    ..fair_debit,
+    amount: 288.00,
+  })) == rule
 }
