@@ -2,8 +2,9 @@
 import error
 import server/http { SignedIn }
 import server/saved_state { Tx }
+import ./debit { Debit }
 import ./order { Order }
-import ./person { Actor, Role }
+import ./person { Actor, Party, Role }
 import ./state { State }
 
 pub type Action =
@@ -16,19 +17,20 @@ pub type Action =
   | approve
   | cut
   | remake
+  | see_debits
   | see_hazard_rules
   | set_hazard_rules
 
 table may(role: Role, action: Action) -> Bool {
-  :staff or :owner               | :see_people       => true
-  :owner                         | :manage_people    => true
-  :installer                     | :submit           => true
-  _                              | :see_orders       => true
-  :installer or :staff or :owner | :amend            => true
-  :surveyor                      | :survey           => true
-  _                              | :see_hazard_rules => true
+  :staff or :owner               | :see_people                => true
+  :owner                         | :manage_people             => true
+  :installer                     | :submit                    => true
+  _                              | :see_orders or :see_debits => true
+  :installer or :staff or :owner | :amend                     => true
+  :surveyor                      | :survey                    => true
+  _                              | :see_hazard_rules          => true
   :staff or :owner               | :set_hazard_rules or :approve or :cut or :remake => true
-  _                              | _                 => false
+  _                              | _                          => false
 }
 
 // Returns who is asking, or fails with 403 if their role may not take this action.
@@ -63,4 +65,27 @@ pub fn find_order(state: State, actor: Actor, id: Str) -> Order {
   }
 
   found
+}
+
+// The shop sees every payer's debits, and anyone else sees only their own.
+fn may_see_debits_of(actor: Actor, payer: Party) -> Bool {
+  actor.party() is :shop or actor.party() == payer
+}
+
+pub fn find_debit(state: State, actor: Actor, id: Str) -> Debit {
+  claim if succeeds and actor.role is :installer | :surveyor { result.payer == :person(actor.id) }
+
+  found = error.found(state.debits.get(id))
+  if not may_see_debits_of(actor, found.payer) { fail error.not_found() }
+  found
+}
+
+// Returns the payer with this id. One whom the caller may not ask about gets 404.
+pub fn find_payer(state: State, actor: Actor, id: Str) -> Party {
+  claim if succeeds and actor.role is :installer | :surveyor { result == :person(actor.id) }
+
+  payer: Party = if id == Party.shop.id() { :shop } else { :person(id) }
+  is_known = payer is :shop or state.people.has(id)
+  if not is_known or not may_see_debits_of(actor, payer) { fail error.not_found() }
+  payer
 }

@@ -7,6 +7,7 @@ import system
 import server/config
 import server/http
 import server/saved_state
+import ./debit_routes
 import ./hazard_routes
 import ./order_routes
 import ./people_routes
@@ -17,6 +18,7 @@ fn add_routes(edit router: http.Router<Text>) {
   people_routes.add_routes(edit router)
   hazard_routes.add_routes(edit router)
   order_routes.add_routes(edit router)
+  debit_routes.add_routes(edit router)
   router.health("/healthz", () => true)
 }
 

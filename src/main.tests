@@ -3,7 +3,9 @@ import json
 import server/scenarios { anonymous, kill, start }
 import ./order { Details }
 import ./samples { door, size, window, window_of }
-import ./scenes { door_rule, hire, open_shop, owner, Shop, refusal, server_settings, with_token }
+import ./scenes {
+  door_rule, hire, open_shop, owner, Shop, refusal, server_settings, total_of, with_token,
+}
 
 with scenarios
 
@@ -224,5 +226,23 @@ test "each remake in a chain is charged for its own mistake" {
     _ = cy.step(id, "approve")
     _ = cy.step(id, "cut")
     expect cy.remake(id, window_of(:tempered), size(1050)).text_at("debit.payer") == sue.id
+  })
+}
+
+test "debits add up in their payer's account, which only they and the shop see" {
+  with_server(() => {
+    shop = open_shop()
+    Shop { ann, bo, sue, cy } = shop
+    (id, _) = (shop.debit_ann(), shop.debit_ann())
+    _ = cy.remake(shop.cut_order(window_of(:annealed)), window_of(:annealed), size(990))
+    expect [total_of(ann.id), total_of(sue.id), total_of("shop")] == ["288.00", "0.00", "72.00"]
+    expect ann.client.get("/accounts/{ann.id}/debits").int_at("items.size") == 2
+
+    for path in ["/debits/{id}", "/accounts/{ann.id}", "/accounts/{ann.id}/debits"] {
+      expect [ann, cy, bo, sue].map(it => it.client.get(path).status()) == [200, 200, 404, 404]
+    }
+
+    expect ann.client.get("/accounts/shop").status() == 404
+    expect cy.client.get("/accounts/nobody").status() == 404
   })
 }

@@ -3,6 +3,7 @@ import json
 import server/scenarios { Reply, TestClient, as_user }
 import ./opening { Dimensions, Opening }
 import ./order { Details }
+import ./samples { size, window_of }
 
 const owner_token = "a-long-token-for-the-owner"
 pub const server_settings: List<Text> = ["OWNER_TOKEN={owner_token}"]
@@ -88,3 +89,11 @@ pub fn remake_body(id: Str, details: Details, measured_pane: Dimensions) -> Text
 pub fn Hired.remake(self, id: Str, details: Details, measured_pane: Dimensions) -> Reply {
   @client.post("/orders/{id}/remake", remake_body(id, details, measured_pane))
 }
+
+// Remakes a new order that Ann measured wrong, which costs her 144.00, and returns the debit's id.
+pub fn Shop.debit_ann(self) -> Text {
+  id = @cut_order(window_of(:tempered))
+  @cy.remake(id, window_of(:tempered, 1100), size(1000)).text_at("debit.id")
+}
+
+pub fn total_of(payer_id: Str) -> Text { owner().get("/accounts/{payer_id}").json_at("total") }

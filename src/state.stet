@@ -30,11 +30,19 @@ pub OrderIndexes is store.Indexes<Text, Order> {
   }
 }
 
+pub data DebitIndexes { payer: store.Index<Text> }
+
+pub DebitIndexes is store.Indexes<Text, Debit> {
+  fn add_keys(edit self, _id: Text, debit: Debit) { @payer.add(debit.payer.id()) }
+}
+
 pub type State {
   pub people: store.Table<Text, Person, store.InMemory, PersonIndexes> = store.Table(),
   pub orders: store.Table<Text, Order, store.InMemory, OrderIndexes> = store.Table(),
-  pub debits: store.Table<Text, Debit> = store.Table(),  // by the id of the order that was remade
-  pub hazard_rules: HazardRules? = none,                 // none until the shop supplies them
+  // A debit's key is the id of the order that was remade, so there can't be two.
+  // none until the shop supplies them
+  pub debits: store.Table<Text, Debit, store.InMemory, DebitIndexes> = store.Table(),
+  pub hazard_rules: HazardRules? = none,
 }
 
 pub State is store.Tables
