@@ -18,19 +18,22 @@ pub type Action =
   | cut
   | remake
   | see_debits
+  | dispute
+  | rule_on_disputes
   | see_hazard_rules
   | set_hazard_rules
 
 table may(role: Role, action: Action) -> Bool {
-  :staff or :owner               | :see_people                => true
-  :owner                         | :manage_people             => true
-  :installer                     | :submit                    => true
-  _                              | :see_orders or :see_debits => true
-  :installer or :staff or :owner | :amend                     => true
-  :surveyor                      | :survey                    => true
-  _                              | :see_hazard_rules          => true
+  :staff or :owner               | :see_people                         => true
+  :owner                         | :manage_people or :rule_on_disputes => true
+  :installer                     | :submit                             => true
+  _                              | :see_orders or :see_debits          => true
+  :installer or :staff or :owner | :amend                              => true
+  :surveyor                      | :survey                             => true
+  :installer or :surveyor        | :dispute                            => true
+  _                              | :see_hazard_rules                   => true
   :staff or :owner               | :set_hazard_rules or :approve or :cut or :remake => true
-  _                              | _                          => false
+  _                              | _                                   => false
 }
 
 // Returns who is asking, or fails with 403 if their role may not take this action.

@@ -246,3 +246,32 @@ test "debits add up in their payer's account, which only they and the shop see" 
     expect cy.client.get("/accounts/nobody").status() == 404
   })
 }
+
+test "a payer disputes a debit once, and the owner upholds or waives it" {
+  with_server(() => {
+    (ruling, total, waived) = each(("upheld", "144.00", "0.00"), ("waived", "0.00", "144.00"))
+    shop = open_shop()
+    Shop { ann, bo, cy, .. } = shop
+    path = "/debits/{shop.debit_ann()}"
+    (objection, decision) =
+      (`{"reason":"The frame was moved."}`, json.object().put("ruling", ruling).finish())
+    expect refusal(owner().post("{path}/ruling", decision)) == "409 not_disputed"
+
+    expect [bo, cy, ann].map(it => it.client.post("{path}/dispute", objection).status())
+      == [404, 403, 200]
+    expect refusal(ann.client.post("{path}/dispute", objection)) == "409 already_disputed"
+    expect owner().get("/disputes").text_at("items.0.dispute.reason") == "The frame was moved."
+    expect bo.client.get("/disputes").status() == 403
+    expect total_of(ann.id) == "144.00"
+
+    for other in [ann, cy] {
+      expect other.client.post("{path}/ruling", decision).status() == 403
+    }
+
+    expect owner().post("{path}/ruling", decision).text_at("dispute.ruling") == ruling
+    expect refusal(owner().post("{path}/ruling", decision)) == "409 already_ruled"
+    expect owner().get("/disputes").int_at("items.size") == 0
+    expect total_of(ann.id) == total and total_of("shop") == "0.00"
+    expect ann.client.get("/accounts/{ann.id}").json_at("waived") == waived
+  })
+}

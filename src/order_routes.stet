@@ -197,7 +197,7 @@ fn remake(caller: SignedIn<Text>, request: Request, id: Str, body: RemakeRequest
     state.debits.insert(id, charge)
     http.json_of(201, RemakeReply {
       replacement: reply_for(state, replacement_id, replacement),
-      debit: debit_routes.reply_for(id, charge),
+      debit: debit_routes.reply_for(state, id, charge),
     })
   })
 }

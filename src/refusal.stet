@@ -17,6 +17,9 @@ pub table Refusal    | message: Literal {
   not_cut            | "Nothing has been cut for this order, so amend it instead."
   already_remade     | "The order has been remade. Use its replacement."
   pane_fits          | "The pane fits and nothing else has changed, so it needs no remake."
+  already_disputed   | "The debit has already been disputed."
+  not_disputed       | "The debit hasn't been disputed."
+  already_ruled      | "The dispute has already been settled."
 }
 
 pub fn Refusal.error(self) -> error.Error { error.conflict("{@message}", code: "{self}") }

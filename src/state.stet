@@ -4,6 +4,7 @@ import server/saved_state { Tx }
 import server/store
 import ./blame
 import ./debit { Debit }
+import ./dispute { Dispute }
 import ./hazard { HazardRules }
 import ./order { Order, Stage }
 import ./person { Party, Person, Role }
@@ -36,12 +37,22 @@ pub DebitIndexes is store.Indexes<Text, Debit> {
   fn add_keys(edit self, _id: Text, debit: Debit) { @payer.add(debit.payer.id()) }
 }
 
+pub data DisputeIndexes { unsettled: store.Index<Text> }
+
+pub DisputeIndexes is store.Indexes<Text, Dispute> {
+  fn add_keys(edit self, id: Text, dispute: Dispute) {
+    if dispute.ruling is none { @unsettled.add(id) }
+  }
+}
+
 pub type State {
   pub people: store.Table<Text, Person, store.InMemory, PersonIndexes> = store.Table(),
   pub orders: store.Table<Text, Order, store.InMemory, OrderIndexes> = store.Table(),
   // A debit's key is the id of the order that was remade, so there can't be two.
   // none until the shop supplies them
   pub debits: store.Table<Text, Debit, store.InMemory, DebitIndexes> = store.Table(),
+  // A dispute has its debit's key.
+  pub disputes: store.Table<Text, Dispute, store.InMemory, DisputeIndexes> = store.Table(),
   pub hazard_rules: HazardRules? = none,
 }
 
@@ -59,7 +70,7 @@ pub State is saved_state.Stored {
   // This runs after every change, and nothing is saved if a rule is broken.
   fn rules(before: State, after: State, edit tx: Tx) {
     // A new table won't compile until it's listed here.
-    State { people, orders, debits, hazard_rules } = after
+    State { people, orders, debits, disputes, hazard_rules } = after
 
     by_owner = people.all_changes(before.people, (_, _, _) => tx.role == Role.owner.rank)
     kept_by_owner = tx.keeps_rule("only the owner manages people", by_owner)
@@ -128,6 +139,14 @@ pub State is saved_state.Stored {
     fixed_debits = debits.all_old_rows(before.debits, _ => false)
     kept_fixed_debits = tx.keeps_rule("a debit is never changed or removed", fixed_debits)
     proved require kept_fixed_debits
+
+    fair_disputes = disputes.all_changes(
+      before.disputes,
+      (id, was, now) => is_fair_dispute(tx, debits.get(id), was, now),
+    )
+    kept_fair_disputes =
+      tx.keeps_rule("a payer disputes once, and the owner rules once", fair_disputes)
+    proved require kept_fair_disputes
 
     // A request may break this rule, so it has a message and isn't proved.
     within_quota = tx.role != Role.installer.rank
@@ -234,6 +253,12 @@ fn is_right_debit(was: Order?, now: Order?, added: Debit?) -> Bool {
 
   is_being_remade = order.stage is not :remade and now?.stage == :remade
   is_being_remade and is_right_payer and debit.amount == pane.glass.price(pane.size)
+}
+
+fn is_fair_dispute(tx: Tx, debit: Debit?, was: Dispute?, now: Dispute?) -> Bool {
+  dispute = now else return false
+  earlier = was else return debit?.payer == :person(tx.user_id) and dispute.ruling is none
+  tx.role == Role.owner.rank and earlier.ruling is none and dispute.reason == earlier.reason
 }
 
 fn is_shop(tx: Tx) -> Bool { tx.role == Role.staff.rank or tx.role == Role.owner.rank }

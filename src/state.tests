@@ -208,3 +208,20 @@ test "a debit is never changed or removed" {
     amount: 288.00,
   })) == rule
 }
+
+test "a payer disputes once, and the owner rules once" {
+  rule = "a payer disputes once, and the owner rules once"
+  (open, waived) = (Dispute { reason: "no" }, Dispute { reason: "no", ruling: :waived })
+  var before = with_remake()
+  expect broken_rule(before, :installer, state => state.disputes.put("o", open)) is none
+  expect broken_rule(before, :surveyor, state => state.disputes.put("o", open)) == rule
+  expect broken_rule(before, :installer, state => state.disputes.put("o", waived)) == rule
+
+  before.disputes.put("o", open)
+  expect broken_rule(before, :owner, state => state.disputes.put("o", waived)) is none
+  expect broken_rule(before, :staff, state => state.disputes.put("o", waived)) == rule
+  expect broken_rule(before, :owner, state => state.disputes.remove("o")) == rule
+
+  before.disputes.put("o", waived)
+  expect broken_rule(before, :owner, state => state.disputes.put("o", open)) == rule
+}
