@@ -1,10 +1,15 @@
 // These tests run the real server on a simulated network, disk and clock.
 import json
+import tasks
+import server/access_test { Customer }
+import server/request_search
 import server/scenarios { anonymous, kill, start }
+import server/two_worlds
 import ./order { Details }
 import ./samples { door, size, window, window_of }
 import ./scenes {
-  door_rule, hire, open_shop, owner, Shop, refusal, server_settings, total_of, with_token,
+  door_rule, hire, open_shop, owner, Shop, refusal, remake_body, seen, server_settings, total_of,
+  with_token,
 }
 
 with scenarios
@@ -273,5 +278,165 @@ test "a payer disputes a debit once, and the owner upholds or waives it" {
     expect owner().get("/disputes").int_at("items.size") == 0
     expect total_of(ann.id) == total and total_of("shop") == "0.00"
     expect ann.client.get("/accounts/{ann.id}").json_at("waived") == waived
+  })
+}
+
+// `simulate(only: [], …)` runs many times with no faults, in different orders of the server's
+// tasks.
+test "when several staff order the same remake at once, it's debited once" {
+  with_server(() => {
+    shop = open_shop()
+    id = shop.cut_order(window_of(:tempered))
+    body = remake_body(id, window_of(:tempered, 1100), size(1000))
+    staff = [shop.cy.client, hire("di", "staff").client, owner()]
+    statuses = simulate(
+      only: [],
+      () => tasks.map(staff, it => it.post("/orders/{id}/remake", body).status()),
+    )
+    expect statuses.sorted() == [201, 409, 409]
+    expect total_of(shop.ann.id) == "144.00" and owner().get("/orders").int_at("items.size") == 2
+  })
+}
+
+test "when a cut races with an amendment and a correction, just one is taken" {
+  with_server(() => {
+    shop = open_shop()
+    id = shop.approved_order(window_of(:tempered))
+    calls = [
+      (shop.cy, "cut", seen(id).finish()),
+      (shop.ann, "amend", seen(id).put("details", window_of(:tempered, 1010)).finish()),
+      (shop.sue, "correct", seen(id).put("opening", window(1020)).finish()),
+    ]
+    statuses = simulate(only: [], () => {
+      tasks.map(calls, ((who, step, body)) => who.client.post("/orders/{id}/{step}", body).status())
+    })
+
+    expect statuses.sorted() == [200, 409, 409]
+
+    winner = statuses.find(200) else panic("one was taken")
+    expect shop.ann.order(id).text_at("stage") == ["cut", "submitted", "surveyed"][winner]
+    expect shop.ann.order(id).int_at("details.opening.size.width_mm") == [1000, 1010, 1020][winner]
+  })
+}
+
+test "a write that races with its token's revocation is saved only if it's acknowledged" {
+  with_server(() => {
+    ann = hire("ann", "installer")
+    statuses = simulate(only: [], () => tasks.map_index(2, i => match i {
+      0 => owner().delete("/people/{ann.id}/token").status()
+      else => ann.client.post("/orders", json.encode(window_of(:annealed))).status()
+    }))
+
+    saved = owner().get("/orders").int_at("items.size")
+    expect statuses[0] == 204 and (statuses[1], saved) is (201, 1) | (401, 0)
+  })
+}
+
+// This runs with a crash, a power loss, a full disk or a failed sync at each write in turn.
+test "whatever fails, a remake and its debit are saved together, and a retry doesn't repeat them" {
+  set_time_limit(120s)
+  with_server(() => {
+    shop = open_shop()
+    id = shop.cut_order(window_of(:tempered))
+    body = remake_body(id, window_of(:tempered, 1100), size(1000))
+    client = shop.cy.client.with_header("idempotency-key", "k")
+    reply = simulate(() => client.post("/orders/{id}/remake", body))
+
+    is_remade = shop.ann.order(id).text_at("stage") == "remade"
+    if reply.end is :status(201) { expect is_remade }
+    expect total_of(shop.ann.id) == if is_remade { "144.00" } else { "0.00" }
+
+    expect client.post("/orders/{id}/remake", body).status() == 201
+    expect total_of(shop.ann.id) == "144.00" and owner().get("/orders").int_at("items.size") == 2
+  })
+}
+
+// The customers that have to be kept apart are the installers. This gives one an order that has
+// been through every step, and leaves work for each route to do.
+fn set_up_installer(name: Str) -> Customer {
+  installer = hire(name, "installer")
+  (sue, cy) = (hire("surveyor", "surveyor"), hire("cutter", "staff"))
+  shop = Shop { ann: installer, bo: installer, sue, cy }
+  var details = window_of(:annealed)
+  details.opening.location.address = "{name}'s site"
+
+  var wider = copy details
+  wider.opening.size = size(1100)
+  debits = List.filled_by(
+    3,
+    _ => cy.remake(shop.cut_order(details), wider, size(1000)).text_at("debit.id"),
+  )
+  for id in debits[1..] {
+    _ = installer.client.post("/debits/{id}/dispute", json.object().put("reason", name).finish())
+  }
+
+  _ = owner().post("/debits/{debits[2]}/ruling", `{"ruling":"upheld"}`)
+  id = installer.submit(details)
+  _ = sue.correct(id, wider.opening)
+  _ = installer.amend(id, details)
+
+  Customer {
+    people: [installer.client],
+    staff: [owner(), cy.client, sue.client],
+    staff_only: [
+      "/people/*",
+      "/disputes",
+      "/debits/:id/ruling",
+      "PUT /hazard-rules",
+      "POST /orders/:id/* except /orders/:id/amend",
+    ],
+  }
+}
+
+test "each route keeps installers apart" {
+  set_time_limit(5m)
+  access_test.run(with_server, set_up_installer, [:shared_reply("GET /hazard-rules")])
+}
+
+// This sends generated requests, as every role, and fails if one panics or gets a 500.
+test "no sequence of requests breaks a rule" (seed: request_search.Seed) {
+  set_time_limit(5m)
+  request_search.run(with_server, seed, set_up_every_role)
+}
+
+// The search replays this many times, so it takes just one order through every step.
+fn set_up_every_role(name: Str) -> Customer {
+  (ann, sue, cy) =
+    (hire(name, "installer"), hire("{name}-sue", "surveyor"), hire("{name}-cy", "staff"))
+  _ = cy.set_rules(door_rule)
+  id = ann.submit(window_of(:annealed))
+  steps = [
+    (ann, "amend", json.object().put("details", window_of(:tempered))),
+    (sue, "confirm", json.object()),
+    (sue, "correct", json.object().put("opening", window(1010))),
+    (cy, "approve", json.object()),
+    (cy, "cut", json.object()),
+    (
+      cy,
+      "remake",
+      json.object().put("details", window_of(:tempered)).put("measured_pane", size(1010)),
+    ),
+  ]
+  for done, (who, step, body) in steps {
+    expect who.client.post("/orders/{id}/{step}", body.put("revision", done + 1).finish()).status()
+      < 300
+  }
+
+  _ = sue.client.post("/debits/{id}/dispute", `{"reason":"It was right."}`)
+  _ = owner().post("/debits/{id}/ruling", `{"ruling":"waived"}`)
+  Customer { people: [owner(), cy.client, sue.client, ann.client] }
+}
+
+test "one installer can't tell that another has an order or a debit" {
+  two_worlds.run(with_server, worlds => {
+    shop = open_shop()
+    _ = shop.cy.set_rules(door_rule)
+    id = shop.bo.submit(window_of(:annealed))
+    expect shop.bo.amend(id, window_of(:laminated)).status() == 200
+    _ = worlds.secretly(
+      owner: shop.ann.client,
+      outsiders: [shop.bo.client, anonymous()],
+      () => shop.ann.order(shop.debit_ann()),
+    )
   })
 }

@@ -50,7 +50,7 @@ pub fn Hired.submit(self, details: Details) -> Text {
 pub fn Hired.order(self, id: Str) -> Reply { @client.get("/orders/{id}") }
 
 // Starts a request's body with the order's latest revision.
-fn seen(id: Str) -> json.Writer {
+pub fn seen(id: Str) -> json.Writer {
   json.object().put("revision", owner().get("/orders/{id}").int_at("revision"))
 }
 
