@@ -3,8 +3,10 @@ import json
 import tasks
 import server/access_test { Customer }
 import server/request_search
-import server/scenarios { anonymous, kill, start }
+import server/scenarios { Reply, anonymous, kill, start }
 import server/two_worlds
+import ./model { Model, Step, Width, Wish }
+import ./opening { Opening }
 import ./order { Details }
 import ./samples { door, size, window, window_of }
 import ./scenes {
@@ -438,5 +440,71 @@ test "one installer can't tell that another has an order or a debit" {
       outsiders: [shop.bo.client, anonymous()],
       () => shop.ann.order(shop.debit_ann()),
     )
+  })
+}
+
+fn opening_of(width: Width, is_door: Bool) -> Opening {
+  Opening { ..window(width.mm), kind: if is_door { :door } else { :window } }
+}
+
+fn details_of(wish: Wish) -> Details {
+  Details { opening: opening_of(wish.width, wish.is_door), glass: wish.glass }
+}
+
+fn send(shop: Shop, id: Str, step: Step) -> Reply {
+  match step {
+    :installer_amends(wish) => shop.ann.amend(id, details_of(wish))
+    :shop_amends(wish) => shop.cy.amend(id, details_of(wish))
+    :correct(width, is_door) => shop.sue.correct(id, opening_of(width, is_door))
+    :confirm => shop.sue.step(id, "confirm")
+    :approve => shop.cy.step(id, "approve")
+    :cut => shop.cy.step(id, "cut")
+    :make_doors_hazards(are_hazards) =>
+      shop.cy.set_rules(if are_hazards { door_rule } else { "[]" })
+    :remake(wish, measured, was_altered) => {
+      body = seen(id)
+        .put("details", details_of(wish))
+        .put("measured_pane", size(measured.mm))
+        .put("opening_was_altered", was_altered)
+      shop.cy.client.post("/orders/{id}/remake", body.finish())
+    }
+  }
+}
+
+// Chance seldom takes an order as far as its cutting, so a move may try that before its own step.
+data Move { cuts_first: Bool, step: Step }
+type Moves = List<Move> where it.size <= 12
+
+test "the server agrees with a plain model" (moves: Moves) {
+  with_server(() => {
+    shop = open_shop()
+    _ = shop.cy.set_rules(door_rule)
+    ids = Map.of_pairs([("ann", shop.ann.id), ("sue", shop.sue.id), ("shop", Text("shop"))])
+    var expected = Model(), id = shop.ann.submit(details_of(expected.wish))
+    for move in moves {
+      steps: List<Step> = if move.cuts_first {
+        [:confirm, :approve, :cut, move.step]
+      } else {
+        [move.step]
+      }
+
+      for step in steps {
+        reply = send(shop, id, step)
+        success = if step is :remake(_, _, _) { 201 } else { 200 }
+        expect reply.status() == if expected.apply(step) { success } else { 409 }
+        if reply.status() == 201 { id = reply.text_at("replacement.id") }
+      }
+
+      shown = shop.ann.order(id)
+      expect shown.text_at("stage") == expected.stage()
+      expect shown.text_at("measurer") == ids[expected.measurer]
+      expect shown.json_at("details") == json.encode(details_of(expected.wish))
+    }
+
+    kill()
+    start([])
+    for payer, cents in expected.owed_cents {
+      expect total_of(ids[payer]) == "{cents / 100}.{(cents % 100).zero_pad(2)}"
+    }
   })
 }
