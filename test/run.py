@@ -1,10 +1,15 @@
 #!/usr/bin/env python3
-"""Tries the built server on real sockets and files. PROGRAM is its path, and PORT is free."""
+"""Tries the built server on real sockets and files, with the largest inputs that it allows.
+
+PROGRAM is its path, and PORT is free.
+"""
 import http.client
 import json
 import os
 import secrets
 import subprocess
+from concurrent.futures import ThreadPoolExecutor
+from contextlib import closing
 
 OWNER = secrets.token_hex(16)
 
@@ -15,7 +20,6 @@ class Server:
             [os.environ["PROGRAM"]], stdout=subprocess.PIPE, env={**os.environ, "OWNER_TOKEN": OWNER}
         )
         assert self.process.stdout.readline(), "the server didn't start"
-        self.connection = http.client.HTTPConnection("127.0.0.1", os.environ["PORT"], timeout=60)
 
     def __enter__(self):
         return self
@@ -27,9 +31,10 @@ class Server:
     def call(self, token, method, path, body=None, status=200):
         headers = {"authorization": f"Bearer {token}", "content-type": "application/json"}
         sent = None if body is None else json.dumps(body, ensure_ascii=False).encode()
-        self.connection.request(method, path, sent, headers)
-        response = self.connection.getresponse()
-        text = response.read()
+        with closing(http.client.HTTPConnection("127.0.0.1", os.environ["PORT"], timeout=60)) as link:
+            link.request(method, path, sent, headers)
+            response = link.getresponse()
+            text = response.read()
         assert response.status == status, (method, path, response.status, text)
         return json.loads(text) if text else None
 
@@ -37,11 +42,51 @@ class Server:
         return self.call(OWNER, "POST", "/people", {"name": "🪟" * 100, "role": role}, 201)["token"]
 
 
+def size(width):
+    return {"width_mm": width, "height_mm": 20_000}
+
+
+def details(width):
+    location = {"address": "🪟" * 500, "setting": "overhead", "sill_mm": 0, "door_distance_mm": 1_000_000}
+    return {"opening": {"kind": "door", "size": size(width), "location": location}, "glass": "laminated"}
+
+
 with Server() as server:
-    staff = server.hire("staff")
+    installer, surveyor, staff = map(server.hire, ["installer", "surveyor", "staff"])
+
+    def submit(_):
+        return server.call(installer, "POST", "/orders", details(20_000), 201)["id"]
+
+    with ThreadPoolExecutor(16) as pool:
+        ids = list(pool.map(submit, range(10_000)))
+    server.call(installer, "POST", "/orders", details(20_000), 409)
+
+    rules = [{"name": "🪟" * 100, "min_area_cm2": 4_000_000}] * 100
+    server.call(staff, "PUT", "/hazard-rules", {"rules": rules + rules[:1]}, 400)
+    server.call(staff, "PUT", "/hazard-rules", {"rules": rules})
+    page = server.call(surveyor, "GET", "/orders?stage=submitted&limit=200")
+    assert len(page["items"][0]["hazards"]) == 100 and page["next"]
+
+    order, debit = f"/orders/{ids[0]}", f"/debits/{ids[0]}"
+    server.call(surveyor, "POST", f"{order}/confirm", {"revision": 1})
+    server.call(staff, "POST", f"{order}/approve", {"revision": 2})
+    server.call(staff, "POST", f"{order}/cut", {"revision": 3})
+    remake = {"revision": 4, "details": details(1), "measured_pane": size(20_000)}
+    payer = server.call(staff, "POST", f"{order}/remake", remake, 201)["debit"]["payer"]
+    server.call(installer, "POST", f"{debit}/dispute", {"reason": "🪟" * 2_000})
+    server.call(staff, "PUT", "/hazard-rules", {"rules": []})
 
 # The first server was killed, so this one has only what reached the disk.
 with Server() as server:
-    server.call(staff, "POST", "/people", {"name": "Bo", "role": "staff"}, 403)
+    listed, cursor = [], ""
+    while cursor is not None:
+        page = server.call(installer, "GET", f"/orders?limit=200&from={cursor}")
+        listed += [item["id"] for item in page["items"] if "replaces" not in item]
+        cursor = page.get("next")
+
+    assert listed == sorted(ids)
+    assert server.call(installer, "GET", f"/accounts/{payer}")["total"] == 56_000
+    assert server.call(OWNER, "GET", "/disputes")["items"][0]["id"] == ids[0]
+
     server.process.terminate()
     assert server.process.wait(20) == 0, "the server didn't stop cleanly"
