@@ -49,10 +49,10 @@ pub type State {
   pub people: store.Table<Text, Person, store.InMemory, PersonIndexes> = store.Table(),
   pub orders: store.Table<Text, Order, store.InMemory, OrderIndexes> = store.Table(),
   // A debit's key is the id of the order that was remade, so there can't be two.
-  // none until the shop supplies them
   pub debits: store.Table<Text, Debit, store.InMemory, DebitIndexes> = store.Table(),
   // A dispute has its debit's key.
   pub disputes: store.Table<Text, Dispute, store.InMemory, DisputeIndexes> = store.Table(),
+  // This is none until the shop supplies its rules.
   pub hazard_rules: HazardRules? = none,
 }
 
@@ -164,8 +164,8 @@ pub State is saved_state.Stored {
 fn State.original_of(self, order: Order?) -> Order? { @orders.get(try order?.replaces) }
 
 // The functions below are each given a row as it `was` before a change and as it is `now`, with
-// none for a row that's missing. They don't call the code that makes the changes, so that one slip
-// can't be in both.
+// none for a row that's missing. Except where one says so, they share no code with the routes, so
+// that one slip can't be in both.
 
 // No order is removed or handed to another installer, and no installer changes another's.
 fn is_own_order(tx: Tx, was: Order?, now: Order?) -> Bool {
@@ -228,7 +228,7 @@ fn has_true_cut(tx: Tx, was: Order?, now: Order?) -> Bool {
     and pane.measurer == earlier.measurer
 }
 
-// A remade order is final and has a debit, and it's the only way to get a replacement.
+// A remade order is final and has a debit, and a replacement comes only from remaking an order.
 fn is_true_remake(after: State, id: Str, was: Order?, now: Order?) -> Bool {
   if was?.stage == :remade { return false }
   order = now else return true
