@@ -14,3 +14,15 @@
 5. A wrong size is charged to whoever supplied the size that the pane was cut to, or to the shop if it miscut. Nobody pays for a size that was right, or that somebody else put in.
 6. People do only their own role's work, and an installer can't see or change another's orders or debits.
 7. What the service has acknowledged survives a crash.
+
+## Other rules that a user would notice
+- Staff and the owner both act for the shop. A size that either types in is the shop's responsibility, and never theirs personally.
+- A correction or an amendment gives the whole size, so whoever changes one side answers for both.
+- An amendment or a correction that changes nothing is refused (`unchanged`). A surveyor who agrees with the figures confirms them.
+- A surveyor may correct an order that's already surveyed or approved, which withdraws the approval.
+- Measuring an opening again and getting a slightly different size isn't a change by itself. If the pane fits, the remake is refused (`pane_fits`).
+- An order's `hazards` follow today's rules, even once it's cut.
+- An empty list of hazard rules is allowed, and means that nothing is a hazard zone.
+- Orders, people and debits are never deleted, and an order can't be canceled.
+- A person's role never changes. Someone who does two jobs is added twice.
+- The owner sees each token when it's made, so has to be trusted not to act as someone else.

@@ -1,3 +1,106 @@
 # Glass Order Verifier
 
-An HTTP service that keeps a glass shop's orders, and settles who pays when a pane doesn't fit.
+An HTTP service that keeps a glass shop's orders, and settles who pays when a pane doesn't fit. Installers submit openings, surveyors confirm or correct them, and the shop approves, cuts and remakes them.
+
+## Running it
+
+    stet build
+    export OWNER_TOKEN=$(python3 -c 'import secrets; print(secrets.token_hex(16))')
+    tmp/main &
+
+It listens on `HOST` and `PORT` (127.0.0.1:8080), and keeps its data in the folder `DATA` (data/). The shop's owner signs in with `OWNER_TOKEN`, and gives everyone else a token. Once it's listening, this takes a door from its submission to a remake:
+
+    call() { curl -s -X "$2" "127.0.0.1:8080$3" -H "Authorization: Bearer $1" ${4:+--json} ${4:+"$4"}; echo; }
+    field() { python3 -c "import json, sys; print(json.load(sys.stdin)['$1'])"; }
+    door() {
+      echo '{"glass": "tempered", "opening": {"kind": "door", "size": {"width_mm": '$1', "height_mm": 2000},
+        "location": {"address": "1 Elm St", "setting": "ordinary", "sill_mm": 50, "door_distance_mm": 0}}}'
+    }
+
+    ANN=$(call $OWNER_TOKEN POST /people '{"name": "Ann", "role": "installer"}' | field token)
+    SUE=$(call $OWNER_TOKEN POST /people '{"name": "Sue", "role": "surveyor"}' | field token)
+    CY=$(call $OWNER_TOKEN POST /people '{"name": "Cy", "role": "staff"}' | field token)
+    call $CY PUT /hazard-rules '{"rules": [{"name": "door", "kind": "door"}, {"name": "low", "max_sill_mm": 800}]}'
+
+    ID=$(call $ANN POST /orders "$(door 800)" | field id)
+    call $SUE POST /orders/$ID/confirm '{"revision": 1}'
+    call $CY POST /orders/$ID/approve '{"revision": 2}'
+    call $CY POST /orders/$ID/cut '{"revision": 3}'
+    call $CY POST /orders/$ID/remake '{"revision": 4, "details": '"$(door 820)"', "measured_pane": {"width_mm": 800, "height_mm": 2000}}'
+    call $ANN GET /debits/$ID    # Ann's size was wrong, so she owes 192.00
+
+## Routes
+"The shop" is staff and the owner. An installer sees only their own orders.
+
+| Route | Who | Body |
+|-|-|-|
+| `POST /people` | owner | `name`, and `role`: installer, surveyor or staff. The reply has their token, which is shown just once |
+| `POST`, `DELETE /people/:id/token` | owner | None. These replace and revoke a token |
+| `GET /people` | the shop | |
+| `PUT /hazard-rules` | the shop | `rules` |
+| `GET /hazard-rules` | everyone | |
+| `POST /orders` | installer | The order's details: `opening` and `glass` |
+| `GET /orders?stage=`, `/orders/:id` | everyone | |
+| `POST /orders/:id/amend` | its installer, the shop | `revision`, `details` |
+| `POST /orders/:id/confirm` | surveyor | `revision` |
+| `POST /orders/:id/correct` | surveyor | `revision`, `opening` |
+| `POST /orders/:id/approve`, `/cut` | the shop | `revision` |
+| `POST /orders/:id/remake` | the shop | `revision`, `details`, `measured_pane`, and optionally `opening_was_altered` |
+| `GET /debits/:id` | its payer, the shop | A debit has the id of the order that was remade |
+| `GET /accounts/:id`, `/accounts/:id/debits` | that payer, the shop | The id is a person's, or `shop` |
+| `POST /debits/:id/dispute` | its payer | `reason` |
+| `GET /disputes` | owner | It lists those that aren't settled |
+| `POST /debits/:id/ruling` | owner | `ruling`: upheld or waived |
+| `GET /healthz` | no token needed | |
+
+- An opening's `kind` is window or door. Its `setting` is ordinary, bathroom, stairway, balcony, poolside or overhead. Its `size` is that of the glass that it takes, at 1 to 20,000 mm a side. `sill_mm` is the glass's height above the floor, and `door_distance_mm` is how far it is from the nearest door.
+- Each step names the `revision` that its sender looked at, and is refused if the order has changed since. So record a cut just before making it.
+- A list takes `limit` (up to 200) and `from`, which is the previous page's `next`.
+- A write may have an `Idempotency-Key` header, which makes it safe to retry.
+- An error is `{"error": code, "message": text}`. src/refusal.stet lists the shop's reasons for a 409.
+- An installer may have 10,000 orders waiting for a survey, and the shop 100 hazard rules.
+
+## The shop's rules
+**Stages.** An order is `submitted`, `surveyed`, `approved`, `cut`, and perhaps `remade`. Any change withdraws its approval, and a change to the opening by anyone but a surveyor needs a new survey. Its `measurer` is whoever last supplied a different size. Confirming a size doesn't change that.
+
+**Hazard zones.** A rule has a `name`, and any of `kind`, `setting`, `max_sill_mm`, `max_door_distance_mm` and `min_area_cm2`. An opening is in a hazard zone if it meets all of the conditions of any one rule. Limits are inclusive, and a door is always at a door. Such an opening needs tempered or laminated glass, both to be approved and to be cut. Nothing is approved until the shop has supplied its rules.
+
+**After cutting.** A tempered unit's order is frozen. An annealed or laminated one can still be changed, in the same glass and to no larger a size, and then goes through its stages again to be trimmed. Anything else means a remake.
+
+**Remakes.** Staff measure the pane, and give the details that are needed now, with the opening's real size. That closes the order, opens a replacement that has to be approved in its turn, and makes one debit. A pane fits if each side is within 5 mm of the opening's.
+
+| What was found (the first that applies) | Cause | Who pays |
+|-|-|-|
+| The pane fits, but the glass, the kind or the location changes, or the opening was altered to another size | `change` | The order's installer |
+| The pane fits | | It's refused |
+| A side is more than 2 mm from the size that it was cut to | `miscut` | The shop |
+| The opening was altered after it was measured | `change` | The order's installer |
+| Otherwise | `mismeasured` | The measurer of the size that it was cut to |
+
+If the replacement's size is new, the shop is its measurer until someone changes it.
+
+**Prices.** A square meter costs 60.00 in annealed glass, 120.00 in tempered and 140.00 in laminated, rounded up to a cent for each pane. A debit is the price of the wasted pane.
+
+**Disputes.** A payer may dispute a debit once. The owner upholds it, or waives it, which takes it out of the account's `total`. It isn't passed to anyone else.
+
+## What's proved
+These are proved for every route, and also checked before each change is saved. The proofs take the store and sign-in on trust.
+- An opening in a hazard zone, by the rules at that moment, is never approved or cut without safety glass.
+- Only the shop approves an order, and only if a surveyor has checked that very opening. Only the shop records a cut, and only to the details that were approved.
+- Once a tempered unit is cut, its order's details never change.
+- An order's measurer changes only when its size does, to whoever changed it.
+- An order is remade at most once, and then has exactly one debit, which is never changed or removed. Its payer follows from the measurements saved with it, as in the table above, and its amount is the wasted pane's price.
+- No installer changes another's order. Only the shop sets hazard rules, only a debit's payer disputes it, and only the owner rules on disputes or manages people.
+
+These are proved of the functions that decide them:
+- A surveyed order with suitable glass is never refused approval, once there are hazard rules.
+- Making a pane lower, larger or nearer to a door never takes it out of a hazard zone.
+- A size that was right to within 3 mm is never blamed as mismeasured.
+
+## What's only tested
+- That the routes save the figures that were sent, and reply with what was saved.
+- Who may read what, who may submit and amend, and that replaced and revoked tokens stop working.
+- Stale revisions, the limits on trimming, that a pane which fits isn't remade for its size, and accounts' totals.
+- That requests which race are taken one at a time, and that what was acknowledged survives a crash or a failing disk.
+
+The limit on waiting orders is checked at run time. Nothing can check that the measurements which people type in are true, which is what disputes are for.
