@@ -89,7 +89,8 @@ These are proved for every route, and also checked before each change is saved. 
 - Only the shop approves an order, and only if a surveyor has checked that very opening. Only the shop records a cut, and only to the details that were approved.
 - Once a tempered unit is cut, its order's details never change.
 - An order's measurer changes only when its size does, to whoever changed it.
-- An order is remade at most once, and then has exactly one debit, which is never changed or removed. Its payer follows from the measurements saved with it, as in the table above, and its amount is the wasted pane's price.
+- An order is remade at most once. The same change saves its replacement and exactly one debit, which is never changed or removed.
+- A debit's payer follows from the measurements saved with it, as in the table above, and its amount is the wasted pane's price.
 - No installer changes another's order. Only the shop sets hazard rules, only a debit's payer disputes it, and only the owner rules on disputes or manages people.
 
 These are proved of the functions that decide them:

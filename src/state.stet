@@ -127,6 +127,13 @@ pub State is saved_state.Stored {
     kept_remakes_debited = tx.keeps_rule("an order is remade once, with a debit", remakes_debited)
     proved require kept_remakes_debited
 
+    replaced = orders.all_changes(
+      before.orders,
+      (id, was, now) => has_true_replacement(before, after, id, was, now),
+    )
+    kept_replaced = tx.keeps_rule("a remake closes an order and opens its replacement", replaced)
+    proved require kept_replaced
+
     right_debits = debits.all_changes(before.debits, (id, was, now) => {
       was is not none
         or (is_shop(tx) and is_right_debit(before.orders.get(id), orders.get(id), now))
@@ -238,6 +245,17 @@ fn is_true_remake(after: State, id: Str, was: Order?, now: Order?) -> Bool {
     or (after.original_of(order) is some(original)
       and original.stage is :remade
       and original.replaced_by == id)
+}
+
+// An order is closed as it stood, and names a new order that names it back. The other rules keep
+// those two from being removed or parted later.
+fn has_true_replacement(before: State, after: State, id: Str, was: Order?, now: Order?) -> Bool {
+  order = now else return true
+  if order.stage is not :remade { return order.replaced_by == was?.replaced_by }
+  replacement_id = order.replaced_by else return false
+  was?.details == order.details
+    and not before.orders.has(replacement_id)
+    and after.orders.get(replacement_id)?.replaces == id
 }
 
 // `was` and `now` are the debit's order. `cause_of_misfit` and `price` are shared with the routes,

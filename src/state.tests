@@ -163,8 +163,10 @@ fn with_cut_order() -> State {
   state
 }
 
+const remade = Order { ..as_cut(approved), stage: :remade, replaced_by: "r" }
+
 fn save_remake(edit state: State, debit: Debit?) {
-  state.orders.put("o", Order { ..as_cut(approved), stage: :remade, replaced_by: "r" })
+  state.orders.put("o", remade)
   state.orders.put("r", replacement)
   if debit is some(charge) { state.debits.put("o", charge) }
 }
@@ -184,6 +186,32 @@ test "an order is remade once, with a debit" {
   expect broken_rule(with_remake(), :staff, state => {
     _ = state.orders.update("o", it => { it.replaced_by = "second" })
   }) == rule
+}
+
+test "a remake closes an order and opens its replacement" {
+  rule = "a remake closes an order and opens its replacement"
+  expect broken_by(:installer, submitted, Order { ..submitted, replaced_by: "r" }) == rule
+
+  // The order names no replacement, one that's missing, itself, or an order that was already there.
+  var before = with_cut_order()
+  before.orders.put("older", replacement)
+  replaced_by: Text? = each(none, some("missing"), some("o"), some("older"))
+  expect broken_rule(before, :staff, state => {
+    state.orders.put("o", Order { ..remade, replaced_by })
+    state.debits.put("o", fair_debit)
+  }) == rule
+}
+
+test "an order's details aren't rewritten as it's remade" {
+  var before = State {}
+  cut = as_cut(Order { ..approved, details: window_of(:annealed) })
+  before.orders.put("o", cut)
+  expect broken_rule(before, :staff, state => {
+    save_remake(edit state, Debit { ..fair_debit, amount: 72.00 })
+    var rewritten = Order { ..cut, stage: :remade, replaced_by: "r", surveyor: none }
+    rewritten.details.opening.location.address = "2 Oak St"
+    state.orders.put("o", rewritten)
+  }) == "a remake closes an order and opens its replacement"
 }
 
 test "a debit is for a remake, to whoever was responsible" {
