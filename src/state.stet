@@ -2,11 +2,12 @@
 import error
 import server/saved_state { Tx }
 import server/store
-import ./blame
+import ./blame { Cause, Inspection }
 import ./debit { Debit }
 import ./dispute { Dispute }
 import ./hazard { HazardRules }
-import ./order { Order, Stage }
+import ./opening { Dimensions }
+import ./order { Details, Order, Stage }
 import ./person { Party, Person, Role }
 
 pub data PersonIndexes { token_hash: store.Index<Text> }
@@ -135,8 +136,7 @@ pub State is saved_state.Stored {
     proved require kept_replaced
 
     right_debits = debits.all_changes(before.debits, (id, was, now) => {
-      was is not none
-        or (is_shop(tx) and is_right_debit(before.orders.get(id), orders.get(id), now))
+      was is not none or is_right_debit(tx, before, after, id, now)
     })
 
     kept_right_debits =
@@ -258,19 +258,39 @@ fn has_true_replacement(before: State, after: State, id: Str, was: Order?, now: 
     and after.orders.get(replacement_id)?.replaces == id
 }
 
-// `was` and `now` are the debit's order. `cause_of_misfit` and `price` are shared with the routes,
-// and have claims of their own.
-fn is_right_debit(was: Order?, now: Order?, added: Debit?) -> Bool {
-  (order, debit) = (was else return false, added else return false)
+// Every field of a new debit follows from the order that's being remade, from its replacement and
+// from what was measured. `price` is shared with the routes, and has claims of its own.
+fn is_right_debit(tx: Tx, before: State, after: State, id: Str, added: Debit?) -> Bool {
+  // A new field won't compile until it's listed here.
+  Debit { payer, amount, cause, cut_to, found, debited_at } = added else return false
+  order = before.orders.get(id) else return false
+  remade = after.orders.get(id) else return false
+  if not is_shop(tx) or order.stage is :remade or remade.stage is not :remade { return false }
+
   pane = order.pane else return false
-  is_right_payer = match blame.cause_of_misfit(pane.size, debit.found) {
-    some(:miscut) => debit.payer is :shop
-    some(:mismeasured) => debit.payer == pane.measurer
-    some(:change) | none => debit.payer == :person(order.installer)
+  replacement = after.orders.get(remade.replaced_by else return false) else return false
+  responsible: Party = match cause {
+    :miscut => :shop
+    :mismeasured => pane.measurer
+    :change => :person(order.installer)
   }
 
-  is_being_remade = order.stage is not :remade and now?.stage == :remade
-  is_being_remade and is_right_payer and debit.amount == pane.glass.price(pane.size)
+  cut_to == pane.size
+    and found.opening == replacement.details.opening.size
+    and true_cause(order.details, replacement.details, cut_to, found) == cause
+    and payer == responsible
+    and amount == pane.glass.price(pane.size)
+    and debited_at == tx.now
+}
+
+// Returns none if the pane fits and nothing has changed, since there's then nothing to pay for.
+// `cause_of_misfit` is shared with the routes, and has claims of its own.
+fn true_cause(ordered: Details, wanted: Details, cut_to: Dimensions, found: Inspection) -> Cause? {
+  is_changed = wanted.glass != ordered.glass
+    or wanted.opening.kind != ordered.opening.kind
+    or wanted.opening.location != ordered.opening.location
+    or (found.opening_was_altered and wanted.opening.size != cut_to)
+  blame.cause_of_misfit(cut_to, found) else if is_changed { Cause.change } else { none }
 }
 
 fn is_fair_dispute(tx: Tx, debit: Debit?, was: Dispute?, now: Dispute?) -> Bool {

@@ -155,7 +155,12 @@ const fair_debit = Debit {
   debited_at: Moment.epoch(),
 }
 
-const replacement = Order { ..surveyed, replaces: "o" }
+const replacement = Order {
+  ..submitted,
+  details: window_of(:tempered, 1100),
+  measurer: :shop,
+  replaces: "o",
+}
 
 fn with_cut_order() -> State {
   var state = State {}
@@ -220,12 +225,50 @@ test "a debit is for a remake, to whoever was responsible" {
     Debit { ..fair_debit, payer: :person("surveyor") },
     Debit { ..fair_debit, payer: :shop },
     Debit { ..fair_debit, amount: 144.01 },
+    Debit { ..fair_debit, cause: :change },
+    Debit { ..fair_debit, cause: :miscut, payer: :shop },
+    Debit { ..fair_debit, cut_to: size(1001) },
+    Debit { ..fair_debit, debited_at: Moment.epoch() + 1s },
+    Debit { ..fair_debit, found: Inspection { ..fair_debit.found, opening: size(1200) } },
     Debit { ..fair_debit, found: Inspection { ..fair_debit.found, pane: size(990) } },
   )
   expect broken_rule(with_cut_order(), :staff, state => save_remake(edit state, unfair)) == rule
   expect broken_rule(with_cut_order(), :staff, state => state.debits.put("o", fair_debit)) == rule
-  expect broken_rule(with_cut_order(), :installer, state => save_remake(edit state, fair_debit))
-    == rule
+  expect broken_rule(with_cut_order(), :installer, state => {
+    save_remake(edit state, fair_debit)
+    state.orders.put("r", Order { ..replacement, measurer: :person("installer") })
+  }) == rule
+}
+
+// Whether the rules let the installer be debited for changing to these details from a window whose
+// 1000 mm tempered pane was cut well.
+fn may_debit_for_change(wanted: Details, opening_was_altered: Bool) -> Bool {
+  found = Inspection { pane: size(1000), opening: wanted.opening.size, opening_was_altered }
+  measurer = if found.opening == size(1000) { submitted.measurer } else { Party.shop }
+  broken = broken_rule(with_cut_order(), :staff, state => {
+    save_remake(edit state, Debit { ..fair_debit, cause: :change, found })
+    state.orders.put("r", Order { ..replacement, details: wanted, measurer })
+  })
+
+  expect broken is none or broken == "a debit is for a remake, to whoever was responsible"
+  broken is none
+}
+
+test may_debit_for_change {
+  window_of(:tempered), false                          => false
+  window_of(:tempered), true                           => false
+  window_of(:tempered, 1005), false                    => false
+  window_of(:tempered, 1100), false                    => false
+  window_of(:tempered, 1005), true                     => true
+  window_of(:tempered, 1100), true                     => true
+  window_of(:laminated), false                         => true
+  Details { opening: door(), glass: :tempered }, false => true
+}
+
+test "a pane that fits may be debited for a change of location" {
+  var moved = window_of(:tempered)
+  moved.opening.location.sill_mm = 100
+  expect may_debit_for_change(moved, false)
 }
 
 test "a debit is never changed or removed" {
