@@ -9,8 +9,8 @@
 ## Rules that must always hold
 1. An opening in a hazard zone is never approved or cut without safety glass.
 2. Nothing is cut unless a surveyor has checked those very measurements, and the shop has approved them.
-3. Once a tempered unit is cut, its order's details never change.
-4. Every remake is debited, and nobody is charged twice for one pane.
+3. Once a tempered unit is cut, its order's details never change. Any other cut pane can only be trimmed: larger glass, or another kind, takes a remake.
+4. Every remake has a replacement order and is debited, and nobody is charged twice for one pane.
 5. A wrong size is charged to whoever supplied the size that the pane was cut to, or to the shop if it miscut. Nobody pays for a size that was right, or that somebody else put in.
 6. People do only their own role's work, and an installer can't see or change another's orders or debits.
 7. What the service has acknowledged survives a crash.

@@ -88,6 +88,7 @@ These are proved for every route, and also checked before each change is saved. 
 - An opening in a hazard zone, by the rules at that moment, is never approved or cut without safety glass.
 - Only the shop approves an order, and only if a surveyor has checked that very opening. Only the shop records a cut, and only to the details that were approved.
 - Once a tempered unit is cut, its order's details never change.
+- Once any pane is cut, neither it nor its order becomes larger or another kind of glass. This proof assumes that the data was saved by this program.
 - An order's measurer changes only when its size does, to whoever changed it.
 - An order is remade at most once. The same change saves its replacement and exactly one debit, which is never changed or removed.
 - A debit records the size that its pane was cut to, and the replacement's size as the opening's. Its cause and its payer follow from those and the measured pane, as in the table above, so a pane that fits is never debited unless something has changed. Its amount is the wasted pane's price.
@@ -101,7 +102,7 @@ These are proved of the functions that decide them:
 ## What's only tested
 - That the routes save the figures that were sent, and reply with what was saved.
 - Who may read what, who may submit and amend, and that replaced and revoked tokens stop working.
-- Stale revisions, the limits on trimming, and accounts' totals.
+- Stale revisions and accounts' totals.
 - That requests which race are taken one at a time, and that what was acknowledged survives a crash or a failing disk.
 
 The limit on waiting orders is checked at run time. Nothing can check that the measurements which people type in are true, which is what disputes are for.

@@ -5,9 +5,10 @@ import server/store
 import ./blame { Cause, Inspection }
 import ./debit { Debit }
 import ./dispute { Dispute }
+import ./glass { Glass }
 import ./hazard { HazardRules }
 import ./opening { Dimensions }
-import ./order { Details, Order, Stage }
+import ./order { Details, Order, Pane, Stage }
 import ./person { Party, Person, Role }
 
 pub data PersonIndexes { token_hash: store.Index<Text> }
@@ -92,6 +93,9 @@ pub State is saved_state.Stored {
     kept_frozen = tx.keeps_rule("a cut tempered unit's order is frozen", frozen)
     proved require kept_frozen
 
+    only_trimmed = orders.all_changes(before.orders, (_, was, now) => is_only_trimmed(was, now))
+    tx.guard_rule("a cut pane never becomes larger or another kind of glass", only_trimmed)
+
     true_measurer = orders.all_changes(
       before.orders,
       (_, was, now) => has_true_measurer(tx, was else before.original_of(now), now),
@@ -164,8 +168,25 @@ pub State is saved_state.Stored {
       within_quota,
       message: "You have too many orders waiting for a survey.",
     )
+
+    // A trim's cut doesn't look at the old pane, so its proof rests on the changes before it.
+    if not tx.skips_proof {
+      proved require if before.is_valid() { after.is_valid() }
+      proved require if before.is_valid() { only_trimmed }
+    }
   }
 }
+
+// Whatever is ordered for a pane that has been cut can be trimmed from it.
+spec fn State.is_valid(self) -> Bool {
+  every id: Text {
+    if @orders.row(id) is some(order) and order.pane is some(pane) {
+      comes_from(pane, order.details.glass, order.details.opening.size)
+    }
+  }
+}
+
+pub proof fn new_state_is_valid() { claim State {}.is_valid() }
 
 // A remake's new order is judged as a change to the one that it replaces.
 fn State.original_of(self, order: Order?) -> Order? { @orders.get(try order?.replaces) }
@@ -185,6 +206,21 @@ fn stays_frozen(was: Order?, now: Order?) -> Bool {
   earlier = was else return true
   if earlier.pane?.glass != :tempered { return true }
   now is some(order) and order.details == earlier.details and order.pane == earlier.pane
+}
+
+// This covers both what's ordered and what's cut. Other rules keep the two from being removed.
+fn is_only_trimmed(was: Order?, now: Order?) -> Bool {
+  pane = was?.pane else return true
+  order = now else return true
+  trimmed = order.pane else pane
+  comes_from(pane, order.details.glass, order.details.opening.size)
+    and comes_from(pane, trimmed.glass, trimmed.size)
+}
+
+fn comes_from(pane: Pane, glass: Glass, size: Dimensions) -> Bool {
+  glass == pane.glass
+    and size.width_mm <= pane.size.width_mm
+    and size.height_mm <= pane.size.height_mm
 }
 
 fn has_true_measurer(tx: Tx, was: Order?, now: Order?) -> Bool {

@@ -145,6 +145,23 @@ test "a cut tempered unit's order is frozen" {
   expect broken_by(:owner, cut, approved) == rule
 }
 
+test "a cut pane never becomes larger or another kind of glass" {
+  rule = "a cut pane never becomes larger or another kind of glass"
+  cut = as_cut(Order { ..approved, details: window_of(:annealed) })
+  amended = Order { ..cut, stage: :submitted, surveyor: none }
+  expect broken_by(:installer, cut, Order { ..amended, details: window_of(:annealed, 999) }) is none
+
+  var taller = window_of(:annealed, 999)
+  taller.opening.size.height_mm += 1
+  details = each(window_of(:annealed, 1001), taller, window_of(:laminated))
+  expect broken_by(:installer, cut, Order { ..amended, details }) == rule
+
+  // Nor is it cut again to such details, or to a size that only the pane's record shows.
+  approved_again = Order { ..cut, stage: :approved, details }
+  expect broken_by(:staff, approved_again, as_cut(approved_again)) == rule
+  expect broken_by(:staff, cut, Order { ..cut, pane: as_cut(approved_again).pane }) == rule
+}
+
 // Ann's 1000 mm pane was cut well, and the opening takes 1100 mm.
 const fair_debit = Debit {
   payer: :person("installer"),
