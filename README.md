@@ -92,7 +92,8 @@ These are proved for every route, and also checked before each change is saved. 
 - An order's measurer changes only when its size does, to whoever changed it.
 - An order is remade at most once. The same change saves its replacement and exactly one debit, which is never changed or removed.
 - A debit records the size that its pane was cut to, and the replacement's size as the opening's. Its cause and its payer follow from those and the measured pane, as in the table above, so a pane that fits is never debited unless something has changed. Its amount is the wasted pane's price.
-- No installer changes another's order. Only the shop sets hazard rules, only a debit's payer disputes it, and only the owner rules on disputes or manages people.
+- Each change to an order raises its revision. No order or person is removed, and nobody's role changes.
+- Only an installer submits an order, and no installer changes another's. A surveyor changes an order only by surveying it, and never its glass. Only the shop sets hazard rules, only a debit's payer disputes it, and only the owner rules on disputes or manages people.
 
 These are proved of the functions that decide them:
 - A surveyed order with suitable glass is never refused approval, once there are hazard rules.
@@ -101,7 +102,7 @@ These are proved of the functions that decide them:
 
 ## What's only tested
 - That the routes save the figures that were sent, and reply with what was saved.
-- Who may read what, who may submit and amend, and that replaced and revoked tokens stop working.
+- Who may read what, and that replaced and revoked tokens stop working.
 - Stale revisions and accounts' totals.
 - That requests which race are taken one at a time, and that what was acknowledged survives a crash or a failing disk.
 

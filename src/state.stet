@@ -78,6 +78,11 @@ pub State is saved_state.Stored {
     kept_by_owner = tx.keeps_rule("only the owner manages people", by_owner)
     proved require kept_by_owner
 
+    same_roles =
+      people.all_changes(before.people, (_, was, now) => was is none or was?.role == now?.role)
+    kept_same_roles = tx.keeps_rule("a person is never removed or given another role", same_roles)
+    proved require kept_same_roles
+
     by_shop = is_shop(tx) or hazard_rules == before.hazard_rules
     kept_by_shop = tx.keeps_rule("only the shop sets the hazard rules", by_shop)
     proved require kept_by_shop
@@ -139,6 +144,11 @@ pub State is saved_state.Stored {
     kept_replaced = tx.keeps_rule("a remake closes an order and opens its replacement", replaced)
     proved require kept_replaced
 
+    own_work = orders.all_changes(before.orders, (_, was, now) => is_own_work(tx, was, now))
+    kept_own_work =
+      tx.keeps_rule("only an installer submits, and a surveyor only surveys", own_work)
+    proved require kept_own_work
+
     right_debits = debits.all_changes(before.debits, (id, was, now) => {
       was is not none or is_right_debit(tx, before, after, id, now)
     })
@@ -158,6 +168,11 @@ pub State is saved_state.Stored {
     kept_fair_disputes =
       tx.keeps_rule("a payer disputes once, and the owner rules once", fair_disputes)
     proved require kept_fair_disputes
+
+    // Otherwise someone could confirm, approve or cut details that changed after they looked.
+    revised = orders.all_changes(before.orders, (_, was, now) => has_new_revision(was, now))
+    kept_revised = tx.keeps_rule("each change to an order raises its revision", revised)
+    proved require kept_revised
 
     // A request may break this rule, so it has a message and isn't proved.
     within_quota = tx.role != Role.installer.rank
@@ -292,6 +307,18 @@ fn has_true_replacement(before: State, after: State, id: Str, was: Order?, now: 
   was?.details == order.details
     and not before.orders.has(replacement_id)
     and after.orders.get(replacement_id)?.replaces == id
+}
+
+fn is_own_work(tx: Tx, was: Order?, now: Order?) -> Bool {
+  order = now else return true
+  earlier = was else return order.replaces is not none or tx.role == Role.installer.rank
+  tx.role != Role.surveyor.rank
+    or (order.surveyor == tx.user_id and order.details.glass == earlier.details.glass)
+}
+
+fn has_new_revision(was: Order?, now: Order?) -> Bool {
+  (earlier, order) = (was else return true, now else return true)
+  order.revision > earlier.revision
 }
 
 // Every field of a new debit follows from the order that's being remade, from its replacement and

@@ -20,12 +20,32 @@ test "only the owner manages people" {
     == "only the owner manages people"
 }
 
-// The same for a change to one order, which is missing before or after it if it's none.
+test "a person is never removed or given another role" {
+  rule = "a person is never removed or given another role"
+  ann = Person { name: "Ann", role: :installer, token_hash: "00" }
+  var before = State {}
+  before.people.put("ann", ann)
+  expect broken_rule(before, :owner, state => state.people.put("ann", Person {
+    ..ann,
+    token_hash: none,
+  })) is none
+
+  expect broken_rule(before, :owner, state => state.people.put("ann", Person {
+    ..ann,
+    role: :staff,
+  })) == rule
+
+  expect broken_rule(before, :owner, state => state.people.remove("ann")) == rule
+}
+
+// The same for a change to one order, which is missing before or after it if it's none. This raises
+// its revision.
 fn broken_by(role: Role, was: Order?, now: Order?) -> Text? {
   var before = State { hazard_rules: some([HazardRule { name: "door", kind: :door }]) }
   if was is some(earlier) { before.orders.put("o", earlier) }
   broken_rule(before, role, state => {
-    if now is some(later) { state.orders.put("o", later) } else { state.orders.remove("o") }
+    later = now else return state.orders.remove("o")
+    state.orders.put("o", Order { ..later, revision: (was?.revision else 0) + 1 })
   })
 }
 
@@ -40,7 +60,7 @@ test "an order stays with its installer" {
   others = Order { ..submitted, installer: "bo" }
   expect broken_by(:installer, none, submitted) is none
   expect broken_by(:installer, none, others) == rule
-  expect broken_by(:installer, others, Order { ..others, revision: 2 }) == rule
+  expect broken_by(:installer, others, others) == rule
   expect broken_by(:staff, submitted, others) == rule
   expect broken_by(:owner, submitted, none) == rule
 }
@@ -72,6 +92,32 @@ test "a survey is by a surveyor, of the opening as it is" {
   expect broken_by(:installer, submitted, Order { ..surveyed, surveyor: "installer" }) == rule
   expect broken_by(:installer, surveyed, Order { ..surveyed, details: window_of(:tempered, 1010) })
     == rule
+}
+
+test "only an installer submits, and a surveyor only surveys" {
+  rule = "only an installer submits, and a surveyor only surveys"
+  expect broken_by(each(Role.staff, :owner), none, Order { ..submitted, measurer: :shop }) == rule
+  expect broken_by(:surveyor, none, Order { ..surveyed, measurer: :person("surveyor") }) == rule
+
+  corrected = Order {
+    ..surveyed,
+    details: window_of(:tempered, 1010),
+    measurer: :person("surveyor"),
+  }
+
+  expect broken_by(:surveyor, submitted, corrected) is none
+  expect broken_by(:surveyor, submitted, Order { ..corrected, stage: :submitted, surveyor: none })
+    == rule
+  expect broken_by(:surveyor, submitted, Order { ..surveyed, details: window_of(:annealed) })
+    == rule
+}
+
+test "each change to an order raises its revision" {
+  var before = State {}
+  before.orders.put("o", submitted)
+  wider = Order { ..submitted, details: window_of(:tempered, 1010), revision: each(0, 1) }
+  expect broken_rule(before, :installer, state => state.orders.put("o", wider))
+    == "each change to an order raises its revision"
 }
 
 test "only the shop sets the hazard rules" {
@@ -185,7 +231,7 @@ fn with_cut_order() -> State {
   state
 }
 
-const remade = Order { ..as_cut(approved), stage: :remade, replaced_by: "r" }
+const remade = Order { ..as_cut(approved), stage: :remade, replaced_by: "r", revision: 2 }
 
 fn save_remake(edit state: State, debit: Debit?) {
   state.orders.put("o", remade)
