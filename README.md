@@ -102,7 +102,7 @@ These are proved of the functions that decide them:
 
 ## What's only tested
 - That the routes save the figures that were sent, and reply with what was saved.
-- Who may read what, and that replaced and revoked tokens stop working.
+- Who may read what, and that replaced and revoked tokens stop working, even for a write that has already signed in.
 - Stale revisions and accounts' totals.
 - That requests which race are taken one at a time, and that what was acknowledged survives a crash or a failing disk.
 

@@ -3,7 +3,7 @@ import json
 import tasks
 import server/access_test { Customer }
 import server/request_search
-import server/scenarios { Reply, anonymous, kill, start }
+import server/scenarios { Reply, anonymous, kill, set_disk_fault, start, wait }
 import server/two_worlds
 import ./model { Model, Step, Width, Wish }
 import ./opening { Opening }
@@ -331,6 +331,25 @@ test "a write that races with its token's revocation is saved only if it's ackno
 
     saved = owner().get("/orders").int_at("items.size")
     expect statuses[0] == 204 and (statuses[1], saved) is (201, 1) | (401, 0)
+  })
+}
+
+// Sign-in goes by what has been saved, so it lets Ann in, and only `check_caller` can stop her.
+test "a write is refused if it signs in while its token is being revoked or replaced" {
+  with_server(() => {
+    (method, status) = each(("DELETE", 204), ("POST", 201))
+    (ann, bo) = (hire("ann", "installer"), hire("bo", "installer"))
+    set_disk_fault(:slow(200ms))
+    replies = tasks.map_index(3, i => {
+      if i == 0 { return owner().call(method, "/people/{ann.id}/token", "") }
+      wait(100ms)
+      [ann, bo][i - 1].client.post("/orders", json.encode(window_of(:annealed)))
+    })
+
+    expect replies[0].status() == status and replies[2].status() == 201
+    expect refusal(replies[1]) == "401 token_revoked"
+    saved = owner().get("/orders")
+    expect saved.int_at("items.size") == 1 and saved.text_at("items.0.installer") == bo.id
   })
 }
 
