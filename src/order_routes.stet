@@ -6,11 +6,10 @@ import ./access
 import ./blame { Inspection }
 import ./debit
 import ./debit_routes { DebitReply }
-import ./glass { Money }
-import ./hazard
 import ./opening { Dimensions, Opening }
-import ./order { Details, Order, Pane, Stage }
-import ./paging { Page, PageSize }
+import ./order { Details, Order }
+import ./order_reads { OrderReply, reply_for, WantedOrders }
+import ./paging { Page }
 import ./person { Actor }
 import ./refusal { Refusal }
 import ./state { database, State }
@@ -27,75 +26,12 @@ pub fn add_routes(edit router: http.Router<Text>) {
   router.write("POST /orders/:id/remake", remake)
 }
 
-data PaneReply is Json { size: Dimensions, measurer: Text, cutter: Text, cut_at: Moment }
-
-fn pane_reply(pane: Pane) -> PaneReply {
-  PaneReply {
-    size: pane.size,
-    measurer: pane.measurer.id(),
-    cutter: pane.cutter,
-    cut_at: pane.cut_at,
-  }
-}
-
-data OrderReply is Json {
-  id: Text,
-  revision: Int,
-  stage: Stage,
-  installer: Text,
-  details: Details,
-  price: Money,
-  measurer: Text,
-  surveyor: Text?,
-  hazards: List<Text>,  // under the rules as they are now
-  pane: PaneReply?,
-  replaces: Text?,
-  replaced_by: Text?,
-}
-
-fn reply_for(state: State, id: Str, shown: Order) -> OrderReply {
-  OrderReply {
-    id,
-    revision: shown.revision,
-    stage: shown.stage,
-    installer: shown.installer,
-    details: shown.details,
-    price: shown.details.glass.price(shown.details.opening.size),
-    measurer: shown.measurer.id(),
-    surveyor: shown.surveyor,
-    hazards: hazard.names_of_hazards(state.hazard_rules else [], shown.details.opening),
-    pane: shown.pane.map(pane_reply),
-    replaces: shown.replaces,
-    replaced_by: shown.replaced_by,
-  }
-}
-
-data WantedOrders is http.Query { stage: Stage?, from: Text = "", limit: PageSize = 50 }
-
 fn list(caller: SignedIn<Text>, request: Request, wanted: WantedOrders) -> Page<OrderReply> {
-  actor = access.reader(caller, :see_orders)
-  WantedOrders { stage, from, limit } = wanted
-  database.read(request, state => {
-    page = match (access.only_orders_of(actor), stage) {
-      (none, none) => state.orders.all().page(from, limit, (id, row) => reply_for(state, id, row))
-      (none, some(at)) => state.orders
-        .all_with_key(it => it.stage, at.name)
-        .page(from, limit, (id, row) => reply_for(state, id, row))
-      (some(installer), none) => state.orders
-        .all_with_key(it => it.installer, installer)
-        .page(from, limit, (id, row) => reply_for(state, id, row))
-      (some(installer), some(at)) => state.orders
-        .all_with_key(it => it.installer_and_stage, (installer, at.name))
-        .page(from, limit, (id, row) => reply_for(state, id, row))
-    }
-
-    Page { items: page.items, next: page.next }
-  })
+  database.read(request, state => order_reads.list(state, caller, wanted))
 }
 
 fn show(caller: SignedIn<Text>, request: Request, id: Str) -> OrderReply {
-  actor = access.reader(caller, :see_orders)
-  database.read(request, state => reply_for(state, id, access.find_order(state, actor, id)))
+  database.read(request, state => order_reads.show(state, caller, id))
 }
 
 fn submit(caller: SignedIn<Text>, request: Request, details: Details) -> Response {
@@ -103,7 +39,7 @@ fn submit(caller: SignedIn<Text>, request: Request, details: Details) -> Respons
     installer = access.writer(tx, :submit)
     (id, submitted) = (tx.new_id(), order.submit(installer.id, details))
     state.orders.insert(id, submitted)
-    http.json_of(201, reply_for(state, id, submitted))
+    http.json_of(201, reply_for(state.hazard_rules, id, submitted))
   })
 }
 
@@ -126,7 +62,7 @@ fn take_step(
   var changed = next_revision(state, actor, id, revision)
   step(edit changed) catch refusal { fail refusal.error() }
   state.orders.put(id, changed)
-  http.json_of(200, reply_for(state, id, changed))
+  http.json_of(200, reply_for(state.hazard_rules, id, changed))
 }
 
 data Seen is Json { revision: Int }
@@ -196,7 +132,7 @@ fn remake(caller: SignedIn<Text>, request: Request, id: Str, body: RemakeRequest
     state.orders.insert(replacement_id, replacement)
     state.debits.insert(id, charge)
     http.json_of(201, RemakeReply {
-      replacement: reply_for(state, replacement_id, replacement),
+      replacement: reply_for(state.hazard_rules, replacement_id, replacement),
       debit: debit_routes.reply_for(state, id, charge),
     })
   })

@@ -1,0 +1,104 @@
+// What each GET of orders replies, as a function of the stored data and the caller.
+import error
+import json { Json }
+import server/http { SignedIn }
+import ./access
+import ./glass { Money }
+import ./hazard { HazardRules }
+import ./opening { Dimensions }
+import ./order { Details, Order, Pane, Stage }
+import ./paging { Page, PageSize }
+import ./person { Role }
+import ./state { State }
+
+pub data PaneReply { size: Dimensions, measurer: Text, cutter: Text, cut_at: Moment }
+
+fn pane_reply(pane: Pane) -> PaneReply {
+  PaneReply {
+    size: pane.size,
+    measurer: pane.measurer.id(),
+    cutter: pane.cutter,
+    cut_at: pane.cut_at,
+  }
+}
+
+pub data OrderReply {
+  id: Text,
+  revision: Int,
+  stage: Stage,
+  installer: Text,
+  details: Details,
+  price: Money,
+  measurer: Text,
+  surveyor: Text?,
+  hazards: List<Text>,  // under the rules as they are now
+  pane: PaneReply?,
+  replaces: Text?,
+  replaced_by: Text?,
+}
+
+pub OrderReply is Json
+
+// This isn't given the State, so it can't show anything of another order.
+pub fn reply_for(rules: HazardRules?, id: Str, shown: Order) -> OrderReply {
+  OrderReply {
+    id,
+    revision: shown.revision,
+    stage: shown.stage,
+    installer: shown.installer,
+    details: shown.details,
+    price: shown.details.glass.price(shown.details.opening.size),
+    measurer: shown.measurer.id(),
+    surveyor: shown.surveyor,
+    hazards: hazard.names_of_hazards(rules else [], shown.details.opening),
+    pane: shown.pane.map(pane_reply),
+    replaces: shown.replaces,
+    replaced_by: shown.replaced_by,
+  }
+}
+
+// This doesn't call access.stet, or a slip there would change the claims along with the code.
+spec fn may_see(caller: SignedIn<Text>, order: Order) -> Bool {
+  caller.role != Role.installer.rank or order.installer == caller.id
+}
+
+pub fn show(state: State, caller: SignedIn<Text>, id: Str) -> OrderReply {
+  // Another installer's order gets the very refusal that a missing one does.
+  claim if state.orders.row(id) is some(row) and may_see(caller, row) {
+    succeeds and result == reply_for(state.hazard_rules, id, row)
+  } else {
+    fails error.not_found()
+  }
+
+  actor = access.reader(caller, :see_orders)
+  reply_for(state.hazard_rules, id, access.find_order(state, actor, id))
+}
+
+pub data WantedOrders { stage: Stage?, from: Text = "", limit: PageSize = 50 }
+pub WantedOrders is http.Query
+
+pub fn list(state: State, caller: SignedIn<Text>, wanted: WantedOrders) -> Page<OrderReply> {
+  claim succeeds and every item in result.items {
+    state.orders.row(item.id) is some(row)
+      and may_see(caller, row)
+      and (wanted.stage is none or wanted.stage == row.stage)
+      and item == reply_for(state.hazard_rules, item.id, row)
+  }
+
+  WantedOrders { stage, from, limit } = wanted
+  rules = state.hazard_rules
+  page = match (access.only_orders_of(access.reader(caller, :see_orders)), stage) {
+    (none, none) => state.orders.all().page(from, limit, (id, row) => reply_for(rules, id, row))
+    (none, some(at)) => state.orders
+      .all_with_key(it => it.stage, at.name)
+      .page(from, limit, (id, row) => reply_for(rules, id, row))
+    (some(installer), none) => state.orders
+      .all_with_key(it => it.installer, installer)
+      .page(from, limit, (id, row) => reply_for(rules, id, row))
+    (some(installer), some(at)) => state.orders
+      .all_with_key(it => it.installer_and_stage, (installer, at.name))
+      .page(from, limit, (id, row) => reply_for(rules, id, row))
+  }
+
+  Page { items: page.items, next: page.next }
+}
