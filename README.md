@@ -95,6 +95,11 @@ These are proved for every route, and also checked before each change is saved. 
 - Each change to an order raises its revision. No order or person is removed, and nobody's role changes.
 - Only an installer submits an order, and no installer changes another's. A surveyor changes an order only by surveying it, and never its glass. Only the shop sets hazard rules, only a debit's payer disputes it, and only the owner rules on disputes or manages people.
 
+These are proved of the function that works out each route's reply, for any saved data. That its one-line handler passes it the request and sends back its answer is only tested.
+- An installer is shown only their own orders, by id or in a list. An installer or a surveyor is shown only their own debits and account, and only the owner the list of disputes.
+- A lookup by id shows what was saved to anyone who may see it. Anyone else gets the same 404 as if it didn't exist.
+- An account's `total` and `waived` add up to exactly that payer's debits, split by whether they were waived.
+
 These are proved of the functions that decide them:
 - A surveyed order with suitable glass is never refused approval, once there are hazard rules.
 - Making a pane lower, larger or nearer to a door never takes it out of a hazard zone.
@@ -102,8 +107,9 @@ These are proved of the functions that decide them:
 
 ## What's only tested
 - That the routes save the figures that were sent, and reply with what was saved.
-- Who may read what, and that replaced and revoked tokens stop working, even for a write that has already signed in.
-- Stale revisions and accounts' totals.
+- That a list leaves nothing out, and that its `next` gives nothing away.
+- Who may list people, and that replaced and revoked tokens stop working, even for a write that has already signed in.
+- Stale revisions.
 - That requests which race are taken one at a time, and that what was acknowledged survives a crash or a failing disk.
 
 The limit on waiting orders is checked at run time. Nothing can check that the measurements which people type in are true, which is what disputes are for.

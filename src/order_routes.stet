@@ -5,7 +5,7 @@ import server/verbs { Verbs }
 import ./access
 import ./blame { Inspection }
 import ./debit
-import ./debit_routes { DebitReply }
+import ./debit_reads { DebitReply }
 import ./opening { Dimensions, Opening }
 import ./order { Details, Order }
 import ./order_reads { OrderReply, reply_for, WantedOrders }
@@ -133,7 +133,7 @@ fn remake(caller: SignedIn<Text>, request: Request, id: Str, body: RemakeRequest
     state.debits.insert(id, charge)
     http.json_of(201, RemakeReply {
       replacement: reply_for(state.hazard_rules, replacement_id, replacement),
-      debit: debit_routes.reply_for(state, id, charge),
+      debit: debit_reads.reply_for(id, charge, state.disputes.get(id)),
     })
   })
 }
