@@ -1,12 +1,10 @@
-// The routes that show what remakes have cost, and whom, and that settle disputes.
-import json { Json }
+// The routes that show what remakes have cost, and whom, and that settle disputes. A claim can't
+// see through `database`, so keep their logic in debit_reads.stet and dispute_writes.stet.
 import server/http { Request, Response, SignedIn }
 import server/verbs { Verbs }
-import ./access
-import ./debit_reads { AccountReply, DebitReply, reply_for }
-import ./dispute { Dispute, Reason, Ruling }
+import ./debit_reads { AccountReply, DebitReply }
+import ./dispute_writes { Decision, Objection }
 import ./paging { Page, Wanted }
-import ./refusal { Refusal }
 import ./state { database }
 
 pub fn add_routes(edit router: http.Router<Text>) {
@@ -34,25 +32,14 @@ fn list_unsettled(caller: SignedIn<Text>, request: Request, wanted: Wanted) -> P
   database.read(request, state => debit_reads.list_unsettled(state, caller, wanted))
 }
 
-data Objection is Json { reason: Reason }
-
 fn open_dispute(caller: SignedIn<Text>, request: Request, id: Str, body: Objection) -> Response {
   database.write(request, caller, (state, tx) => {
-    disputed = access.find_debit(state, access.writer(tx, :dispute), id)
-    if state.disputes.has(id) { fail Refusal.already_disputed.error() }
-    state.disputes.insert(id, Dispute { reason: body.reason })
-    http.json_of(200, reply_for(id, disputed, state.disputes.get(id)))
+    http.json_of(200, dispute_writes.open(edit state, tx, id, body))
   })
 }
 
-data Decision is Json { ruling: Ruling }
-
 fn settle_dispute(caller: SignedIn<Text>, request: Request, id: Str, body: Decision) -> Response {
   database.write(request, caller, (state, tx) => {
-    disputed = access.find_debit(state, access.writer(tx, :rule_on_disputes), id)
-    objection = state.disputes.get(id) else fail Refusal.not_disputed.error()
-    if objection.ruling is not none { fail Refusal.already_ruled.error() }
-    state.disputes.put(id, Dispute { ..objection, ruling: body.ruling })
-    http.json_of(200, reply_for(id, disputed, state.disputes.get(id)))
+    http.json_of(200, dispute_writes.settle(edit state, tx, id, body))
   })
 }
