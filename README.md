@@ -99,17 +99,16 @@ These are proved of the function that works out each route's reply, for any save
 - An installer is shown only their own orders, by id or in a list. An installer or a surveyor is shown only their own debits and account, and only the owner the list of disputes.
 - A lookup by id shows what was saved to anyone who may see it. Anyone else gets the same 404 as if it didn't exist.
 - An account's `total` and `waived` add up to exactly that payer's debits, split by whether they were waived.
+- A submission, an amendment, a confirmation, a correction, an approval, a cut or a remake is accepted exactly when it's valid: the caller may take that step, names the order's latest revision, and meets the shop's rules above. It then saves the figures that were sent, and replies from what it saved.
 
 These are proved of the functions that decide them:
-- A surveyed order with suitable glass is never refused approval, once there are hazard rules.
 - Making a pane lower, larger or nearer to a door never takes it out of a hazard zone.
 - A size that was right to within 3 mm is never blamed as mismeasured.
 
 ## What's only tested
-- That the routes save the figures that were sent, and reply with what was saved.
+- How requests are read, and how a saved order or debit is written in a reply.
 - That a list leaves nothing out, and that its `next` gives nothing away.
 - Who may list people, and that replaced and revoked tokens stop working, even for a write that has already signed in.
-- Stale revisions.
 - That requests which race are taken one at a time, and that what was acknowledged survives a crash or a failing disk.
 
 The limit on waiting orders is checked at run time. Nothing can check that the measurements which people type in are true, which is what disputes are for.

@@ -1,18 +1,33 @@
-// What each write to an order does, as a function of the stored data and the change's caller.
+// What each write to an order does, as a function of the stored data and the change's caller. The
+// claims say exactly which requests are accepted, since refusing them all would keep `State.rules`.
+//
+// A panic would refuse a request too. The ones that are let off take a rank that no role has, an
+// order's 2^63rd revision, a fault in the store, or a new id that's already in use.
 import json { Json }
 import server/saved_state { Tx }
+import server/store
 import ./access
 import ./blame { Inspection }
 import ./debit
 import ./debit_reads { DebitReply }
+import ./hazard
 import ./opening { Dimensions, Opening }
 import ./order { Details, Order }
 import ./order_reads { OrderReply, reply_for }
-import ./person { Actor }
+import ./person { Actor, Role }
 import ./refusal { Refusal }
 import ./state { State }
 
 pub fn submit(edit state: State, edit tx: Tx, details: Details) -> OrderReply {
+  claim never panics except [Role.of_rank, store.panic_key_has_wrong_type, store.panic_key_is_taken]
+  claim succeeds == (tx.role == Role.installer.rank)
+  claim if succeeds {
+    shown(state, result) is some(saved)
+      and saved.installer == tx.user_id
+      and saved.details == details
+      and saved.stage is :submitted
+  }
+
   installer = access.writer(tx, :submit)
   (id, submitted) = (tx.new_id(), order.submit(installer.id, details))
   state.orders.insert(id, submitted)
@@ -24,26 +39,76 @@ pub data Amendment is Json { revision: Int, details: Details }
 pub data Correction is Json { revision: Int, opening: Opening }
 
 pub fn amend(edit state: State, tx: Tx, id: Str, body: Amendment) -> OrderReply {
+  claim never panics except [Role.of_rank, next_revision, store.panic_key_has_wrong_type]
+  claim succeeds
+    == (at_revision(old state, id, body.revision) is some(was)
+      and (is_shop(tx) or (tx.role == Role.installer.rank and was.installer == tx.user_id))
+      and may_become(was, body.details))
+  claim if succeeds {
+    stepped(old state, state, id, result)?.details == body.details
+  }
+
   actor = access.writer(tx, :amend)
   take_step(edit state, actor, id, body.revision, it => it.amend(body.details, actor.party()))
 }
 
 pub fn confirm(edit state: State, tx: Tx, id: Str, body: Seen) -> OrderReply {
+  claim never panics except [Role.of_rank, next_revision, store.panic_key_has_wrong_type]
+  claim succeeds
+    == (tx.role == Role.surveyor.rank
+      and at_revision(old state, id, body.revision)?.stage == :submitted)
+  claim if succeeds {
+    stepped(old state, state, id, result) is some(saved)
+      and saved.stage is :surveyed
+      and (old state).orders.row(id)?.details == saved.details
+  }
+
   surveyor = access.writer(tx, :survey)
   take_step(edit state, surveyor, id, body.revision, it => it.confirm(surveyor.id))
 }
 
 pub fn correct(edit state: State, tx: Tx, id: Str, body: Correction) -> OrderReply {
+  claim never panics except [Role.of_rank, next_revision, store.panic_key_has_wrong_type]
+  claim succeeds
+    == (tx.role == Role.surveyor.rank
+      and at_revision(old state, id, body.revision) is some(was)
+      and may_become(was, Details { opening: body.opening, glass: was.details.glass }))
+  claim if succeeds {
+    stepped(old state, state, id, result) is some(saved)
+      and saved.stage is :surveyed
+      and saved.details.opening == body.opening
+  }
+
   surveyor = access.writer(tx, :survey)
   take_step(edit state, surveyor, id, body.revision, it => it.correct(body.opening, surveyor.id))
 }
 
 pub fn approve(edit state: State, tx: Tx, id: Str, body: Seen) -> OrderReply {
+  claim never panics except [Role.of_rank, next_revision, store.panic_key_has_wrong_type]
+  claim succeeds
+    == (is_shop(tx)
+      and at_revision(old state, id, body.revision) is some(was)
+      and was.stage is :surveyed
+      and is_safe(state, was.details))
+  claim if succeeds { stepped(old state, state, id, result)?.stage == :approved }
+
   (actor, rules) = (access.writer(tx, :approve), state.hazard_rules)
   take_step(edit state, actor, id, body.revision, it => it.approve(rules))
 }
 
 pub fn cut(edit state: State, tx: Tx, id: Str, body: Seen) -> OrderReply {
+  claim never panics except [Role.of_rank, next_revision, store.panic_key_has_wrong_type]
+  claim succeeds
+    == (is_shop(tx)
+      and at_revision(old state, id, body.revision) is some(was)
+      and was.stage is :approved
+      and is_safe(state, was.details))
+  claim if succeeds {
+    stepped(old state, state, id, result) is some(saved)
+      and saved.stage is :cut
+      and saved.pane?.cutter == tx.user_id
+  }
+
   (cutter, rules) = (access.writer(tx, :cut), state.hazard_rules)
   take_step(edit state, cutter, id, body.revision, it => it.record_cut(rules, cutter.id, tx.now))
 }
@@ -59,6 +124,26 @@ pub data RemakeRequest is Json {
 pub data RemakeReply is Json { replacement: OrderReply, debit: DebitReply }
 
 pub fn remake(edit state: State, edit tx: Tx, id: Str, body: RemakeRequest) -> RemakeReply {
+  claim never panics except [
+    Role.of_rank,
+    next_revision,
+    store.panic_key_has_wrong_type,
+    store.panic_key_is_taken,
+  ]
+  claim succeeds
+    == (is_shop(tx)
+      and at_revision(old state, id, body.revision) is some(was)
+      and was.stage is not :remade
+      and needs_remake(was, body))
+  claim if succeeds {
+    state.orders.row(id)?.replaced_by == result.replacement.id
+      and shown(state, result.replacement)?.details == body.details
+      and state.debits.row(id) is some(charge)
+      and charge.found.pane == body.measured_pane
+      and charge.found.opening_was_altered == body.opening_was_altered
+      and result.debit == debit_reads.reply_for(id, charge, state.disputes.row(id))
+  }
+
   RemakeRequest { revision, details, measured_pane, opening_was_altered } = body
   found = Inspection { pane: measured_pane, opening: details.opening.size, opening_was_altered }
   var original = next_revision(state, access.writer(tx, :remake), id, revision)
@@ -98,4 +183,56 @@ fn take_step(
   step(edit changed) catch refusal { fail refusal.error() }
   state.orders.put(id, changed)
   reply_for(state.hazard_rules, id, changed)
+}
+
+// The claims' terms are written from README.md. They share only `is_hazard_zone` and `reply_for`
+// with the code, so that one slip can't be in both.
+
+spec fn is_shop(tx: Tx) -> Bool { tx.role == Role.staff.rank or tx.role == Role.owner.rank }
+
+// Returns none if the order is missing, or has changed since that revision.
+spec fn at_revision(state: State, id: Str, revision: Int) -> Order? {
+  if state.orders.row(id)?.revision == revision { state.orders.row(id) } else { none }
+}
+
+spec fn may_become(order: Order, details: Details) -> Bool {
+  if order.stage is :remade or details == order.details { return false }
+  pane = order.pane else return true
+  pane.glass != :tempered
+    and details.glass == pane.glass
+    and details.opening.size.width_mm <= pane.size.width_mm
+    and details.opening.size.height_mm <= pane.size.height_mm
+}
+
+spec fn is_safe(state: State, details: Details) -> Bool {
+  state.hazard_rules is some(rules)
+    and (details.glass is :tempered | :laminated
+      or not hazard.is_hazard_zone(rules, details.opening))
+}
+
+// A pane has been cut, and it doesn't fit or something has changed.
+spec fn needs_remake(order: Order, body: RemakeRequest) -> Bool {
+  pane = order.pane else return false
+  (ordered, wanted) = (order.details.opening, body.details.opening)
+  (body.measured_pane.width_mm - wanted.size.width_mm).abs() > 5
+    or (body.measured_pane.height_mm - wanted.size.height_mm).abs() > 5
+    or body.details.glass != order.details.glass
+    or wanted.kind != ordered.kind
+    or wanted.location != ordered.location
+    or (body.opening_was_altered and wanted.size != pane.size)
+}
+
+// Returns the saved order that this reply shows, or none if it shows anything else.
+spec fn shown(state: State, reply: OrderReply) -> Order? {
+  saved = state.orders.row(reply.id) else return none
+  if reply == reply_for(state.hazard_rules, reply.id, saved) { saved } else { none }
+}
+
+// The same, if the reply is about the order `id` and no other order has changed.
+spec fn stepped(before: State, after: State, id: Str, reply: OrderReply) -> Order? {
+  if reply.id == id and after.orders.differs_only_at(before.orders, id) {
+    shown(after, reply)
+  } else {
+    none
+  }
 }
