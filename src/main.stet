@@ -12,6 +12,7 @@ import ./hazard_routes
 import ./order_routes
 import ./people_routes
 import ./person
+import ./privacy
 import ./state { database }
 
 fn add_routes(edit router: http.Router<Text>) {
