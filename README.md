@@ -108,7 +108,7 @@ These are proved of the functions that decide them:
 
 ## What's only tested
 - How requests are read, and how a saved order or debit is written in a reply.
-- That a list leaves nothing out, and that its `next` gives nothing away.
+- That a list leaves nothing out, and that where its pages end, and its `next`, give nothing away.
 - Who may list people, and that replaced and revoked tokens stop working, even for a write that has already signed in.
 - That requests which race are taken one at a time, and that what was acknowledged survives a crash or a failing disk.
 

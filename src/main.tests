@@ -3,7 +3,7 @@ import json
 import tasks
 import server/access_test { Customer }
 import server/request_search
-import server/scenarios { Reply, anonymous, kill, set_disk_fault, start, wait }
+import server/scenarios { Reply, TestClient, anonymous, kill, set_disk_fault, start, wait }
 import server/two_worlds
 import ./model { Model, Step, Width, Wish }
 import ./opening { Opening }
@@ -459,6 +459,67 @@ test "one installer can't tell that another has an order or a debit" {
       outsiders: [shop.bo.client, anonymous()],
       () => shop.ann.order(shop.debit_ann()),
     )
+  })
+}
+
+// The proofs don't say which rows are on which page. Ann's rows come between and after Bo's, so a
+// page or a cursor that was made before hers were skipped would differ.
+test "an installer's pages and cursors don't depend on another's orders, debits or disputes" {
+  set_time_limit(120s)
+  bo_has_a_later_row = each(false, true)
+  two_worlds.run(with_server, worlds => {
+    shop = open_shop()
+    Shop { ann, bo, .. } = shop
+    for_bo = Shop { ..shop, ann: bo }
+    open_id = bo.order(for_bo.debit_ann()).text_at("replaced_by")
+    expect bo.amend(open_id, window_of(:laminated)).status() == 200
+    _ = worlds.secretly(
+      owner: ann.client,
+      outsiders: [bo.client],
+      () => ann.client.post("/debits/{shop.debit_ann()}/dispute", `{"reason":"It was right."}`),
+    )
+
+    if bo_has_a_later_row { _ = for_bo.debit_ann() }
+    worlds.also_get([
+      "/orders?limit=2",
+      "/orders?limit=3",
+      "/orders?stage=remade&limit=1",
+      "/accounts/{bo.id}/debits?limit=1",
+    ])
+  })
+}
+
+// Follows a list's cursors to its end, with one item on each page.
+fn ids_in(client: TestClient, path: Str) -> List<Text> {
+  var ids = List<Text>(), from = ""
+  loop {
+    page = json.parse(client.get("{path}limit=1&from={from}").body)
+    expect page.at("items").items().count() <= 1
+    for item in page.at("items").items() { ids.push(item.at("id").text()) }
+    from = page.at("next").opt_text() else return ids
+  }
+}
+
+test "each list has all of its rows, in order, across its pages" {
+  with_server(() => {
+    shop = open_shop()
+    Shop { ann, bo, sue, cy } = shop
+    debits = [shop, Shop { ..shop, ann: bo }, shop, shop].map(it => it.debit_ann())
+    replacements = debits.map(id => cy.order(id).text_at("replaced_by"))
+    (anns, bos) = ([debits[0], debits[2], debits[3]], [debits[1]])
+    for id in anns {
+      _ = ann.client.post("/debits/{id}/dispute", `{"reason":"It was right."}`)
+    }
+
+    _ = owner().post("/debits/{anns[1]}/ruling", `{"ruling":"waived"}`)
+
+    expect ids_in(sue.client, "/orders?") == (debits + replacements).sorted()
+    expect ids_in(sue.client, "/orders?stage=submitted&") == replacements
+    expect ids_in(bo.client, "/orders?") == [debits[1], replacements[1]]
+    expect ids_in(ann.client, "/orders?stage=remade&") == anns
+    expect ids_in(ann.client, "/accounts/{ann.id}/debits?") == anns
+    expect ids_in(cy.client, "/accounts/{bo.id}/debits?") == bos
+    expect ids_in(owner(), "/disputes?") == [anns[0], anns[2]]
   })
 }
 
