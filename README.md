@@ -99,6 +99,7 @@ These are proved of the function that works out each route's reply, for any save
 - An installer is shown only their own orders, by id or in a list. An installer or a surveyor is shown only their own debits and account, and only the owner the list of disputes.
 - A lookup by id shows what was saved to anyone who may see it. Anyone else gets the same 404 as if it didn't exist.
 - The reply to an installer's write to an order or a dispute, even a refusal, doesn't depend on anyone else's orders, debits or disputes.
+- The hazard rules that the shop sends are saved exactly as they were sent.
 - An account's `total` and `waived` add up to exactly that payer's debits, split by whether they were waived.
 - A submission, an amendment, a confirmation, a correction, an approval, a cut, a remake, a dispute or a ruling is accepted exactly when it's valid: the caller may take that step, it meets the shop's rules above, and any revision that it names is the latest. It then saves what was sent, and replies from what it saved.
 

@@ -2,10 +2,12 @@
 import error
 import json { Json }
 import server/http { Request, Response, SignedIn }
+import server/saved_state { Tx }
 import server/verbs { Verbs }
 import ./access
 import ./hazard { HazardRules }
-import ./state { database }
+import ./person { Role }
+import ./state { database, State }
 
 pub fn add_routes(edit router: http.Router<Text>) {
   router.read("GET /hazard-rules", show)
@@ -23,8 +25,16 @@ fn show(caller: SignedIn<Text>, request: Request) -> RuleList {
 
 fn replace_all(caller: SignedIn<Text>, request: Request, list: RuleList) -> Response {
   database.write(request, caller, (state, tx) => {
-    _ = access.writer(tx, :set_hazard_rules)
-    state.hazard_rules = list.rules
+    save_rules(edit state, tx, list)
     http.json_of(200, list)
   })
+}
+
+// The proofs about safety glass go by the saved rules, so they wouldn't notice one that was lost.
+fn save_rules(edit state: State, tx: Tx, list: RuleList) {
+  claim succeeds == (tx.role == Role.staff.rank or tx.role == Role.owner.rank)
+  claim if succeeds { state.hazard_rules == list.rules }
+
+  _ = access.writer(tx, :set_hazard_rules)
+  state.hazard_rules = list.rules
 }

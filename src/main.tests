@@ -151,6 +151,28 @@ test "the shop supplies the hazard rules, and an order shows which ones cover it
   })
 }
 
+test "new hazard rules replace all of the old ones, and each of them applies" {
+  with_server(() => {
+    Shop { ann, sue, cy, .. } = open_shop()
+    id = ann.submit(window_of(:annealed))
+    _ = sue.step(id, "confirm")
+    _ = cy.set_rules(`[{"name":"everywhere"}]`)
+
+    // Only the last of these covers the window.
+    rules = `[{"name":"door","kind":"door"},{"name":"wet","setting":"bathroom"},`
+      + `{"name":"large","max_sill_mm":900,"max_door_distance_mm":3000,"min_area_cm2":12000}]`
+    expect cy.set_rules(rules).status() == 200
+    kill()
+    start([])
+    expect ann.client.get("/hazard-rules").json_at("rules") == rules
+    expect ann.order(id).json_at("hazards") == `["large"]`
+    expect refusal(cy.step(id, "approve")) == "409 needs_safety_glass"
+
+    expect cy.set_rules("[]").status() == 200
+    expect cy.step(id, "approve").text_at("stage") == "approved"
+  })
+}
+
 test "an order is approved by the shop, once it's surveyed and there are hazard rules" {
   with_server(() => {
     Shop { ann, sue, cy, .. } = open_shop()
