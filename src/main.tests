@@ -5,6 +5,8 @@ import server/access_test { Customer }
 import server/request_search
 import server/scenarios { Reply, TestClient, anonymous, kill, set_disk_fault, start, wait }
 import server/two_worlds
+import ./blame { Inspection }
+import ./glass { Money }
 import ./model { Model, Step, Width, Wish }
 import ./opening { Opening }
 import ./order { Details }
@@ -255,6 +257,62 @@ test "each remake in a chain is charged for its own mistake" {
     _ = cy.step(id, "approve")
     _ = cy.step(id, "cut")
     expect cy.remake(id, window_of(:tempered), size(1050)).text_at("debit.payer") == sue.id
+  })
+}
+
+// The claims share `reply_for` with the code, so they wouldn't notice a field in the wrong place.
+// No two people, sizes or times here are the same.
+test "the replies show every field of an order and of its debit" {
+  with_server(() => {
+    Shop { ann, sue, cy, .. } = open_shop()
+    sam = hire("sam", "surveyor")
+    _ = cy.set_rules(door_rule)
+    id = ann.submit(window_of(:laminated, 900))
+    _ = sue.correct(id, window(1000))
+    _ = cy.step(id, "approve")
+    expect cy.step(id, "cut").is_time_near("pane.cut_at", 0s)
+
+    wait(3h)
+    trimmed = Details { opening: Opening { ..door(), size: size(990) }, glass: :laminated }
+    _ = cy.amend(id, trimmed)
+    _ = sam.step(id, "confirm")
+    remade = cy.remake(id, window_of(:tempered, 1100), size(1001))
+
+    shown = ann.order(id)
+    expect shown.is_time_near("pane.cut_at", -3h)
+    pane = json.object()
+      .put("size", size(1000))
+      .put("measurer", sue.id)
+      .put("cutter", cy.id)
+      .put("cut_at", shown.text_at("pane.cut_at"))
+    expect shown.body
+      == json.object()
+        .put("id", id)
+        .put("revision", 7)
+        .put("stage", "remade")
+        .put("installer", ann.id)
+        .put("details", trimmed)
+        .put("price", Money(166.32))
+        .put("measurer", "shop")
+        .put("surveyor", sam.id)
+        .put("hazards", ["door"])
+        .object("pane", pane)
+        .put("replaced_by", remade.text_at("replacement.id"))
+        .finish()
+
+    expect remade.is_time_near("debit.debited_at", 0s)
+    found = Inspection { pane: size(1001), opening: size(1100), opening_was_altered: false }
+    expect remade.json_at("debit")
+      == json.object()
+        .put("id", id)
+        .put("payer", sue.id)
+        .put("amount", Money(168.00))
+        .put("cause", "mismeasured")
+        .put("cut_to", size(1000))
+        .put("found", found)
+        .put("debited_at", remade.text_at("debit.debited_at"))
+        .finish()
+    expect sue.client.get("/debits/{id}").body == remade.json_at("debit")
   })
 }
 

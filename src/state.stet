@@ -284,6 +284,8 @@ fn has_true_cut(tx: Tx, was: Order?, now: Order?) -> Bool {
     and pane.size == earlier.details.opening.size
     and pane.glass == earlier.details.glass
     and pane.measurer == earlier.measurer
+    and pane.cutter == tx.user_id
+    and pane.cut_at == tx.now
 }
 
 // A remade order is final and has a debit, and a replacement comes only from remaking an order.

@@ -180,6 +180,8 @@ test "a cut is by the shop, to the details that were approved" {
     == rule
   expect broken_by(:staff, approved, Order { ..cut, pane: Pane { ..pane, measurer: :shop } })
     == rule
+  misrecorded = each(Pane { ..pane, cutter: "owner" }, Pane { ..pane, cut_at: Moment.epoch() + 1s })
+  expect broken_by(:staff, approved, Order { ..cut, pane: misrecorded }) == rule
   trimmable = Order { ..surveyed, details: window_of(:annealed) }
   expect broken_by(:staff, as_cut(trimmable), trimmable) == rule
 }
