@@ -106,6 +106,7 @@ These are proved of the function that works out each route's reply, for any save
 These are proved of the functions that decide them:
 - Making a pane lower, larger or nearer to a door never takes it out of a hazard zone.
 - A size that was right to within 3 mm is never blamed as mismeasured.
+- If a pane was ordered at exactly the right size and doesn't fit, only the shop pays. A surveyor pays only for a wrong size of their own.
 
 ## What's only tested
 - How requests are read, and how a saved order or debit is written in a reply.

@@ -23,6 +23,21 @@ pub fn for_remake(original: Order, wanted: Details, found: Inspection, now: Mome
     succeeds
   }
 
+  // If the pane was ordered at just the size that the opening takes, nobody but the shop pays for
+  // its not fitting.
+  claim if succeeds and original.pane?.size == found.opening and result.payer != :shop {
+    (found.pane.width_mm - found.opening.width_mm).abs() <= 5
+      and (found.pane.height_mm - found.opening.height_mm).abs() <= 5
+  }
+
+  // A surveyor pays only for a size that was their own, and wrong for an opening that's unaltered.
+  claim if succeeds and result.payer != :shop and result.payer != :person(original.installer) {
+    original.pane is some(cut)
+      and cut.measurer == result.payer
+      and cut.size != found.opening
+      and not found.opening_was_altered
+  }
+
   pane = original.pane else fail Refusal.not_cut
   misfit = blame.cause_of_misfit(pane.size, found)
   is_resized = found.opening_was_altered and found.opening != pane.size
