@@ -138,9 +138,6 @@ proof fn cents_without(state: State, debits: SpecMap<Text, Debit>, id: Text, wai
     cents_of(state, debits.without(id), waived)
       == cents_of(state, debits, waived) - share_of(state, id, debit, waived)
   }
-
-  unfold debits.without(id)
-  map_sum_without(debits.entry_list(), id, entry => share_of(state, entry.key, entry.value, waived))
 }
 
 pub fn list_unsettled(state: State, caller: SignedIn<Text>, wanted: Wanted) -> Page<DebitReply> {
