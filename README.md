@@ -88,28 +88,30 @@ These are proved for every route, and also checked before each change is saved. 
 - An opening in a hazard zone, by the rules at that moment, is never approved or cut without safety glass.
 - Only the shop approves an order, and only if a surveyor has checked that very opening. Only the shop records a cut, and only to the details that were approved, with who recorded it and when.
 - Once a tempered unit is cut, its order's details never change.
-- Once any pane is cut, neither it nor its order becomes larger or another kind of glass. This proof assumes that the data was saved by this program.
+- Once any pane is cut, its order can't ask for a larger size or another kind of glass, and it's never cut again to one. This proof assumes that the data was saved by this program.
 - An order's measurer changes only when its size does, to whoever changed it.
 - An order is remade at most once. The same change saves its replacement and exactly one debit, which is never changed or removed.
 - A debit records the size that its pane was cut to, and the replacement's size as the opening's. Its cause and its payer follow from those and the measured pane, as in the table above, so a pane that fits is never debited unless something has changed. Its amount is the wasted pane's price.
 - Each change to an order raises its revision. No order or person is removed, and nobody's role changes.
 - Only an installer submits an order, and no installer changes another's. A surveyor changes an order only by surveying it, and never its glass. Only the shop sets hazard rules, only a debit's payer disputes it, and only the owner rules on disputes or manages people.
 
-These are proved of the function that works out each route's reply, for any saved data. That its one-line handler passes it the request and sends back its answer is only tested.
-- An installer is shown only their own orders, by id or in a list. An installer or a surveyor is shown only their own debits and account, and only the owner the list of disputes.
-- A lookup by id shows what was saved to anyone who may see it. Anyone else gets the same 404 as if it didn't exist.
-- The reply to an installer's write to an order or a dispute, even a refusal, doesn't depend on anyone else's orders, debits or disputes.
-- The hazard rules that the shop sends are saved exactly as they were sent.
+These are proved of the function that does a route's work, for any saved data. They stop at its handler, and don't cover a route that's added later.
+- A submission, an amendment, a confirmation, a correction, an approval, a cut, a remake, a dispute or a ruling is accepted exactly when it's valid: the caller may take that step, it meets the shop's rules above, and any revision that it names is the latest. It then saves what was sent, and replies from what it saved. The store can still refuse it, for a revoked token, the limit on waiting orders or a disk that's full or failing.
+- The shop's hazard rules are saved exactly as they were sent.
+- An installer is shown only their own orders, by id or in a list. An installer or a surveyor is shown only their own debits and account. Only the owner is shown the list of disputes.
+- Asking by id for an order, a debit or an account that one may not see gets the same 404 as if it didn't exist.
+- The reply to an installer's write to an order or a dispute, even a refusal, doesn't depend on anyone else's orders, debits or disputes. That leaves out how long it takes, and a new order's id, which the store makes from the time and a counter.
 - An account's `total` and `waived` add up to exactly that payer's debits, split by whether they were waived.
-- A submission, an amendment, a confirmation, a correction, an approval, a cut, a remake, a dispute or a ruling is accepted exactly when it's valid: the caller may take that step, it meets the shop's rules above, and any revision that it names is the latest. It then saves what was sent, and replies from what it saved.
 
 These are proved of the functions that decide them:
 - Making a pane lower, larger or nearer to a door never takes it out of a hazard zone.
+- A pane's price is its area at its glass's rate, rounded up to a cent.
 - A size that was right to within 3 mm is never blamed as mismeasured.
 - If a pane was ordered at exactly the right size and doesn't fit, only the shop pays. A surveyor pays only for a wrong size of their own.
 
 ## What's only tested
-- How requests are read, and how a saved order or debit is written in a reply.
+- That each handler passes on its request and sends back the answer, and that each saved field is shown in the right place.
+- The price of a square meter of each glass, and that reads don't panic.
 - That a list leaves nothing out, and that where its pages end, and its `next`, give nothing away.
 - Who may list people, and that replaced and revoked tokens stop working, even for a write that has already signed in.
 - That requests which race are taken one at a time, and that what was acknowledged survives a crash or a failing disk.

@@ -101,7 +101,7 @@ pub fn show_account(state: State, caller: SignedIn<Text>, id: Str) -> AccountRep
 
   payer = access.find_payer(state, access.reader(caller, :see_debits), id)
   var account = AccountReply { id, total: 0, waived: 0 }
-  spec var left = own
+  spec var left = own  // the debits that haven't been added yet
   for row in state.debits.all_with_key(it => it.payer, payer.id()) {
     invariant account.id == id
     invariant every key: Text { left.get(key) == _rest.rows_left().get(key) }
@@ -133,6 +133,7 @@ spec fn share_of(state: State, id: Text, debit: Debit, waived: Bool) -> Int {
   if (state.disputes.row(id)?.ruling == :waived) == waived { debit.amount.units } else { 0 }
 }
 
+// Taking a debit out of a sum lowers it by that debit's share.
 proof fn cents_without(state: State, debits: SpecMap<Text, Debit>, id: Text, waived: Bool) {
   claim if debits.get(id) is some(debit) {
     cents_of(state, debits.without(id), waived)
