@@ -260,6 +260,22 @@ test "each remake in a chain is charged for its own mistake" {
   })
 }
 
+test "nobody pays for a pane that fits because the shop changed its address and put it back" {
+  with_server(() => {
+    shop = open_shop()
+    Shop { ann, cy, .. } = shop
+    details = window_of(each(:annealed, :laminated))
+    id = shop.cut_order(details)
+    var elsewhere = copy details
+    elsewhere.opening.location.address = "2 Oak St"
+    expect cy.amend(id, elsewhere).status() == 200
+
+    reply = cy.remake(id, details, size(1000))
+    expect total_of(ann.id) == "0.00" and refusal(reply) == "409 pane_fits"
+    expect cy.amend(id, details).status() == 200
+  })
+}
+
 // The claims share `reply_for` with the code, so they wouldn't notice a field in the wrong place.
 // No two people, sizes or times here are the same.
 test "the replies show every field of an order and of its debit" {
