@@ -38,6 +38,15 @@ pub fn for_remake(original: Order, wanted: Details, found: Inspection, now: Mome
       and not found.opening_was_altered
   }
 
+  // Nobody pays for a pane that the order could go on using, whatever has been typed into the order
+  // since it was cut.
+  claim if succeeds and original.pane is some(cut) and cut.glass != :tempered {
+    wanted.glass != cut.glass
+      or found.opening_was_altered
+      or (found.pane.width_mm - found.opening.width_mm).abs() > 5
+      or (found.pane.height_mm - found.opening.height_mm).abs() > 5
+  }
+
   pane = original.pane else fail Refusal.not_cut
   misfit = blame.cause_of_misfit(pane.size, found)
   is_resized = found.opening_was_altered and found.opening != pane.size

@@ -342,20 +342,21 @@ fn is_right_debit(tx: Tx, before: State, after: State, id: Str, added: Debit?) -
 
   cut_to == pane.size
     and found.opening == replacement.details.opening.size
-    and true_cause(order.details, replacement.details, cut_to, found) == cause
+    and true_cause(order.details, replacement.details, pane, found) == cause
     and payer == responsible
     and amount == pane.glass.price(pane.size)
     and debited_at == tx.now
 }
 
-// Returns none if the pane fits and nothing has changed, since there's then nothing to pay for.
+// Returns none if the pane fits and can still be used, since there's then nothing to pay for. Only
+// a tempered pane is tied to its order's details, which can't have changed since it was cut.
 // `cause_of_misfit` is shared with the routes, and has claims of its own.
-fn true_cause(ordered: Details, wanted: Details, cut_to: Dimensions, found: Inspection) -> Cause? {
-  is_changed = wanted.glass != ordered.glass
-    or wanted.opening.kind != ordered.opening.kind
-    or wanted.opening.location != ordered.opening.location
-    or (found.opening_was_altered and wanted.opening.size != cut_to)
-  blame.cause_of_misfit(cut_to, found) else if is_changed { Cause.change } else { none }
+fn true_cause(ordered: Details, wanted: Details, pane: Pane, found: Inspection) -> Cause? {
+  is_changed = wanted.glass != pane.glass
+    or (found.opening_was_altered and wanted.opening.size != pane.size)
+    or (pane.glass is :tempered and wanted.opening.kind != ordered.opening.kind)
+    or (pane.glass is :tempered and wanted.opening.location != ordered.opening.location)
+  blame.cause_of_misfit(pane.size, found) else if is_changed { Cause.change } else { none }
 }
 
 fn is_fair_dispute(tx: Tx, debit: Debit?, was: Dispute?, now: Dispute?) -> Bool {

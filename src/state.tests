@@ -336,6 +336,24 @@ test "a pane that fits may be debited for a change of location" {
   expect may_debit_for_change(moved, false)
 }
 
+test "a pane that fits and isn't frozen may not be debited for a change of kind or location" {
+  cut = as_cut(Order { ..approved, details: window_of(:annealed) })
+  var before = State {}, wanted = cut.details
+  before.orders.put("o", cut)
+  if each(false, true) {
+    wanted.opening.kind = :door
+  } else {
+    wanted.opening.location.sill_mm = 100
+  }
+
+  found = Inspection { ..fair_debit.found, opening: size(1000) }
+  expect broken_rule(before, :staff, state => {
+    state.orders.put("o", Order { ..cut, stage: :remade, replaced_by: "r", revision: 2 })
+    state.orders.put("r", Order { ..submitted, details: wanted, replaces: "o" })
+    state.debits.put("o", Debit { ..fair_debit, amount: 72.00, cause: :change, found })
+  }) == "a debit is for a remake, to whoever was responsible"
+}
+
 test "a debit is never changed or removed" {
   rule = "a debit is never changed or removed"
   expect broken_rule(with_remake(), :owner, state => state.debits.remove("o")) == rule
