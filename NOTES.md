@@ -4,14 +4,13 @@
 - **Who is responsible for a size that a surveyor confirmed?** The spec doesn't say. Here it stays with whoever supplied the figures, and a surveyor becomes responsible only by correcting the size. Every order has to be surveyed, so under the other reading no installer could ever be charged.
 - **Who pays if the size was wrong and the shop also miscut?** Here the shop does, since a remake is debited once and the spec names the shop whenever it miscut.
 - **Who pays for a remake that's for a change, and not for a wrong size?** Here the order's installer does, and can dispute it.
-- **Is a change judged against the pane, or against the order?** Here the glass, the kind and the location are compared with the order's latest details. So if a cut annealed or laminated order's location is amended, even by the shop, a remake that puts it back counts as a change, and the installer is debited for a pane that fits. They can dispute it.
 - **Do new hazard rules apply to an order that's already approved?** Here they do until it's cut, so it can't be cut in ordinary glass. Panes that are already cut aren't recalled.
 
 ## Rules that must always hold
 1. An opening in a hazard zone is never approved or cut without safety glass.
 2. Nothing is cut unless a surveyor has checked those very measurements, and the shop has approved them.
 3. Once a tempered unit is cut, its order's details never change. Any other cut pane can only be trimmed: larger glass, or another kind, takes a remake.
-4. Every remake has a replacement order and is debited, and nobody is charged twice for one pane.
+4. Every remake has a replacement order and is debited, and nobody is charged twice for one pane, or for one that fits and can still be used.
 5. A wrong size is charged to whoever supplied the size that the pane was cut to, or to the shop if it miscut. Nobody pays for a size that was right, or that somebody else put in.
 6. People do only their own role's work, and an installer can't see or change another's orders or debits.
 7. What the service has acknowledged survives a crash.

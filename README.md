@@ -71,8 +71,8 @@ It listens on `HOST` and `PORT` (127.0.0.1:8080), and keeps its data in the fold
 
 | What was found (the first that applies) | Cause | Who pays |
 |-|-|-|
-| The pane fits, but the glass, the kind or the location changes, or the opening was altered to another size | `change` | The order's installer |
-| The pane fits | | It's refused |
+| The pane fits, but the glass changes, or a tempered unit's kind or location does, or the opening was altered to another size | `change` | The order's installer |
+| The pane fits | | It's refused. An annealed or laminated order can be amended to another kind or location |
 | A side is more than 2 mm from the size that it was cut to | `miscut` | The shop |
 | The opening was altered after it was measured | `change` | The order's installer |
 | Otherwise | `mismeasured` | The measurer of the size that it was cut to |
@@ -91,7 +91,7 @@ These are proved for every route, and also checked before each change is saved. 
 - Once any pane is cut, its order can't ask for a larger size or another kind of glass, and it's never cut again to one. This proof assumes that the data was saved by this program.
 - An order's measurer changes only when its size does, to whoever changed it.
 - An order is remade at most once. The same change saves its replacement and exactly one debit, which is never changed or removed.
-- A debit records the size that its pane was cut to, and the replacement's size as the opening's. Its cause and its payer follow from those and the measured pane, as in the table above, so a pane that fits is never debited unless something has changed. Its amount is the wasted pane's price.
+- A debit records the size that its pane was cut to, and the replacement's size as the opening's. Its cause and its payer follow from those and the measured pane, as in the table above, so a pane that fits is debited only for a change in its first row. Its amount is the wasted pane's price.
 - Each change to an order raises its revision. No order or person is removed, and nobody's role changes.
 - Only an installer submits an order, and no installer changes another's. A surveyor changes an order only by surveying it, and never its glass. Only the shop sets hazard rules, only a debit's payer disputes it, and only the owner rules on disputes or manages people.
 

@@ -2,7 +2,7 @@
 import ./blame { Cause, Inspection }
 import ./glass { Money }
 import ./opening { Dimensions, Opening }
-import ./order { Details, Order }
+import ./order { Details, Order, Pane }
 import ./person { Party }
 import ./refusal { Refusal }
 
@@ -50,7 +50,7 @@ pub fn for_remake(original: Order, wanted: Details, found: Inspection, now: Mome
   pane = original.pane else fail Refusal.not_cut
   misfit = blame.cause_of_misfit(pane.size, found)
   is_resized = found.opening_was_altered and found.opening != pane.size
-  if misfit is none and not is_resized and not differ_beyond_size(original.details, wanted) {
+  if misfit is none and not is_resized and not needs_another(pane, original.details, wanted) {
     fail Refusal.pane_fits
   }
 
@@ -71,8 +71,10 @@ pub fn for_remake(original: Order, wanted: Details, found: Inspection, now: Mome
   }
 }
 
-// Measuring an opening again seldom gives quite the same size, and that alone isn't a change to
-// charge the installer for.
-fn differ_beyond_size(a: Details, b: Details) -> Bool {
-  a.glass != b.glass or Opening { ..a.opening, size: b.opening.size } != b.opening
+// Whether a pane that fits has to be replaced to get the `wanted` details. Unless it's tempered,
+// its order can be amended to another kind or location instead. The size is left out, since
+// measuring an opening again seldom gives quite the same one.
+fn needs_another(pane: Pane, ordered: Details, wanted: Details) -> Bool {
+  is_moved = Opening { ..ordered.opening, size: wanted.opening.size } != wanted.opening
+  wanted.glass != pane.glass or (is_moved and pane.glass is :tempered)
 }

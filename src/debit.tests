@@ -46,6 +46,15 @@ test "a pane that fits isn't remade for its size" {
   ) fails :pane_fits
 }
 
+test "only a tempered pane that fits is remade for another kind or location" {
+  var moved = window()
+  if each(false, true) { moved.kind = :door } else { moved.location.sill_mm = 100 }
+  expect remake(cut_order(:tempered), Details { opening: moved, glass: :tempered }).cause is :change
+
+  glass = each(Glass.annealed, :laminated)
+  expect remake(cut_order(glass), Details { opening: moved, glass }) fails :pane_fits
+}
+
 test "a size that was never cut to doesn't move the blame" {
   var original = cut_order(:annealed)
   original.amend(window_of(:annealed, 990), :person("ann"))

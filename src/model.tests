@@ -99,8 +99,8 @@ fn Model.become(edit self, wish: Wish, by: Str) {
 fn Model.remake(edit self, wish: Wish, measured: Width, was_altered: Bool) -> Bool {
   CutPane { wish: made, measurer } = @pane else return false
   fits = (measured.mm - wish.width.mm).abs() <= 5
-  is_changed = wish.glass != @wish.glass
-    or wish.is_door != @wish.is_door
+  is_changed = wish.glass != made.glass
+    or (made.glass is :tempered and wish.is_door != made.is_door)
     or (was_altered and wish.width != made.width)
   if fits and not is_changed { return false }
 

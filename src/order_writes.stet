@@ -210,15 +210,15 @@ spec fn is_safe(state: State, details: Details) -> Bool {
       or not hazard.is_hazard_zone(rules, details.opening))
 }
 
-// A pane has been cut, and it doesn't fit or something has changed.
+// A pane has been cut, and it doesn't fit or can't be used after a change.
 spec fn needs_remake(order: Order, body: RemakeRequest) -> Bool {
   pane = order.pane else return false
   (ordered, wanted) = (order.details.opening, body.details.opening)
   (body.measured_pane.width_mm - wanted.size.width_mm).abs() > 5
     or (body.measured_pane.height_mm - wanted.size.height_mm).abs() > 5
-    or body.details.glass != order.details.glass
-    or wanted.kind != ordered.kind
-    or wanted.location != ordered.location
+    or body.details.glass != pane.glass
+    or (pane.glass is :tempered and wanted.kind != ordered.kind)
+    or (pane.glass is :tempered and wanted.location != ordered.location)
     or (body.opening_was_altered and wanted.size != pane.size)
 }
 

@@ -16,7 +16,7 @@ pub table Refusal    | message: Literal {
   needs_remake       | "The pane has been cut, so it can't become larger or another kind of glass."
   not_cut            | "Nothing has been cut for this order, so amend it instead."
   already_remade     | "The order has been remade. Use its replacement."
-  pane_fits          | "The pane fits and nothing else has changed, so it needs no remake."
+  pane_fits          | "The pane fits and can still be used, so it needs no remake."
   already_disputed   | "The debit has already been disputed."
   not_disputed       | "The debit hasn't been disputed."
   already_ruled      | "The dispute has already been settled."
