@@ -276,6 +276,27 @@ test "nobody pays for a pane that fits because the shop changed its address and 
   })
 }
 
+test "an installer who undoes an amendment doesn't pay for the size that a surveyor had cut" {
+  with_server(() => {
+    Shop { ann, sue, cy, .. } = open_shop()
+    _ = cy.set_rules(door_rule)
+    id = ann.submit(window_of(:annealed, 1100))
+    _ = sue.correct(id, window(1000))
+    for step in ["approve", "cut"] { expect cy.step(id, step).status() == 200 }
+
+    // The order goes through its stages again, though there's nothing to trim.
+    for width in [990, 1000] {
+      expect ann.amend(id, window_of(:annealed, width)).status() == 200
+    }
+
+    _ = sue.step(id, "confirm")
+    for step in ["approve", "cut"] { expect cy.step(id, step).status() == 200 }
+
+    expect cy.remake(id, window_of(:annealed, 1100), size(1000)).status() == 201
+    expect [total_of(ann.id), total_of(sue.id)] == ["0.00", "72.00"]
+  })
+}
+
 // The claims share `reply_for` with the code, so they wouldn't notice a field in the wrong place.
 // No two people, sizes or times here are the same.
 test "the replies show every field of an order and of its debit" {
