@@ -132,6 +132,11 @@ pub State is saved_state.Stored {
       tx.keeps_rule("a cut is by the shop, to the details that were approved", true_cut)
     proved require kept_true_cut
 
+    same_blame = orders.all_changes(before.orders, (_, was, now) => keeps_blame(was, now))
+    kept_same_blame =
+      tx.keeps_rule("a pane keeps its measurer until it's cut to another size", same_blame)
+    proved require kept_same_blame
+
     remakes_debited =
       orders.all_changes(before.orders, (id, was, now) => is_true_remake(after, id, was, now))
     kept_remakes_debited = tx.keeps_rule("an order is remade once, with a debit", remakes_debited)
@@ -286,6 +291,12 @@ fn has_true_cut(tx: Tx, was: Order?, now: Order?) -> Bool {
     and pane.measurer == earlier.measurer
     and pane.cutter == tx.user_id
     and pane.cut_at == tx.now
+}
+
+// Nobody takes on the blame for a pane by typing in the size that it already has.
+fn keeps_blame(was: Order?, now: Order?) -> Bool {
+  (earlier, pane) = (was?.pane else return true, now?.pane else return true)
+  pane.size != earlier.size or pane.measurer == earlier.measurer
 }
 
 // A remade order is final and has a debit, and a replacement comes only from remaking an order.

@@ -186,6 +186,16 @@ test "a cut is by the shop, to the details that were approved" {
   expect broken_by(:staff, as_cut(trimmable), trimmable) == rule
 }
 
+test "a pane keeps its measurer until it's cut to another size" {
+  cut = as_cut(Order { ..approved, details: window_of(:annealed) })
+  retyped = Order { ..cut, stage: :approved, measurer: :shop }
+  expect broken_by(:staff, retyped, as_cut(retyped))
+    == "a pane keeps its measurer until it's cut to another size"
+
+  smaller = Order { ..retyped, details: window_of(:annealed, 999) }
+  expect broken_by(:staff, smaller, as_cut(smaller)) is none
+}
+
 test "a cut tempered unit's order is frozen" {
   rule = "a cut tempered unit's order is frozen"
   cut = as_cut(approved)
