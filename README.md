@@ -65,7 +65,7 @@ It listens on `HOST` and `PORT` (127.0.0.1:8080), and keeps its data in the fold
 
 **Hazard zones.** A rule has a `name`, and any of `kind`, `setting`, `max_sill_mm`, `max_door_distance_mm` and `min_area_cm2`. An opening is in a hazard zone if it meets all of the conditions of any one rule. Limits are inclusive, and a door is always at a door. Such an opening needs tempered or laminated glass, both to be approved and to be cut. Nothing is approved until the shop has supplied its rules.
 
-**After cutting.** A tempered unit's order is frozen. An annealed or laminated one can still be changed, in the same glass and to no larger a size, and then goes through its stages again to be trimmed. Anything else means a remake.
+**After cutting.** A tempered unit's order is frozen. An annealed or laminated one can still be changed, in the same glass and to no larger a size, and then goes through its stages again to be trimmed. If its size ends up the same, the pane keeps the `measurer` that it had. Anything else means a remake.
 
 **Remakes.** Staff measure the pane, and give the details that are needed now, with the opening's real size. That closes the order, opens a replacement that has to be approved in its turn, and makes one debit. A pane fits if each side is within 5 mm of the opening's.
 
@@ -89,7 +89,7 @@ These are proved for every route, and also checked before each change is saved. 
 - Only the shop approves an order, and only if a surveyor has checked that very opening. Only the shop records a cut, and only to the details that were approved, with who recorded it and when.
 - Once a tempered unit is cut, its order's details never change.
 - Once any pane is cut, its order can't ask for a larger size or another kind of glass, and it's never cut again to one. This proof assumes that the data was saved by this program.
-- An order's measurer changes only when its size does, to whoever changed it.
+- An order's measurer changes only when its size does, to whoever changed it. A pane takes its order's measurer when it's cut, and keeps them until it's cut to another size.
 - An order is remade at most once. The same change saves its replacement and exactly one debit, which is never changed or removed.
 - A debit records the size that its pane was cut to, and the replacement's size as the opening's. Its cause and its payer follow from those and the measured pane, as in the table above, so a pane that fits is debited only for a change in its first row. Its amount is the wasted pane's price.
 - Each change to an order raises its revision. No order or person is removed, and nobody's role changes.

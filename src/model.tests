@@ -66,7 +66,7 @@ pub fn Model.apply(edit self, step: Step) -> Bool {
     :approve if @is_surveyed and not @is_approved and is_safe => @is_approved = true
     :cut if @is_approved and not @is_cut and is_safe => {
       @is_cut = true
-      @pane = CutPane { wish: @wish, measurer: @measurer }
+      if @pane?.wish.width != @wish.width { @pane = CutPane { wish: @wish, measurer: @measurer } }
     }
     :make_doors_hazards(are_hazards) => @doors_are_hazards = are_hazards
     :remake(wish, measured, was_altered) => return @remake(wish, measured, was_altered)

@@ -72,14 +72,16 @@ pub fn Order.record_cut(edit self, rules: HazardRules?, cutter: Str, now: Moment
   if @stage is :submitted | :surveyed { fail Refusal.not_approved }
   if @stage is not :approved { fail Refusal.already_cut }
   @check_safety(rules)
-  @pane = Pane {
-    size: @details.opening.size,
-    glass: @details.glass,
-    measurer: @measurer,
-    cutter,
-    cut_at: now,
+
+  // If there's nothing to trim, the measurement that was used is still the earlier cut's.
+  size = @details.opening.size
+  measurer = if @pane is some(earlier) and earlier.size == size {
+    earlier.measurer
+  } else {
+    @measurer
   }
 
+  @pane = Pane { size, glass: @details.glass, measurer, cutter, cut_at: now }
   @stage = :cut
 }
 

@@ -288,7 +288,7 @@ fn has_true_cut(tx: Tx, was: Order?, now: Order?) -> Bool {
     and earlier.details == order.details
     and pane.size == earlier.details.opening.size
     and pane.glass == earlier.details.glass
-    and pane.measurer == earlier.measurer
+    and (pane.measurer == earlier.measurer or pane.size == earlier.pane?.size)  // see `keeps_blame`
     and pane.cutter == tx.user_id
     and pane.cut_at == tx.now
 }
