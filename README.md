@@ -85,7 +85,7 @@ If the replacement's size is new, the shop is its measurer until someone changes
 
 ## What's proved
 These are proved for every route, and also checked before each change is saved. The proofs take the store and sign-in on trust.
-- An opening in a hazard zone, by the rules at that moment, is never approved or cut without safety glass.
+- An opening in a hazard zone, by the rules at that moment, is never approved or cut without safety glass. No change to an order alters those rules.
 - Only the shop approves an order, and only if a surveyor has checked that very opening. Only the shop records a cut, and only to the details that were approved, with who recorded it and when.
 - Once a tempered unit is cut, its order's details never change.
 - Once any pane is cut, its order can't ask for a larger size or another kind of glass, and it's never cut again to one. This proof assumes that the data was saved by this program.

@@ -127,6 +127,12 @@ pub State is saved_state.Stored {
     kept_safe = tx.keeps_rule("a hazard zone gets safety glass", safe)
     proved require kept_safe
 
+    // Otherwise a step could get past that rule by changing the hazard rules.
+    rules_apart =
+      hazard_rules == before.hazard_rules or orders.all_changes(before.orders, (_, _, _) => false)
+    kept_rules_apart = tx.keeps_rule("the hazard rules never change with an order", rules_apart)
+    proved require kept_rules_apart
+
     true_cut = orders.all_changes(before.orders, (_, was, now) => has_true_cut(tx, was, now))
     kept_true_cut =
       tx.keeps_rule("a cut is by the shop, to the details that were approved", true_cut)

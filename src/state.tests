@@ -150,6 +150,16 @@ test "a hazard zone gets safety glass" {
   expect broken_rule(without_rules, :staff, state => state.orders.put("o", approved)) == rule
 }
 
+test "the hazard rules never change with an order" {
+  var before = State { hazard_rules: some([HazardRule { name: "door", kind: :door }]) }
+  before.orders.put("o", plain_door)
+  expect broken_rule(before, :staff, state => state.hazard_rules = some([])) is none
+  expect broken_rule(before, :staff, state => {
+    state.hazard_rules = some([])
+    state.orders.put("o", Order { ..plain_door, stage: :approved, revision: 2 })
+  }) == "the hazard rules never change with an order"
+}
+
 fn as_cut(order: Order) -> Order {
   Details { opening, glass } = order.details
   pane = Pane {
