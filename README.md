@@ -96,8 +96,8 @@ These are proved for every route, and also checked before each change is saved. 
 - Only an installer submits an order, and no installer changes another's. A surveyor changes an order only by surveying it, and never its glass. Only the shop sets hazard rules, only a debit's payer disputes it, and only the owner rules on disputes or manages people.
 
 These are proved of the function that does a route's work, for any saved data. They stop at its handler, and don't cover a route that's added later.
-- A submission, an amendment, a confirmation, a correction, an approval, a cut, a remake, a dispute or a ruling is accepted exactly when it's valid: the caller may take that step, it meets the shop's rules above, and any revision that it names is the latest. It then saves what was sent, and replies from what it saved. The store can still refuse it, for a revoked token, the limit on waiting orders or a disk that's full or failing.
-- The shop's hazard rules are saved exactly as they were sent.
+- A submission, an amendment, a confirmation, a correction, an approval, a cut, a remake, a dispute or a ruling is accepted exactly when it's valid: the caller may take that step, it meets the shop's rules above, and any revision that it names is the latest. It then saves what was sent, changes nothing else, and replies from what it saved. The store can still refuse it, for a revoked token, the limit on waiting orders or a disk that's full or failing.
+- The shop's hazard rules are saved exactly as they were sent, and nothing else changes with them.
 - An installer is shown only their own orders, by id or in a list. An installer or a surveyor is shown only their own debits and account. Only the owner is shown the list of disputes.
 - Asking by id for an order, a debit or an account that one may not see gets the same 404 as if it didn't exist.
 - The reply to an installer's write to an order or a dispute, even a refusal, doesn't depend on anyone else's orders, debits or disputes. That leaves out how long it takes, and a new order's id, which the store makes from the time and a counter.

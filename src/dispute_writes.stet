@@ -19,7 +19,9 @@ pub fn open(edit state: State, tx: Tx, id: Str, body: Objection) -> DebitReply {
       and state.debits.row(id)?.payer == :person(tx.user_id)
       and (old state).disputes.row(id) is none)
   claim if succeeds {
-    state.disputes.row(id) == Dispute { reason: body.reason } and shows(state, id, result)
+    state.disputes.row(id) == Dispute { reason: body.reason }
+      and shows(state, id, result)
+      and changes_only(old state, state, id)
   }
 
   disputed = access.find_debit(state, access.writer(tx, :dispute), id)
@@ -38,7 +40,9 @@ pub fn settle(edit state: State, tx: Tx, id: Str, body: Decision) -> DebitReply 
       and (old state).disputes.row(id) is some(was)
       and was.ruling is none)
   claim if succeeds {
-    state.disputes.row(id)?.ruling == body.ruling and shows(state, id, result)
+    state.disputes.row(id)?.ruling == body.ruling
+      and shows(state, id, result)
+      and changes_only(old state, state, id)
   }
 
   disputed = access.find_debit(state, access.writer(tx, :rule_on_disputes), id)
@@ -50,4 +54,9 @@ pub fn settle(edit state: State, tx: Tx, id: Str, body: Decision) -> DebitReply 
 
 spec fn shows(state: State, id: Str, reply: DebitReply) -> Bool {
   state.debits.row(id) is some(row) and reply == reply_for(id, row, state.disputes.row(id))
+}
+
+spec fn changes_only(before: State, after: State, id: Str) -> Bool {
+  identical(after, State { ..before, disputes: after.disputes })
+    and after.disputes.differs_only_at(before.disputes, id)
 }

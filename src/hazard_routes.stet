@@ -33,7 +33,9 @@ fn replace_all(caller: SignedIn<Text>, request: Request, list: RuleList) -> Resp
 // The proofs about safety glass go by the saved rules, so they wouldn't notice one that was lost.
 fn save_rules(edit state: State, tx: Tx, list: RuleList) {
   claim succeeds == (tx.role == Role.staff.rank or tx.role == Role.owner.rank)
-  claim if succeeds { state.hazard_rules == list.rules }
+  claim if succeeds {
+    identical(state, State { ..old state, hazard_rules: list.rules })
+  }
 
   _ = access.writer(tx, :set_hazard_rules)
   state.hazard_rules = list.rules

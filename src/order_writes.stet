@@ -26,6 +26,7 @@ pub fn submit(edit state: State, edit tx: Tx, details: Details) -> OrderReply {
       and saved.installer == tx.user_id
       and saved.details == details
       and saved.stage is :submitted
+      and changes_only(old state, state, result.id)
   }
 
   installer = access.writer(tx, :submit)
@@ -144,6 +145,17 @@ pub fn remake(edit state: State, edit tx: Tx, id: Str, body: RemakeRequest) -> R
       and result.debit == debit_reads.reply_for(id, charge, state.disputes.row(id))
   }
 
+  // Nothing else changes.
+  claim if succeeds {
+    identical(state, State { ..old state, orders: state.orders, debits: state.debits })
+      and state.debits.differs_only_at((old state).debits, id)
+      and every other: Text {
+        other == id
+          or other == result.replacement.id
+          or state.orders.row(other) == (old state).orders.row(other)
+      }
+  }
+
   RemakeRequest { revision, details, measured_pane, opening_was_altered } = body
   found = Inspection { pane: measured_pane, opening: details.opening.size, opening_was_altered }
   var original = next_revision(state, access.writer(tx, :remake), id, revision)
@@ -228,11 +240,12 @@ spec fn shown(state: State, reply: OrderReply) -> Order? {
   if reply == reply_for(state.hazard_rules, reply.id, saved) { saved } else { none }
 }
 
-// The same, if the reply is about the order `id` and no other order has changed.
+// The same, if the reply is about the order `id` and nothing else has changed.
 spec fn stepped(before: State, after: State, id: Str, reply: OrderReply) -> Order? {
-  if reply.id == id and after.orders.differs_only_at(before.orders, id) {
-    shown(after, reply)
-  } else {
-    none
-  }
+  if reply.id == id and changes_only(before, after, id) { shown(after, reply) } else { none }
+}
+
+spec fn changes_only(before: State, after: State, id: Str) -> Bool {
+  identical(after, State { ..before, orders: after.orders })
+    and after.orders.differs_only_at(before.orders, id)
 }
