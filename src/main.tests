@@ -6,9 +6,9 @@ import server/request_search
 import server/scenarios { Reply, TestClient, anonymous, kill, set_disk_fault, start, wait }
 import server/two_worlds
 import ./blame { Inspection }
-import ./glass { Money }
+import ./glass { Glass, Money }
 import ./model { Model, Step, Width, Wish }
-import ./opening { Opening }
+import ./opening { Opening, Setting }
 import ./order { Details }
 import ./samples { door, size, window, window_of }
 import ./scenes {
@@ -513,6 +513,18 @@ fn set_up_installer(name: Str) -> Customer {
   _ = sue.correct(id, wider.opening)
   _ = installer.amend(id, details)
 
+  // The test can't make up a step's revision, so it needs a working one with each choice in it.
+  for setting in Setting.all {
+    var varied = copy details
+    varied.opening.location.setting = setting
+    expect sue.correct(id, Opening { ..varied.opening, kind: :door }).status() == 200
+    expect installer.amend(id, varied).status() == 200
+  }
+
+  for glass in [Glass.laminated, :tempered, :annealed] {
+    expect installer.amend(id, Details { ..details, glass }).status() == 200
+  }
+
   Customer {
     people: [installer.client],
     staff: [owner(), cy.client, sue.client],
@@ -526,6 +538,8 @@ fn set_up_installer(name: Str) -> Customer {
   }
 }
 
+// This notes two things as not tested, and neither can be set up. An account has no text in it (its
+// claims are in debit_reads.stet), and nobody can be added as an owner.
 test "each route keeps installers apart" {
   set_time_limit(5m)
   access_test.run(with_server, set_up_installer, [:shared_reply("GET /hazard-rules")])
