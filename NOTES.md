@@ -3,8 +3,11 @@
 ## Open questions
 - **Who is responsible for a size that a surveyor confirmed?** The spec doesn't say. Here it stays with whoever supplied the figures, and a surveyor becomes responsible only by correcting the size. Every order has to be surveyed, so under the other reading no installer could ever be charged.
 - **Who pays if the size was wrong and the shop also miscut?** Here the shop does, since a remake is debited once and the spec names the shop whenever it miscut.
-- **Who pays for a remake that's for a change, and not for a wrong size?** Here the order's installer does, and can dispute it.
+- **Who pays for a remake that's for a change, and not for a wrong size?** Here the order's installer does, and can dispute it. That's so even if the shop had amended the order to the wrong glass, a surveyor's wrong sill height hid a hazard, or a new hazard rule calls for other glass. The alternative is to record who supplied the glass and the location, and charge them.
+- **Is a size one measurement, or two?** Here it's one. A correction or an amendment gives the whole size, so whoever changes one side answers for both, and a surveyor who corrects only the width pays if the installer's height was wrong. The alternative is a measurer for each side, with a rule for who pays if both are wrong.
+- **Can a pane be remade because it broke, was lost, or was made in the wrong glass?** Here it can't, if it fits and nothing has changed. The alternative is another cause, with a rule for who pays.
 - **Do new hazard rules apply to an order that's already approved?** Here they do until it's cut, so it can't be cut in ordinary glass. Panes that are already cut aren't recalled.
+- **What if two staff edit the hazard rules at once?** Here the later list replaces the earlier one, so a rule that was just added can be lost with no warning. The alternative is to give the list a revision, as orders have, which every client would have to send.
 
 ## Rules that must always hold
 1. An opening in a hazard zone is never approved or cut without safety glass.
@@ -18,7 +21,6 @@
 
 ## Other rules that a user would notice
 - Staff and the owner both act for the shop. A size that either types in is the shop's responsibility, and never theirs personally.
-- A correction or an amendment gives the whole size, so whoever changes one side answers for both.
 - An amendment or a correction that changes nothing is refused (`unchanged`). A surveyor who agrees with the figures confirms them.
 - A surveyor may correct an order that's already surveyed or approved, which withdraws the approval.
 - Measuring an opening again and getting a slightly different size isn't a change by itself. If the pane fits, the remake is refused (`pane_fits`).
@@ -26,4 +28,5 @@
 - An empty list of hazard rules is allowed, and means that nothing is a hazard zone.
 - Orders, people and debits are never deleted, and an order can't be canceled.
 - A person's role never changes. Someone who does two jobs is added twice.
+- The log shows the id in a write's path just as it was sent, so a token that's put there by mistake has to be replaced.
 - The owner sees each token when it's made, so has to be trusted not to act as someone else.

@@ -56,7 +56,7 @@ It listens on `HOST` and `PORT` (127.0.0.1:8080), and keeps its data in the fold
 - An opening's `kind` is window or door. Its `setting` is ordinary, bathroom, stairway, balcony, poolside or overhead. Its `size` is that of the glass that it takes, at 1 to 20,000 mm a side. `sill_mm` is the glass's height above the floor, and `door_distance_mm` is how far it is from the nearest door.
 - Each step names the `revision` that its sender looked at, and is refused if the order has changed since. So record a cut just before making it.
 - A list takes `limit` (up to 200) and `from`, which is the previous page's `next`.
-- A write may have an `Idempotency-Key` header, which makes it safe to retry.
+- A write may have an `Idempotency-Key` header, which makes it safe to retry for a day. A repeat gets 409 `already_done` in place of the first reply if that had a token, or if memory was too short to keep it.
 - An error is `{"error": code, "message": text}`. src/refusal.stet lists the shop's reasons for a 409.
 - An installer may have 10,000 orders waiting for a survey, and the shop 100 hazard rules.
 
@@ -89,9 +89,9 @@ These are proved for every route, and also checked before each change is saved. 
 - Only the shop approves an order, and only if a surveyor has checked that very opening. Only the shop records a cut, and only to the details that were approved, with who recorded it and when.
 - Once a tempered unit is cut, its order's details never change.
 - Once any pane is cut, its order can't ask for a larger size or another kind of glass, and it's never cut again to one. This proof assumes that the data was saved by this program.
-- An order's measurer changes only when its size does, to whoever changed it. A pane takes its order's measurer when it's cut, and keeps them until it's cut to another size.
+- An order's measurer changes only when its size does, to whoever changed it. A pane takes its order's measurer when it's first cut or is trimmed to another size, and at no other time.
 - An order is remade at most once. The same change saves its replacement and exactly one debit, which is never changed or removed.
-- A debit records the size that its pane was cut to, and the replacement's size as the opening's. Its cause and its payer follow from those and the measured pane, as in the table above, so a pane that fits is debited only for a change in its first row. Its amount is the wasted pane's price.
+- A debit records the size that its pane was cut to, and the replacement's size as the opening's. Its cause and its payer follow from those and the measured pane, as in the table above, so a pane that fits is debited only for one of the changes in that table's first row. Its amount is the wasted pane's price.
 - Each change to an order raises its revision. No order or person is removed, and nobody's role changes.
 - Only an installer submits an order, and no installer changes another's. A surveyor changes an order only by surveying it, and never its glass. Only the shop sets hazard rules, only a debit's payer disputes it, and only the owner rules on disputes or manages people.
 
@@ -107,6 +107,7 @@ These are proved of the functions that decide them:
 - Making a pane lower, larger or nearer to a door never takes it out of a hazard zone.
 - A pane's price is its area at its glass's rate, rounded up to a cent.
 - A size that was right to within 3 mm is never blamed as mismeasured.
+- An annealed or laminated pane that fits is never debited unless its glass changes or its opening was altered.
 - If a pane was ordered at exactly the right size and doesn't fit, only the shop pays. A surveyor pays only for a wrong size of their own.
 
 ## What's only tested
