@@ -297,6 +297,27 @@ test "an installer who undoes an amendment doesn't pay for the size that a surve
   })
 }
 
+// Ann submits a tempered window at 800 x 1200, Sue corrects its width to 810, and Cy cuts it.
+fn cut_with_corrected_width(shop: Shop) -> Text {
+  Shop { ann, sue, cy, .. } = shop
+  _ = cy.set_rules(door_rule)
+  id = ann.submit(window_of(:tempered, 800, 1200))
+  expect sue.correct(id, window(810, 1200)).status() == 200
+  for step in ["approve", "cut"] { expect cy.step(id, step).status() == 200 }
+  id
+}
+
+test "a surveyor who corrects only the width doesn't pay for the installer's height" {
+  with_server(() => {
+    shop = open_shop()
+    Shop { ann, sue, cy, .. } = shop
+    id = cut_with_corrected_width(shop)
+    remade = cy.remake(id, window_of(:tempered, 810, 1250), size(810, 1200))
+    expect remade.text_at("debit.cause") == "mismeasured"
+    expect [total_of(ann.id), total_of(sue.id)] == ["116.64", "0.00"]
+  })
+}
+
 // The claims share `reply_for` with the code, so they wouldn't notice a field in the wrong place.
 // No two people, sizes or times here are the same.
 test "the replies show every field of an order and of its debit" {

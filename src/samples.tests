@@ -8,7 +8,7 @@ pub fn size(width_mm: Side, height_mm: Side = 1200) -> Dimensions {
 }
 
 // A window that's well above the floor and far from a door.
-pub fn window(width_mm: Side = 1000) -> Opening {
+pub fn window(width_mm: Side = 1000, height_mm: Side = 1200) -> Opening {
   location = Location {
     address: "1 Elm St",
     setting: :ordinary,
@@ -16,11 +16,11 @@ pub fn window(width_mm: Side = 1000) -> Opening {
     door_distance_mm: 3000,
   }
 
-  Opening { kind: :window, size: size(width_mm), location }
+  Opening { kind: :window, size: size(width_mm, height_mm), location }
 }
 
 pub fn door() -> Opening { Opening { ..window(), kind: :door } }
 
-pub fn window_of(glass: Glass, width_mm: Side = 1000) -> Details {
-  Details { opening: window(width_mm), glass }
+pub fn window_of(glass: Glass, width_mm: Side = 1000, height_mm: Side = 1200) -> Details {
+  Details { opening: window(width_mm, height_mm), glass }
 }
