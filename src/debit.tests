@@ -60,3 +60,73 @@ test "a size that was never cut to doesn't move the blame" {
   original.amend(window_of(:annealed, 990), :person("ann"))
   expect remake(original, window_of(:annealed, 1100)).payer == :person("sue")
 }
+
+type Typist = ann | sue | sam | shop
+
+// Few lengths are used, so that a side is often repeated or put back.
+table Length | mm: Side {
+  long       | 1000
+  medium     | 995
+  short      | 980
+}
+
+type CutError = Int where -2 <= it <= 2
+type OpeningError = Int where -8 <= it <= 8
+
+// Someone types in a size, and the shop may then cut to it.
+data Entry { by: Typist, lengths: [Length; 2], is_cut: Bool }
+
+// A side's length, and who put it in.
+data Figure { mm: Side, by: Party }
+
+fn cut_now(edit made: Order) {
+  if made.stage is :cut { return }
+  if made.stage is :submitted { made.confirm("sue") }
+  made.approve(some([]))
+  made.record_cut(some([]), "cy", Moment.epoch())
+}
+
+// This follows each figure by itself, and never asks the order who its measurers are.
+test "a pane that was cut well is debited only to someone whose figure doesn't fit" (
+  entries: List<Entry>,
+  cut_errors: [CutError; 2],
+  opening_errors: [OpeningError; 2],
+) {
+  var made = order.submit("ann", window_of(:annealed, 1000, 1000))
+  var typed = List.filled(2, Figure { mm: 1000, by: :person("ann") })
+  var cut_to = List<Figure>()
+  for entry in entries {
+    by: Party = if entry.by is :shop { :shop } else { :person(entry.by.name) }
+    lengths = entry.lengths.map(it => it.mm)
+    if cut_to.is_empty() or (lengths[0] <= cut_to[0].mm and lengths[1] <= cut_to[1].mm) {
+      wanted = window_of(:annealed, lengths[0], lengths[1])
+      if wanted != made.details { made.amend(wanted, by) }
+      for side, mm in lengths {
+        if mm != typed[side].mm { typed[side] = Figure { mm, by } }
+      }
+    }
+
+    if not entry.is_cut { continue }
+    cut_now(edit made)
+    if cut_to.is_empty() { cut_to = copy typed }
+    for side, figure in typed {
+      if figure.mm != cut_to[side].mm { cut_to[side] = figure }
+    }
+  }
+
+  if cut_to.is_empty() { return }
+  pane = List.filled_by(2, side => cut_to[side].mm + cut_errors[side])
+  opening = List.filled_by(2, side => cut_to[side].mm + opening_errors[side])
+  wrong_sides = [0, 1].filter(side => (pane[side] - opening[side]).abs() > 5)
+  if wrong_sides.is_empty() { return }
+
+  wanted = window_of(:annealed, opening[0], opening[1])
+  found = Inspection {
+    pane: size(pane[0], pane[1]),
+    opening: wanted.opening.size,
+    opening_was_altered: false,
+  }
+
+  payer = for_remake(made, wanted, found, Moment.epoch()).payer
+  expect wrong_sides.map(side => cut_to[side].by).has(payer)
+}
