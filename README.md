@@ -61,11 +61,13 @@ It listens on `HOST` and `PORT` (127.0.0.1:8080), and keeps its data in the fold
 - An installer may have 10,000 orders waiting for a survey, and the shop 100 hazard rules.
 
 ## The shop's rules
-**Stages.** An order is `submitted`, `surveyed`, `approved`, `cut`, and perhaps `remade`. Any change withdraws its approval, and a change to the opening by anyone but a surveyor needs a new survey. Its `measurer` is whoever last supplied a different size. Confirming a size doesn't change that.
+**Stages.** An order is `submitted`, `surveyed`, `approved`, `cut`, and perhaps `remade`. Any change withdraws its approval, and a change to the opening by anyone but a surveyor needs a new survey.
+
+**Measurers.** Width and height are two measurements. An order's `width_measurer` and `height_measurer` are each whoever last supplied a different figure for that side. Repeating or confirming a figure changes nothing. Its `pane` takes both of them when it's first cut. An order or a pane that was saved with a single `measurer` has that one for both sides.
 
 **Hazard zones.** A rule has a `name`, and any of `kind`, `setting`, `max_sill_mm`, `max_door_distance_mm` and `min_area_cm2`. An opening is in a hazard zone if it meets all of the conditions of any one rule. Limits are inclusive, and a door is always at a door. Such an opening needs tempered or laminated glass, both to be approved and to be cut. Nothing is approved until the shop has supplied its rules.
 
-**After cutting.** A tempered unit's order is frozen. An annealed or laminated one can still be changed, in the same glass and to no larger a size, and then goes through its stages again to be trimmed. If its size ends up the same, the pane keeps the `measurer` that it had. Anything else means a remake.
+**After cutting.** A tempered unit's order is frozen. An annealed or laminated one can still be changed, in the same glass and to no larger a size, and then goes through its stages again to be trimmed. The pane then takes the order's measurer only for a side that's cut to another length. Anything else means a remake.
 
 **Remakes.** Staff measure the pane, and give the details that are needed now, with the opening's real size. That closes the order, opens a replacement that has to be approved in its turn, and makes one debit. A pane fits if each side is within 5 mm of the opening's.
 
@@ -75,9 +77,9 @@ It listens on `HOST` and `PORT` (127.0.0.1:8080), and keeps its data in the fold
 | The pane fits | | It's refused. An annealed or laminated order can be amended to another kind or location |
 | A side is more than 2 mm from the size that it was cut to | `miscut` | The shop |
 | The opening was altered after it was measured | `change` | The order's installer |
-| Otherwise | `mismeasured` | The measurer of the size that it was cut to |
+| Otherwise | `mismeasured` | The pane's measurer of the side on which it's furthest from the opening, as measured. In a tie, that's the width |
 
-If the replacement's size is new, the shop is its measurer until someone changes it.
+If a side of the replacement is new, the shop is that side's measurer until someone changes it.
 
 **Prices.** A square meter costs 60.00 in annealed glass, 120.00 in tempered and 140.00 in laminated, rounded up to a cent for each pane. A debit is the price of the wasted pane.
 
@@ -89,7 +91,7 @@ These are proved for every route, and also checked before each change is saved. 
 - Only the shop approves an order, and only if a surveyor has checked that very opening. Only the shop records a cut, and only to the details that were approved, with who recorded it and when.
 - Once a tempered unit is cut, its order's details never change.
 - Once any pane is cut, its order can't ask for a larger size or another kind of glass, and it's never cut again to one. This proof assumes that the data was saved by this program.
-- An order's measurer changes only when its size does, to whoever changed it. A pane takes its order's measurer when it's first cut or is trimmed to another size, and at no other time.
+- On an order, a side's measurer changes just when that side's figure does, to whoever changed it. A pane takes its order's measurer for a side when it's first cut or that side is trimmed, and at no other time.
 - An order is remade at most once. The same change saves its replacement and exactly one debit, which is never changed or removed.
 - A debit records the size that its pane was cut to, and the replacement's size as the opening's. Its cause and its payer follow from those and the measured pane, as in the table above, so a pane that fits is debited only for one of the changes in that table's first row. Its amount is the wasted pane's price.
 - Each change to an order raises its revision. No order or person is removed, and nobody's role changes.
@@ -108,7 +110,8 @@ These are proved of the functions that decide them:
 - A pane's price is its area at its glass's rate, rounded up to a cent.
 - A size that was right to within 3 mm is never blamed as mismeasured.
 - An annealed or laminated pane that fits is never debited unless its glass changes or its opening was altered.
-- If a pane was ordered at exactly the right size and doesn't fit, only the shop pays. A surveyor pays only for a wrong size of their own.
+- If a pane doesn't fit an opening that wasn't altered, the shop pays if it miscut. Otherwise the payer is the pane's measurer of a side that doesn't fit, and whose figure was over 3 mm out.
+- If a pane was ordered at exactly the right size and doesn't fit, only the shop pays. A surveyor pays only for a wrong figure of their own.
 
 ## What's only tested
 - That each handler passes on its request and sends back the answer, and that each saved field is shown in the right place.

@@ -30,11 +30,23 @@ pub fn for_remake(original: Order, wanted: Details, found: Inspection, now: Mome
       and (found.pane.height_mm - found.opening.height_mm).abs() <= 5
   }
 
-  // A surveyor pays only for a size that was their own, and wrong for an opening that's unaltered.
+  // A wrong size is debited to the shop if it miscut, and otherwise only for a wrong figure.
+  claim if succeeds
+      and original.pane is some(cut)
+      and blame.cause_of_misfit(cut.size, found) is not none
+      and not found.opening_was_altered {
+    if (found.pane.width_mm - cut.size.width_mm).abs() > 2
+        or (found.pane.height_mm - cut.size.height_mm).abs() > 2 {
+      result.payer == :shop
+    } else {
+      gave_wrong_figure(result.payer, cut, found)
+    }
+  }
+
+  // A surveyor pays only for a figure that was their own, and wrong for an unaltered opening.
   claim if succeeds and result.payer != :shop and result.payer != :person(original.installer) {
     original.pane is some(cut)
-      and cut.measurer == result.payer
-      and cut.size != found.opening
+      and gave_wrong_figure(result.payer, cut, found)
       and not found.opening_was_altered
   }
 
@@ -57,7 +69,7 @@ pub fn for_remake(original: Order, wanted: Details, found: Inspection, now: Mome
   cause = misfit else :change
   payer: Party = match cause {
     :miscut => :shop
-    :mismeasured => pane.measurer
+    :mismeasured => measurer_of_worst_side(pane, found)
     :change => :person(original.installer)
   }
 
@@ -69,6 +81,23 @@ pub fn for_remake(original: Order, wanted: Details, found: Inspection, now: Mome
     found,
     debited_at: now,
   }
+}
+
+// A side that doesn't fit was cut to this party's figure, which was over 3 mm from the opening's.
+spec fn gave_wrong_figure(party: Party, cut: Pane, found: Inspection) -> Bool {
+  (cut.measurers.width == party
+      and (found.pane.width_mm - found.opening.width_mm).abs() > 5
+      and (cut.size.width_mm - found.opening.width_mm).abs() > 3)
+    or (cut.measurers.height == party
+      and (found.pane.height_mm - found.opening.height_mm).abs() > 5
+      and (cut.size.height_mm - found.opening.height_mm).abs() > 3)
+}
+
+// That's the side on which the measured pane is furthest from the opening, or in a tie the width.
+fn measurer_of_worst_side(pane: Pane, found: Inspection) -> Party {
+  width_gap = (found.pane.width_mm - found.opening.width_mm).abs()
+  height_gap = (found.pane.height_mm - found.opening.height_mm).abs()
+  if width_gap >= height_gap { pane.measurers.width } else { pane.measurers.height }
 }
 
 // Whether a pane that fits has to be replaced to get the `wanted` details. Unless it's tempered,

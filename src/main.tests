@@ -12,8 +12,8 @@ import ./opening { Opening, Setting }
 import ./order { Details }
 import ./samples { door, size, window, window_of }
 import ./scenes {
-  door_rule, hire, open_shop, owner, Shop, refusal, remake_body, seen, server_settings, total_of,
-  with_token,
+  door_rule, hire, measurers_in, open_shop, owner, Shop, refusal, remake_body, seen,
+  server_settings, total_of, with_token,
 }
 
 with scenarios
@@ -74,7 +74,7 @@ test "an order is seen by its installer, surveyors and the shop, and by nobody e
     Shop { ann, bo, sue, cy } = open_shop()
     id = ann.submit(window_of(:annealed))
     expect ann.order(id).json_at("details") == json.encode(window_of(:annealed))
-    expect ann.order(id).text_at("measurer") == ann.id
+    expect measurers_in(ann.order(id)) == [ann.id, ann.id]
     expect ann.order(id).json_at("price") == "72.00"
 
     list = each("/orders", "/orders?stage=submitted")
@@ -119,12 +119,12 @@ test "only a surveyor confirms or corrects, and only the installer or the shop a
 
     expect sue.step(id, "confirm").text_at("surveyor") == sue.id
     expect sue.client.get("/orders?stage=submitted").int_at("items.size") == 0
-    expect sue.correct(id, window(1010)).text_at("measurer") == sue.id
+    expect measurers_in(sue.correct(id, window(1010))) == [sue.id, ann.id]
 
     expect sue.amend(id, window_of(:laminated)).status() == 403
     expect bo.amend(id, window_of(:laminated)).status() == 404
-    expect cy.amend(id, window_of(:laminated, 1020)).text_at("measurer") == "shop"
-    expect ann.amend(id, window_of(:laminated)).text_at("measurer") == ann.id
+    expect measurers_in(cy.amend(id, window_of(:laminated, 1020))) == ["shop", ann.id]
+    expect measurers_in(ann.amend(id, window_of(:laminated))) == [ann.id, ann.id]
   })
 }
 
@@ -312,9 +312,15 @@ test "a surveyor who corrects only the width doesn't pay for the installer's hei
     shop = open_shop()
     Shop { ann, sue, cy, .. } = shop
     id = cut_with_corrected_width(shop)
+    shown = ann.order(id)
+    expect measurers_in(shown) == [sue.id, ann.id]
+      and measurers_in(shown, "pane.") == [sue.id, ann.id]
+    expect not shown.body.contains(`"measurer"`)
+
     remade = cy.remake(id, window_of(:tempered, 810, 1250), size(810, 1200))
     expect remade.text_at("debit.cause") == "mismeasured"
     expect [total_of(ann.id), total_of(sue.id)] == ["116.64", "0.00"]
+    expect measurers_in(remade, "replacement.") == [sue.id, "shop"]
   })
 }
 
@@ -323,7 +329,7 @@ test "a surveyor who corrects only the width doesn't pay for the installer's hei
 test "the replies show every field of an order and of its debit" {
   with_server(() => {
     Shop { ann, sue, cy, .. } = open_shop()
-    sam = hire("sam", "surveyor")
+    (sam, sid) = (hire("sam", "surveyor"), hire("sid", "surveyor"))
     _ = cy.set_rules(door_rule)
     id = ann.submit(window_of(:laminated, 900))
     _ = sue.correct(id, window(1000))
@@ -331,27 +337,30 @@ test "the replies show every field of an order and of its debit" {
     expect cy.step(id, "cut").is_time_near("pane.cut_at", 0s)
 
     wait(3h)
-    trimmed = Details { opening: Opening { ..door(), size: size(990) }, glass: :laminated }
-    _ = cy.amend(id, trimmed)
-    _ = sam.step(id, "confirm")
+    trimmed = Details { opening: Opening { ..door(), size: size(990, 1190) }, glass: :laminated }
+    _ = cy.amend(id, window_of(:laminated, 990))
+    _ = sid.correct(id, window(990, 1190))
+    _ = sam.correct(id, trimmed.opening)
     remade = cy.remake(id, window_of(:tempered, 1100), size(1001))
 
     shown = ann.order(id)
     expect shown.is_time_near("pane.cut_at", -3h)
     pane = json.object()
       .put("size", size(1000))
-      .put("measurer", sue.id)
+      .put("width_measurer", sue.id)
+      .put("height_measurer", ann.id)
       .put("cutter", cy.id)
       .put("cut_at", shown.text_at("pane.cut_at"))
     expect shown.body
       == json.object()
         .put("id", id)
-        .put("revision", 7)
+        .put("revision", 8)
         .put("stage", "remade")
         .put("installer", ann.id)
         .put("details", trimmed)
-        .put("price", Money(166.32))
-        .put("measurer", "shop")
+        .put("price", Money(164.94))
+        .put("width_measurer", "shop")
+        .put("height_measurer", sid.id)
         .put("surveyor", sam.id)
         .put("hazards", ["door"])
         .object("pane", pane)
@@ -729,7 +738,7 @@ test "the server agrees with a plain model" (moves: Moves) {
 
       shown = shop.ann.order(id)
       expect shown.text_at("stage") == expected.stage()
-      expect shown.text_at("measurer") == ids[expected.measurer]
+      expect measurers_in(shown) == [ids[expected.measurer], shop.ann.id]
       expect shown.json_at("details") == json.encode(details_of(expected.wish))
     }
 

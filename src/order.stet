@@ -1,5 +1,6 @@
 // An order for one opening's glass, and the steps that it goes through.
 import json { Json }
+import server/store
 import ./glass { Glass }
 import ./hazard { HazardRules }
 import ./opening { Dimensions, Opening }
@@ -13,14 +14,27 @@ pub Details is Json
 pub type Stage = submitted | surveyed | approved | cut | remade
 pub Stage is Json
 
+// Who supplied each side of a size.
+pub data Measurers { width: Party, height: Party }
+
+pub fn Measurers.both(party: Party) -> Measurers { Measurers { width: party, height: party } }
+
+// The measurers once the size goes from `was` to `now`. A side that stays the same keeps its own.
+fn Measurers.resized(self, was: Dimensions, now: Dimensions, by: Measurers) -> Measurers {
+  Measurers {
+    width: if now.width_mm == was.width_mm { @width } else { by.width },
+    height: if now.height_mm == was.height_mm { @height } else { by.height },
+  }
+}
+
 // What the shop cut a pane to. An order that's waiting for a trim has other details than these, so
 // blame goes by this record.
-pub data Pane { size: Dimensions, glass: Glass, measurer: Party, cutter: Text, cut_at: Moment }
+pub data Pane { size: Dimensions, glass: Glass, measurers: Measurers, cutter: Text, cut_at: Moment }
 
 pub data Order {
   installer: Text,
   details: Details,
-  measurer: Party,  // whoever supplied the size that's in `details`
+  measurers: Measurers,  // of the size that's in `details`
   stage: Stage = :submitted,
   surveyor: Text? = none,  // whoever checked the opening that's in `details`
   pane: Pane? = none,      // the latest cut
@@ -32,8 +46,17 @@ pub data Order {
     // A tempered pane is never trimmed, so its order never goes back to an earlier stage.
     pane?.glass != :tempered or stage is :cut | :remade
 
+// Older data has one `measurer` for a whole size.
+pub Measurers is store.Row {
+  version = 2
+  fn upgrade(take old: Party) -> Measurers { Measurers.both(old) }
+}
+
+pub Pane is store.Row { measurers as "measurer" }
+pub Order is store.Row { measurers as "measurer" }
+
 pub fn submit(installer: Str, details: Details) -> Order {
-  Order { installer, details, measurer: :person(installer) }
+  Order { installer, details, measurers: Measurers.both(:person(installer)) }
 }
 
 // Changes the details on behalf of the installer or the shop.
@@ -42,7 +65,7 @@ pub fn Order.amend(edit self, details: Details, by: Party) {
   @revise(details, by)
 }
 
-// The size stays the responsibility of whoever supplied it.
+// Each side stays the responsibility of whoever supplied it.
 pub fn Order.confirm(edit self, surveyor: Str) {
   if @stage is not :submitted { fail Refusal.already_surveyed }
   @surveyor = surveyor
@@ -73,20 +96,20 @@ pub fn Order.record_cut(edit self, rules: HazardRules?, cutter: Str, now: Moment
   if @stage is not :approved { fail Refusal.already_cut }
   @check_safety(rules)
 
-  // If there's nothing to trim, the measurement that was used is still the earlier cut's.
+  // On a side that isn't trimmed, the measurement that was used is still the earlier cut's.
   size = @details.opening.size
-  measurer = if @pane is some(earlier) and earlier.size == size {
-    earlier.measurer
+  measurers = if @pane is some(earlier) {
+    earlier.measurers.resized(earlier.size, size, @measurers)
   } else {
-    @measurer
+    @measurers
   }
 
-  @pane = Pane { size, glass: @details.glass, measurer, cutter, cut_at: now }
+  @pane = Pane { size, glass: @details.glass, measurers, cutter, cut_at: now }
   @stage = :cut
 }
 
 // Closes this order, whose id is `id`, and returns the one that replaces it. That's revised from
-// this one as an amendment would be, so the shop is responsible for its size if that's new.
+// this one as an amendment would be, so the shop is responsible for any side that's new.
 pub fn Order.close_for_remake(edit self, id: Str, replacement_id: Str, details: Details) -> Order {
   if @stage is :remade { fail Refusal.already_remade }
   @stage = :remade
@@ -95,7 +118,7 @@ pub fn Order.close_for_remake(edit self, id: Str, replacement_id: Str, details: 
   var replacement = Order {
     installer: @installer,
     details: @details,
-    measurer: @measurer,
+    measurers: @measurers,
     surveyor: @surveyor,
     replaces: id,
   }
@@ -129,7 +152,7 @@ fn Order.check_change(self, details: Details) {
 // Replaces the details, and withdraws whatever was agreed about the old ones. A survey is of the
 // opening, so it outlasts a change of glass.
 fn Order.revise(edit self, details: Details, by: Party) {
-  if details.opening.size != @details.opening.size { @measurer = by }
+  @measurers = @measurers.resized(@details.opening.size, details.opening.size, Measurers.both(by))
   if details.opening != @details.opening { @surveyor = none }
   @stage = if @surveyor is none { :submitted } else { :surveyed }
   @details = details

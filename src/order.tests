@@ -1,4 +1,6 @@
-import ./samples { window, window_of }
+import ./samples { measured_by, window, window_of }
+
+const all_anns = Measurers.both(:person("ann"))
 
 fn surveyed(glass: Glass) -> Order {
   var order = submit("ann", window_of(glass))
@@ -8,7 +10,7 @@ fn surveyed(glass: Glass) -> Order {
 
 test "a confirmed size stays the installer's, and is confirmed once" {
   var order = surveyed(:annealed)
-  expect order.stage is :surveyed and order.measurer == :person("ann")
+  expect order.stage is :surveyed and order.measurers == all_anns
   expect order.confirm("sam") fails :already_surveyed
 }
 
@@ -16,10 +18,10 @@ test "a surveyor becomes responsible by correcting the size, and not the locatio
   var order = submit("ann", window_of(:annealed)), lower = window()
   lower.location.sill_mm = 100
   order.correct(lower, "sue")
-  expect order.stage is :surveyed and order.measurer == :person("ann")
+  expect order.stage is :surveyed and order.measurers == all_anns
 
   order.correct(window(1010), "sam")
-  expect order.measurer == :person("sam") and order.surveyor == "sam"
+  expect order.measurers == measured_by(:person("sam"), :person("ann")) and order.surveyor == "sam"
   expect order.correct(window(1010), "sue") fails :unchanged
 }
 
@@ -27,13 +29,13 @@ test "an installer who overrides a correction is responsible again, and needs an
   var order = submit("ann", window_of(:annealed))
   order.correct(window(1010), "sue")
   order.amend(window_of(:annealed, 1000), :person("ann"))
-  expect order.stage is :submitted and order.surveyor is none and order.measurer == :person("ann")
+  expect order.stage is :submitted and order.surveyor is none and order.measurers == all_anns
 }
 
 test "a change of glass keeps the survey and the measurer" {
   var order = surveyed(:annealed)
   order.amend(window_of(:laminated), :shop)
-  expect order.stage is :surveyed and order.measurer == :person("ann")
+  expect order.stage is :surveyed and order.measurers == all_anns
 }
 
 fn approved(glass: Glass) -> Order {
@@ -85,16 +87,17 @@ test "any other cut pane can only be trimmed, and its record changes when it's c
 
   order.approve(some([]))
   order.record_cut(some([]), "cy", Moment.epoch())
-  expect order.pane?.measurer == :person("sue") and order.pane?.size == window(990).size
+  expect order.pane?.measurers == measured_by(:person("sue"), :person("ann"))
+  expect order.pane?.size == window(990).size
 }
 
 test "a replacement keeps the survey and the measurer only as far as the opening is the same" {
   var miscut = cut(:tempered), mismeasured = cut(:tempered)
   same = miscut.close_for_remake("old", "new", window_of(:tempered))
-  expect same.stage is :surveyed and same.measurer == :person("ann") and same.pane is none
+  expect same.stage is :surveyed and same.measurers == all_anns and same.pane is none
 
   wider = mismeasured.close_for_remake("old", "new", window_of(:tempered, 1100))
-  expect wider.stage is :submitted and wider.measurer == :shop
+  expect wider.stage is :submitted and wider.measurers == measured_by(:shop, :person("ann"))
 }
 
 test "an order that has been remade is closed" {

@@ -11,12 +11,19 @@ import ./paging { Page, PageSize }
 import ./person { Role }
 import ./state { State }
 
-pub data PaneReply { size: Dimensions, measurer: Text, cutter: Text, cut_at: Moment }
+pub data PaneReply {
+  size: Dimensions,
+  width_measurer: Text,
+  height_measurer: Text,
+  cutter: Text,
+  cut_at: Moment,
+}
 
 fn pane_reply(pane: Pane) -> PaneReply {
   PaneReply {
     size: pane.size,
-    measurer: pane.measurer.id(),
+    width_measurer: pane.measurers.width.id(),
+    height_measurer: pane.measurers.height.id(),
     cutter: pane.cutter,
     cut_at: pane.cut_at,
   }
@@ -29,7 +36,8 @@ pub data OrderReply {
   installer: Text,
   details: Details,
   price: Money,
-  measurer: Text,
+  width_measurer: Text,
+  height_measurer: Text,
   surveyor: Text?,
   hazards: List<Text>,  // under the rules as they are now
   pane: PaneReply?,
@@ -48,7 +56,8 @@ pub fn reply_for(rules: HazardRules?, id: Str, shown: Order) -> OrderReply {
     installer: shown.installer,
     details: shown.details,
     price: shown.details.glass.price(shown.details.opening.size),
-    measurer: shown.measurer.id(),
+    width_measurer: shown.measurers.width.id(),
+    height_measurer: shown.measurers.height.id(),
     surveyor: shown.surveyor,
     hazards: hazard.names_of_hazards(rules else [], shown.details.opening),
     pane: shown.pane.map(pane_reply),

@@ -1,7 +1,8 @@
 // Values that many tests start from.
 import ./glass { Glass }
 import ./opening { Dimensions, Location, Opening, Side }
-import ./order { Details }
+import ./order { Details, Measurers }
+import ./person { Party }
 
 pub fn size(width_mm: Side, height_mm: Side = 1200) -> Dimensions {
   Dimensions { width_mm, height_mm }
@@ -24,3 +25,5 @@ pub fn door() -> Opening { Opening { ..window(), kind: :door } }
 pub fn window_of(glass: Glass, width_mm: Side = 1000, height_mm: Side = 1200) -> Details {
   Details { opening: window(width_mm, height_mm), glass }
 }
+
+pub fn measured_by(width: Party, height: Party) -> Measurers { Measurers { width, height } }

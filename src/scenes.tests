@@ -24,6 +24,11 @@ pub fn hire(name: Str, role: Str) -> Hired {
 // The status and the error's code, as in "409 frozen".
 pub fn refusal(reply: Reply) -> Text { "{reply.status()} {reply.text_at("error")}" }
 
+// The measurers of the width and the height, of the order or the pane whose fields begin with `at`.
+pub fn measurers_in(reply: Reply, at: Str = "") -> List<Text> {
+  [reply.text_at("{at}width_measurer"), reply.text_at("{at}height_measurer")]
+}
+
 pub data Shop { ann: Hired, bo: Hired, sue: Hired, cy: Hired }
 
 // Ann and Bo install, Sue surveys, and Cy cuts.

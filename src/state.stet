@@ -8,7 +8,7 @@ import ./dispute { Dispute }
 import ./glass { Glass }
 import ./hazard { HazardRules }
 import ./opening { Dimensions }
-import ./order { Details, Order, Pane, Stage }
+import ./order { Details, Measurers, Order, Pane, Stage }
 import ./person { Party, Person, Role }
 
 pub data PersonIndexes { token_hash: store.Index<Text> }
@@ -106,7 +106,7 @@ pub State is saved_state.Stored {
       (_, was, now) => has_true_measurer(tx, was else before.original_of(now), now),
     )
     kept_true_measurer =
-      tx.keeps_rule("whoever supplies a size is responsible for it", true_measurer)
+      tx.keeps_rule("whoever supplies a side's figure is responsible for it", true_measurer)
     proved require kept_true_measurer
 
     true_survey = orders.all_changes(
@@ -140,7 +140,7 @@ pub State is saved_state.Stored {
 
     same_blame = orders.all_changes(before.orders, (_, was, now) => keeps_blame(was, now))
     kept_same_blame =
-      tx.keeps_rule("a pane keeps its measurer until it's cut to another size", same_blame)
+      tx.keeps_rule("a side keeps its measurer until it's cut to another length", same_blame)
     proved require kept_same_blame
 
     remakes_debited =
@@ -251,11 +251,12 @@ fn comes_from(pane: Pane, glass: Glass, size: Dimensions) -> Bool {
 
 fn has_true_measurer(tx: Tx, was: Order?, now: Order?) -> Bool {
   order = now else return true
-  if was is some(earlier) and earlier.details.opening.size == order.details.opening.size {
-    return order.measurer == earlier.measurer
-  }
-
-  order.measurer == if is_shop(tx) { Party.shop } else { Party.person(tx.user_id) }
+  caller = if is_shop(tx) { Party.shop } else { Party.person(tx.user_id) }
+  Measurers { width, height } = order.measurers
+  earlier = was else return width == caller and height == caller
+  (from, to) = (earlier.details.opening.size, order.details.opening.size)
+  width == (if to.width_mm == from.width_mm { earlier.measurers.width } else { caller })
+    and height == (if to.height_mm == from.height_mm { earlier.measurers.height } else { caller })
 }
 
 fn has_true_survey(tx: Tx, was: Order?, now: Order?) -> Bool {
@@ -289,20 +290,27 @@ fn has_true_cut(tx: Tx, was: Order?, now: Order?) -> Bool {
   order = now else return true
   if order.stage is not :cut { return order.pane == was?.pane }
   (earlier, pane) = (was else return false, order.pane else return false)
+
+  // `keeps_blame` says who the measurer is of a side that isn't trimmed.
+  is_same_width = pane.size.width_mm == earlier.pane?.size.width_mm
+  is_same_height = pane.size.height_mm == earlier.pane?.size.height_mm
   is_shop(tx)
     and earlier.stage is :approved
     and earlier.details == order.details
     and pane.size == earlier.details.opening.size
     and pane.glass == earlier.details.glass
-    and (pane.measurer == earlier.measurer or pane.size == earlier.pane?.size)  // see `keeps_blame`
+    and (pane.measurers.width == earlier.measurers.width or is_same_width)
+    and (pane.measurers.height == earlier.measurers.height or is_same_height)
     and pane.cutter == tx.user_id
     and pane.cut_at == tx.now
 }
 
-// Nobody takes on the blame for a pane by typing in the size that it already has.
+// Nobody takes on the blame for a pane's side by typing in the length that it already has.
 fn keeps_blame(was: Order?, now: Order?) -> Bool {
   (earlier, pane) = (was?.pane else return true, now?.pane else return true)
-  pane.size != earlier.size or pane.measurer == earlier.measurer
+  (from, to) = (earlier.size, pane.size)
+  (to.width_mm != from.width_mm or pane.measurers.width == earlier.measurers.width)
+    and (to.height_mm != from.height_mm or pane.measurers.height == earlier.measurers.height)
 }
 
 // A remade order is final and has a debit, and a replacement comes only from remaking an order.
@@ -351,9 +359,11 @@ fn is_right_debit(tx: Tx, before: State, after: State, id: Str, added: Debit?) -
 
   pane = order.pane else return false
   replacement = after.orders.get(remade.replaced_by else return false) else return false
+  is_height_worse = (found.opening.height_mm - found.pane.height_mm).abs()
+    > (found.opening.width_mm - found.pane.width_mm).abs()
   responsible: Party = match cause {
     :miscut => :shop
-    :mismeasured => pane.measurer
+    :mismeasured => if is_height_worse { pane.measurers.height } else { pane.measurers.width }
     :change => :person(order.installer)
   }
 

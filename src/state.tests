@@ -3,7 +3,7 @@
 import ./blame { Inspection }
 import ./hazard { HazardRule }
 import ./order { Details, Pane }
-import ./samples { door, size, window_of }
+import ./samples { door, measured_by, size, window_of }
 
 // Returns the name of the first rule that this edit breaks. Each role's name is also its user's id.
 fn broken_rule(before: State, role: Role, make_edit: fn(edit State)) -> Text? {
@@ -52,8 +52,11 @@ fn broken_by(role: Role, was: Order?, now: Order?) -> Text? {
 const submitted = Order {
   installer: "installer",
   details: window_of(:tempered),
-  measurer: :person("installer"),
+  measurers: Measurers.both(:person("installer")),
 }
+
+const shops_width = measured_by(:shop, :person("installer"))
+const shops_height = measured_by(:person("installer"), :shop)
 
 test "an order stays with its installer" {
   rule = "an order stays with its installer"
@@ -74,13 +77,22 @@ test "an installer can't add to 10,000 orders that are waiting for a survey" {
     == "You have too many orders waiting for a survey."
 }
 
-test "whoever supplies a size is responsible for it" {
-  rule = "whoever supplies a size is responsible for it"
-  wider = Order { ..submitted, details: window_of(:tempered, 1010) }
-  expect broken_by(:staff, submitted, Order { ..wider, measurer: :shop }) is none
-  expect broken_by(:staff, submitted, wider) == rule
-  expect broken_by(:installer, submitted, Order { ..submitted, measurer: :shop }) == rule
-  expect broken_by(:installer, none, Order { ..submitted, measurer: :person("bo") }) == rule
+test "whoever supplies a side's figure is responsible for it" {
+  rule = "whoever supplies a side's figure is responsible for it"
+  (details, measurers) = each(
+    (window_of(:tempered, 1010), shops_width),
+    (window_of(:tempered, 1000, 1210), shops_height),
+  )
+  resized = Order { ..submitted, details }
+  expect broken_by(:staff, submitted, Order { ..resized, measurers }) is none
+  expect broken_by(:staff, submitted, resized) == rule
+  expect broken_by(:staff, submitted, Order { ..resized, measurers: Measurers.both(:shop) }) == rule
+  expect broken_by(:installer, submitted, Order { ..submitted, measurers }) == rule
+  expect broken_by(:installer, none, Order { ..submitted, measurers }) == rule
+  expect broken_by(:installer, none, Order {
+    ..submitted,
+    measurers: Measurers.both(:person("bo")),
+  }) == rule
 }
 
 const surveyed = Order { ..submitted, stage: :surveyed, surveyor: "surveyor" }
@@ -96,13 +108,20 @@ test "a survey is by a surveyor, of the opening as it is" {
 
 test "only an installer submits, and a surveyor only surveys" {
   rule = "only an installer submits, and a surveyor only surveys"
-  expect broken_by(each(Role.staff, :owner), none, Order { ..submitted, measurer: :shop }) == rule
-  expect broken_by(:surveyor, none, Order { ..surveyed, measurer: :person("surveyor") }) == rule
+  expect broken_by(each(Role.staff, :owner), none, Order {
+    ..submitted,
+    measurers: Measurers.both(:shop),
+  }) == rule
+
+  expect broken_by(:surveyor, none, Order {
+    ..surveyed,
+    measurers: Measurers.both(:person("surveyor")),
+  }) == rule
 
   corrected = Order {
     ..surveyed,
     details: window_of(:tempered, 1010),
-    measurer: :person("surveyor"),
+    measurers: measured_by(:person("surveyor"), :person("installer")),
   }
 
   expect broken_by(:surveyor, submitted, corrected) is none
@@ -165,7 +184,7 @@ fn as_cut(order: Order) -> Order {
   pane = Pane {
     size: opening.size,
     glass,
-    measurer: order.measurer,
+    measurers: order.measurers,
     cutter: "staff",
     cut_at: Moment.epoch(),
   }
@@ -188,22 +207,38 @@ test "a cut is by the shop, to the details that were approved" {
   expect broken_by(:staff, surveyed, cut) == rule
   expect broken_by(:staff, approved, Order { ..cut, pane: Pane { ..pane, size: size(990) } })
     == rule
-  expect broken_by(:staff, approved, Order { ..cut, pane: Pane { ..pane, measurer: :shop } })
-    == rule
-  misrecorded = each(Pane { ..pane, cutter: "owner" }, Pane { ..pane, cut_at: Moment.epoch() + 1s })
+  misrecorded = each(
+    Pane { ..pane, measurers: shops_width },
+    Pane { ..pane, measurers: shops_height },
+    Pane { ..pane, cutter: "owner" },
+    Pane { ..pane, cut_at: Moment.epoch() + 1s },
+  )
   expect broken_by(:staff, approved, Order { ..cut, pane: misrecorded }) == rule
   trimmable = Order { ..surveyed, details: window_of(:annealed) }
   expect broken_by(:staff, as_cut(trimmable), trimmable) == rule
 }
 
-test "a pane keeps its measurer until it's cut to another size" {
+test "a side keeps its measurer until it's cut to another length" {
+  rule = "a side keeps its measurer until it's cut to another length"
   cut = as_cut(Order { ..approved, details: window_of(:annealed) })
-  retyped = Order { ..cut, stage: :approved, measurer: :shop }
-  expect broken_by(:staff, retyped, as_cut(retyped))
-    == "a pane keeps its measurer until it's cut to another size"
+  retyped = Order { ..cut, stage: :approved, measurers: Measurers.both(:shop) }
+  expect broken_by(:staff, retyped, as_cut(retyped)) == rule
 
-  smaller = Order { ..retyped, details: window_of(:annealed, 999) }
+  smaller = Order { ..retyped, details: window_of(:annealed, 999, 1199) }
   expect broken_by(:staff, smaller, as_cut(smaller)) is none
+
+  // Just one side is trimmed.
+  (details, measurers) =
+    each((window_of(:annealed, 999), shops_width), (window_of(:annealed, 1000, 1199), shops_height))
+  to_trim = Order { ..retyped, details }
+  trimmed = as_cut(to_trim)
+  pane = trimmed.pane else panic("it was cut")
+  expect broken_by(:staff, to_trim, Order { ..trimmed, pane: Pane { ..pane, measurers } }) is none
+  expect broken_by(:staff, to_trim, trimmed) == rule
+  expect broken_by(:staff, to_trim, Order {
+    ..trimmed,
+    pane: Pane { ..pane, measurers: cut.measurers },
+  }) == "a cut is by the shop, to the details that were approved"
 }
 
 test "a cut tempered unit's order is frozen" {
@@ -243,7 +278,7 @@ const fair_debit = Debit {
 const replacement = Order {
   ..submitted,
   details: window_of(:tempered, 1100),
-  measurer: :shop,
+  measurers: shops_width,
   replaces: "o",
 }
 
@@ -321,18 +356,40 @@ test "a debit is for a remake, to whoever was responsible" {
   expect broken_rule(with_cut_order(), :staff, state => state.debits.put("o", fair_debit)) == rule
   expect broken_rule(with_cut_order(), :installer, state => {
     save_remake(edit state, fair_debit)
-    state.orders.put("r", Order { ..replacement, measurer: :person("installer") })
+    state.orders.put("r", Order { ..replacement, measurers: submitted.measurers })
   }) == rule
+}
+
+test "a wrong size is debited for the side that's furthest out, or in a tie for the width" {
+  cut = as_cut(Order { ..approved, measurers: shops_height })
+  var before = State {}
+  before.orders.put("o", cut)
+  (height_mm, responsible) =
+    each((1299, fair_debit.payer), (1300, fair_debit.payer), (1301, Party.shop))
+  payer = each(fair_debit.payer, Party.shop)
+  details = window_of(:tempered, 1100, height_mm)
+  found = Inspection { ..fair_debit.found, opening: details.opening.size }
+  broken = broken_rule(before, :staff, state => {
+    state.orders.put("o", Order { ..cut, stage: :remade, replaced_by: "r", revision: 2 })
+    state.orders.put("r", Order { ..replacement, details, measurers: Measurers.both(:shop) })
+    state.debits.put("o", Debit { ..fair_debit, payer, found })
+  })
+
+  if payer == responsible {
+    expect broken is none
+  } else {
+    expect broken == "a debit is for a remake, to whoever was responsible"
+  }
 }
 
 // Whether the rules let the installer be debited for changing to these details from a window whose
 // 1000 mm tempered pane was cut well.
 fn may_debit_for_change(wanted: Details, opening_was_altered: Bool) -> Bool {
   found = Inspection { pane: size(1000), opening: wanted.opening.size, opening_was_altered }
-  measurer = if found.opening == size(1000) { submitted.measurer } else { Party.shop }
+  measurers = if found.opening == size(1000) { submitted.measurers } else { shops_width }
   broken = broken_rule(with_cut_order(), :staff, state => {
     save_remake(edit state, Debit { ..fair_debit, cause: :change, found })
-    state.orders.put("r", Order { ..replacement, details: wanted, measurer })
+    state.orders.put("r", Order { ..replacement, details: wanted, measurers })
   })
 
   expect broken is none or broken == "a debit is for a remake, to whoever was responsible"
