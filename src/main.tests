@@ -7,7 +7,7 @@ import server/scenarios { Reply, TestClient, anonymous, kill, set_disk_fault, st
 import server/two_worlds
 import ./blame { Inspection }
 import ./glass { Glass, Money }
-import ./model { Model, Step, Width, Wish }
+import ./model { Length, Model, Sides, Step, Wish }
 import ./opening { Opening, Setting }
 import ./order { Details }
 import ./samples { door, size, window, window_of }
@@ -321,6 +321,45 @@ test "a surveyor who corrects only the width doesn't pay for the installer's hei
     expect remade.text_at("debit.cause") == "mismeasured"
     expect [total_of(ann.id), total_of(sue.id)] == ["116.64", "0.00"]
     expect measurers_in(remade, "replacement.") == [sue.id, "shop"]
+  })
+}
+
+test "a wrong size is debited for the side that's furthest out, unless the shop miscut" {
+  with_server(() => {
+    shop = open_shop()
+    Shop { ann, sue, cy, .. } = shop
+    for (pane, opening, cause, payer) in [
+      (size(810, 1200), size(830, 1200), "mismeasured", sue.id),
+      (size(810, 1200), size(830, 1230), "mismeasured", ann.id),
+      (size(810, 1200), size(830, 1220), "mismeasured", sue.id),  // a tie
+      (size(812, 1198), size(817, 1204), "mismeasured", ann.id),  // The width fits.
+      (size(810, 1203), size(900, 1200), "miscut", "shop"),
+    ] {
+      wanted = window_of(:tempered, opening.width_mm, opening.height_mm)
+      remade = cy.remake(cut_with_corrected_width(shop), wanted, pane)
+      expect remade.text_at("debit.cause") == cause and remade.text_at("debit.payer") == payer
+      expect remade.json_at("debit.amount") == "116.64"
+    }
+  })
+}
+
+test "an installer who has the width trimmed doesn't pay for the surveyor's height" {
+  with_server(() => {
+    Shop { ann, sue, cy, .. } = open_shop()
+    _ = cy.set_rules(door_rule)
+    id = ann.submit(window_of(:annealed, 800, 1200))
+    _ = sue.correct(id, window(820, 1220))
+    for step in ["approve", "cut"] { expect cy.step(id, step).status() == 200 }
+
+    _ = ann.amend(id, window_of(:annealed, 820, 1210))
+    _ = ann.amend(id, window_of(:annealed, 810, 1220))
+    _ = sue.step(id, "confirm")
+    for step in ["approve", "cut"] { expect cy.step(id, step).status() == 200 }
+    expect measurers_in(ann.order(id)) == [ann.id, ann.id]
+    expect measurers_in(ann.order(id), "pane.") == [ann.id, sue.id]
+
+    expect cy.remake(id, window_of(:annealed, 810, 1260), size(810, 1220)).status() == 201
+    expect [total_of(ann.id), total_of(sue.id)] == ["0.00", "59.30"]
   })
 }
 
@@ -684,19 +723,19 @@ test "each list has all of its rows, in order, across its pages" {
   })
 }
 
-fn opening_of(width: Width, is_door: Bool) -> Opening {
-  Opening { ..window(width.mm), kind: if is_door { :door } else { :window } }
+fn opening_of(sides: Sides, is_door: Bool) -> Opening {
+  Opening { ..window(sides[0].mm, sides[1].mm), kind: if is_door { :door } else { :window } }
 }
 
 fn details_of(wish: Wish) -> Details {
-  Details { opening: opening_of(wish.width, wish.is_door), glass: wish.glass }
+  Details { opening: opening_of(wish.sides, wish.is_door), glass: wish.glass }
 }
 
 fn send(shop: Shop, id: Str, step: Step) -> Reply {
   match step {
     :installer_amends(wish) => shop.ann.amend(id, details_of(wish))
     :shop_amends(wish) => shop.cy.amend(id, details_of(wish))
-    :correct(width, is_door) => shop.sue.correct(id, opening_of(width, is_door))
+    :correct(sides, is_door) => shop.sue.correct(id, opening_of(sides, is_door))
     :confirm => shop.sue.step(id, "confirm")
     :approve => shop.cy.step(id, "approve")
     :cut => shop.cy.step(id, "cut")
@@ -705,7 +744,7 @@ fn send(shop: Shop, id: Str, step: Step) -> Reply {
     :remake(wish, measured, was_altered) => {
       body = seen(id)
         .put("details", details_of(wish))
-        .put("measured_pane", size(measured.mm))
+        .put("measured_pane", size(measured[0].mm, measured[1].mm))
         .put("opening_was_altered", was_altered)
       shop.cy.client.post("/orders/{id}/remake", body.finish())
     }
@@ -716,13 +755,22 @@ fn send(shop: Shop, id: Str, step: Step) -> Reply {
 data Move { cuts_first: Bool, step: Step }
 type Moves = List<Move> where it.size <= 12
 
-test "the server agrees with a plain model" (moves: Moves) {
+test "the server agrees with a plain model" (moves: Moves, width: Length, needed: Wish?) {
   with_server(() => {
     shop = open_shop()
     _ = shop.cy.set_rules(door_rule)
     ids = Map.of_pairs([("ann", shop.ann.id), ("sue", shop.sue.id), ("shop", Text("shop"))])
     var expected = Model(), id = shop.ann.submit(details_of(expected.wish))
-    for move in moves {
+
+    // Chance seldom cuts a pane well whose sides have different measurers, so a run may begin so.
+    var first_moves = List<Move>()
+    if needed is some(wish) {
+      corrected: Sides = [width, :middle]
+      first_moves.push(Move { cuts_first: false, step: :correct(corrected, false) })
+      first_moves.push(Move { cuts_first: true, step: :remake(wish, corrected, false) })
+    }
+
+    for move in first_moves + moves {
       steps: List<Step> = if move.cuts_first {
         [:confirm, :approve, :cut, move.step]
       } else {
@@ -738,7 +786,11 @@ test "the server agrees with a plain model" (moves: Moves) {
 
       shown = shop.ann.order(id)
       expect shown.text_at("stage") == expected.stage()
-      expect measurers_in(shown) == [ids[expected.measurer], shop.ann.id]
+      expect measurers_in(shown) == expected.measurers.map(name => ids[name])
+      if expected.pane is some(pane) {
+        expect measurers_in(shown, "pane.") == pane.measurers.map(name => ids[name])
+      }
+
       expect shown.json_at("details") == json.encode(details_of(expected.wish))
     }
 

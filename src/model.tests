@@ -3,38 +3,41 @@
 // rules may make a hazard zone.
 import ./glass { Glass }
 
-// Few widths are used, so that they often match. They lie on both sides of each tolerance.
-pub table Width | mm: Int {
-  narrow        | 994
-  low           | 997
-  middle        | 1000
-  high          | 1002
-  wide          | 1006
+// Few lengths are used, so that they often match. They lie on both sides of each tolerance.
+pub table Length | mm: Int {
+  shortest       | 994
+  low            | 997
+  middle         | 1000
+  high           | 1002
+  longest        | 1006
 }
 
-pub data Wish { width: Width, is_door: Bool, glass: Glass }
+pub type Sides = [Length; 2]  // the width and the height
+const both_sides = [0, 1]
+
+pub data Wish { sides: Sides, is_door: Bool, glass: Glass }
 
 pub type Step =
   | installer_amends(Wish)
   | shop_amends(Wish)
-  | correct(Width, Bool)
+  | correct(Sides, Bool)
   | confirm
   | approve
   | cut
   | make_doors_hazards(Bool)
-  | remake(Wish, Width, Bool)
+  | remake(Wish, Sides, Bool)
 
-data CutPane { wish: Wish, measurer: Text }
+pub data CutPane { wish: Wish, measurers: List<Text> }
 
 // It follows the latest order, and starts with one that Ann has just submitted.
 pub type Model {
-  pub readonly wish: Wish = Wish { width: :middle, is_door: false, glass: :annealed },
-  pub readonly measurer: Text = "ann",
+  pub readonly wish: Wish = Wish { sides: [:middle, :middle], is_door: false, glass: :annealed },
+  pub readonly measurers: List<Text> = ["ann", "ann"],
+  pub readonly pane: CutPane? = none,
   pub readonly owed_cents: Map<Text, Int> = Map.of_pairs([("ann", 0), ("sue", 0), ("shop", 0)]),
   is_surveyed: Bool = false,
   is_approved: Bool = false,
   is_cut: Bool = false,
-  pane: CutPane? = none,
   doors_are_hazards: Bool = true,
 }
 
@@ -58,15 +61,20 @@ pub fn Model.apply(edit self, step: Step) -> Bool {
   match step {
     :installer_amends(wish) => return @change(wish, "ann")
     :shop_amends(wish) => return @change(wish, "shop")
-    :correct(width, is_door) if @may_become(Wish { ..@wish, width, is_door }) => {
-      @become(Wish { ..@wish, width, is_door }, "sue")
+    :correct(sides, is_door) if @may_become(Wish { ..@wish, sides, is_door }) => {
+      @become(Wish { ..@wish, sides, is_door }, "sue")
       @is_surveyed = true
     }
     :confirm if not @is_surveyed => @is_surveyed = true
     :approve if @is_surveyed and not @is_approved and is_safe => @is_approved = true
     :cut if @is_approved and not @is_cut and is_safe => {
       @is_cut = true
-      if @pane?.wish.width != @wish.width { @pane = CutPane { wish: @wish, measurer: @measurer } }
+      measurers = both_sides.map(side => match @pane {
+        some(earlier) if earlier.wish.sides[side] == @wish.sides[side] => earlier.measurers[side]
+        else => @measurers[side]
+      })
+
+      @pane = CutPane { wish: @wish, measurers }
     }
     :make_doors_hazards(are_hazards) => @doors_are_hazards = are_hazards
     :remake(wish, measured, was_altered) => return @remake(wish, measured, was_altered)
@@ -85,26 +93,32 @@ fn Model.change(edit self, wish: Wish, by: Str) -> Bool {
 fn Model.may_become(self, wish: Wish) -> Bool {
   if wish == @wish { return false }
   made = @pane?.wish else return true
-  made.glass != :tempered and wish.glass == made.glass and wish.width.mm <= made.width.mm
+  made.glass != :tempered
+    and wish.glass == made.glass
+    and both_sides.all(side => wish.sides[side].mm <= made.sides[side].mm)
 }
 
 fn Model.become(edit self, wish: Wish, by: Str) {
-  if wish.width != @wish.width { @measurer = by }
-  if wish.width != @wish.width or wish.is_door != @wish.is_door { @is_surveyed = false }
+  for side in both_sides {
+    if wish.sides[side] != @wish.sides[side] { @measurers[side] = by }
+  }
+
+  if wish.sides != @wish.sides or wish.is_door != @wish.is_door { @is_surveyed = false }
   @is_approved = false
   @is_cut = false
   @wish = wish
 }
 
-fn Model.remake(edit self, wish: Wish, measured: Width, was_altered: Bool) -> Bool {
-  CutPane { wish: made, measurer } = @pane else return false
-  fits = (measured.mm - wish.width.mm).abs() <= 5
+fn Model.remake(edit self, wish: Wish, measured: Sides, was_altered: Bool) -> Bool {
+  CutPane { wish: made, measurers } = @pane else return false
+  gaps = both_sides.map(side => (measured[side].mm - wish.sides[side].mm).abs())
+  fits = gaps.all(gap => gap <= 5)
   is_changed = wish.glass != made.glass
     or (made.glass is :tempered and wish.is_door != made.is_door)
-    or (was_altered and wish.width != made.width)
+    or (was_altered and wish.sides != made.sides)
   if fits and not is_changed { return false }
 
-  is_miscut = (measured.mm - made.width.mm).abs() > 2
+  is_miscut = both_sides.any(side => (measured[side].mm - made.sides[side].mm).abs() > 2)
   payer: Text = if fits {
     "ann"
   } else if is_miscut {
@@ -112,7 +126,7 @@ fn Model.remake(edit self, wish: Wish, measured: Width, was_altered: Bool) -> Bo
   } else if was_altered {
     "ann"
   } else {
-    measurer
+    measurers[if gaps[1] > gaps[0] { 1 } else { 0 }]
   }
 
   rate = match made.glass {
@@ -121,7 +135,7 @@ fn Model.remake(edit self, wish: Wish, measured: Width, was_altered: Bool) -> Bo
     :laminated => 140
   }
 
-  @owed_cents[payer] += (made.width.mm * 1200 * rate).ceil_div(10_000)
+  @owed_cents[payer] += (made.sides[0].mm * made.sides[1].mm * rate).ceil_div(10_000)
 
   @become(wish, "shop")
   @pane = none
