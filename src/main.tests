@@ -12,7 +12,7 @@ import ./opening { Opening, Setting }
 import ./order { Details }
 import ./samples { door, size, window, window_of }
 import ./scenes {
-  door_rule, hire, measurers_in, open_shop, owner, Shop, refusal, remake_body, seen,
+  add_rule, door_rule, hire, measurers_in, open_shop, owner, Shop, refusal, remake_body, seen,
   server_settings, total_of, with_token,
 }
 
@@ -172,6 +172,27 @@ test "new hazard rules replace all of the old ones, and each of them applies" {
 
     expect cy.set_rules("[]").status() == 200
     expect cy.step(id, "approve").text_at("stage") == "approved"
+  })
+}
+
+test "a hazard rule isn't lost when two people add to the list that they both read" {
+  with_server(() => {
+    Shop { ann, sue, cy, .. } = open_shop()
+    _ = cy.set_rules(door_rule)
+    both_read = cy.client.get("/hazard-rules").body
+    first = add_rule(cy.client, both_read, `{"name":"low","max_sill_mm":800}`)
+    second = add_rule(owner(), both_read, `{"name":"wet","setting":"bathroom"}`)
+    kill()
+    start([])
+
+    var low = window_of(:annealed)
+    low.opening.location.sill_mm = 300
+    id = ann.submit(low)
+    _ = sue.step(id, "confirm")
+    approval = cy.step(id, "approve")
+    expect [first, second, approval].map(it => it.status()) == [200, 409, 409]
+    expect refusal(second) == "409 stale_revision" and refusal(approval) == "409 needs_safety_glass"
+    expect ann.client.get("/hazard-rules").body == first.body
   })
 }
 

@@ -45,6 +45,11 @@ pub fn Hired.set_rules(self, rules: Str) -> Reply {
   @client.put("/hazard-rules", "\{\"rules\":{rules}}")
 }
 
+// Sends back the reply to an earlier GET of the hazard rules, with one more rule in its list.
+pub fn add_rule(client: TestClient, read_earlier: Str, rule: Str) -> Reply {
+  client.put("/hazard-rules", read_earlier.replace("]", ",{rule}]"))
+}
+
 pub const door_rule = `[{"name":"door","kind":"door"}]`
 
 // Returns the new order's id.
