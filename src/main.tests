@@ -196,6 +196,44 @@ test "a hazard rule isn't lost when two people add to the list that they both re
   })
 }
 
+type Editor = Int where 0 <= it <= 2
+type RulesEdit = reads(Editor) | adds(Editor) | resends(Editor) | crash
+type RulesEdits = List<RulesEdit> where it.size <= 20
+
+// This counts no revisions. Each editor just sends back what they last read.
+test "a list of hazard rules is replaced only by someone who has seen it" (edits: RulesEdits) {
+  with_server(() => {
+    editors = [hire("cy", "staff").client, hire("di", "staff").client, owner()]
+    var last_read = List.filled(3, hire("ed", "staff").set_rules(door_rule).body)
+    var is_up_to_date = [true; 3], acknowledged: List<Text> = ["door"]
+    for at, step in edits {
+      match step {
+        :reads(who) => {
+          last_read[who] = editors[who].get("/hazard-rules").body
+          is_up_to_date[who] = true
+        }
+        :adds(who) | :resends(who) => {
+          reply = if step is :adds(_) {
+            add_rule(editors[who], last_read[who], json.object().put("name", "{at}").finish())
+          } else {
+            editors[who].put("/hazard-rules", last_read[who])
+          }
+
+          if reply.status() == 200 and step is :adds(_) { acknowledged.push("{at}") }
+          saved = json.parse(owner().get("/hazard-rules").body)
+          expect saved.at("rules").items().map(rule => rule.at("name").text()) == acknowledged
+          expect reply.status() == if is_up_to_date[who] { 200 } else { 409 }
+          if reply.status() == 200 { is_up_to_date = [false; 3] }
+        }
+        :crash => {
+          kill()
+          start([])
+        }
+      }
+    }
+  })
+}
+
 test "an order is approved by the shop, once it's surveyed and there are hazard rules" {
   with_server(() => {
     Shop { ann, sue, cy, .. } = open_shop()
@@ -504,6 +542,22 @@ test "when several staff order the same remake at once, it's debited once" {
     )
     expect statuses.sorted() == [201, 409, 409]
     expect total_of(shop.ann.id) == "144.00" and owner().get("/orders").int_at("items.size") == 2
+  })
+}
+
+test "when several staff add a hazard rule at once, just one list is taken" {
+  with_server(() => {
+    Shop { cy, .. } = open_shop()
+    all_read = cy.set_rules(door_rule).body
+    staff = [cy.client, hire("di", "staff").client, owner()]
+    replies = simulate(only: [], () => tasks.map_index(3, i => {
+      add_rule(staff[i], all_read, json.object().put("name", "{i}").finish())
+    }))
+
+    statuses = replies.map(it => it.status())
+    expect statuses.sorted() == [200, 409, 409]
+    winner = statuses.find(200) else panic("one was taken")
+    expect owner().get("/hazard-rules").text_at("rules.1.name") == "{winner}"
   })
 }
 
