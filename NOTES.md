@@ -6,7 +6,6 @@
 - **Who pays for a remake that's for a change, and not for a wrong size?** Here the order's installer does, and can dispute it. That's so even if the shop had amended the order to the wrong glass, a surveyor's wrong sill height hid a hazard, or a new hazard rule calls for other glass. The alternative is to record who supplied the glass and the location, and charge them.
 - **Can a pane be remade because it broke, was lost, or was made in the wrong glass?** Here it can't, if it fits and nothing has changed. The alternative is another cause, with a rule for who pays.
 - **Do new hazard rules apply to an order that's already approved?** Here they do until it's cut, so it can't be cut in ordinary glass. Panes that are already cut aren't recalled.
-- **What if two staff edit the hazard rules at once?** Here the later list replaces the earlier one, so a rule that was just added can be lost with no warning. The alternative is to give the list a revision, as orders have, which every client would have to send.
 
 ## Rules that must always hold
 1. An opening in a hazard zone is never approved or cut without safety glass.
@@ -17,6 +16,7 @@
 6. People do only their own role's work, and an installer can't see or change another's orders or debits.
 7. What the service has acknowledged survives a crash.
 8. A step is taken only on the revision that its sender looked at, and a valid one is accepted.
+9. A list of hazard rules is replaced only by someone who named its latest revision.
 
 ## Other rules that a user would notice
 - Staff and the owner both act for the shop. A figure that either types in is the shop's responsibility, and never theirs personally.

@@ -20,7 +20,7 @@ It listens on `HOST` and `PORT` (127.0.0.1:8080), and keeps its data in the fold
     ANN=$(call $OWNER_TOKEN POST /people '{"name": "Ann", "role": "installer"}' | field token)
     SUE=$(call $OWNER_TOKEN POST /people '{"name": "Sue", "role": "surveyor"}' | field token)
     CY=$(call $OWNER_TOKEN POST /people '{"name": "Cy", "role": "staff"}' | field token)
-    call $CY PUT /hazard-rules '{"rules": [{"name": "door", "kind": "door"}, {"name": "low", "max_sill_mm": 800}]}'
+    call $CY PUT /hazard-rules '{"revision": 0, "rules": [{"name": "door", "kind": "door"}, {"name": "low", "max_sill_mm": 800}]}'
 
     ID=$(call $ANN POST /orders "$(door 800)" | field id)
     call $SUE POST /orders/$ID/confirm '{"revision": 1}'
@@ -37,7 +37,7 @@ It listens on `HOST` and `PORT` (127.0.0.1:8080), and keeps its data in the fold
 | `POST /people` | owner | `name`, and `role`: installer, surveyor or staff. The reply has their token, which is shown just once |
 | `POST`, `DELETE /people/:id/token` | owner | None. These replace and revoke a token |
 | `GET /people` | the shop | |
-| `PUT /hazard-rules` | the shop | `rules` |
+| `PUT /hazard-rules` | the shop | `revision`, `rules` |
 | `GET /hazard-rules` | everyone | |
 | `POST /orders` | installer | The order's details: `opening` and `glass` |
 | `GET /orders?stage=`, `/orders/:id` | everyone | |
@@ -55,6 +55,7 @@ It listens on `HOST` and `PORT` (127.0.0.1:8080), and keeps its data in the fold
 
 - An opening's `kind` is window or door. Its `setting` is ordinary, bathroom, stairway, balcony, poolside or overhead. Its `size` is that of the glass that it takes, at 1 to 20,000 mm a side. `sill_mm` is the glass's height above the floor, and `door_distance_mm` is how far it is from the nearest door.
 - Each step names the `revision` that its sender looked at, and is refused if the order has changed since. So record a cut just before making it.
+- The hazard rules have a `revision` too, which `GET` and `PUT` show beside `rules`. A `PUT` names the one that its sender looked at, or 0 while `GET` still gets 404. Any but the latest gets 409 `stale_revision`. Each list that's accepted raises it by one, even if it's the same list. Rules that were saved without a revision have revision 1.
 - A list takes `limit` (up to 200) and `from`, which is the previous page's `next`.
 - A write may have an `Idempotency-Key` header, which makes it safe to retry for a day. A repeat gets 409 `already_done` in place of the first reply if that had a token, or if memory was too short to keep it.
 - An error is `{"error": code, "message": text}`. src/refusal.stet lists the shop's reasons for a 409.
@@ -94,12 +95,12 @@ These are proved for every route, and also checked before each change is saved. 
 - On an order, a side's measurer changes just when that side's figure does, to whoever changed it. A pane takes its order's measurer for a side when it's first cut or that side is trimmed, and at no other time.
 - An order is remade at most once. The same change saves its replacement and exactly one debit, which is never changed or removed.
 - A debit records the size that its pane was cut to, and the replacement's size as the opening's. Its cause and its payer follow from those and the measured pane, as in the table above, so a pane that fits is debited only for one of the changes in that table's first row. Its amount is the wasted pane's price.
-- Each change to an order raises its revision. No order or person is removed, and nobody's role changes.
+- Each change to an order raises its revision, and each change to the hazard rules raises theirs by one. No order or person is removed, and nobody's role changes.
 - Only an installer submits an order, and no installer changes another's. A surveyor changes an order only by surveying it, and never its glass. Only the shop sets hazard rules, only a debit's payer disputes it, and only the owner rules on disputes or manages people.
 
 These are proved of the function that does a route's work, for any saved data. They stop at its handler, and don't cover a route that's added later.
 - A submission, an amendment, a confirmation, a correction, an approval, a cut, a remake, a dispute or a ruling is accepted exactly when it's valid: the caller may take that step, it meets the shop's rules above, and any revision that it names is the latest. It then saves what was sent, changes nothing else, and replies from what it saved. The store can still refuse it, for a revoked token, the limit on waiting orders or a disk that's full or failing.
-- The shop's hazard rules are saved exactly as they were sent, and nothing else changes with them.
+- A list of hazard rules is accepted exactly when the shop sends it and names the latest revision. It's saved just as it was sent, at the next revision, and nothing else changes with it.
 - An installer is shown only their own orders, by id or in a list. An installer or a surveyor is shown only their own debits and account. Only the owner is shown the list of disputes.
 - Asking by id for an order, a debit or an account that one may not see gets the same 404 as if it didn't exist.
 - The reply to an installer's write to an order or a dispute, even a refusal, doesn't depend on anyone else's orders, debits or disputes. That leaves out how long it takes, and a new order's id, which the store makes from the time and a counter.

@@ -1,5 +1,6 @@
 // The shop's rules for hazard zones, where people could fall through the glass.
 import json { Json }
+import server/store
 import ./opening { Distance, Kind, Opening, Setting }
 import ./person { Name }
 
@@ -18,6 +19,16 @@ pub data HazardRule {
 pub HazardRule is Json
 
 pub type HazardRules = List<HazardRule> where it.size <= 100, "must have at most 100 rules"
+
+// The shop's rules as they stand. `revision` goes up by one with each list that's accepted.
+pub data RuleList { revision: Int, rules: HazardRules }
+pub RuleList is Json
+
+// Older data has the rules alone.
+pub RuleList is store.Row {
+  version = 2
+  fn upgrade(take old: HazardRules) -> RuleList { RuleList { revision: 1, rules: old } }
+}
 
 pub fn HazardRule.covers(self, opening: Opening) -> Bool {
   Opening { kind, size, location } = opening

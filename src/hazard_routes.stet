@@ -5,8 +5,9 @@ import server/http { Request, Response, SignedIn }
 import server/saved_state { Tx }
 import server/verbs { Verbs }
 import ./access
-import ./hazard { HazardRules }
+import ./hazard { HazardRules, RuleList }
 import ./person { Role }
+import ./refusal { Refusal }
 import ./state { database, State }
 
 pub fn add_routes(edit router: http.Router<Text>) {
@@ -16,27 +17,35 @@ pub fn add_routes(edit router: http.Router<Text>) {
   router.write("PUT /hazard-rules", replace_all)
 }
 
-data RuleList is Json { rules: HazardRules }
-
 fn show(caller: SignedIn<Text>, request: Request) -> RuleList {
   _ = access.reader(caller, :see_hazard_rules)
-  database.read(request, state => RuleList { rules: error.found(state.hazard_rules) })
+  database.read(request, state => error.found(state.hazard_rules))
 }
 
-fn replace_all(caller: SignedIn<Text>, request: Request, list: RuleList) -> Response {
+// `revision` is the one that its sender looked at, or 0 if the shop had supplied no rules.
+data NewRules is Json { revision: Int, rules: HazardRules }
+
+fn replace_all(caller: SignedIn<Text>, request: Request, body: NewRules) -> Response {
   database.write(request, caller, (state, tx) => {
-    save_rules(edit state, tx, list)
-    http.json_of(200, list)
+    http.json_of(200, save_rules(edit state, tx, body))
   })
 }
 
 // The proofs about safety glass go by the saved rules, so they wouldn't notice one that was lost.
-fn save_rules(edit state: State, tx: Tx, list: RuleList) {
-  claim succeeds == (tx.role == Role.staff.rank or tx.role == Role.owner.rank)
+fn save_rules(edit state: State, tx: Tx, body: NewRules) -> RuleList {
+  claim succeeds
+    == ((tx.role == Role.staff.rank or tx.role == Role.owner.rank)
+      and body.revision == ((old state).hazard_rules?.revision else 0))
   claim if succeeds {
-    identical(state, State { ..old state, hazard_rules: list.rules })
+    result.rules == body.rules
+      and result.revision == body.revision + 1
+      and identical(state, State { ..old state, hazard_rules: result })
   }
 
   _ = access.writer(tx, :set_hazard_rules)
-  state.hazard_rules = list.rules
+  latest = state.hazard_rules?.revision else 0
+  if body.revision != latest { fail Refusal.stale_rules.error() }
+  saved = RuleList { revision: latest + 1, rules: body.rules }
+  state.hazard_rules = saved
+  saved
 }

@@ -175,6 +175,29 @@ test "new hazard rules replace all of the old ones, and each of them applies" {
   })
 }
 
+test "a list of hazard rules has to name their latest revision, which starts at 0" {
+  with_server(() => {
+    Shop { ann, cy, .. } = open_shop()
+    expect cy.client.put("/hazard-rules", "\{\"rules\":{door_rule}}").status() == 400
+    early = cy.put_rules(1, door_rule)
+    expect refusal(early) == "409 stale_revision"
+    expect early.text_at("message") == "That isn't the latest revision of the hazard rules."
+    expect cy.client.get("/hazard-rules").status() == 404
+
+    // The same list again raises it too.
+    for latest in [0, 1] {
+      expect cy.put_rules(latest, door_rule).int_at("revision") == latest + 1
+    }
+
+    for other in [Int.min_value(), -1, 0, 1, 3, 9, Int.max_value()] {
+      expect refusal(cy.put_rules(other, "[]")) == "409 stale_revision"
+      expect refusal(ann.put_rules(other, "[]")) == "403 wrong_role"
+    }
+
+    expect ann.client.get("/hazard-rules").body == "\{\"revision\":2,\"rules\":{door_rule}}"
+  })
+}
+
 test "a hazard rule isn't lost when two people add to the list that they both read" {
   with_server(() => {
     Shop { ann, sue, cy, .. } = open_shop()
@@ -192,7 +215,7 @@ test "a hazard rule isn't lost when two people add to the list that they both re
     approval = cy.step(id, "approve")
     expect [first, second, approval].map(it => it.status()) == [200, 409, 409]
     expect refusal(second) == "409 stale_revision" and refusal(approval) == "409 needs_safety_glass"
-    expect ann.client.get("/hazard-rules").body == first.body
+    expect ann.client.get("/hazard-rules").body == first.body and first.int_at("revision") == 2
   })
 }
 
@@ -682,11 +705,19 @@ fn set_up_installer(name: Str) -> Customer {
   }
 }
 
+// Each installer's set-up has to send the same requests, so it can't name the rules' revision.
+fn with_hazard_rules(scene: fn()) {
+  with_server(() => {
+    expect hire("cy", "staff").set_rules(door_rule).status() == 200
+    scene()
+  })
+}
+
 // This notes two things as not tested, and neither can be set up. An account has no text in it (its
 // claims are in debit_reads.stet), and nobody can be added as an owner.
 test "each route keeps installers apart" {
   set_time_limit(5m)
-  access_test.run(with_server, set_up_installer, [:shared_reply("GET /hazard-rules")])
+  access_test.run(with_hazard_rules, set_up_installer, [:shared_reply("GET /hazard-rules")])
 }
 
 // This sends generated requests, as every role, and fails if one panics or gets a 500.

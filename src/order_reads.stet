@@ -74,13 +74,13 @@ spec fn may_see(caller: SignedIn<Text>, order: Order) -> Bool {
 pub fn show(state: State, caller: SignedIn<Text>, id: Str) -> OrderReply {
   // Another installer's order gets the very refusal that a missing one does.
   claim if state.orders.row(id) is some(row) and may_see(caller, row) {
-    succeeds and result == reply_for(state.hazard_rules, id, row)
+    succeeds and result == reply_for(state.hazard_rules?.rules, id, row)
   } else {
     fails error.not_found()
   }
 
   actor = access.reader(caller, :see_orders)
-  reply_for(state.hazard_rules, id, access.find_order(state, actor, id))
+  reply_for(state.hazard_rules?.rules, id, access.find_order(state, actor, id))
 }
 
 pub data WantedOrders { stage: Stage?, from: Text = "", limit: PageSize = 50 }
@@ -91,11 +91,11 @@ pub fn list(state: State, caller: SignedIn<Text>, wanted: WantedOrders) -> Page<
     state.orders.row(item.id) is some(row)
       and may_see(caller, row)
       and (wanted.stage is none or wanted.stage == row.stage)
-      and item == reply_for(state.hazard_rules, item.id, row)
+      and item == reply_for(state.hazard_rules?.rules, item.id, row)
   }
 
   WantedOrders { stage, from, limit } = wanted
-  rules = state.hazard_rules
+  rules = state.hazard_rules?.rules
   page = match (access.only_orders_of(access.reader(caller, :see_orders)), stage) {
     (none, none) => state.orders.all().page(from, limit, (id, row) => reply_for(rules, id, row))
     (none, some(at)) => state.orders

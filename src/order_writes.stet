@@ -32,7 +32,7 @@ pub fn submit(edit state: State, edit tx: Tx, details: Details) -> OrderReply {
   installer = access.writer(tx, :submit)
   (id, submitted) = (tx.new_id(), order.submit(installer.id, details))
   state.orders.insert(id, submitted)
-  reply_for(state.hazard_rules, id, submitted)
+  reply_for(state.hazard_rules?.rules, id, submitted)
 }
 
 pub data Seen is Json { revision: Int }
@@ -93,7 +93,7 @@ pub fn approve(edit state: State, tx: Tx, id: Str, body: Seen) -> OrderReply {
       and is_safe(state, was.details))
   claim if succeeds { stepped(old state, state, id, result)?.stage == :approved }
 
-  (actor, rules) = (access.writer(tx, :approve), state.hazard_rules)
+  (actor, rules) = (access.writer(tx, :approve), state.hazard_rules?.rules)
   take_step(edit state, actor, id, body.revision, it => it.approve(rules))
 }
 
@@ -110,7 +110,7 @@ pub fn cut(edit state: State, tx: Tx, id: Str, body: Seen) -> OrderReply {
       and saved.pane?.cutter == tx.user_id
   }
 
-  (cutter, rules) = (access.writer(tx, :cut), state.hazard_rules)
+  (cutter, rules) = (access.writer(tx, :cut), state.hazard_rules?.rules)
   take_step(edit state, cutter, id, body.revision, it => it.record_cut(rules, cutter.id, tx.now))
 }
 
@@ -170,7 +170,7 @@ pub fn remake(edit state: State, edit tx: Tx, id: Str, body: RemakeRequest) -> R
   state.orders.insert(replacement_id, replacement)
   state.debits.insert(id, charge)
   RemakeReply {
-    replacement: reply_for(state.hazard_rules, replacement_id, replacement),
+    replacement: reply_for(state.hazard_rules?.rules, replacement_id, replacement),
     debit: debit_reads.reply_for(id, charge, state.disputes.get(id)),
   }
 }
@@ -194,7 +194,7 @@ fn take_step(
   var changed = next_revision(state, actor, id, revision)
   step(edit changed) catch refusal { fail refusal.error() }
   state.orders.put(id, changed)
-  reply_for(state.hazard_rules, id, changed)
+  reply_for(state.hazard_rules?.rules, id, changed)
 }
 
 // The claims' terms are written from README.md. They share only `is_hazard_zone` and `reply_for`
@@ -217,7 +217,7 @@ spec fn may_become(order: Order, details: Details) -> Bool {
 }
 
 spec fn is_safe(state: State, details: Details) -> Bool {
-  state.hazard_rules is some(rules)
+  state.hazard_rules?.rules is some(rules)
     and (details.glass is :tempered | :laminated
       or not hazard.is_hazard_zone(rules, details.opening))
 }
@@ -237,7 +237,7 @@ spec fn needs_remake(order: Order, body: RemakeRequest) -> Bool {
 // Returns the saved order that this reply shows, or none if it shows anything else.
 spec fn shown(state: State, reply: OrderReply) -> Order? {
   saved = state.orders.row(reply.id) else return none
-  if reply == reply_for(state.hazard_rules, reply.id, saved) { saved } else { none }
+  if reply == reply_for(state.hazard_rules?.rules, reply.id, saved) { saved } else { none }
 }
 
 // The same, if the reply is about the order `id` and nothing else has changed.

@@ -1,9 +1,10 @@
 // The reasons for which the shop's rules turn a request down. Each is sent as a 409, with its name
-// as the error's code.
+// as the error's code, except that `stale_rules` is sent as `stale_revision` too.
 import error
 
 pub table Refusal    | message: Literal {
   stale_revision     | "The order has changed since that revision."
+  stale_rules        | "That isn't the latest revision of the hazard rules."
   unchanged          | "The order already has those details."
   already_surveyed   | "Those measurements have already been surveyed."
   not_surveyed       | "A surveyor has to confirm or correct the measurements first."
@@ -22,4 +23,7 @@ pub table Refusal    | message: Literal {
   already_ruled      | "The dispute has already been settled."
 }
 
-pub fn Refusal.error(self) -> error.Error { error.conflict("{@message}", code: "{self}") }
+pub fn Refusal.error(self) -> error.Error {
+  sent_as = if self is :stale_rules { Refusal.stale_revision } else { self }
+  error.conflict("{@message}", code: "{sent_as}")
+}

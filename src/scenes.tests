@@ -41,8 +41,14 @@ pub fn open_shop() -> Shop {
   }
 }
 
+pub fn Hired.put_rules(self, revision: Int, rules: Str) -> Reply {
+  @client.put("/hazard-rules", "\{\"revision\":{revision},\"rules\":{rules}}")
+}
+
+// Replaces the rules, naming their latest revision.
 pub fn Hired.set_rules(self, rules: Str) -> Reply {
-  @client.put("/hazard-rules", "\{\"rules\":{rules}}")
+  shown = owner().get("/hazard-rules")
+  @put_rules(if shown.status() == 404 { 0 } else { shown.int_at("revision") }, rules)
 }
 
 // Sends back the reply to an earlier GET of the hazard rules, with one more rule in its list.
@@ -79,7 +85,10 @@ pub fn Hired.correct(self, id: Str, opening: Opening) -> Reply {
 
 // Takes a new order of Ann's as far as its approval, and returns its id.
 pub fn Shop.approved_order(self, details: Details) -> Text {
-  expect @cy.set_rules(door_rule).status() == 200
+  if owner().get("/hazard-rules").status() == 404 {
+    expect @cy.put_rules(0, door_rule).status() == 200
+  }
+
   id = @ann.submit(details)
   expect @sue.step(id, "confirm").status() == 200
   expect @cy.step(id, "approve").status() == 200

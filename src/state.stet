@@ -6,7 +6,7 @@ import ./blame { Cause, Inspection }
 import ./debit { Debit }
 import ./dispute { Dispute }
 import ./glass { Glass }
-import ./hazard { HazardRules }
+import ./hazard { HazardRules, RuleList }
 import ./opening { Dimensions }
 import ./order { Details, Measurers, Order, Pane, Stage }
 import ./person { Party, Person, Role }
@@ -55,7 +55,7 @@ pub type State {
   // A dispute has its debit's key.
   pub disputes: store.Table<Text, Dispute, store.InMemory, DisputeIndexes> = store.Table(),
   // This is none until the shop supplies its rules.
-  pub hazard_rules: HazardRules? = none,
+  pub hazard_rules: RuleList? = none,
 }
 
 pub State is store.Tables
@@ -86,6 +86,12 @@ pub State is saved_state.Stored {
     by_shop = is_shop(tx) or hazard_rules == before.hazard_rules
     kept_by_shop = tx.keeps_rule("only the shop sets the hazard rules", by_shop)
     proved require kept_by_shop
+
+    // Otherwise someone could replace rules that changed after they looked.
+    rules_revised = has_next_revision(before.hazard_rules, hazard_rules)
+    kept_rules_revised =
+      tx.keeps_rule("each change to the hazard rules raises their revision by one", rules_revised)
+    proved require kept_rules_revised
 
     own_orders = orders.all_changes(
       before.orders,
@@ -123,7 +129,8 @@ pub State is saved_state.Stored {
       tx.keeps_rule("an approval is by the shop, of details that were surveyed", true_approval)
     proved require kept_true_approval
 
-    safe = orders.all_changes(before.orders, (_, _, now) => has_safe_glass(hazard_rules, now))
+    safe =
+      orders.all_changes(before.orders, (_, _, now) => has_safe_glass(hazard_rules?.rules, now))
     kept_safe = tx.keeps_rule("a hazard zone gets safety glass", safe)
     proved require kept_safe
 
@@ -220,6 +227,12 @@ fn State.original_of(self, order: Order?) -> Order? { @orders.get(try order?.rep
 // The functions below are each given a row as it `was` before a change and as it is `now`, with
 // none for a row that's missing. Except where one says so, they share no code with the routes, so
 // that one slip can't be in both.
+
+fn has_next_revision(was: RuleList?, now: RuleList?) -> Bool {
+  if now == was { return true }
+  list = now else return false
+  i128(list.revision) == i128(was?.revision else 0) + 1
+}
 
 // No order is removed or handed to another installer, and no installer changes another's.
 fn is_own_order(tx: Tx, was: Order?, now: Order?) -> Bool {

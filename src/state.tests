@@ -38,10 +38,14 @@ test "a person is never removed or given another role" {
   expect broken_rule(before, :owner, state => state.people.remove("ann")) == rule
 }
 
+const door_rules = RuleList { revision: 1, rules: [HazardRule { name: "door", kind: :door }] }
+
+fn no_rules(revision: Int) -> RuleList { RuleList { revision, rules: [] } }
+
 // The same for a change to one order, which is missing before or after it if it's none. This raises
 // its revision.
 fn broken_by(role: Role, was: Order?, now: Order?) -> Text? {
-  var before = State { hazard_rules: some([HazardRule { name: "door", kind: :door }]) }
+  var before = State { hazard_rules: door_rules }
   if was is some(earlier) { before.orders.put("o", earlier) }
   broken_rule(before, role, state => {
     later = now else return state.orders.remove("o")
@@ -140,12 +144,22 @@ test "each change to an order raises its revision" {
 }
 
 test "only the shop sets the hazard rules" {
-  expect broken_rule(State {}, :staff, state => state.hazard_rules = some([])) is none
+  expect broken_rule(State {}, :staff, state => state.hazard_rules = no_rules(1)) is none
   expect broken_rule(
     State {},
     each(Role.installer, :surveyor),
-    state => state.hazard_rules = some([]),
+    state => state.hazard_rules = no_rules(1),
   ) == "only the shop sets the hazard rules"
+}
+
+test "each change to the hazard rules raises their revision by one" {
+  rule = "each change to the hazard rules raises their revision by one"
+  expect broken_rule(State {}, :staff, state => state.hazard_rules = no_rules(0)) == rule
+
+  before = State { hazard_rules: door_rules }
+  expect broken_rule(before, :staff, state => state.hazard_rules = no_rules(2)) is none
+  misnumbered: RuleList? = each(none, some(no_rules(0)), some(no_rules(1)), some(no_rules(3)))
+  expect broken_rule(before, :staff, state => state.hazard_rules = misnumbered) == rule
 }
 
 const approved = Order { ..surveyed, stage: :approved }
@@ -170,11 +184,11 @@ test "a hazard zone gets safety glass" {
 }
 
 test "the hazard rules never change with an order" {
-  var before = State { hazard_rules: some([HazardRule { name: "door", kind: :door }]) }
+  var before = State { hazard_rules: door_rules }
   before.orders.put("o", plain_door)
-  expect broken_rule(before, :staff, state => state.hazard_rules = some([])) is none
+  expect broken_rule(before, :staff, state => state.hazard_rules = no_rules(2)) is none
   expect broken_rule(before, :staff, state => {
-    state.hazard_rules = some([])
+    state.hazard_rules = no_rules(2)
     state.orders.put("o", Order { ..plain_door, stage: :approved, revision: 2 })
   }) == "the hazard rules never change with an order"
 }

@@ -62,8 +62,8 @@ with Server() as server:
     server.call(installer, "POST", "/orders", details(20_000), 409)
 
     rules = [{"name": "🪟" * 100, "min_area_cm2": 4_000_000}] * 100
-    server.call(staff, "PUT", "/hazard-rules", {"rules": rules + rules[:1]}, 400)
-    server.call(staff, "PUT", "/hazard-rules", {"rules": rules})
+    server.call(staff, "PUT", "/hazard-rules", {"revision": 0, "rules": rules + rules[:1]}, 400)
+    server.call(staff, "PUT", "/hazard-rules", {"revision": 0, "rules": rules})
     page = server.call(surveyor, "GET", "/orders?stage=submitted&limit=200")
     assert len(page["items"][0]["hazards"]) == 100 and page["next"]
 
@@ -74,7 +74,7 @@ with Server() as server:
     remake = {"revision": 4, "details": details(1), "measured_pane": size(20_000)}
     payer = server.call(staff, "POST", f"{order}/remake", remake, 201)["debit"]["payer"]
     server.call(installer, "POST", f"{debit}/dispute", {"reason": "🪟" * 2_000})
-    server.call(staff, "PUT", "/hazard-rules", {"rules": []})
+    server.call(staff, "PUT", "/hazard-rules", {"revision": 1, "rules": []})
 
 # The first server was killed, so this one has only what reached the disk.
 with Server() as server:
