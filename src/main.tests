@@ -656,6 +656,47 @@ test "whatever fails, a remake and its debit are saved together, and a retry doe
   })
 }
 
+// The program saved this when a size had one measurer and the hazard rules had no revision. It has
+// `door_rule`, and two orders as in `cut_with_corrected_width`. The first was remade at 810 x 1250.
+const old_data = embed "../test/old_data/"
+
+test "old data has one measurer for both sides, revision 1 of its rules, and the same debits" {
+  paths = old_data.map(((name, _)) => "data/{name}")
+  files = List.filled_by(paths.size, i => (paths[i][..], old_data[i].1))
+  scenarios.run(main, settings: server_settings, files: files, () => {
+    (cy, sue_id) = (hire("cy", "staff"), "0664619b8811189ddbeeb530cbfa74cb")
+    (remade_id, id) = ("0664619b8824a096820ea1ec05b8799a", "0664619b883c108ed6af3e8c6723e9b6")
+    expect cy.client.get("/hazard-rules").body == "\{\"revision\":1,\"rules\":{door_rule}}"
+    expect cy.client.get("/debits/{remade_id}").body
+      == json.object()
+        .put("id", remade_id)
+        .put("payer", sue_id)
+        .put("amount", Money(116.64))
+        .put("cause", "mismeasured")
+        .put("cut_to", size(810))
+        .put("found", Inspection {
+          pane: size(810),
+          opening: size(810, 1250),
+          opening_was_altered: false,
+        })
+        .put("debited_at", "2027-01-06T07:24:04.265Z")
+        .finish()
+
+    for at in ["", "pane."] { expect measurers_in(cy.order(id), at) == [sue_id, sue_id] }
+    remade = cy.remake(id, window_of(:tempered, 810, 1250), size(810))
+    expect remade.text_at("debit.payer") == sue_id and remade.json_at("debit.amount") == "116.64"
+    expect refusal(cy.put_rules(0, "[]")) == "409 stale_revision"
+    expect cy.put_rules(1, "[]").status() == 200
+
+    // The disk now has rows of both kinds.
+    kill()
+    start([])
+    expect cy.client.get("/hazard-rules").int_at("revision") == 2 and total_of(sue_id) == "233.28"
+    expect measurers_in(cy.order(remade_id)) == [sue_id, sue_id]
+    expect measurers_in(cy.order(remade.text_at("replacement.id"))) == [sue_id, "shop"]
+  })
+}
+
 // The customers that have to be kept apart are the installers. This gives one an order that has
 // been through every step, and leaves work for each route to do.
 fn set_up_installer(name: Str) -> Customer {
