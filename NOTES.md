@@ -1,18 +1,19 @@
 # Notes
 
 ## Open questions
-- **Who is responsible for a size that a surveyor confirmed?** The spec doesn't say. Here it stays with whoever supplied the figures, and a surveyor becomes responsible only by correcting the size. Every order has to be surveyed, so under the other reading no installer could ever be charged.
-- **Who pays if the size was wrong and the shop also miscut?** Here the shop does, since a remake is debited once and the spec names the shop whenever it miscut.
-- **Who pays for a remake that's for a change, and not for a wrong size?** Here the order's installer does, and can dispute it. That's so even if the shop had amended the order to the wrong glass, a surveyor's wrong sill height hid a hazard, or a new hazard rule calls for other glass. The alternative is to record who supplied the glass and the location, and charge them.
-- **Can a pane be remade because it broke, was lost, or was made in the wrong glass?** Here it can't, if it fits and nothing has changed. The alternative is another cause, with a rule for who pays.
-- **Do new hazard rules apply to an order that's already approved?** Here they do until it's cut, so it can't be cut in ordinary glass. Panes that are already cut aren't recalled.
+None. The owner has settled these:
+- A figure that a surveyor confirms stays with whoever supplied it.
+- If a pane that doesn't fit was both miscut and mismeasured, the shop pays.
+- New hazard rules block a cut, and recall nothing.
+- A `change` is debited to the installer, who can dispute it.
+- A broken or lost pane that fitted isn't remade.
 
 ## Rules that must always hold
 1. An opening in a hazard zone is never approved or cut without safety glass.
 2. Nothing is cut unless a surveyor has checked those very measurements, and the shop has approved them.
 3. Once a tempered unit is cut, its order's details never change. Any other cut pane can only be trimmed: larger glass, or another kind, takes a remake.
 4. Every remake has a replacement order and is debited, and nobody is charged twice for one pane, or for one that fits and can still be used.
-5. A remake for a wrong size is debited to the shop if it miscut, and otherwise only to someone whose figure was cut to, on a side that doesn't fit. Nobody pays for a figure that was right, or that somebody else put in.
+5. A remake for a wrong size is debited to the shop if it miscut, and otherwise only to someone whose figure was cut to, on a side that doesn't fit. Nobody pays for a figure that was right, or that somebody else put in. The owner's one exception is data that was saved with a single measurer, who answers for both sides.
 6. People do only their own role's work, and an installer can't see or change another's orders or debits.
 7. What the service has acknowledged survives a crash.
 8. A step is taken only on the revision that its sender looked at, and a valid one is accepted.

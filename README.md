@@ -86,6 +86,10 @@ If a side of the replacement is new, the shop is that side's measurer until some
 
 **Disputes.** A payer may dispute a debit once. The owner upholds it, or waives it, which takes it out of the account's `total`. It isn't passed to anyone else.
 
+## Limits
+- A `change` is always debited to the installer, who can dispute it. The service can't tell a slip, even the shop's or a surveyor's, from a customer's change of mind.
+- A broken or lost pane that fitted isn't remade. The installer submits a new order.
+
 ## What's proved
 These are proved for every route, and also checked before each change is saved. The proofs take the store and sign-in on trust.
 - An opening in a hazard zone, by the rules at that moment, is never approved or cut without safety glass. No change to an order alters those rules.
@@ -116,6 +120,7 @@ These are proved of the functions that decide them:
 
 ## What's only tested
 - That each handler passes on its request and sends back the answer, and that each saved field is shown in the right place.
+- That older data is read with its one measurer for both sides, and its hazard rules at revision 1.
 - The price of a square meter of each glass, and that reads don't panic.
 - That a list leaves nothing out, and that where its pages end, and its `next`, give nothing away.
 - Who may list people, and that replaced and revoked tokens stop working, even for a write that has already signed in.
