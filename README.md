@@ -64,11 +64,11 @@ It listens on `HOST` and `PORT` (127.0.0.1:8080), and keeps its data in the fold
 ## The shop's rules
 **Stages.** An order is `submitted`, `surveyed`, `approved`, `cut`, and perhaps `remade`. Any change withdraws its approval, and a change to the opening by anyone but a surveyor needs a new survey.
 
-**Measurers.** Width and height are two measurements. An order's `width_measurer` and `height_measurer` are each whoever last supplied a different figure for that side. Repeating or confirming a figure changes nothing. Its `pane` takes both of them when it's first cut. An order or a pane that was saved with a single `measurer` has that one for both sides.
+**Measurers.** Width and height are two measurements. An order's `width_measurer` and `height_measurer` are each whoever last supplied a different figure for that side. Repeating or confirming a figure changes nothing. Its `pane` takes both of them when it's first cut, and at a later cut only that of a side that's cut to another length. An order or a pane that was saved with a single `measurer` has that one for both sides.
 
 **Hazard zones.** A rule has a `name`, and any of `kind`, `setting`, `max_sill_mm`, `max_door_distance_mm` and `min_area_cm2`. An opening is in a hazard zone if it meets all of the conditions of any one rule. Limits are inclusive, and a door is always at a door. Such an opening needs tempered or laminated glass, both to be approved and to be cut. Nothing is approved until the shop has supplied its rules.
 
-**After cutting.** A tempered unit's order is frozen. An annealed or laminated one can still be changed, in the same glass and to no larger a size, and then goes through its stages again to be trimmed. The pane then takes the order's measurer only for a side that's cut to another length. Anything else means a remake.
+**After cutting.** A tempered unit's order is frozen. An annealed or laminated one can still be changed, in the same glass and to no larger a size, and then goes through its stages again to be trimmed. Anything else means a remake.
 
 **Remakes.** Staff measure the pane, and give the details that are needed now, with the opening's real size. That closes the order, opens a replacement that has to be approved in its turn, and makes one debit. A pane fits if each side is within 5 mm of the opening's.
 
