@@ -1,7 +1,9 @@
 # Notes
 
 ## Open questions
-None. The owner has settled these:
+- Does a surveyor still count as having taken part in an order that was saved before histories were kept, once a later step takes their name off it? They do here, since they did confirm or correct it, though its `earlier` entry doesn't show them. One whose name was already gone when it was saved can't be known, and gets `not_involved`.
+
+The owner has settled these:
 - A figure that a surveyor confirms stays with whoever supplied it.
 - If a pane that doesn't fit was both miscut and mismeasured, the shop pays.
 - New hazard rules block a cut, and recall nothing.
@@ -13,11 +15,14 @@ None. The owner has settled these:
 2. Nothing is cut unless a surveyor has checked those very measurements, and the shop has approved them.
 3. Once a tempered unit is cut, its order's details never change. Any other cut pane can only be trimmed: larger glass, or another kind, takes a remake.
 4. Every remake has a replacement order and is debited, and nobody is charged twice for one pane, or for one that fits and can still be used.
-5. A remake for a wrong size is debited to the shop if it miscut, and otherwise only to someone whose figure was cut to, on a side that doesn't fit. Nobody pays for a figure that was right, or that somebody else put in. The owner's one exception is data that was saved with a single measurer, who answers for both sides.
-6. People do only their own role's work, and an installer can't see or change another's orders or debits.
+5. At the remake, a wrong size is debited to the shop if it miscut, and otherwise only to someone whose figure was cut to, on a side that doesn't fit. Nobody pays for a figure that was right, or that somebody else put in, unless the owner passes the debit to them by rule 12. In data that was saved with a single measurer, that one answers for both sides.
+6. People do only their own role's work, and an installer can't see or change another's orders or debits. A debit's former payer can still read it.
 7. What the service has acknowledged survives a crash.
 8. A step is taken only on the revision that its sender looked at, and a valid one is accepted.
 9. A list of hazard rules is replaced only by someone who named its latest revision.
+10. Every accepted step adds exactly one true entry to its order's history, and no entry is ever changed or removed.
+11. A remake's debit is always in exactly one account, for its original amount.
+12. A debit moves only by the owner's ruling on its payer's dispute, and each person disputes it once at most. It moves only to the shop, to the remade order's installer, or to a surveyor who was involved: for `mismeasured`, the pane's measurer of a side that didn't fit, and for a `change`, one who took part in that order or in any that it replaces.
 
 ## Other rules that a user would notice
 - Staff and the owner both act for the shop. A figure that either types in is the shop's responsibility, and never theirs personally.
@@ -27,6 +32,8 @@ None. The owner has settled these:
 - A replacement's side is new if it differs from the remade order's latest details, which may not be what the pane was cut to.
 - An order's `hazards` follow today's rules, even once it's cut.
 - An empty list of hazard rules is allowed, and means that nothing is a hazard zone.
+- A ruling's `to` can't be null. That gets 400, whatever the ruling is.
+- A debit that's passed on takes its place in its new payer's list by its id, and not by when it was passed.
 - Orders, people and debits are never deleted, and an order can't be canceled.
 - A person's role never changes. Someone who does two jobs is added twice.
 - The log shows the id in a write's path just as it was sent, so a token that's put there by mistake has to be replaced.
