@@ -7,13 +7,13 @@ import server/scenarios { Reply, TestClient, anonymous, kill, set_disk_fault, st
 import server/two_worlds
 import ./blame { Inspection }
 import ./glass { Glass, Money }
-import ./model { Length, Model, Sides, Step, Wish }
+import ./model { Done, Length, Model, Sides, Step, Wish }
 import ./opening { Opening, Setting }
 import ./order { Details }
-import ./samples { door, size, window, window_of }
+import ./samples { door, size, window, window_of, with_sill }
 import ./scenes {
-  add_rule, door_rule, hire, measurers_in, open_shop, owner, Shop, refusal, remake_body, seen,
-  server_settings, total_of, with_token,
+  add_rule, door_rule, entry, hire, history_pages, measurers_in, open_shop, owner, Shop, refusal,
+  remake_body, seen, server_settings, total_of, with_token,
 }
 
 with scenarios
@@ -551,6 +551,82 @@ test "a payer disputes a debit once, and the owner upholds or waives it" {
   })
 }
 
+test "an order's history shows each of its steps to whoever may see the order" {
+  with_server(() => {
+    shop = open_shop()
+    Shop { ann, bo, sue, cy } = shop
+    sam = hire("sam", "surveyor")
+    id = shop.remake_for_sues_sill()
+    replacement_id = ann.order(id).text_at("replaced_by")
+    kill()
+    start([])
+
+    steps = [
+      entry(1, "submit", ann.id, "submitted", with_sill(700)),
+      entry(2, "correct", sue.id, "surveyed", with_sill(900)),
+      entry(3, "approve", "owner", "approved", with_sill(900)),
+      entry(4, "cut", cy.id, "cut", with_sill(900)),
+      entry(5, "remake", cy.id, "remade", with_sill(900)),
+    ]
+    for reader in [ann, sam, cy] {
+      expect reader.history(id) == steps
+      expect reader.history(replacement_id)
+        == [entry(1, "replace", cy.id, "submitted", with_sill(700, :tempered))]
+    }
+
+    pages = history_pages(owner(), id, 2)
+    expect pages.map(page => page.size) == [2, 2, 1] and pages.flat_map(page => page) == steps
+
+    missing = ann.client.get("/orders/missing/history")
+    for hidden in [id, replacement_id] {
+      reply = bo.client.get("/orders/{hidden}/history")
+      expect reply.status() == 404 and reply.body == missing.body
+    }
+  })
+}
+
+test "an entry has its step's own time, and no other fields" {
+  with_server(() => {
+    Shop { ann, sue, .. } = open_shop()
+    id = ann.submit(window_of(:annealed))
+    wait(3h)
+    _ = sue.step(id, "confirm")
+
+    reply = ann.client.get("/orders/{id}/history")
+    expect reply.is_time_near("items.0.at", -3h) and reply.is_time_near("items.1.at", 0s)
+    expect reply.json_at("items.1")
+      == json.object()
+        .put("revision", 2)
+        .put("step", "confirm")
+        .put("by", sue.id)
+        .put("at", reply.text_at("items.1.at"))
+        .put("stage", "surveyed")
+        .put("details", window_of(:annealed))
+        .finish()
+  })
+}
+
+test "a refused request or a retry adds nothing to a history" {
+  with_server(() => {
+    Shop { ann, bo, cy, .. } = open_shop()
+    id = ann.submit(window_of(:annealed))
+    expect refusal(ann.amend(id, window_of(:annealed))) == "409 unchanged"
+    expect bo.amend(id, window_of(:tempered)).status() == 404
+    expect ann.step(id, "confirm").status() == 403
+
+    client = cy.client.with_header("idempotency-key", "k")
+    body = seen(id).put("details", window_of(:tempered)).finish()
+    for _ in 0..2 {
+      expect client.post("/orders/{id}/amend", body).status() == 200
+    }
+
+    expect ann.history(id) == [
+      entry(1, "submit", ann.id, "submitted", window_of(:annealed)),
+      entry(2, "amend", cy.id, "submitted", window_of(:tempered)),
+    ]
+  })
+}
+
 // `simulate(only: [], …)` runs many times with no faults, in different orders of the server's
 // tasks.
 test "when several staff order the same remake at once, it's debited once" {
@@ -602,6 +678,8 @@ test "when a cut races with an amendment and a correction, just one is taken" {
     winner = statuses.find(200) else panic("one was taken")
     expect shop.ann.order(id).text_at("stage") == ["cut", "submitted", "surveyed"][winner]
     expect shop.ann.order(id).int_at("details.opening.size.width_mm") == [1000, 1010, 1020][winner]
+    expect shop.ann.history(id).map(it => it.step)
+      == ["submit", "confirm", "approve", calls[winner].1]
   })
 }
 
@@ -650,8 +728,10 @@ test "whatever fails, a remake and its debit are saved together, and a retry doe
     is_remade = shop.ann.order(id).text_at("stage") == "remade"
     if reply.end is :status(201) { expect is_remade }
     expect total_of(shop.ann.id) == if is_remade { "144.00" } else { "0.00" }
+    expect shop.ann.history(id).size == if is_remade { 5 } else { 4 }
 
     expect client.post("/orders/{id}/remake", body).status() == 201
+    expect shop.ann.history(id).size == 5
     expect total_of(shop.ann.id) == "144.00" and owner().get("/orders").int_at("items.size") == 2
   })
 }
@@ -906,7 +986,12 @@ test "the server agrees with a plain model" (moves: Moves, width: Length, needed
   with_server(() => {
     shop = open_shop()
     _ = shop.cy.set_rules(door_rule)
-    ids = Map.of_pairs([("ann", shop.ann.id), ("sue", shop.sue.id), ("shop", Text("shop"))])
+    ids = Map.of_pairs([
+      ("ann", shop.ann.id),
+      ("sue", shop.sue.id),
+      ("cy", shop.cy.id),
+      ("shop", Text("shop")),
+    ])
     var expected = Model(), id = shop.ann.submit(details_of(expected.wish))
 
     // Chance seldom cuts a pane well whose sides have different measurers, so a run may begin so.
@@ -946,5 +1031,11 @@ test "the server agrees with a plain model" (moves: Moves, width: Length, needed
     for payer, cents in expected.owed_cents {
       expect total_of(ids[payer]) == "{cents / 100}.{(cents % 100).zero_pad(2)}"
     }
+
+    histories = ids_in(shop.ann.client, "/orders?").map(order_id => shop.ann.history(order_id))
+    expect histories == expected.histories.map(steps => List.filled_by(steps.size, at => {
+      Done { step, by, stage, wish } = steps[at]
+      entry(at + 1, step, ids[by], stage, details_of(wish))
+    }))
   })
 }

@@ -29,19 +29,32 @@ pub type Step =
 
 pub data CutPane { wish: Wish, measurers: List<Text> }
 
+// A step in an order's history, and how it left the order.
+pub data Done { step: Text, by: Text, stage: Text, wish: Wish }
+
 // It follows the latest order, and starts with one that Ann has just submitted.
 pub type Model {
   pub readonly wish: Wish = Wish { sides: [:middle, :middle], is_door: false, glass: :annealed },
   pub readonly measurers: List<Text> = ["ann", "ann"],
   pub readonly pane: CutPane? = none,
   pub readonly owed_cents: Map<Text, Int> = Map.of_pairs([("ann", 0), ("sue", 0), ("shop", 0)]),
+  pub readonly histories: List<List<Done>> = [],  // one for each order, oldest first
   is_surveyed: Bool = false,
   is_approved: Bool = false,
   is_cut: Bool = false,
   doors_are_hazards: Bool = true,
 }
 
-pub fn Model.new() -> Model { Model {} }
+pub fn Model.new() -> Model {
+  var model = Model { histories: [[]] }
+  model.note("submit", "ann")
+  model
+}
+
+fn Model.note(edit self, step: Str, by: Str) {
+  done = Done { step, by, stage: @stage(), wish: @wish }
+  @histories[@histories.size - 1].push(done)
+}
 
 pub fn Model.stage(self) -> Text {
   if @is_cut {
@@ -57,6 +70,28 @@ pub fn Model.stage(self) -> Text {
 
 // Returns whether the step is allowed.
 pub fn Model.apply(edit self, step: Step) -> Bool {
+  earlier_wish = @wish
+  if not @attempt(step) { return false }
+  match step {
+    :installer_amends(_) => @note("amend", "ann")
+    :shop_amends(_) => @note("amend", "cy")
+    :correct(_, _) => @note("correct", "sue")
+    :confirm => @note("confirm", "sue")
+    :approve => @note("approve", "cy")
+    :cut => @note("cut", "cy")
+    :make_doors_hazards(_) => {}
+    :remake(_, _, _) => {
+      closed = Done { step: "remake", by: "cy", stage: "remade", wish: earlier_wish }
+      @histories[@histories.size - 1].push(closed)
+      @histories.push([])
+      @note("replace", "cy")
+    }
+  }
+
+  true
+}
+
+fn Model.attempt(edit self, step: Step) -> Bool {
   is_safe = not (@doors_are_hazards and @wish.is_door and @wish.glass is :annealed)
   match step {
     :installer_amends(wish) => return @change(wish, "ann")

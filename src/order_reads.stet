@@ -5,9 +5,10 @@ import server/http { SignedIn }
 import ./access
 import ./glass { Money }
 import ./hazard { HazardRules }
+import ./history { Entry, Step }
 import ./opening { Dimensions }
 import ./order { Details, Order, Pane, Stage }
-import ./paging { Page, PageSize }
+import ./paging { Page, PageSize, Wanted }
 import ./person { Role }
 import ./state { State }
 
@@ -109,5 +110,43 @@ pub fn list(state: State, caller: SignedIn<Text>, wanted: WantedOrders) -> Page<
       .page(from, limit, (id, row) => reply_for(rules, id, row))
   }
 
+  Page { items: page.items, next: page.next }
+}
+
+pub data EntryReply {
+  revision: Int,
+  step: Step,
+  by: Text?,
+  at: Moment?,
+  stage: Stage,
+  details: Details,
+}
+
+pub EntryReply is Json
+
+fn entry_reply(revision: Int, shown: Entry) -> EntryReply {
+  Entry { step, by, at, stage, details } = shown
+  EntryReply { revision, step, by, at, stage, details }
+}
+
+pub fn list_history(
+  state: State,
+  caller: SignedIn<Text>,
+  id: Str,
+  wanted: Wanted,
+) -> Page<EntryReply> {
+  claim if state.orders.row(id) is some(row) and may_see(caller, row) {
+    succeeds and every item in result.items {
+      state.histories.row((id, item.revision)) is some(entry)
+        and item == entry_reply(item.revision, entry)
+    }
+  } else {
+    fails error.not_found()
+  }
+
+  _ = access.find_order(state, access.reader(caller, :see_orders), id)
+  page = state.histories.all()
+    .under(id)
+    .page(wanted.from, wanted.limit, (key, entry) => entry_reply(key.1, entry))
   Page { items: page.items, next: page.next }
 }

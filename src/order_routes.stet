@@ -3,14 +3,15 @@
 import server/http { Request, Response, SignedIn }
 import server/verbs { Verbs }
 import ./order { Details }
-import ./order_reads { OrderReply, WantedOrders }
+import ./order_reads { EntryReply, OrderReply, WantedOrders }
 import ./order_writes { Amendment, Correction, RemakeRequest, Seen }
-import ./paging { Page }
+import ./paging { Page, Wanted }
 import ./state { database }
 
 pub fn add_routes(edit router: http.Router<Text>) {
   router.read("GET /orders", list)
   router.read("GET /orders/:id", show)
+  router.read("GET /orders/:id/history", list_history)
   router.write("POST /orders", submit)
   router.write("POST /orders/:id/amend", amend)
   router.write("POST /orders/:id/confirm", confirm)
@@ -26,6 +27,15 @@ fn list(caller: SignedIn<Text>, request: Request, wanted: WantedOrders) -> Page<
 
 fn show(caller: SignedIn<Text>, request: Request, id: Str) -> OrderReply {
   database.read(request, state => order_reads.show(state, caller, id))
+}
+
+fn list_history(
+  caller: SignedIn<Text>,
+  request: Request,
+  id: Str,
+  wanted: Wanted,
+) -> Page<EntryReply> {
+  database.read(request, state => order_reads.list_history(state, caller, id, wanted))
 }
 
 fn submit(caller: SignedIn<Text>, request: Request, details: Details) -> Response {

@@ -11,6 +11,7 @@ import ./blame { Inspection }
 import ./debit
 import ./debit_reads { DebitReply }
 import ./hazard
+import ./history { Step }
 import ./opening { Dimensions, Opening }
 import ./order { Details, Order }
 import ./order_reads { OrderReply, reply_for }
@@ -31,6 +32,7 @@ pub fn submit(edit state: State, edit tx: Tx, details: Details) -> OrderReply {
 
   installer = access.writer(tx, :submit)
   (id, submitted) = (tx.new_id(), order.submit(installer.id, details))
+  record(edit state, tx, id, :submit, submitted)
   state.orders.insert(id, submitted)
   reply_for(state.hazard_rules?.rules, id, submitted)
 }
@@ -50,7 +52,15 @@ pub fn amend(edit state: State, tx: Tx, id: Str, body: Amendment) -> OrderReply 
   }
 
   actor = access.writer(tx, :amend)
-  take_step(edit state, actor, id, body.revision, it => it.amend(body.details, actor.party()))
+  take_step(
+    edit state,
+    tx,
+    actor,
+    id,
+    body.revision,
+    :amend,
+    it => it.amend(body.details, actor.party()),
+  )
 }
 
 pub fn confirm(edit state: State, tx: Tx, id: Str, body: Seen) -> OrderReply {
@@ -65,7 +75,7 @@ pub fn confirm(edit state: State, tx: Tx, id: Str, body: Seen) -> OrderReply {
   }
 
   surveyor = access.writer(tx, :survey)
-  take_step(edit state, surveyor, id, body.revision, it => it.confirm(surveyor.id))
+  take_step(edit state, tx, surveyor, id, body.revision, :confirm, it => it.confirm(surveyor.id))
 }
 
 pub fn correct(edit state: State, tx: Tx, id: Str, body: Correction) -> OrderReply {
@@ -81,7 +91,15 @@ pub fn correct(edit state: State, tx: Tx, id: Str, body: Correction) -> OrderRep
   }
 
   surveyor = access.writer(tx, :survey)
-  take_step(edit state, surveyor, id, body.revision, it => it.correct(body.opening, surveyor.id))
+  take_step(
+    edit state,
+    tx,
+    surveyor,
+    id,
+    body.revision,
+    :correct,
+    it => it.correct(body.opening, surveyor.id),
+  )
 }
 
 pub fn approve(edit state: State, tx: Tx, id: Str, body: Seen) -> OrderReply {
@@ -94,7 +112,7 @@ pub fn approve(edit state: State, tx: Tx, id: Str, body: Seen) -> OrderReply {
   claim if succeeds { stepped(old state, state, id, result)?.stage == :approved }
 
   (actor, rules) = (access.writer(tx, :approve), state.hazard_rules?.rules)
-  take_step(edit state, actor, id, body.revision, it => it.approve(rules))
+  take_step(edit state, tx, actor, id, body.revision, :approve, it => it.approve(rules))
 }
 
 pub fn cut(edit state: State, tx: Tx, id: Str, body: Seen) -> OrderReply {
@@ -111,7 +129,15 @@ pub fn cut(edit state: State, tx: Tx, id: Str, body: Seen) -> OrderReply {
   }
 
   (cutter, rules) = (access.writer(tx, :cut), state.hazard_rules?.rules)
-  take_step(edit state, cutter, id, body.revision, it => it.record_cut(rules, cutter.id, tx.now))
+  take_step(
+    edit state,
+    tx,
+    cutter,
+    id,
+    body.revision,
+    :cut,
+    it => it.record_cut(rules, cutter.id, tx.now),
+  )
 }
 
 // `details` are the replacement's, so their size is the one that the opening really takes.
@@ -145,9 +171,14 @@ pub fn remake(edit state: State, edit tx: Tx, id: Str, body: RemakeRequest) -> R
       and result.debit == debit_reads.reply_for(id, charge, state.disputes.row(id))
   }
 
-  // Nothing else changes.
+  // Nothing else changes. `State.rules` says just what's added to the two histories.
   claim if succeeds {
-    identical(state, State { ..old state, orders: state.orders, debits: state.debits })
+    identical(state, State {
+      ..old state,
+      orders: state.orders,
+      histories: state.histories,
+      debits: state.debits,
+    })
       and state.debits.differs_only_at((old state).debits, id)
       and every other: Text {
         other == id
@@ -166,7 +197,9 @@ pub fn remake(edit state: State, edit tx: Tx, id: Str, body: RemakeRequest) -> R
 
   charge = debit.for_remake(original, details, found, tx.now) catch refusal { fail refusal.error() }
 
+  record(edit state, tx, id, :remake, original)
   state.orders.put(id, original)
+  record(edit state, tx, replacement_id, :replace, replacement)
   state.orders.insert(replacement_id, replacement)
   state.debits.insert(id, charge)
   RemakeReply {
@@ -186,15 +219,23 @@ fn next_revision(state: State, actor: Actor, id: Str, seen: Int) -> Order {
 // Takes one step with an order, saves it and returns its reply.
 fn take_step(
   edit state: State,
+  tx: Tx,
   actor: Actor,
   id: Str,
   revision: Int,
-  step: fn(edit Order) fails Refusal,
+  step: Step,
+  change: fn(edit Order) fails Refusal,
 ) -> OrderReply {
   var changed = next_revision(state, actor, id, revision)
-  step(edit changed) catch refusal { fail refusal.error() }
+  change(edit changed) catch refusal { fail refusal.error() }
+  record(edit state, tx, id, step, changed)
   state.orders.put(id, changed)
   reply_for(state.hazard_rules?.rules, id, changed)
+}
+
+// Adds a step to an order's history. `changed` is the order that's about to be saved.
+fn record(edit state: State, tx: Tx, id: Str, step: Step, changed: Order) {
+  state.histories.put((id, changed.revision), history.entry(step, tx.user_id, tx.now, changed))
 }
 
 // The claims' terms are written from README.md. They share only `is_hazard_zone` and `reply_for`
@@ -245,7 +286,8 @@ spec fn stepped(before: State, after: State, id: Str, reply: OrderReply) -> Orde
   if reply.id == id and changes_only(before, after, id) { shown(after, reply) } else { none }
 }
 
+// `State.rules` says just what's added to the order's history, and that no other's changes.
 spec fn changes_only(before: State, after: State, id: Str) -> Bool {
-  identical(after, State { ..before, orders: after.orders })
+  identical(after, State { ..before, orders: after.orders, histories: after.histories })
     and after.orders.differs_only_at(before.orders, id)
 }

@@ -1,6 +1,6 @@
 // Values that many tests start from.
 import ./glass { Glass }
-import ./opening { Dimensions, Location, Opening, Side }
+import ./opening { Dimensions, Distance, Location, Opening, Side }
 import ./order { Details, Measurers }
 import ./person { Party }
 
@@ -24,6 +24,13 @@ pub fn door() -> Opening { Opening { ..window(), kind: :door } }
 
 pub fn window_of(glass: Glass, width_mm: Side = 1000, height_mm: Side = 1200) -> Details {
   Details { opening: window(width_mm, height_mm), glass }
+}
+
+// An 800 x 1200 window with this sill.
+pub fn with_sill(sill_mm: Distance, glass: Glass = :annealed) -> Details {
+  var details = window_of(glass, 800)
+  details.opening.location.sill_mm = sill_mm
+  details
 }
 
 pub fn measured_by(width: Party, height: Party) -> Measurers { Measurers { width, height } }

@@ -1,9 +1,9 @@
 // Helpers for the tests that run the real server on a simulated network, disk and clock.
-import json
+import json { Json }
 import server/scenarios { Reply, TestClient, as_user }
 import ./opening { Dimensions, Opening }
 import ./order { Details }
-import ./samples { size, window_of }
+import ./samples { size, window_of, with_sill }
 
 const owner_token = "a-long-token-for-the-owner"
 pub const server_settings: List<Text> = ["OWNER_TOKEN={owner_token}"]
@@ -113,6 +113,42 @@ pub fn Hired.remake(self, id: Str, details: Details, measured_pane: Dimensions) 
 pub fn Shop.debit_ann(self) -> Text {
   id = @cut_order(window_of(:tempered))
   @cy.remake(id, window_of(:tempered, 1100), size(1000)).text_at("debit.id")
+}
+
+pub const low_rule = `[{"name":"low","max_sill_mm":800}]`
+
+// Sue corrects Ann's true sill of 700 to 900, so annealed glass is cut, and remade in tempered.
+// That costs Ann 57.60. Returns the id of the order and its debit.
+pub fn Shop.remake_for_sues_sill(self) -> Text {
+  _ = @cy.set_rules(low_rule)
+  id = @ann.submit(with_sill(700))
+  expect @cy.step(id, "approve").status() == 409
+  expect @sue.correct(id, with_sill(900).opening).status() == 200
+  expect owner().post("/orders/{id}/approve", seen(id).finish()).status() == 200
+  expect @cy.step(id, "cut").status() == 200
+  expect @cy.remake(id, with_sill(700, :tempered), size(800)).status() == 201
+  id
+}
+
+// An entry in an order's history, apart from its time.
+pub data SeenEntry is Json { revision: Int, step: Text, by: Text?, stage: Text, details: Details }
+
+pub fn entry(revision: Int, step: Str, by: Text?, stage: Str, details: Details) -> SeenEntry {
+  SeenEntry { revision, step, by, stage, details }
+}
+
+// Follows a history's cursors to its end.
+pub fn history_pages(client: TestClient, id: Str, limit: Int) -> List<List<SeenEntry>> {
+  var pages = List<List<SeenEntry>>(), from = ""
+  loop {
+    page = json.parse(client.get("/orders/{id}/history?limit={limit}&from={from}").body)
+    pages.push(page.at("items").decode<List<SeenEntry>>())
+    from = page.at("next").opt_text() else return pages
+  }
+}
+
+pub fn Hired.history(self, id: Str) -> List<SeenEntry> {
+  history_pages(@client, id, 200).flat_map(page => page)
 }
 
 pub fn total_of(payer_id: Str) -> Text { owner().get("/accounts/{payer_id}").json_at("total") }

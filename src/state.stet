@@ -7,6 +7,7 @@ import ./debit { Debit }
 import ./dispute { Dispute }
 import ./glass { Glass }
 import ./hazard { HazardRules, RuleList }
+import ./history { Entry }
 import ./opening { Dimensions }
 import ./order { Details, Measurers, Order, Pane, Stage }
 import ./person { Party, Person, Role }
@@ -50,6 +51,8 @@ pub DisputeIndexes is store.Indexes<Text, Dispute> {
 pub type State {
   pub people: store.Table<Text, Person, store.InMemory, PersonIndexes> = store.Table(),
   pub orders: store.Table<Text, Order, store.InMemory, OrderIndexes> = store.Table(),
+  // An entry's key is its order's id and the revision that its step made.
+  pub histories: store.Table<(Text, Int), Entry> = store.Table(),
   // A debit's key is the id of the order that was remade, so there can't be two.
   pub debits: store.Table<Text, Debit, store.InMemory, DebitIndexes> = store.Table(),
   // A dispute has its debit's key.
@@ -72,7 +75,7 @@ pub State is saved_state.Stored {
   // This runs after every change, and nothing is saved if a rule is broken.
   fn rules(before: State, after: State, edit tx: Tx) {
     // A new table won't compile until it's listed here.
-    State { people, orders, debits, disputes, hazard_rules } = after
+    State { people, orders, histories: _, debits, disputes, hazard_rules } = after
 
     by_owner = people.all_changes(before.people, (_, _, _) => tx.role == Role.owner.rank)
     kept_by_owner = tx.keeps_rule("only the owner manages people", by_owner)
