@@ -12,8 +12,8 @@ import ./opening { Opening, Setting }
 import ./order { Details }
 import ./samples { door, size, window, window_of, with_sill }
 import ./scenes {
-  add_rule, door_rule, entry, hire, history_pages, measurers_in, open_shop, owner, Shop, refusal,
-  remake_body, seen, server_settings, total_of, with_token,
+  add_rule, door_rule, entry, hire, Hired, history_pages, measurers_in, open_shop, owner, Shop,
+  refusal, remake_body, seen, server_settings, total_of, with_token,
 }
 
 with scenarios
@@ -740,10 +740,14 @@ test "whatever fails, a remake and its debit are saved together, and a retry doe
 // `door_rule`, and two orders as in `cut_with_corrected_width`. The first was remade at 810 x 1250.
 const old_data = embed "../test/old_data/"
 
+fn with_data(saved: [(Str, [u8])], scene: fn()) {
+  paths = saved.map(((name, _)) => "data/{name}")
+  files = List.filled_by(paths.size, i => (paths[i][..], saved[i].1))
+  scenarios.run(main, settings: server_settings, files: files, scene)
+}
+
 test "old data has one measurer for both sides, revision 1 of its rules, and the same debits" {
-  paths = old_data.map(((name, _)) => "data/{name}")
-  files = List.filled_by(paths.size, i => (paths[i][..], old_data[i].1))
-  scenarios.run(main, settings: server_settings, files: files, () => {
+  with_data(old_data, () => {
     (cy, sue_id) = (hire("cy", "staff"), "0664619b8811189ddbeeb530cbfa74cb")
     (remade_id, id) = ("0664619b8824a096820ea1ec05b8799a", "0664619b883c108ed6af3e8c6723e9b6")
     expect cy.client.get("/hazard-rules").body == "\{\"revision\":1,\"rules\":{door_rule}}"
@@ -773,7 +777,43 @@ test "old data has one measurer for both sides, revision 1 of its rules, and the
     start([])
     expect cy.client.get("/hazard-rules").int_at("revision") == 2 and total_of(sue_id) == "233.28"
     expect measurers_in(cy.order(remade_id)) == [sue_id, sue_id]
+    expect cy.history(id).map(it => it.step) == ["earlier", "remake"]
     expect measurers_in(cy.order(remade.text_at("replacement.id"))) == [sue_id, "shop"]
+  })
+}
+
+// The program saved this before it kept histories. It has three runs of `remake_for_sues_sill`,
+// which Ann disputed, and an annealed window that Sue corrected from 800 x 1200 to 810 x 1200.
+const before_histories = embed "../test/before_histories/"
+const old_ann_id = "066464931aac900b62ce2ddf52c4df9f"
+const old_corrected_id = "066464931aeb107ecdc95961900c6a0b"
+const old_disputed_id = "066464931ac7e87f35c63edea71934bd"
+
+fn rehire(name: Str, id: Str) -> Hired {
+  Hired { id, client: with_token(name, owner().post("/people/{id}/token", "").text_at("token")) }
+}
+
+test "an order that was saved without a history begins with one entry, which then stays" {
+  with_data(before_histories, () => {
+    (ann, id) = (rehire("ann", old_ann_id), old_corrected_id)
+    earlier = entry(2, "earlier", none, "surveyed", window_of(:annealed, 810))
+    first = ann.client.get("/orders/{id}/history").json_at("items.0")
+    expect ann.history(id) == [earlier] and first == json.encode(earlier)
+    expect ann.history(old_disputed_id) == [entry(5, "earlier", none, "remade", with_sill(900))]
+    expect hire("bo", "installer").client.get("/orders/{id}/history").status() == 404
+
+    for width in [820, 830] {
+      expect ann.amend(id, window_of(:annealed, width)).status() == 200
+    }
+
+    kill()
+    start([])
+    expect ann.client.get("/orders/{id}/history").json_at("items.0") == first
+    expect ann.history(id) == [
+      earlier,
+      entry(3, "amend", ann.id, "submitted", window_of(:annealed, 820)),
+      entry(4, "amend", ann.id, "submitted", window_of(:annealed, 830)),
+    ]
   })
 }
 

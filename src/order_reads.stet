@@ -137,14 +137,22 @@ pub fn list_history(
 ) -> Page<EntryReply> {
   claim if state.orders.row(id) is some(row) and may_see(caller, row) {
     succeeds and every item in result.items {
-      state.histories.row((id, item.revision)) is some(entry)
-        and item == entry_reply(item.revision, entry)
+      if state.histories.row((id, row.revision)) is none {
+        item == entry_reply(row.revision, history.earlier(row))
+      } else {
+        state.histories.row((id, item.revision)) is some(entry)
+          and item == entry_reply(item.revision, entry)
+      }
     }
   } else {
     fails error.not_found()
   }
 
-  _ = access.find_order(state, access.reader(caller, :see_orders), id)
+  saved = access.find_order(state, access.reader(caller, :see_orders), id)
+  if not state.histories.has((id, saved.revision)) {
+    return Page { items: [entry_reply(saved.revision, history.earlier(saved))], next: none }
+  }
+
   page = state.histories.all()
     .under(id)
     .page(wanted.from, wanted.limit, (key, entry) => entry_reply(key.1, entry))

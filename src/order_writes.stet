@@ -235,6 +235,10 @@ fn take_step(
 
 // Adds a step to an order's history. `changed` is the order that's about to be saved.
 fn record(edit state: State, tx: Tx, id: Str, step: Step, changed: Order) {
+  if state.orders.get(id) is some(saved) and not state.histories.has((id, saved.revision)) {
+    state.histories.put((id, saved.revision), history.earlier(saved))
+  }
+
   state.histories.put((id, changed.revision), history.entry(step, tx.user_id, tx.now, changed))
 }
 

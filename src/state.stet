@@ -51,7 +51,8 @@ pub DisputeIndexes is store.Indexes<Text, Dispute> {
 pub type State {
   pub people: store.Table<Text, Person, store.InMemory, PersonIndexes> = store.Table(),
   pub orders: store.Table<Text, Order, store.InMemory, OrderIndexes> = store.Table(),
-  // An entry's key is its order's id and the revision that its step made.
+  // An entry's key is its order's id and the revision that its step made. An order that was saved
+  // before histories were kept has no entries here until its next step.
   pub histories: store.Table<(Text, Int), Entry> = store.Table(),
   // A debit's key is the id of the order that was remade, so there can't be two.
   pub debits: store.Table<Text, Debit, store.InMemory, DebitIndexes> = store.Table(),
