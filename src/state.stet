@@ -7,7 +7,7 @@ import ./debit { Debit }
 import ./dispute { Dispute }
 import ./glass { Glass }
 import ./hazard { HazardRules, RuleList }
-import ./history { Entry }
+import ./history { Entry, Step }
 import ./opening { Dimensions }
 import ./order { Details, Measurers, Order, Pane, Stage }
 import ./person { Party, Person, Role }
@@ -76,7 +76,7 @@ pub State is saved_state.Stored {
   // This runs after every change, and nothing is saved if a rule is broken.
   fn rules(before: State, after: State, edit tx: Tx) {
     // A new table won't compile until it's listed here.
-    State { people, orders, histories: _, debits, disputes, hazard_rules } = after
+    State { people, orders, histories, debits, disputes, hazard_rules } = after
 
     by_owner = people.all_changes(before.people, (_, _, _) => tx.role == Role.owner.rank)
     kept_by_owner = tx.keeps_rule("only the owner manages people", by_owner)
@@ -196,6 +196,19 @@ pub State is saved_state.Stored {
     kept_revised = tx.keeps_rule("each change to an order raises its revision", revised)
     proved require kept_revised
 
+    recorded =
+      orders.all_changes(before.orders, (id, was, now) => is_recorded(tx, after, id, was, now))
+    kept_recorded = tx.keeps_rule("each step adds a true entry to its order's history", recorded)
+    proved require kept_recorded
+
+    fixed_entries = histories.all_old_rows(before.histories, _ => false)
+    tx.guard_rule("an entry is never changed or removed", fixed_entries)
+
+    only_steps =
+      histories.all_changes(before.histories, (key, _, now) => is_for_step(before, after, key, now))
+    kept_only_steps = tx.keeps_rule("nothing but a step adds to a history", only_steps)
+    proved require kept_only_steps
+
     // A request may break this rule, so it has a message and isn't proved.
     within_quota = tx.role != Role.installer.rank
       or orders.size() == before.orders.size()
@@ -206,16 +219,29 @@ pub State is saved_state.Stored {
       message: "You have too many orders waiting for a survey.",
     )
 
-    // A trim's cut doesn't look at the old pane, so its proof rests on the changes before it.
+    // A trim's cut doesn't look at the old pane, nor a step for an entry at its new revision. So
+    // their proofs rest on the changes before them.
     if not tx.skips_proof {
       proved require if before.is_valid() { after.is_valid() }
       proved require if before.is_valid() { only_trimmed }
+      proved require if before.is_valid() { fixed_entries }
+    }
+  }
+}
+
+spec fn State.is_valid(self) -> Bool { @has_trimmable_panes() and @has_no_entry_ahead() }
+
+// No history has an entry for a revision that its order hasn't reached.
+spec fn State.has_no_entry_ahead(self) -> Bool {
+  every key: (Text, Int) {
+    if @histories.row(key) is not none {
+      @orders.row(key.0) is some(order) and key.1 <= order.revision
     }
   }
 }
 
 // Whatever is ordered for a pane that has been cut can be trimmed from it.
-spec fn State.is_valid(self) -> Bool {
+spec fn State.has_trimmable_panes(self) -> Bool {
   every id: Text {
     if @orders.row(id) is some(order) and order.pane is some(pane) {
       comes_from(pane, order.details.glass, order.details.opening.size)
@@ -363,6 +389,46 @@ fn is_own_work(tx: Tx, was: Order?, now: Order?) -> Bool {
 fn has_new_revision(was: Order?, now: Order?) -> Bool {
   (earlier, order) = (was else return true, now else return true)
   order.revision > earlier.revision
+}
+
+// The history has this step at the next revision, and has the revision before it too.
+fn is_recorded(tx: Tx, after: State, id: Str, was: Order?, now: Order?) -> Bool {
+  order = now else return true
+  entry = after.histories.get((id, order.revision)) else return false
+  i128(order.revision) == i128(was?.revision else 0) + 1
+    and (was is none or after.histories.has((id, order.revision - 1)))
+    and entry.step == true_step(tx, was, order)
+    and entry.by == tx.user_id
+    and entry.at == tx.now
+    and entry.stage == order.stage
+    and entry.details == order.details
+}
+
+// Names a step by what it did to the order.
+fn true_step(tx: Tx, was: Order?, order: Order) -> Step {
+  earlier = was else return if order.replaces is none { :submit } else { :replace }
+  match order.stage {
+    :approved => :approve
+    :cut => :cut
+    :remade => :remake
+    :submitted | :surveyed if tx.role != Role.surveyor.rank => :amend
+    :submitted | :surveyed => if order.details == earlier.details { :confirm } else { :correct }
+  }
+}
+
+// Besides its own entry, which `is_recorded` checks, a step may add one for the order as it was.
+fn is_for_step(before: State, after: State, key: (Text, Int), added: Entry?) -> Bool {
+  (id, revision) = key
+  (entry, order) = (added else return false, after.orders.get(id) else return false)
+  saved = before.orders.get(id) else return revision == order.revision
+  if saved.revision == order.revision { return false }
+  revision == order.revision
+    or (revision == saved.revision
+      and entry.step is :earlier
+      and entry.by is none
+      and entry.at is none
+      and entry.stage == saved.stage
+      and entry.details == saved.details)
 }
 
 // Every field of a new debit follows from the order that's being remade, from its replacement and

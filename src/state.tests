@@ -6,11 +6,33 @@ import ./order { Details, Pane }
 import ./samples { door, measured_by, size, window_of }
 
 // Returns the name of the first rule that this edit breaks. Each role's name is also its user's id.
-fn broken_rule(before: State, role: Role, make_edit: fn(edit State)) -> Text? {
-  var after = copy before, tx = saved_state.fake_tx(role.name, Moment.epoch(), role.rank)
+fn broken_by_edit(before: State, role: Role, make_edit: fn(edit State)) -> Text? {
+  var after = copy before, tx = tx_of(role)
   make_edit(edit after)
   saved_state.run_rules(before, after, edit tx)
   tx.broken_rule.map(broken => "{broken.text()}")
+}
+
+fn tx_of(role: Role) -> Tx { saved_state.fake_tx(role.name, Moment.epoch(), role.rank) }
+
+// The same, once each order that the edit changes has been given its entries.
+fn broken_rule(before: State, role: Role, make_edit: fn(edit State)) -> Text? {
+  broken_by_edit(before, role, state => {
+    make_edit(edit state)
+    for (id, order) in state.orders.all().to_list() {
+      was = before.orders.get(id)
+      if was == order { continue }
+      if was is some(saved) {
+        state.histories.put((id, saved.revision), history.earlier(saved))
+      }
+
+      step = true_step(tx_of(role), was, order)
+      state.histories.put(
+        (id, order.revision),
+        history.entry(step, role.name, Moment.epoch(), order),
+      )
+    }
+  })
 }
 
 test "only the owner manages people" {
@@ -170,6 +192,72 @@ test "an approval is by the shop, of details that were surveyed" {
   expect broken_by(:installer, surveyed, approved) == rule
   expect broken_by(:staff, Order { ..surveyed, stage: :submitted }, approved) == rule
   expect broken_by(:staff, approved, Order { ..approved, details: window_of(:annealed) }) == rule
+}
+
+const submission = history.entry(:submit, "installer", Moment.epoch(), submitted)
+const confirmation = history.entry(:confirm, "surveyor", Moment.epoch(), surveyed)
+
+// Returns the rule that's broken if the surveyor confirms an order, and these entries are put in.
+fn broken_by_confirming(has_history: Bool, revision: Int, entries: List<(Int, Entry)>) -> Text? {
+  var before = State {}
+  before.orders.put("o", submitted)
+  if has_history { before.histories.put(("o", 1), submission) }
+  broken_by_edit(before, :surveyor, state => {
+    state.orders.put("o", Order { ..surveyed, revision })
+    for (at, entry) in entries { state.histories.put(("o", at), entry) }
+  })
+}
+
+test "each step adds a true entry to its order's history" {
+  rule = "each step adds a true entry to its order's history"
+  expect broken_by_confirming(true, 2, [(2, confirmation)]) is none
+  expect broken_by_confirming(true, 2, []) == rule
+  expect broken_by_confirming(true, 3, [(2, confirmation), (3, confirmation)]) == rule
+  expect broken_by_confirming(false, 2, [(2, confirmation)]) == rule
+  expect broken_by_edit(State {}, :installer, state => state.orders.put("o", submitted)) == rule
+
+  untrue = each(
+    Entry { ..confirmation, step: :correct },
+    Entry { ..confirmation, step: :amend },
+    Entry { ..confirmation, by: "installer" },
+    Entry { ..confirmation, at: none },
+    Entry { ..confirmation, stage: :submitted },
+    Entry { ..confirmation, details: window_of(:annealed) },
+  )
+  expect broken_by_confirming(true, 2, [(2, untrue)]) == rule
+}
+
+test "an entry is never changed or removed" {
+  rule = "an entry is never changed or removed"
+  expect broken_by_confirming(true, 2, [(1, history.earlier(submitted)), (2, confirmation)]) == rule
+
+  var before = State {}
+  before.orders.put("o", submitted)
+  before.histories.put(("o", 1), submission)
+  expect broken_by_edit(before, :owner, state => state.histories.remove(("o", 1))) == rule
+}
+
+test "nothing but a step adds to a history" {
+  rule = "nothing but a step adds to a history"
+  earlier = history.earlier(submitted)
+  expect broken_by_confirming(false, 2, [(1, earlier), (2, confirmation)]) is none
+  expect broken_by_confirming(true, 2, [(2, confirmation), (3, confirmation)]) == rule
+  expect broken_by_confirming(true, 2, [(0, earlier), (2, confirmation)]) == rule
+
+  untrue = each(
+    Entry { ..earlier, step: :submit },
+    Entry { ..earlier, by: "installer" },
+    Entry { ..earlier, at: Moment.epoch() },
+    Entry { ..earlier, stage: :surveyed },
+    Entry { ..earlier, details: window_of(:annealed) },
+  )
+  expect broken_by_confirming(false, 2, [(1, untrue), (2, confirmation)]) == rule
+
+  var before = State {}
+  before.orders.put("o", submitted)
+  for id in ["o", "missing"] {
+    expect broken_by_edit(before, :owner, state => state.histories.put((id, 1), submission)) == rule
+  }
 }
 
 const plain_door = Order { ..surveyed, details: Details { opening: door(), glass: :annealed } }
