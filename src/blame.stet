@@ -1,6 +1,6 @@
 // Works out why a pane doesn't fit.
 import json { Json }
-import ./opening { Dimensions }
+import ./opening { Dimensions, Side }
 
 // Both apply to each side, in either direction. The first is the larger, so that a pane which was
 // cut well to a size that's nearly right still fits.
@@ -35,6 +35,10 @@ pub fn cause_of_misfit(cut_to: Dimensions, found: Inspection) -> Cause? {
   if is_within(fit_tolerance_mm, found.pane, found.opening) { return none }
   if not is_within(cut_tolerance_mm, found.pane, cut_to) { return :miscut }
   if found.opening_was_altered { :change } else { :mismeasured }
+}
+
+pub fn side_fits(pane_mm: Side, opening_mm: Side) -> Bool {
+  (pane_mm - opening_mm).abs() <= fit_tolerance_mm
 }
 
 fn is_within(tolerance_mm: Int, a: Dimensions, b: Dimensions) -> Bool {

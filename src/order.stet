@@ -59,6 +59,23 @@ pub fn submit(installer: Str, details: Details) -> Order {
   Order { installer, details, measurers: Measurers.both(:person(installer)) }
 }
 
+// The order's surveyor, and the measurers of the order and of its pane.
+pub fn Order.named(self) -> List<Party> {
+  claim every party: Party {
+    result.has(party)
+      == (@measurers.width == party
+        or @measurers.height == party
+        or @pane?.measurers.width == party
+        or @pane?.measurers.height == party
+        or (party is :person(id) and @surveyor == id))
+  }
+
+  var named: List<Party> = [@measurers.width, @measurers.height]
+  if @surveyor is some(id) { named.push(:person(id)) }
+  if @pane is some(pane) { named += [pane.measurers.width, pane.measurers.height] }
+  named
+}
+
 // Changes the details on behalf of the installer or the shop.
 pub fn Order.amend(edit self, details: Details, by: Party) {
   @check_change(details)

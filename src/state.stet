@@ -34,6 +34,22 @@ pub OrderIndexes is store.Indexes<Text, Order> {
   }
 }
 
+// An order's witnesses are those who confirmed or corrected it, or are named in its `earlier`
+// entry.
+pub data EntryIndexes { order_and_witness: store.Index<(Text, Text)> }
+
+pub EntryIndexes is store.Indexes<(Text, Int), Entry> {
+  fn add_keys(edit self, key: (Text, Int), entry: Entry) {
+    if entry.step is :confirm | :correct and entry.by is some(id) {
+      @order_and_witness.add((key.0, id))
+    }
+
+    for party in entry.named {
+      if party is :person(id) { @order_and_witness.add((key.0, id)) }
+    }
+  }
+}
+
 pub data DebitIndexes { payer: store.Index<Text> }
 
 pub DebitIndexes is store.Indexes<Text, Debit> {
@@ -53,7 +69,7 @@ pub type State {
   pub orders: store.Table<Text, Order, store.InMemory, OrderIndexes> = store.Table(),
   // An entry's key is its order's id and the revision that its step made. An order that was saved
   // before histories were kept has no entries here until its next step.
-  pub histories: store.Table<(Text, Int), Entry> = store.Table(),
+  pub histories: store.Table<(Text, Int), Entry, store.InMemory, EntryIndexes> = store.Table(),
   // A debit's key is the id of the order that was remade, so there can't be two.
   pub debits: store.Table<Text, Debit, store.InMemory, DebitIndexes> = store.Table(),
   // A dispute has its debit's key.
@@ -402,6 +418,7 @@ fn is_recorded(tx: Tx, after: State, id: Str, was: Order?, now: Order?) -> Bool 
     and entry.at == tx.now
     and entry.stage == order.stage
     and entry.details == order.details
+    and entry.named.is_empty()
 }
 
 // Names a step by what it did to the order.
@@ -417,6 +434,7 @@ fn true_step(tx: Tx, was: Order?, order: Order) -> Step {
 }
 
 // Besides its own entry, which `is_recorded` checks, a step may add one for the order as it was.
+// `named` is shared with the routes, and has a claim of its own.
 fn is_for_step(before: State, after: State, key: (Text, Int), added: Entry?) -> Bool {
   (id, revision) = key
   (entry, order) = (added else return false, after.orders.get(id) else return false)
@@ -428,7 +446,8 @@ fn is_for_step(before: State, after: State, key: (Text, Int), added: Entry?) -> 
       and entry.by is none
       and entry.at is none
       and entry.stage == saved.stage
-      and entry.details == saved.details)
+      and entry.details == saved.details
+      and entry.named == saved.named())
 }
 
 // Every field of a new debit follows from the order that's being remade, from its replacement and

@@ -223,6 +223,7 @@ test "each step adds a true entry to its order's history" {
     Entry { ..confirmation, at: none },
     Entry { ..confirmation, stage: :submitted },
     Entry { ..confirmation, details: window_of(:annealed) },
+    Entry { ..confirmation, named: [:person("sam")] },
   )
   expect broken_by_confirming(true, 2, [(2, untrue)]) == rule
 }
@@ -250,6 +251,7 @@ test "nothing but a step adds to a history" {
     Entry { ..earlier, at: Moment.epoch() },
     Entry { ..earlier, stage: :surveyed },
     Entry { ..earlier, details: window_of(:annealed) },
+    Entry { ..earlier, named: [:person("sam")] },
   )
   expect broken_by_confirming(false, 2, [(1, untrue), (2, confirmation)]) == rule
 

@@ -1,0 +1,114 @@
+// To whom a debit may be passed on.
+import ./blame { Inspection }
+import ./debit { Debit }
+import ./order { Order, Pane }
+import ./person { Party }
+import ./state { State }
+
+// `id` is that of the debit, and so of the order that was remade.
+pub fn may_bear(state: State, id: Str, debit: Debit, party: Party) -> Bool {
+  claim result == is_listed(state, id, debit, party)
+
+  // No other installer ever pays, and nor does anyone who acts for the shop.
+  claim if result and party is :person(who) and state.orders.row(id)?.installer != who {
+    state.people.row(who)?.role == :surveyor
+  }
+
+  // A surveyor never pays for a miscut, or for a wrong size if each side that they measured fits.
+  claim if result
+      and debit.cause != :change
+      and party is :person(who)
+      and state.orders.row(id) is some(remade)
+      and remade.installer != who {
+    debit.cause == :mismeasured
+      and remade.pane is some(pane)
+      and (pane.measurers.width == party or pane.measurers.height == party)
+      and (pane.measurers.width == party or height_gap(debit) > 5)
+      and (pane.measurers.height == party or width_gap(debit) > 5)
+  }
+
+  :person(who) = party else return true
+  remade = state.orders.get(id) else return false
+  if who == remade.installer { return true }
+  if state.people.get(who)?.role != :surveyor { return false }
+  match debit.cause {
+    :miscut => false
+    :mismeasured => remade.pane is some(pane) and measured_a_misfit(party, pane, debit.found)
+    :change => took_part(state, id, who)
+  }
+}
+
+fn measured_a_misfit(party: Party, pane: Pane, found: Inspection) -> Bool {
+  (pane.measurers.width == party
+      and not blame.side_fits(found.pane.width_mm, found.opening.width_mm))
+    or (pane.measurers.height == party
+      and not blame.side_fits(found.pane.height_mm, found.opening.height_mm))
+}
+
+// Whether they took part in this order or in one that it replaces, however far back. It goes by an
+// index, so that a long history doesn't slow it.
+fn took_part(state: State, id: Str, who: Str) -> Bool {
+  claim result == is_in_chain(state, id, who, state.orders.size())
+
+  var at = Text(id)
+  for done in 0..state.orders.size() {  // No chain is longer than that.
+    invariant is_in_chain(state, id, who, state.orders.size())
+      == is_in_chain(state, at, who, state.orders.size() - done)
+
+    order = state.orders.get(at) else return false
+    if order.named().has(:person(who))
+        or state.histories.count_by(it => it.order_and_witness, (at, who)) > 0 {
+      return true
+    }
+
+    at = order.replaces else return false
+  }
+
+  false
+}
+
+// The claims' terms are written from README.md, and share nothing with the code.
+
+spec fn is_listed(state: State, id: Str, debit: Debit, party: Party) -> Bool {
+  :person(who) = party else return true
+  remade = state.orders.row(id) else return false
+  is_surveyor = state.people.row(who)?.role == :surveyor
+  who == remade.installer
+    or (is_surveyor
+      and debit.cause == :mismeasured
+      and ((remade.pane?.measurers.width == party and width_gap(debit) > 5)
+        or (remade.pane?.measurers.height == party and height_gap(debit) > 5)))
+    or (is_surveyor and debit.cause == :change and is_in_chain(state, id, who, state.orders.size()))
+}
+
+spec fn width_gap(debit: Debit) -> Int {
+  (debit.found.pane.width_mm - debit.found.opening.width_mm).abs()
+}
+
+spec fn height_gap(debit: Debit) -> Int {
+  (debit.found.pane.height_mm - debit.found.opening.height_mm).abs()
+}
+
+// This looks at `depth` orders at most.
+spec fn is_in_chain(state: State, id: Str, who: Str, depth: Int) -> Bool {
+  if depth <= 0 { return false }
+  order = state.orders.row(id) else return false
+  is_named(order, who)
+    or is_in_history(state, id, who)
+    or (order.replaces is some(older) and is_in_chain(state, older, who, depth - 1))
+}
+
+spec fn is_named(order: Order, who: Str) -> Bool {
+  order.surveyor == who
+    or order.measurers.width == :person(who)
+    or order.measurers.height == :person(who)
+    or order.pane?.measurers.width == :person(who)
+    or order.pane?.measurers.height == :person(who)
+}
+
+spec fn is_in_history(state: State, id: Str, who: Str) -> Bool {
+  any revision: Int {
+    state.histories.row((id, revision)) is some(entry)
+      and ((entry.step is :confirm | :correct and entry.by == who) or entry.named.has(:person(who)))
+  }
+}
