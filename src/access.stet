@@ -75,11 +75,17 @@ fn may_see_debits_of(actor: Actor, payer: Party) -> Bool {
   actor.party() is :shop or actor.party() == payer
 }
 
+// A debit's former payers may see it too.
 pub fn find_debit(state: State, actor: Actor, id: Str) -> Debit {
-  claim if succeeds and actor.role is :installer | :surveyor { result.payer == :person(actor.id) }
+  claim if succeeds and actor.role is :installer | :surveyor {
+    result.payer == :person(actor.id) or result.passes.any(pass => pass.from == :person(actor.id))
+  }
 
   found = error.found(state.debits.get(id))
-  if not may_see_debits_of(actor, found.payer) { fail error.not_found() }
+  if not may_see_debits_of(actor, found.payer) and not found.was_passed_from(actor.party()) {
+    fail error.not_found()
+  }
+
   found
 }
 
@@ -87,7 +93,7 @@ pub fn find_debit(state: State, actor: Actor, id: Str) -> Debit {
 pub fn find_payer(state: State, actor: Actor, id: Str) -> Party {
   claim if succeeds and actor.role is :installer | :surveyor { result == :person(actor.id) }
 
-  payer: Party = if id == Party.shop.id() { :shop } else { :person(id) }
+  payer = Party.of_id(id)
   is_known = payer is :shop or state.people.has(id)
   if not is_known or not may_see_debits_of(actor, payer) { fail error.not_found() }
   payer

@@ -1,5 +1,6 @@
 // Who pays for a remake, and how much.
 import ./blame { Cause, Inspection }
+import ./dispute { Reason }
 import ./glass { Money }
 import ./opening { Dimensions, Opening }
 import ./order { Details, Order, Pane }
@@ -13,6 +14,18 @@ pub data Debit {
   cut_to: Dimensions,
   found: Inspection,
   debited_at: Moment,
+  passes: List<Pass> = [],  // oldest first
+}
+
+// The owner moved a debit to another payer, because of a dispute that gave this `reason`.
+pub data Pass { from: Party, to: Party, at: Moment, reason: Reason }
+
+// Only its payer's dispute moves a debit, so each former payer has had theirs.
+pub fn Debit.was_passed_from(self, party: Party) -> Bool { @passes.any(pass => pass.from == party) }
+
+pub fn Debit.pass_to(edit self, to: Party, reason: Reason, now: Moment) {
+  @passes.push(Pass { from: @payer, to, at: now, reason })
+  @payer = to
 }
 
 // Returns the debit for remaking this order to the `wanted` details. The amount is the price of the

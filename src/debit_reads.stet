@@ -5,13 +5,19 @@ import json { Json }
 import server/http { SignedIn }
 import ./access
 import ./blame { Cause, Inspection }
-import ./debit { Debit }
+import ./debit { Debit, Pass }
 import ./dispute { Dispute }
 import ./glass { Money }
 import ./opening { Dimensions }
 import ./paging { Page, Wanted }
 import ./person { Party, Role }
 import ./state { State }
+
+pub data PassReply { from: Text, to: Text, at: Moment, reason: Text }
+
+fn pass_reply(pass: Pass) -> PassReply {
+  PassReply { from: pass.from.id(), to: pass.to.id(), at: pass.at, reason: pass.reason }
+}
 
 pub data DebitReply {
   id: Text,  // that of the order which was remade
@@ -21,6 +27,7 @@ pub data DebitReply {
   cut_to: Dimensions,
   found: Inspection,
   debited_at: Moment,
+  passes: List<PassReply>,
   dispute: Dispute?,
 }
 
@@ -28,8 +35,18 @@ pub DebitReply is Json
 
 // This isn't given the State, so it can't show anything of another debit.
 pub fn reply_for(id: Str, shown: Debit, dispute: Dispute?) -> DebitReply {
-  Debit { payer, amount, cause, cut_to, found, debited_at } = shown
-  DebitReply { id, payer: payer.id(), amount, cause, cut_to, found, debited_at, dispute }
+  Debit { payer, amount, cause, cut_to, found, debited_at, passes } = shown
+  DebitReply {
+    id,
+    payer: payer.id(),
+    amount,
+    cause,
+    cut_to,
+    found,
+    debited_at,
+    passes: passes.map(pass_reply),
+    dispute,
+  }
 }
 
 // This doesn't call access.stet, or a slip there would change the claims along with the code.
@@ -46,8 +63,9 @@ spec fn may_see_account(state: State, caller: SignedIn<Text>, id: Str) -> Bool {
 }
 
 pub fn show(state: State, caller: SignedIn<Text>, id: Str) -> DebitReply {
-  // Another payer's debit gets the very refusal that a missing one does.
-  claim if state.debits.row(id) is some(row) and may_see(caller, row.payer) {
+  // A debit that has never been theirs gets the very refusal that a missing one does.
+  claim if state.debits.row(id) is some(row)
+      and (may_see(caller, row.payer) or row.passes.any(pass => pass.from == :person(caller.id))) {
     succeeds and result == reply_for(id, row, state.disputes.row(id))
   } else {
     fails error.not_found()

@@ -69,7 +69,7 @@ fn took_part(state: State, id: Str, who: Str) -> Bool {
 
 // The claims' terms are written from README.md, and share nothing with the code.
 
-spec fn is_listed(state: State, id: Str, debit: Debit, party: Party) -> Bool {
+pub spec fn is_listed(state: State, id: Str, debit: Debit, party: Party) -> Bool {
   :person(who) = party else return true
   remade = state.orders.row(id) else return false
   is_surveyor = state.people.row(who)?.role == :surveyor

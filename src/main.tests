@@ -12,8 +12,9 @@ import ./opening { Opening, Setting }
 import ./order { Details }
 import ./samples { door, size, window, window_of, with_sill }
 import ./scenes {
-  add_rule, door_rule, entry, hire, Hired, history_pages, measurers_in, open_shop, owner, Shop,
-  refusal, remake_body, seen, server_settings, total_of, with_token,
+  add_rule, door_rule, entry, hire, Hired, history_pages, measurers_in, open_shop, owner, pass,
+  pass_body, Shop, refusal, remake_body, seen, server_settings, total_of, waive, waived_of,
+  with_token,
 }
 
 with scenarios
@@ -499,6 +500,7 @@ test "the replies show every field of an order and of its debit" {
         .put("cut_to", size(1000))
         .put("found", found)
         .put("debited_at", remade.text_at("debit.debited_at"))
+        .put("passes", List<Text>())
         .finish()
     expect sue.client.get("/debits/{id}").body == remade.json_at("debit")
   })
@@ -624,6 +626,75 @@ test "a refused request or a retry adds nothing to a history" {
       entry(1, "submit", ann.id, "submitted", window_of(:annealed)),
       entry(2, "amend", cy.id, "submitted", window_of(:tempered)),
     ]
+  })
+}
+
+test "a debit isn't passed without an open dispute, or to anyone who wasn't involved" {
+  with_server(() => {
+    shop = open_shop()
+    Shop { ann, bo, sue, cy } = shop
+    (id, sam) = (shop.remake_for_sues_sill(), hire("sam", "surveyor"))
+    path = "/debits/{id}/ruling"
+    for to in [ann.id, sue.id, "nobody"] { expect refusal(pass(id, to)) == "409 not_disputed" }
+    expect pass("missing", sue.id).status() == 404
+
+    disputed = ann.dispute(id, "I gave 700")
+    expect disputed.text_at("payer") == ann.id and disputed.json_at("amount") == "57.60"
+    expect disputed.text_at("cause") == "change" and disputed.json_at("passes") == "[]"
+    for to in [sam.id, bo.id, cy.id, "owner", "nobody", ""] {
+      expect refusal(pass(id, to)) == "409 not_involved"
+    }
+
+    expect refusal(pass(id, ann.id)) == "409 already_payer"
+    for body in [
+      `{"ruling":"passed"}`,
+      `{"ruling":"passed","to":null}`,
+      `{"ruling":"waived","to":null}`,
+      pass_body(sue.id).replace("passed", "waived"),
+      pass_body(sue.id).replace("passed", "upheld"),
+    ] {
+      expect owner().post(path, body).status() == 400
+    }
+
+    for other in [cy, ann, sue] {
+      expect other.client.post(path, pass_body(sue.id)).status() == 403
+    }
+
+    expect owner().get("/disputes").json_at("items") == "[{disputed.body}]"
+  })
+}
+
+test "a debit that's passed on changes accounts, and its former payer can still read it" {
+  with_server(() => {
+    shop = open_shop()
+    Shop { ann, bo, sue, cy } = shop
+    (id, sam) = (shop.remake_for_sues_sill(), hire("sam", "surveyor"))
+    (debit, orders) = (ann.client.get("/debits/{id}"), cy.client.get("/orders"))
+    _ = ann.dispute(id, "I gave 700")
+    wait(3h)
+
+    passed = pass(id, sue.id)
+    expect passed.status() == 200 and passed.is_time_near("passes.0.at", 0s)
+    record = json.object()
+      .put("from", ann.id)
+      .put("to", sue.id)
+      .put("at", passed.text_at("passes.0.at"))
+      .put("reason", "I gave 700")
+      .finish()
+    expect passed.body == debit.body.replace(ann.id, sue.id).replace("[]", "[{record}]")
+    expect cy.client.get("/orders").body == orders.body and ann.history(id).size == 5
+
+    expect [total_of(ann.id), waived_of(ann.id), total_of(sue.id)] == ["0.00", "0.00", "57.60"]
+    expect ids_in(ann.client, "/accounts/{ann.id}/debits?").is_empty()
+    expect ids_in(sue.client, "/accounts/{sue.id}/debits?") == [id]
+    for reader in [ann, sue] { expect reader.client.get("/debits/{id}").body == passed.body }
+    for other in [sam, bo] { expect other.client.get("/debits/{id}").status() == 404 }
+    expect ann.client.get("/accounts/{sue.id}/debits").status() == 404
+
+    expect ids_in(owner(), "/disputes?").is_empty()
+    expect refusal(waive(id)) == "409 not_disputed"
+      and refusal(pass(id, "shop")) == "409 not_disputed"
+    expect refusal(ann.dispute(id)) == "409 already_disputed"
   })
 }
 
@@ -764,6 +835,7 @@ test "old data has one measurer for both sides, revision 1 of its rules, and the
           opening_was_altered: false,
         })
         .put("debited_at", "2027-01-06T07:24:04.265Z")
+        .put("passes", List<Text>())
         .finish()
 
     for at in ["", "pane."] { expect measurers_in(cy.order(id), at) == [sue_id, sue_id] }
@@ -921,6 +993,7 @@ test "one installer can't tell that another has an order or a debit" {
     _ = shop.cy.set_rules(door_rule)
     id = shop.bo.submit(window_of(:annealed))
     expect shop.bo.amend(id, window_of(:laminated)).status() == 200
+    expect shop.bo.client.post("/debits/{id}/ruling", pass_body("shop")).status() == 403
     _ = worlds.secretly(
       owner: shop.ann.client,
       outsiders: [shop.bo.client, anonymous()],
@@ -940,6 +1013,7 @@ test "an installer's pages and cursors don't depend on another's orders, debits 
     for_bo = Shop { ..shop, ann: bo }
     open_id = bo.order(for_bo.debit_ann()).text_at("replaced_by")
     expect bo.amend(open_id, window_of(:laminated)).status() == 200
+    expect bo.client.post("/debits/{open_id}/ruling", pass_body("shop")).status() == 403
     _ = worlds.secretly(
       owner: ann.client,
       outsiders: [bo.client],
@@ -951,6 +1025,7 @@ test "an installer's pages and cursors don't depend on another's orders, debits 
       "/orders?limit=2",
       "/orders?limit=3",
       "/orders?stage=remade&limit=1",
+      "/orders/{open_id}/history?limit=1",
       "/accounts/{bo.id}/debits?limit=1",
     ])
   })

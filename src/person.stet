@@ -49,6 +49,10 @@ pub fn Party.id(self) -> Text {
   }
 }
 
+pub fn Party.of_id(id: Str) -> Party {
+  if id == Party.shop.id() { :shop } else { :person(id) }
+}
+
 // The shop answers for what its staff and its owner do.
 pub fn Actor.party(self) -> Party {
   match @role {

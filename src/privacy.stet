@@ -72,7 +72,10 @@ spec fn own_order(state: State, installer: Str, id: Str) -> Order? {
   if state.orders.row(id)?.installer == installer { state.orders.row(id) } else { none }
 }
 
+// One that has been passed on from them is still theirs to read.
 spec fn own_debit(state: State, installer: Str, id: Str) -> (Debit, Dispute?)? {
   debit = state.debits.row(id) else return none
-  if debit.payer == :person(installer) { (debit, state.disputes.row(id)) } else { none }
+  is_theirs =
+    debit.payer == :person(installer) or debit.passes.any(pass => pass.from == :person(installer))
+  if is_theirs { (debit, state.disputes.row(id)) } else { none }
 }

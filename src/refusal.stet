@@ -21,6 +21,8 @@ pub table Refusal    | message: Literal {
   already_disputed   | "The debit has already been disputed."
   not_disputed       | "The debit hasn't been disputed."
   already_ruled      | "The dispute has already been settled."
+  already_payer      | "The debit is already theirs."
+  not_involved       | "They weren't involved in that remake, so the debit can't be passed to them."
 }
 
 pub fn Refusal.error(self) -> error.Error {

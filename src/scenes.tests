@@ -152,3 +152,13 @@ pub fn Hired.history(self, id: Str) -> List<SeenEntry> {
 }
 
 pub fn total_of(payer_id: Str) -> Text { owner().get("/accounts/{payer_id}").json_at("total") }
+
+pub fn waived_of(payer_id: Str) -> Text { owner().get("/accounts/{payer_id}").json_at("waived") }
+
+pub fn Hired.dispute(self, id: Str, reason: Str = "It was right.") -> Reply {
+  @client.post("/debits/{id}/dispute", json.object().put("reason", reason).finish())
+}
+
+pub fn pass_body(to: Str) -> Text { json.object().put("ruling", "passed").put("to", to).finish() }
+pub fn pass(id: Str, to: Str) -> Reply { owner().post("/debits/{id}/ruling", pass_body(to)) }
+pub fn waive(id: Str) -> Reply { owner().post("/debits/{id}/ruling", `{"ruling":"waived"}`) }

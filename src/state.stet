@@ -3,11 +3,12 @@ import error
 import server/saved_state { Tx }
 import server/store
 import ./blame { Cause, Inspection }
-import ./debit { Debit }
+import ./debit { Debit, Pass }
 import ./dispute { Dispute }
 import ./glass { Glass }
 import ./hazard { HazardRules, RuleList }
 import ./history { Entry, Step }
+import ./involvement
 import ./opening { Dimensions }
 import ./order { Details, Measurers, Order, Pane, Stage }
 import ./person { Party, Person, Role }
@@ -72,7 +73,7 @@ pub type State {
   pub histories: store.Table<(Text, Int), Entry, store.InMemory, EntryIndexes> = store.Table(),
   // A debit's key is the id of the order that was remade, so there can't be two.
   pub debits: store.Table<Text, Debit, store.InMemory, DebitIndexes> = store.Table(),
-  // A dispute has its debit's key.
+  // A dispute has its debit's key, and is by that debit's present payer.
   pub disputes: store.Table<Text, Dispute, store.InMemory, DisputeIndexes> = store.Table(),
   // This is none until the shop supplies its rules.
   pub hazard_rules: RuleList? = none,
@@ -195,13 +196,24 @@ pub State is saved_state.Stored {
       tx.keeps_rule("a debit is for a remake, to whoever was responsible", right_debits)
     proved require kept_right_debits
 
-    fixed_debits = debits.all_old_rows(before.debits, _ => false)
-    kept_fixed_debits = tx.keeps_rule("a debit is never changed or removed", fixed_debits)
+    fixed_debits = debits.all_changes(before.debits, (_, was, now) => is_same_debit(was, now))
+    kept_fixed_debits =
+      tx.keeps_rule("a debit is never removed, and only its payer and passes change", fixed_debits)
     proved require kept_fixed_debits
+
+    fair_passes = debits.all_changes(
+      before.debits,
+      (id, was, now) => is_fair_pass(tx, before, after, id, was, now),
+    )
+    kept_fair_passes = tx.keeps_rule(
+      "a debit moves only by the owner's ruling on a dispute, to someone involved",
+      fair_passes,
+    )
+    proved require kept_fair_passes
 
     fair_disputes = disputes.all_changes(
       before.disputes,
-      (id, was, now) => is_fair_dispute(tx, debits.get(id), was, now),
+      (id, was, now) => is_fair_dispute(tx, before.debits.get(id), debits.get(id), was, now),
     )
     kept_fair_disputes =
       tx.keeps_rule("a payer disputes once, and the owner rules once", fair_disputes)
@@ -454,7 +466,7 @@ fn is_for_step(before: State, after: State, key: (Text, Int), added: Entry?) -> 
 // from what was measured. `price` is shared with the routes, and has claims of its own.
 fn is_right_debit(tx: Tx, before: State, after: State, id: Str, added: Debit?) -> Bool {
   // A new field won't compile until it's listed here.
-  Debit { payer, amount, cause, cut_to, found, debited_at } = added else return false
+  Debit { payer, amount, cause, cut_to, found, debited_at, passes } = added else return false
   order = before.orders.get(id) else return false
   remade = after.orders.get(id) else return false
   if not is_shop(tx) or order.stage is :remade or remade.stage is not :remade { return false }
@@ -475,6 +487,7 @@ fn is_right_debit(tx: Tx, before: State, after: State, id: Str, added: Debit?) -
     and payer == responsible
     and amount == pane.glass.price(pane.size)
     and debited_at == tx.now
+    and passes.is_empty()
 }
 
 // Returns none if the pane fits and can still be used, since there's then nothing to pay for. Only
@@ -488,9 +501,35 @@ fn true_cause(ordered: Details, wanted: Details, pane: Pane, found: Inspection) 
   blame.cause_of_misfit(pane.size, found) else if is_changed { Cause.change } else { none }
 }
 
-fn is_fair_dispute(tx: Tx, debit: Debit?, was: Dispute?, now: Dispute?) -> Bool {
-  dispute = now else return false
-  earlier = was else return debit?.payer == :person(tx.user_id) and dispute.ruling is none
+fn is_same_debit(was: Debit?, now: Debit?) -> Bool {
+  (earlier, debit) = (was else return true, now else return false)
+  debit == Debit { ..earlier, payer: debit.payer, passes: debit.passes }
+}
+
+// A pass uses up an open dispute, and is added to the debit's record. `may_bear` is shared with the
+// routes, and has claims of its own.
+fn is_fair_pass(tx: Tx, before: State, after: State, id: Str, was: Debit?, now: Debit?) -> Bool {
+  (earlier, debit) = (was else return true, now else return true)
+  dispute = before.disputes.get(id) else return false
+  pass = Pass { from: earlier.payer, to: debit.payer, at: tx.now, reason: dispute.reason }
+  tx.role == Role.owner.rank
+    and dispute.ruling is none
+    and not after.disputes.has(id)
+    and debit.payer != earlier.payer
+    and debit.passes == earlier.passes + [pass]
+    and involvement.may_bear(before, id, earlier, debit.payer)
+}
+
+// A dispute is removed only as its debit is passed on, which leaves a record of who had made it.
+fn is_fair_dispute(tx: Tx, debit_was: Debit?, debit: Debit?, was: Dispute?, now: Dispute?) -> Bool {
+  dispute = now else return debit?.payer != debit_was?.payer
+  caller = Party.person(tx.user_id)
+  earlier = was
+    else return debit is some(disputed)
+      and disputed.payer == caller
+      and disputed.passes.all(pass => pass.from != caller)
+      and dispute.ruling is none
+
   tx.role == Role.owner.rank and earlier.ruling is none and dispute.reason == earlier.reason
 }
 

@@ -379,6 +379,8 @@ const fair_debit = Debit {
   debited_at: Moment.epoch(),
 }
 
+const to_shop = Pass { from: fair_debit.payer, to: :shop, at: Moment.epoch(), reason: "no" }
+
 const replacement = Order {
   ..submitted,
   details: window_of(:tempered, 1100),
@@ -452,6 +454,7 @@ test "a debit is for a remake, to whoever was responsible" {
     Debit { ..fair_debit, cause: :change },
     Debit { ..fair_debit, cause: :miscut, payer: :shop },
     Debit { ..fair_debit, cut_to: size(1001) },
+    Debit { ..fair_debit, passes: [to_shop] },
     Debit { ..fair_debit, debited_at: Moment.epoch() + 1s },
     Debit { ..fair_debit, found: Inspection { ..fair_debit.found, opening: size(1200) } },
     Debit { ..fair_debit, found: Inspection { ..fair_debit.found, pane: size(990) } },
@@ -535,8 +538,8 @@ test "a pane that fits and isn't frozen may not be debited for a change of kind 
   }) == "a debit is for a remake, to whoever was responsible"
 }
 
-test "a debit is never changed or removed" {
-  rule = "a debit is never changed or removed"
+test "a debit is never removed, and only its payer and passes change" {
+  rule = "a debit is never removed, and only its payer and passes change"
   expect broken_rule(with_remake(), :owner, state => state.debits.remove("o")) == rule
   expect broken_rule(with_remake(), :owner, state => state.debits.put("o", Debit {
     ..fair_debit,
@@ -559,4 +562,54 @@ test "a payer disputes once, and the owner rules once" {
 
   before.disputes.put("o", waived)
   expect broken_rule(before, :owner, state => state.disputes.put("o", open)) == rule
+}
+
+// Returns the rule that's broken if the debit becomes this one, and its dispute is removed.
+fn broken_by_passing(role: Role, dispute: Dispute?, debit: Debit) -> Text? {
+  var before = with_remake()
+  if dispute is some(made) { before.disputes.put("o", made) }
+  broken_rule(before, role, state => {
+    state.debits.put("o", debit)
+    state.disputes.remove("o")
+  })
+}
+
+test "a debit moves only by the owner's ruling on a dispute, to someone involved" {
+  rule = "a debit moves only by the owner's ruling on a dispute, to someone involved"
+  (open, passed) =
+    (Dispute { reason: "no" }, Debit { ..fair_debit, payer: :shop, passes: [to_shop] })
+  expect broken_by_passing(:owner, open, passed) is none
+  expect broken_by_passing(:staff, open, passed) == rule
+  expect broken_by_passing(:owner, none, passed) == rule
+  expect broken_by_passing(:owner, Dispute { ..open, ruling: :upheld }, passed) == rule
+
+  for payer in [fair_debit.payer, :person("surveyor")] {
+    moved = Debit { ..fair_debit, payer, passes: [Pass { ..to_shop, to: payer }] }
+    expect broken_by_passing(:owner, open, moved) == rule
+  }
+
+  misrecorded: List<List<Pass>> = [
+    [],
+    [to_shop, to_shop],
+    [Pass { ..to_shop, from: :shop }],
+    [Pass { ..to_shop, to: fair_debit.payer }],
+    [Pass { ..to_shop, at: Moment.epoch() + 1s }],
+    [Pass { ..to_shop, reason: "other" }],
+  ]
+  for passes in misrecorded {
+    expect broken_by_passing(:owner, open, Debit { ..passed, passes }) == rule
+  }
+
+  // The dispute is left open.
+  var before = with_remake()
+  before.disputes.put("o", open)
+  expect broken_rule(before, :owner, state => state.debits.put("o", passed)) == rule
+}
+
+test "a payer can't dispute a debit again when it's passed back" {
+  back = Pass { ..to_shop, from: :shop, to: fair_debit.payer }
+  var before = with_remake()
+  before.debits.put("o", Debit { ..fair_debit, passes: [to_shop, back] })
+  expect broken_rule(before, :installer, state => state.disputes.put("o", Dispute { reason: "no" }))
+    == "a payer disputes once, and the owner rules once"
 }
