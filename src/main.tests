@@ -12,8 +12,8 @@ import ./opening { Opening, Setting }
 import ./order { Details }
 import ./samples { door, size, window, window_of, with_sill }
 import ./scenes {
-  add_rule, door_rule, entry, hire, Hired, history_pages, measurers_in, open_shop, owner, pass,
-  pass_body, Shop, refusal, remake_body, seen, server_settings, total_of, waive, waived_of,
+  add_rule, door_rule, entry, hire, Hired, history_pages, low_rule, measurers_in, open_shop, owner,
+  pass, pass_body, Shop, refusal, remake_body, seen, server_settings, total_of, waive, waived_of,
   with_token,
 }
 
@@ -698,6 +698,87 @@ test "a debit that's passed on changes accounts, and its former payer can still 
   })
 }
 
+test "a debit's new payer may dispute it, and it's then upheld, waived or passed again" {
+  with_server(() => {
+    shop = open_shop()
+    Shop { ann, sue, .. } = shop
+    id = shop.remake_for_sues_sill()
+    _ = ann.dispute(id, "I gave 700")
+    _ = pass(id, sue.id)
+    disputed = sue.dispute(id, "It was 900")
+    kill()
+    start([])
+    expect owner().get("/disputes").json_at("items") == "[{disputed.body}]"
+    expect disputed.text_at("dispute.reason") == "It was 900"
+      and disputed.int_at("passes.size") == 1
+    expect ann.client.get("/debits/{id}").body == disputed.body
+
+    // The totals are Ann's, Sue's and the shop's.
+    (body, totals, sues_waived, passes, next_refusal) = each(
+      (Text(`{"ruling":"waived"}`), ["0.00", "0.00", "0.00"], "57.60", 1, "409 already_ruled"),
+      (Text(`{"ruling":"upheld"}`), ["0.00", "57.60", "0.00"], "0.00", 1, "409 already_ruled"),
+      (pass_body(ann.id), ["57.60", "0.00", "0.00"], "0.00", 2, "409 not_disputed"),
+      (pass_body("shop"), ["0.00", "0.00", "57.60"], "0.00", 2, "409 not_disputed"),
+    )
+    ruled = owner().post("/debits/{id}/ruling", body)
+    expect ruled.int_at("passes.size") == passes and ruled.text_at("passes.0.from") == ann.id
+    if passes == 2 { expect ruled.text_at("passes.1.reason") == "It was 900" }
+    for at, payer in [ann.id, sue.id, "shop"] { expect total_of(payer) == totals[at] }
+    expect waived_of(sue.id) == sues_waived and waived_of(ann.id) == "0.00"
+
+    for payer in [ann, sue] { expect refusal(payer.dispute(id)) == "409 already_disputed" }
+    expect shop.cy.dispute(id).status() == 403
+    expect refusal(pass(id, ann.id)) == next_refusal
+  })
+}
+
+test "a change may be passed to the surveyor of an earlier order, even one without a token" {
+  with_server(() => {
+    Shop { ann, sue, cy, .. } = open_shop()
+    sam = hire("sam", "surveyor")
+    _ = cy.set_rules(low_rule)
+    first = ann.submit(with_sill(700))
+    _ = sam.correct(first, with_sill(900).opening)
+    for step in ["approve", "cut"] { expect cy.step(first, step).status() == 200 }
+    wider = cy.remake(first, window_of(:annealed, 820), size(800))
+    expect wider.text_at("debit.cause") == "mismeasured" and total_of(ann.id) == "57.60"
+
+    second = wider.text_at("replacement.id")
+    _ = sue.step(second, "confirm")
+    for step in ["approve", "cut"] { expect cy.step(second, step).status() == 200 }
+    var lower = with_sill(700, :tempered)
+    lower.opening.size = size(820)
+    expect cy.remake(second, lower, size(820)).text_at("debit.cause") == "change"
+
+    for id in [first, second] { expect ann.dispute(id).status() == 200 }
+    for to in [sam, sue] { expect refusal(pass(first, to.id)) == "409 not_involved" }
+    if each(false, true) {
+      expect owner().delete("/people/{sam.id}/token").status() == 204
+    }
+
+    expect pass(second, sam.id).status() == 200
+    expect [total_of(ann.id), total_of(sam.id)] == ["57.60", "59.04"]
+  })
+}
+
+test "a wrong size may be passed to the installer, or to a surveyor whose side didn't fit" {
+  with_server(() => {
+    shop = open_shop()
+    Shop { ann, sue, cy, .. } = shop
+    var ids = List<Text>()
+    for (width, height, payer) in [(815, 1230, ann), (816, 1230, ann), (830, 1200, sue)] {
+      id = cut_with_corrected_width(shop)
+      remade = cy.remake(id, window_of(:tempered, width, height), size(810))
+      expect remade.text_at("debit.payer") == payer.id and payer.dispute(id).status() == 200
+      ids.push(id)
+    }
+
+    expect refusal(pass(ids[0], sue.id)) == "409 not_involved"
+    expect pass(ids[1], sue.id).status() == 200 and pass(ids[2], ann.id).status() == 200
+    expect [total_of(ann.id), total_of(sue.id)] == ["233.28", "116.64"]
+  })
+}
+
 // `simulate(only: [], …)` runs many times with no faults, in different orders of the server's
 // tasks.
 test "when several staff order the same remake at once, it's debited once" {
@@ -754,6 +835,23 @@ test "when a cut races with an amendment and a correction, just one is taken" {
   })
 }
 
+test "when rulings on one dispute race, just one is taken" {
+  with_server(() => {
+    shop = open_shop()
+    id = shop.remake_for_sues_sill()
+    _ = shop.ann.dispute(id)
+    bodies = [pass_body(shop.sue.id), pass_body("shop"), `{"ruling":"upheld"}`]
+    statuses = simulate(only: [], () => {
+      tasks.map(bodies, body => owner().post("/debits/{id}/ruling", body).status())
+    })
+
+    expect statuses.sorted() == [200, 409, 409]
+    for at, payer in [shop.sue.id, "shop", shop.ann.id] {
+      expect total_of(payer) == if statuses[at] == 200 { "57.60" } else { "0.00" }
+    }
+  })
+}
+
 test "a write that races with its token's revocation is saved only if it's acknowledged" {
   with_server(() => {
     ann = hire("ann", "installer")
@@ -804,6 +902,26 @@ test "whatever fails, a remake and its debit are saved together, and a retry doe
     expect client.post("/orders/{id}/remake", body).status() == 201
     expect shop.ann.history(id).size == 5
     expect total_of(shop.ann.id) == "144.00" and owner().get("/orders").int_at("items.size") == 2
+  })
+}
+
+test "whatever fails, a debit that's being passed is in one account, and a retry moves it once" {
+  set_time_limit(120s)
+  with_server(() => {
+    shop = open_shop()
+    Shop { ann, sue, .. } = shop
+    id = shop.remake_for_sues_sill()
+    _ = ann.dispute(id)
+    client = owner().with_header("idempotency-key", "k")
+    reply = simulate(() => client.post("/debits/{id}/ruling", pass_body(sue.id)))
+
+    is_passed = ids_in(owner(), "/disputes?").is_empty()
+    if reply.end is :status(200) { expect is_passed }
+    expect total_of(ann.id) == if is_passed { "0.00" } else { "57.60" }
+    expect total_of(sue.id) == if is_passed { "57.60" } else { "0.00" }
+
+    expect client.post("/debits/{id}/ruling", pass_body(sue.id)).int_at("passes.size") == 1
+    expect [total_of(ann.id), total_of(sue.id)] == ["0.00", "57.60"]
   })
 }
 
@@ -858,8 +976,11 @@ test "old data has one measurer for both sides, revision 1 of its rules, and the
 // which Ann disputed, and an annealed window that Sue corrected from 800 x 1200 to 810 x 1200.
 const before_histories = embed "../test/before_histories/"
 const old_ann_id = "066464931aac900b62ce2ddf52c4df9f"
+const old_sue_id = "066464931ab4605109ab2bb1fb83c58b"
 const old_corrected_id = "066464931aeb107ecdc95961900c6a0b"
 const old_disputed_id = "066464931ac7e87f35c63edea71934bd"
+const old_upheld_id = "066464931af2e09120619946d7400e92"
+const old_waived_id = "066464931b19f05ffb7fc48603f79f95"
 
 fn rehire(name: Str, id: Str) -> Hired {
   Hired { id, client: with_token(name, owner().post("/people/{id}/token", "").text_at("token")) }
@@ -886,6 +1007,40 @@ test "an order that was saved without a history begins with one entry, which the
       entry(3, "amend", ann.id, "submitted", window_of(:annealed, 820)),
       entry(4, "amend", ann.id, "submitted", window_of(:annealed, 830)),
     ]
+  })
+}
+
+test "a saved dispute can be passed if it's open, and stays settled if it isn't" {
+  with_data(before_histories, () => {
+    expect ids_in(owner(), "/disputes?") == [old_disputed_id]
+    expect owner().get("/debits/{old_disputed_id}").json_at("passes") == "[]"
+    expect pass(old_disputed_id, old_sue_id).text_at("passes.0.reason") == "I gave 700"
+    kill()
+    start([])
+
+    ann = rehire("ann", old_ann_id)
+    for id in [old_upheld_id, old_waived_id] {
+      expect refusal(pass(id, old_sue_id)) == "409 already_ruled"
+      expect refusal(ann.dispute(id)) == "409 already_disputed"
+    }
+
+    expect [total_of(ann.id), waived_of(ann.id), total_of(old_sue_id)]
+      == ["57.60", "57.60", "57.60"]
+  })
+}
+
+test "a surveyor of a saved order still took part once it no longer names her" {
+  with_data(before_histories, () => {
+    (ann, id) = (rehire("ann", old_ann_id), old_corrected_id)
+    (sam, cy) = (hire("sam", "surveyor"), hire("cy", "staff"))
+    _ = ann.amend(id, window_of(:annealed, 820))
+    _ = sam.step(id, "confirm")
+    for step in ["approve", "cut"] { expect cy.step(id, step).status() == 200 }
+    expect cy.remake(id, window_of(:tempered, 820), size(820)).status() == 201
+    expect not ann.order(id).contains(old_sue_id)
+
+    _ = ann.dispute(id)
+    expect pass(id, old_sue_id).text_at("payer") == old_sue_id
   })
 }
 
