@@ -7,7 +7,7 @@ import server/scenarios { Reply, TestClient, anonymous, kill, set_disk_fault, st
 import server/two_worlds
 import ./blame { Inspection }
 import ./glass { Glass, Money }
-import ./model { Done, Length, Model, Sides, Step, Wish }
+import ./model { Appeal, Done, Length, Model, Owed, Sides, Step, Wish }
 import ./opening { Opening, Setting }
 import ./order { Details }
 import ./samples { door, size, window, window_of, with_sill }
@@ -1056,7 +1056,7 @@ fn set_up_installer(name: Str) -> Customer {
   var wider = copy details
   wider.opening.size = size(1100)
   debits = List.filled_by(
-    3,
+    4,
     _ => cy.remake(shop.cut_order(details), wider, size(1000)).text_at("debit.id"),
   )
   for id in debits[1..] {
@@ -1064,6 +1064,7 @@ fn set_up_installer(name: Str) -> Customer {
   }
 
   _ = owner().post("/debits/{debits[2]}/ruling", `{"ruling":"upheld"}`)
+  expect pass(debits[3], "shop").status() == 200
   id = installer.submit(details)
   _ = sue.correct(id, wider.opening)
   _ = installer.amend(id, details)
@@ -1138,6 +1139,8 @@ fn set_up_every_role(name: Str) -> Customer {
   }
 
   _ = sue.client.post("/debits/{id}/dispute", `{"reason":"It was right."}`)
+  _ = pass(id, ann.id)
+  _ = ann.dispute(id)
   _ = owner().post("/debits/{id}/ruling", `{"ruling":"waived"}`)
   Customer { people: [owner(), cy.client, sue.client, ann.client] }
 }
@@ -1252,7 +1255,47 @@ fn send(shop: Shop, id: Str, step: Step) -> Reply {
 data Move { cuts_first: Bool, step: Step }
 type Moves = List<Move> where it.size <= 12
 
-test "the server agrees with a plain model" (moves: Moves, width: Length, needed: Wish?) {
+// Chance seldom has the right person dispute a debit, so they may try that before each appeal.
+type Appeals = List<(Bool, Appeal)> where it.size <= 4
+
+fn send_appeal(shop: Shop, id: Str, appeal: Appeal) -> Reply {
+  match appeal {
+    :dispute(:ann) => shop.ann.dispute(id)
+    :dispute(:sue) => shop.sue.dispute(id)
+    :dispute(:shop) => shop.cy.dispute(id)
+    :uphold => owner().post("/debits/{id}/ruling", `{"ruling":"upheld"}`)
+    :waive => waive(id)
+    :pass(:ann) => pass(id, shop.ann.id)
+    :pass(:sue) => pass(id, shop.sue.id)
+    :pass(:shop) => pass(id, "shop")
+  }
+}
+
+// Makes the appeals of both the server's debit and the model's.
+fn appeal_both(shop: Shop, id: Str, edit owed: Owed, appeals: Appeals) {
+  for (disputes_first, last) in appeals {
+    tried: List<Appeal> = if disputes_first {
+      [:dispute(:ann), :dispute(:sue), last]
+    } else {
+      [last]
+    }
+
+    for appeal in tried {
+      expect (send_appeal(shop, id, appeal).status() == 200) == owed.apply(appeal)
+    }
+
+    expect owner().get("/debits/{id}").int_at("passes.size") == owed.passes
+  }
+}
+
+fn as_money(cents: Int) -> Text { "{cents / 100}.{(cents % 100).zero_pad(2)}" }
+
+test "the server agrees with a plain model" (
+  moves: Moves,
+  width: Length,
+  needed: Wish?,
+  appeals: Appeals,
+) {
   with_server(() => {
     shop = open_shop()
     _ = shop.cy.set_rules(door_rule)
@@ -1296,13 +1339,23 @@ test "the server agrees with a plain model" (moves: Moves, width: Length, needed
       expect shown.json_at("details") == json.encode(details_of(expected.wish))
     }
 
-    kill()
-    start([])
-    for payer, cents in expected.owed_cents {
-      expect total_of(ids[payer]) == "{cents / 100}.{(cents % 100).zero_pad(2)}"
+    order_ids = ids_in(shop.ann.client, "/orders?")
+    var debits = copy expected.debits
+    for at in 0..debits.size {
+      expect owner().get("/debits/{order_ids[at]}").text_at("payer") == ids[debits[at].payer]
+      appeal_both(shop, order_ids[at], edit debits[at], appeals)
     }
 
-    histories = ids_in(shop.ann.client, "/orders?").map(order_id => shop.ann.history(order_id))
+    kill()
+    start([])
+    for payer in ["ann", "sue", "shop"] {
+      own = debits.filter(it => it.payer == payer)
+      expect total_of(ids[payer])
+        == as_money(own.filter(it => not it.is_waived).sum(it => it.cents))
+      expect waived_of(ids[payer]) == as_money(own.filter(it => it.is_waived).sum(it => it.cents))
+    }
+
+    histories = order_ids.map(order_id => shop.ann.history(order_id))
     expect histories == expected.histories.map(steps => List.filled_by(steps.size, at => {
       Done { step, by, stage, wish } = steps[at]
       entry(at + 1, step, ids[by], stage, details_of(wish))

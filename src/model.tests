@@ -32,12 +32,46 @@ pub data CutPane { wish: Wish, measurers: List<Text> }
 // A step in an order's history, and how it left the order.
 pub data Done { step: Text, by: Text, stage: Text, wish: Wish }
 
+pub type Payer = ann | sue | shop
+pub type Appeal = dispute(Payer) | uphold | waive | pass(Payer)
+
+// A debit, and what has become of it.
+pub type Owed {
+  pub readonly payer: Text,
+  pub readonly cents: Int,
+  pub readonly is_waived: Bool = false,
+  pub readonly passes: Int = 0,
+  is_sue_involved: Bool,
+  objectors: List<Text> = [],
+  is_open: Bool = false,
+}
+
+// Returns whether the appeal is allowed.
+pub fn Owed.apply(edit self, appeal: Appeal) -> Bool {
+  match appeal {
+    :dispute(who) => {
+      if who is :shop or who.name != @payer or @objectors.has(who.name) { return false }
+      @objectors.push(who.name)
+    }
+    :uphold if @is_open => {}
+    :waive if @is_open => @is_waived = true
+    :pass(to) if @is_open and to.name != @payer and (to is not :sue or @is_sue_involved) => {
+      @payer = to.name
+      @passes += 1
+    }
+    else => return false
+  }
+
+  @is_open = appeal is :dispute(_)
+  true
+}
+
 // It follows the latest order, and starts with one that Ann has just submitted.
 pub type Model {
   pub readonly wish: Wish = Wish { sides: [:middle, :middle], is_door: false, glass: :annealed },
   pub readonly measurers: List<Text> = ["ann", "ann"],
   pub readonly pane: CutPane? = none,
-  pub readonly owed_cents: Map<Text, Int> = Map.of_pairs([("ann", 0), ("sue", 0), ("shop", 0)]),
+  pub readonly debits: List<Owed> = [],           // one for each order but the latest
   pub readonly histories: List<List<Done>> = [],  // one for each order, oldest first
   is_surveyed: Bool = false,
   is_approved: Bool = false,
@@ -170,7 +204,11 @@ fn Model.remake(edit self, wish: Wish, measured: Sides, was_altered: Bool) -> Bo
     :laminated => 140
   }
 
-  @owed_cents[payer] += (made.sides[0].mm * made.sides[1].mm * rate).ceil_div(10_000)
+  // Sue is the only surveyor, so she took part in whatever was cut.
+  is_sue_involved =
+    fits or was_altered or both_sides.any(side => gaps[side] > 5 and measurers[side] == "sue")
+  cents = (made.sides[0].mm * made.sides[1].mm * rate).ceil_div(10_000)
+  @debits.push(Owed { payer, cents, is_sue_involved })
 
   @become(wish, "shop")
   @pane = none

@@ -12,6 +12,7 @@ from concurrent.futures import ThreadPoolExecutor
 from contextlib import closing
 
 OWNER = secrets.token_hex(16)
+AMENDED = 1_000  # the revision at which the long history's amendments end
 
 
 class Server:
@@ -37,6 +38,13 @@ class Server:
             text = response.read()
         assert response.status == status, (method, path, response.status, text)
         return json.loads(text) if text else None
+
+    def list(self, token, path):
+        cursor = ""
+        while cursor is not None:
+            page = self.call(token, "GET", f"{path}?limit=200&from={cursor}")
+            yield from page["items"]
+            cursor = page.get("next")
 
     def hire(self, role):
         return self.call(OWNER, "POST", "/people", {"name": "🪟" * 100, "role": role}, 201)["token"]
@@ -76,15 +84,27 @@ with Server() as server:
     server.call(installer, "POST", f"{debit}/dispute", {"reason": "🪟" * 2_000})
     server.call(staff, "PUT", "/hazard-rules", {"revision": 1, "rules": []})
 
+    # An order with a long history, whose surveyor is then named only in its second entry.
+    long_id = ids[1]
+    order, debit = f"/orders/{long_id}", f"/debits/{long_id}"
+    surveyor_id = server.call(surveyor, "POST", f"{order}/confirm", {"revision": 1})["surveyor"]
+    for revision in range(2, AMENDED):
+        server.call(staff, "POST", f"{order}/amend", {"revision": revision, "details": details(revision)})
+    server.call(server.hire("surveyor"), "POST", f"{order}/confirm", {"revision": AMENDED})
+    server.call(staff, "POST", f"{order}/approve", {"revision": AMENDED + 1})
+    server.call(staff, "POST", f"{order}/cut", {"revision": AMENDED + 2})
+    tempered = {**details(AMENDED - 1), "glass": "tempered"}
+    remake = {"revision": AMENDED + 3, "details": tempered, "measured_pane": size(AMENDED - 1)}
+    amount = server.call(staff, "POST", f"{order}/remake", remake, 201)["debit"]["amount"]
+    server.call(installer, "POST", f"{debit}/dispute", {"reason": "🪟" * 2_000})
+    server.call(OWNER, "POST", f"{debit}/ruling", {"ruling": "passed", "to": surveyor_id})
+
 # The first server was killed, so this one has only what reached the disk.
 with Server() as server:
-    listed, cursor = [], ""
-    while cursor is not None:
-        page = server.call(installer, "GET", f"/orders?limit=200&from={cursor}")
-        listed += [item["id"] for item in page["items"] if "replaces" not in item]
-        cursor = page.get("next")
-
-    assert listed == sorted(ids)
+    assert [item["id"] for item in server.list(installer, "/orders") if "replaces" not in item] == sorted(ids)
+    history = server.list(installer, f"/orders/{long_id}/history")
+    assert [entry["revision"] for entry in history] == list(range(1, AMENDED + 5))
+    assert server.call(surveyor, "GET", f"/accounts/{surveyor_id}")["total"] == amount
     assert server.call(installer, "GET", f"/accounts/{payer}")["total"] == 56_000
     assert server.call(OWNER, "GET", "/disputes")["items"][0]["id"] == ids[0]
 
