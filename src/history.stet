@@ -1,7 +1,6 @@
 // The record of an order's steps, which is the evidence in a dispute.
 import json { Json }
 import ./order { Details, Order, Stage }
-import ./person { Party }
 
 // `replace` begins the history of a remade order's replacement, and `earlier` that of an order
 // which was saved before histories were kept.
@@ -9,16 +8,7 @@ pub type Step = submit | amend | confirm | correct | approve | cut | remake | re
 pub Step is Json
 
 // A step, with the order's stage and details just after it.
-pub data Entry {
-  step: Step,
-  by: Text?,
-  at: Moment?,
-  stage: Stage,
-  details: Details,
-  // Only an `earlier` entry has these, and they aren't shown. They're those whom the order named,
-  // since a later step may take off it the only sign that a surveyor took part.
-  named: List<Party> = [],
-}
+pub data Entry { step: Step, by: Text?, at: Moment?, stage: Stage, details: Details }
 
 pub fn entry(step: Step, by: Str, at: Moment, after: Order) -> Entry {
   Entry { step, by, at, stage: after.stage, details: after.details }
@@ -26,12 +16,5 @@ pub fn entry(step: Step, by: Str, at: Moment, after: Order) -> Entry {
 
 // Nobody knows who took the steps that came before this, or when.
 pub fn earlier(saved: Order) -> Entry {
-  Entry {
-    step: :earlier,
-    by: none,
-    at: none,
-    stage: saved.stage,
-    details: saved.details,
-    named: saved.named(),
-  }
+  Entry { step: :earlier, by: none, at: none, stage: saved.stage, details: saved.details }
 }

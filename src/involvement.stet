@@ -45,8 +45,7 @@ fn measured_a_misfit(party: Party, pane: Pane, found: Inspection) -> Bool {
       and not blame.side_fits(found.pane.height_mm, found.opening.height_mm))
 }
 
-// Whether they took part in this order or in one that it replaces, however far back. It goes by an
-// index, so that a long history doesn't slow it.
+// Whether they took part in this order or in one that it replaces, however far back.
 fn took_part(state: State, id: Str, who: Str) -> Bool {
   claim result == is_in_chain(state, id, who, state.orders.size())
 
@@ -56,11 +55,7 @@ fn took_part(state: State, id: Str, who: Str) -> Bool {
       == is_in_chain(state, at, who, state.orders.size() - done)
 
     order = state.orders.get(at) else return false
-    if order.named().has(:person(who))
-        or state.histories.count_by(it => it.order_and_witness, (at, who)) > 0 {
-      return true
-    }
-
+    if order.named().has(who) or state.former_names.has((at, who)) { return true }
     at = order.replaces else return false
   }
 
@@ -94,7 +89,7 @@ spec fn is_in_chain(state: State, id: Str, who: Str, depth: Int) -> Bool {
   if depth <= 0 { return false }
   order = state.orders.row(id) else return false
   is_named(order, who)
-    or is_in_history(state, id, who)
+    or state.former_names.row((id, who)) is not none
     or (order.replaces is some(older) and is_in_chain(state, older, who, depth - 1))
 }
 
@@ -104,11 +99,4 @@ spec fn is_named(order: Order, who: Str) -> Bool {
     or order.measurers.height == :person(who)
     or order.pane?.measurers.width == :person(who)
     or order.pane?.measurers.height == :person(who)
-}
-
-spec fn is_in_history(state: State, id: Str, who: Str) -> Bool {
-  any revision: Int {
-    state.histories.row((id, revision)) is some(entry)
-      and ((entry.step is :confirm | :correct and entry.by == who) or entry.named.has(:person(who)))
-  }
 }

@@ -1,5 +1,4 @@
 import ./blame { Cause }
-import ./history
 import ./opening { Dimensions }
 import ./person { Person, Role }
 import ./samples { measured_by, size, window_of }
@@ -75,7 +74,7 @@ test "a wrong size may go to a surveyor only for their own side of the pane, if 
   expect bearers(uncut, :mismeasured, misfit) == usual
 }
 
-test "a change may go to a surveyor whom the order or its pane names, or named when it was saved" {
+test "a change may go to a surveyor whom the order or its pane names, or once named" {
   naming_sue = each(
     Order { ..plain, surveyor: "sue" },
     Order { ..plain, measurers: measured_by(sue, :shop) },
@@ -87,7 +86,7 @@ test "a change may go to a surveyor whom the order or its pane names, or named w
 
   var state = with_order(plain)
   expect bearers(state, :change) == usual
-  state.histories.put(("o", 1), history.earlier(naming_sue))
+  state.former_names.put(("o", "sue"), ())
   expect bearers(state, :change) == with_sue
 }
 
@@ -100,9 +99,8 @@ test "a change may go to a surveyor of any order that it replaces, and of no oth
   state.orders.put("50", plain)
   state.orders.put("next", Order { ..plain, replaces: "o" })
 
-  survey = history.entry(each(:confirm, :correct), "sue", Moment.epoch(), plain)
-  for other in ["next", "500"] { state.histories.put((other, 2), survey) }
+  for other in ["next", "500"] { state.former_names.put((other, "sue"), ()) }
   expect bearers(state, :change) == usual
-  state.histories.put((each("o", "1", "50"), 2), survey)
+  state.former_names.put((each("o", "1", "50"), "sue"), ())
   expect bearers(state, :change) == with_sue
 }

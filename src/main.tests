@@ -761,6 +761,23 @@ test "a change may be passed to the surveyor of an earlier order, even one witho
   })
 }
 
+test "a change may be passed to a surveyor whose name a later step took off the order" {
+  with_server(() => {
+    Shop { ann, sue, cy, .. } = open_shop()
+    sam = hire("sam", "surveyor")
+    _ = cy.set_rules(low_rule)
+    id = ann.submit(window_of(:annealed))
+    survey = if each(false, true) { sue.step(id, "confirm") } else { sue.correct(id, window(1010)) }
+    expect survey.status() == 200 and sam.correct(id, window(1020)).status() == 200
+    for step in ["approve", "cut"] { expect cy.step(id, step).status() == 200 }
+    expect cy.remake(id, window_of(:tempered, 1020), size(1020)).status() == 201
+    expect not ann.order(id).contains(sue.id)
+
+    _ = ann.dispute(id)
+    expect pass(id, sue.id).text_at("payer") == sue.id
+  })
+}
+
 test "a wrong size may be passed to the installer, or to a surveyor whose side didn't fit" {
   with_server(() => {
     shop = open_shop()

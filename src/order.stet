@@ -19,6 +19,13 @@ pub data Measurers { width: Party, height: Party }
 
 pub fn Measurers.both(party: Party) -> Measurers { Measurers { width: party, height: party } }
 
+fn Measurers.people(self) -> List<Text> {
+  var people = List<Text>()
+  if @width is :person(id) { people.push(id) }
+  if @height is :person(id) { people.push(id) }
+  people
+}
+
 // The measurers once the size goes from `was` to `now`. A side that stays the same keeps its own.
 fn Measurers.resized(self, was: Dimensions, now: Dimensions, by: Measurers) -> Measurers {
   Measurers {
@@ -59,20 +66,20 @@ pub fn submit(installer: Str, details: Details) -> Order {
   Order { installer, details, measurers: Measurers.both(:person(installer)) }
 }
 
-// The order's surveyor, and the measurers of the order and of its pane.
-pub fn Order.named(self) -> List<Party> {
-  claim every party: Party {
-    result.has(party)
-      == (@measurers.width == party
-        or @measurers.height == party
-        or @pane?.measurers.width == party
-        or @pane?.measurers.height == party
-        or (party is :person(id) and @surveyor == id))
+// The people who are the order's surveyor, or a measurer of the order or of its pane.
+pub fn Order.named(self) -> List<Text> {
+  claim every id: Text {
+    result.has(id)
+      == (@surveyor == id
+        or @measurers.width == :person(id)
+        or @measurers.height == :person(id)
+        or @pane?.measurers.width == :person(id)
+        or @pane?.measurers.height == :person(id))
   }
 
-  var named: List<Party> = [@measurers.width, @measurers.height]
-  if @surveyor is some(id) { named.push(:person(id)) }
-  if @pane is some(pane) { named += [pane.measurers.width, pane.measurers.height] }
+  var named = @measurers.people()
+  if @surveyor is some(id) { named.push(id) }
+  if @pane is some(pane) { named += pane.measurers.people() }
   named
 }
 

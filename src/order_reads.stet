@@ -125,7 +125,7 @@ pub data EntryReply {
 pub EntryReply is Json
 
 fn entry_reply(revision: Int, shown: Entry) -> EntryReply {
-  Entry { step, by, at, stage, details, named: _ } = shown
+  Entry { step, by, at, stage, details } = shown
   EntryReply { revision, step, by, at, stage, details }
 }
 

@@ -171,7 +171,7 @@ pub fn remake(edit state: State, edit tx: Tx, id: Str, body: RemakeRequest) -> R
       and result.debit == debit_reads.reply_for(id, charge, state.disputes.row(id))
   }
 
-  // Nothing else changes. `State.rules` says just what's added to the two histories.
+  // Nothing else changes. `State.rules` says just what's added to the histories.
   claim if succeeds {
     identical(state, State {
       ..old state,
@@ -229,6 +229,7 @@ fn take_step(
   var changed = next_revision(state, actor, id, revision)
   change(edit changed) catch refusal { fail refusal.error() }
   record(edit state, tx, id, step, changed)
+  keep_former_names(edit state, id, changed)
   state.orders.put(id, changed)
   reply_for(state.hazard_rules?.rules, id, changed)
 }
@@ -240,6 +241,19 @@ fn record(edit state: State, tx: Tx, id: Str, step: Step, changed: Order) {
   }
 
   state.histories.put((id, changed.revision), history.entry(step, tx.user_id, tx.now, changed))
+}
+
+// Keeps the names that a step takes off an order. A remake takes none off.
+fn keep_former_names(edit state: State, id: Str, changed: Order) {
+  saved = state.orders.get(id) else return
+  (had, has) = (saved.named(), changed.named())
+  for done, who in had {
+    invariant every i in 0..done {
+      has.has(had[i]) or state.former_names.row((id, had[i])) is not none
+    }
+
+    if not has.has(who) { state.former_names.put((id, who), ()) }
+  }
 }
 
 // The claims' terms are written from README.md. They share only `is_hazard_zone` and `reply_for`
@@ -290,8 +304,12 @@ spec fn stepped(before: State, after: State, id: Str, reply: OrderReply) -> Orde
   if reply.id == id and changes_only(before, after, id) { shown(after, reply) } else { none }
 }
 
-// `State.rules` says just what's added to the order's history, and that no other's changes.
+// `State.rules` says just what's added to the histories and the former names.
 spec fn changes_only(before: State, after: State, id: Str) -> Bool {
-  identical(after, State { ..before, orders: after.orders, histories: after.histories })
-    and after.orders.differs_only_at(before.orders, id)
+  identical(after, State {
+    ..before,
+    orders: after.orders,
+    histories: after.histories,
+    former_names: after.former_names,
+  }) and after.orders.differs_only_at(before.orders, id)
 }

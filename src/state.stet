@@ -35,22 +35,6 @@ pub OrderIndexes is store.Indexes<Text, Order> {
   }
 }
 
-// An order's witnesses are those who confirmed or corrected it, or are named in its `earlier`
-// entry.
-pub data EntryIndexes { order_and_witness: store.Index<(Text, Text)> }
-
-pub EntryIndexes is store.Indexes<(Text, Int), Entry> {
-  fn add_keys(edit self, key: (Text, Int), entry: Entry) {
-    if entry.step is :confirm | :correct and entry.by is some(id) {
-      @order_and_witness.add((key.0, id))
-    }
-
-    for party in entry.named {
-      if party is :person(id) { @order_and_witness.add((key.0, id)) }
-    }
-  }
-}
-
 pub data DebitIndexes { payer: store.Index<Text> }
 
 pub DebitIndexes is store.Indexes<Text, Debit> {
@@ -70,7 +54,10 @@ pub type State {
   pub orders: store.Table<Text, Order, store.InMemory, OrderIndexes> = store.Table(),
   // An entry's key is its order's id and the revision that its step made. An order that was saved
   // before histories were kept has no entries here until its next step.
-  pub histories: store.Table<(Text, Int), Entry, store.InMemory, EntryIndexes> = store.Table(),
+  pub histories: store.Table<(Text, Int), Entry> = store.Table(),
+  // An order's id, and that of someone whose name a step took off it. A surveyor's step always puts
+  // their name on, so this and the order have everyone who took part, without reading its history.
+  pub former_names: store.Table<(Text, Text), ()> = store.Table(),
   // A debit's key is the id of the order that was remade, so there can't be two.
   pub debits: store.Table<Text, Debit, store.InMemory, DebitIndexes> = store.Table(),
   // A dispute has its debit's key, and is by that debit's present payer.
@@ -93,7 +80,7 @@ pub State is saved_state.Stored {
   // This runs after every change, and nothing is saved if a rule is broken.
   fn rules(before: State, after: State, edit tx: Tx) {
     // A new table won't compile until it's listed here.
-    State { people, orders, histories, debits, disputes, hazard_rules } = after
+    State { people, orders, histories, former_names, debits, disputes, hazard_rules } = after
 
     by_owner = people.all_changes(before.people, (_, _, _) => tx.role == Role.owner.rank)
     kept_by_owner = tx.keeps_rule("only the owner manages people", by_owner)
@@ -236,6 +223,18 @@ pub State is saved_state.Stored {
       histories.all_changes(before.histories, (key, _, now) => is_for_step(before, after, key, now))
     kept_only_steps = tx.keeps_rule("nothing but a step adds to a history", only_steps)
     proved require kept_only_steps
+
+    no_name_lost =
+      orders.all_changes(before.orders, (id, was, now) => keeps_names(after, id, was, now))
+    kept_no_name_lost = tx.keeps_rule("a name that's taken off an order is kept", no_name_lost)
+    proved require kept_no_name_lost
+
+    true_names = former_names.all_changes(
+      before.former_names,
+      (key, _, now) => now is not none and was_named(before, key.0, key.1),
+    )
+    kept_true_names = tx.keeps_rule("a former name was on its order, and stays", true_names)
+    proved require kept_true_names
 
     // A request may break this rule, so it has a message and isn't proved.
     within_quota = tx.role != Role.installer.rank
@@ -430,7 +429,6 @@ fn is_recorded(tx: Tx, after: State, id: Str, was: Order?, now: Order?) -> Bool 
     and entry.at == tx.now
     and entry.stage == order.stage
     and entry.details == order.details
-    and entry.named.is_empty()
 }
 
 // Names a step by what it did to the order.
@@ -446,7 +444,6 @@ fn true_step(tx: Tx, was: Order?, order: Order) -> Step {
 }
 
 // Besides its own entry, which `is_recorded` checks, a step may add one for the order as it was.
-// `named` is shared with the routes, and has a claim of its own.
 fn is_for_step(before: State, after: State, key: (Text, Int), added: Entry?) -> Bool {
   (id, revision) = key
   (entry, order) = (added else return false, after.orders.get(id) else return false)
@@ -458,8 +455,18 @@ fn is_for_step(before: State, after: State, key: (Text, Int), added: Entry?) -> 
       and entry.by is none
       and entry.at is none
       and entry.stage == saved.stage
-      and entry.details == saved.details
-      and entry.named == saved.named())
+      and entry.details == saved.details)
+}
+
+// `named` is shared with the routes, and has a claim of its own.
+fn keeps_names(after: State, id: Str, was: Order?, now: Order?) -> Bool {
+  (earlier, order) = (was else return true, now else return true)
+  names = order.named()
+  earlier.named().all(who => names.has(who) or after.former_names.has((id, who)))
+}
+
+fn was_named(before: State, id: Str, who: Str) -> Bool {
+  before.orders.get(id) is some(order) and order.named().has(who)
 }
 
 // Every field of a new debit follows from the order that's being remade, from its replacement and

@@ -15,7 +15,7 @@ fn broken_by_edit(before: State, role: Role, make_edit: fn(edit State)) -> Text?
 
 fn tx_of(role: Role) -> Tx { saved_state.fake_tx(role.name, Moment.epoch(), role.rank) }
 
-// The same, once each order that the edit changes has been given its entries.
+// The same, once each order that the edit changes has been given its entries and former names.
 fn broken_rule(before: State, role: Role, make_edit: fn(edit State)) -> Text? {
   broken_by_edit(before, role, state => {
     make_edit(edit state)
@@ -24,6 +24,7 @@ fn broken_rule(before: State, role: Role, make_edit: fn(edit State)) -> Text? {
       if was == order { continue }
       if was is some(saved) {
         state.histories.put((id, saved.revision), history.earlier(saved))
+        for who in saved.named() { state.former_names.put((id, who), ()) }
       }
 
       step = true_step(tx_of(role), was, order)
@@ -223,7 +224,6 @@ test "each step adds a true entry to its order's history" {
     Entry { ..confirmation, at: none },
     Entry { ..confirmation, stage: :submitted },
     Entry { ..confirmation, details: window_of(:annealed) },
-    Entry { ..confirmation, named: [:person("sam")] },
   )
   expect broken_by_confirming(true, 2, [(2, untrue)]) == rule
 }
@@ -251,7 +251,6 @@ test "nothing but a step adds to a history" {
     Entry { ..earlier, at: Moment.epoch() },
     Entry { ..earlier, stage: :surveyed },
     Entry { ..earlier, details: window_of(:annealed) },
-    Entry { ..earlier, named: [:person("sam")] },
   )
   expect broken_by_confirming(false, 2, [(1, untrue), (2, confirmation)]) == rule
 
@@ -260,6 +259,34 @@ test "nothing but a step adds to a history" {
   for id in ["o", "missing"] {
     expect broken_by_edit(before, :owner, state => state.histories.put((id, 1), submission)) == rule
   }
+}
+
+test "a name that's taken off an order is kept" {
+  var before = State {}
+  before.orders.put("o", surveyed)
+  before.histories.put(("o", 1), confirmation)
+  is_kept = each(false, true)
+  broken = broken_by_edit(before, :installer, state => {
+    amended = Order { ..submitted, details: window_of(:tempered, 1010), revision: 2 }
+    state.orders.put("o", amended)
+    state.histories.put(("o", 2), history.entry(:amend, "installer", Moment.epoch(), amended))
+    if is_kept { state.former_names.put(("o", "surveyor"), ()) }
+  })
+
+  if is_kept {
+    expect broken is none
+  } else {
+    expect broken == "a name that's taken off an order is kept"
+  }
+}
+
+test "a former name was on its order, and stays" {
+  rule = "a former name was on its order, and stays"
+  var before = State {}
+  before.orders.put("o", surveyed)
+  before.former_names.put(("o", "surveyor"), ())
+  expect broken_rule(before, :owner, state => state.former_names.put(("o", "sam"), ())) == rule
+  expect broken_rule(before, :owner, state => state.former_names.remove(("o", "surveyor"))) == rule
 }
 
 const plain_door = Order { ..surveyed, details: Details { opening: door(), glass: :annealed } }
