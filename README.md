@@ -41,16 +41,17 @@ It listens on `HOST` and `PORT` (127.0.0.1:8080), and keeps its data in the fold
 | `GET /hazard-rules` | everyone | |
 | `POST /orders` | installer | The order's details: `opening` and `glass` |
 | `GET /orders?stage=`, `/orders/:id` | everyone | |
+| `GET /orders/:id/history` | whoever may see the order | |
 | `POST /orders/:id/amend` | its installer, the shop | `revision`, `details` |
 | `POST /orders/:id/confirm` | surveyor | `revision` |
 | `POST /orders/:id/correct` | surveyor | `revision`, `opening` |
 | `POST /orders/:id/approve`, `/cut` | the shop | `revision` |
 | `POST /orders/:id/remake` | the shop | `revision`, `details`, `measured_pane`, and optionally `opening_was_altered` |
-| `GET /debits/:id` | its payer, the shop | A debit has the id of the order that was remade |
+| `GET /debits/:id` | its payer, its former payers, the shop | A debit has the id of the order that was remade |
 | `GET /accounts/:id`, `/accounts/:id/debits` | that payer, the shop | The id is a person's, or `shop` |
 | `POST /debits/:id/dispute` | its payer | `reason` |
 | `GET /disputes` | owner | It lists those that aren't settled |
-| `POST /debits/:id/ruling` | owner | `ruling`: upheld or waived |
+| `POST /debits/:id/ruling` | owner | `ruling`: upheld, waived or passed. Only passed has `to`, a person's id or `shop` |
 | `GET /healthz` | no token needed | |
 
 - An opening's `kind` is window or door. Its `setting` is ordinary, bathroom, stairway, balcony, poolside or overhead. Its `size` is that of the glass that it takes, at 1 to 20,000 mm a side. `sill_mm` is the glass's height above the floor, and `door_distance_mm` is how far it is from the nearest door.
@@ -82,13 +83,23 @@ It listens on `HOST` and `PORT` (127.0.0.1:8080), and keeps its data in the fold
 
 If a side of the replacement is new, the shop is that side's measurer until someone changes it.
 
+**Histories.** An order's history has an entry for each revision, oldest first, with `revision`, `step`, `by`, `at`, and the order's `stage` and `details` just after that step. A `step` is submit, amend, confirm, correct, approve, cut or remake, and a replacement's history begins with replace. `by` is a person's id, or `owner`. An order that was saved before histories were kept begins with an `earlier` entry, which shows it as it was saved, and has no `by` or `at`.
+
 **Prices.** A square meter costs 60.00 in annealed glass, 120.00 in tempered and 140.00 in laminated, rounded up to a cent for each pane. A debit is the price of the wasted pane.
 
-**Disputes.** A payer may dispute a debit once. The owner upholds it, or waives it, which takes it out of the account's `total`. It isn't passed to anyone else.
+**Disputes.** A debit's payer may dispute it, unless they have before or it's the shop's. The owner upholds it, waives it, which takes it out of the account's `total`, or passes it to one of these, whether or not their token has been revoked:
+- The shop.
+- The remade order's installer.
+- For `mismeasured`, a surveyor who is the pane's measurer of a side that didn't fit.
+- For a `change`, a surveyor who took part in the remade order, or in one that it replaces, however far back. They took part if they confirmed or corrected it, or if it or its pane names them.
+
+The present payer gets 409 `already_payer`, and any other id `not_involved`. A debit that's passed is the same debit in another account, and has no `dispute` until its new payer opens one. Its `passes` list each move, oldest first, with `from`, `to`, `at` and the dispute's `reason`.
 
 ## Limits
-- A `change` is always debited to the installer, who can dispute it. The service can't tell a slip, even the shop's or a surveyor's, from a customer's change of mind.
+- A `change` is always debited to the installer, who can dispute it. The service can't tell a slip, even the shop's or a surveyor's, from a customer's change of mind, so the owner judges that from the history.
 - A broken or lost pane that fitted isn't remade. The installer submits a new order.
+- A surveyor of an order that was saved before histories were kept is known only if it or its pane still named them then.
+- Histories are kept in memory with the rest of the data, and nothing limits their length.
 
 ## What's proved
 These are proved for every route, and also checked before each change is saved. The proofs take the store and sign-in on trust.
@@ -97,17 +108,20 @@ These are proved for every route, and also checked before each change is saved. 
 - Once a tempered unit is cut, its order's details never change.
 - Once any pane is cut, its order can't ask for a larger size or another kind of glass, and it's never cut again to one. This proof assumes that the data was saved by this program.
 - On an order, a side's measurer changes just when that side's figure does, to whoever changed it. A pane takes its order's measurer for a side when it's first cut or that side is trimmed, and at no other time.
-- An order is remade at most once. The same change saves its replacement and exactly one debit, which is never changed or removed.
-- A debit records the size that its pane was cut to, and the replacement's size as the opening's. Its cause and its payer follow from those and the measured pane, as in the table above, so a pane that fits is debited only for one of the changes in that table's first row. Its amount is the wasted pane's price.
+- An order is remade at most once. The same change saves its replacement and exactly one debit, which is never removed, and changes only in its payer and its passes.
+- A debit records the size that its pane was cut to, and the replacement's size as the opening's. Its cause and its first payer follow from those and the measured pane, as in the table above, so a pane that fits is debited only for one of the changes in that table's first row. Its amount is the wasted pane's price.
+- A debit moves only by the owner's ruling on an open dispute, and only to someone else who's listed above. That removes the dispute, and adds one true record to its passes. Nobody disputes a debit twice. Here a surveyor took part in an order if it or its pane names them or ever did. A surveyor's step always puts their name on the order, and a name that's taken off is always kept.
+- Each change to an order adds one entry to its history, at the next revision, with the true step, person, time, stage and details. Nothing else is added, but for a true `earlier` entry where one is missing.
+- No entry is ever changed or removed. This proof assumes that the data was saved by this program.
 - Each change to an order raises its revision, and each change to the hazard rules raises theirs by one. No order or person is removed, and nobody's role changes.
 - Only an installer submits an order, and no installer changes another's. A surveyor changes an order only by surveying it, and never its glass. Only the shop sets hazard rules, only a debit's payer disputes it, and only the owner rules on disputes or manages people.
 
 These are proved of the function that does a route's work, for any saved data. They stop at its handler, and don't cover a route that's added later.
-- A submission, an amendment, a confirmation, a correction, an approval, a cut, a remake, a dispute or a ruling is accepted exactly when it's valid: the caller may take that step, it meets the shop's rules above, and any revision that it names is the latest. It then saves what was sent, changes nothing else, and replies from what it saved. The store can still refuse it, for a revoked token, the limit on waiting orders or a disk that's full or failing.
+- A submission, an amendment, a confirmation, a correction, an approval, a cut, a remake, a dispute or a ruling is accepted exactly when it's valid: the caller may take that step, it meets the shop's rules above, and any revision that it names is the latest. It then saves what was sent, along with the records above, changes nothing else, and replies from what it saved. A pass changes no order. The store can still refuse it, for a revoked token, the limit on waiting orders or a disk that's full or failing.
 - A list of hazard rules is accepted exactly when the shop sends it and names the latest revision. It's saved just as it was sent, at the next revision, and nothing else changes with it.
-- An installer is shown only their own orders, by id or in a list. An installer or a surveyor is shown only their own debits and account. Only the owner is shown the list of disputes.
-- Asking by id for an order, a debit or an account that one may not see gets the same 404 as if it didn't exist.
-- The reply to an installer's write to an order or a dispute, even a refusal, doesn't depend on anyone else's orders, debits or disputes. That leaves out how long it takes, and a new order's id, which the store makes from the time and a counter.
+- An installer is shown only their own orders, by id or in a list, and only those orders' histories. An installer or a surveyor is shown only their own debits and account, and by its id a debit that was once theirs. Only the owner is shown the list of disputes.
+- Asking by id for an order, a history, a debit or an account that one may not see gets the same 404 as if it didn't exist.
+- The reply to an installer's write to an order or a dispute, even a refusal, doesn't depend on anyone else's orders, debits or disputes. That leaves out a debit that was once theirs, how long it takes, and a new order's id, which the store makes from the time and a counter.
 - An account's `total` and `waived` add up to exactly that payer's debits, split by whether they were waived.
 
 These are proved of the functions that decide them:
@@ -115,15 +129,18 @@ These are proved of the functions that decide them:
 - A pane's price is its area at its glass's rate, rounded up to a cent.
 - A size that was right to within 3 mm is never blamed as mismeasured.
 - An annealed or laminated pane that fits is never debited unless its glass changes or its opening was altered.
-- If a pane doesn't fit an opening that wasn't altered, the shop pays if it miscut. Otherwise the payer is the pane's measurer of a side that doesn't fit, and whose figure was over 3 mm out.
-- If a pane was ordered at exactly the right size and doesn't fit, only the shop pays. A surveyor pays only for a wrong figure of their own.
+- If a pane doesn't fit an opening that wasn't altered, the shop is debited if it miscut. Otherwise the first payer is the pane's measurer of a side that doesn't fit, and whose figure was over 3 mm out.
+- If a pane was ordered at exactly the right size and doesn't fit, only the shop is debited at the remake. A surveyor is debited then only for a wrong figure of their own.
+- A debit is never passed to another installer or to staff, nor a wrong size to a surveyor whose sides fit.
 
 ## What's only tested
 - That each handler passes on its request and sends back the answer, and that each saved field is shown in the right place.
-- That older data is read with its one measurer for both sides, and its hazard rules at revision 1.
+- That older data is read with its one measurer for both sides, its hazard rules at revision 1, and its debits with no passes.
+- Which 409 a refused step, dispute or ruling gets, and that a ruling with a missing or stray `to` gets 400.
 - The price of a square meter of each glass, and that reads don't panic.
-- That a list leaves nothing out, and that where its pages end, and its `next`, give nothing away.
+- That a list or a history leaves nothing out and is in order, and that where its pages end, and its `next`, give nothing away.
 - Who may list people, and that replaced and revoked tokens stop working, even for a write that has already signed in.
+- That a retry under the same `Idempotency-Key` adds no entry and no pass.
 - That requests which race are taken one at a time, and that what was acknowledged survives a crash or a failing disk.
 
 The limit on waiting orders is checked at run time. Nothing can check that the measurements which people type in are true, which is what disputes are for.
