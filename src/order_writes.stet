@@ -246,13 +246,13 @@ fn record(edit state: State, tx: Tx, id: Str, step: Step, changed: Order) {
 // Keeps the names that a step takes off an order. A remake takes none off.
 fn keep_former_names(edit state: State, id: Str, changed: Order) {
   saved = state.orders.get(id) else return
-  (had, has) = (saved.named(), changed.named())
-  for done, who in had {
+  (names, left) = (saved.named(), changed.named())
+  for done, who in names {
     invariant every i in 0..done {
-      has.has(had[i]) or state.former_names.row((id, had[i])) is not none
+      left.has(names[i]) or state.former_names.row((id, names[i])) is not none
     }
 
-    if not has.has(who) { state.former_names.put((id, who), ()) }
+    if not left.has(who) { state.former_names.put((id, who), ()) }
   }
 }
 
