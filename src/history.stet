@@ -4,7 +4,18 @@ import ./order { Details, Order, Stage }
 
 // `replace` begins the history of a remade order's replacement, and `earlier` that of an order
 // which was saved before histories were kept.
-pub type Step = submit | amend | confirm | correct | approve | cut | remake | replace | earlier
+pub type Step =
+  | submit
+  | amend
+  | confirm
+  | correct
+  | approve
+  | cut
+  | remake
+  | replace
+  | earlier
+  | readdress
+
 pub Step is Json
 
 // A step, with the order's stage and details just after it.

@@ -1,6 +1,6 @@
 // Values that many tests start from.
 import ./glass { Glass }
-import ./opening { Dimensions, Distance, Location, Opening, Side }
+import ./opening { Address, Dimensions, Distance, Location, Opening, Side }
 import ./order { Details, Measurers }
 import ./person { Party }
 
@@ -30,6 +30,11 @@ pub fn window_of(glass: Glass, width_mm: Side = 1000, height_mm: Side = 1200) ->
 pub fn with_sill(sill_mm: Distance, glass: Glass = :annealed) -> Details {
   var details = window_of(glass, 800)
   details.opening.location.sill_mm = sill_mm
+  details
+}
+
+pub fn at_address(address: Address, take details: Details) -> Details {
+  details.opening.location.address = address
   details
 }
 

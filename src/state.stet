@@ -123,22 +123,27 @@ pub State is saved_state.Stored {
       tx.keeps_rule("whoever supplies a side's figure is responsible for it", true_measurer)
     proved require kept_true_measurer
 
-    true_survey = orders.all_changes(
-      before.orders,
-      (_, was, now) => has_true_survey(tx, was else before.original_of(now), now),
-    )
+    true_survey = orders.all_changes(before.orders, (_, was, now) => {
+      has_true_survey(tx, was else before.original_of(now), now) or only_mends_address(tx, was, now)
+    })
+
     kept_true_survey =
       tx.keeps_rule("a survey is by a surveyor, of the opening as it is", true_survey)
     proved require kept_true_survey
 
-    true_approval =
-      orders.all_changes(before.orders, (_, was, now) => has_true_approval(tx, was, now))
+    true_approval = orders.all_changes(
+      before.orders,
+      (_, was, now) => has_true_approval(tx, was, now) or only_mends_address(tx, was, now),
+    )
     kept_true_approval =
       tx.keeps_rule("an approval is by the shop, of details that were surveyed", true_approval)
     proved require kept_true_approval
 
-    safe =
-      orders.all_changes(before.orders, (_, _, now) => has_safe_glass(hazard_rules?.rules, now))
+    // New hazard rules recall nothing, so they don't keep an address from being mended.
+    safe = orders.all_changes(
+      before.orders,
+      (_, was, now) => has_safe_glass(hazard_rules?.rules, now) or only_mends_address(tx, was, now),
+    )
     kept_safe = tx.keeps_rule("a hazard zone gets safety glass", safe)
     proved require kept_safe
 
@@ -148,7 +153,10 @@ pub State is saved_state.Stored {
     kept_rules_apart = tx.keeps_rule("the hazard rules never change with an order", rules_apart)
     proved require kept_rules_apart
 
-    true_cut = orders.all_changes(before.orders, (_, was, now) => has_true_cut(tx, was, now))
+    true_cut = orders.all_changes(
+      before.orders,
+      (_, was, now) => has_true_cut(tx, was, now) or only_mends_address(tx, was, now),
+    )
     kept_true_cut =
       tx.keeps_rule("a cut is by the shop, to the details that were approved", true_cut)
     proved require kept_true_cut
@@ -329,6 +337,19 @@ fn has_true_measurer(tx: Tx, was: Order?, now: Order?) -> Bool {
     and height == (if to.height_mm == from.height_mm { earlier.measurers.height } else { caller })
 }
 
+// Such a change carries over the order's survey, approval and cut, and makes none of its own.
+fn only_mends_address(tx: Tx, was: Order?, now: Order?) -> Bool {
+  (earlier, order) = (was else return false, now else return false)
+  address = order.details.opening.location.address
+  if tx.role == Role.surveyor.rank or address == earlier.details.opening.location.address {
+    return false
+  }
+
+  var mended = Order { ..earlier, revision: order.revision }
+  mended.details.opening.location.address = address
+  order == mended
+}
+
 fn has_true_survey(tx: Tx, was: Order?, now: Order?) -> Bool {
   order = now else return true
   surveyor = order.surveyor else return true
@@ -424,16 +445,24 @@ fn is_recorded(tx: Tx, after: State, id: Str, was: Order?, now: Order?) -> Bool 
   entry = after.histories.get((id, order.revision)) else return false
   i128(order.revision) == i128(was?.revision else 0) + 1
     and (was is none or after.histories.has((id, order.revision - 1)))
-    and entry.step == true_step(tx, was, order)
+    and is_true_step(tx, was, order, entry.step)
     and entry.by == tx.user_id
     and entry.at == tx.now
     and entry.stage == order.stage
     and entry.details == order.details
 }
 
+// An order that's waiting for a survey has nothing to withdraw, so amending only its address does
+// the same as mending it.
+fn is_true_step(tx: Tx, was: Order?, order: Order, step: Step) -> Bool {
+  done = true_step(tx, was, order)
+  step == done or (step is :amend and done is :readdress and order.surveyor is none)
+}
+
 // Names a step by what it did to the order.
 fn true_step(tx: Tx, was: Order?, order: Order) -> Step {
   earlier = was else return if order.replaces is none { :submit } else { :replace }
+  if only_mends_address(tx, was, order) { return :readdress }
   match order.stage {
     :approved => :approve
     :cut => :cut

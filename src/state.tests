@@ -3,7 +3,7 @@
 import ./blame { Inspection }
 import ./hazard { HazardRule }
 import ./order { Details, Pane }
-import ./samples { door, measured_by, size, window_of }
+import ./samples { at_address, door, measured_by, size, window_of }
 
 // Returns the name of the first rule that this edit breaks. Each role's name is also its user's id.
 fn broken_by_edit(before: State, role: Role, make_edit: fn(edit State)) -> Text? {
@@ -220,6 +220,7 @@ test "each step adds a true entry to its order's history" {
   untrue = each(
     Entry { ..confirmation, step: :correct },
     Entry { ..confirmation, step: :amend },
+    Entry { ..confirmation, step: :readdress },
     Entry { ..confirmation, by: "installer" },
     Entry { ..confirmation, at: none },
     Entry { ..confirmation, stage: :submitted },
@@ -572,6 +573,83 @@ test "a debit is never removed, and only its payer and passes change" {
     ..fair_debit,
     amount: 288.00,
   })) == rule
+}
+
+fn mended(order: Order) -> Order {
+  Order { ..order, details: at_address("1A Elm St", order.details), revision: order.revision + 1 }
+}
+
+test "a mended address keeps a survey, an approval or a cut, even in a new hazard zone" {
+  approved_door = Order { ..plain_door, stage: :approved }
+  order = each(submitted, surveyed, approved, approved_door, as_cut(approved_door))
+  expect broken_by(each(Role.installer, :staff, :owner), order, mended(order)) is none
+}
+
+test "an address isn't mended by a surveyor, once it's frozen or remade, or with a debit" {
+  expect broken_by(:surveyor, approved, mended(approved))
+    == "an approval is by the shop, of details that were surveyed"
+  expect broken_by(:owner, as_cut(approved), mended(as_cut(approved)))
+    == "a cut tempered unit's order is frozen"
+
+  cut = as_cut(Order { ..approved, details: window_of(:annealed) })
+  closed = Order { ..cut, stage: :remade, replaced_by: "r" }
+  expect broken_by(:owner, closed, mended(closed)) == "an order is remade once, with a debit"
+
+  var before = State {}
+  before.orders.put("o", cut)
+  expect broken_rule(before, :staff, state => {
+    state.orders.put("o", mended(cut))
+    state.debits.put("o", Debit { ..fair_debit, amount: 72.00 })
+  }) == "a debit is for a remake, to whoever was responsible"
+}
+
+test "nothing else gets past the rules along with a mended address" {
+  cut = as_cut(Order { ..approved, details: window_of(:annealed) })
+  pane = cut.pane else panic("it was cut")
+  var lower = cut.details
+  lower.opening.location.sill_mm = 100
+  changed = each(
+    Order { ..cut, details: lower },
+    Order { ..cut, details: window_of(:annealed, 990) },
+    Order { ..cut, details: plain_door.details },
+    Order { ..cut, stage: :approved },
+    Order { ..cut, surveyor: "sam" },
+    Order { ..cut, pane: Pane { ..pane, measurers: shops_width } },
+    Order { ..cut, pane: Pane { ..pane, cut_at: Moment.epoch() + 1s } },
+  )
+  expect broken_by(:installer, cut, mended(changed))
+    == "a survey is by a surveyor, of the opening as it is"
+  expect broken_by(:staff, cut, mended(Order { ..cut, measurers: shops_width }))
+    == "whoever supplies a side's figure is responsible for it"
+}
+
+// Whether the rules let the installer record this step as `was` becomes `now` at another address.
+fn may_record(step: Step, was: Order, now: Order) -> Bool {
+  var before = State { hazard_rules: door_rules }
+  before.orders.put("o", was)
+  before.histories.put(("o", 1), history.earlier(was))
+  broken = broken_by_edit(before, :installer, state => {
+    state.orders.put("o", mended(now))
+    state.histories.put(("o", 2), history.entry(step, "installer", Moment.epoch(), mended(now)))
+    for who in was.named() { state.former_names.put(("o", who), ()) }
+  })
+
+  expect broken is none or broken == "each step adds a true entry to its order's history"
+  broken is none
+}
+
+test may_record {
+  :readdress, submitted, submitted => true
+  :amend, submitted, submitted     => true
+  :correct, submitted, submitted   => false
+  :readdress, submitted, Order { ..submitted, details: window_of(:annealed) } => false
+  :readdress, surveyed, surveyed   => true
+  :amend, surveyed, surveyed       => false
+  :readdress, approved, approved   => true
+  :amend, approved, approved       => false
+  :approve, approved, approved     => false
+  :readdress, approved, submitted  => false
+  :amend, approved, submitted      => true
 }
 
 test "a payer disputes once, and the owner rules once" {
