@@ -13,6 +13,7 @@ pub type Action =
   | see_orders
   | submit
   | amend
+  | readdress
   | survey
   | approve
   | cut
@@ -28,7 +29,7 @@ table may(role: Role, action: Action) -> Bool {
   :owner                         | :manage_people or :rule_on_disputes => true
   :installer                     | :submit                             => true
   _                              | :see_orders or :see_debits          => true
-  :installer or :staff or :owner | :amend                              => true
+  :installer or :staff or :owner | :amend or :readdress                => true
   :surveyor                      | :survey                             => true
   :installer or :surveyor        | :dispute                            => true
   _                              | :see_hazard_rules                   => true

@@ -8,13 +8,13 @@ import server/two_worlds
 import ./blame { Inspection }
 import ./glass { Glass, Money }
 import ./model { Appeal, Done, Length, Model, Owed, Sides, Step, Wish }
-import ./opening { Opening, Setting }
+import ./opening { Address, Opening, Setting, Side }
 import ./order { Details }
-import ./samples { door, size, window, window_of, with_sill }
+import ./samples { at_address, door, size, window, window_of, with_sill }
 import ./scenes {
-  add_rule, door_rule, entry, hire, Hired, history_pages, low_rule, measurers_in, open_shop, owner,
-  pass, pass_body, Shop, refusal, remake_body, seen, server_settings, total_of, waive, waived_of,
-  with_token,
+  add_rule, address_body, door_rule, entry, hire, Hired, history_pages, low_rule, measurers_in,
+  open_shop, owner, pass, pass_body, Shop, refusal, remake_body, seen, server_settings, total_of,
+  waive, waived_of, with_token,
 }
 
 with scenarios
@@ -796,6 +796,196 @@ test "a wrong size may be passed to the installer, or to a surveyor whose side d
   })
 }
 
+fn window_at(address: Address, glass: Glass, width_mm: Side = 800) -> Details {
+  at_address(address, window_of(glass, width_mm))
+}
+
+fn address_in(reply: Reply) -> Text { reply.text_at("details.opening.location.address") }
+
+fn with_low_rule(scene: fn(Shop)) {
+  with_server(() => {
+    shop = open_shop()
+    expect shop.cy.set_rules(low_rule).status() == 200
+    scene(shop)
+  })
+}
+
+test "a mended address keeps the approval, and the history shows both addresses" {
+  with_low_rule(shop => {
+    Shop { ann, sue, cy, .. } = shop
+    (typed, meant) = (window_at("1 Elm Sr", :annealed), window_at("1 Elm St", :annealed))
+    id = shop.approved_order(typed)
+    mended = ann.readdress(id, "1 Elm St")
+    expect mended.status() == 200 and mended.body == ann.order(id).body
+    expect mended.int_at("revision") == 4 and mended.text_at("stage") == "approved"
+    expect mended.text_at("surveyor") == sue.id and measurers_in(mended) == [ann.id, ann.id]
+    expect cy.step(id, "cut").status() == 200
+
+    kill()
+    start([])
+    expect ann.history(id) == [
+      entry(1, "submit", ann.id, "submitted", typed),
+      entry(2, "confirm", sue.id, "surveyed", typed),
+      entry(3, "approve", cy.id, "approved", typed),
+      entry(4, "readdress", ann.id, "approved", meant),
+      entry(5, "cut", cy.id, "cut", meant),
+    ]
+  })
+}
+
+test "only the installer or the shop mends an address, to a valid new one, at the latest revision" {
+  with_low_rule(shop => {
+    Shop { ann, bo, sue, .. } = shop
+    id = ann.submit(window_at("1 Elm Sr", :tempered))
+    path = "/orders/{id}/readdress"
+    expect refusal(sue.readdress(id, "1 Elm St")) == "403 wrong_role"
+    hidden = bo.readdress(id, "1 Elm St")
+    missing = bo.client.post("/orders/missing/readdress", address_body(1, "1 Elm St"))
+    expect hidden.status() == 404 and hidden.body == missing.body
+
+    for body in [
+      address_body(1, ""),
+      address_body(1, " "),
+      address_body(1, "a".repeat(501)),
+      `{"revision":1,"address":"1 Elm St","sill_mm":900}`,
+      `{"revision":1}`,
+      `{"address":"1 Elm St"}`,
+    ] {
+      expect ann.client.post(path, body).status() == 400
+    }
+
+    for address in ["1 Elm St", "1 Elm Sr"] {
+      expect refusal(ann.client.post(path, address_body(2, address))) == "409 stale_revision"
+    }
+
+    expect refusal(ann.readdress(id, "1 Elm Sr")) == "409 unchanged"
+    expect ann.history(id).size == 1
+  })
+}
+
+test "an address is taken just as it's sent, and mending it is no survey" {
+  with_low_rule(shop => {
+    Shop { ann, sue, cy, .. } = shop
+    id = ann.submit(window_at("1 Elm Sr", :tempered))
+    address: Text = each("1 elm sr", " 1 Elm Sr ", "1  Elm Sr", "🪟".repeat(500))
+    mended = owner().post("/orders/{id}/readdress", address_body(1, address))
+    expect address_in(mended) == address and mended.int_at("revision") == 2
+    expect mended.text_at("stage") == "submitted" and not mended.body.contains("surveyor")
+    expect measurers_in(mended) == [ann.id, ann.id]
+
+    expect refusal(cy.step(id, "approve")) == "409 not_surveyed"
+    path = "/orders/{id}/confirm"
+    expect refusal(sue.client.post(path, `{"revision":1}`)) == "409 stale_revision"
+    expect sue.client.post(path, `{"revision":2}`).status() == 200
+  })
+}
+
+// Sue corrects Ann's width of 800 to 810 at "1 Elm Sr", and Cy cuts it in annealed glass.
+fn cut_at_wrong_address(shop: Shop) -> Text {
+  id = shop.ann.submit(window_at("1 Elm Sr", :annealed))
+  expect shop.sue.correct(id, window_at("1 Elm Sr", :annealed, 810).opening).status() == 200
+  for step in ["approve", "cut"] { expect shop.cy.step(id, step).status() == 200 }
+  id
+}
+
+test "mending a cut order's address keeps its pane, debits nobody and moves no blame" {
+  with_low_rule(shop => {
+    Shop { ann, bo, sue, cy } = shop
+    id = cut_at_wrong_address(shop)
+    cut = ann.order(id)
+    wait(3h)
+    expect cy.readdress(id, "1 Elm St").body
+      == cut.body.replace("1 Elm Sr", "1 Elm St").replace(`"revision":4`, `"revision":5`)
+    for payer in [ann.id, bo.id, sue.id, cy.id, "shop"] { expect total_of(payer) == "0.00" }
+
+    remade = cy.remake(id, window_at("1 Elm St", :annealed, 830), size(810))
+    expect remade.text_at("debit.cause") == "mismeasured" and total_of(sue.id) == "58.32"
+  })
+}
+
+test "a remade order keeps its address, even when its replacement's is mended" {
+  with_low_rule(shop => {
+    Shop { ann, cy, .. } = shop
+    id = cut_at_wrong_address(shop)
+    _ = cy.readdress(id, "1 Elm St")
+    remade = cy.remake(id, window_at("1 Elm St", :annealed, 830), size(810))
+    path = "/orders/{id}/readdress"
+    for address in ["1A Elm St", "1 Elm St"] {
+      expect refusal(ann.client.post(path, address_body(5, address))) == "409 stale_revision"
+      expect refusal(ann.client.post(path, address_body(6, address))) == "409 already_remade"
+    }
+
+    replacement_id = remade.text_at("replacement.id")
+    mended = ann.readdress(replacement_id, "1A Elm St")
+    expect address_in(mended) == "1A Elm St" and measurers_in(mended) == ["shop", ann.id]
+    expect ann.history(replacement_id).map(it => it.step) == ["replace", "readdress"]
+    expect address_in(ann.order(id)) == "1 Elm St"
+    expect cy.client.get("/debits/{id}").body == remade.json_at("debit")
+  })
+}
+
+test "an order that's waiting for a trim keeps its pane when its address is mended" {
+  with_low_rule(shop => {
+    Shop { ann, sue, cy, .. } = shop
+    id = shop.cut_order(window_at("1 Elm Sr", :laminated))
+    _ = ann.amend(id, window_at("1 Elm Sr", :laminated, 790))
+    _ = sue.step(id, "confirm")
+    mended = ann.readdress(id, "1 Elm St")
+    expect mended.int_at("revision") == 7 and mended.text_at("stage") == "surveyed"
+    expect mended.json_at("pane.size") == json.encode(size(800))
+
+    _ = cy.step(id, "approve")
+    expect cy.step(id, "cut").json_at("pane.size") == json.encode(size(790))
+  })
+}
+
+test "amending or correcting only the address still withdraws what was agreed" {
+  with_low_rule(shop => {
+    Shop { ann, sue, .. } = shop
+    (typed, meant) = (window_at("1 Elm Sr", :laminated), window_at("1 Elm St", :laminated))
+    (amended_id, corrected_id) = (shop.approved_order(typed), shop.approved_order(typed))
+
+    // The second time there's nothing left to withdraw, and each step still has its own name.
+    for details in [meant, typed] {
+      amended = ann.amend(amended_id, details)
+      expect amended.text_at("stage") == "submitted" and not amended.body.contains("surveyor")
+      expect ann.history(amended_id).last()?.step == "amend"
+      expect sue.correct(corrected_id, details.opening).text_at("stage") == "surveyed"
+      expect ann.history(corrected_id).last()?.step == "correct"
+    }
+  })
+}
+
+test "a tempered unit's address can be mended until it's cut, and is then frozen" {
+  with_low_rule(shop => {
+    Shop { ann, cy, .. } = shop
+    id = shop.approved_order(window_at("1 Elm Sr", :tempered))
+    expect ann.readdress(id, "1 Elm St").text_at("stage") == "approved"
+    cut = cy.step(id, "cut")
+    for client in [ann.client, cy.client, owner()] {
+      expect refusal(client.post("/orders/{id}/readdress", address_body(5, "1A Elm St")))
+        == "409 frozen"
+    }
+
+    expect refusal(ann.readdress(id, "1 Elm St")) == "409 unchanged"
+    expect ann.order(id).body == cut.body
+
+    _ = cy.remake(id, window_at("1 Elm St", :tempered), size(790))
+    expect refusal(ann.readdress(id, "1A Elm St")) == "409 already_remade"
+  })
+}
+
+test "a new hazard rule doesn't stop an address from being mended, and still stops the cut" {
+  with_low_rule(shop => {
+    typed = window_at("1 Elm Sr", :annealed)
+    (approved_id, cut_id) = (shop.approved_order(typed), shop.cut_order(typed))
+    _ = shop.cy.set_rules(`[{"name":"low","max_sill_mm":900}]`)
+    expect shop.ann.readdress(approved_id, "1 Elm St").text_at("stage") == "approved"
+    expect shop.ann.readdress(cut_id, "1 Elm St").text_at("stage") == "cut"
+    expect refusal(shop.cy.step(approved_id, "cut")) == "409 needs_safety_glass"
+  })
+}
+
 // `simulate(only: [], …)` runs many times with no faults, in different orders of the server's
 // tasks.
 test "when several staff order the same remake at once, it's debited once" {
@@ -1085,6 +1275,7 @@ fn set_up_installer(name: Str) -> Customer {
   id = installer.submit(details)
   _ = sue.correct(id, wider.opening)
   _ = installer.amend(id, details)
+  expect installer.readdress(id, "{name}'s yard").status() == 200
 
   // The test can't make up a step's revision, so it needs a working one with each choice in it.
   for setting in Setting.all {
@@ -1106,7 +1297,7 @@ fn set_up_installer(name: Str) -> Customer {
       "/disputes",
       "/debits/:id/ruling",
       "PUT /hazard-rules",
-      "POST /orders/:id/* except /orders/:id/amend",
+      "POST /orders/:id/* except /orders/:id/amend /orders/:id/readdress",
     ],
   }
 }
@@ -1168,6 +1359,7 @@ test "one installer can't tell that another has an order or a debit" {
     _ = shop.cy.set_rules(door_rule)
     id = shop.bo.submit(window_of(:annealed))
     expect shop.bo.amend(id, window_of(:laminated)).status() == 200
+    expect shop.bo.readdress(id, "2 Oak St").status() == 200
     expect shop.bo.client.post("/debits/{id}/ruling", pass_body("shop")).status() == 403
     _ = worlds.secretly(
       owner: shop.ann.client,
@@ -1188,6 +1380,7 @@ test "an installer's pages and cursors don't depend on another's orders, debits 
     for_bo = Shop { ..shop, ann: bo }
     open_id = bo.order(for_bo.debit_ann()).text_at("replaced_by")
     expect bo.amend(open_id, window_of(:laminated)).status() == 200
+    expect bo.readdress(open_id, "2 Oak St").status() == 200
     expect bo.client.post("/debits/{open_id}/ruling", pass_body("shop")).status() == 403
     _ = worlds.secretly(
       owner: ann.client,

@@ -3,7 +3,7 @@ import json { Json }
 import server/store
 import ./glass { Glass }
 import ./hazard { HazardRules }
-import ./opening { Dimensions, Opening }
+import ./opening { Address, Dimensions, Opening }
 import ./person { Party }
 import ./refusal { Refusal }
 
@@ -87,6 +87,15 @@ pub fn Order.named(self) -> List<Text> {
 pub fn Order.amend(edit self, details: Details, by: Party) {
   @check_change(details)
   @revise(details, by)
+}
+
+// Mends a mistyped address. It's still the same opening, so nothing is withdrawn. The address is
+// one of the details, and so is frozen with them.
+pub fn Order.readdress(edit self, address: Address) {
+  if @stage is :remade { fail Refusal.already_remade }
+  if address == @details.opening.location.address { fail Refusal.unchanged }
+  if @pane?.glass == :tempered { fail Refusal.frozen }
+  @details.opening.location.address = address
 }
 
 // Each side stays the responsibility of whoever supplied it.

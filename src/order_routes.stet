@@ -4,7 +4,7 @@ import server/http { Request, Response, SignedIn }
 import server/verbs { Verbs }
 import ./order { Details }
 import ./order_reads { EntryReply, OrderReply, WantedOrders }
-import ./order_writes { Amendment, Correction, RemakeRequest, Seen }
+import ./order_writes { Amendment, Correction, NewAddress, RemakeRequest, Seen }
 import ./paging { Page, Wanted }
 import ./state { database }
 
@@ -14,6 +14,7 @@ pub fn add_routes(edit router: http.Router<Text>) {
   router.read("GET /orders/:id/history", list_history)
   router.write("POST /orders", submit)
   router.write("POST /orders/:id/amend", amend)
+  router.write("POST /orders/:id/readdress", readdress)
   router.write("POST /orders/:id/confirm", confirm)
   router.write("POST /orders/:id/correct", correct)
   router.write("POST /orders/:id/approve", approve)
@@ -47,6 +48,12 @@ fn submit(caller: SignedIn<Text>, request: Request, details: Details) -> Respons
 fn amend(caller: SignedIn<Text>, request: Request, id: Str, body: Amendment) -> Response {
   database.write(request, caller, (state, tx) => {
     http.json_of(200, order_writes.amend(edit state, tx, id, body))
+  })
+}
+
+fn readdress(caller: SignedIn<Text>, request: Request, id: Str, body: NewAddress) -> Response {
+  database.write(request, caller, (state, tx) => {
+    http.json_of(200, order_writes.readdress(edit state, tx, id, body))
   })
 }
 

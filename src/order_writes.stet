@@ -12,7 +12,7 @@ import ./debit
 import ./debit_reads { DebitReply }
 import ./hazard
 import ./history { Step }
-import ./opening { Dimensions, Opening }
+import ./opening { Address, Dimensions, Opening }
 import ./order { Details, Order }
 import ./order_reads { OrderReply, reply_for }
 import ./person { Actor, Role }
@@ -39,6 +39,7 @@ pub fn submit(edit state: State, edit tx: Tx, details: Details) -> OrderReply {
 
 pub data Seen is Json { revision: Int }
 pub data Amendment is Json { revision: Int, details: Details }
+pub data NewAddress is Json { revision: Int, address: Address }
 pub data Correction is Json { revision: Int, opening: Opening }
 
 pub fn amend(edit state: State, tx: Tx, id: Str, body: Amendment) -> OrderReply {
@@ -61,6 +62,11 @@ pub fn amend(edit state: State, tx: Tx, id: Str, body: Amendment) -> OrderReply 
     :amend,
     it => it.amend(body.details, actor.party()),
   )
+}
+
+pub fn readdress(edit state: State, tx: Tx, id: Str, body: NewAddress) -> OrderReply {
+  actor = access.writer(tx, :readdress)
+  take_step(edit state, tx, actor, id, body.revision, :readdress, it => it.readdress(body.address))
 }
 
 pub fn confirm(edit state: State, tx: Tx, id: Str, body: Seen) -> OrderReply {

@@ -8,7 +8,7 @@ import ./dispute { Dispute }
 import ./dispute_writes { Decision, Objection }
 import ./order { Details, Order }
 import ./order_reads { OrderReply }
-import ./order_writes { Amendment, Correction, RemakeReply, RemakeRequest, Seen }
+import ./order_writes { Amendment, Correction, NewAddress, RemakeReply, RemakeRequest, Seen }
 import ./person { Role }
 import ./state { State }
 
@@ -16,6 +16,7 @@ import ./state { State }
 pub type Write =
   | submit(Details)
   | amend(Text, Amendment)
+  | readdress(Text, NewAddress)
   | confirm(Text, Seen)
   | correct(Text, Correction)
   | approve(Text, Seen)
@@ -30,6 +31,7 @@ fn reply_to(edit state: State, edit tx: Tx, write: Write) -> Outcome {
   match write {
     :submit(details) => :order(order_writes.submit(edit state, edit tx, details))
     :amend(id, body) => :order(order_writes.amend(edit state, tx, id, body))
+    :readdress(id, body) => :order(order_writes.readdress(edit state, tx, id, body))
     :confirm(id, body) => :order(order_writes.confirm(edit state, tx, id, body))
     :correct(id, body) => :order(order_writes.correct(edit state, tx, id, body))
     :approve(id, body) => :order(order_writes.approve(edit state, tx, id, body))

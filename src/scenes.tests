@@ -79,6 +79,14 @@ pub fn Hired.amend(self, id: Str, details: Details) -> Reply {
   @client.post("/orders/{id}/amend", seen(id).put("details", details).finish())
 }
 
+pub fn address_body(revision: Int, address: Str) -> Text {
+  json.object().put("revision", revision).put("address", address).finish()
+}
+
+pub fn Hired.readdress(self, id: Str, address: Str) -> Reply {
+  @client.post("/orders/{id}/readdress", seen(id).put("address", address).finish())
+}
+
 pub fn Hired.correct(self, id: Str, opening: Opening) -> Reply {
   @client.post("/orders/{id}/correct", seen(id).put("opening", opening).finish())
 }
