@@ -1042,6 +1042,30 @@ test "when a cut races with an amendment and a correction, just one is taken" {
   })
 }
 
+test "when two mended addresses race with a tempered unit's cut, just one is taken" {
+  with_server(() => {
+    shop = open_shop()
+    id = shop.approved_order(window_at("1 Elm Sr", :tempered))
+    calls = [
+      (shop.cy, "cut", seen(id).finish()),
+      (shop.ann, "readdress", address_body(3, "1 Elm St")),
+      (hire("di", "staff"), "readdress", address_body(3, "1A Elm St")),
+    ]
+    statuses = simulate(only: [], () => {
+      tasks.map(calls, ((who, step, body)) => who.client.post("/orders/{id}/{step}", body).status())
+    })
+
+    expect statuses.sorted() == [200, 409, 409]
+
+    winner = statuses.find(200) else panic("one was taken")
+    shown = shop.ann.order(id)
+    expect shown.text_at("stage") == ["cut", "approved", "approved"][winner]
+    expect address_in(shown) == ["1 Elm Sr", "1 Elm St", "1A Elm St"][winner]
+    expect shop.ann.history(id).map(it => it.step)
+      == ["submit", "confirm", "approve", calls[winner].1]
+  })
+}
+
 test "when rulings on one dispute race, just one is taken" {
   with_server(() => {
     shop = open_shop()
@@ -1132,6 +1156,23 @@ test "whatever fails, a debit that's being passed is in one account, and a retry
   })
 }
 
+test "whatever fails, a mended address is saved with its entry, and a retry doesn't repeat it" {
+  set_time_limit(120s)
+  with_server(() => {
+    ann = hire("ann", "installer")
+    id = ann.submit(window_at("1 Elm Sr", :annealed))
+    (client, body) = (ann.client.with_header("idempotency-key", "k"), address_body(1, "1 Elm St"))
+    reply = simulate(() => client.post("/orders/{id}/readdress", body))
+
+    is_mended = address_in(ann.order(id)) == "1 Elm St"
+    if reply.end is :status(200) { expect is_mended }
+    expect ann.history(id).size == if is_mended { 2 } else { 1 }
+
+    expect address_in(client.post("/orders/{id}/readdress", body)) == "1 Elm St"
+    expect ann.history(id).map(it => it.step) == ["submit", "readdress"]
+  })
+}
+
 // The program saved this when a size had one measurer and the hazard rules had no revision. It has
 // `door_rule`, and two orders as in `cut_with_corrected_width`. The first was remade at 810 x 1250.
 const old_data = embed "../test/old_data/"
@@ -1213,6 +1254,19 @@ test "an order that was saved without a history begins with one entry, which the
       earlier,
       entry(3, "amend", ann.id, "submitted", window_of(:annealed, 820)),
       entry(4, "amend", ann.id, "submitted", window_of(:annealed, 830)),
+    ]
+  })
+}
+
+test "an order that was saved without a history keeps its old address there when it's mended" {
+  with_data(before_histories, () => {
+    (ann, id) = (rehire("ann", old_ann_id), old_corrected_id)
+    expect ann.readdress(id, "1A Elm St").text_at("surveyor") == old_sue_id
+    kill()
+    start([])
+    expect ann.history(id) == [
+      entry(2, "earlier", none, "surveyed", window_at("1 Elm St", :annealed, 810)),
+      entry(3, "readdress", ann.id, "surveyed", window_at("1A Elm St", :annealed, 810)),
     ]
   })
 }
@@ -1334,6 +1388,7 @@ fn set_up_every_role(name: Str) -> Customer {
     (sue, "confirm", json.object()),
     (sue, "correct", json.object().put("opening", window(1010))),
     (cy, "approve", json.object()),
+    (ann, "readdress", json.object().put("address", "2 Oak St")),
     (cy, "cut", json.object()),
     (
       cy,
@@ -1433,19 +1488,20 @@ test "each list has all of its rows, in order, across its pages" {
   })
 }
 
-fn opening_of(sides: Sides, is_door: Bool) -> Opening {
-  Opening { ..window(sides[0].mm, sides[1].mm), kind: if is_door { :door } else { :window } }
-}
-
 fn details_of(wish: Wish) -> Details {
-  Details { opening: opening_of(wish.sides, wish.is_door), glass: wish.glass }
+  var details = window_of(wish.glass, wish.sides[0].mm, wish.sides[1].mm)
+  if wish.is_door { details.opening.kind = :door }
+  at_address(wish.street.name, details)
 }
 
-fn send(shop: Shop, id: Str, step: Step) -> Reply {
+fn send(shop: Shop, id: Str, ordered: Wish, step: Step) -> Reply {
   match step {
     :installer_amends(wish) => shop.ann.amend(id, details_of(wish))
     :shop_amends(wish) => shop.cy.amend(id, details_of(wish))
-    :correct(sides, is_door) => shop.sue.correct(id, opening_of(sides, is_door))
+    :installer_readdresses(street) => shop.ann.readdress(id, street.name)
+    :shop_readdresses(street) => shop.cy.readdress(id, street.name)
+    :correct(sides, is_door) =>
+      shop.sue.correct(id, details_of(Wish { ..ordered, sides, is_door }).opening)
     :confirm => shop.sue.step(id, "confirm")
     :approve => shop.cy.step(id, "approve")
     :cut => shop.cy.step(id, "cut")
@@ -1533,7 +1589,7 @@ test "the server agrees with a plain model" (
       }
 
       for step in steps {
-        reply = send(shop, id, step)
+        reply = send(shop, id, expected.wish, step)
         success = if step is :remake(_, _, _) { 201 } else { 200 }
         expect reply.status() == if expected.apply(step) { success } else { 409 }
         if reply.status() == 201 { id = reply.text_at("replacement.id") }

@@ -15,11 +15,15 @@ pub table Length | mm: Int {
 pub type Sides = [Length; 2]  // the width and the height
 const both_sides = [0, 1]
 
-pub data Wish { sides: Sides, is_door: Bool, glass: Glass }
+pub type Street = elm | oak
+
+pub data Wish { sides: Sides, is_door: Bool, street: Street, glass: Glass }
 
 pub type Step =
   | installer_amends(Wish)
   | shop_amends(Wish)
+  | installer_readdresses(Street)
+  | shop_readdresses(Street)
   | correct(Sides, Bool)
   | confirm
   | approve
@@ -68,7 +72,12 @@ pub fn Owed.apply(edit self, appeal: Appeal) -> Bool {
 
 // It follows the latest order, and starts with one that Ann has just submitted.
 pub type Model {
-  pub readonly wish: Wish = Wish { sides: [:middle, :middle], is_door: false, glass: :annealed },
+  pub readonly wish: Wish = Wish {
+    sides: [:middle, :middle],
+    is_door: false,
+    street: :elm,
+    glass: :annealed,
+  },
   pub readonly measurers: List<Text> = ["ann", "ann"],
   pub readonly pane: CutPane? = none,
   pub readonly debits: List<Owed> = [],           // one for each order but the latest
@@ -109,6 +118,8 @@ pub fn Model.apply(edit self, step: Step) -> Bool {
   match step {
     :installer_amends(_) => @note("amend", "ann")
     :shop_amends(_) => @note("amend", "cy")
+    :installer_readdresses(_) => @note("readdress", "ann")
+    :shop_readdresses(_) => @note("readdress", "cy")
     :correct(_, _) => @note("correct", "sue")
     :confirm => @note("confirm", "sue")
     :approve => @note("approve", "cy")
@@ -130,6 +141,10 @@ fn Model.attempt(edit self, step: Step) -> Bool {
   match step {
     :installer_amends(wish) => return @change(wish, "ann")
     :shop_amends(wish) => return @change(wish, "shop")
+    :installer_readdresses(street) | :shop_readdresses(street) => {
+      if street == @wish.street or @pane?.wish.glass == :tempered { return false }
+      @wish.street = street
+    }
     :correct(sides, is_door) if @may_become(Wish { ..@wish, sides, is_door }) => {
       @become(Wish { ..@wish, sides, is_door }, "sue")
       @is_surveyed = true
@@ -172,7 +187,10 @@ fn Model.become(edit self, wish: Wish, by: Str) {
     if wish.sides[side] != @wish.sides[side] { @measurers[side] = by }
   }
 
-  if wish.sides != @wish.sides or wish.is_door != @wish.is_door { @is_surveyed = false }
+  if wish.sides != @wish.sides or wish.is_door != @wish.is_door or wish.street != @wish.street {
+    @is_surveyed = false
+  }
+
   @is_approved = false
   @is_cut = false
   @wish = wish
@@ -183,7 +201,7 @@ fn Model.remake(edit self, wish: Wish, measured: Sides, was_altered: Bool) -> Bo
   gaps = both_sides.map(side => (measured[side].mm - wish.sides[side].mm).abs())
   fits = gaps.all(gap => gap <= 5)
   is_changed = wish.glass != made.glass
-    or (made.glass is :tempered and wish.is_door != made.is_door)
+    or (made.glass is :tempered and (wish.is_door != made.is_door or wish.street != made.street))
     or (was_altered and wish.sides != made.sides)
   if fits and not is_changed { return false }
 

@@ -99,6 +99,12 @@ with Server() as server:
     server.call(installer, "POST", f"{debit}/dispute", {"reason": "🪟" * 2_000})
     server.call(OWNER, "POST", f"{debit}/ruling", {"ruling": "passed", "to": surveyor_id})
 
+    # An installer who is at the limit on waiting orders can still mend an address.
+    ids.append(submit(None))
+    server.call(installer, "POST", "/orders", details(20_000), 409)
+    mended = {"revision": 1, "address": "🚪" * 500}
+    server.call(installer, "POST", f"/orders/{ids[2]}/readdress", mended)
+
 # The first server was killed, so this one has only what reached the disk.
 with Server() as server:
     assert [item["id"] for item in server.list(installer, "/orders") if "replaces" not in item] == sorted(ids)
@@ -106,6 +112,8 @@ with Server() as server:
     assert [entry["revision"] for entry in history] == list(range(1, AMENDED + 5))
     assert server.call(surveyor, "GET", f"/accounts/{surveyor_id}")["total"] == amount
     assert server.call(installer, "GET", f"/accounts/{payer}")["total"] == 56_000
+    shown = server.call(installer, "GET", f"/orders/{ids[2]}")
+    assert shown["details"]["opening"]["location"]["address"] == mended["address"]
     assert server.call(OWNER, "GET", "/disputes")["items"][0]["id"] == ids[0]
 
     server.process.terminate()
