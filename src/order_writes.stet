@@ -12,7 +12,7 @@ import ./debit
 import ./debit_reads { DebitReply }
 import ./hazard
 import ./history { Step }
-import ./opening { Address, Dimensions, Opening }
+import ./opening { Address, Dimensions, Location, Opening }
 import ./order { Details, Order }
 import ./order_reads { OrderReply, reply_for }
 import ./person { Actor, Role }
@@ -50,6 +50,7 @@ pub fn amend(edit state: State, tx: Tx, id: Str, body: Amendment) -> OrderReply 
       and may_become(was, body.details))
   claim if succeeds {
     stepped(old state, state, id, result)?.details == body.details
+      and state.histories.row((id, result.revision))?.step == :amend
   }
 
   actor = access.writer(tx, :amend)
@@ -65,6 +66,27 @@ pub fn amend(edit state: State, tx: Tx, id: Str, body: Amendment) -> OrderReply 
 }
 
 pub fn readdress(edit state: State, tx: Tx, id: Str, body: NewAddress) -> OrderReply {
+  claim never panics except [Role.of_rank, next_revision, store.panic_key_has_wrong_type]
+  claim succeeds
+    == (at_revision(old state, id, body.revision) is some(was)
+      and (is_shop(tx) or (tx.role == Role.installer.rank and was.installer == tx.user_id))
+      and was.stage is not :remade
+      and was.pane?.glass != :tempered
+      and was.details.opening.location.address != body.address)
+  claim if succeeds {
+    (old state).orders.row(id) is some(was)
+      and stepped(old state, state, id, result) == readdressed(was, body.address, result.revision)
+      and result.revision == was.revision + 1
+      and state.histories.row((id, result.revision))?.step == :readdress
+  }
+
+  // Nobody is debited, or comes to answer for a measurement.
+  claim identical(state.debits, (old state).debits)
+  claim every any_id: Text {
+    state.orders.row(any_id)?.measurers == (old state).orders.row(any_id)?.measurers
+      and state.orders.row(any_id)?.pane == (old state).orders.row(any_id)?.pane
+  }
+
   actor = access.writer(tx, :readdress)
   take_step(edit state, tx, actor, id, body.revision, :readdress, it => it.readdress(body.address))
 }
@@ -279,6 +301,12 @@ spec fn may_become(order: Order, details: Details) -> Bool {
     and details.glass == pane.glass
     and details.opening.size.width_mm <= pane.size.width_mm
     and details.opening.size.height_mm <= pane.size.height_mm
+}
+
+spec fn readdressed(order: Order, address: Address, revision: Int) -> Order {
+  Details { opening, glass } = order.details
+  location = Location { ..opening.location, address }
+  Order { ..order, details: Details { opening: Opening { ..opening, location }, glass }, revision }
 }
 
 spec fn is_safe(state: State, details: Details) -> Bool {
