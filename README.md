@@ -43,6 +43,7 @@ It listens on `HOST` and `PORT` (127.0.0.1:8080), and keeps its data in the fold
 | `GET /orders?stage=`, `/orders/:id` | everyone | |
 | `GET /orders/:id/history` | whoever may see the order | |
 | `POST /orders/:id/amend` | its installer, the shop | `revision`, `details` |
+| `POST /orders/:id/readdress` | its installer, the shop | `revision`, `address` |
 | `POST /orders/:id/confirm` | surveyor | `revision` |
 | `POST /orders/:id/correct` | surveyor | `revision`, `opening` |
 | `POST /orders/:id/approve`, `/cut` | the shop | `revision` |
@@ -54,7 +55,7 @@ It listens on `HOST` and `PORT` (127.0.0.1:8080), and keeps its data in the fold
 | `POST /debits/:id/ruling` | owner | `ruling`: upheld, waived or passed. Only passed has `to`, a person's id or `shop` |
 | `GET /healthz` | no token needed | |
 
-- An opening's `kind` is window or door. Its `setting` is ordinary, bathroom, stairway, balcony, poolside or overhead. Its `size` is that of the glass that it takes, at 1 to 20,000 mm a side. `sill_mm` is the glass's height above the floor, and `door_distance_mm` is how far it is from the nearest door.
+- An opening's `kind` is window or door. Its `setting` is ordinary, bathroom, stairway, balcony, poolside or overhead. Its `address` has up to 500 characters, and can't be blank. Its `size` is that of the glass that it takes, at 1 to 20,000 mm a side. `sill_mm` is the glass's height above the floor, and `door_distance_mm` is how far it is from the nearest door.
 - Each step names the `revision` that its sender looked at, and is refused if the order has changed since. So record a cut just before making it.
 - The hazard rules have a `revision` too, which `GET` and `PUT` show beside `rules`. A `PUT` names the one that its sender looked at, or 0 while `GET` still gets 404. Any but the latest gets 409 `stale_revision`. Each list that's accepted raises it by one, even if it's the same list. Rules that were saved without a revision have revision 1.
 - A list takes `limit` (up to 200) and `from`, which is the previous page's `next`.
@@ -63,13 +64,15 @@ It listens on `HOST` and `PORT` (127.0.0.1:8080), and keeps its data in the fold
 - An installer may have 10,000 orders waiting for a survey, and the shop 100 hazard rules.
 
 ## The shop's rules
-**Stages.** An order is `submitted`, `surveyed`, `approved`, `cut`, and perhaps `remade`. Any change withdraws its approval, and a change to the opening by anyone but a surveyor needs a new survey.
+**Stages.** An order is `submitted`, `surveyed`, `approved`, `cut`, and perhaps `remade`. An amendment or a correction withdraws its approval, and an amendment to the opening needs a new survey, even if only the address differs.
+
+**Mending an address.** `readdress` is for a slip in the address of the same opening. The order takes the address just as it was sent, and keeps its stage, surveyor, measurers and pane. An order that it replaces isn't touched. It gets the first 409 that applies: `stale_revision`, `already_remade`, `unchanged` for the very same address, or `frozen` for a cut tempered unit.
 
 **Measurers.** Width and height are two measurements. An order's `width_measurer` and `height_measurer` are each whoever last supplied a different figure for that side. Repeating or confirming a figure changes nothing. Its `pane` takes both of them when it's first cut, and at a later cut only that of a side that's cut to another length. An order or a pane that was saved with a single `measurer` has that one for both sides.
 
 **Hazard zones.** A rule has a `name`, and any of `kind`, `setting`, `max_sill_mm`, `max_door_distance_mm` and `min_area_cm2`. An opening is in a hazard zone if it meets all of the conditions of any one rule. Limits are inclusive, and a door is always at a door. Such an opening needs tempered or laminated glass, both to be approved and to be cut. Nothing is approved until the shop has supplied its rules.
 
-**After cutting.** A tempered unit's order is frozen. An annealed or laminated one can still be changed, in the same glass and to no larger a size, and then goes through its stages again to be trimmed. Anything else means a remake.
+**After cutting.** A tempered unit's order is frozen, including its address. An annealed or laminated one can still be changed, in the same glass and to no larger a size, and then goes through its stages again to be trimmed. Anything else means a remake.
 
 **Remakes.** Staff measure the pane, and give the details that are needed now, with the opening's real size. That closes the order, opens a replacement that has to be approved in its turn, and makes one debit. A pane fits if each side is within 5 mm of the opening's.
 
@@ -83,7 +86,7 @@ It listens on `HOST` and `PORT` (127.0.0.1:8080), and keeps its data in the fold
 
 If a side of the replacement is new, the shop is that side's measurer until someone changes it.
 
-**Histories.** An order's history has an entry for each revision, oldest first, with `revision`, `step`, `by`, `at`, and the order's `stage` and `details` just after that step. A `step` is submit, amend, confirm, correct, approve, cut or remake, and a replacement's history begins with replace. `by` is a person's id, or `owner`. An order that was saved before histories were kept begins with an `earlier` entry, which shows it as it was saved, and has no `by` or `at`.
+**Histories.** An order's history has an entry for each revision, oldest first, with `revision`, `step`, `by`, `at`, and the order's `stage` and `details` just after that step. A `step` is submit, amend, readdress, confirm, correct, approve, cut or remake, and a replacement's history begins with replace. `by` is a person's id, or `owner`. An order that was saved before histories were kept begins with an `earlier` entry, which shows it as it was saved, and has no `by` or `at`.
 
 **Prices.** A square meter costs 60.00 in annealed glass, 120.00 in tempered and 140.00 in laminated, rounded up to a cent for each pane. A debit is the price of the wasted pane.
 
@@ -97,6 +100,7 @@ The present payer gets 409 `already_payer`, and any other id `not_involved`. A d
 
 ## Limits
 - A `change` is always debited to the installer, who can dispute it. The service can't tell a slip, even the shop's or a surveyor's, from a customer's change of mind, so the owner judges that from the history.
+- A cut tempered unit's address can't be mended. That's the open question in NOTES.md.
 - A broken or lost pane that fitted isn't remade. The installer submits a new order.
 - A surveyor of an order that was saved before histories were kept is known only if it or its pane still named them then.
 - Histories are kept in memory with the rest of the data, and nothing limits their length.
@@ -104,20 +108,22 @@ The present payer gets 409 `already_payer`, and any other id `not_involved`. A d
 ## What's proved
 These are proved for every route, and also checked before each change is saved. The proofs take the store and sign-in on trust.
 - An opening in a hazard zone, by the rules at that moment, is never approved or cut without safety glass. No change to an order alters those rules.
-- Only the shop approves an order, and only if a surveyor has checked that very opening. Only the shop records a cut, and only to the details that were approved, with who recorded it and when.
+- Only the shop approves an order, and only if a surveyor has checked that very opening. Only the shop records a cut, and only to the details that were approved, with who recorded it and when. In both, the address may have been mended since.
 - Once a tempered unit is cut, its order's details never change.
 - Once any pane is cut, its order can't ask for a larger size or another kind of glass, and it's never cut again to one. This proof assumes that the data was saved by this program.
 - On an order, a side's measurer changes just when that side's figure does, to whoever changed it. A pane takes its order's measurer for a side when it's first cut or that side is trimmed, and at no other time.
 - An order is remade at most once. The same change saves its replacement and exactly one debit, which is never removed, and changes only in its payer and its passes.
 - A debit records the size that its pane was cut to, and the replacement's size as the opening's. Its cause and its first payer follow from those and the measured pane, as in the table above, so a pane that fits is debited only for one of the changes in that table's first row. Its amount is the wasted pane's price.
 - A debit moves only by the owner's ruling on an open dispute, and only to someone else who's listed above. That removes the dispute, and adds one true record to its passes. Nobody disputes a debit twice. Here a surveyor took part in an order if it or its pane names them or ever did. A surveyor's step always puts their name on the order, and a name that's taken off is always kept.
-- Each change to an order adds one entry to its history, at the next revision, with the true step, person, time, stage and details. Nothing else is added, but for a true `earlier` entry where one is missing.
+- Each change to an order adds one entry to its history, at the next revision, with the true step, person, time, stage and details. Nothing else is added, but for a true `earlier` entry where one is missing. On an order with no survey, this lets a change of only the address be either `amend` or `readdress`.
+- A step that's recorded as `readdress` changes nothing in its order but the address and the revision, and doesn't debit it.
 - No entry is ever changed or removed. This proof assumes that the data was saved by this program.
 - Each change to an order raises its revision, and each change to the hazard rules raises theirs by one. No order or person is removed, and nobody's role changes.
 - Only an installer submits an order, and no installer changes another's. A surveyor changes an order only by surveying it, and never its glass. Only the shop sets hazard rules, only a debit's payer disputes it, and only the owner rules on disputes or manages people.
 
 These are proved of the function that does a route's work, for any saved data. They stop at its handler, and don't cover a route that's added later.
-- A submission, an amendment, a confirmation, a correction, an approval, a cut, a remake, a dispute or a ruling is accepted exactly when it's valid: the caller may take that step, it meets the shop's rules above, and any revision that it names is the latest. It then saves what was sent, along with the records above, changes nothing else, and replies from what it saved. A pass changes no order. The store can still refuse it, for a revoked token, the limit on waiting orders or a disk that's full or failing.
+- A submission, an amendment, a mended address, a confirmation, a correction, an approval, a cut, a remake, a dispute or a ruling is accepted exactly when it's valid: the caller may take that step, it meets the shop's rules above, and any revision that it names is the latest. It then saves what was sent, along with the records above, changes nothing else, and replies from what it saved. A pass changes no order. The store can still refuse it, for a revoked token, the limit on waiting orders or a disk that's full or failing.
+- Mending an address changes only that order's address, revision and history. It changes no debit, measurer or pane. It's always recorded as `readdress`, and an amendment as `amend`.
 - A list of hazard rules is accepted exactly when the shop sends it and names the latest revision. It's saved just as it was sent, at the next revision, and nothing else changes with it.
 - An installer is shown only their own orders, by id or in a list, and only those orders' histories. An installer or a surveyor is shown only their own debits and account, and by its id a debit that was once theirs. Only the owner is shown the list of disputes.
 - Asking by id for an order, a history, a debit or an account that one may not see gets the same 404 as if it didn't exist.
@@ -136,7 +142,7 @@ These are proved of the functions that decide them:
 ## What's only tested
 - That each handler passes on its request and sends back the answer, and that each saved field is shown in the right place.
 - That older data is read with its one measurer for both sides, its hazard rules at revision 1, and its debits with no passes.
-- Which 409 a refused step, dispute or ruling gets, and that a ruling with a missing or stray `to` gets 400.
+- Which 409 a refused step, dispute or ruling gets, and that a ruling with a missing or stray `to` gets 400, as does a bad address or a stray field beside it.
 - The price of a square meter of each glass, and that reads don't panic.
 - That a list or a history leaves nothing out and is in order, and that where its pages end, and its `next`, give nothing away.
 - Who may list people, and that replaced and revoked tokens stop working, even for a write that has already signed in.
