@@ -106,28 +106,30 @@ The present payer gets 409 `already_payer`, and any other id `not_involved`. A d
 - Histories are kept in memory with the rest of the data, and nothing limits their length.
 
 ## What's proved
-These are proved for every route, and also checked before each change is saved. The proofs take the store and sign-in on trust.
+These are proved for every route, and also checked before each change is saved. The proofs take the store and sign-in on trust, and some assume that the data was saved by this program.
 - An opening in a hazard zone, by the rules at that moment, is never approved or cut without safety glass. No change to an order alters those rules.
-- Only the shop approves an order, and only if a surveyor has checked that very opening. Only the shop records a cut, and only to the details that were approved, with who recorded it and when. In both, the address may have been mended since.
+- Only the shop approves an order, and only if a surveyor has checked its opening's kind, size and location. Only the shop records a cut, and only to the details that were approved, with who recorded it and when. The address is the exception: mending it keeps the survey and the approval, even if it then names another house.
 - Once a tempered unit is cut, its order's details never change.
-- Once any pane is cut, its order can't ask for a larger size or another kind of glass, and it's never cut again to one. This proof assumes that the data was saved by this program.
+- Once any pane is cut, its order can't ask for a larger size or another kind of glass, and no later cut changes its glass or makes it larger.
 - On an order, a side's measurer changes just when that side's figure does, to whoever changed it. A pane takes its order's measurer for a side when it's first cut or that side is trimmed, and at no other time.
 - An order is remade at most once. The same change saves its replacement and exactly one debit, which is never removed, and changes only in its payer and its passes.
 - A debit records the size that its pane was cut to, and the replacement's size as the opening's. Its cause and its first payer follow from those and the measured pane, as in the table above, so a pane that fits is debited only for one of the changes in that table's first row. Its amount is the wasted pane's price.
-- A debit moves only by the owner's ruling on an open dispute, and only to someone else who's listed above. That removes the dispute, and adds one true record to its passes. Nobody disputes a debit twice. Here a surveyor took part in an order if it or its pane names them or ever did. A surveyor's step always puts their name on the order, and a name that's taken off is always kept.
-- Each change to an order adds one entry to its history, at the next revision, with the true step, person, time, stage and details. Nothing else is added, but for a true `earlier` entry where one is missing. On an order with no survey, this lets a change of only the address be either `amend` or `readdress`.
+- A debit moves only by the owner's ruling on an open dispute, and only to someone else who's listed above. That removes the dispute, and adds one true record to its passes. Nobody disputes a debit twice.
+- A surveyor's step always puts their name on the order, and they still count as having taken part if a later step takes it off.
+- Each change to an order adds one entry to its history, at the next revision, with the true step, person, time, stage and details. Nothing else is added, but for a true `earlier` entry where one is missing. This proof doesn't tell `amend` from `readdress` when only the address of an unsurveyed order changes.
 - A step that's recorded as `readdress` changes nothing in its order but the address and the revision, and doesn't debit it.
-- No entry is ever changed or removed. This proof assumes that the data was saved by this program.
+- No entry is ever changed or removed.
 - Each change to an order raises its revision, and each change to the hazard rules raises theirs by one. No order or person is removed, and nobody's role changes.
 - Only an installer submits an order, and no installer changes another's. A surveyor changes an order only by surveying it, and never its glass. Only the shop sets hazard rules, only a debit's payer disputes it, and only the owner rules on disputes or manages people.
 
-These are proved of the function that does a route's work, for any saved data. They stop at its handler, and don't cover a route that's added later.
-- A submission, an amendment, a mended address, a confirmation, a correction, an approval, a cut, a remake, a dispute or a ruling is accepted exactly when it's valid: the caller may take that step, it meets the shop's rules above, and any revision that it names is the latest. It then saves what was sent, along with the records above, changes nothing else, and replies from what it saved. A pass changes no order. The store can still refuse it, for a revoked token, the limit on waiting orders or a disk that's full or failing.
+These are proved of the function that does a route's work, for any saved data. They don't cover reading the request or sending the reply, or a route that's added later. The store can still refuse a valid write, for a revoked token, the limit on waiting orders, full memory, or a disk that's full or failing.
+- A submission, an amendment, a mended address, a confirmation, a correction, an approval, a cut, a remake, a dispute or a ruling is accepted exactly when it's valid: the caller may take that step, it meets the shop's rules above, and any revision that it names is the latest.
+- Each of those saves what was sent, along with the records above, changes no other record, and replies from what it saved. Passing a debit on changes no order. That a survey is kept when only the glass changes, or when a replacement is for the same opening, is only tested.
 - Mending an address changes only that order's address, revision and history. It changes no debit, measurer or pane. It's always recorded as `readdress`, and an amendment as `amend`.
-- A list of hazard rules is accepted exactly when the shop sends it and names the latest revision. It's saved just as it was sent, at the next revision, and nothing else changes with it.
-- An installer is shown only their own orders, by id or in a list, and only those orders' histories. An installer or a surveyor is shown only their own debits and account, and by its id a debit that was once theirs. Only the owner is shown the list of disputes.
+- A list of hazard rules is accepted exactly when the shop sends it and names the latest revision. It's saved just as it was sent, at the next revision, and nothing else changes with it. That saving it doesn't panic is only tested.
+- An installer is shown only their own orders, by id or in a list, and only those orders' histories. An installer or a surveyor is shown only their own account, and only debits that are or once were theirs. Only the owner is shown the list of disputes.
 - Asking by id for an order, a history, a debit or an account that one may not see gets the same 404 as if it didn't exist.
-- The reply to an installer's write to an order or a dispute, even a refusal, doesn't depend on anyone else's orders, debits or disputes. That leaves out a debit that was once theirs, how long it takes, and a new order's id, which the store makes from the time and a counter.
+- The reply to an installer's write to an order or a dispute, even a refusal, doesn't depend on anyone else's orders, debits or disputes. A debit that was once theirs counts as their own. This doesn't cover how long the reply takes, or a new order's id, which the store makes from the time and a counter.
 - An account's `total` and `waived` add up to exactly that payer's debits, split by whether they were waived.
 
 These are proved of the functions that decide them:
@@ -136,13 +138,14 @@ These are proved of the functions that decide them:
 - A size that was right to within 3 mm is never blamed as mismeasured.
 - An annealed or laminated pane that fits is never debited unless its glass changes or its opening was altered.
 - If a pane doesn't fit an opening that wasn't altered, the shop is debited if it miscut. Otherwise the first payer is the pane's measurer of a side that doesn't fit, and whose figure was over 3 mm out.
-- If a pane was ordered at exactly the right size and doesn't fit, only the shop is debited at the remake. A surveyor is debited then only for a wrong figure of their own.
-- A debit is never passed to another installer or to staff, nor a wrong size to a surveyor whose sides fit.
+- If a pane was ordered at exactly the right size and doesn't fit, only the shop is debited at the remake.
+- A surveyor is a debit's first payer only for a wrong figure of their own.
+- A debit is never passed to another order's installer, or to a member of staff personally. One for a wrong size is never passed to a surveyor whose sides fit.
 
 ## What's only tested
 - That each handler passes on its request and sends back the answer, and that each saved field is shown in the right place.
 - That older data is read with its one measurer for both sides, its hazard rules at revision 1, and its debits with no passes.
-- Which 409 a refused step, dispute or ruling gets, and that a ruling with a missing or stray `to` gets 400, as does a bad address or a stray field beside it.
+- Which 409 a refused step, dispute or ruling gets, and which bodies get 400, such as a bad address, a stray field or a pass with no `to`.
 - The price of a square meter of each glass, and that reads don't panic.
 - That a list or a history leaves nothing out and is in order, and that where its pages end, and its `next`, give nothing away.
 - Who may list people, and that replaced and revoked tokens stop working, even for a write that has already signed in.
