@@ -986,6 +986,40 @@ test "a new hazard rule doesn't stop an address from being mended, and still sto
   })
 }
 
+test "glass that was trimmed off is debited so far as the opening needs it" {
+  with_server(() => {
+    shop = open_shop()
+    for (width, height, amount) in [
+      (2000, 2000, "560.00"),
+      (2500, 2000, "560.00"),
+      (1200, 1990, "336.00"),
+      (150, 2000, "56.00"),
+    ] {
+      id = shop.cut_order(window_of(:laminated, 2000, 2000))
+      shop.trim(id, window_of(:laminated, 200, 2000))
+      remade = shop.cy.remake(id, window_of(:laminated, width, height), size(200, 2000))
+      expect remade.json_at("debit.amount") == amount
+      expect remade.text_at("debit.payer") == shop.ann.id
+      expect remade.text_at("debit.cause") == "mismeasured"
+      expect remade.json_at("debit.cut_to") == json.encode(size(200, 2000))
+    }
+  })
+}
+
+test "a pane's first size outlasts two trims and a crash, and counts for a miscut too" {
+  with_server(() => {
+    shop = open_shop()
+    id = shop.cut_order(window_of(:annealed, 1000, 1500))
+    shop.trim(id, window_of(:annealed, 900, 1500))
+    kill()
+    start([])
+    shop.trim(id, window_of(:annealed, 900, 1400))
+
+    remade = shop.cy.remake(id, window_of(:annealed, 950, 1600), size(890, 1400))
+    expect remade.text_at("debit.cause") == "miscut" and total_of("shop") == "85.50"
+  })
+}
+
 // `simulate(only: [], …)` runs many times with no faults, in different orders of the server's
 // tasks.
 test "when several staff order the same remake at once, it's debited once" {

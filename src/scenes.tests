@@ -109,6 +109,13 @@ pub fn Shop.cut_order(self, details: Details) -> Text {
   id
 }
 
+// Ann amends a cut order to these details, and it goes through its stages again.
+pub fn Shop.trim(self, id: Str, details: Details) {
+  expect @ann.amend(id, details).status() == 200
+  expect @sue.step(id, "confirm").status() == 200
+  for step in ["approve", "cut"] { expect @cy.step(id, step).status() == 200 }
+}
+
 pub fn remake_body(id: Str, details: Details, measured_pane: Dimensions) -> Text {
   seen(id).put("details", details).put("measured_pane", measured_pane).finish()
 }
