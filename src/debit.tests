@@ -130,3 +130,35 @@ test "a pane that was cut well is debited only to someone whose figure doesn't f
   payer = for_remake(made, wanted, found, Moment.epoch()).payer
   expect wrong_sides.map(side => cut_to[side].by).has(payer)
 }
+
+fn middle_of(a: Side, b: Side, c: Side) -> Side { [a, b, c].sorted()[1] }
+
+// This follows the cuts by itself, and never asks the order what its pane's size was.
+test "whatever the cause, a debit prices the opening's size, between the last cut and the first" (
+  first: Dimensions,
+  trims: List<Dimensions>,
+  opening: Dimensions,
+  miscut_to: Dimensions?,
+  opening_was_altered: Bool,
+) {
+  var made = order.submit("ann", window_of(:laminated, first.width_mm, first.height_mm))
+  var last = first
+  cut_now(edit made)
+  for trim in trims {
+    last = size(min(last.width_mm, trim.width_mm), min(last.height_mm, trim.height_mm))
+    trimmed = window_of(:laminated, last.width_mm, last.height_mm)
+    if trimmed != made.details { made.amend(trimmed, :person("ann")) }
+    cut_now(edit made)
+  }
+
+  // Other glass is wanted, so even a pane that fits is remade.
+  wanted = window_of(:tempered, opening.width_mm, opening.height_mm)
+  found = Inspection { pane: miscut_to else last, opening, opening_was_altered }
+  debit = for_remake(made, wanted, found, Moment.epoch())
+  needed = size(
+    middle_of(last.width_mm, opening.width_mm, first.width_mm),
+    middle_of(last.height_mm, opening.height_mm, first.height_mm),
+  )
+  expect debit.amount == Glass.laminated.price(needed) and debit.cut_to == last
+  expect Glass.laminated.price(last) <= debit.amount <= Glass.laminated.price(first)
+}
