@@ -26,6 +26,7 @@ The owner has settled these:
 12. A debit moves only by the owner's ruling on its payer's dispute, and each person disputes it once at most. It moves only to the shop, to the remade order's installer, or to a surveyor who was involved: for `mismeasured`, the pane's measurer of a side that didn't fit, and for a `change`, one who took part in that order or in any that it replaces.
 13. Mending an address changes nothing about an order but its address, its revision and its history.
 14. Mending an address debits nobody, and makes nobody responsible for a measurement.
+15. A debit is never less than the price of its pane as last cut, nor more than its price as first cut.
 
 ## Other rules that a user would notice
 - Staff and the owner both act for the shop. A figure that either types in is the shop's responsibility, and never theirs personally.

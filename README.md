@@ -88,7 +88,7 @@ If a side of the replacement is new, the shop is that side's measurer until some
 
 **Histories.** An order's history has an entry for each revision, oldest first, with `revision`, `step`, `by`, `at`, and the order's `stage` and `details` just after that step. A `step` is submit, amend, readdress, confirm, correct, approve, cut or remake, and a replacement's history begins with replace. `by` is a person's id, or `owner`. An order that was saved before histories were kept begins with an `earlier` entry, which shows it as it was saved, and has no `by` or `at`.
 
-**Prices.** A square meter costs 60.00 in annealed glass, 120.00 in tempered and 140.00 in laminated, rounded up to a cent for each pane. A debit is the price of the wasted pane.
+**Prices.** A square meter costs 60.00 in annealed glass, 120.00 in tempered and 140.00 in laminated, rounded up to a cent for each pane. A debit is the price of the wasted pane, along with as much of what was trimmed off as the opening needs. Whatever the cause, each side is priced at the opening's length, but no shorter than the pane's last cut and no longer than its first. The debit's `cut_to` is the last cut. A pane that was saved before first cuts were kept counts as first cut at its saved size.
 
 **Disputes.** A debit's payer may dispute it, unless they have before or it's the shop's. The owner upholds it, waives it, which takes it out of the account's `total`, or passes it to one of these, whether or not their token has been revoked:
 - The shop.

@@ -29,7 +29,7 @@ pub fn Debit.pass_to(edit self, to: Party, reason: Reason, now: Moment) {
 }
 
 // Returns the debit for remaking this order to the `wanted` details. The amount is the price of the
-// pane that's wasted, so nobody pays extra because its replacement is larger or of better glass.
+// glass that's wasted, so nobody pays extra because its replacement is larger or of better glass.
 pub fn for_remake(original: Order, wanted: Details, found: Inspection, now: Moment) -> Debit {
   // A pane that doesn't fit can always be remade.
   claim if original.pane is some(cut) and blame.cause_of_misfit(cut.size, found) is not none {
@@ -72,6 +72,11 @@ pub fn for_remake(original: Order, wanted: Details, found: Inspection, now: Mome
       or (found.pane.height_mm - found.opening.height_mm).abs() > 5
   }
 
+  // Nobody pays for less glass than the pane has, or for more than was ever cut.
+  claim if succeeds and original.pane is some(cut) and cut.first_size.can_be_trimmed_to(cut.size) {
+    cut.glass.price(cut.size) <= result.amount <= cut.glass.price(cut.first_size)
+  }
+
   pane = original.pane else fail Refusal.not_cut
   misfit = blame.cause_of_misfit(pane.size, found)
   is_resized = found.opening_was_altered and found.opening != pane.size
@@ -88,11 +93,19 @@ pub fn for_remake(original: Order, wanted: Details, found: Inspection, now: Mome
 
   Debit {
     payer,
-    amount: pane.glass.price(pane.size),
+    amount: pane.glass.price(wasted_size(pane, found.opening)),
     cause,
     cut_to: pane.size,
     found,
     debited_at: now,
+  }
+}
+
+// Glass that was trimmed off is wasted only so far as the opening needs it.
+fn wasted_size(pane: Pane, opening: Dimensions) -> Dimensions {
+  Dimensions {
+    width_mm: max(pane.size.width_mm, min(opening.width_mm, pane.first_size.width_mm)),
+    height_mm: max(pane.size.height_mm, min(opening.height_mm, pane.first_size.height_mm)),
   }
 }
 

@@ -9,6 +9,7 @@ const anns = Measurers.both(:person("ann"))
 
 const plain_pane = Pane {
   size: size(1000),
+  first_size: size(1000),
   glass: :annealed,
   measurers: anns,
   cutter: "cy",

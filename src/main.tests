@@ -1339,6 +1339,30 @@ test "a surveyor of a saved order still took part once it no longer names her" {
   })
 }
 
+// The program saved this before a pane had a first size. It has three laminated orders that were
+// cut to 2000 x 2000. Two were trimmed to 200 x 2000, and one of those was remade.
+const before_first_sizes = embed "../test/before_first_sizes/"
+
+test "a saved pane counts as first cut at its saved size, and a saved debit stays as it is" {
+  with_data(before_first_sizes, () => {
+    shop = Shop { ..open_shop(), ann: rehire("ann", "066469690bed883d40b4af702b86b265") }
+    remade_id = "066469690c08e0da39ade78796ded9e6"
+    trimmed_id = "066469690c10b0b3aa808bae202b1531"
+    whole_id = "066469690c14986a9a159ae281e2b9aa"
+    expect owner().get("/debits/{remade_id}").json_at("amount") == "56.00"
+
+    shop.trim(whole_id, window_of(:laminated, 200, 2000))
+    kill()
+    start([])
+    for (id, amount) in [(trimmed_id, "56.00"), (whole_id, "560.00")] {
+      remade = shop.cy.remake(id, window_of(:laminated, 2000, 2000), size(200, 2000))
+      expect remade.json_at("debit.amount") == amount
+    }
+
+    expect total_of(shop.ann.id) == "672.00"
+  })
+}
+
 // The customers that have to be kept apart are the installers. This gives one an order that has
 // been through every step, and leaves work for each route to do.
 fn set_up_installer(name: Str) -> Customer {

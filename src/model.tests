@@ -31,7 +31,7 @@ pub type Step =
   | make_doors_hazards(Bool)
   | remake(Wish, Sides, Bool)
 
-pub data CutPane { wish: Wish, measurers: List<Text> }
+pub data CutPane { wish: Wish, first_sides: Sides, measurers: List<Text> }
 
 // A step in an order's history, and how it left the order.
 pub data Done { step: Text, by: Text, stage: Text, wish: Wish }
@@ -158,7 +158,7 @@ fn Model.attempt(edit self, step: Step) -> Bool {
         else => @measurers[side]
       })
 
-      @pane = CutPane { wish: @wish, measurers }
+      @pane = CutPane { wish: @wish, first_sides: @pane?.first_sides else @wish.sides, measurers }
     }
     :make_doors_hazards(are_hazards) => @doors_are_hazards = are_hazards
     :remake(wish, measured, was_altered) => return @remake(wish, measured, was_altered)
@@ -197,7 +197,7 @@ fn Model.become(edit self, wish: Wish, by: Str) {
 }
 
 fn Model.remake(edit self, wish: Wish, measured: Sides, was_altered: Bool) -> Bool {
-  CutPane { wish: made, measurers } = @pane else return false
+  CutPane { wish: made, first_sides, measurers } = @pane else return false
   gaps = both_sides.map(side => (measured[side].mm - wish.sides[side].mm).abs())
   fits = gaps.all(gap => gap <= 5)
   is_changed = wish.glass != made.glass
@@ -225,7 +225,9 @@ fn Model.remake(edit self, wish: Wish, measured: Sides, was_altered: Bool) -> Bo
   // Sue is the only surveyor, so she took part in whatever was cut.
   is_sue_involved =
     fits or was_altered or both_sides.any(side => gaps[side] > 5 and measurers[side] == "sue")
-  cents = (made.sides[0].mm * made.sides[1].mm * rate).ceil_div(10_000)
+  charged =
+    both_sides.map(side => wish.sides[side].mm.clamp(made.sides[side].mm, first_sides[side].mm))
+  cents = (charged[0] * charged[1] * rate).ceil_div(10_000)
   @debits.push(Owed { payer, cents, is_sue_involved })
 
   @become(wish, "shop")

@@ -36,7 +36,14 @@ fn Measurers.resized(self, was: Dimensions, now: Dimensions, by: Measurers) -> M
 
 // What the shop cut a pane to. An order that's waiting for a trim has other details than these, so
 // blame goes by this record.
-pub data Pane { size: Dimensions, glass: Glass, measurers: Measurers, cutter: Text, cut_at: Moment }
+pub data Pane {
+  size: Dimensions,
+  first_size: Dimensions,  // before any trim
+  glass: Glass,
+  measurers: Measurers,
+  cutter: Text,
+  cut_at: Moment,
+}
 
 pub data Order {
   installer: Text,
@@ -59,8 +66,19 @@ pub Measurers is store.Row {
   fn upgrade(take old: Party) -> Measurers { Measurers.both(old) }
 }
 
-pub Pane is store.Row { measurers as "measurer" }
 pub Order is store.Row { measurers as "measurer" }
+
+// A pane that was saved with only its latest size counts as first cut at that size.
+pub Pane is store.Row {
+  version = 2
+  fn upgrade(take old: PaneV1) -> Pane {
+    PaneV1 { size, glass, measurers, cutter, cut_at } = take old
+    Pane { size, first_size: size, glass, measurers, cutter, cut_at }
+  }
+}
+
+data PaneV1 { size: Dimensions, glass: Glass, measurers: Measurers, cutter: Text, cut_at: Moment }
+pub PaneV1 is store.Row { measurers as "measurer" }
 
 pub fn submit(installer: Str, details: Details) -> Order {
   Order { installer, details, measurers: Measurers.both(:person(installer)) }
@@ -137,7 +155,8 @@ pub fn Order.record_cut(edit self, rules: HazardRules?, cutter: Str, now: Moment
     @measurers
   }
 
-  @pane = Pane { size, glass: @details.glass, measurers, cutter, cut_at: now }
+  first_size = @pane?.first_size else size
+  @pane = Pane { size, first_size, glass: @details.glass, measurers, cutter, cut_at: now }
   @stage = :cut
 }
 

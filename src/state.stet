@@ -9,7 +9,7 @@ import ./glass { Glass }
 import ./hazard { HazardRules, RuleList }
 import ./history { Entry, Step }
 import ./involvement
-import ./opening { Dimensions }
+import ./opening { Dimensions, Side }
 import ./order { Details, Measurers, Order, Pane, Stage }
 import ./person { Party, Person, Role }
 
@@ -191,6 +191,12 @@ pub State is saved_state.Stored {
       tx.keeps_rule("a debit is for a remake, to whoever was responsible", right_debits)
     proved require kept_right_debits
 
+    within_prices = debits.all_changes(before.debits, (id, was, now) => {
+      was is not none or is_within_prices(before.orders.get(id)?.pane, now)
+    })
+
+    tx.guard_rule("a debit is between its pane's prices as last and first cut", within_prices)
+
     fixed_debits = debits.all_changes(before.debits, (_, was, now) => is_same_debit(was, now))
     kept_fixed_debits =
       tx.keeps_rule("a debit is never removed, and only its payer and passes change", fixed_debits)
@@ -254,11 +260,12 @@ pub State is saved_state.Stored {
       message: "You have too many orders waiting for a survey.",
     )
 
-    // A trim's cut doesn't look at the old pane, nor a step for an entry at its new revision. So
-    // their proofs rest on the changes before them.
+    // A trim's cut doesn't check the old pane's size, nor a remake its first size, nor a step for
+    // an entry at its new revision. So their proofs rest on the changes before them.
     if not tx.skips_proof {
       proved require if before.is_valid() { after.is_valid() }
       proved require if before.is_valid() { only_trimmed }
+      proved require if before.is_valid() { within_prices }
       proved require if before.is_valid() { fixed_entries }
     }
   }
@@ -275,11 +282,14 @@ spec fn State.has_no_entry_ahead(self) -> Bool {
   }
 }
 
-// Whatever is ordered for a pane that has been cut can be trimmed from it.
+// Whatever is ordered for a pane that has been cut can be trimmed from it, as it was from its first
+// size.
 spec fn State.has_trimmable_panes(self) -> Bool {
   every id: Text {
     if @orders.row(id) is some(order) and order.pane is some(pane) {
       comes_from(pane, order.details.glass, order.details.opening.size)
+        and pane.size.width_mm <= pane.first_size.width_mm
+        and pane.size.height_mm <= pane.first_size.height_mm
     }
   }
 }
@@ -389,6 +399,7 @@ fn has_true_cut(tx: Tx, was: Order?, now: Order?) -> Bool {
     and earlier.stage is :approved
     and earlier.details == order.details
     and pane.size == earlier.details.opening.size
+    and pane.first_size == (earlier.pane?.first_size else pane.size)
     and pane.glass == earlier.details.glass
     and (pane.measurers.width == earlier.measurers.width or is_same_width)
     and (pane.measurers.height == earlier.measurers.height or is_same_height)
@@ -517,13 +528,29 @@ fn is_right_debit(tx: Tx, before: State, after: State, id: Str, added: Debit?) -
     :change => :person(order.installer)
   }
 
+  (last, first) = (pane.size, pane.first_size)
+  charged = Dimensions {
+    width_mm: charged_mm(found.opening.width_mm, last.width_mm, first.width_mm),
+    height_mm: charged_mm(found.opening.height_mm, last.height_mm, first.height_mm),
+  }
+
   cut_to == pane.size
     and found.opening == replacement.details.opening.size
     and true_cause(order.details, replacement.details, pane, found) == cause
     and payer == responsible
-    and amount == pane.glass.price(pane.size)
+    and amount == pane.glass.price(charged)
     and debited_at == tx.now
     and passes.is_empty()
+}
+
+fn charged_mm(needed: Side, last_cut: Side, first_cut: Side) -> Side {
+  if needed <= last_cut or first_cut <= last_cut { return last_cut }
+  if needed > first_cut { first_cut } else { needed }
+}
+
+fn is_within_prices(pane: Pane?, added: Debit?) -> Bool {
+  (cut, debit) = (pane else return false, added else return false)
+  cut.glass.price(cut.size) <= debit.amount <= cut.glass.price(cut.first_size)
 }
 
 // Returns none if the pane fits and can still be used, since there's then nothing to pay for. Only

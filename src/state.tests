@@ -1,6 +1,7 @@
 // These tests break each rule in `State.rules` on purpose. The routes never do, so nothing else
 // would notice if a rule were weakened or removed.
 import ./blame { Inspection }
+import ./glass { Money }
 import ./hazard { HazardRule }
 import ./order { Details, Pane }
 import ./samples { at_address, door, measured_by, size, window_of }
@@ -315,6 +316,7 @@ fn as_cut(order: Order) -> Order {
   Details { opening, glass } = order.details
   pane = Pane {
     size: opening.size,
+    first_size: order.pane?.first_size else opening.size,
     glass,
     measurers: order.measurers,
     cutter: "staff",
@@ -342,12 +344,21 @@ test "a cut is by the shop, to the details that were approved" {
   misrecorded = each(
     Pane { ..pane, measurers: shops_width },
     Pane { ..pane, measurers: shops_height },
+    Pane { ..pane, first_size: size(1001) },
     Pane { ..pane, cutter: "owner" },
     Pane { ..pane, cut_at: Moment.epoch() + 1s },
   )
   expect broken_by(:staff, approved, Order { ..cut, pane: misrecorded }) == rule
   trimmable = Order { ..surveyed, details: window_of(:annealed) }
   expect broken_by(:staff, as_cut(trimmable), trimmable) == rule
+}
+
+test "a trim keeps the pane's first size" {
+  cut = as_cut(Order { ..approved, details: window_of(:annealed) })
+  to_trim = Order { ..cut, stage: :approved, details: window_of(:annealed, 900) }
+  expect broken_by(:staff, to_trim, as_cut(to_trim)) is none
+  expect broken_by(:staff, to_trim, as_cut(Order { ..to_trim, pane: none }))
+    == "a cut is by the shop, to the details that were approved"
 }
 
 test "a side keeps its measurer until it's cut to another length" {
@@ -493,6 +504,27 @@ test "a debit is for a remake, to whoever was responsible" {
     save_remake(edit state, fair_debit)
     state.orders.put("r", Order { ..replacement, measurers: submitted.measurers })
   }) == rule
+}
+
+// Returns the rule that's broken if `fair_debit` has this amount, for a pane first cut this wide.
+fn broken_by_amount(first_mm: Side, amount: Money) -> Text? {
+  cut = as_cut(approved)
+  pane = Pane { ..(cut.pane else panic("it was cut")), first_size: size(first_mm) }
+  var before = State {}
+  before.orders.put("o", Order { ..cut, pane })
+  broken_rule(before, :staff, state => {
+    save_remake(edit state, Debit { ..fair_debit, amount })
+    state.orders.put("o", Order { ..remade, pane })
+  })
+}
+
+test broken_by_amount {
+  1050, 151.20 => none
+  1050, 158.40 => "a debit is for a remake, to whoever was responsible"
+  2000, 158.40 => none
+  2000, 144.00 => "a debit is for a remake, to whoever was responsible"
+  2000, 288.00 => "a debit is for a remake, to whoever was responsible"
+  900, 144.00  => "a debit is between its pane's prices as last and first cut"
 }
 
 test "a wrong size is debited for the side that's furthest out, or in a tie for the width" {

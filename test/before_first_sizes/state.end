@@ -1,0 +1,2 @@
+
+1176614866 19151 35 2 3451
