@@ -1020,6 +1020,66 @@ test "a pane's first size outlasts two trims and a crash, and counts for a miscu
   })
 }
 
+// Sue corrects Ann's width of 800 to 810, in annealed glass at "1 Elm St".
+fn corrected_by_sue(shop: Shop) -> Text {
+  id = shop.ann.submit(window_of(:annealed, 800))
+  expect shop.sue.correct(id, window(810)).status() == 200
+  id
+}
+
+test "a surveyor doesn't pay for her figure once it's been amended to another address" {
+  with_low_rule(shop => {
+    Shop { ann, sue, cy, .. } = shop
+    id = corrected_by_sue(shop)
+    (amender, payer) = if each(true, false) { (ann, ann.id) } else { (cy, Text("shop")) }
+    amended = amender.amend(id, window_at("99 Oak Ave", :annealed, 810))
+    expect hire("sam", "surveyor").step(id, "confirm").status() == 200
+    for step in ["approve", "cut"] { expect cy.step(id, step).status() == 200 }
+
+    remade = cy.remake(id, window_at("99 Oak Ave", :annealed, 900), size(810))
+    expect [total_of(sue.id), total_of(payer)] == ["0.00", "58.32"]
+    expect remade.text_at("debit.cause") == "mismeasured"
+    expect measurers_in(amended) == [payer, payer]
+    if payer == ann.id {
+      expect ann.dispute(id).status() == 200 and refusal(pass(id, sue.id)) == "409 not_involved"
+    }
+  })
+}
+
+test "whoever amends a cut order to another address answers for its pane at once" {
+  with_low_rule(shop => {
+    Shop { ann, sue, cy, .. } = shop
+    id = corrected_by_sue(shop)
+    _ = cy.step(id, "approve")
+    cut = cy.step(id, "cut")
+    wait(3h)
+    elsewhere = window_at(each("99 Oak Ave", "1 elm St", "1 Elm St "), :annealed, 700)
+    amended = ann.amend(id, elsewhere)
+
+    expect cy.remake(id, elsewhere, size(810)).text_at("debit.cause") == "mismeasured"
+    expect [total_of(sue.id), total_of(ann.id)] == ["0.00", "58.32"]
+    for at in ["", "pane."] { expect measurers_in(amended, at) == [ann.id, ann.id] }
+    expect amended.json_at("pane") == cut.json_at("pane").replace(sue.id, ann.id)
+  })
+}
+
+test "another address in a readdress, a correction or a remake makes nobody a measurer" {
+  with_low_rule(shop => {
+    Shop { ann, sue, cy, .. } = shop
+    id = corrected_by_sue(shop)
+    moved = if each(true, false) {
+      ann.readdress(id, "99 Oak Ave")
+    } else {
+      hire("sam", "surveyor").correct(id, window_at("99 Oak Ave", :annealed, 810).opening)
+    }
+
+    expect measurers_in(moved) == [sue.id, ann.id]
+    for step in ["approve", "cut"] { expect cy.step(id, step).status() == 200 }
+    remade = cy.remake(id, window_at("7 Ash Rd", :annealed, 900), size(810))
+    expect total_of(sue.id) == "58.32" and measurers_in(remade, "replacement.") == ["shop", ann.id]
+  })
+}
+
 // `simulate(only: [], …)` runs many times with no faults, in different orders of the server's
 // tasks.
 test "when several staff order the same remake at once, it's debited once" {
