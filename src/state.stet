@@ -123,6 +123,14 @@ pub State is saved_state.Stored {
       tx.keeps_rule("whoever supplies a side's figure is responsible for it", true_measurer)
     proved require kept_true_measurer
 
+    taken_over = orders.all_changes(before.orders, (id, was, now) => {
+      not is_amended_elsewhere(after, id, was, now) or takes_over(tx, was, now)
+    })
+
+    kept_taken_over =
+      tx.keeps_rule("whoever amends an order to another address answers for both sides", taken_over)
+    proved require kept_taken_over
+
     true_survey = orders.all_changes(before.orders, (_, was, now) => {
       has_true_survey(tx, was else before.original_of(now), now) or only_mends_address(tx, was, now)
     })
@@ -339,12 +347,30 @@ fn comes_from(pane: Pane, glass: Glass, size: Dimensions) -> Bool {
 
 fn has_true_measurer(tx: Tx, was: Order?, now: Order?) -> Bool {
   order = now else return true
-  caller = if is_shop(tx) { Party.shop } else { Party.person(tx.user_id) }
+  caller = party_of(tx)
   Measurers { width, height } = order.measurers
   earlier = was else return width == caller and height == caller
   (from, to) = (earlier.details.opening.size, order.details.opening.size)
   width == (if to.width_mm == from.width_mm { earlier.measurers.width } else { caller })
     and height == (if to.height_mm == from.height_mm { earlier.measurers.height } else { caller })
+}
+
+// Only its entry tells an amendment that left the measurers alone from a mended address.
+fn is_amended_elsewhere(after: State, id: Str, was: Order?, now: Order?) -> Bool {
+  (earlier, order) = (was else return false, now else return false)
+  order.details.opening.location.address != earlier.details.opening.location.address
+    and after.histories.get((id, order.revision))?.step == :amend
+}
+
+// The order waits for a survey at another address. The caller is the measurer of both of its sides,
+// and of its pane's, and the pane is otherwise as it was.
+fn takes_over(tx: Tx, was: Order?, now: Order?) -> Bool {
+  (earlier, order) = (was else return false, now else return false)
+  measurers = Measurers { width: party_of(tx), height: party_of(tx) }
+  order.stage is :submitted
+    and order.details.opening.location.address != earlier.details.opening.location.address
+    and order.measurers == measurers
+    and order.pane == earlier.pane.map(pane => Pane { ..pane, measurers })
 }
 
 // Such a change carries over the order's survey, approval and cut, and makes none of its own.
@@ -597,3 +623,7 @@ fn is_fair_dispute(tx: Tx, debit_was: Debit?, debit: Debit?, was: Dispute?, now:
 }
 
 fn is_shop(tx: Tx) -> Bool { tx.role == Role.staff.rank or tx.role == Role.owner.rank }
+
+fn party_of(tx: Tx) -> Party {
+  if is_shop(tx) { :shop } else { :person(tx.user_id) }
+}

@@ -123,6 +123,14 @@ test "whoever supplies a side's figure is responsible for it" {
   }) == rule
 }
 
+test "whoever amends an order to another address answers for both sides" {
+  rule = "whoever amends an order to another address answers for both sides"
+  cut = as_cut(Order { ..approved, details: window_of(:annealed) })
+  moved = Order { ..mended(cut), stage: :submitted, surveyor: none }
+  expect broken_by(:installer, cut, moved) is none
+  expect broken_by(:staff, cut, moved) == rule
+}
+
 const surveyed = Order { ..submitted, stage: :surveyed, surveyor: "surveyor" }
 
 test "a survey is by a surveyor, of the opening as it is" {
