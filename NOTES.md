@@ -16,7 +16,7 @@ The owner has settled these:
 2. Nothing is cut unless a surveyor has checked those very measurements, and the shop has approved them.
 3. Once a tempered unit is cut, its order's details never change, not even the address. Any other cut pane can only be trimmed: larger glass, or another kind, takes a remake.
 4. Every remake has a replacement order and is debited, and nobody is charged twice for one pane, or for one that fits and can still be used.
-5. At the remake, a wrong size is debited to the shop if it miscut, and otherwise only to someone whose figure was cut to, on a side that doesn't fit. Nobody pays for a figure that was right, or that somebody else put in, unless the owner passes the debit to them by rule 12. In data that was saved with a single measurer, that one answers for both sides.
+5. At the remake, a wrong size is debited to the shop if it miscut, and otherwise only to someone whose figure was cut to, on a side that doesn't fit. Nobody pays for a figure that was right, or that somebody else put in, unless the owner passes the debit to them by rule 12. Whoever amends an order to another address puts in all of its figures afresh, including its pane's, so nobody else pays for them. In data that was saved with a single measurer, that one answers for both sides.
 6. People do only their own role's work, and an installer can't see or change another's orders or debits. A debit's former payer can still read it.
 7. What the service has acknowledged survives a crash.
 8. A step is taken only on the revision that its sender looked at, and a valid one is accepted.

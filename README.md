@@ -70,6 +70,8 @@ It listens on `HOST` and `PORT` (127.0.0.1:8080), and keeps its data in the fold
 
 **Measurers.** Width and height are two measurements. An order's `width_measurer` and `height_measurer` are each whoever last supplied a different figure for that side. Repeating or confirming a figure changes nothing. Its `pane` takes both of them when it's first cut, and at a later cut only that of a side that's cut to another length. An order or a pane that was saved with a single `measurer` has that one for both sides.
 
+**Amending to another address.** Whoever amends an order to an address that differs at all offers its figures for another opening. They become the measurer of both sides, on the order and at once on any pane that it has. For staff and the owner, that's the shop.
+
 **Hazard zones.** A rule has a `name`, and any of `kind`, `setting`, `max_sill_mm`, `max_door_distance_mm` and `min_area_cm2`. An opening is in a hazard zone if it meets all of the conditions of any one rule. Limits are inclusive, and a door is always at a door. Such an opening needs tempered or laminated glass, both to be approved and to be cut. Nothing is approved until the shop has supplied its rules.
 
 **After cutting.** A tempered unit's order is frozen, including its address. An annealed or laminated one can still be changed, in the same glass and to no larger a size, and then goes through its stages again to be trimmed. Anything else means a remake.
@@ -100,6 +102,7 @@ The present payer gets 409 `already_payer`, and any other id `not_involved`. A d
 
 ## Limits
 - A `change` is always debited to the installer, who can dispute it. The service can't tell a slip, even the shop's or a surveyor's, from a customer's change of mind, so the owner judges that from the history.
+- Changing the address by a readdress, a correction or a remake makes nobody a measurer, since the service can't tell a slip from another house. So a figure that's carried to another house in one of those ways is still debited to whoever gave it, who can dispute it.
 - A cut tempered unit's address can't be mended. That's the open question in NOTES.md.
 - A broken or lost pane that fitted isn't remade. The installer submits a new order.
 - A surveyor of an order that was saved before histories were kept is known only if it or its pane still named them then.

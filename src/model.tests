@@ -170,6 +170,11 @@ fn Model.attempt(edit self, step: Step) -> Bool {
 
 fn Model.change(edit self, wish: Wish, by: Str) -> Bool {
   if not @may_become(wish) { return false }
+  if wish.street != @wish.street {
+    @measurers = [by, by]
+    if edit @pane is some(pane) { pane.measurers = [by, by] }
+  }
+
   @become(wish, by)
   true
 }

@@ -101,9 +101,15 @@ pub fn Order.named(self) -> List<Text> {
   named
 }
 
-// Changes the details on behalf of the installer or the shop.
+// Changes the details on behalf of the installer or the shop. At another address, they're offering
+// the figures for another opening, and so answer for them all, even those that were cut to.
 pub fn Order.amend(edit self, details: Details, by: Party) {
   @check_change(details)
+  if details.opening.location.address != @details.opening.location.address {
+    @measurers = Measurers.both(by)
+    if edit @pane is some(pane) { pane.measurers = Measurers.both(by) }
+  }
+
   @revise(details, by)
 }
 
@@ -123,8 +129,11 @@ pub fn Order.confirm(edit self, surveyor: Str) {
   @stage = :surveyed
 }
 
+// The surveyor answers only for the sides that they change, even if the address changes too.
 pub fn Order.correct(edit self, opening: Opening, surveyor: Str) {
-  @amend(Details { opening, glass: @details.glass }, :person(surveyor))
+  details = Details { opening, glass: @details.glass }
+  @check_change(details)
+  @revise(details, :person(surveyor))
   @confirm(surveyor)
 }
 
@@ -161,7 +170,7 @@ pub fn Order.record_cut(edit self, rules: HazardRules?, cutter: Str, now: Moment
 }
 
 // Closes this order, whose id is `id`, and returns the one that replaces it. That's revised from
-// this one as an amendment would be, so the shop is responsible for any side that's new.
+// this one, so the shop is responsible just for any side that's new, even at another address.
 pub fn Order.close_for_remake(edit self, id: Str, replacement_id: Str, details: Details) -> Order {
   if @stage is :remade { fail Refusal.already_remade }
   @stage = :remade

@@ -15,7 +15,7 @@ import ./history { Step }
 import ./opening { Address, Dimensions, Location, Opening }
 import ./order { Details, Order }
 import ./order_reads { OrderReply, reply_for }
-import ./person { Actor, Role }
+import ./person { Actor, Party, Role }
 import ./refusal { Refusal }
 import ./state { State }
 
@@ -51,6 +51,13 @@ pub fn amend(edit state: State, tx: Tx, id: Str, body: Amendment) -> OrderReply 
   claim if succeeds {
     stepped(old state, state, id, result)?.details == body.details
       and state.histories.row((id, result.revision))?.step == :amend
+  }
+
+  // Nobody else is left to pay for a figure that they gave for another address.
+  claim if succeeds
+      and (old state).orders.row(id)?.details.opening.location.address
+        != body.details.opening.location.address {
+    state.orders.row(id) is some(saved) and is_measured_only_by(tx, saved)
   }
 
   actor = access.writer(tx, :amend)
@@ -301,6 +308,13 @@ spec fn may_become(order: Order, details: Details) -> Bool {
     and details.glass == pane.glass
     and details.opening.size.width_mm <= pane.size.width_mm
     and details.opening.size.height_mm <= pane.size.height_mm
+}
+
+spec fn is_measured_only_by(tx: Tx, order: Order) -> Bool {
+  caller = if is_shop(tx) { Party.shop } else { Party.person(tx.user_id) }
+  order.measurers.width == caller
+    and order.measurers.height == caller
+    and (order.pane is none or order.pane?.measurers == order.measurers)
 }
 
 spec fn readdressed(order: Order, address: Address, revision: Int) -> Order {

@@ -115,21 +115,13 @@ pub State is saved_state.Stored {
     only_trimmed = orders.all_changes(before.orders, (_, was, now) => is_only_trimmed(was, now))
     tx.guard_rule("a cut pane never becomes larger or another kind of glass", only_trimmed)
 
-    true_measurer = orders.all_changes(
-      before.orders,
-      (_, was, now) => has_true_measurer(tx, was else before.original_of(now), now),
-    )
+    true_measurer = orders.all_changes(before.orders, (_, was, now) => {
+      has_true_measurer(tx, was else before.original_of(now), now) or takes_over(tx, was, now)
+    })
+
     kept_true_measurer =
       tx.keeps_rule("whoever supplies a side's figure is responsible for it", true_measurer)
     proved require kept_true_measurer
-
-    taken_over = orders.all_changes(before.orders, (id, was, now) => {
-      not is_amended_elsewhere(after, id, was, now) or takes_over(tx, was, now)
-    })
-
-    kept_taken_over =
-      tx.keeps_rule("whoever amends an order to another address answers for both sides", taken_over)
-    proved require kept_taken_over
 
     true_survey = orders.all_changes(before.orders, (_, was, now) => {
       has_true_survey(tx, was else before.original_of(now), now) or only_mends_address(tx, was, now)
@@ -161,15 +153,18 @@ pub State is saved_state.Stored {
     kept_rules_apart = tx.keeps_rule("the hazard rules never change with an order", rules_apart)
     proved require kept_rules_apart
 
-    true_cut = orders.all_changes(
-      before.orders,
-      (_, was, now) => has_true_cut(tx, was, now) or only_mends_address(tx, was, now),
-    )
+    true_cut = orders.all_changes(before.orders, (_, was, now) => {
+      has_true_cut(tx, was, now) or only_mends_address(tx, was, now) or takes_over(tx, was, now)
+    })
+
     kept_true_cut =
       tx.keeps_rule("a cut is by the shop, to the details that were approved", true_cut)
     proved require kept_true_cut
 
-    same_blame = orders.all_changes(before.orders, (_, was, now) => keeps_blame(was, now))
+    same_blame = orders.all_changes(
+      before.orders,
+      (_, was, now) => keeps_blame(was, now) or takes_over(tx, was, now),
+    )
     kept_same_blame =
       tx.keeps_rule("a side keeps its measurer until it's cut to another length", same_blame)
     proved require kept_same_blame
@@ -237,6 +232,15 @@ pub State is saved_state.Stored {
       orders.all_changes(before.orders, (id, was, now) => is_recorded(tx, after, id, was, now))
     kept_recorded = tx.keeps_rule("each step adds a true entry to its order's history", recorded)
     proved require kept_recorded
+
+    // This goes by the step's entry, which the rule above has checked.
+    taken_over = orders.all_changes(before.orders, (id, was, now) => {
+      not is_amended_elsewhere(after, id, was, now) or takes_over(tx, was, now)
+    })
+
+    kept_taken_over =
+      tx.keeps_rule("whoever amends an order to another address answers for both sides", taken_over)
+    proved require kept_taken_over
 
     fixed_entries = histories.all_old_rows(before.histories, _ => false)
     tx.guard_rule("an entry is never changed or removed", fixed_entries)

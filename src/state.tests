@@ -129,6 +129,30 @@ test "whoever amends an order to another address answers for both sides" {
   moved = Order { ..mended(cut), stage: :submitted, surveyor: none }
   expect broken_by(:installer, cut, moved) is none
   expect broken_by(:staff, cut, moved) == rule
+  expect broken_by(:staff, cut, all_the_shops(moved)) is none
+}
+
+fn all_the_shops(order: Order) -> Order {
+  measurers = Measurers.both(:shop)
+  Order { ..order, measurers, pane: order.pane.map(pane => Pane { ..pane, measurers }) }
+}
+
+test "an order is taken over only whole, by its amender, and with its pane otherwise as it was" {
+  rule = "whoever supplies a side's figure is responsible for it"
+  cut = as_cut(Order { ..approved, details: window_of(:annealed) })
+  taken = all_the_shops(Order { ..mended(cut), stage: :submitted, surveyor: none })
+  pane = taken.pane else panic("it was cut")
+  expect broken_by(:installer, cut, taken) == rule
+
+  wrong = each(
+    Order { ..taken, details: cut.details },
+    Order { ..taken, measurers: shops_width },
+    Order { ..taken, pane: cut.pane },
+    Order { ..taken, pane: none },
+    Order { ..taken, pane: Pane { ..pane, first_size: size(2000) } },
+    all_the_shops(mended(cut)),
+  )
+  expect broken_by(:staff, cut, wrong) == rule
 }
 
 const surveyed = Order { ..submitted, stage: :surveyed, surveyor: "surveyor" }
