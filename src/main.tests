@@ -1080,6 +1080,37 @@ test "another address in a readdress, a correction or a remake makes nobody a me
   })
 }
 
+test "a pane that fits isn't debited because its opening was altered" {
+  with_server(() => {
+    shop = open_shop()
+    Shop { ann, cy, .. } = shop
+    glass = each(Glass.all)
+    id = shop.cut_order(window_of(glass, 800))
+    orders = cy.client.get("/orders").body
+    for wanted in [window_of(glass, 801), window_of(glass, 805, 1195)] {
+      reply = cy.remake_altered(id, wanted, size(800))
+      expect total_of(ann.id) == "0.00" and refusal(reply) == "409 pane_fits"
+    }
+
+    expect cy.client.get("/orders").body == orders and ann.history(id).size == 4
+  })
+}
+
+test "an altered opening is a change if the pane doesn't fit it, or can't be used there" {
+  with_server(() => {
+    shop = open_shop()
+    for (glass, wanted, amount) in [
+      (Glass.annealed, window_of(:annealed, 806), "57.60"),
+      (Glass.annealed, window_of(:laminated, 801), "57.60"),
+      (Glass.tempered, with_sill(700, :tempered, 801), "115.20"),
+    ] {
+      remade = shop.cy.remake_altered(shop.cut_order(window_of(glass, 800)), wanted, size(800))
+      expect remade.text_at("debit.cause") == "change" and remade.json_at("debit.amount") == amount
+      expect remade.text_at("debit.payer") == shop.ann.id
+    }
+  })
+}
+
 // `simulate(only: [], …)` runs many times with no faults, in different orders of the server's
 // tasks.
 test "when several staff order the same remake at once, it's debited once" {

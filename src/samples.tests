@@ -26,9 +26,9 @@ pub fn window_of(glass: Glass, width_mm: Side = 1000, height_mm: Side = 1200) ->
   Details { opening: window(width_mm, height_mm), glass }
 }
 
-// An 800 x 1200 window with this sill.
-pub fn with_sill(sill_mm: Distance, glass: Glass = :annealed) -> Details {
-  var details = window_of(glass, 800)
+// A window that's 1200 high, with this sill.
+pub fn with_sill(sill_mm: Distance, glass: Glass = :annealed, width_mm: Side = 800) -> Details {
+  var details = window_of(glass, width_mm)
   details.opening.location.sill_mm = sill_mm
   details
 }

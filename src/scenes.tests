@@ -124,6 +124,12 @@ pub fn Hired.remake(self, id: Str, details: Details, measured_pane: Dimensions) 
   @client.post("/orders/{id}/remake", remake_body(id, details, measured_pane))
 }
 
+// The same, with `opening_was_altered`.
+pub fn Hired.remake_altered(self, id: Str, details: Details, measured_pane: Dimensions) -> Reply {
+  body = seen(id).put("details", details).put("measured_pane", measured_pane)
+  @client.post("/orders/{id}/remake", body.put("opening_was_altered", true).finish())
+}
+
 // Remakes a new order that Ann measured wrong, which costs her 144.00, and returns the debit's id.
 pub fn Shop.debit_ann(self) -> Text {
   id = @cut_order(window_of(:tempered))
