@@ -64,10 +64,11 @@ pub fn for_remake(original: Order, wanted: Details, found: Inspection, now: Mome
   }
 
   // Nobody pays for a pane that the order could go on using, whatever has been typed into the order
-  // since it was cut.
-  claim if succeeds and original.pane is some(cut) and cut.glass != :tempered {
+  // since it was cut, and whatever has been done to its opening.
+  claim if succeeds and original.pane is some(cut) {
     wanted.glass != cut.glass
-      or found.opening_was_altered
+      or (cut.glass == :tempered and wanted.opening.kind != original.details.opening.kind)
+      or (cut.glass == :tempered and wanted.opening.location != original.details.opening.location)
       or (found.pane.width_mm - found.opening.width_mm).abs() > 5
       or (found.pane.height_mm - found.opening.height_mm).abs() > 5
   }
