@@ -80,8 +80,8 @@ It listens on `HOST` and `PORT` (127.0.0.1:8080), and keeps its data in the fold
 
 | What was found (the first that applies) | Cause | Who pays |
 |-|-|-|
-| The pane fits, but the glass changes, or a tempered unit's kind or location does, or the opening was altered to another size | `change` | The order's installer |
-| The pane fits | | It's refused. An annealed or laminated order can be amended to another kind or location |
+| The pane fits, but the glass changes, or a tempered unit's kind or location does | `change` | The order's installer |
+| The pane fits, even if the opening was altered | | It's refused. An annealed or laminated order can be amended to another kind or location |
 | A side is more than 2 mm from the size that it was cut to | `miscut` | The shop |
 | The opening was altered after it was measured | `change` | The order's installer |
 | Otherwise | `mismeasured` | The pane's measurer of the side on which it's furthest from the opening, as measured. In a tie, that's the width |
@@ -139,7 +139,7 @@ These are proved of the functions that decide them:
 - Making a pane lower, larger or nearer to a door never takes it out of a hazard zone.
 - A pane's price is its area at its glass's rate, rounded up to a cent.
 - A size that was right to within 3 mm is never blamed as mismeasured.
-- An annealed or laminated pane that fits is never debited unless its glass changes or its opening was altered.
+- A pane that fits is never debited unless its glass changes, or it's tempered and its kind or location does.
 - If a pane doesn't fit an opening that wasn't altered, the shop is debited if it miscut. Otherwise the first payer is the pane's measurer of a side that doesn't fit, and whose figure was over 3 mm out.
 - If a pane was ordered at exactly the right size and doesn't fit, only the shop is debited at the remake.
 - A surveyor is a debit's first payer only for a wrong figure of their own.

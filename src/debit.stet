@@ -80,10 +80,7 @@ pub fn for_remake(original: Order, wanted: Details, found: Inspection, now: Mome
 
   pane = original.pane else fail Refusal.not_cut
   misfit = blame.cause_of_misfit(pane.size, found)
-  is_resized = found.opening_was_altered and found.opening != pane.size
-  if misfit is none and not is_resized and not needs_another(pane, original.details, wanted) {
-    fail Refusal.pane_fits
-  }
+  if misfit is none and not needs_another(pane, original.details, wanted) { fail Refusal.pane_fits }
 
   cause = misfit else :change
   payer: Party = match cause {

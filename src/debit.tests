@@ -33,7 +33,7 @@ test "the shop pays for a miscut" {
 test "the installer pays for a change of glass, or an opening that was altered" {
   original = cut_order(:tempered)
   expect remake(original, window_of(:laminated)).payer == :person("ann")
-  altered = remake(original, window_of(:tempered, each(1001, 1100)), opening_was_altered: true)
+  altered = remake(original, window_of(:tempered, each(1006, 1100)), opening_was_altered: true)
   expect altered.payer == :person("ann") and altered.cause is :change
 }
 
@@ -41,7 +41,7 @@ test "a pane that fits isn't remade for its size" {
   expect remake(cut_order(:tempered), window_of(:tempered, each(1000, 1005))) fails :pane_fits
   expect remake(
     cut_order(:tempered),
-    window_of(:tempered),
+    window_of(:tempered, each(1000, 1001, 1005)),
     opening_was_altered: true,
   ) fails :pane_fits
 }

@@ -207,7 +207,6 @@ fn Model.remake(edit self, wish: Wish, measured: Sides, was_altered: Bool) -> Bo
   fits = gaps.all(gap => gap <= 5)
   is_changed = wish.glass != made.glass
     or (made.glass is :tempered and (wish.is_door != made.is_door or wish.street != made.street))
-    or (was_altered and wish.sides != made.sides)
   if fits and not is_changed { return false }
 
   is_miscut = both_sides.any(side => (measured[side].mm - made.sides[side].mm).abs() > 2)

@@ -338,7 +338,6 @@ spec fn needs_remake(order: Order, body: RemakeRequest) -> Bool {
     or body.details.glass != pane.glass
     or (pane.glass is :tempered and wanted.kind != ordered.kind)
     or (pane.glass is :tempered and wanted.location != ordered.location)
-    or (body.opening_was_altered and wanted.size != pane.size)
 }
 
 // Returns the saved order that this reply shows, or none if it shows anything else.

@@ -588,7 +588,6 @@ fn is_within_prices(pane: Pane?, added: Debit?) -> Bool {
 // `cause_of_misfit` is shared with the routes, and has claims of its own.
 fn true_cause(ordered: Details, wanted: Details, pane: Pane, found: Inspection) -> Cause? {
   is_changed = wanted.glass != pane.glass
-    or (found.opening_was_altered and wanted.opening.size != pane.size)
     or (pane.glass is :tempered and wanted.opening.kind != ordered.opening.kind)
     or (pane.glass is :tempered and wanted.opening.location != ordered.opening.location)
   blame.cause_of_misfit(pane.size, found) else if is_changed { Cause.change } else { none }

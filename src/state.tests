@@ -600,7 +600,8 @@ test may_debit_for_change {
   window_of(:tempered), true                           => false
   window_of(:tempered, 1005), false                    => false
   window_of(:tempered, 1100), false                    => false
-  window_of(:tempered, 1005), true                     => true
+  window_of(:tempered, 1005), true                     => false
+  window_of(:tempered, 1006), true                     => true
   window_of(:tempered, 1100), true                     => true
   window_of(:laminated), false                         => true
   Details { opening: door(), glass: :tempered }, false => true
