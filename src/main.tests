@@ -1111,6 +1111,26 @@ test "an altered opening is a change if the pane doesn't fit it, or can't be use
   })
 }
 
+test "a remade order says so, and not that it's already surveyed, approved or cut" {
+  with_server(() => {
+    shop = open_shop()
+    id = shop.cut_order(window_of(:annealed, 800))
+    steps = [
+      (shop.sue, "confirm", "409 already_surveyed"),
+      (shop.cy, "approve", "409 already_approved"),
+      (shop.cy, "cut", "409 already_cut"),
+    ]
+    for (who, step, expected) in steps { expect refusal(who.step(id, step)) == expected }
+
+    expect shop.cy.remake(id, window_of(:annealed, 900), size(800)).status() == 201
+    for (who, step, _) in steps {
+      path = "/orders/{id}/{step}"
+      expect refusal(who.client.post(path, `{"revision":5}`)) == "409 already_remade"
+      expect refusal(who.client.post(path, `{"revision":4}`)) == "409 stale_revision"
+    }
+  })
+}
+
 // `simulate(only: [], …)` runs many times with no faults, in different orders of the server's
 // tasks.
 test "when several staff order the same remake at once, it's debited once" {
