@@ -246,6 +246,13 @@ pub fn remake(edit state: State, edit tx: Tx, id: Str, body: RemakeRequest) -> R
 // Returns an order's next revision, for the caller to change and save. They name the one that they
 // looked at, so that nobody vouches for, or cuts to, details that have since been changed.
 fn next_revision(state: State, actor: Actor, id: Str, seen: Int) -> Order {
+  // Every step begins here, so none can take a remade order for one whose work is done.
+  claim if at_revision(state, id, seen) is some(was)
+      and was.stage is :remade
+      and (actor.role != :installer or was.installer == actor.id) {
+    fails Refusal.error(:already_remade)
+  }
+
   current = access.find_order(state, actor, id)
   if current.revision != seen { fail Refusal.stale_revision.error() }
   Order { ..current, revision: seen + 1 }
