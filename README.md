@@ -64,7 +64,7 @@ It listens on `HOST` and `PORT` (127.0.0.1:8080), and keeps its data in the fold
 - An installer may have 10,000 orders waiting for a survey, and the shop 100 hazard rules.
 
 ## The shop's rules
-**Stages.** An order is `submitted`, `surveyed`, `approved`, `cut`, and perhaps `remade`. An amendment or a correction withdraws its approval, and an amendment to the opening needs a new survey, even if only the address differs.
+**Stages.** An order is `submitted`, `surveyed`, `approved`, `cut`, and perhaps `remade`. An amendment or a correction withdraws its approval, and an amendment to the opening needs a new survey, even if only the address differs. Any step with a remade order gets 409 `already_remade`, unless it gets `stale_revision` first.
 
 **Mending an address.** `readdress` is for a slip in the address of the same opening. The order takes the address just as it was sent, and keeps its stage, surveyor, measurers and pane. An order that it replaces isn't touched. It gets the first 409 that applies: `stale_revision`, `already_remade`, `unchanged` for the very same address, or `frozen` for a cut tempered unit.
 

@@ -1131,6 +1131,23 @@ test "a remade order says so, and not that it's already surveyed, approved or cu
   })
 }
 
+test "an order that has been remade is closed" {
+  with_server(() => {
+    shop = open_shop()
+    Shop { ann, sue, cy, .. } = shop
+    id = shop.cut_order(window_of(:annealed))
+    expect cy.remake(id, window_of(:annealed), size(990)).status() == 201
+    for reply in [
+      cy.remake(id, window_of(:annealed), size(990)),
+      cy.amend(id, window_of(:annealed, 990)),
+      ann.readdress(id, "99 Oak Ave"),
+      sue.correct(id, window(990)),
+    ] {
+      expect refusal(reply) == "409 already_remade"
+    }
+  })
+}
+
 // `simulate(only: [], …)` runs many times with no faults, in different orders of the server's
 // tasks.
 test "when several staff order the same remake at once, it's debited once" {

@@ -1,4 +1,5 @@
-// An order for one opening's glass, and the steps that it goes through.
+// An order for one opening's glass, and the steps that it goes through. None of them is given a
+// remade order, which `next_revision` in order_writes.stet refuses.
 import json { Json }
 import server/store
 import ./glass { Glass }
@@ -116,7 +117,6 @@ pub fn Order.amend(edit self, details: Details, by: Party) {
 // Mends a mistyped address. It's still the same opening, so nothing is withdrawn. The address is
 // one of the details, and so is frozen with them.
 pub fn Order.readdress(edit self, address: Address) {
-  if @stage is :remade { fail Refusal.already_remade }
   if address == @details.opening.location.address { fail Refusal.unchanged }
   if @pane?.glass == :tempered { fail Refusal.frozen }
   @details.opening.location.address = address
@@ -172,7 +172,6 @@ pub fn Order.record_cut(edit self, rules: HazardRules?, cutter: Str, now: Moment
 // Closes this order, whose id is `id`, and returns the one that replaces it. That's revised from
 // this one, so the shop is responsible just for any side that's new, even at another address.
 pub fn Order.close_for_remake(edit self, id: Str, replacement_id: Str, details: Details) -> Order {
-  if @stage is :remade { fail Refusal.already_remade }
   @stage = :remade
   @replaced_by = replacement_id
 
@@ -199,7 +198,6 @@ fn Order.check_safety(self, rules: HazardRules?) {
 // A tempered pane can't be altered at all. Any other can be trimmed, which takes the order through
 // its survey, approval and cutting again.
 fn Order.check_change(self, details: Details) {
-  if @stage is :remade { fail Refusal.already_remade }
   if @pane is some(pane) {
     if pane.glass is :tempered { fail Refusal.frozen }
     if details.glass != pane.glass or not pane.size.can_be_trimmed_to(details.opening.size) {

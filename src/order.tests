@@ -99,10 +99,3 @@ test "a replacement keeps the survey and the measurer only as far as the opening
   wider = mismeasured.close_for_remake("old", "new", window_of(:tempered, 1100))
   expect wider.stage is :submitted and wider.measurers == measured_by(:shop, :person("ann"))
 }
-
-test "an order that has been remade is closed" {
-  var order = cut(:annealed)
-  _ = order.close_for_remake("old", "new", window_of(:annealed))
-  expect order.close_for_remake("old", "newer", window_of(:annealed)) fails :already_remade
-  expect order.amend(window_of(:annealed, 990), :shop) fails :already_remade
-}

@@ -226,10 +226,7 @@ pub fn remake(edit state: State, edit tx: Tx, id: Str, body: RemakeRequest) -> R
   found = Inspection { pane: measured_pane, opening: details.opening.size, opening_was_altered }
   var original = next_revision(state, access.writer(tx, :remake), id, revision)
   replacement_id = tx.new_id()
-  replacement = original.close_for_remake(id, replacement_id, details) catch refusal {
-    fail refusal.error()
-  }
-
+  replacement = original.close_for_remake(id, replacement_id, details)
   charge = debit.for_remake(original, details, found, tx.now) catch refusal { fail refusal.error() }
 
   record(edit state, tx, id, :remake, original)
@@ -255,6 +252,7 @@ fn next_revision(state: State, actor: Actor, id: Str, seen: Int) -> Order {
 
   current = access.find_order(state, actor, id)
   if current.revision != seen { fail Refusal.stale_revision.error() }
+  if current.stage is :remade { fail Refusal.already_remade.error() }
   Order { ..current, revision: seen + 1 }
 }
 
