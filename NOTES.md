@@ -1,7 +1,7 @@
 # Notes
 
 ## Open questions
-- May the address of a cut tempered unit be mended? Not here: it gets 409 `frozen`. The ticket on mending addresses wants slips mended as late as delivery, but SPEC.md and rule 3 freeze that order's details, the address is one of them, and the ticket doesn't lift that. So the only way to change it is still a remake, which is debited to the installer. To allow it, rule 3 needs an exception for the address.
+None.
 
 The owner has settled these:
 - A figure that a surveyor confirms stays with whoever supplied it.
@@ -10,6 +10,7 @@ The owner has settled these:
 - A `change` is debited to the installer, who can dispute it.
 - A broken or lost pane that fitted isn't remade.
 - A surveyor whom an order named when it was saved before histories were kept still took part after a later step takes their name off it. One whose name was already gone gets `not_involved`.
+- A cut tempered unit's address stays frozen, so the only way to change it is a remake.
 
 ## Rules that must always hold
 1. An opening in a hazard zone is never approved or cut without safety glass.

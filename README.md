@@ -103,7 +103,7 @@ The present payer gets 409 `already_payer`, and any other id `not_involved`. A d
 ## Limits
 - A `change` is always debited to the installer, who can dispute it. The service can't tell a slip, even the shop's or a surveyor's, from a customer's change of mind, so the owner judges that from the history.
 - Changing the address by a readdress, a correction or a remake makes nobody a measurer, since the service can't tell a slip from another house. So a figure that's carried to another house in one of those ways is still debited to whoever gave it, who can dispute it.
-- A cut tempered unit's address can't be mended. That's the open question in NOTES.md.
+- A cut tempered unit's address can't be mended. Changing it takes a remake.
 - A broken or lost pane that fitted isn't remade. The installer submits a new order.
 - A surveyor of an order that was saved before histories were kept is known only if it or its pane still named them then.
 - Histories are kept in memory with the rest of the data, and nothing limits their length.
