@@ -87,6 +87,17 @@ pub fn Hired.readdress(self, id: Str, address: Str) -> Reply {
   @client.post("/orders/{id}/readdress", seen(id).put("address", address).finish())
 }
 
+// Submits an order, readdresses it this many times, and returns its id.
+pub fn Hired.readdress_often(self, times: Int) -> Text {
+  id = @submit(window_of(:annealed))
+  for revision in 1..=times {
+    reply = @client.post("/orders/{id}/readdress", address_body(revision, "{revision} Oak Ave"))
+    expect reply.status() == 200
+  }
+
+  id
+}
+
 pub fn Hired.correct(self, id: Str, opening: Opening) -> Reply {
   @client.post("/orders/{id}/correct", seen(id).put("opening", opening).finish())
 }
