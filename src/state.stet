@@ -35,6 +35,17 @@ pub OrderIndexes is store.Indexes<Text, Order> {
   }
 }
 
+// Amendments and readdresses, by who made them and on which UTC day.
+pub data EntryIndexes { changes: store.Index<(Text, Int)> }
+
+pub EntryIndexes is store.Indexes<(Text, Int), Entry> {
+  fn add_keys(edit self, _key: (Text, Int), entry: Entry) {
+    if entry.step is :amend | :readdress and entry.by is some(who) and entry.at is some(at) {
+      @changes.add((who, history.utc_day(at)))
+    }
+  }
+}
+
 pub data DebitIndexes { payer: store.Index<Text> }
 
 pub DebitIndexes is store.Indexes<Text, Debit> {
@@ -54,7 +65,7 @@ pub type State {
   pub orders: store.Table<Text, Order, store.InMemory, OrderIndexes> = store.Table(),
   // An entry's key is its order's id and the revision that its step made. An order that was saved
   // before histories were kept has no entries here until its next step.
-  pub histories: store.Table<(Text, Int), Entry> = store.Table(),
+  pub histories: store.Table<(Text, Int), Entry, store.InMemory, EntryIndexes> = store.Table(),
   // An order's id, and that of someone whose name a step took off it. A surveyor's step always puts
   // their name on, so this and the order have everyone who took part, without reading its history.
   pub former_names: store.Table<(Text, Text), ()> = store.Table(),
@@ -67,6 +78,11 @@ pub type State {
 }
 
 pub State is store.Tables
+
+// How many amendments and readdresses the caller has made in this UTC day, over all orders.
+pub fn State.changes_today(self, tx: Tx) -> Int {
+  @histories.count_by(it => it.changes, (tx.user_id, history.utc_day(tx.now)))
+}
 
 pub const database = saved_state.Database<State>.new()
 
@@ -261,6 +277,13 @@ pub State is saved_state.Stored {
     )
     kept_true_names = tx.keeps_rule("a former name was on its order, and stays", true_names)
     proved require kept_true_names
+
+    // Older data may already have more, which mustn't stop the installer's other work.
+    few_changes = tx.role != Role.installer.rank
+      or after.changes_today(tx) <= max(1_000, before.changes_today(tx))
+    kept_few_changes =
+      tx.keeps_rule("an installer has 1,000 amendments and readdresses a day", few_changes)
+    proved require kept_few_changes
 
     // A request may break this rule, so it has a message and isn't proved.
     within_quota = tx.role != Role.installer.rank

@@ -105,6 +105,32 @@ test "an installer can't add to 10,000 orders that are waiting for a survey" {
     == "You have too many orders waiting for a survey."
 }
 
+// Returns the rule that's broken by one more change, after this many by the same caller that day.
+fn broken_after_changes(made: Int, role: Role, is_submission: Bool) -> Text? {
+  var before = State {}
+  before.orders.put("o", submitted)
+  for i in 0..made {
+    step: Step = if i % 2 == 0 { :amend } else { :readdress }
+    before.histories.put(("{i}", 2), history.entry(step, role.name, Moment.epoch(), submitted))
+  }
+
+  broken_rule(before, role, state => {
+    if is_submission {
+      state.orders.put("new", submitted)
+    } else {
+      state.orders.put("o", mended(submitted))
+    }
+  })
+}
+
+test broken_after_changes {
+  999, :installer, false   => none
+  1_000, :installer, false => "an installer has 1,000 amendments and readdresses a day"
+  1_001, :installer, false => "an installer has 1,000 amendments and readdresses a day"
+  1_001, :installer, true  => none
+  1_000, :staff, false     => none
+}
+
 test "whoever supplies a side's figure is responsible for it" {
   rule = "whoever supplies a side's figure is responsible for it"
   (details, measurers) = each(
