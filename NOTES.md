@@ -28,6 +28,7 @@ The owner has settled these:
 13. Mending an address changes nothing about an order but its address, its revision and its history.
 14. Mending an address debits nobody, and makes nobody responsible for a measurement.
 15. A debit is never less than the price of its pane as last cut, nor more than its price as first cut.
+16. No installer has more than 1,000 amendments and readdresses accepted in one UTC day, and their count never causes anyone else's request to be refused.
 
 ## Other rules that a user would notice
 - Staff and the owner both act for the shop. A figure that either types in is the shop's responsibility, and never theirs personally.
@@ -37,6 +38,7 @@ The owner has settled these:
 - An address can be mended even if newer hazard rules would refuse the order's glass. They still block its cut.
 - Measuring an opening again and getting a slightly different size isn't a change by itself. If the pane fits, the remake is refused (`pane_fits`).
 - A replacement's side is new if it differs from the remade order's latest details, which may not be what the pane was cut to.
+- An installer's daily count is taken from the histories, so on the day of an upgrade it includes steps that the earlier release saved.
 - An order's `hazards` follow today's rules, even once it's cut.
 - An empty list of hazard rules is allowed, and means that nothing is a hazard zone.
 - A ruling's `to` can't be null. That gets 400, whatever the ruling is.

@@ -62,6 +62,7 @@ It listens on `HOST` and `PORT` (127.0.0.1:8080), and keeps its data in the fold
 - A write may have an `Idempotency-Key` header, which makes it safe to retry for a day. A repeat gets 409 `already_done` in place of the first reply if that had a token, or if memory was too short to keep it.
 - An error is `{"error": code, "message": text}`. src/refusal.stet lists the shop's reasons for a 409.
 - An installer may have 10,000 orders waiting for a survey, and the shop 100 hazard rules.
+- An installer may make 1,000 amendments and readdresses in each UTC day, counted together over all their orders. A further one that would otherwise be accepted gets 409 `too_many_changes`. Refusals, and retries under the same `Idempotency-Key`, don't count.
 
 ## The shop's rules
 **Stages.** An order is `submitted`, `surveyed`, `approved`, `cut`, and perhaps `remade`. An amendment or a correction withdraws its approval, and an amendment to the opening needs a new survey, even if only the address differs. Any step with a remade order gets 409 `already_remade`, unless it gets `stale_revision` first.
@@ -106,7 +107,7 @@ The present payer gets 409 `already_payer`, and any other id `not_involved`. A d
 - A cut tempered unit's address can't be mended. Changing it takes a remake.
 - A broken or lost pane that fitted isn't remade. The installer submits a new order.
 - A surveyor of an order that was saved before histories were kept is known only if it or its pane still named them then.
-- Histories are kept in memory with the rest of the data, and nothing limits their length.
+- Histories are kept in memory with the rest of the data, and still grow over time. The daily limit only slows how fast an installer adds to them, and surveyors and the shop have none.
 
 ## What's proved
 These are proved for every route, and also checked before each change is saved. The proofs take the store and sign-in on trust, and some assume that the data was saved by this program.

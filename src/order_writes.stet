@@ -46,7 +46,7 @@ pub fn amend(edit state: State, tx: Tx, id: Str, body: Amendment) -> OrderReply 
   claim never panics except [Role.of_rank, next_revision, store.panic_key_has_wrong_type]
   claim succeeds
     == (at_revision(old state, id, body.revision) is some(was)
-      and (is_shop(tx) or (tx.role == Role.installer.rank and was.installer == tx.user_id))
+      and may_change(old state, tx, was)
       and may_become(was, body.details))
   claim if succeeds {
     stepped(old state, state, id, result)?.details == body.details
@@ -76,7 +76,7 @@ pub fn readdress(edit state: State, tx: Tx, id: Str, body: NewAddress) -> OrderR
   claim never panics except [Role.of_rank, next_revision, store.panic_key_has_wrong_type]
   claim succeeds
     == (at_revision(old state, id, body.revision) is some(was)
-      and (is_shop(tx) or (tx.role == Role.installer.rank and was.installer == tx.user_id))
+      and may_change(old state, tx, was)
       and was.stage is not :remade
       and was.pane?.glass != :tempered
       and was.details.opening.location.address != body.address)
@@ -268,6 +268,10 @@ fn take_step(
 ) -> OrderReply {
   var changed = next_revision(state, actor, id, revision)
   change(edit changed) catch refusal { fail refusal.error() }
+  if step is :amend | :readdress and not access.has_changes_left(state, tx) {
+    fail Refusal.too_many_changes.error()
+  }
+
   record(edit state, tx, id, step, changed)
   keep_former_names(edit state, id, changed)
   state.orders.put(id, changed)
@@ -296,14 +300,22 @@ fn keep_former_names(edit state: State, id: Str, changed: Order) {
   }
 }
 
-// The claims' terms are written from README.md. They share only `is_hazard_zone` and `reply_for`
-// with the code, so that one slip can't be in both.
+// The claims' terms are written from README.md. They share only `is_hazard_zone`, `reply_for` and
+// `changes_today` with the code, so that one slip can't be in both.
 
 spec fn is_shop(tx: Tx) -> Bool { tx.role == Role.staff.rank or tx.role == Role.owner.rank }
 
 // Returns none if the order is missing, or has changed since that revision.
 spec fn at_revision(state: State, id: Str, revision: Int) -> Order? {
   if state.orders.row(id)?.revision == revision { state.orders.row(id) } else { none }
+}
+
+// The shop has no limit, and an installer is held only to their own count.
+spec fn may_change(state: State, tx: Tx, order: Order) -> Bool {
+  is_shop(tx)
+    or (tx.role == Role.installer.rank
+      and order.installer == tx.user_id
+      and state.changes_today(tx) < 1_000)
 }
 
 spec fn may_become(order: Order, details: Details) -> Bool {

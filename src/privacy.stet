@@ -60,6 +60,7 @@ pub fn others_data_changes_no_reply(
   spec look_alike = tx_a.role == Role.installer.rank
     and identical(tx_a, tx_b)
     and a.hazard_rules == b.hazard_rules
+    and a.changes_today(tx_a) == b.changes_today(tx_a)
     and every id: Text {
       own_order(a, tx_a.user_id, id) == own_order(b, tx_a.user_id, id)
         and own_debit(a, tx_a.user_id, id) == own_debit(b, tx_a.user_id, id)

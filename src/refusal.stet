@@ -6,6 +6,7 @@ pub table Refusal    | message: Literal {
   stale_revision     | "The order has changed since that revision."
   stale_rules        | "That isn't the latest revision of the hazard rules."
   unchanged          | "The order already has those details."
+  too_many_changes   | "You have made 1,000 amendments and readdresses today. Try after 00:00 UTC."
   already_surveyed   | "Those measurements have already been surveyed."
   not_surveyed       | "A surveyor has to confirm or correct the measurements first."
   already_approved   | "The order has already been approved."

@@ -84,6 +84,16 @@ pub fn State.changes_today(self, tx: Tx) -> Int {
   @histories.count_by(it => it.changes, (tx.user_id, history.utc_day(tx.now)))
 }
 
+// The rules and the routes share that count, so this says just which entries are in it.
+pub proof fn only_own_changes_count(state: State, who: Text, day: Int, key: (Text, Int)) {
+  claim state.histories.rows_with(it => it.changes, (who, day)).has(key)
+    == (state.histories.row(key) is some(entry)
+      and (entry.step == :amend or entry.step == :readdress)
+      and entry.by == who
+      and entry.at is some(at)
+      and day * 86_400 <= at.seconds() < (day + 1) * 86_400)
+}
+
 pub const database = saved_state.Database<State>.new()
 
 pub State is saved_state.Stored {
