@@ -38,7 +38,7 @@ The owner has settled these:
 - An address can be mended even if newer hazard rules would refuse the order's glass. They still block its cut.
 - Measuring an opening again and getting a slightly different size isn't a change by itself. If the pane fits, the remake is refused (`pane_fits`).
 - A replacement's side is new if it differs from the remade order's latest details, which may not be what the pane was cut to.
-- An installer's daily count is taken from the histories, so on the day of an upgrade it includes steps that the earlier release saved.
+- An installer's daily count leaves out steps that were saved before there was a limit.
 - An order's `hazards` follow today's rules, even once it's cut.
 - An empty list of hazard rules is allowed, and means that nothing is a hazard zone.
 - A ruling's `to` can't be null. That gets 400, whatever the ruling is.

@@ -54,11 +54,8 @@ fn permit(id: Str, rank: Int, action: Action) -> Actor {
   Actor { id, role }
 }
 
-// Whether the caller may make another amendment or readdress today. Each one adds to a history in
-// memory, so an installer with no limit could fill that, and stop everyone's writes.
-pub fn has_changes_left(state: State, tx: Tx) -> Bool {
-  tx.role != Role.installer.rank or state.changes_today(tx) < 1_000
-}
+// Whether the caller's amendments and readdresses are counted and limited. The shop's aren't.
+pub fn has_daily_limit(actor: Actor) -> Bool { actor.role is :installer }
 
 // Returns the installer to whose orders this caller is limited, or none if they may see them all.
 pub fn only_orders_of(actor: Actor) -> Text? {

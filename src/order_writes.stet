@@ -268,14 +268,20 @@ fn take_step(
 ) -> OrderReply {
   var changed = next_revision(state, actor, id, revision)
   change(edit changed) catch refusal { fail refusal.error() }
-  if step is :amend | :readdress and not access.has_changes_left(state, tx) {
-    fail Refusal.too_many_changes.error()
-  }
-
+  if step is :amend | :readdress and access.has_daily_limit(actor) { count_change(edit state, tx) }
   record(edit state, tx, id, step, changed)
   keep_former_names(edit state, id, changed)
   state.orders.put(id, changed)
   reply_for(state.hazard_rules?.rules, id, changed)
+}
+
+// Uses up one of the caller's changes for today. Each one adds to a history in memory, so an
+// installer with no limit could fill that, and stop everyone's writes.
+fn count_change(edit state: State, tx: Tx) {
+  today = (tx.user_id, history.utc_day(tx.now))
+  made = state.change_counts.get(today) else 0
+  if made >= 1_000 { fail Refusal.too_many_changes.error() }
+  state.change_counts.put(today, made + 1)
 }
 
 // Adds a step to an order's history. `changed` is the order that's about to be saved.
@@ -301,7 +307,7 @@ fn keep_former_names(edit state: State, id: Str, changed: Order) {
 }
 
 // The claims' terms are written from README.md. They share only `is_hazard_zone`, `reply_for` and
-// `changes_today` with the code, so that one slip can't be in both.
+// `utc_day` with the code, so that one slip can't be in both.
 
 spec fn is_shop(tx: Tx) -> Bool { tx.role == Role.staff.rank or tx.role == Role.owner.rank }
 
@@ -315,7 +321,7 @@ spec fn may_change(state: State, tx: Tx, order: Order) -> Bool {
   is_shop(tx)
     or (tx.role == Role.installer.rank
       and order.installer == tx.user_id
-      and state.changes_today(tx) < 1_000)
+      and (state.change_counts.row((tx.user_id, history.utc_day(tx.now))) else 0) < 1_000)
 }
 
 spec fn may_become(order: Order, details: Details) -> Bool {
@@ -368,12 +374,13 @@ spec fn stepped(before: State, after: State, id: Str, reply: OrderReply) -> Orde
   if reply.id == id and changes_only(before, after, id) { shown(after, reply) } else { none }
 }
 
-// `State.rules` says just what's added to the histories and the former names.
+// `State.rules` says just what's added to the histories, the former names and the counts.
 spec fn changes_only(before: State, after: State, id: Str) -> Bool {
   identical(after, State {
     ..before,
     orders: after.orders,
     histories: after.histories,
     former_names: after.former_names,
+    change_counts: after.change_counts,
   }) and after.orders.differs_only_at(before.orders, id)
 }

@@ -6,6 +6,7 @@ import ./debit { Debit }
 import ./debit_reads { DebitReply }
 import ./dispute { Dispute }
 import ./dispute_writes { Decision, Objection }
+import ./history
 import ./order { Details, Order }
 import ./order_reads { OrderReply }
 import ./order_writes { Amendment, Correction, NewAddress, RemakeReply, RemakeRequest, Seen }
@@ -57,10 +58,11 @@ pub fn others_data_changes_no_reply(
 ) -> ProofOnly<Bool> fails nothing {
   claim result
 
+  spec today = (tx_a.user_id, history.utc_day(tx_a.now))
   spec look_alike = tx_a.role == Role.installer.rank
     and identical(tx_a, tx_b)
     and a.hazard_rules == b.hazard_rules
-    and a.changes_today(tx_a) == b.changes_today(tx_a)
+    and a.change_counts.row(today) == b.change_counts.row(today)
     and every id: Text {
       own_order(a, tx_a.user_id, id) == own_order(b, tx_a.user_id, id)
         and own_debit(a, tx_a.user_id, id) == own_debit(b, tx_a.user_id, id)
@@ -68,6 +70,10 @@ pub fn others_data_changes_no_reply(
 
   in_a = outcome_of(edit a, edit tx_a, write)
   in_b = outcome_of(edit b, edit tx_b, write)
+
+  // The writes that read the count are proved apart, which keeps each search short.
+  prove if look_alike and write is :amend(_, _) { identical(in_a, in_b) }
+  prove if look_alike and write is :readdress(_, _) { identical(in_a, in_b) }
   proof_only(not look_alike or identical(in_a, in_b))
 }
 

@@ -35,17 +35,6 @@ pub OrderIndexes is store.Indexes<Text, Order> {
   }
 }
 
-// Amendments and readdresses, by who made them and on which UTC day.
-pub data EntryIndexes { changes: store.Index<(Text, Int)> }
-
-pub EntryIndexes is store.Indexes<(Text, Int), Entry> {
-  fn add_keys(edit self, _key: (Text, Int), entry: Entry) {
-    if entry.step is :amend | :readdress and entry.by is some(who) and entry.at is some(at) {
-      @changes.add((who, history.utc_day(at)))
-    }
-  }
-}
-
 pub data DebitIndexes { payer: store.Index<Text> }
 
 pub DebitIndexes is store.Indexes<Text, Debit> {
@@ -65,10 +54,12 @@ pub type State {
   pub orders: store.Table<Text, Order, store.InMemory, OrderIndexes> = store.Table(),
   // An entry's key is its order's id and the revision that its step made. An order that was saved
   // before histories were kept has no entries here until its next step.
-  pub histories: store.Table<(Text, Int), Entry, store.InMemory, EntryIndexes> = store.Table(),
+  pub histories: store.Table<(Text, Int), Entry> = store.Table(),
   // An order's id, and that of someone whose name a step took off it. A surveyor's step always puts
   // their name on, so this and the order have everyone who took part, without reading its history.
   pub former_names: store.Table<(Text, Text), ()> = store.Table(),
+  // How many amendments and readdresses were accepted, by their installer's id and their UTC day.
+  pub change_counts: store.Table<(Text, Int), Int> = store.Table(),
   // A debit's key is the id of the order that was remade, so there can't be two.
   pub debits: store.Table<Text, Debit, store.InMemory, DebitIndexes> = store.Table(),
   // A dispute has its debit's key, and is by that debit's present payer.
@@ -78,21 +69,6 @@ pub type State {
 }
 
 pub State is store.Tables
-
-// How many amendments and readdresses the caller has made in this UTC day, over all orders.
-pub fn State.changes_today(self, tx: Tx) -> Int {
-  @histories.count_by(it => it.changes, (tx.user_id, history.utc_day(tx.now)))
-}
-
-// The rules and the routes share that count, so this says just which entries are in it.
-pub proof fn only_own_changes_count(state: State, who: Text, day: Int, key: (Text, Int)) {
-  claim state.histories.rows_with(it => it.changes, (who, day)).has(key)
-    == (state.histories.row(key) is some(entry)
-      and (entry.step == :amend or entry.step == :readdress)
-      and entry.by == who
-      and entry.at is some(at)
-      and day * 86_400 <= at.seconds() < (day + 1) * 86_400)
-}
 
 pub const database = saved_state.Database<State>.new()
 
@@ -106,7 +82,16 @@ pub State is saved_state.Stored {
   // This runs after every change, and nothing is saved if a rule is broken.
   fn rules(before: State, after: State, edit tx: Tx) {
     // A new table won't compile until it's listed here.
-    State { people, orders, histories, former_names, debits, disputes, hazard_rules } = after
+    State {
+      people,
+      orders,
+      histories,
+      former_names,
+      change_counts,
+      debits,
+      disputes,
+      hazard_rules,
+    } = after
 
     by_owner = people.all_changes(before.people, (_, _, _) => tx.role == Role.owner.rank)
     kept_by_owner = tx.keeps_rule("only the owner manages people", by_owner)
@@ -288,9 +273,24 @@ pub State is saved_state.Stored {
     kept_true_names = tx.keeps_rule("a former name was on its order, and stays", true_names)
     proved require kept_true_names
 
-    // Older data may already have more, which mustn't stop the installer's other work.
-    few_changes = tx.role != Role.installer.rank
-      or after.changes_today(tx) <= max(1_000, before.changes_today(tx))
+    today = (tx.user_id, history.utc_day(tx.now))
+    own_count = change_counts.all_changes(
+      before.change_counts,
+      (key, _, _) => tx.role == Role.installer.rank and key == today,
+    )
+    kept_own_count = tx.keeps_rule("a count changes only by its installer, on its day", own_count)
+    proved require kept_own_count
+
+    // This goes by the entries, so no route can make such a step without its being counted.
+    made = histories.total_change(before.histories, entry => {
+      if entry.step is :amend | :readdress { 1 } else { 0 }
+    })
+
+    (count_was, count) = (before.change_counts.get(today) else 0, change_counts.get(today) else 0)
+    true_count = tx.role != Role.installer.rank or i128(count) == i128(count_was) + made
+    tx.guard_rule("just an installer's amendments and readdresses are counted", true_count)
+
+    few_changes = count == count_was or count <= 1_000
     kept_few_changes =
       tx.keeps_rule("an installer has 1,000 amendments and readdresses a day", few_changes)
     proved require kept_few_changes
@@ -312,6 +312,7 @@ pub State is saved_state.Stored {
       proved require if before.is_valid() { only_trimmed }
       proved require if before.is_valid() { within_prices }
       proved require if before.is_valid() { fixed_entries }
+      proved require if before.is_valid() { true_count }
     }
   }
 }

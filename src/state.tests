@@ -16,7 +16,7 @@ fn broken_by_edit(before: State, role: Role, make_edit: fn(edit State)) -> Text?
 
 fn tx_of(role: Role) -> Tx { saved_state.fake_tx(role.name, Moment.epoch(), role.rank) }
 
-// The same, once each order that the edit changes has been given its entries and former names.
+// The same, once each order that the edit changes has its entries, former names and count.
 fn broken_rule(before: State, role: Role, make_edit: fn(edit State)) -> Text? {
   broken_by_edit(before, role, state => {
     make_edit(edit state)
@@ -33,6 +33,10 @@ fn broken_rule(before: State, role: Role, make_edit: fn(edit State)) -> Text? {
         (id, order.revision),
         history.entry(step, role.name, Moment.epoch(), order),
       )
+      if role is :installer and step is :amend | :readdress {
+        today = (role.name, 0)
+        state.change_counts.put(today, (state.change_counts.get(today) else 0) + 1)
+      }
     }
   })
 }
@@ -109,11 +113,7 @@ test "an installer can't add to 10,000 orders that are waiting for a survey" {
 fn broken_after_changes(made: Int, role: Role, is_submission: Bool) -> Text? {
   var before = State {}
   before.orders.put("o", submitted)
-  for i in 0..made {
-    step: Step = if i % 2 == 0 { :amend } else { :readdress }
-    before.histories.put(("{i}", 2), history.entry(step, role.name, Moment.epoch(), submitted))
-  }
-
+  before.change_counts.put((role.name, 0), made)
   broken_rule(before, role, state => {
     if is_submission {
       state.orders.put("new", submitted)
@@ -129,6 +129,46 @@ test broken_after_changes {
   1_001, :installer, false => "an installer has 1,000 amendments and readdresses a day"
   1_001, :installer, true  => none
   1_000, :staff, false     => none
+}
+
+test "a count changes only by its installer, on its day" {
+  (role, key) = each(
+    (Role.installer, (Text("bo"), 0)),
+    (Role.installer, (Text("installer"), 1)),
+    (Role.staff, (Text("installer"), 0)),
+    (Role.staff, (Text("staff"), 0)),
+  )
+
+  rule = "a count changes only by its installer, on its day"
+  var before = State {}
+  before.change_counts.put(key, 5)
+  expect broken_rule(before, role, state => state.change_counts.put(key, 6)) == rule
+  expect broken_rule(before, role, state => state.change_counts.remove(key)) == rule
+}
+
+test "just an installer's amendments and readdresses are counted" {
+  rule = "just an installer's amendments and readdresses are counted"
+  (step, count) = (each(Step.amend, Step.readdress), each(4..=7))
+  var before = State {}
+  before.orders.put("o", submitted)
+  before.histories.put(("o", 1), history.earlier(submitted))
+  before.change_counts.put(("installer", 0), 5)
+
+  var changed = Order { ..submitted, revision: 2 }
+  if step is :amend { changed.details.glass = :laminated } else { changed = mended(submitted) }
+  with_step = broken_by_edit(before, :installer, state => {
+    state.orders.put("o", changed)
+    state.histories.put(("o", 2), history.entry(step, "installer", Moment.epoch(), changed))
+    state.change_counts.put(("installer", 0), count)
+  })
+
+  expect with_step == if count == 6 { none } else { some(rule) }
+  with_submission = broken_rule(before, :installer, state => {
+    state.orders.put("new", submitted)
+    state.change_counts.put(("installer", 0), count)
+  })
+
+  expect with_submission == if count == 5 { none } else { some(rule) }
 }
 
 test "whoever supplies a side's figure is responsible for it" {
@@ -330,6 +370,7 @@ test "a name that's taken off an order is kept" {
     amended = Order { ..submitted, details: window_of(:tempered, 1010), revision: 2 }
     state.orders.put("o", amended)
     state.histories.put(("o", 2), history.entry(:amend, "installer", Moment.epoch(), amended))
+    state.change_counts.put(("installer", 0), 1)
     if is_kept { state.former_names.put(("o", "surveyor"), ()) }
   })
 
@@ -722,6 +763,7 @@ fn may_record(step: Step, was: Order, now: Order) -> Bool {
   broken = broken_by_edit(before, :installer, state => {
     state.orders.put("o", mended(now))
     state.histories.put(("o", 2), history.entry(step, "installer", Moment.epoch(), mended(now)))
+    state.change_counts.put(("installer", 0), 1)
     for who in was.named() { state.former_names.put(("o", who), ()) }
   })
 
