@@ -1288,6 +1288,29 @@ test "when two mended addresses race with a tempered unit's cut, just one is tak
   })
 }
 
+// This runs in one order only, since reaching the limit is slow. test/run.py races for it too.
+test "when an installer's changes race for the day's last one, just one is taken" {
+  set_time_limit(120s)
+  with_server(() => {
+    Shop { ann, bo, cy, .. } = open_shop()
+    _ = ann.readdress_often(999)
+    amendment = json.object().put("revision", 1).put("details", window_of(:tempered)).finish()
+    mending = address_body(1, "7 Ash Rd")
+    calls = [
+      (cy, ann.submit(window_of(:annealed)), "readdress", mending),
+      (bo, bo.submit(window_of(:annealed)), "amend", amendment),
+      (ann, ann.submit(window_of(:annealed)), "amend", amendment),
+      (ann, ann.submit(window_of(:annealed)), "readdress", mending),
+      (ann, ann.submit(window_of(:annealed)), "readdress", mending),
+    ]
+    statuses = tasks.map(calls, ((who, id, step, body)) => {
+      who.client.post("/orders/{id}/{step}", body).status()
+    })
+
+    expect statuses[..2] == [200, 200] and statuses[2..].sorted() == [200, 409, 409]
+  })
+}
+
 test "when rulings on one dispute race, just one is taken" {
   with_server(() => {
     shop = open_shop()

@@ -4,10 +4,12 @@
 PROGRAM is its path, and PORT is free.
 """
 import http.client
+import itertools
 import json
 import os
 import secrets
 import subprocess
+from collections import Counter
 from concurrent.futures import ThreadPoolExecutor
 from contextlib import closing
 
@@ -29,15 +31,19 @@ class Server:
         self.process.kill()
         self.process.wait()
 
-    def call(self, token, method, path, body=None, status=200):
+    def send(self, token, method, path, body):
         headers = {"authorization": f"Bearer {token}", "content-type": "application/json"}
         sent = None if body is None else json.dumps(body, ensure_ascii=False).encode()
         with closing(http.client.HTTPConnection("127.0.0.1", os.environ["PORT"], timeout=60)) as link:
             link.request(method, path, sent, headers)
             response = link.getresponse()
             text = response.read()
-        assert response.status == status, (method, path, response.status, text)
-        return json.loads(text) if text else None
+        return response.status, json.loads(text) if text else None
+
+    def call(self, token, method, path, body=None, status=200):
+        got, reply = self.send(token, method, path, body)
+        assert got == status, (method, path, got, reply)
+        return reply
 
     def list(self, token, path):
         cursor = ""
@@ -105,6 +111,25 @@ with Server() as server:
     mended = {"revision": 1, "address": "🚪" * 500}
     server.call(installer, "POST", f"/orders/{ids[2]}/readdress", mended)
 
+    # Another installer changes 16 orders at once, each until it's refused.
+    flooder = server.hire("installer")
+
+    def flood(_):
+        order = "/orders/" + server.call(flooder, "POST", "/orders", details(20_000), 201)["id"]
+        for revision in itertools.count(1):
+            if revision % 2:
+                step, body = "readdress", {"address": "🚪" * 500}
+            else:
+                step, body = "amend", {"details": details(20_000)}
+            status, reply = server.send(flooder, "POST", f"{order}/{step}", {"revision": revision, **body})
+            if status != 200:
+                assert (status, reply["error"]) == (409, "too_many_changes"), reply
+                return order
+
+    with ThreadPoolExecutor(16) as pool:
+        flooded = list(pool.map(flood, range(16)))
+    server.call(installer, "POST", f"/orders/{ids[3]}/readdress", mended)
+
 # The first server was killed, so this one has only what reached the disk.
 with Server() as server:
     assert [item["id"] for item in server.list(installer, "/orders") if "replaces" not in item] == sorted(ids)
@@ -115,6 +140,11 @@ with Server() as server:
     shown = server.call(installer, "GET", f"/orders/{ids[2]}")
     assert shown["details"]["opening"]["location"]["address"] == mended["address"]
     assert server.call(OWNER, "GET", "/disputes")["items"][0]["id"] == ids[0]
+
+    # The flood may have run past midnight, so this goes by each entry's day.
+    entries = [entry for order in flooded for entry in server.list(flooder, f"{order}/history")]
+    by_day = Counter(entry["at"][:10] for entry in entries if entry["step"] != "submit")
+    assert by_day[max(by_day)] == max(by_day.values()) == 1_000, by_day
 
     server.process.terminate()
     assert server.process.wait(20) == 0, "the server didn't stop cleanly"
