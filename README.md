@@ -71,7 +71,7 @@ It listens on `HOST` and `PORT` (127.0.0.1:8080), and keeps its data in the fold
 
 **Measurers.** Width and height are two measurements. An order's `width_measurer` and `height_measurer` are each whoever last supplied a different figure for that side. Repeating or confirming a figure changes nothing. Its `pane` takes both of them when it's first cut, and at a later cut only that of a side that's cut to another length. An order or a pane that was saved with a single `measurer` has that one for both sides.
 
-**Amending to another address.** Whoever amends an order to an address that differs at all offers its figures for another opening. They become the measurer of both sides, on the order and at once on any pane that it has. For staff and the owner, that's the shop.
+**Amending to another address.** Whoever amends an order to an address that differs at all offers its figures for another opening. They become the measurer of both sides, on the order and at once on any pane that it has. For staff and the owner, that's the shop. An amendment that was saved before this rule keeps the measurers that it had.
 
 **Hazard zones.** A rule has a `name`, and any of `kind`, `setting`, `max_sill_mm`, `max_door_distance_mm` and `min_area_cm2`. An opening is in a hazard zone if it meets all of the conditions of any one rule. Limits are inclusive, and a door is always at a door. Such an opening needs tempered or laminated glass, both to be approved and to be cut. Nothing is approved until the shop has supplied its rules.
 
@@ -114,30 +114,32 @@ These are proved for every route, and also checked before each change is saved. 
 - An opening in a hazard zone, by the rules at that moment, is never approved or cut without safety glass. No change to an order alters those rules.
 - Only the shop approves an order, and only if a surveyor has checked its opening's kind, size and location. Only the shop records a cut, and only to the details that were approved, with who recorded it and when. The address is the exception: mending it keeps the survey and the approval, even if it then names another house.
 - Once a tempered unit is cut, its order's details never change.
-- Once any pane is cut, its order can't ask for a larger size or another kind of glass, and no later cut changes its glass or makes it larger.
-- On an order, a side's measurer changes just when that side's figure does, to whoever changed it. A pane takes its order's measurer for a side when it's first cut or that side is trimmed, and at no other time.
+- Once any pane is cut, its order can't ask for a larger size or another kind of glass, and no later cut changes its glass, makes it larger or alters the record of its first size.
+- On an order, a side's measurer changes just when that side's figure does, to whoever changed it. A pane takes its order's measurer for a side when it's first cut or that side is trimmed. The one exception to both is an amendment to another address, which always makes its sender the measurer of both sides, on the order and on its pane, and changes nothing else about the pane.
 - An order is remade at most once. The same change saves its replacement and exactly one debit, which is never removed, and changes only in its payer and its passes.
-- A debit records the size that its pane was cut to, and the replacement's size as the opening's. Its cause and its first payer follow from those and the measured pane, as in the table above, so a pane that fits is debited only for one of the changes in that table's first row. Its amount is the wasted pane's price.
+- A debit records the size that its pane was cut to, and the replacement's size as the opening's. Its cause and its first payer follow from those and the measured pane, as in the table above, so a pane that fits is debited only for one of the changes in that table's first row. Its amount is as under Prices above, and is never less than the pane's price as last cut, nor more than its price as first cut.
 - A debit moves only by the owner's ruling on an open dispute, and only to someone else who's listed above. That removes the dispute, and adds one true record to its passes. Nobody disputes a debit twice.
 - A surveyor's step always puts their name on the order, and they still count as having taken part if a later step takes it off.
 - Each change to an order adds one entry to its history, at the next revision, with the true step, person, time, stage and details. Nothing else is added, but for a true `earlier` entry where one is missing. This proof doesn't tell `amend` from `readdress` when only the address of an unsurveyed order changes.
 - A step that's recorded as `readdress` changes nothing in its order but the address and the revision, and doesn't debit it.
 - No entry is ever changed or removed.
+- An installer's count for a UTC day goes up by one with each of their amendments and readdresses that day, and never past 1,000. Nothing else changes it.
 - Each change to an order raises its revision, and each change to the hazard rules raises theirs by one. No order or person is removed, and nobody's role changes.
 - Only an installer submits an order, and no installer changes another's. A surveyor changes an order only by surveying it, and never its glass. Only the shop sets hazard rules, only a debit's payer disputes it, and only the owner rules on disputes or manages people.
 
 These are proved of the function that does a route's work, for any saved data. They don't cover reading the request or sending the reply, or a route that's added later. The store can still refuse a valid write, for a revoked token, the limit on waiting orders, full memory, or a disk that's full or failing.
-- A submission, an amendment, a mended address, a confirmation, a correction, an approval, a cut, a remake, a dispute or a ruling is accepted exactly when it's valid: the caller may take that step, it meets the shop's rules above, and any revision that it names is the latest.
+- A submission, an amendment, a mended address, a confirmation, a correction, an approval, a cut, a remake, a dispute or a ruling is accepted exactly when it's valid: the caller may take that step, it meets the shop's rules above, and any revision that it names is the latest. For an installer's amendment or mended address, their own count for the day also has to be under 1,000. No other count can refuse a write.
 - Each of those saves what was sent, along with the records above, changes no other record, and replies from what it saved. Passing a debit on changes no order. That a survey is kept when only the glass changes, or when a replacement is for the same opening, is only tested.
-- Mending an address changes only that order's address, revision and history. It changes no debit, measurer or pane. It's always recorded as `readdress`, and an amendment as `amend`.
+- Mending an address changes only that order's address, revision and history, and an installer's count. It changes no debit, measurer or pane. It's always recorded as `readdress`, and an amendment as `amend`.
 - A list of hazard rules is accepted exactly when the shop sends it and names the latest revision. It's saved just as it was sent, at the next revision, and nothing else changes with it. That saving it doesn't panic is only tested.
 - An installer is shown only their own orders, by id or in a list, and only those orders' histories. An installer or a surveyor is shown only their own account, and only debits that are or once were theirs. Only the owner is shown the list of disputes.
 - Asking by id for an order, a history, a debit or an account that one may not see gets the same 404 as if it didn't exist.
-- The reply to an installer's write to an order or a dispute, even a refusal, doesn't depend on anyone else's orders, debits or disputes. A debit that was once theirs counts as their own. This doesn't cover how long the reply takes, or a new order's id, which the store makes from the time and a counter.
+- The reply to an installer's write to an order or a dispute, even a refusal, doesn't depend on anyone else's orders, debits, disputes or daily count. A debit that was once theirs counts as their own. This doesn't cover how long the reply takes, or a new order's id, which the store makes from the time and a counter.
 - An account's `total` and `waived` add up to exactly that payer's debits, split by whether they were waived.
 
 These are proved of the functions that decide them:
 - Making a pane lower, larger or nearer to a door never takes it out of a hazard zone.
+- The check that each step begins with refuses a remade order as `already_remade`, if the caller may see it and names its latest revision.
 - A pane's price is its area at its glass's rate, rounded up to a cent.
 - A size that was right to within 3 mm is never blamed as mismeasured.
 - A pane that fits is never debited unless its glass changes, or it's tempered and its kind or location does.
@@ -148,12 +150,12 @@ These are proved of the functions that decide them:
 
 ## What's only tested
 - That each handler passes on its request and sends back the answer, and that each saved field is shown in the right place.
-- That older data is read with its one measurer for both sides, its hazard rules at revision 1, and its debits with no passes.
-- Which 409 a refused step, dispute or ruling gets, and which bodies get 400, such as a bad address, a stray field or a pass with no `to`.
+- That older data is read with its one measurer for both sides, its panes as first cut at their saved size, its hazard rules at revision 1, and its debits with no passes.
+- Which 409 any other refused step, dispute or ruling gets, and which bodies get 400, such as a bad address, a stray field or a pass with no `to`.
 - The price of a square meter of each glass, and that reads don't panic.
 - That a list or a history leaves nothing out and is in order, and that where its pages end, and its `next`, give nothing away.
 - Who may list people, and that replaced and revoked tokens stop working, even for a write that has already signed in.
-- That a retry under the same `Idempotency-Key` adds no entry and no pass.
+- That a retry under the same `Idempotency-Key` adds no entry and no pass, and isn't counted.
 - That requests which race are taken one at a time, and that what was acknowledged survives a crash or a failing disk.
 
 The limit on waiting orders is checked at run time. Nothing can check that the measurements which people type in are true, which is what disputes are for.
