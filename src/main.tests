@@ -203,8 +203,7 @@ test "a list of hazard rules has to name their latest revision, which starts at 
 
 test "a hazard rule isn't lost when two people add to the list that they both read" {
   with_server(() => {
-    Shop { ann, sue, cy, .. } = open_shop()
-    _ = cy.set_rules(door_rule)
+    Shop { ann, sue, cy, .. } = open_shop(door_rule)
     both_read = cy.client.get("/hazard-rules").body
     first = add_rule(cy.client, both_read, `{"name":"low","max_sill_mm":800}`)
     second = add_rule(owner(), both_read, `{"name":"wet","setting":"bathroom"}`)
@@ -275,8 +274,7 @@ test "an order is approved by the shop, once it's surveyed and there are hazard 
 
 test "a hazard zone isn't approved without safety glass" {
   with_server(() => {
-    Shop { ann, sue, cy, .. } = open_shop()
-    _ = cy.set_rules(door_rule)
+    Shop { ann, sue, cy, .. } = open_shop(door_rule)
     id = ann.submit(window_of(:annealed))
     _ = sue.correct(id, door())
     expect refusal(cy.step(id, "approve")) == "409 needs_safety_glass"
@@ -288,7 +286,7 @@ test "a hazard zone isn't approved without safety glass" {
 
 test "the shop records a cut, which freezes a tempered unit's order for everyone" {
   with_server(() => {
-    shop = open_shop()
+    shop = open_shop(door_rule)
     Shop { ann, sue, cy, .. } = shop
     id = shop.approved_order(window_of(:tempered))
     expect ann.step(id, "cut").status() == 403 and sue.step(id, "cut").status() == 403
@@ -302,7 +300,7 @@ test "the shop records a cut, which freezes a tempered unit's order for everyone
 
 test "a new hazard rule stops an approved order from being cut in ordinary glass" {
   with_server(() => {
-    shop = open_shop()
+    shop = open_shop(door_rule)
     id = shop.approved_order(window_of(:annealed))
     _ = shop.cy.set_rules(`[{"name":"low","max_sill_mm":900}]`)
     expect refusal(shop.cy.step(id, "cut")) == "409 needs_safety_glass"
@@ -311,7 +309,7 @@ test "a new hazard rule stops an approved order from being cut in ordinary glass
 
 test "a wrong size is debited once, and its replacement starts from the survey" {
   with_server(() => {
-    shop = open_shop()
+    shop = open_shop(door_rule)
     Shop { ann, sue, cy, .. } = shop
     (id, wider) = (shop.approved_order(window_of(:tempered)), window_of(:tempered, 1100))
     expect refusal(cy.remake(id, wider, size(1000))) == "409 not_cut"
@@ -332,7 +330,7 @@ test "a wrong size is debited once, and its replacement starts from the survey" 
 
 test "each remake in a chain is charged for its own mistake" {
   with_server(() => {
-    shop = open_shop()
+    shop = open_shop(door_rule)
     Shop { sue, cy, .. } = shop
     first = cy.remake(shop.cut_order(window_of(:tempered)), window_of(:tempered), size(990))
     expect first.text_at("debit.payer") == "shop" and first.text_at("debit.cause") == "miscut"
@@ -347,7 +345,7 @@ test "each remake in a chain is charged for its own mistake" {
 
 test "nobody pays for a pane that fits because the shop changed its address and put it back" {
   with_server(() => {
-    shop = open_shop()
+    shop = open_shop(door_rule)
     Shop { ann, cy, .. } = shop
     details = window_of(each(:annealed, :laminated))
     id = shop.cut_order(details)
@@ -363,8 +361,7 @@ test "nobody pays for a pane that fits because the shop changed its address and 
 
 test "an installer who undoes an amendment doesn't pay for the size that a surveyor had cut" {
   with_server(() => {
-    Shop { ann, sue, cy, .. } = open_shop()
-    _ = cy.set_rules(door_rule)
+    Shop { ann, sue, cy, .. } = open_shop(door_rule)
     id = ann.submit(window_of(:annealed, 1100))
     _ = sue.correct(id, window(1000))
     for step in ["approve", "cut"] { expect cy.step(id, step).status() == 200 }
@@ -385,7 +382,6 @@ test "an installer who undoes an amendment doesn't pay for the size that a surve
 // Ann submits a tempered window at 800 x 1200, Sue corrects its width to 810, and Cy cuts it.
 fn cut_with_corrected_width(shop: Shop) -> Text {
   Shop { ann, sue, cy, .. } = shop
-  _ = cy.set_rules(door_rule)
   id = ann.submit(window_of(:tempered, 800, 1200))
   expect sue.correct(id, window(810, 1200)).status() == 200
   for step in ["approve", "cut"] { expect cy.step(id, step).status() == 200 }
@@ -394,7 +390,7 @@ fn cut_with_corrected_width(shop: Shop) -> Text {
 
 test "a surveyor who corrects only the width doesn't pay for the installer's height" {
   with_server(() => {
-    shop = open_shop()
+    shop = open_shop(door_rule)
     Shop { ann, sue, cy, .. } = shop
     id = cut_with_corrected_width(shop)
     shown = ann.order(id)
@@ -411,7 +407,7 @@ test "a surveyor who corrects only the width doesn't pay for the installer's hei
 
 test "a wrong size is debited for the side that's furthest out, unless the shop miscut" {
   with_server(() => {
-    shop = open_shop()
+    shop = open_shop(door_rule)
     Shop { ann, sue, cy, .. } = shop
     for (pane, opening, cause, payer) in [
       (size(810, 1200), size(830, 1200), "mismeasured", sue.id),
@@ -430,8 +426,7 @@ test "a wrong size is debited for the side that's furthest out, unless the shop 
 
 test "an installer who has the width trimmed doesn't pay for the surveyor's height" {
   with_server(() => {
-    Shop { ann, sue, cy, .. } = open_shop()
-    _ = cy.set_rules(door_rule)
+    Shop { ann, sue, cy, .. } = open_shop(door_rule)
     id = ann.submit(window_of(:annealed, 800, 1200))
     _ = sue.correct(id, window(820, 1220))
     for step in ["approve", "cut"] { expect cy.step(id, step).status() == 200 }
@@ -452,9 +447,8 @@ test "an installer who has the width trimmed doesn't pay for the surveyor's heig
 // No two people, sizes or times here are the same.
 test "the replies show every field of an order and of its debit" {
   with_server(() => {
-    Shop { ann, sue, cy, .. } = open_shop()
+    Shop { ann, sue, cy, .. } = open_shop(door_rule)
     (sam, sid) = (hire("sam", "surveyor"), hire("sid", "surveyor"))
-    _ = cy.set_rules(door_rule)
     id = ann.submit(window_of(:laminated, 900))
     _ = sue.correct(id, window(1000))
     _ = cy.step(id, "approve")
@@ -510,7 +504,7 @@ test "the replies show every field of an order and of its debit" {
 
 test "debits add up in their payer's account, which only they and the shop see" {
   with_server(() => {
-    shop = open_shop()
+    shop = open_shop(door_rule)
     Shop { ann, bo, sue, cy } = shop
     (id, _) = (shop.debit_ann(), shop.debit_ann())
     _ = cy.remake(shop.cut_order(window_of(:annealed)), window_of(:annealed), size(990))
@@ -529,7 +523,7 @@ test "debits add up in their payer's account, which only they and the shop see" 
 test "a payer disputes a debit once, and the owner upholds or waives it" {
   with_server(() => {
     (ruling, total, waived) = each(("upheld", "144.00", "0.00"), ("waived", "0.00", "144.00"))
-    shop = open_shop()
+    shop = open_shop(door_rule)
     Shop { ann, bo, cy, .. } = shop
     path = "/debits/{shop.debit_ann()}"
     (objection, decision) =
@@ -557,7 +551,7 @@ test "a payer disputes a debit once, and the owner upholds or waives it" {
 
 test "an order's history shows each of its steps to whoever may see the order" {
   with_server(() => {
-    shop = open_shop()
+    shop = open_shop(low_rule)
     Shop { ann, bo, sue, cy } = shop
     sam = hire("sam", "surveyor")
     id = shop.remake_for_sues_sill()
@@ -633,7 +627,7 @@ test "a refused request or a retry adds nothing to a history" {
 
 test "a debit isn't passed without an open dispute, or to anyone who wasn't involved" {
   with_server(() => {
-    shop = open_shop()
+    shop = open_shop(low_rule)
     Shop { ann, bo, sue, cy } = shop
     (id, sam) = (shop.remake_for_sues_sill(), hire("sam", "surveyor"))
     path = "/debits/{id}/ruling"
@@ -668,7 +662,7 @@ test "a debit isn't passed without an open dispute, or to anyone who wasn't invo
 
 test "a debit that's passed on changes accounts, and its former payer can still read it" {
   with_server(() => {
-    shop = open_shop()
+    shop = open_shop(low_rule)
     Shop { ann, bo, sue, cy } = shop
     (id, sam) = (shop.remake_for_sues_sill(), hire("sam", "surveyor"))
     (debit, orders) = (ann.client.get("/debits/{id}"), cy.client.get("/orders"))
@@ -702,7 +696,7 @@ test "a debit that's passed on changes accounts, and its former payer can still 
 
 test "a debit's new payer may dispute it, and it's then upheld, waived or passed again" {
   with_server(() => {
-    shop = open_shop()
+    shop = open_shop(low_rule)
     Shop { ann, sue, .. } = shop
     id = shop.remake_for_sues_sill()
     _ = ann.dispute(id, "I gave 700")
@@ -736,9 +730,8 @@ test "a debit's new payer may dispute it, and it's then upheld, waived or passed
 
 test "a change may be passed to the surveyor of an earlier order, even one without a token" {
   with_server(() => {
-    Shop { ann, sue, cy, .. } = open_shop()
+    Shop { ann, sue, cy, .. } = open_shop(low_rule)
     sam = hire("sam", "surveyor")
-    _ = cy.set_rules(low_rule)
     first = ann.submit(with_sill(700))
     _ = sam.correct(first, with_sill(900).opening)
     for step in ["approve", "cut"] { expect cy.step(first, step).status() == 200 }
@@ -765,9 +758,8 @@ test "a change may be passed to the surveyor of an earlier order, even one witho
 
 test "a change may be passed to a surveyor whose name a later step took off the order" {
   with_server(() => {
-    Shop { ann, sue, cy, .. } = open_shop()
+    Shop { ann, sue, cy, .. } = open_shop(low_rule)
     sam = hire("sam", "surveyor")
-    _ = cy.set_rules(low_rule)
     id = ann.submit(window_of(:annealed))
     survey = if each(false, true) { sue.step(id, "confirm") } else { sue.correct(id, window(1010)) }
     expect survey.status() == 200 and sam.correct(id, window(1020)).status() == 200
@@ -782,7 +774,7 @@ test "a change may be passed to a surveyor whose name a later step took off the 
 
 test "a wrong size may be passed to the installer, or to a surveyor whose side didn't fit" {
   with_server(() => {
-    shop = open_shop()
+    shop = open_shop(door_rule)
     Shop { ann, sue, cy, .. } = shop
     var ids = List<Text>()
     for (width, height, payer) in [(815, 1230, ann), (816, 1230, ann), (830, 1200, sue)] {
@@ -804,16 +796,9 @@ fn window_at(address: Address, glass: Glass, width_mm: Side = 800) -> Details {
 
 fn address_in(reply: Reply) -> Text { reply.text_at("details.opening.location.address") }
 
-fn with_low_rule(scene: fn(Shop)) {
-  with_server(() => {
-    shop = open_shop()
-    expect shop.cy.set_rules(low_rule).status() == 200
-    scene(shop)
-  })
-}
-
 test "a mended address keeps the approval, and the history shows both addresses" {
-  with_low_rule(shop => {
+  with_server(() => {
+    shop = open_shop(low_rule)
     Shop { ann, sue, cy, .. } = shop
     (typed, meant) = (window_at("1 Elm Sr", :annealed), window_at("1 Elm St", :annealed))
     id = shop.approved_order(typed)
@@ -836,8 +821,8 @@ test "a mended address keeps the approval, and the history shows both addresses"
 }
 
 test "only the installer or the shop mends an address, to a valid new one, at the latest revision" {
-  with_low_rule(shop => {
-    Shop { ann, bo, sue, .. } = shop
+  with_server(() => {
+    Shop { ann, bo, sue, .. } = open_shop(low_rule)
     id = ann.submit(window_at("1 Elm Sr", :tempered))
     path = "/orders/{id}/readdress"
     expect refusal(sue.readdress(id, "1 Elm St")) == "403 wrong_role"
@@ -866,8 +851,8 @@ test "only the installer or the shop mends an address, to a valid new one, at th
 }
 
 test "an address is taken just as it's sent, and mending it is no survey" {
-  with_low_rule(shop => {
-    Shop { ann, sue, cy, .. } = shop
+  with_server(() => {
+    Shop { ann, sue, cy, .. } = open_shop(low_rule)
     id = ann.submit(window_at("1 Elm Sr", :tempered))
     address: Text = each("1 elm sr", " 1 Elm Sr ", "1  Elm Sr", "🪟".repeat(500))
     mended = owner().post("/orders/{id}/readdress", address_body(1, address))
@@ -891,7 +876,8 @@ fn cut_at_wrong_address(shop: Shop) -> Text {
 }
 
 test "mending a cut order's address keeps its pane, debits nobody and moves no blame" {
-  with_low_rule(shop => {
+  with_server(() => {
+    shop = open_shop(low_rule)
     Shop { ann, bo, sue, cy } = shop
     id = cut_at_wrong_address(shop)
     cut = ann.order(id)
@@ -906,7 +892,8 @@ test "mending a cut order's address keeps its pane, debits nobody and moves no b
 }
 
 test "a remade order keeps its address, even when its replacement's is mended" {
-  with_low_rule(shop => {
+  with_server(() => {
+    shop = open_shop(low_rule)
     Shop { ann, cy, .. } = shop
     id = cut_at_wrong_address(shop)
     _ = cy.readdress(id, "1 Elm St")
@@ -927,7 +914,8 @@ test "a remade order keeps its address, even when its replacement's is mended" {
 }
 
 test "an order that's waiting for a trim keeps its pane when its address is mended" {
-  with_low_rule(shop => {
+  with_server(() => {
+    shop = open_shop(low_rule)
     Shop { ann, sue, cy, .. } = shop
     id = shop.cut_order(window_at("1 Elm Sr", :laminated))
     _ = ann.amend(id, window_at("1 Elm Sr", :laminated, 790))
@@ -942,7 +930,8 @@ test "an order that's waiting for a trim keeps its pane when its address is mend
 }
 
 test "amending or correcting only the address still withdraws what was agreed" {
-  with_low_rule(shop => {
+  with_server(() => {
+    shop = open_shop(low_rule)
     Shop { ann, sue, .. } = shop
     (typed, meant) = (window_at("1 Elm Sr", :laminated), window_at("1 Elm St", :laminated))
     (amended_id, corrected_id) = (shop.approved_order(typed), shop.approved_order(typed))
@@ -959,7 +948,8 @@ test "amending or correcting only the address still withdraws what was agreed" {
 }
 
 test "a tempered unit's address can be mended until it's cut, and is then frozen" {
-  with_low_rule(shop => {
+  with_server(() => {
+    shop = open_shop(low_rule)
     Shop { ann, cy, .. } = shop
     id = shop.approved_order(window_at("1 Elm Sr", :tempered))
     expect ann.readdress(id, "1 Elm St").text_at("stage") == "approved"
@@ -978,7 +968,8 @@ test "a tempered unit's address can be mended until it's cut, and is then frozen
 }
 
 test "a new hazard rule doesn't stop an address from being mended, and still stops the cut" {
-  with_low_rule(shop => {
+  with_server(() => {
+    shop = open_shop(low_rule)
     typed = window_at("1 Elm Sr", :annealed)
     (approved_id, cut_id) = (shop.approved_order(typed), shop.cut_order(typed))
     _ = shop.cy.set_rules(`[{"name":"low","max_sill_mm":900}]`)
@@ -990,7 +981,7 @@ test "a new hazard rule doesn't stop an address from being mended, and still sto
 
 test "glass that was trimmed off is debited so far as the opening needs it" {
   with_server(() => {
-    shop = open_shop()
+    shop = open_shop(door_rule)
     for (width, height, amount) in [
       (2000, 2000, "560.00"),
       (2500, 2000, "560.00"),
@@ -1010,7 +1001,7 @@ test "glass that was trimmed off is debited so far as the opening needs it" {
 
 test "a pane's first size outlasts two trims and a crash, and counts for a miscut too" {
   with_server(() => {
-    shop = open_shop()
+    shop = open_shop(door_rule)
     id = shop.cut_order(window_of(:annealed, 1000, 1500))
     shop.trim(id, window_of(:annealed, 900, 1500))
     kill()
@@ -1030,7 +1021,8 @@ fn corrected_by_sue(shop: Shop) -> Text {
 }
 
 test "a surveyor doesn't pay for her figure once it's been amended to another address" {
-  with_low_rule(shop => {
+  with_server(() => {
+    shop = open_shop(low_rule)
     Shop { ann, sue, cy, .. } = shop
     id = corrected_by_sue(shop)
     (amender, payer) = if each(true, false) { (ann, ann.id) } else { (cy, Text("shop")) }
@@ -1049,7 +1041,8 @@ test "a surveyor doesn't pay for her figure once it's been amended to another ad
 }
 
 test "whoever amends a cut order to another address answers for its pane at once" {
-  with_low_rule(shop => {
+  with_server(() => {
+    shop = open_shop(low_rule)
     Shop { ann, sue, cy, .. } = shop
     id = corrected_by_sue(shop)
     _ = cy.step(id, "approve")
@@ -1066,7 +1059,8 @@ test "whoever amends a cut order to another address answers for its pane at once
 }
 
 test "another address in a readdress, a correction or a remake makes nobody a measurer" {
-  with_low_rule(shop => {
+  with_server(() => {
+    shop = open_shop(low_rule)
     Shop { ann, sue, cy, .. } = shop
     id = corrected_by_sue(shop)
     moved = if each(true, false) {
@@ -1084,7 +1078,7 @@ test "another address in a readdress, a correction or a remake makes nobody a me
 
 test "a pane that fits isn't debited because its opening was altered" {
   with_server(() => {
-    shop = open_shop()
+    shop = open_shop(door_rule)
     Shop { ann, cy, .. } = shop
     glass = each(Glass.all)
     id = shop.cut_order(window_of(glass, 800))
@@ -1100,7 +1094,7 @@ test "a pane that fits isn't debited because its opening was altered" {
 
 test "an altered opening is a change if the pane doesn't fit it, or can't be used there" {
   with_server(() => {
-    shop = open_shop()
+    shop = open_shop(door_rule)
     for (glass, wanted, amount) in [
       (Glass.annealed, window_of(:annealed, 806), "57.60"),
       (Glass.annealed, window_of(:laminated, 801), "57.60"),
@@ -1115,7 +1109,7 @@ test "an altered opening is a change if the pane doesn't fit it, or can't be use
 
 test "a remade order says so, and not that it's already surveyed, approved or cut" {
   with_server(() => {
-    shop = open_shop()
+    shop = open_shop(door_rule)
     id = shop.cut_order(window_of(:annealed, 800))
     steps = [
       (shop.sue, "confirm", "409 already_surveyed"),
@@ -1135,7 +1129,7 @@ test "a remade order says so, and not that it's already surveyed, approved or cu
 
 test "an order that has been remade is closed" {
   with_server(() => {
-    shop = open_shop()
+    shop = open_shop(door_rule)
     Shop { ann, sue, cy, .. } = shop
     id = shop.cut_order(window_of(:annealed))
     expect cy.remake(id, window_of(:annealed), size(990)).status() == 201
@@ -1152,7 +1146,8 @@ test "an order that has been remade is closed" {
 
 test "an installer has 1,000 amendments and readdresses in a UTC day, and holds up nobody else" {
   set_time_limit(120s)
-  with_low_rule(shop => {
+  with_server(() => {
+    shop = open_shop(low_rule)
     Shop { ann, bo, sue, cy } = shop
     readdressed_id = ann.readdress_often(600)
     expect refusal(ann.readdress(readdressed_id, "600 Oak Ave")) == "409 unchanged"
@@ -1212,7 +1207,7 @@ test "an installer has 1,000 amendments and readdresses in a UTC day, and holds 
 // tasks.
 test "when several staff order the same remake at once, it's debited once" {
   with_server(() => {
-    shop = open_shop()
+    shop = open_shop(door_rule)
     id = shop.cut_order(window_of(:tempered))
     body = remake_body(id, window_of(:tempered, 1100), size(1000))
     staff = [shop.cy.client, hire("di", "staff").client, owner()]
@@ -1243,7 +1238,7 @@ test "when several staff add a hazard rule at once, just one list is taken" {
 
 test "when a cut races with an amendment and a correction, just one is taken" {
   with_server(() => {
-    shop = open_shop()
+    shop = open_shop(door_rule)
     id = shop.approved_order(window_of(:tempered))
     calls = [
       (shop.cy, "cut", seen(id).finish()),
@@ -1266,7 +1261,7 @@ test "when a cut races with an amendment and a correction, just one is taken" {
 
 test "when two mended addresses race with a tempered unit's cut, just one is taken" {
   with_server(() => {
-    shop = open_shop()
+    shop = open_shop(door_rule)
     id = shop.approved_order(window_at("1 Elm Sr", :tempered))
     calls = [
       (shop.cy, "cut", seen(id).finish()),
@@ -1313,7 +1308,7 @@ test "when an installer's changes race for the day's last one, just one is taken
 
 test "when rulings on one dispute race, just one is taken" {
   with_server(() => {
-    shop = open_shop()
+    shop = open_shop(low_rule)
     id = shop.remake_for_sues_sill()
     _ = shop.ann.dispute(id)
     bodies = [pass_body(shop.sue.id), pass_body("shop"), `{"ruling":"upheld"}`]
@@ -1364,7 +1359,7 @@ test "a write is refused if it signs in while its token is being revoked or repl
 test "whatever fails, a remake and its debit are saved together, and a retry doesn't repeat them" {
   set_time_limit(120s)
   with_server(() => {
-    shop = open_shop()
+    shop = open_shop(door_rule)
     id = shop.cut_order(window_of(:tempered))
     body = remake_body(id, window_of(:tempered, 1100), size(1000))
     client = shop.cy.client.with_header("idempotency-key", "k")
@@ -1384,7 +1379,7 @@ test "whatever fails, a remake and its debit are saved together, and a retry doe
 test "whatever fails, a debit that's being passed is in one account, and a retry moves it once" {
   set_time_limit(120s)
   with_server(() => {
-    shop = open_shop()
+    shop = open_shop(low_rule)
     Shop { ann, sue, .. } = shop
     id = shop.remake_for_sues_sill()
     _ = ann.dispute(id)
@@ -1625,19 +1620,20 @@ fn set_up_installer(name: Str) -> Customer {
   }
 }
 
-// Each installer's set-up has to send the same requests, so it can't name the rules' revision.
-fn with_hazard_rules(scene: fn()) {
-  with_server(() => {
-    expect hire("cy", "staff").set_rules(door_rule).status() == 200
-    scene()
-  })
-}
-
 // This notes two things as not tested, and neither can be set up. An account has no text in it (its
 // claims are in debit_reads.stet), and nobody can be added as an owner.
 test "each route keeps installers apart" {
   set_time_limit(5m)
-  access_test.run(with_hazard_rules, set_up_installer, [:shared_reply("GET /hazard-rules")])
+
+  // Each installer's set-up has to send the same requests, so it can't name the rules' revision.
+  access_test.run(
+    scene => with_server(() => {
+      _ = open_shop(door_rule)
+      scene()
+    }),
+    set_up_installer,
+    [:shared_reply("GET /hazard-rules")],
+  )
 }
 
 // This sends generated requests, as every role, and fails if one panics or gets a 500.
@@ -1679,8 +1675,7 @@ fn set_up_every_role(name: Str) -> Customer {
 
 test "one installer can't tell that another has an order or a debit" {
   two_worlds.run(with_server, worlds => {
-    shop = open_shop()
-    _ = shop.cy.set_rules(door_rule)
+    shop = open_shop(door_rule)
     id = shop.bo.submit(window_of(:annealed))
     expect shop.bo.amend(id, window_of(:laminated)).status() == 200
     expect shop.bo.readdress(id, "2 Oak St").status() == 200
@@ -1699,7 +1694,7 @@ test "an installer's pages and cursors don't depend on another's orders, debits 
   set_time_limit(120s)
   bo_has_a_later_row = each(false, true)
   two_worlds.run(with_server, worlds => {
-    shop = open_shop()
+    shop = open_shop(door_rule)
     Shop { ann, bo, .. } = shop
     for_bo = Shop { ..shop, ann: bo }
     open_id = bo.order(for_bo.debit_ann()).text_at("replaced_by")
@@ -1736,7 +1731,7 @@ fn ids_in(client: TestClient, path: Str) -> List<Text> {
 
 test "each list has all of its rows, in order, across its pages" {
   with_server(() => {
-    shop = open_shop()
+    shop = open_shop(door_rule)
     Shop { ann, bo, sue, cy } = shop
     debits = [shop, Shop { ..shop, ann: bo }, shop, shop].map(it => it.debit_ann())
     replacements = debits.map(id => cy.order(id).text_at("replaced_by"))
@@ -1832,8 +1827,7 @@ test "the server agrees with a plain model" (
   appeals: Appeals,
 ) {
   with_server(() => {
-    shop = open_shop()
-    _ = shop.cy.set_rules(door_rule)
+    shop = open_shop(door_rule)
     ids = Map.of_pairs([
       ("ann", shop.ann.id),
       ("sue", shop.sue.id),

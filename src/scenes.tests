@@ -31,14 +31,20 @@ pub fn measurers_in(reply: Reply, at: Str = "") -> List<Text> {
 
 pub data Shop { ann: Hired, bo: Hired, sue: Hired, cy: Hired }
 
-// Ann and Bo install, Sue surveys, and Cy cuts.
-pub fn open_shop() -> Shop {
-  Shop {
+pub const door_rule = `[{"name":"door","kind":"door"}]`
+pub const low_rule = `[{"name":"low","max_sill_mm":800}]`
+
+// Ann and Bo install, Sue surveys, and Cy cuts. Cy supplies `rules` as the first hazard rules.
+pub fn open_shop(rules: Str? = none) -> Shop {
+  shop = Shop {
     ann: hire("ann", "installer"),
     bo: hire("bo", "installer"),
     sue: hire("sue", "surveyor"),
     cy: hire("cy", "staff"),
   }
+
+  if rules is some(list) { expect shop.cy.put_rules(0, list).status() == 200 }
+  shop
 }
 
 pub fn Hired.put_rules(self, revision: Int, rules: Str) -> Reply {
@@ -55,8 +61,6 @@ pub fn Hired.set_rules(self, rules: Str) -> Reply {
 pub fn add_rule(client: TestClient, read_earlier: Str, rule: Str) -> Reply {
   client.put("/hazard-rules", read_earlier.replace("]", ",{rule}]"))
 }
-
-pub const door_rule = `[{"name":"door","kind":"door"}]`
 
 // Returns the new order's id.
 pub fn Hired.submit(self, details: Details) -> Text {
@@ -104,10 +108,6 @@ pub fn Hired.correct(self, id: Str, opening: Opening) -> Reply {
 
 // Takes a new order of Ann's as far as its approval, and returns its id.
 pub fn Shop.approved_order(self, details: Details) -> Text {
-  if owner().get("/hazard-rules").status() == 404 {
-    expect @cy.put_rules(0, door_rule).status() == 200
-  }
-
   id = @ann.submit(details)
   expect @sue.step(id, "confirm").status() == 200
   expect @cy.step(id, "approve").status() == 200
@@ -147,12 +147,9 @@ pub fn Shop.debit_ann(self) -> Text {
   @cy.remake(id, window_of(:tempered, 1100), size(1000)).text_at("debit.id")
 }
 
-pub const low_rule = `[{"name":"low","max_sill_mm":800}]`
-
-// Sue corrects Ann's true sill of 700 to 900, so annealed glass is cut, and remade in tempered.
-// That costs Ann 57.60. Returns the id of the order and its debit.
+// Sue corrects Ann's true sill of 700 to 900, which takes it out of `low_rule`. So annealed glass
+// is cut, and remade in tempered. That costs Ann 57.60. Returns the id of the order and its debit.
 pub fn Shop.remake_for_sues_sill(self) -> Text {
-  _ = @cy.set_rules(low_rule)
   id = @ann.submit(with_sill(700))
   expect @cy.step(id, "approve").status() == 409
   expect @sue.correct(id, with_sill(900).opening).status() == 200
