@@ -337,8 +337,7 @@ test "each remake in a chain is charged for its own mistake" {
 
     id = first.text_at("replacement.id")
     _ = sue.correct(id, window(1050))
-    _ = cy.step(id, "approve")
-    _ = cy.step(id, "cut")
+    shop.approve_and_cut(id)
     expect cy.remake(id, window_of(:tempered), size(1050)).text_at("debit.payer") == sue.id
   })
 }
@@ -361,38 +360,29 @@ test "nobody pays for a pane that fits because the shop changed its address and 
 
 test "an installer who undoes an amendment doesn't pay for the size that a surveyor had cut" {
   with_server(() => {
-    Shop { ann, sue, cy, .. } = open_shop(door_rule)
-    id = ann.submit(window_of(:annealed, 1100))
-    _ = sue.correct(id, window(1000))
-    for step in ["approve", "cut"] { expect cy.step(id, step).status() == 200 }
+    shop = open_shop(door_rule)
+    Shop { ann, sue, cy, .. } = shop
+    id = shop.corrected_order(window_of(:annealed, 1100), size(1000))
+    shop.approve_and_cut(id)
 
     // The order goes through its stages again, though there's nothing to trim.
     for width in [990, 1000] {
       expect ann.amend(id, window_of(:annealed, width)).status() == 200
     }
 
-    _ = sue.step(id, "confirm")
-    for step in ["approve", "cut"] { expect cy.step(id, step).status() == 200 }
+    shop.confirm_and_cut(id)
 
     expect cy.remake(id, window_of(:annealed, 1100), size(1000)).status() == 201
     expect [total_of(ann.id), total_of(sue.id)] == ["0.00", "72.00"]
   })
 }
 
-// Ann submits a tempered window at 800 x 1200, Sue corrects its width to 810, and Cy cuts it.
-fn cut_with_corrected_width(shop: Shop) -> Text {
-  Shop { ann, sue, cy, .. } = shop
-  id = ann.submit(window_of(:tempered, 800, 1200))
-  expect sue.correct(id, window(810, 1200)).status() == 200
-  for step in ["approve", "cut"] { expect cy.step(id, step).status() == 200 }
-  id
-}
-
 test "a surveyor who corrects only the width doesn't pay for the installer's height" {
   with_server(() => {
     shop = open_shop(door_rule)
     Shop { ann, sue, cy, .. } = shop
-    id = cut_with_corrected_width(shop)
+    id = shop.corrected_order(window_of(:tempered, 800), size(810))
+    shop.approve_and_cut(id)
     shown = ann.order(id)
     expect measurers_in(shown) == [sue.id, ann.id]
       and measurers_in(shown, "pane.") == [sue.id, ann.id]
@@ -416,8 +406,10 @@ test "a wrong size is debited for the side that's furthest out, unless the shop 
       (size(812, 1198), size(817, 1204), "mismeasured", ann.id),  // The width fits.
       (size(810, 1203), size(900, 1200), "miscut", "shop"),
     ] {
+      id = shop.corrected_order(window_of(:tempered, 800), size(810))
+      shop.approve_and_cut(id)
       wanted = window_of(:tempered, opening.width_mm, opening.height_mm)
-      remade = cy.remake(cut_with_corrected_width(shop), wanted, pane)
+      remade = cy.remake(id, wanted, pane)
       expect remade.text_at("debit.cause") == cause and remade.text_at("debit.payer") == payer
       expect remade.json_at("debit.amount") == "116.64"
     }
@@ -426,15 +418,14 @@ test "a wrong size is debited for the side that's furthest out, unless the shop 
 
 test "an installer who has the width trimmed doesn't pay for the surveyor's height" {
   with_server(() => {
-    Shop { ann, sue, cy, .. } = open_shop(door_rule)
-    id = ann.submit(window_of(:annealed, 800, 1200))
-    _ = sue.correct(id, window(820, 1220))
-    for step in ["approve", "cut"] { expect cy.step(id, step).status() == 200 }
+    shop = open_shop(door_rule)
+    Shop { ann, sue, cy, .. } = shop
+    id = shop.corrected_order(window_of(:annealed, 800, 1200), size(820, 1220))
+    shop.approve_and_cut(id)
 
     _ = ann.amend(id, window_of(:annealed, 820, 1210))
     _ = ann.amend(id, window_of(:annealed, 810, 1220))
-    _ = sue.step(id, "confirm")
-    for step in ["approve", "cut"] { expect cy.step(id, step).status() == 200 }
+    shop.confirm_and_cut(id)
     expect measurers_in(ann.order(id)) == [ann.id, ann.id]
     expect measurers_in(ann.order(id), "pane.") == [ann.id, sue.id]
 
@@ -506,7 +497,7 @@ test "debits add up in their payer's account, which only they and the shop see" 
   with_server(() => {
     shop = open_shop(door_rule)
     Shop { ann, bo, sue, cy } = shop
-    (id, _) = (shop.debit_ann(), shop.debit_ann())
+    (id, _) = (shop.debit(ann), shop.debit(ann))
     _ = cy.remake(shop.cut_order(window_of(:annealed)), window_of(:annealed), size(990))
     expect [total_of(ann.id), total_of(sue.id), total_of("shop")] == ["288.00", "0.00", "72.00"]
     expect ann.client.get("/accounts/{ann.id}/debits").int_at("items.size") == 2
@@ -525,7 +516,7 @@ test "a payer disputes a debit once, and the owner upholds or waives it" {
     (ruling, total, waived) = each(("upheld", "144.00", "0.00"), ("waived", "0.00", "144.00"))
     shop = open_shop(door_rule)
     Shop { ann, bo, cy, .. } = shop
-    path = "/debits/{shop.debit_ann()}"
+    path = "/debits/{shop.debit(ann)}"
     (objection, decision) =
       (`{"reason":"The frame was moved."}`, json.object().put("ruling", ruling).finish())
     expect refusal(owner().post("{path}/ruling", decision)) == "409 not_disputed"
@@ -730,17 +721,17 @@ test "a debit's new payer may dispute it, and it's then upheld, waived or passed
 
 test "a change may be passed to the surveyor of an earlier order, even one without a token" {
   with_server(() => {
-    Shop { ann, sue, cy, .. } = open_shop(low_rule)
+    shop = open_shop(low_rule)
+    Shop { ann, sue, cy, .. } = shop
     sam = hire("sam", "surveyor")
     first = ann.submit(with_sill(700))
     _ = sam.correct(first, with_sill(900).opening)
-    for step in ["approve", "cut"] { expect cy.step(first, step).status() == 200 }
+    shop.approve_and_cut(first)
     wider = cy.remake(first, window_of(:annealed, 820), size(800))
     expect wider.text_at("debit.cause") == "mismeasured" and total_of(ann.id) == "57.60"
 
     second = wider.text_at("replacement.id")
-    _ = sue.step(second, "confirm")
-    for step in ["approve", "cut"] { expect cy.step(second, step).status() == 200 }
+    shop.confirm_and_cut(second)
     var lower = with_sill(700, :tempered)
     lower.opening.size = size(820)
     expect cy.remake(second, lower, size(820)).text_at("debit.cause") == "change"
@@ -758,12 +749,13 @@ test "a change may be passed to the surveyor of an earlier order, even one witho
 
 test "a change may be passed to a surveyor whose name a later step took off the order" {
   with_server(() => {
-    Shop { ann, sue, cy, .. } = open_shop(low_rule)
+    shop = open_shop(low_rule)
+    Shop { ann, sue, cy, .. } = shop
     sam = hire("sam", "surveyor")
     id = ann.submit(window_of(:annealed))
     survey = if each(false, true) { sue.step(id, "confirm") } else { sue.correct(id, window(1010)) }
     expect survey.status() == 200 and sam.correct(id, window(1020)).status() == 200
-    for step in ["approve", "cut"] { expect cy.step(id, step).status() == 200 }
+    shop.approve_and_cut(id)
     expect cy.remake(id, window_of(:tempered, 1020), size(1020)).status() == 201
     expect not ann.order(id).contains(sue.id)
 
@@ -778,7 +770,8 @@ test "a wrong size may be passed to the installer, or to a surveyor whose side d
     Shop { ann, sue, cy, .. } = shop
     var ids = List<Text>()
     for (width, height, payer) in [(815, 1230, ann), (816, 1230, ann), (830, 1200, sue)] {
-      id = cut_with_corrected_width(shop)
+      id = shop.corrected_order(window_of(:tempered, 800), size(810))
+      shop.approve_and_cut(id)
       remade = cy.remake(id, window_of(:tempered, width, height), size(810))
       expect remade.text_at("debit.payer") == payer.id and payer.dispute(id).status() == 200
       ids.push(id)
@@ -867,19 +860,12 @@ test "an address is taken just as it's sent, and mending it is no survey" {
   })
 }
 
-// Sue corrects Ann's width of 800 to 810 at "1 Elm Sr", and Cy cuts it in annealed glass.
-fn cut_at_wrong_address(shop: Shop) -> Text {
-  id = shop.ann.submit(window_at("1 Elm Sr", :annealed))
-  expect shop.sue.correct(id, window_at("1 Elm Sr", :annealed, 810).opening).status() == 200
-  for step in ["approve", "cut"] { expect shop.cy.step(id, step).status() == 200 }
-  id
-}
-
 test "mending a cut order's address keeps its pane, debits nobody and moves no blame" {
   with_server(() => {
     shop = open_shop(low_rule)
     Shop { ann, bo, sue, cy } = shop
-    id = cut_at_wrong_address(shop)
+    id = shop.corrected_order(window_at("1 Elm Sr", :annealed), size(810))
+    shop.approve_and_cut(id)
     cut = ann.order(id)
     wait(3h)
     expect cy.readdress(id, "1 Elm St").body
@@ -895,7 +881,8 @@ test "a remade order keeps its address, even when its replacement's is mended" {
   with_server(() => {
     shop = open_shop(low_rule)
     Shop { ann, cy, .. } = shop
-    id = cut_at_wrong_address(shop)
+    id = shop.corrected_order(window_at("1 Elm Sr", :annealed), size(810))
+    shop.approve_and_cut(id)
     _ = cy.readdress(id, "1 Elm St")
     remade = cy.remake(id, window_at("1 Elm St", :annealed, 830), size(810))
     path = "/orders/{id}/readdress"
@@ -1013,22 +1000,15 @@ test "a pane's first size outlasts two trims and a crash, and counts for a miscu
   })
 }
 
-// Sue corrects Ann's width of 800 to 810, in annealed glass at "1 Elm St".
-fn corrected_by_sue(shop: Shop) -> Text {
-  id = shop.ann.submit(window_of(:annealed, 800))
-  expect shop.sue.correct(id, window(810)).status() == 200
-  id
-}
-
 test "a surveyor doesn't pay for her figure once it's been amended to another address" {
   with_server(() => {
     shop = open_shop(low_rule)
     Shop { ann, sue, cy, .. } = shop
-    id = corrected_by_sue(shop)
+    id = shop.corrected_order(window_of(:annealed, 800), size(810))
     (amender, payer) = if each(true, false) { (ann, ann.id) } else { (cy, Text("shop")) }
     amended = amender.amend(id, window_at("99 Oak Ave", :annealed, 810))
     expect hire("sam", "surveyor").step(id, "confirm").status() == 200
-    for step in ["approve", "cut"] { expect cy.step(id, step).status() == 200 }
+    shop.approve_and_cut(id)
 
     remade = cy.remake(id, window_at("99 Oak Ave", :annealed, 900), size(810))
     expect [total_of(sue.id), total_of(payer)] == ["0.00", "58.32"]
@@ -1044,7 +1024,7 @@ test "whoever amends a cut order to another address answers for its pane at once
   with_server(() => {
     shop = open_shop(low_rule)
     Shop { ann, sue, cy, .. } = shop
-    id = corrected_by_sue(shop)
+    id = shop.corrected_order(window_of(:annealed, 800), size(810))
     _ = cy.step(id, "approve")
     cut = cy.step(id, "cut")
     wait(3h)
@@ -1062,7 +1042,7 @@ test "another address in a readdress, a correction or a remake makes nobody a me
   with_server(() => {
     shop = open_shop(low_rule)
     Shop { ann, sue, cy, .. } = shop
-    id = corrected_by_sue(shop)
+    id = shop.corrected_order(window_of(:annealed, 800), size(810))
     moved = if each(true, false) {
       ann.readdress(id, "99 Oak Ave")
     } else {
@@ -1070,7 +1050,7 @@ test "another address in a readdress, a correction or a remake makes nobody a me
     }
 
     expect measurers_in(moved) == [sue.id, ann.id]
-    for step in ["approve", "cut"] { expect cy.step(id, step).status() == 200 }
+    shop.approve_and_cut(id)
     remade = cy.remake(id, window_at("7 Ash Rd", :annealed, 900), size(810))
     expect total_of(sue.id) == "58.32" and measurers_in(remade, "replacement.") == ["shop", ann.id]
   })
@@ -1187,7 +1167,7 @@ test "an installer has 1,000 amendments and readdresses in a UTC day, and holds 
     expect refusal(ann.amend(shop.cut_order(window_of(:tempered)), window_of(:annealed)))
       == "409 frozen"
 
-    expect ann.dispute(shop.debit_ann()).status() == 200
+    expect ann.dispute(shop.debit(ann)).status() == 200
     expect cy.readdress(id, "7 Ash Rd").status() == 200
     expect sue.correct(id, window(810)).status() == 200
     expect bo.amend(bo.submit(window_of(:annealed)), window_of(:tempered)).status() == 200
@@ -1414,7 +1394,8 @@ test "whatever fails, a mended address is saved with its entry, and a retry does
 }
 
 // The program saved this when a size had one measurer and the hazard rules had no revision. It has
-// `door_rule`, and two orders as in `cut_with_corrected_width`. The first was remade at 810 x 1250.
+// `door_rule`, and two tempered orders that Sue corrected from 800 x 1200 to 810 x 1200. Both were
+// cut, and the first was remade at 810 x 1250.
 const old_data = embed "../test/old_data/"
 
 fn with_data(saved: [(Str, [u8])], scene: fn()) {
@@ -1533,11 +1514,11 @@ test "a saved dispute can be passed if it's open, and stays settled if it isn't"
 test "a surveyor of a saved order still took part once it no longer names her" {
   with_data(before_histories, () => {
     (ann, id) = (rehire("ann", old_ann_id), old_corrected_id)
-    (sam, cy) = (hire("sam", "surveyor"), hire("cy", "staff"))
+    (shop, sam) = (open_shop(), hire("sam", "surveyor"))
     _ = ann.amend(id, window_of(:annealed, 820))
     _ = sam.step(id, "confirm")
-    for step in ["approve", "cut"] { expect cy.step(id, step).status() == 200 }
-    expect cy.remake(id, window_of(:tempered, 820), size(820)).status() == 201
+    shop.approve_and_cut(id)
+    expect shop.cy.remake(id, window_of(:tempered, 820), size(820)).status() == 201
     expect not ann.order(id).contains(old_sue_id)
 
     _ = ann.dispute(id)
@@ -1683,7 +1664,7 @@ test "one installer can't tell that another has an order or a debit" {
     _ = worlds.secretly(
       owner: shop.ann.client,
       outsiders: [shop.bo.client, anonymous()],
-      () => shop.ann.order(shop.debit_ann()),
+      () => shop.ann.order(shop.debit(shop.ann)),
     )
   })
 }
@@ -1696,18 +1677,17 @@ test "an installer's pages and cursors don't depend on another's orders, debits 
   two_worlds.run(with_server, worlds => {
     shop = open_shop(door_rule)
     Shop { ann, bo, .. } = shop
-    for_bo = Shop { ..shop, ann: bo }
-    open_id = bo.order(for_bo.debit_ann()).text_at("replaced_by")
+    open_id = bo.order(shop.debit(bo)).text_at("replaced_by")
     expect bo.amend(open_id, window_of(:laminated)).status() == 200
     expect bo.readdress(open_id, "2 Oak St").status() == 200
     expect bo.client.post("/debits/{open_id}/ruling", pass_body("shop")).status() == 403
     _ = worlds.secretly(
       owner: ann.client,
       outsiders: [bo.client],
-      () => ann.client.post("/debits/{shop.debit_ann()}/dispute", `{"reason":"It was right."}`),
+      () => ann.client.post("/debits/{shop.debit(ann)}/dispute", `{"reason":"It was right."}`),
     )
 
-    if bo_has_a_later_row { _ = for_bo.debit_ann() }
+    if bo_has_a_later_row { _ = shop.debit(bo) }
     worlds.also_get([
       "/orders?limit=2",
       "/orders?limit=3",
@@ -1733,7 +1713,7 @@ test "each list has all of its rows, in order, across its pages" {
   with_server(() => {
     shop = open_shop(door_rule)
     Shop { ann, bo, sue, cy } = shop
-    debits = [shop, Shop { ..shop, ann: bo }, shop, shop].map(it => it.debit_ann())
+    debits = [ann, bo, ann, ann].map(installer => shop.debit(installer))
     replacements = debits.map(id => cy.order(id).text_at("replaced_by"))
     (anns, bos) = ([debits[0], debits[2], debits[3]], [debits[1]])
     for id in anns {

@@ -106,6 +106,24 @@ pub fn Hired.correct(self, id: Str, opening: Opening) -> Reply {
   @client.post("/orders/{id}/correct", seen(id).put("opening", opening).finish())
 }
 
+// Cy takes a surveyed order to its cut.
+pub fn Shop.approve_and_cut(self, id: Str) {
+  for step in ["approve", "cut"] { expect @cy.step(id, step).status() == 200 }
+}
+
+// Sue and Cy take a submitted order to its cut.
+pub fn Shop.confirm_and_cut(self, id: Str) {
+  expect @sue.step(id, "confirm").status() == 200
+  @approve_and_cut(id)
+}
+
+// Ann submits an order, and Sue corrects its size. Returns its id.
+pub fn Shop.corrected_order(self, details: Details, corrected: Dimensions) -> Text {
+  id = @ann.submit(details)
+  expect @sue.correct(id, Opening { ..details.opening, size: corrected }).status() == 200
+  id
+}
+
 // Takes a new order of Ann's as far as its approval, and returns its id.
 pub fn Shop.approved_order(self, details: Details) -> Text {
   id = @ann.submit(details)
@@ -114,17 +132,17 @@ pub fn Shop.approved_order(self, details: Details) -> Text {
   id
 }
 
+// Takes a new order of Ann's as far as its cut, and returns its id.
 pub fn Shop.cut_order(self, details: Details) -> Text {
-  id = @approved_order(details)
-  expect @cy.step(id, "cut").status() == 200
+  id = @ann.submit(details)
+  @confirm_and_cut(id)
   id
 }
 
 // Ann amends a cut order to these details, and it goes through its stages again.
 pub fn Shop.trim(self, id: Str, details: Details) {
   expect @ann.amend(id, details).status() == 200
-  expect @sue.step(id, "confirm").status() == 200
-  for step in ["approve", "cut"] { expect @cy.step(id, step).status() == 200 }
+  @confirm_and_cut(id)
 }
 
 pub fn remake_body(id: Str, details: Details, measured_pane: Dimensions) -> Text {
@@ -141,9 +159,11 @@ pub fn Hired.remake_altered(self, id: Str, details: Details, measured_pane: Dime
   @client.post("/orders/{id}/remake", body.put("opening_was_altered", true).finish())
 }
 
-// Remakes a new order that Ann measured wrong, which costs her 144.00, and returns the debit's id.
-pub fn Shop.debit_ann(self) -> Text {
-  id = @cut_order(window_of(:tempered))
+// Remakes a new order that this installer measured wrong, which costs them 144.00. Returns the id
+// of the order and its debit.
+pub fn Shop.debit(self, installer: Hired) -> Text {
+  id = installer.submit(window_of(:tempered))
+  @confirm_and_cut(id)
   @cy.remake(id, window_of(:tempered, 1100), size(1000)).text_at("debit.id")
 }
 
