@@ -16,7 +16,7 @@ import ./samples { at_address, door, size, window, window_of, with_sill }
 import ./scenes {
   add_rule, address_body, door_rule, entry, hire, Hired, history_pages, low_rule, measurers_in,
   open_shop, owner, pass, pass_body, Shop, refusal, remake_body, seen, server_settings, total_of,
-  waive, waived_of, with_token,
+  send_ruling, uphold, uphold_body, waive, waive_body, waived_of, with_token,
 }
 
 with scenarios
@@ -513,27 +513,26 @@ test "debits add up in their payer's account, which only they and the shop see" 
 
 test "a payer disputes a debit once, and the owner upholds or waives it" {
   with_server(() => {
-    (ruling, total, waived) = each(("upheld", "144.00", "0.00"), ("waived", "0.00", "144.00"))
+    (decision, ruling, total, waived) =
+      each((uphold_body, "upheld", "144.00", "0.00"), (waive_body, "waived", "0.00", "144.00"))
     shop = open_shop(door_rule)
     Shop { ann, bo, cy, .. } = shop
-    path = "/debits/{shop.debit(ann)}"
-    (objection, decision) =
-      (`{"reason":"The frame was moved."}`, json.object().put("ruling", ruling).finish())
-    expect refusal(owner().post("{path}/ruling", decision)) == "409 not_disputed"
+    id = shop.debit(ann)
+    expect refusal(send_ruling(owner(), id, decision)) == "409 not_disputed"
 
-    expect [bo, cy, ann].map(it => it.client.post("{path}/dispute", objection).status())
+    expect [bo, cy, ann].map(it => it.dispute(id, "The frame was moved.").status())
       == [404, 403, 200]
-    expect refusal(ann.client.post("{path}/dispute", objection)) == "409 already_disputed"
+    expect refusal(ann.dispute(id, "The frame was moved.")) == "409 already_disputed"
     expect owner().get("/disputes").text_at("items.0.dispute.reason") == "The frame was moved."
     expect bo.client.get("/disputes").status() == 403
     expect total_of(ann.id) == "144.00"
 
     for other in [ann, cy] {
-      expect other.client.post("{path}/ruling", decision).status() == 403
+      expect send_ruling(other.client, id, decision).status() == 403
     }
 
-    expect owner().post("{path}/ruling", decision).text_at("dispute.ruling") == ruling
-    expect refusal(owner().post("{path}/ruling", decision)) == "409 already_ruled"
+    expect send_ruling(owner(), id, decision).text_at("dispute.ruling") == ruling
+    expect refusal(send_ruling(owner(), id, decision)) == "409 already_ruled"
     expect owner().get("/disputes").int_at("items.size") == 0
     expect total_of(ann.id) == total and total_of("shop") == "0.00"
     expect ann.client.get("/accounts/{ann.id}").json_at("waived") == waived
@@ -621,7 +620,6 @@ test "a debit isn't passed without an open dispute, or to anyone who wasn't invo
     shop = open_shop(low_rule)
     Shop { ann, bo, sue, cy } = shop
     (id, sam) = (shop.remake_for_sues_sill(), hire("sam", "surveyor"))
-    path = "/debits/{id}/ruling"
     for to in [ann.id, sue.id, "nobody"] { expect refusal(pass(id, to)) == "409 not_disputed" }
     expect pass("missing", sue.id).status() == 404
 
@@ -640,11 +638,11 @@ test "a debit isn't passed without an open dispute, or to anyone who wasn't invo
       pass_body(sue.id).replace("passed", "waived"),
       pass_body(sue.id).replace("passed", "upheld"),
     ] {
-      expect owner().post(path, body).status() == 400
+      expect send_ruling(owner(), id, body).status() == 400
     }
 
     for other in [cy, ann, sue] {
-      expect other.client.post(path, pass_body(sue.id)).status() == 403
+      expect send_ruling(other.client, id, pass_body(sue.id)).status() == 403
     }
 
     expect owner().get("/disputes").json_at("items") == "[{disputed.body}]"
@@ -702,12 +700,12 @@ test "a debit's new payer may dispute it, and it's then upheld, waived or passed
 
     // The totals are Ann's, Sue's and the shop's.
     (body, totals, sues_waived, passes, next_refusal) = each(
-      (Text(`{"ruling":"waived"}`), ["0.00", "0.00", "0.00"], "57.60", 1, "409 already_ruled"),
-      (Text(`{"ruling":"upheld"}`), ["0.00", "57.60", "0.00"], "0.00", 1, "409 already_ruled"),
+      (Text(waive_body), ["0.00", "0.00", "0.00"], "57.60", 1, "409 already_ruled"),
+      (Text(uphold_body), ["0.00", "57.60", "0.00"], "0.00", 1, "409 already_ruled"),
       (pass_body(ann.id), ["57.60", "0.00", "0.00"], "0.00", 2, "409 not_disputed"),
       (pass_body("shop"), ["0.00", "0.00", "57.60"], "0.00", 2, "409 not_disputed"),
     )
-    ruled = owner().post("/debits/{id}/ruling", body)
+    ruled = send_ruling(owner(), id, body)
     expect ruled.int_at("passes.size") == passes and ruled.text_at("passes.0.from") == ann.id
     if passes == 2 { expect ruled.text_at("passes.1.reason") == "It was 900" }
     for at, payer in [ann.id, sue.id, "shop"] { expect total_of(payer) == totals[at] }
@@ -1064,7 +1062,7 @@ test "a pane that fits isn't debited because its opening was altered" {
     id = shop.cut_order(window_of(glass, 800))
     orders = cy.client.get("/orders").body
     for wanted in [window_of(glass, 801), window_of(glass, 805, 1195)] {
-      reply = cy.remake_altered(id, wanted, size(800))
+      reply = cy.remake(id, wanted, size(800), was_altered: true)
       expect total_of(ann.id) == "0.00" and refusal(reply) == "409 pane_fits"
     }
 
@@ -1080,7 +1078,8 @@ test "an altered opening is a change if the pane doesn't fit it, or can't be use
       (Glass.annealed, window_of(:laminated, 801), "57.60"),
       (Glass.tempered, with_sill(700, :tempered, 801), "115.20"),
     ] {
-      remade = shop.cy.remake_altered(shop.cut_order(window_of(glass, 800)), wanted, size(800))
+      id = shop.cut_order(window_of(glass, 800))
+      remade = shop.cy.remake(id, wanted, size(800), was_altered: true)
       expect remade.text_at("debit.cause") == "change" and remade.json_at("debit.amount") == amount
       expect remade.text_at("debit.payer") == shop.ann.id
     }
@@ -1291,9 +1290,9 @@ test "when rulings on one dispute race, just one is taken" {
     shop = open_shop(low_rule)
     id = shop.remake_for_sues_sill()
     _ = shop.ann.dispute(id)
-    bodies = [pass_body(shop.sue.id), pass_body("shop"), `{"ruling":"upheld"}`]
+    bodies = [pass_body(shop.sue.id), pass_body("shop"), uphold_body]
     statuses = simulate(only: [], () => {
-      tasks.map(bodies, body => owner().post("/debits/{id}/ruling", body).status())
+      tasks.map(bodies, body => send_ruling(owner(), id, body).status())
     })
 
     expect statuses.sorted() == [200, 409, 409]
@@ -1364,14 +1363,14 @@ test "whatever fails, a debit that's being passed is in one account, and a retry
     id = shop.remake_for_sues_sill()
     _ = ann.dispute(id)
     client = owner().with_header("idempotency-key", "k")
-    reply = simulate(() => client.post("/debits/{id}/ruling", pass_body(sue.id)))
+    reply = simulate(() => send_ruling(client, id, pass_body(sue.id)))
 
     is_passed = ids_in(owner(), "/disputes?").is_empty()
     if reply.end is :status(200) { expect is_passed }
     expect total_of(ann.id) == if is_passed { "0.00" } else { "57.60" }
     expect total_of(sue.id) == if is_passed { "57.60" } else { "0.00" }
 
-    expect client.post("/debits/{id}/ruling", pass_body(sue.id)).int_at("passes.size") == 1
+    expect send_ruling(client, id, pass_body(sue.id)).int_at("passes.size") == 1
     expect [total_of(ann.id), total_of(sue.id)] == ["0.00", "57.60"]
   })
 }
@@ -1565,11 +1564,9 @@ fn set_up_installer(name: Str) -> Customer {
     4,
     _ => cy.remake(shop.cut_order(details), wider, size(1000)).text_at("debit.id"),
   )
-  for id in debits[1..] {
-    _ = installer.client.post("/debits/{id}/dispute", json.object().put("reason", name).finish())
-  }
+  for id in debits[1..] { _ = installer.dispute(id, name) }
 
-  _ = owner().post("/debits/{debits[2]}/ruling", `{"ruling":"upheld"}`)
+  _ = uphold(debits[2])
   expect pass(debits[3], "shop").status() == 200
   id = installer.submit(details)
   _ = sue.correct(id, wider.opening)
@@ -1647,10 +1644,10 @@ fn set_up_every_role(name: Str) -> Customer {
       < 300
   }
 
-  _ = sue.client.post("/debits/{id}/dispute", `{"reason":"It was right."}`)
+  _ = sue.dispute(id)
   _ = pass(id, ann.id)
   _ = ann.dispute(id)
-  _ = owner().post("/debits/{id}/ruling", `{"ruling":"waived"}`)
+  _ = waive(id)
   Customer { people: [owner(), cy.client, sue.client, ann.client] }
 }
 
@@ -1660,7 +1657,7 @@ test "one installer can't tell that another has an order or a debit" {
     id = shop.bo.submit(window_of(:annealed))
     expect shop.bo.amend(id, window_of(:laminated)).status() == 200
     expect shop.bo.readdress(id, "2 Oak St").status() == 200
-    expect shop.bo.client.post("/debits/{id}/ruling", pass_body("shop")).status() == 403
+    expect send_ruling(shop.bo.client, id, pass_body("shop")).status() == 403
     _ = worlds.secretly(
       owner: shop.ann.client,
       outsiders: [shop.bo.client, anonymous()],
@@ -1680,11 +1677,11 @@ test "an installer's pages and cursors don't depend on another's orders, debits 
     open_id = bo.order(shop.debit(bo)).text_at("replaced_by")
     expect bo.amend(open_id, window_of(:laminated)).status() == 200
     expect bo.readdress(open_id, "2 Oak St").status() == 200
-    expect bo.client.post("/debits/{open_id}/ruling", pass_body("shop")).status() == 403
+    expect send_ruling(bo.client, open_id, pass_body("shop")).status() == 403
     _ = worlds.secretly(
       owner: ann.client,
       outsiders: [bo.client],
-      () => ann.client.post("/debits/{shop.debit(ann)}/dispute", `{"reason":"It was right."}`),
+      () => ann.dispute(shop.debit(ann)),
     )
 
     if bo_has_a_later_row { _ = shop.debit(bo) }
@@ -1716,11 +1713,8 @@ test "each list has all of its rows, in order, across its pages" {
     debits = [ann, bo, ann, ann].map(installer => shop.debit(installer))
     replacements = debits.map(id => cy.order(id).text_at("replaced_by"))
     (anns, bos) = ([debits[0], debits[2], debits[3]], [debits[1]])
-    for id in anns {
-      _ = ann.client.post("/debits/{id}/dispute", `{"reason":"It was right."}`)
-    }
-
-    _ = owner().post("/debits/{anns[1]}/ruling", `{"ruling":"waived"}`)
+    for id in anns { _ = ann.dispute(id) }
+    _ = waive(anns[1])
 
     expect ids_in(sue.client, "/orders?") == (debits + replacements).sorted()
     expect ids_in(sue.client, "/orders?stage=submitted&") == replacements
@@ -1751,13 +1745,8 @@ fn send(shop: Shop, id: Str, ordered: Wish, step: Step) -> Reply {
     :cut => shop.cy.step(id, "cut")
     :make_doors_hazards(are_hazards) =>
       shop.cy.set_rules(if are_hazards { door_rule } else { "[]" })
-    :remake(wish, measured, was_altered) => {
-      body = seen(id)
-        .put("details", details_of(wish))
-        .put("measured_pane", size(measured[0].mm, measured[1].mm))
-        .put("opening_was_altered", was_altered)
-      shop.cy.client.post("/orders/{id}/remake", body.finish())
-    }
+    :remake(wish, measured, was_altered) =>
+      shop.cy.remake(id, details_of(wish), size(measured[0].mm, measured[1].mm), was_altered)
   }
 }
 
@@ -1773,7 +1762,7 @@ fn send_appeal(shop: Shop, id: Str, appeal: Appeal) -> Reply {
     :dispute(:ann) => shop.ann.dispute(id)
     :dispute(:sue) => shop.sue.dispute(id)
     :dispute(:shop) => shop.cy.dispute(id)
-    :uphold => owner().post("/debits/{id}/ruling", `{"ruling":"upheld"}`)
+    :uphold => uphold(id)
     :waive => waive(id)
     :pass(:ann) => pass(id, shop.ann.id)
     :pass(:sue) => pass(id, shop.sue.id)

@@ -145,18 +145,26 @@ pub fn Shop.trim(self, id: Str, details: Details) {
   @confirm_and_cut(id)
 }
 
-pub fn remake_body(id: Str, details: Details, measured_pane: Dimensions) -> Text {
-  seen(id).put("details", details).put("measured_pane", measured_pane).finish()
-}
-
-pub fn Hired.remake(self, id: Str, details: Details, measured_pane: Dimensions) -> Reply {
-  @client.post("/orders/{id}/remake", remake_body(id, details, measured_pane))
-}
-
-// The same, with `opening_was_altered`.
-pub fn Hired.remake_altered(self, id: Str, details: Details, measured_pane: Dimensions) -> Reply {
+pub fn remake_body(
+  id: Str,
+  details: Details,
+  measured_pane: Dimensions,
+  was_altered: Bool? = none,
+) -> Text {
   body = seen(id).put("details", details).put("measured_pane", measured_pane)
-  @client.post("/orders/{id}/remake", body.put("opening_was_altered", true).finish())
+  flag = was_altered else return body.finish()
+  body.put("opening_was_altered", flag).finish()
+}
+
+// `was_altered` is sent as `opening_was_altered`, which is left out if it's none.
+pub fn Hired.remake(
+  self,
+  id: Str,
+  details: Details,
+  measured_pane: Dimensions,
+  was_altered: Bool? = none,
+) -> Reply {
+  @client.post("/orders/{id}/remake", remake_body(id, details, measured_pane, was_altered))
 }
 
 // Remakes a new order that this installer measured wrong, which costs them 144.00. Returns the id
@@ -208,6 +216,15 @@ pub fn Hired.dispute(self, id: Str, reason: Str = "It was right.") -> Reply {
   @client.post("/debits/{id}/dispute", json.object().put("reason", reason).finish())
 }
 
+pub const uphold_body = `{"ruling":"upheld"}`
+pub const waive_body = `{"ruling":"waived"}`
 pub fn pass_body(to: Str) -> Text { json.object().put("ruling", "passed").put("to", to).finish() }
-pub fn pass(id: Str, to: Str) -> Reply { owner().post("/debits/{id}/ruling", pass_body(to)) }
-pub fn waive(id: Str) -> Reply { owner().post("/debits/{id}/ruling", `{"ruling":"waived"}`) }
+
+pub fn send_ruling(client: TestClient, id: Str, body: Str) -> Reply {
+  client.post("/debits/{id}/ruling", body)
+}
+
+// The owner's three rulings.
+pub fn uphold(id: Str) -> Reply { send_ruling(owner(), id, uphold_body) }
+pub fn waive(id: Str) -> Reply { send_ruling(owner(), id, waive_body) }
+pub fn pass(id: Str, to: Str) -> Reply { send_ruling(owner(), id, pass_body(to)) }
