@@ -3,25 +3,30 @@ import json
 import tasks
 import server/access_test { Customer }
 import server/request_search
-import server/scenarios {
-  Reply, TestClient, anonymous, kill, move_clock, set_disk_fault, start, wait,
-}
+import server/scenarios { Reply, anonymous, kill, move_clock, set_disk_fault, start, wait }
 import server/two_worlds
 import ./blame { Inspection }
 import ./glass { Glass, Money }
-import ./model { Appeal, Done, Length, Model, Owed, Sides, Step, Wish }
-import ./opening { Address, Opening, Setting, Side }
+import ./opening { Opening, Setting }
 import ./order { Details }
-import ./samples { at_address, door, size, window, window_of, with_sill }
-import ./scenes {
-  add_rule, address_body, door_rule, entry, hire, Hired, history_pages, low_rule, measurers_in,
-  open_shop, owner, pass, pass_body, Shop, refusal, remake_body, seen, server_settings, total_of,
-  send_ruling, uphold, uphold_body, waive, waive_body, waived_of, with_token,
+import ./samples { at_address, door, size, window, window_at, window_of, with_sill }
+import ./scenes/helpers {
+  add_rule, address_body, door_rule, entry, hire, Hired, history_pages, ids_in, low_rule,
+  measurers_in, open_shop, owner, pass, pass_body, refusal, remake_body, seen, send_ruling,
+  server_settings, Shop, total_of, uphold, uphold_body, waive, waive_body, waived_of, with_token,
 }
+import ./scenes/model { Appeal, Done, Length, Model, Owed, Sides, Step, Wish }
 
 with scenarios
 
-fn with_server(scene: fn()) { scenarios.run(main, settings: server_settings, scene) }
+pub fn with_server(scene: fn()) { scenarios.run(main, settings: server_settings, scene) }
+
+// Starts the server on a data folder that has these files.
+pub fn with_data(saved: [(Str, [u8])], scene: fn()) {
+  paths = saved.map(((name, _)) => "data/{name}")
+  files = List.filled_by(paths.size, i => (paths[i][..], saved[i].1))
+  scenarios.run(main, settings: server_settings, files: files, scene)
+}
 
 test "only the owner adds people, whose tokens outlast a crash" {
   with_server(() => {
@@ -781,10 +786,6 @@ test "a wrong size may be passed to the installer, or to a surveyor whose side d
   })
 }
 
-fn window_at(address: Address, glass: Glass, width_mm: Side = 800) -> Details {
-  at_address(address, window_of(glass, width_mm))
-}
-
 fn address_in(reply: Reply) -> Text { reply.text_at("details.opening.location.address") }
 
 test "a mended address keeps the approval, and the history shows both addresses" {
@@ -1397,12 +1398,6 @@ test "whatever fails, a mended address is saved with its entry, and a retry does
 // cut, and the first was remade at 810 x 1250.
 const old_data = embed "../test/old_data/"
 
-fn with_data(saved: [(Str, [u8])], scene: fn()) {
-  paths = saved.map(((name, _)) => "data/{name}")
-  files = List.filled_by(paths.size, i => (paths[i][..], saved[i].1))
-  scenarios.run(main, settings: server_settings, files: files, scene)
-}
-
 test "old data has one measurer for both sides, revision 1 of its rules, and the same debits" {
   with_data(old_data, () => {
     (cy, sue_id) = (hire("cy", "staff"), "0664619b8811189ddbeeb530cbfa74cb")
@@ -1693,17 +1688,6 @@ test "an installer's pages and cursors don't depend on another's orders, debits 
       "/accounts/{bo.id}/debits?limit=1",
     ])
   })
-}
-
-// Follows a list's cursors to its end, with one item on each page.
-fn ids_in(client: TestClient, path: Str) -> List<Text> {
-  var ids = List<Text>(), from = ""
-  loop {
-    page = json.parse(client.get("{path}limit=1&from={from}").body)
-    expect page.at("items").items().count() <= 1
-    for item in page.at("items").items() { ids.push(item.at("id").text()) }
-    from = page.at("next").opt_text() else return ids
-  }
 }
 
 test "each list has all of its rows, in order, across its pages" {

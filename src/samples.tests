@@ -38,4 +38,8 @@ pub fn at_address(address: Address, take details: Details) -> Details {
   details
 }
 
+pub fn window_at(address: Address, glass: Glass, width_mm: Side = 800) -> Details {
+  at_address(address, window_of(glass, width_mm))
+}
+
 pub fn measured_by(width: Party, height: Party) -> Measurers { Measurers { width, height } }

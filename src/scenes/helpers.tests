@@ -1,12 +1,18 @@
-// Helpers for the tests that run the real server on a simulated network, disk and clock.
+// Helpers for the tests that run the real server on a simulated network, disk and clock. One that
+// only a single subject needs is at the top of that subject's file.
 import json { Json }
 import server/scenarios { Reply, TestClient, as_user }
-import ./opening { Dimensions, Opening }
-import ./order { Details }
-import ./samples { size, window_of, with_sill }
+import ../opening { Dimensions, Opening }
+import ../order { Details }
+import ../samples { size, window_of, with_sill }
 
 const owner_token = "a-long-token-for-the-owner"
 pub const server_settings: List<Text> = ["OWNER_TOKEN={owner_token}"]
+
+pub const door_rule = `[{"name":"door","kind":"door"}]`
+pub const low_rule = `[{"name":"low","max_sill_mm":800}]`
+
+// People
 
 pub fn with_token(name: Str, token: Str) -> TestClient {
   as_user(name).with_header("authorization", "Bearer {token}")
@@ -21,18 +27,7 @@ pub fn hire(name: Str, role: Str) -> Hired {
   Hired { id: reply.text_at("id"), client: with_token(name, reply.text_at("token")) }
 }
 
-// The status and the error's code, as in "409 frozen".
-pub fn refusal(reply: Reply) -> Text { "{reply.status()} {reply.text_at("error")}" }
-
-// The measurers of the width and the height, of the order or the pane whose fields begin with `at`.
-pub fn measurers_in(reply: Reply, at: Str = "") -> List<Text> {
-  [reply.text_at("{at}width_measurer"), reply.text_at("{at}height_measurer")]
-}
-
 pub data Shop { ann: Hired, bo: Hired, sue: Hired, cy: Hired }
-
-pub const door_rule = `[{"name":"door","kind":"door"}]`
-pub const low_rule = `[{"name":"low","max_sill_mm":800}]`
 
 // Ann and Bo install, Sue surveys, and Cy cuts. Cy supplies `rules` as the first hazard rules.
 pub fn open_shop(rules: Str? = none) -> Shop {
@@ -46,6 +41,29 @@ pub fn open_shop(rules: Str? = none) -> Shop {
   if rules is some(list) { expect shop.cy.put_rules(0, list).status() == 200 }
   shop
 }
+
+// Replies
+
+// The status and the error's code, as in "409 frozen".
+pub fn refusal(reply: Reply) -> Text { "{reply.status()} {reply.text_at("error")}" }
+
+// The measurers of the width and the height, of the order or the pane whose fields begin with `at`.
+pub fn measurers_in(reply: Reply, at: Str = "") -> List<Text> {
+  [reply.text_at("{at}width_measurer"), reply.text_at("{at}height_measurer")]
+}
+
+// Follows a list's cursors to its end, with one item on each page.
+pub fn ids_in(client: TestClient, path: Str) -> List<Text> {
+  var ids = List<Text>(), from = ""
+  loop {
+    page = json.parse(client.get("{path}limit=1&from={from}").body)
+    expect page.at("items").items().count() <= 1
+    for item in page.at("items").items() { ids.push(item.at("id").text()) }
+    from = page.at("next").opt_text() else return ids
+  }
+}
+
+// Hazard rules
 
 pub fn Hired.put_rules(self, revision: Int, rules: Str) -> Reply {
   @client.put("/hazard-rules", "\{\"revision\":{revision},\"rules\":{rules}}")
@@ -61,6 +79,8 @@ pub fn Hired.set_rules(self, rules: Str) -> Reply {
 pub fn add_rule(client: TestClient, read_earlier: Str, rule: Str) -> Reply {
   client.put("/hazard-rules", read_earlier.replace("]", ",{rule}]"))
 }
+
+// Single steps with an order
 
 // Returns the new order's id.
 pub fn Hired.submit(self, details: Details) -> Text {
@@ -91,20 +111,33 @@ pub fn Hired.readdress(self, id: Str, address: Str) -> Reply {
   @client.post("/orders/{id}/readdress", seen(id).put("address", address).finish())
 }
 
-// Submits an order, readdresses it this many times, and returns its id.
-pub fn Hired.readdress_often(self, times: Int) -> Text {
-  id = @submit(window_of(:annealed))
-  for revision in 1..=times {
-    reply = @client.post("/orders/{id}/readdress", address_body(revision, "{revision} Oak Ave"))
-    expect reply.status() == 200
-  }
-
-  id
-}
-
 pub fn Hired.correct(self, id: Str, opening: Opening) -> Reply {
   @client.post("/orders/{id}/correct", seen(id).put("opening", opening).finish())
 }
+
+pub fn remake_body(
+  id: Str,
+  details: Details,
+  measured_pane: Dimensions,
+  was_altered: Bool? = none,
+) -> Text {
+  body = seen(id).put("details", details).put("measured_pane", measured_pane)
+  flag = was_altered else return body.finish()
+  body.put("opening_was_altered", flag).finish()
+}
+
+// `was_altered` is sent as `opening_was_altered`, which is left out if it's none.
+pub fn Hired.remake(
+  self,
+  id: Str,
+  details: Details,
+  measured_pane: Dimensions,
+  was_altered: Bool? = none,
+) -> Reply {
+  @client.post("/orders/{id}/remake", remake_body(id, details, measured_pane, was_altered))
+}
+
+// Several steps, each of which has to be accepted
 
 // Cy takes a surveyed order to its cut.
 pub fn Shop.approve_and_cut(self, id: Str) {
@@ -145,26 +178,15 @@ pub fn Shop.trim(self, id: Str, details: Details) {
   @confirm_and_cut(id)
 }
 
-pub fn remake_body(
-  id: Str,
-  details: Details,
-  measured_pane: Dimensions,
-  was_altered: Bool? = none,
-) -> Text {
-  body = seen(id).put("details", details).put("measured_pane", measured_pane)
-  flag = was_altered else return body.finish()
-  body.put("opening_was_altered", flag).finish()
-}
+// Submits an order, readdresses it this many times, and returns its id.
+pub fn Hired.readdress_often(self, times: Int) -> Text {
+  id = @submit(window_of(:annealed))
+  for revision in 1..=times {
+    reply = @client.post("/orders/{id}/readdress", address_body(revision, "{revision} Oak Ave"))
+    expect reply.status() == 200
+  }
 
-// `was_altered` is sent as `opening_was_altered`, which is left out if it's none.
-pub fn Hired.remake(
-  self,
-  id: Str,
-  details: Details,
-  measured_pane: Dimensions,
-  was_altered: Bool? = none,
-) -> Reply {
-  @client.post("/orders/{id}/remake", remake_body(id, details, measured_pane, was_altered))
+  id
 }
 
 // Remakes a new order that this installer measured wrong, which costs them 144.00. Returns the id
@@ -187,6 +209,8 @@ pub fn Shop.remake_for_sues_sill(self) -> Text {
   id
 }
 
+// Histories
+
 // An entry in an order's history, apart from its time.
 pub data SeenEntry is Json { revision: Int, step: Text, by: Text?, stage: Text, details: Details }
 
@@ -207,6 +231,8 @@ pub fn history_pages(client: TestClient, id: Str, limit: Int) -> List<List<SeenE
 pub fn Hired.history(self, id: Str) -> List<SeenEntry> {
   history_pages(@client, id, 200).flat_map(page => page)
 }
+
+// Accounts and disputes
 
 pub fn total_of(payer_id: Str) -> Text { owner().get("/accounts/{payer_id}").json_at("total") }
 
