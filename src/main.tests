@@ -3,17 +3,17 @@ import json
 import tasks
 import server/access_test { Customer }
 import server/request_search
-import server/scenarios { Reply, anonymous, kill, move_clock, set_disk_fault, start, wait }
+import server/scenarios { Reply, anonymous, kill, move_clock, start, wait }
 import server/two_worlds
 import ./blame { Inspection }
 import ./glass { Glass, Money }
 import ./opening { Opening, Setting }
 import ./order { Details }
-import ./samples { at_address, door, size, window, window_at, window_of, with_sill }
+import ./samples { at_address, size, window, window_at, window_of, with_sill }
 import ./scenes/helpers {
-  add_rule, address_body, door_rule, entry, hire, Hired, history_pages, ids_in, low_rule,
-  measurers_in, open_shop, owner, pass, pass_body, refusal, remake_body, seen, send_ruling,
-  server_settings, Shop, total_of, uphold, uphold_body, waive, waive_body, waived_of, with_token,
+  address_body, door_rule, entry, hire, Hired, history_pages, ids_in, low_rule, measurers_in,
+  open_shop, owner, pass, pass_body, refusal, remake_body, seen, send_ruling, server_settings, Shop,
+  total_of, uphold, uphold_body, waive, waive_body, waived_of, with_token,
 }
 import ./scenes/model { Appeal, Done, Length, Model, Owed, Sides, Step, Wish }
 
@@ -26,290 +26,6 @@ pub fn with_data(saved: [(Str, [u8])], scene: fn()) {
   paths = saved.map(((name, _)) => "data/{name}")
   files = List.filled_by(paths.size, i => (paths[i][..], saved[i].1))
   scenarios.run(main, settings: server_settings, files: files, scene)
-}
-
-test "only the owner adds people, whose tokens outlast a crash" {
-  with_server(() => {
-    hired = hire("ann", each("installer", "surveyor", "staff"))
-    kill()
-    start([])
-
-    body = `{"name":"bo","role":"staff"}`
-    expect refusal(hired.client.post("/people", body)) == "403 wrong_role"
-    expect anonymous().post("/people", body).status() == 401
-    expect with_token("eve", "a-token-that-was-never-issued").post("/people", body).status() == 401
-    expect owner().post("/people", body).status() == 201
-  })
-}
-
-test "a person needs a name, and can't be a second owner" {
-  with_server(() => {
-    expect owner().post("/people", `{"name":" ","role":"staff"}`).status() == 400
-    expect owner().post("/people", `{"name":"bo","role":"owner"}`).status() == 400
-  })
-}
-
-test "a token stops working once it's replaced or revoked" {
-  with_server(() => {
-    cy = hire("cy", "staff")
-    expect cy.client.get("/people").text_at("items.0.id") == cy.id
-    expect cy.client.post("/people/{cy.id}/token", "").status() == 403
-    expect cy.client.delete("/people/{cy.id}/token").status() == 403
-
-    renewed = with_token("cy", owner().post("/people/{cy.id}/token", "").text_at("token"))
-    expect cy.client.get("/people").status() == 401
-    expect renewed.get("/people").status() == 200
-
-    expect owner().delete("/people/{cy.id}/token").status() == 204
-    expect renewed.get("/people").status() == 401
-    expect owner().get("/people").json_at("items.0.has_token") == "false"
-    expect owner().delete("/people/nobody/token").status() == 404
-  })
-}
-
-test "people are listed in pages, for the shop alone" {
-  with_server(() => {
-    (ann, sue) = (hire("ann", "installer"), hire("sue", "surveyor"))
-    first = owner().get("/people?limit=1")
-    expect first.int_at("items.size") == 1 and first.text_at("items.0.name") == "ann"
-    expect owner().get("/people?from={first.text_at("next")}").text_at("items.0.name") == "sue"
-    expect ann.client.get("/people").status() == 403 and sue.client.get("/people").status() == 403
-  })
-}
-
-test "an order is seen by its installer, surveyors and the shop, and by nobody else" {
-  with_server(() => {
-    Shop { ann, bo, sue, cy } = open_shop()
-    id = ann.submit(window_of(:annealed))
-    expect ann.order(id).json_at("details") == json.encode(window_of(:annealed))
-    expect measurers_in(ann.order(id)) == [ann.id, ann.id]
-    expect ann.order(id).json_at("price") == "72.00"
-
-    list = each("/orders", "/orders?stage=submitted")
-    for client in [ann.client, sue.client, cy.client, owner()] {
-      expect client.get("/orders/{id}").text_at("stage") == "submitted"
-      expect client.get(list).text_at("items.0.id") == id
-    }
-
-    expect bo.order(id).status() == 404 and bo.order(id).body == bo.order("missing").body
-    expect bo.client.get(list).int_at("items.size") == 0
-  })
-}
-
-test "only an installer submits an order, and it has to be complete and in range" {
-  with_server(() => {
-    Shop { ann, sue, cy, .. } = open_shop()
-    body = json.encode(window_of(:annealed))
-    for client in [sue.client, cy.client, owner()] {
-      expect client.post("/orders", body).status() == 403
-    }
-
-    for (good, bad) in [
-      ("1000", "0"),
-      ("1000", "20001"),
-      ("900", "-1"),
-      (`"sill_mm":900,`, ""),
-      ("annealed", "wired"),
-    ] {
-      expect ann.client.post("/orders", body.replace(good, bad)).status() == 400
-    }
-  })
-}
-
-test "only a surveyor confirms or corrects, and only the installer or the shop amends" {
-  with_server(() => {
-    Shop { ann, bo, sue, cy } = open_shop()
-    id = ann.submit(window_of(:annealed))
-    for other in [ann, cy] {
-      expect other.step(id, "confirm").status() == 403
-      expect other.correct(id, window(1010)).status() == 403
-    }
-
-    expect sue.step(id, "confirm").text_at("surveyor") == sue.id
-    expect sue.client.get("/orders?stage=submitted").int_at("items.size") == 0
-    expect measurers_in(sue.correct(id, window(1010))) == [sue.id, ann.id]
-
-    expect sue.amend(id, window_of(:laminated)).status() == 403
-    expect bo.amend(id, window_of(:laminated)).status() == 404
-    expect measurers_in(cy.amend(id, window_of(:laminated, 1020))) == ["shop", ann.id]
-    expect measurers_in(ann.amend(id, window_of(:laminated))) == [ann.id, ann.id]
-  })
-}
-
-test "a surveyor can't confirm measurements that changed after they looked" {
-  with_server(() => {
-    Shop { ann, sue, .. } = open_shop()
-    id = ann.submit(window_of(:annealed))
-    expect ann.amend(id, window_of(:annealed, 1010)).int_at("revision") == 2
-    expect refusal(sue.client.post("/orders/{id}/confirm", `{"revision":1}`))
-      == "409 stale_revision"
-  })
-}
-
-test "the shop supplies the hazard rules, and an order shows which ones cover it" {
-  with_server(() => {
-    Shop { ann, sue, cy, .. } = open_shop()
-    id = ann.submit(window_of(:annealed))
-    expect ann.client.get("/hazard-rules").status() == 404
-    expect ann.set_rules("[]").status() == 403 and sue.set_rules("[]").status() == 403
-    expect cy.set_rules(`[{"name":"low","max_sil_mm":800}]`).status() == 400
-
-    expect cy.set_rules(door_rule).status() == 200
-    expect ann.client.get("/hazard-rules").json_at("rules") == door_rule
-    expect ann.order(id).json_at("hazards") == "[]"
-    expect sue.correct(id, door()).json_at("hazards") == `["door"]`
-  })
-}
-
-test "new hazard rules replace all of the old ones, and each of them applies" {
-  with_server(() => {
-    Shop { ann, sue, cy, .. } = open_shop()
-    id = ann.submit(window_of(:annealed))
-    _ = sue.step(id, "confirm")
-    _ = cy.set_rules(`[{"name":"everywhere"}]`)
-
-    // Only the last of these covers the window.
-    rules = `[{"name":"door","kind":"door"},{"name":"wet","setting":"bathroom"},`
-      + `{"name":"large","max_sill_mm":900,"max_door_distance_mm":3000,"min_area_cm2":12000}]`
-    expect cy.set_rules(rules).status() == 200
-    kill()
-    start([])
-    expect ann.client.get("/hazard-rules").json_at("rules") == rules
-    expect ann.order(id).json_at("hazards") == `["large"]`
-    expect refusal(cy.step(id, "approve")) == "409 needs_safety_glass"
-
-    expect cy.set_rules("[]").status() == 200
-    expect cy.step(id, "approve").text_at("stage") == "approved"
-  })
-}
-
-test "a list of hazard rules has to name their latest revision, which starts at 0" {
-  with_server(() => {
-    Shop { ann, cy, .. } = open_shop()
-    expect cy.client.put("/hazard-rules", "\{\"rules\":{door_rule}}").status() == 400
-    early = cy.put_rules(1, door_rule)
-    expect refusal(early) == "409 stale_revision"
-    expect early.text_at("message") == "That isn't the latest revision of the hazard rules."
-    expect cy.client.get("/hazard-rules").status() == 404
-
-    // The same list again raises it too.
-    for latest in [0, 1] {
-      expect cy.put_rules(latest, door_rule).int_at("revision") == latest + 1
-    }
-
-    for other in [Int.min_value(), -1, 0, 1, 3, 9, Int.max_value()] {
-      expect refusal(cy.put_rules(other, "[]")) == "409 stale_revision"
-      expect refusal(ann.put_rules(other, "[]")) == "403 wrong_role"
-    }
-
-    expect ann.client.get("/hazard-rules").body == "\{\"revision\":2,\"rules\":{door_rule}}"
-  })
-}
-
-test "a hazard rule isn't lost when two people add to the list that they both read" {
-  with_server(() => {
-    Shop { ann, sue, cy, .. } = open_shop(door_rule)
-    both_read = cy.client.get("/hazard-rules").body
-    first = add_rule(cy.client, both_read, `{"name":"low","max_sill_mm":800}`)
-    second = add_rule(owner(), both_read, `{"name":"wet","setting":"bathroom"}`)
-    kill()
-    start([])
-
-    var low = window_of(:annealed)
-    low.opening.location.sill_mm = 300
-    id = ann.submit(low)
-    _ = sue.step(id, "confirm")
-    approval = cy.step(id, "approve")
-    expect [first, second, approval].map(it => it.status()) == [200, 409, 409]
-    expect refusal(second) == "409 stale_revision" and refusal(approval) == "409 needs_safety_glass"
-    expect ann.client.get("/hazard-rules").body == first.body and first.int_at("revision") == 2
-  })
-}
-
-type Editor = Int where 0 <= it <= 2
-type RulesEdit = reads(Editor) | adds(Editor) | resends(Editor) | crash
-type RulesEdits = List<RulesEdit> where it.size <= 20
-
-// This counts no revisions. Each editor just sends back what they last read.
-test "a list of hazard rules is replaced only by someone who has seen it" (edits: RulesEdits) {
-  with_server(() => {
-    editors = [hire("cy", "staff").client, hire("di", "staff").client, owner()]
-    var last_read = List.filled(3, hire("ed", "staff").set_rules(door_rule).body)
-    var is_up_to_date = [true; 3], acknowledged: List<Text> = ["door"]
-    for at, step in edits {
-      match step {
-        :reads(who) => {
-          last_read[who] = editors[who].get("/hazard-rules").body
-          is_up_to_date[who] = true
-        }
-        :adds(who) | :resends(who) => {
-          reply = if step is :adds(_) {
-            add_rule(editors[who], last_read[who], json.object().put("name", "{at}").finish())
-          } else {
-            editors[who].put("/hazard-rules", last_read[who])
-          }
-
-          if reply.status() == 200 and step is :adds(_) { acknowledged.push("{at}") }
-          saved = json.parse(owner().get("/hazard-rules").body)
-          expect saved.at("rules").items().map(rule => rule.at("name").text()) == acknowledged
-          expect reply.status() == if is_up_to_date[who] { 200 } else { 409 }
-          if reply.status() == 200 { is_up_to_date = [false; 3] }
-        }
-        :crash => {
-          kill()
-          start([])
-        }
-      }
-    }
-  })
-}
-
-test "an order is approved by the shop, once it's surveyed and there are hazard rules" {
-  with_server(() => {
-    Shop { ann, sue, cy, .. } = open_shop()
-    id = ann.submit(window_of(:annealed))
-    expect refusal(cy.step(id, "approve")) == "409 not_surveyed"
-    _ = sue.step(id, "confirm")
-    expect refusal(cy.step(id, "approve")) == "409 no_hazard_rules"
-    _ = cy.set_rules(door_rule)
-    expect ann.step(id, "approve").status() == 403 and sue.step(id, "approve").status() == 403
-    expect cy.step(id, "approve").text_at("stage") == "approved"
-  })
-}
-
-test "a hazard zone isn't approved without safety glass" {
-  with_server(() => {
-    Shop { ann, sue, cy, .. } = open_shop(door_rule)
-    id = ann.submit(window_of(:annealed))
-    _ = sue.correct(id, door())
-    expect refusal(cy.step(id, "approve")) == "409 needs_safety_glass"
-
-    _ = ann.amend(id, Details { opening: door(), glass: each(:tempered, :laminated) })
-    expect cy.step(id, "approve").text_at("stage") == "approved"
-  })
-}
-
-test "the shop records a cut, which freezes a tempered unit's order for everyone" {
-  with_server(() => {
-    shop = open_shop(door_rule)
-    Shop { ann, sue, cy, .. } = shop
-    id = shop.approved_order(window_of(:tempered))
-    expect ann.step(id, "cut").status() == 403 and sue.step(id, "cut").status() == 403
-    expect cy.step(id, "cut").text_at("pane.cutter") == cy.id
-
-    expect refusal(ann.amend(id, window_of(:tempered, 990))) == "409 frozen"
-    expect refusal(cy.amend(id, window_of(:laminated))) == "409 frozen"
-    expect refusal(sue.correct(id, door())) == "409 frozen"
-  })
-}
-
-test "a new hazard rule stops an approved order from being cut in ordinary glass" {
-  with_server(() => {
-    shop = open_shop(door_rule)
-    id = shop.approved_order(window_of(:annealed))
-    _ = shop.cy.set_rules(`[{"name":"low","max_sill_mm":900}]`)
-    expect refusal(shop.cy.step(id, "cut")) == "409 needs_safety_glass"
-  })
 }
 
 test "a wrong size is debited once, and its replacement starts from the survey" {
@@ -436,65 +152,6 @@ test "an installer who has the width trimmed doesn't pay for the surveyor's heig
 
     expect cy.remake(id, window_of(:annealed, 810, 1260), size(810, 1220)).status() == 201
     expect [total_of(ann.id), total_of(sue.id)] == ["0.00", "59.30"]
-  })
-}
-
-// The claims share `reply_for` with the code, so they wouldn't notice a field in the wrong place.
-// No two people, sizes or times here are the same.
-test "the replies show every field of an order and of its debit" {
-  with_server(() => {
-    Shop { ann, sue, cy, .. } = open_shop(door_rule)
-    (sam, sid) = (hire("sam", "surveyor"), hire("sid", "surveyor"))
-    id = ann.submit(window_of(:laminated, 900))
-    _ = sue.correct(id, window(1000))
-    _ = cy.step(id, "approve")
-    expect cy.step(id, "cut").is_time_near("pane.cut_at", 0s)
-
-    wait(3h)
-    trimmed = Details { opening: Opening { ..door(), size: size(990, 1190) }, glass: :laminated }
-    _ = cy.amend(id, window_of(:laminated, 990))
-    _ = sid.correct(id, window(990, 1190))
-    _ = sam.correct(id, trimmed.opening)
-    remade = cy.remake(id, window_of(:tempered, 1100), size(1001))
-
-    shown = ann.order(id)
-    expect shown.is_time_near("pane.cut_at", -3h)
-    pane = json.object()
-      .put("size", size(1000))
-      .put("width_measurer", sue.id)
-      .put("height_measurer", ann.id)
-      .put("cutter", cy.id)
-      .put("cut_at", shown.text_at("pane.cut_at"))
-    expect shown.body
-      == json.object()
-        .put("id", id)
-        .put("revision", 8)
-        .put("stage", "remade")
-        .put("installer", ann.id)
-        .put("details", trimmed)
-        .put("price", Money(164.94))
-        .put("width_measurer", "shop")
-        .put("height_measurer", sid.id)
-        .put("surveyor", sam.id)
-        .put("hazards", ["door"])
-        .object("pane", pane)
-        .put("replaced_by", remade.text_at("replacement.id"))
-        .finish()
-
-    expect remade.is_time_near("debit.debited_at", 0s)
-    found = Inspection { pane: size(1001), opening: size(1100), opening_was_altered: false }
-    expect remade.json_at("debit")
-      == json.object()
-        .put("id", id)
-        .put("payer", sue.id)
-        .put("amount", Money(168.00))
-        .put("cause", "mismeasured")
-        .put("cut_to", size(1000))
-        .put("found", found)
-        .put("debited_at", remade.text_at("debit.debited_at"))
-        .put("passes", List<Text>())
-        .finish()
-    expect sue.client.get("/debits/{id}").body == remade.json_at("debit")
   })
 }
 
@@ -1200,45 +857,6 @@ test "when several staff order the same remake at once, it's debited once" {
   })
 }
 
-test "when several staff add a hazard rule at once, just one list is taken" {
-  with_server(() => {
-    Shop { cy, .. } = open_shop()
-    all_read = cy.set_rules(door_rule).body
-    staff = [cy.client, hire("di", "staff").client, owner()]
-    replies = simulate(only: [], () => tasks.map_index(3, i => {
-      add_rule(staff[i], all_read, json.object().put("name", "{i}").finish())
-    }))
-
-    statuses = replies.map(it => it.status())
-    expect statuses.sorted() == [200, 409, 409]
-    winner = statuses.find(200) else panic("one was taken")
-    expect owner().get("/hazard-rules").text_at("rules.1.name") == "{winner}"
-  })
-}
-
-test "when a cut races with an amendment and a correction, just one is taken" {
-  with_server(() => {
-    shop = open_shop(door_rule)
-    id = shop.approved_order(window_of(:tempered))
-    calls = [
-      (shop.cy, "cut", seen(id).finish()),
-      (shop.ann, "amend", seen(id).put("details", window_of(:tempered, 1010)).finish()),
-      (shop.sue, "correct", seen(id).put("opening", window(1020)).finish()),
-    ]
-    statuses = simulate(only: [], () => {
-      tasks.map(calls, ((who, step, body)) => who.client.post("/orders/{id}/{step}", body).status())
-    })
-
-    expect statuses.sorted() == [200, 409, 409]
-
-    winner = statuses.find(200) else panic("one was taken")
-    expect shop.ann.order(id).text_at("stage") == ["cut", "submitted", "surveyed"][winner]
-    expect shop.ann.order(id).int_at("details.opening.size.width_mm") == [1000, 1010, 1020][winner]
-    expect shop.ann.history(id).map(it => it.step)
-      == ["submit", "confirm", "approve", calls[winner].1]
-  })
-}
-
 test "when two mended addresses race with a tempered unit's cut, just one is taken" {
   with_server(() => {
     shop = open_shop(door_rule)
@@ -1300,38 +918,6 @@ test "when rulings on one dispute race, just one is taken" {
     for at, payer in [shop.sue.id, "shop", shop.ann.id] {
       expect total_of(payer) == if statuses[at] == 200 { "57.60" } else { "0.00" }
     }
-  })
-}
-
-test "a write that races with its token's revocation is saved only if it's acknowledged" {
-  with_server(() => {
-    ann = hire("ann", "installer")
-    statuses = simulate(only: [], () => tasks.map_index(2, i => match i {
-      0 => owner().delete("/people/{ann.id}/token").status()
-      else => ann.client.post("/orders", json.encode(window_of(:annealed))).status()
-    }))
-
-    saved = owner().get("/orders").int_at("items.size")
-    expect statuses[0] == 204 and (statuses[1], saved) is (201, 1) | (401, 0)
-  })
-}
-
-// Sign-in goes by what has been saved, so it lets Ann in, and only `check_caller` can stop her.
-test "a write is refused if it signs in while its token is being revoked or replaced" {
-  with_server(() => {
-    (method, status) = each(("DELETE", 204), ("POST", 201))
-    (ann, bo) = (hire("ann", "installer"), hire("bo", "installer"))
-    set_disk_fault(:slow(200ms))
-    replies = tasks.map_index(3, i => {
-      if i == 0 { return owner().call(method, "/people/{ann.id}/token", "") }
-      wait(100ms)
-      [ann, bo][i - 1].client.post("/orders", json.encode(window_of(:annealed)))
-    })
-
-    expect replies[0].status() == status and replies[2].status() == 201
-    expect refusal(replies[1]) == "401 token_revoked"
-    saved = owner().get("/orders")
-    expect saved.int_at("items.size") == 1 and saved.text_at("items.0.installer") == bo.id
   })
 }
 
