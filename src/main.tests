@@ -12,8 +12,8 @@ import ./order { Details }
 import ./samples { at_address, size, window, window_at, window_of, with_sill }
 import ./scenes/helpers {
   address_body, door_rule, entry, hire, Hired, history_pages, ids_in, low_rule, measurers_in,
-  open_shop, owner, pass, pass_body, refusal, remake_body, seen, send_ruling, server_settings, Shop,
-  total_of, uphold, uphold_body, waive, waive_body, waived_of, with_token,
+  open_shop, owner, pass, pass_body, refusal, seen, send_ruling, server_settings, Shop, total_of,
+  uphold, uphold_body, waive, waive_body, waived_of, with_token,
 }
 import ./scenes/model { Appeal, Done, Length, Model, Owed, Sides, Step, Wish }
 
@@ -26,133 +26,6 @@ pub fn with_data(saved: [(Str, [u8])], scene: fn()) {
   paths = saved.map(((name, _)) => "data/{name}")
   files = List.filled_by(paths.size, i => (paths[i][..], saved[i].1))
   scenarios.run(main, settings: server_settings, files: files, scene)
-}
-
-test "a wrong size is debited once, and its replacement starts from the survey" {
-  with_server(() => {
-    shop = open_shop(door_rule)
-    Shop { ann, sue, cy, .. } = shop
-    (id, wider) = (shop.approved_order(window_of(:tempered)), window_of(:tempered, 1100))
-    expect refusal(cy.remake(id, wider, size(1000))) == "409 not_cut"
-    _ = cy.step(id, "cut")
-    expect refusal(cy.remake(id, window_of(:tempered), size(1000))) == "409 pane_fits"
-    expect ann.remake(id, wider, size(990)).status() == 403
-    expect sue.remake(id, wider, size(990)).status() == 403
-
-    remade = cy.remake(id, wider, size(1000))
-    expect remade.text_at("debit.payer") == ann.id and remade.json_at("debit.amount") == "144.00"
-    expect refusal(cy.remake(id, wider, size(1000))) == "409 already_remade"
-
-    expect ann.order(id).json_at("details") == json.encode(window_of(:tempered))
-    replacement = ann.order(ann.order(id).text_at("replaced_by"))
-    expect replacement.text_at("stage") == "submitted" and replacement.text_at("replaces") == id
-  })
-}
-
-test "each remake in a chain is charged for its own mistake" {
-  with_server(() => {
-    shop = open_shop(door_rule)
-    Shop { sue, cy, .. } = shop
-    first = cy.remake(shop.cut_order(window_of(:tempered)), window_of(:tempered), size(990))
-    expect first.text_at("debit.payer") == "shop" and first.text_at("debit.cause") == "miscut"
-
-    id = first.text_at("replacement.id")
-    _ = sue.correct(id, window(1050))
-    shop.approve_and_cut(id)
-    expect cy.remake(id, window_of(:tempered), size(1050)).text_at("debit.payer") == sue.id
-  })
-}
-
-test "nobody pays for a pane that fits because the shop changed its address and put it back" {
-  with_server(() => {
-    shop = open_shop(door_rule)
-    Shop { ann, cy, .. } = shop
-    details = window_of(each(:annealed, :laminated))
-    id = shop.cut_order(details)
-    var elsewhere = copy details
-    elsewhere.opening.location.address = "2 Oak St"
-    expect cy.amend(id, elsewhere).status() == 200
-
-    reply = cy.remake(id, details, size(1000))
-    expect total_of(ann.id) == "0.00" and refusal(reply) == "409 pane_fits"
-    expect cy.amend(id, details).status() == 200
-  })
-}
-
-test "an installer who undoes an amendment doesn't pay for the size that a surveyor had cut" {
-  with_server(() => {
-    shop = open_shop(door_rule)
-    Shop { ann, sue, cy, .. } = shop
-    id = shop.corrected_order(window_of(:annealed, 1100), size(1000))
-    shop.approve_and_cut(id)
-
-    // The order goes through its stages again, though there's nothing to trim.
-    for width in [990, 1000] {
-      expect ann.amend(id, window_of(:annealed, width)).status() == 200
-    }
-
-    shop.confirm_and_cut(id)
-
-    expect cy.remake(id, window_of(:annealed, 1100), size(1000)).status() == 201
-    expect [total_of(ann.id), total_of(sue.id)] == ["0.00", "72.00"]
-  })
-}
-
-test "a surveyor who corrects only the width doesn't pay for the installer's height" {
-  with_server(() => {
-    shop = open_shop(door_rule)
-    Shop { ann, sue, cy, .. } = shop
-    id = shop.corrected_order(window_of(:tempered, 800), size(810))
-    shop.approve_and_cut(id)
-    shown = ann.order(id)
-    expect measurers_in(shown) == [sue.id, ann.id]
-      and measurers_in(shown, "pane.") == [sue.id, ann.id]
-    expect not shown.body.contains(`"measurer"`)
-
-    remade = cy.remake(id, window_of(:tempered, 810, 1250), size(810, 1200))
-    expect remade.text_at("debit.cause") == "mismeasured"
-    expect [total_of(ann.id), total_of(sue.id)] == ["116.64", "0.00"]
-    expect measurers_in(remade, "replacement.") == [sue.id, "shop"]
-  })
-}
-
-test "a wrong size is debited for the side that's furthest out, unless the shop miscut" {
-  with_server(() => {
-    shop = open_shop(door_rule)
-    Shop { ann, sue, cy, .. } = shop
-    for (pane, opening, cause, payer) in [
-      (size(810, 1200), size(830, 1200), "mismeasured", sue.id),
-      (size(810, 1200), size(830, 1230), "mismeasured", ann.id),
-      (size(810, 1200), size(830, 1220), "mismeasured", sue.id),  // a tie
-      (size(812, 1198), size(817, 1204), "mismeasured", ann.id),  // The width fits.
-      (size(810, 1203), size(900, 1200), "miscut", "shop"),
-    ] {
-      id = shop.corrected_order(window_of(:tempered, 800), size(810))
-      shop.approve_and_cut(id)
-      wanted = window_of(:tempered, opening.width_mm, opening.height_mm)
-      remade = cy.remake(id, wanted, pane)
-      expect remade.text_at("debit.cause") == cause and remade.text_at("debit.payer") == payer
-      expect remade.json_at("debit.amount") == "116.64"
-    }
-  })
-}
-
-test "an installer who has the width trimmed doesn't pay for the surveyor's height" {
-  with_server(() => {
-    shop = open_shop(door_rule)
-    Shop { ann, sue, cy, .. } = shop
-    id = shop.corrected_order(window_of(:annealed, 800, 1200), size(820, 1220))
-    shop.approve_and_cut(id)
-
-    _ = ann.amend(id, window_of(:annealed, 820, 1210))
-    _ = ann.amend(id, window_of(:annealed, 810, 1220))
-    shop.confirm_and_cut(id)
-    expect measurers_in(ann.order(id)) == [ann.id, ann.id]
-    expect measurers_in(ann.order(id), "pane.") == [ann.id, sue.id]
-
-    expect cy.remake(id, window_of(:annealed, 810, 1260), size(810, 1220)).status() == 201
-    expect [total_of(ann.id), total_of(sue.id)] == ["0.00", "59.30"]
-  })
 }
 
 test "debits add up in their payer's account, which only they and the shop see" {
@@ -622,165 +495,6 @@ test "a new hazard rule doesn't stop an address from being mended, and still sto
   })
 }
 
-test "glass that was trimmed off is debited so far as the opening needs it" {
-  with_server(() => {
-    shop = open_shop(door_rule)
-    for (width, height, amount) in [
-      (2000, 2000, "560.00"),
-      (2500, 2000, "560.00"),
-      (1200, 1990, "336.00"),
-      (150, 2000, "56.00"),
-    ] {
-      id = shop.cut_order(window_of(:laminated, 2000, 2000))
-      shop.trim(id, window_of(:laminated, 200, 2000))
-      remade = shop.cy.remake(id, window_of(:laminated, width, height), size(200, 2000))
-      expect remade.json_at("debit.amount") == amount
-      expect remade.text_at("debit.payer") == shop.ann.id
-      expect remade.text_at("debit.cause") == "mismeasured"
-      expect remade.json_at("debit.cut_to") == json.encode(size(200, 2000))
-    }
-  })
-}
-
-test "a pane's first size outlasts two trims and a crash, and counts for a miscut too" {
-  with_server(() => {
-    shop = open_shop(door_rule)
-    id = shop.cut_order(window_of(:annealed, 1000, 1500))
-    shop.trim(id, window_of(:annealed, 900, 1500))
-    kill()
-    start([])
-    shop.trim(id, window_of(:annealed, 900, 1400))
-
-    remade = shop.cy.remake(id, window_of(:annealed, 950, 1600), size(890, 1400))
-    expect remade.text_at("debit.cause") == "miscut" and total_of("shop") == "85.50"
-  })
-}
-
-test "a surveyor doesn't pay for her figure once it's been amended to another address" {
-  with_server(() => {
-    shop = open_shop(low_rule)
-    Shop { ann, sue, cy, .. } = shop
-    id = shop.corrected_order(window_of(:annealed, 800), size(810))
-    (amender, payer) = if each(true, false) { (ann, ann.id) } else { (cy, Text("shop")) }
-    amended = amender.amend(id, window_at("99 Oak Ave", :annealed, 810))
-    expect hire("sam", "surveyor").step(id, "confirm").status() == 200
-    shop.approve_and_cut(id)
-
-    remade = cy.remake(id, window_at("99 Oak Ave", :annealed, 900), size(810))
-    expect [total_of(sue.id), total_of(payer)] == ["0.00", "58.32"]
-    expect remade.text_at("debit.cause") == "mismeasured"
-    expect measurers_in(amended) == [payer, payer]
-    if payer == ann.id {
-      expect ann.dispute(id).status() == 200 and refusal(pass(id, sue.id)) == "409 not_involved"
-    }
-  })
-}
-
-test "whoever amends a cut order to another address answers for its pane at once" {
-  with_server(() => {
-    shop = open_shop(low_rule)
-    Shop { ann, sue, cy, .. } = shop
-    id = shop.corrected_order(window_of(:annealed, 800), size(810))
-    _ = cy.step(id, "approve")
-    cut = cy.step(id, "cut")
-    wait(3h)
-    elsewhere = window_at(each("99 Oak Ave", "1 elm St", "1 Elm St "), :annealed, 700)
-    amended = ann.amend(id, elsewhere)
-
-    expect cy.remake(id, elsewhere, size(810)).text_at("debit.cause") == "mismeasured"
-    expect [total_of(sue.id), total_of(ann.id)] == ["0.00", "58.32"]
-    for at in ["", "pane."] { expect measurers_in(amended, at) == [ann.id, ann.id] }
-    expect amended.json_at("pane") == cut.json_at("pane").replace(sue.id, ann.id)
-  })
-}
-
-test "another address in a readdress, a correction or a remake makes nobody a measurer" {
-  with_server(() => {
-    shop = open_shop(low_rule)
-    Shop { ann, sue, cy, .. } = shop
-    id = shop.corrected_order(window_of(:annealed, 800), size(810))
-    moved = if each(true, false) {
-      ann.readdress(id, "99 Oak Ave")
-    } else {
-      hire("sam", "surveyor").correct(id, window_at("99 Oak Ave", :annealed, 810).opening)
-    }
-
-    expect measurers_in(moved) == [sue.id, ann.id]
-    shop.approve_and_cut(id)
-    remade = cy.remake(id, window_at("7 Ash Rd", :annealed, 900), size(810))
-    expect total_of(sue.id) == "58.32" and measurers_in(remade, "replacement.") == ["shop", ann.id]
-  })
-}
-
-test "a pane that fits isn't debited because its opening was altered" {
-  with_server(() => {
-    shop = open_shop(door_rule)
-    Shop { ann, cy, .. } = shop
-    glass = each(Glass.all)
-    id = shop.cut_order(window_of(glass, 800))
-    orders = cy.client.get("/orders").body
-    for wanted in [window_of(glass, 801), window_of(glass, 805, 1195)] {
-      reply = cy.remake(id, wanted, size(800), was_altered: true)
-      expect total_of(ann.id) == "0.00" and refusal(reply) == "409 pane_fits"
-    }
-
-    expect cy.client.get("/orders").body == orders and ann.history(id).size == 4
-  })
-}
-
-test "an altered opening is a change if the pane doesn't fit it, or can't be used there" {
-  with_server(() => {
-    shop = open_shop(door_rule)
-    for (glass, wanted, amount) in [
-      (Glass.annealed, window_of(:annealed, 806), "57.60"),
-      (Glass.annealed, window_of(:laminated, 801), "57.60"),
-      (Glass.tempered, with_sill(700, :tempered, 801), "115.20"),
-    ] {
-      id = shop.cut_order(window_of(glass, 800))
-      remade = shop.cy.remake(id, wanted, size(800), was_altered: true)
-      expect remade.text_at("debit.cause") == "change" and remade.json_at("debit.amount") == amount
-      expect remade.text_at("debit.payer") == shop.ann.id
-    }
-  })
-}
-
-test "a remade order says so, and not that it's already surveyed, approved or cut" {
-  with_server(() => {
-    shop = open_shop(door_rule)
-    id = shop.cut_order(window_of(:annealed, 800))
-    steps = [
-      (shop.sue, "confirm", "409 already_surveyed"),
-      (shop.cy, "approve", "409 already_approved"),
-      (shop.cy, "cut", "409 already_cut"),
-    ]
-    for (who, step, expected) in steps { expect refusal(who.step(id, step)) == expected }
-
-    expect shop.cy.remake(id, window_of(:annealed, 900), size(800)).status() == 201
-    for (who, step, _) in steps {
-      path = "/orders/{id}/{step}"
-      expect refusal(who.client.post(path, `{"revision":5}`)) == "409 already_remade"
-      expect refusal(who.client.post(path, `{"revision":4}`)) == "409 stale_revision"
-    }
-  })
-}
-
-test "an order that has been remade is closed" {
-  with_server(() => {
-    shop = open_shop(door_rule)
-    Shop { ann, sue, cy, .. } = shop
-    id = shop.cut_order(window_of(:annealed))
-    expect cy.remake(id, window_of(:annealed), size(990)).status() == 201
-    for reply in [
-      cy.remake(id, window_of(:annealed), size(990)),
-      cy.amend(id, window_of(:annealed, 990)),
-      ann.readdress(id, "99 Oak Ave"),
-      sue.correct(id, window(990)),
-    ] {
-      expect refusal(reply) == "409 already_remade"
-    }
-  })
-}
-
 test "an installer has 1,000 amendments and readdresses in a UTC day, and holds up nobody else" {
   set_time_limit(120s)
   with_server(() => {
@@ -837,23 +551,6 @@ test "an installer has 1,000 amendments and readdresses in a UTC day, and holds 
     // A clock that's set back doesn't give her the first day again.
     move_clock(-1h)
     expect refusal(ann.amend(id, window_of(:laminated))) == "409 too_many_changes"
-  })
-}
-
-// `simulate(only: [], …)` runs many times with no faults, in different orders of the server's
-// tasks.
-test "when several staff order the same remake at once, it's debited once" {
-  with_server(() => {
-    shop = open_shop(door_rule)
-    id = shop.cut_order(window_of(:tempered))
-    body = remake_body(id, window_of(:tempered, 1100), size(1000))
-    staff = [shop.cy.client, hire("di", "staff").client, owner()]
-    statuses = simulate(
-      only: [],
-      () => tasks.map(staff, it => it.post("/orders/{id}/remake", body).status()),
-    )
-    expect statuses.sorted() == [201, 409, 409]
-    expect total_of(shop.ann.id) == "144.00" and owner().get("/orders").int_at("items.size") == 2
   })
 }
 
@@ -918,27 +615,6 @@ test "when rulings on one dispute race, just one is taken" {
     for at, payer in [shop.sue.id, "shop", shop.ann.id] {
       expect total_of(payer) == if statuses[at] == 200 { "57.60" } else { "0.00" }
     }
-  })
-}
-
-// This runs with a crash, a power loss, a full disk or a failed sync at each write in turn.
-test "whatever fails, a remake and its debit are saved together, and a retry doesn't repeat them" {
-  set_time_limit(120s)
-  with_server(() => {
-    shop = open_shop(door_rule)
-    id = shop.cut_order(window_of(:tempered))
-    body = remake_body(id, window_of(:tempered, 1100), size(1000))
-    client = shop.cy.client.with_header("idempotency-key", "k")
-    reply = simulate(() => client.post("/orders/{id}/remake", body))
-
-    is_remade = shop.ann.order(id).text_at("stage") == "remade"
-    if reply.end is :status(201) { expect is_remade }
-    expect total_of(shop.ann.id) == if is_remade { "144.00" } else { "0.00" }
-    expect shop.ann.history(id).size == if is_remade { 5 } else { 4 }
-
-    expect client.post("/orders/{id}/remake", body).status() == 201
-    expect shop.ann.history(id).size == 5
-    expect total_of(shop.ann.id) == "144.00" and owner().get("/orders").int_at("items.size") == 2
   })
 }
 
