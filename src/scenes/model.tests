@@ -1,6 +1,6 @@
 // A plain model of one opening's orders, written from the rules that README.md gives. It calls none
 // of the server's code, and has only two kinds of opening: a window, and a door that the shop's
-// rules may make a hazard zone.
+// rules may make a hazard zone. against_model.tests compares it with the server.
 import ../glass { Glass }
 
 // Few lengths are used, so that they often match. They lie on both sides of each tolerance.
