@@ -3,7 +3,7 @@ import server/scenarios { wait }
 import ../main { with_server }
 import ../samples { size, window, window_at, window_of }
 import ./helpers {
-  door_rule, hire, low_rule, measurers_in, open_shop, pass, refusal, Shop, total_of,
+  debit_in, door_rule, hire, low_rule, measurers_in, open_shop, pass, refusal, Shop, total_of,
 }
 
 with scenarios
@@ -58,6 +58,22 @@ test "each remake in a chain is charged for its own mistake" {
     _ = sue.correct(id, window(1050))
     shop.approve_and_cut(id)
     expect cy.remake(id, window_of(:tempered), size(1050)).text_at("debit.payer") == sue.id
+  })
+}
+
+test "a replacement's pane has its own first size, and the shop answers for its new width" {
+  with_server(() => {
+    shop = open_shop("[]")
+    Shop { ann, cy, .. } = shop
+    id = shop.cut_order(window_of(:laminated, 2000, 2000))
+    shop.trim(id, window_of(:laminated, 200, 2000))
+    first = cy.remake(id, window_of(:laminated, 1000, 2000), size(200, 2000))
+    expect debit_in(first) == [ann.id, "280.00", "mismeasured"]
+
+    replacement_id = first.text_at("replacement.id")
+    shop.confirm_and_cut(replacement_id)
+    second = cy.remake(replacement_id, window_of(:laminated, 2000, 2000), size(1000, 2000))
+    expect debit_in(second) == ["shop", "280.00", "mismeasured"]
   })
 }
 
@@ -133,6 +149,23 @@ test "whoever amends a cut order to another address answers for its pane at once
     expect [total_of(sue.id), total_of(ann.id)] == ["0.00", "58.32"]
     for at in ["", "pane."] { expect measurers_in(amended, at) == [ann.id, ann.id] }
     expect amended.json_at("pane") == cut.json_at("pane").replace(sue.id, ann.id)
+  })
+}
+
+test "the shop still answers for an order that it amended elsewhere once it's readdressed back" {
+  with_server(() => {
+    shop = open_shop("[]")
+    Shop { ann, cy, .. } = shop
+    id = shop.corrected_order(window_of(:annealed, 800), size(810))
+    shop.approve_and_cut(id)
+    expect cy.amend(id, window_at("99 Oak Ave", :annealed, 810)).status() == 200
+
+    back = ann.readdress(id, "1 Elm St")
+    expect back.text_at("stage") == "submitted"
+    for at in ["", "pane."] { expect measurers_in(back, at) == ["shop", "shop"] }
+
+    remade = cy.remake(id, window_of(:annealed, 900), size(810))
+    expect debit_in(remade) == ["shop", "58.32", "mismeasured"]
   })
 }
 

@@ -5,8 +5,8 @@ import server/scenarios { kill, start, wait }
 import ../main { with_server }
 import ../samples { size, window, window_of, with_sill }
 import ./helpers {
-  door_rule, hire, ids_in, low_rule, open_shop, owner, pass, pass_body, refusal, send_ruling, Shop,
-  total_of, uphold_body, waive, waive_body, waived_of,
+  debit_in, door_rule, hire, Hired, ids_in, low_rule, open_shop, owner, pass, pass_body, refusal,
+  rehire, send_ruling, Shop, total_of, uphold_body, waive, waive_body, waived_of,
 }
 
 with scenarios
@@ -220,6 +220,54 @@ test "a change may be passed to the surveyor of an earlier order, even one witho
 
     expect pass(second, sam.id).status() == 200
     expect [total_of(ann.id), total_of(sam.id)] == ["57.60", "59.04"]
+  })
+}
+
+test "a passed debit takes its place in its new payer's list by its id" {
+  with_server(() => {
+    shop = open_shop("[]")
+    Shop { ann, sue, cy, .. } = shop
+    older_id = shop.cut_order(window_of(:annealed, 800))
+    changed = cy.remake(older_id, window_of(:tempered, 800), size(800))
+    expect debit_in(changed) == [ann.id, "57.60", "change"]
+
+    newer_id = shop.corrected_order(window_of(:annealed, 800), size(810))
+    shop.approve_and_cut(newer_id)
+    wider = cy.remake(newer_id, window_of(:annealed, 900), size(810))
+    expect debit_in(wider) == [sue.id, "58.32", "mismeasured"]
+
+    expect ann.dispute(older_id).status() == 200 and pass(older_id, sue.id).status() == 200
+    expect ids_in(sue.client, "/accounts/{sue.id}/debits?") == [older_id, newer_id]
+    expect total_of(sue.id) == "115.92"
+  })
+}
+
+test "a mistyped pane debits the shop for good, since nobody can dispute that" {
+  with_server(() => {
+    shop = open_shop("[]")
+    id = shop.cut_order(window_of(:annealed, 800))
+    remade = shop.cy.remake(id, window_of(:annealed, 830), size(1200, 800))
+    expect debit_in(remade) == ["shop", "57.60", "miscut"]
+
+    expect refusal(Hired { id: "owner", client: owner() }.dispute(id)) == "403 wrong_role"
+    expect refusal(pass(id, shop.ann.id)) == "409 not_disputed"
+  })
+}
+
+test "a payer whose token was revoked needs a new one before their debit can be waived" {
+  with_server(() => {
+    shop = open_shop("[]")
+    Shop { bo, cy, .. } = shop
+    id = bo.submit(window_of(:annealed, 800))
+    shop.confirm_and_cut(id)
+    expect owner().delete("/people/{bo.id}/token").status() == 204
+
+    remade = cy.remake(id, window_of(:annealed, 830), size(800))
+    expect debit_in(remade) == [bo.id, "57.60", "mismeasured"]
+    expect bo.dispute(id).status() == 401 and refusal(waive(id)) == "409 not_disputed"
+
+    expect rehire("bo", bo.id).dispute(id).status() == 200 and waive(id).status() == 200
+    expect [total_of(bo.id), waived_of(bo.id)] == ["0.00", "57.60"]
   })
 }
 

@@ -4,8 +4,8 @@ import tasks
 import server/scenarios { kill, start }
 import ../main { with_server }
 import ../order { Details }
-import ../samples { door, window_of }
-import ./helpers { add_rule, door_rule, hire, open_shop, owner, refusal, Shop }
+import ../samples { door, size, window_of }
+import ./helpers { add_rule, debit_in, door_rule, hire, open_shop, owner, refusal, Shop }
 
 with scenarios
 
@@ -46,6 +46,26 @@ test "a new hazard rule stops an approved order from being cut in ordinary glass
     id = shop.approved_order(window_of(:annealed))
     _ = shop.cy.set_rules(`[{"name":"low","max_sill_mm":900}]`)
     expect refusal(shop.cy.step(id, "cut")) == "409 needs_safety_glass"
+  })
+}
+
+test "a new hazard rule recalls no cut pane, and the installer pays if it's remade for that" {
+  with_server(() => {
+    shop = open_shop("[]")
+    Shop { ann, cy, .. } = shop
+    var bathroom = window_of(:annealed, 800)
+    bathroom.opening.location.setting = :bathroom
+    id = shop.cut_order(bathroom)
+    expect cy.set_rules(`[{"name":"wet","setting":"bathroom"}]`).status() == 200
+
+    shown = ann.order(id)
+    expect shown.text_at("stage") == "cut" and shown.int_at("revision") == 4
+    expect shown.json_at("hazards") == `["wet"]`
+
+    remade = cy.remake(id, Details { ..bathroom, glass: :tempered }, size(800))
+    expect debit_in(remade) == [ann.id, "57.60", "change"]
+    expect remade.text_at("replacement.stage") == "surveyed"
+    expect cy.step(remade.text_at("replacement.id"), "approve").text_at("stage") == "approved"
   })
 }
 

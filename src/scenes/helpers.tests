@@ -27,6 +27,11 @@ pub fn hire(name: Str, role: Str) -> Hired {
   Hired { id: reply.text_at("id"), client: with_token(name, reply.text_at("token")) }
 }
 
+// Gives someone who was hired earlier a new token.
+pub fn rehire(name: Str, id: Str) -> Hired {
+  Hired { id, client: with_token(name, owner().post("/people/{id}/token", "").text_at("token")) }
+}
+
 pub data Shop { ann: Hired, bo: Hired, sue: Hired, cy: Hired }
 
 // Ann and Bo install, Sue surveys, and Cy cuts. Cy supplies `rules` as the first hazard rules.
@@ -50,6 +55,11 @@ pub fn refusal(reply: Reply) -> Text { "{reply.status()} {reply.text_at("error")
 // The measurers of the width and the height, of the order or the pane whose fields begin with `at`.
 pub fn measurers_in(reply: Reply, at: Str = "") -> List<Text> {
   [reply.text_at("{at}width_measurer"), reply.text_at("{at}height_measurer")]
+}
+
+// The payer, the amount and the cause of the debit in a remake's reply.
+pub fn debit_in(remade: Reply) -> List<Text> {
+  [remade.text_at("debit.payer"), remade.json_at("debit.amount"), remade.text_at("debit.cause")]
 }
 
 // Follows a list's cursors to its end, with one item on each page.

@@ -1,6 +1,7 @@
 // Lists and their pages.
 import server/scenarios
 import ../main { with_server }
+import ../samples { window_of }
 import ./helpers { door_rule, ids_in, open_shop, owner, Shop, waive }
 
 with scenarios
@@ -22,5 +23,22 @@ test "each list has all of its rows, in order, across its pages" {
     expect ids_in(ann.client, "/accounts/{ann.id}/debits?") == anns
     expect ids_in(cy.client, "/accounts/{bo.id}/debits?") == bos
     expect ids_in(owner(), "/disputes?") == [anns[0], anns[2]]
+  })
+}
+
+test "a page has 50 rows, unless it's asked for 1 to 200" {
+  with_server(() => {
+    Shop { ann, .. } = open_shop("[]")
+    for _ in 0..51 { _ = ann.submit(window_of(:annealed, 800)) }
+
+    first = ann.client.get("/orders")
+    expect first.int_at("items.size") == 50
+    last = ann.client.get("/orders?from={first.text_at("next")}")
+    expect last.int_at("items.size") == 1 and not last.body.contains(`"next"`)
+
+    expect ann.client.get("/orders?limit=200").int_at("items.size") == 51
+    for limit in [0, 201] {
+      expect ann.client.get("/orders?limit={limit}").status() == 400
+    }
   })
 }

@@ -6,8 +6,8 @@ import ../glass { Money }
 import ../main { with_data }
 import ../samples { size, window_at, window_of, with_sill }
 import ./helpers {
-  door_rule, entry, hire, Hired, ids_in, measurers_in, open_shop, owner, pass, refusal, Shop,
-  total_of, waived_of, with_token,
+  door_rule, entry, hire, ids_in, measurers_in, open_shop, owner, pass, refusal, rehire, Shop,
+  total_of, waived_of,
 }
 
 with scenarios
@@ -30,11 +30,6 @@ const old_waived_id = "066464931b19f05ffb7fc48603f79f95"
 // The program saved this before a pane had a first size. It has three laminated orders that were
 // cut to 2000 x 2000. Two were trimmed to 200 x 2000, and one of those was remade.
 const before_first_sizes = embed "../../test/before_first_sizes/"
-
-// Gives a saved person a new token, since their old one isn't known.
-fn rehire(name: Str, id: Str) -> Hired {
-  Hired { id, client: with_token(name, owner().post("/people/{id}/token", "").text_at("token")) }
-}
 
 test "a saved order's one measurer has both sides, saved rules have revision 1, and debits stay" {
   with_data(before_side_measurers, () => {

@@ -29,6 +29,17 @@ test "a person needs a name, and can't be a second owner" {
   })
 }
 
+test "a retry doesn't add a person again, or show their token again" {
+  with_server(() => {
+    (client, body) = (owner().with_header("idempotency-key", "k"), `{"name":"Di","role":"staff"}`)
+    added = client.post("/people", body)
+    expect added.status() == 201 and refusal(client.post("/people", body)) == "409 already_done"
+
+    listed = with_token("di", added.text_at("token")).get("/people")
+    expect listed.int_at("items.size") == 1 and listed.text_at("items.0.name") == "Di"
+  })
+}
+
 test "a token stops working once it's replaced or revoked" {
   with_server(() => {
     cy = hire("cy", "staff")
