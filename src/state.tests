@@ -6,45 +6,63 @@ import ./hazard { HazardRule }
 import ./order { Details, Pane }
 import ./samples { at_address, door, measured_by, size, window_of }
 
-// Returns the name of the first rule that this edit breaks. Each role's name is also its user's id.
-fn broken_by_edit(before: State, role: Role, make_edit: fn(edit State)) -> Text? {
+// Each role's name is also its user's id, and every change is made on day 0.
+fn tx_of(role: Role) -> Tx { saved_state.fake_tx(role.name, Moment.epoch(), role.rank) }
+
+// Adds the entry for the step that led to `now`, and counts that step if it's one that's counted.
+fn add_entry_and_count(edit state: State, role: Role, id: Str, step: Step, now: Order) {
+  state.histories.put((id, now.revision), history.entry(step, role.name, Moment.epoch(), now))
+  if role is :installer and step is :amend | :readdress {
+    today = (role.name, 0)
+    state.change_counts.put(today, (state.change_counts.get(today) else 0) + 1)
+  }
+}
+
+fn add_former_names(edit state: State, id: Str, was: Order) {
+  for who in was.named() { state.former_names.put((id, who), ()) }
+}
+
+// Returns the name of the first rule that this edit breaks, with nothing added to it.
+fn broken_by_raw_edit(before: State, role: Role, make_edit: fn(edit State)) -> Text? {
   var after = copy before, tx = tx_of(role)
   make_edit(edit after)
   saved_state.run_rules(before, after, edit tx)
   tx.broken_rule.map(broken => "{broken.text()}")
 }
 
-fn tx_of(role: Role) -> Tx { saved_state.fake_tx(role.name, Moment.epoch(), role.rank) }
-
-// The same, once each order that the edit changes has its entries, former names and count.
-fn broken_rule(before: State, role: Role, make_edit: fn(edit State)) -> Text? {
-  broken_by_edit(before, role, state => {
+// Returns the name of the first rule that this edit breaks, once each order that it changes has
+// been given the entries, the count and the former names that a route would save with it.
+fn broken_by_recorded_edit(before: State, role: Role, make_edit: fn(edit State)) -> Text? {
+  broken_by_raw_edit(before, role, state => {
     make_edit(edit state)
     for (id, order) in state.orders.all().to_list() {
       was = before.orders.get(id)
       if was == order { continue }
       if was is some(saved) {
         state.histories.put((id, saved.revision), history.earlier(saved))
-        for who in saved.named() { state.former_names.put((id, who), ()) }
+        add_former_names(edit state, id, saved)
       }
 
-      step = true_step(tx_of(role), was, order)
-      state.histories.put(
-        (id, order.revision),
-        history.entry(step, role.name, Moment.epoch(), order),
-      )
-      if role is :installer and step is :amend | :readdress {
-        today = (role.name, 0)
-        state.change_counts.put(today, (state.change_counts.get(today) else 0) + 1)
-      }
+      add_entry_and_count(edit state, role, id, true_step(tx_of(role), was, order), order)
     }
+  })
+}
+
+// Returns the name of the first rule that's broken if one order goes from `was` to `now`, under
+// `door_rules`. None stands for a missing order. The step is recorded, at the next revision.
+fn broken_by_step(role: Role, was: Order?, now: Order?) -> Text? {
+  var before = State { hazard_rules: door_rules }
+  if was is some(earlier) { before.orders.put("o", earlier) }
+  broken_by_recorded_edit(before, role, state => {
+    later = now else return state.orders.remove("o")
+    state.orders.put("o", Order { ..later, revision: (was?.revision else 0) + 1 })
   })
 }
 
 test "only the owner manages people" {
   ann = Person { name: "Ann", role: :staff, token_hash: none }
-  expect broken_rule(State {}, :owner, state => state.people.put("ann", ann)) is none
-  expect broken_rule(State {}, :staff, state => state.people.put("ann", ann))
+  expect broken_by_recorded_edit(State {}, :owner, state => state.people.put("ann", ann)) is none
+  expect broken_by_recorded_edit(State {}, :staff, state => state.people.put("ann", ann))
     == "only the owner manages people"
 }
 
@@ -53,33 +71,22 @@ test "a person is never removed or given another role" {
   ann = Person { name: "Ann", role: :installer, token_hash: "00" }
   var before = State {}
   before.people.put("ann", ann)
-  expect broken_rule(before, :owner, state => state.people.put("ann", Person {
+  expect broken_by_recorded_edit(before, :owner, state => state.people.put("ann", Person {
     ..ann,
     token_hash: none,
   })) is none
 
-  expect broken_rule(before, :owner, state => state.people.put("ann", Person {
+  expect broken_by_recorded_edit(before, :owner, state => state.people.put("ann", Person {
     ..ann,
     role: :staff,
   })) == rule
 
-  expect broken_rule(before, :owner, state => state.people.remove("ann")) == rule
+  expect broken_by_recorded_edit(before, :owner, state => state.people.remove("ann")) == rule
 }
 
 const door_rules = RuleList { revision: 1, rules: [HazardRule { name: "door", kind: :door }] }
 
 fn no_rules(revision: Int) -> RuleList { RuleList { revision, rules: [] } }
-
-// The same for a change to one order, which is missing before or after it if it's none. This raises
-// its revision.
-fn broken_by(role: Role, was: Order?, now: Order?) -> Text? {
-  var before = State { hazard_rules: door_rules }
-  if was is some(earlier) { before.orders.put("o", earlier) }
-  broken_rule(before, role, state => {
-    later = now else return state.orders.remove("o")
-    state.orders.put("o", Order { ..later, revision: (was?.revision else 0) + 1 })
-  })
-}
 
 const submitted = Order {
   installer: "installer",
@@ -93,19 +100,20 @@ const shops_height = measured_by(:person("installer"), :shop)
 test "an order stays with its installer" {
   rule = "an order stays with its installer"
   others = Order { ..submitted, installer: "bo" }
-  expect broken_by(:installer, none, submitted) is none
-  expect broken_by(:installer, none, others) == rule
-  expect broken_by(:installer, others, others) == rule
-  expect broken_by(:staff, submitted, others) == rule
-  expect broken_by(:owner, submitted, none) == rule
+  expect broken_by_step(:installer, none, submitted) is none
+  expect broken_by_step(:installer, none, others) == rule
+  expect broken_by_step(:installer, others, others) == rule
+  expect broken_by_step(:staff, submitted, others) == rule
+  expect broken_by_step(:owner, submitted, none) == rule
 }
 
 test "an installer can't add to 10,000 orders that are waiting for a survey" {
   var full = State {}
   for i in 1..10_000 { full.orders.put("{i}", submitted) }
-  expect broken_rule(full, :installer, state => state.orders.put("last", submitted)) is none
+  expect broken_by_recorded_edit(full, :installer, state => state.orders.put("last", submitted))
+    is none
   full.orders.put("last", submitted)
-  expect broken_rule(full, :installer, state => state.orders.put("extra", submitted))
+  expect broken_by_recorded_edit(full, :installer, state => state.orders.put("extra", submitted))
     == "You have too many orders waiting for a survey."
 }
 
@@ -114,7 +122,7 @@ fn broken_after_changes(made: Int, role: Role, is_submission: Bool) -> Text? {
   var before = State {}
   before.orders.put("o", submitted)
   before.change_counts.put((role.name, 0), made)
-  broken_rule(before, role, state => {
+  broken_by_recorded_edit(before, role, state => {
     if is_submission {
       state.orders.put("new", submitted)
     } else {
@@ -142,8 +150,8 @@ test "a count changes only by its installer, on its day" {
   rule = "a count changes only by its installer, on its day"
   var before = State {}
   before.change_counts.put(key, 5)
-  expect broken_rule(before, role, state => state.change_counts.put(key, 6)) == rule
-  expect broken_rule(before, role, state => state.change_counts.remove(key)) == rule
+  expect broken_by_recorded_edit(before, role, state => state.change_counts.put(key, 6)) == rule
+  expect broken_by_recorded_edit(before, role, state => state.change_counts.remove(key)) == rule
 }
 
 test "just an installer's amendments and readdresses are counted" {
@@ -156,14 +164,14 @@ test "just an installer's amendments and readdresses are counted" {
 
   var changed = Order { ..submitted, revision: 2 }
   if step is :amend { changed.details.glass = :laminated } else { changed = mended(submitted) }
-  with_step = broken_by_edit(before, :installer, state => {
+  with_step = broken_by_raw_edit(before, :installer, state => {
     state.orders.put("o", changed)
-    state.histories.put(("o", 2), history.entry(step, "installer", Moment.epoch(), changed))
+    add_entry_and_count(edit state, :installer, "o", step, changed)
     state.change_counts.put(("installer", 0), count)
   })
 
   expect with_step == if count == 6 { none } else { some(rule) }
-  with_submission = broken_rule(before, :installer, state => {
+  with_submission = broken_by_recorded_edit(before, :installer, state => {
     state.orders.put("new", submitted)
     state.change_counts.put(("installer", 0), count)
   })
@@ -178,12 +186,13 @@ test "whoever supplies a side's figure is responsible for it" {
     (window_of(:tempered, 1000, 1210), shops_height),
   )
   resized = Order { ..submitted, details }
-  expect broken_by(:staff, submitted, Order { ..resized, measurers }) is none
-  expect broken_by(:staff, submitted, resized) == rule
-  expect broken_by(:staff, submitted, Order { ..resized, measurers: Measurers.both(:shop) }) == rule
-  expect broken_by(:installer, submitted, Order { ..submitted, measurers }) == rule
-  expect broken_by(:installer, none, Order { ..submitted, measurers }) == rule
-  expect broken_by(:installer, none, Order {
+  expect broken_by_step(:staff, submitted, Order { ..resized, measurers }) is none
+  expect broken_by_step(:staff, submitted, resized) == rule
+  expect broken_by_step(:staff, submitted, Order { ..resized, measurers: Measurers.both(:shop) })
+    == rule
+  expect broken_by_step(:installer, submitted, Order { ..submitted, measurers }) == rule
+  expect broken_by_step(:installer, none, Order { ..submitted, measurers }) == rule
+  expect broken_by_step(:installer, none, Order {
     ..submitted,
     measurers: Measurers.both(:person("bo")),
   }) == rule
@@ -193,9 +202,9 @@ test "whoever amends an order to another address answers for both sides" {
   rule = "whoever amends an order to another address answers for both sides"
   cut = as_cut(Order { ..approved, details: window_of(:annealed) })
   moved = Order { ..mended(cut), stage: :submitted, surveyor: none }
-  expect broken_by(:installer, cut, moved) is none
-  expect broken_by(:staff, cut, moved) == rule
-  expect broken_by(:staff, cut, all_the_shops(moved)) is none
+  expect broken_by_step(:installer, cut, moved) is none
+  expect broken_by_step(:staff, cut, moved) == rule
+  expect broken_by_step(:staff, cut, all_the_shops(moved)) is none
 }
 
 fn all_the_shops(order: Order) -> Order {
@@ -208,7 +217,7 @@ test "an order is taken over only whole, by its amender, and with its pane other
   cut = as_cut(Order { ..approved, details: window_of(:annealed) })
   taken = all_the_shops(Order { ..mended(cut), stage: :submitted, surveyor: none })
   pane = taken.pane else panic("it was cut")
-  expect broken_by(:installer, cut, taken) == rule
+  expect broken_by_step(:installer, cut, taken) == rule
 
   wrong = each(
     Order { ..taken, details: cut.details },
@@ -218,28 +227,30 @@ test "an order is taken over only whole, by its amender, and with its pane other
     Order { ..taken, pane: Pane { ..pane, first_size: size(2000) } },
     all_the_shops(mended(cut)),
   )
-  expect broken_by(:staff, cut, wrong) == rule
+  expect broken_by_step(:staff, cut, wrong) == rule
 }
 
 const surveyed = Order { ..submitted, stage: :surveyed, surveyor: "surveyor" }
 
 test "a survey is by a surveyor, of the opening as it is" {
   rule = "a survey is by a surveyor, of the opening as it is"
-  expect broken_by(:surveyor, submitted, surveyed) is none
-  expect broken_by(:installer, submitted, surveyed) == rule
-  expect broken_by(:installer, submitted, Order { ..surveyed, surveyor: "installer" }) == rule
-  expect broken_by(:installer, surveyed, Order { ..surveyed, details: window_of(:tempered, 1010) })
-    == rule
+  expect broken_by_step(:surveyor, submitted, surveyed) is none
+  expect broken_by_step(:installer, submitted, surveyed) == rule
+  expect broken_by_step(:installer, submitted, Order { ..surveyed, surveyor: "installer" }) == rule
+  expect broken_by_step(:installer, surveyed, Order {
+    ..surveyed,
+    details: window_of(:tempered, 1010),
+  }) == rule
 }
 
 test "only an installer submits, and a surveyor only surveys" {
   rule = "only an installer submits, and a surveyor only surveys"
-  expect broken_by(each(Role.staff, :owner), none, Order {
+  expect broken_by_step(each(Role.staff, :owner), none, Order {
     ..submitted,
     measurers: Measurers.both(:shop),
   }) == rule
 
-  expect broken_by(:surveyor, none, Order {
+  expect broken_by_step(:surveyor, none, Order {
     ..surveyed,
     measurers: Measurers.both(:person("surveyor")),
   }) == rule
@@ -250,10 +261,14 @@ test "only an installer submits, and a surveyor only surveys" {
     measurers: measured_by(:person("surveyor"), :person("installer")),
   }
 
-  expect broken_by(:surveyor, submitted, corrected) is none
-  expect broken_by(:surveyor, submitted, Order { ..corrected, stage: :submitted, surveyor: none })
-    == rule
-  expect broken_by(:surveyor, submitted, Order { ..surveyed, details: window_of(:annealed) })
+  expect broken_by_step(:surveyor, submitted, corrected) is none
+  expect broken_by_step(:surveyor, submitted, Order {
+    ..corrected,
+    stage: :submitted,
+    surveyor: none,
+  }) == rule
+
+  expect broken_by_step(:surveyor, submitted, Order { ..surveyed, details: window_of(:annealed) })
     == rule
 }
 
@@ -261,13 +276,14 @@ test "each change to an order raises its revision" {
   var before = State {}
   before.orders.put("o", submitted)
   wider = Order { ..submitted, details: window_of(:tempered, 1010), revision: each(0, 1) }
-  expect broken_rule(before, :installer, state => state.orders.put("o", wider))
+  expect broken_by_recorded_edit(before, :installer, state => state.orders.put("o", wider))
     == "each change to an order raises its revision"
 }
 
 test "only the shop sets the hazard rules" {
-  expect broken_rule(State {}, :staff, state => state.hazard_rules = no_rules(1)) is none
-  expect broken_rule(
+  expect broken_by_recorded_edit(State {}, :staff, state => state.hazard_rules = no_rules(1))
+    is none
+  expect broken_by_recorded_edit(
     State {},
     each(Role.installer, :surveyor),
     state => state.hazard_rules = no_rules(1),
@@ -276,22 +292,24 @@ test "only the shop sets the hazard rules" {
 
 test "each change to the hazard rules raises their revision by one" {
   rule = "each change to the hazard rules raises their revision by one"
-  expect broken_rule(State {}, :staff, state => state.hazard_rules = no_rules(0)) == rule
+  expect broken_by_recorded_edit(State {}, :staff, state => state.hazard_rules = no_rules(0))
+    == rule
 
   before = State { hazard_rules: door_rules }
-  expect broken_rule(before, :staff, state => state.hazard_rules = no_rules(2)) is none
+  expect broken_by_recorded_edit(before, :staff, state => state.hazard_rules = no_rules(2)) is none
   misnumbered: RuleList? = each(none, some(no_rules(0)), some(no_rules(1)), some(no_rules(3)))
-  expect broken_rule(before, :staff, state => state.hazard_rules = misnumbered) == rule
+  expect broken_by_recorded_edit(before, :staff, state => state.hazard_rules = misnumbered) == rule
 }
 
 const approved = Order { ..surveyed, stage: :approved }
 
 test "an approval is by the shop, of details that were surveyed" {
   rule = "an approval is by the shop, of details that were surveyed"
-  expect broken_by(:staff, surveyed, approved) is none
-  expect broken_by(:installer, surveyed, approved) == rule
-  expect broken_by(:staff, Order { ..surveyed, stage: :submitted }, approved) == rule
-  expect broken_by(:staff, approved, Order { ..approved, details: window_of(:annealed) }) == rule
+  expect broken_by_step(:staff, surveyed, approved) is none
+  expect broken_by_step(:installer, surveyed, approved) == rule
+  expect broken_by_step(:staff, Order { ..surveyed, stage: :submitted }, approved) == rule
+  expect broken_by_step(:staff, approved, Order { ..approved, details: window_of(:annealed) })
+    == rule
 }
 
 const submission = history.entry(:submit, "installer", Moment.epoch(), submitted)
@@ -302,7 +320,7 @@ fn broken_by_confirming(has_history: Bool, revision: Int, entries: List<(Int, En
   var before = State {}
   before.orders.put("o", submitted)
   if has_history { before.histories.put(("o", 1), submission) }
-  broken_by_edit(before, :surveyor, state => {
+  broken_by_raw_edit(before, :surveyor, state => {
     state.orders.put("o", Order { ..surveyed, revision })
     for (at, entry) in entries { state.histories.put(("o", at), entry) }
   })
@@ -314,7 +332,7 @@ test "each step adds a true entry to its order's history" {
   expect broken_by_confirming(true, 2, []) == rule
   expect broken_by_confirming(true, 3, [(2, confirmation), (3, confirmation)]) == rule
   expect broken_by_confirming(false, 2, [(2, confirmation)]) == rule
-  expect broken_by_edit(State {}, :installer, state => state.orders.put("o", submitted)) == rule
+  expect broken_by_raw_edit(State {}, :installer, state => state.orders.put("o", submitted)) == rule
 
   untrue = each(
     Entry { ..confirmation, step: :correct },
@@ -335,7 +353,7 @@ test "an entry is never changed or removed" {
   var before = State {}
   before.orders.put("o", submitted)
   before.histories.put(("o", 1), submission)
-  expect broken_by_edit(before, :owner, state => state.histories.remove(("o", 1))) == rule
+  expect broken_by_raw_edit(before, :owner, state => state.histories.remove(("o", 1))) == rule
 }
 
 test "nothing but a step adds to a history" {
@@ -357,7 +375,8 @@ test "nothing but a step adds to a history" {
   var before = State {}
   before.orders.put("o", submitted)
   for id in ["o", "missing"] {
-    expect broken_by_edit(before, :owner, state => state.histories.put((id, 1), submission)) == rule
+    expect broken_by_raw_edit(before, :owner, state => state.histories.put((id, 1), submission))
+      == rule
   }
 }
 
@@ -366,11 +385,10 @@ test "a name that's taken off an order is kept" {
   before.orders.put("o", surveyed)
   before.histories.put(("o", 1), confirmation)
   is_kept = each(false, true)
-  broken = broken_by_edit(before, :installer, state => {
+  broken = broken_by_raw_edit(before, :installer, state => {
     amended = Order { ..submitted, details: window_of(:tempered, 1010), revision: 2 }
     state.orders.put("o", amended)
-    state.histories.put(("o", 2), history.entry(:amend, "installer", Moment.epoch(), amended))
-    state.change_counts.put(("installer", 0), 1)
+    add_entry_and_count(edit state, :installer, "o", :amend, amended)
     if is_kept { state.former_names.put(("o", "surveyor"), ()) }
   })
 
@@ -386,26 +404,32 @@ test "a former name was on its order, and stays" {
   var before = State {}
   before.orders.put("o", surveyed)
   before.former_names.put(("o", "surveyor"), ())
-  expect broken_rule(before, :owner, state => state.former_names.put(("o", "sam"), ())) == rule
-  expect broken_rule(before, :owner, state => state.former_names.remove(("o", "surveyor"))) == rule
+  expect broken_by_recorded_edit(before, :owner, state => state.former_names.put(("o", "sam"), ()))
+    == rule
+  expect broken_by_recorded_edit(
+    before,
+    :owner,
+    state => state.former_names.remove(("o", "surveyor")),
+  ) == rule
 }
 
 const plain_door = Order { ..surveyed, details: Details { opening: door(), glass: :annealed } }
 
 test "a hazard zone gets safety glass" {
   rule = "a hazard zone gets safety glass"
-  expect broken_by(:staff, plain_door, Order { ..plain_door, stage: :approved }) == rule
+  expect broken_by_step(:staff, plain_door, Order { ..plain_door, stage: :approved }) == rule
 
   var without_rules = State {}
   without_rules.orders.put("o", surveyed)
-  expect broken_rule(without_rules, :staff, state => state.orders.put("o", approved)) == rule
+  expect broken_by_recorded_edit(without_rules, :staff, state => state.orders.put("o", approved))
+    == rule
 }
 
 test "the hazard rules never change with an order" {
   var before = State { hazard_rules: door_rules }
   before.orders.put("o", plain_door)
-  expect broken_rule(before, :staff, state => state.hazard_rules = no_rules(2)) is none
-  expect broken_rule(before, :staff, state => {
+  expect broken_by_recorded_edit(before, :staff, state => state.hazard_rules = no_rules(2)) is none
+  expect broken_by_recorded_edit(before, :staff, state => {
     state.hazard_rules = no_rules(2)
     state.orders.put("o", Order { ..plain_door, stage: :approved, revision: 2 })
   }) == "the hazard rules never change with an order"
@@ -427,7 +451,7 @@ fn as_cut(order: Order) -> Order {
 
 test "a hazard zone isn't cut in ordinary glass" {
   approved_door = Order { ..plain_door, stage: :approved }
-  expect broken_by(:staff, approved_door, as_cut(approved_door))
+  expect broken_by_step(:staff, approved_door, as_cut(approved_door))
     == "a hazard zone gets safety glass"
 }
 
@@ -435,10 +459,10 @@ test "a cut is by the shop, to the details that were approved" {
   rule = "a cut is by the shop, to the details that were approved"
   cut = as_cut(approved)
   pane = cut.pane else panic("it was cut")
-  expect broken_by(:staff, approved, cut) is none
-  expect broken_by(:installer, approved, cut) == rule
-  expect broken_by(:staff, surveyed, cut) == rule
-  expect broken_by(:staff, approved, Order { ..cut, pane: Pane { ..pane, size: size(990) } })
+  expect broken_by_step(:staff, approved, cut) is none
+  expect broken_by_step(:installer, approved, cut) == rule
+  expect broken_by_step(:staff, surveyed, cut) == rule
+  expect broken_by_step(:staff, approved, Order { ..cut, pane: Pane { ..pane, size: size(990) } })
     == rule
   misrecorded = each(
     Pane { ..pane, measurers: shops_width },
@@ -447,16 +471,16 @@ test "a cut is by the shop, to the details that were approved" {
     Pane { ..pane, cutter: "owner" },
     Pane { ..pane, cut_at: Moment.epoch() + 1s },
   )
-  expect broken_by(:staff, approved, Order { ..cut, pane: misrecorded }) == rule
+  expect broken_by_step(:staff, approved, Order { ..cut, pane: misrecorded }) == rule
   trimmable = Order { ..surveyed, details: window_of(:annealed) }
-  expect broken_by(:staff, as_cut(trimmable), trimmable) == rule
+  expect broken_by_step(:staff, as_cut(trimmable), trimmable) == rule
 }
 
 test "a trim keeps the pane's first size" {
   cut = as_cut(Order { ..approved, details: window_of(:annealed) })
   to_trim = Order { ..cut, stage: :approved, details: window_of(:annealed, 900) }
-  expect broken_by(:staff, to_trim, as_cut(to_trim)) is none
-  expect broken_by(:staff, to_trim, as_cut(Order { ..to_trim, pane: none }))
+  expect broken_by_step(:staff, to_trim, as_cut(to_trim)) is none
+  expect broken_by_step(:staff, to_trim, as_cut(Order { ..to_trim, pane: none }))
     == "a cut is by the shop, to the details that were approved"
 }
 
@@ -464,10 +488,10 @@ test "a side keeps its measurer until it's cut to another length" {
   rule = "a side keeps its measurer until it's cut to another length"
   cut = as_cut(Order { ..approved, details: window_of(:annealed) })
   retyped = Order { ..cut, stage: :approved, measurers: Measurers.both(:shop) }
-  expect broken_by(:staff, retyped, as_cut(retyped)) == rule
+  expect broken_by_step(:staff, retyped, as_cut(retyped)) == rule
 
   smaller = Order { ..retyped, details: window_of(:annealed, 999, 1199) }
-  expect broken_by(:staff, smaller, as_cut(smaller)) is none
+  expect broken_by_step(:staff, smaller, as_cut(smaller)) is none
 
   // Just one side is trimmed.
   (details, measurers) =
@@ -475,9 +499,10 @@ test "a side keeps its measurer until it's cut to another length" {
   to_trim = Order { ..retyped, details }
   trimmed = as_cut(to_trim)
   pane = trimmed.pane else panic("it was cut")
-  expect broken_by(:staff, to_trim, Order { ..trimmed, pane: Pane { ..pane, measurers } }) is none
-  expect broken_by(:staff, to_trim, trimmed) == rule
-  expect broken_by(:staff, to_trim, Order {
+  expect broken_by_step(:staff, to_trim, Order { ..trimmed, pane: Pane { ..pane, measurers } })
+    is none
+  expect broken_by_step(:staff, to_trim, trimmed) == rule
+  expect broken_by_step(:staff, to_trim, Order {
     ..trimmed,
     pane: Pane { ..pane, measurers: cut.measurers },
   }) == "a cut is by the shop, to the details that were approved"
@@ -486,25 +511,26 @@ test "a side keeps its measurer until it's cut to another length" {
 test "a cut tempered unit's order is frozen" {
   rule = "a cut tempered unit's order is frozen"
   cut = as_cut(approved)
-  expect broken_by(:owner, cut, Order { ..cut, details: window_of(:tempered, 990) }) == rule
-  expect broken_by(:owner, cut, approved) == rule
+  expect broken_by_step(:owner, cut, Order { ..cut, details: window_of(:tempered, 990) }) == rule
+  expect broken_by_step(:owner, cut, approved) == rule
 }
 
 test "a cut pane never becomes larger or another kind of glass" {
   rule = "a cut pane never becomes larger or another kind of glass"
   cut = as_cut(Order { ..approved, details: window_of(:annealed) })
   amended = Order { ..cut, stage: :submitted, surveyor: none }
-  expect broken_by(:installer, cut, Order { ..amended, details: window_of(:annealed, 999) }) is none
+  expect broken_by_step(:installer, cut, Order { ..amended, details: window_of(:annealed, 999) })
+    is none
 
   var taller = window_of(:annealed, 999)
   taller.opening.size.height_mm += 1
   details = each(window_of(:annealed, 1001), taller, window_of(:laminated))
-  expect broken_by(:installer, cut, Order { ..amended, details }) == rule
+  expect broken_by_step(:installer, cut, Order { ..amended, details }) == rule
 
   // Nor is it cut again to such details, or to a size that only the pane's record shows.
   approved_again = Order { ..cut, stage: :approved, details }
-  expect broken_by(:staff, approved_again, as_cut(approved_again)) == rule
-  expect broken_by(:staff, cut, Order { ..cut, pane: as_cut(approved_again).pane }) == rule
+  expect broken_by_step(:staff, approved_again, as_cut(approved_again)) == rule
+  expect broken_by_step(:staff, cut, Order { ..cut, pane: as_cut(approved_again).pane }) == rule
 }
 
 // Ann's 1000 mm pane was cut well, and the opening takes 1100 mm.
@@ -548,24 +574,32 @@ fn with_remake() -> State {
 
 test "an order is remade once, with a debit" {
   rule = "an order is remade once, with a debit"
-  expect broken_rule(with_cut_order(), :staff, state => save_remake(edit state, fair_debit)) is none
-  expect broken_rule(with_cut_order(), :staff, state => save_remake(edit state, none)) == rule
-  expect broken_rule(with_remake(), :staff, state => state.orders.put("second", replacement))
+  expect broken_by_recorded_edit(
+    with_cut_order(),
+    :staff,
+    state => save_remake(edit state, fair_debit),
+  ) is none
+  expect broken_by_recorded_edit(with_cut_order(), :staff, state => save_remake(edit state, none))
     == rule
-  expect broken_rule(with_remake(), :staff, state => {
+  expect broken_by_recorded_edit(
+    with_remake(),
+    :staff,
+    state => state.orders.put("second", replacement),
+  ) == rule
+  expect broken_by_recorded_edit(with_remake(), :staff, state => {
     _ = state.orders.update("o", it => { it.replaced_by = "second" })
   }) == rule
 }
 
 test "a remake closes an order and opens its replacement" {
   rule = "a remake closes an order and opens its replacement"
-  expect broken_by(:installer, submitted, Order { ..submitted, replaced_by: "r" }) == rule
+  expect broken_by_step(:installer, submitted, Order { ..submitted, replaced_by: "r" }) == rule
 
   // The order names no replacement, one that's missing, itself, or an order that was already there.
   var before = with_cut_order()
   before.orders.put("older", replacement)
   replaced_by: Text? = each(none, some("missing"), some("o"), some("older"))
-  expect broken_rule(before, :staff, state => {
+  expect broken_by_recorded_edit(before, :staff, state => {
     state.orders.put("o", Order { ..remade, replaced_by })
     state.debits.put("o", fair_debit)
   }) == rule
@@ -575,7 +609,7 @@ test "an order's details aren't rewritten as it's remade" {
   var before = State {}
   cut = as_cut(Order { ..approved, details: window_of(:annealed) })
   before.orders.put("o", cut)
-  expect broken_rule(before, :staff, state => {
+  expect broken_by_recorded_edit(before, :staff, state => {
     save_remake(edit state, Debit { ..fair_debit, amount: 72.00 })
     var rewritten = Order { ..cut, stage: :remade, replaced_by: "r", surveyor: none }
     rewritten.details.opening.location.address = "2 Oak St"
@@ -597,9 +631,14 @@ test "a debit is for a remake, to whoever was responsible" {
     Debit { ..fair_debit, found: Inspection { ..fair_debit.found, opening: size(1200) } },
     Debit { ..fair_debit, found: Inspection { ..fair_debit.found, pane: size(990) } },
   )
-  expect broken_rule(with_cut_order(), :staff, state => save_remake(edit state, unfair)) == rule
-  expect broken_rule(with_cut_order(), :staff, state => state.debits.put("o", fair_debit)) == rule
-  expect broken_rule(with_cut_order(), :installer, state => {
+  expect broken_by_recorded_edit(with_cut_order(), :staff, state => save_remake(edit state, unfair))
+    == rule
+  expect broken_by_recorded_edit(
+    with_cut_order(),
+    :staff,
+    state => state.debits.put("o", fair_debit),
+  ) == rule
+  expect broken_by_recorded_edit(with_cut_order(), :installer, state => {
     save_remake(edit state, fair_debit)
     state.orders.put("r", Order { ..replacement, measurers: submitted.measurers })
   }) == rule
@@ -611,7 +650,7 @@ fn broken_by_amount(first_mm: Side, amount: Money) -> Text? {
   pane = Pane { ..(cut.pane else panic("it was cut")), first_size: size(first_mm) }
   var before = State {}
   before.orders.put("o", Order { ..cut, pane })
-  broken_rule(before, :staff, state => {
+  broken_by_recorded_edit(before, :staff, state => {
     save_remake(edit state, Debit { ..fair_debit, amount })
     state.orders.put("o", Order { ..remade, pane })
   })
@@ -635,7 +674,7 @@ test "a wrong size is debited for the side that's furthest out, or in a tie for 
   payer = each(fair_debit.payer, Party.shop)
   details = window_of(:tempered, 1100, height_mm)
   found = Inspection { ..fair_debit.found, opening: details.opening.size }
-  broken = broken_rule(before, :staff, state => {
+  broken = broken_by_recorded_edit(before, :staff, state => {
     state.orders.put("o", Order { ..cut, stage: :remade, replaced_by: "r", revision: 2 })
     state.orders.put("r", Order { ..replacement, details, measurers: Measurers.both(:shop) })
     state.debits.put("o", Debit { ..fair_debit, payer, found })
@@ -653,7 +692,7 @@ test "a wrong size is debited for the side that's furthest out, or in a tie for 
 fn may_debit_for_change(wanted: Details, opening_was_altered: Bool) -> Bool {
   found = Inspection { pane: size(1000), opening: wanted.opening.size, opening_was_altered }
   measurers = if found.opening == size(1000) { submitted.measurers } else { shops_width }
-  broken = broken_rule(with_cut_order(), :staff, state => {
+  broken = broken_by_recorded_edit(with_cut_order(), :staff, state => {
     save_remake(edit state, Debit { ..fair_debit, cause: :change, found })
     state.orders.put("r", Order { ..replacement, details: wanted, measurers })
   })
@@ -691,7 +730,7 @@ test "a pane that fits and isn't frozen may not be debited for a change of kind 
   }
 
   found = Inspection { ..fair_debit.found, opening: size(1000) }
-  expect broken_rule(before, :staff, state => {
+  expect broken_by_recorded_edit(before, :staff, state => {
     state.orders.put("o", Order { ..cut, stage: :remade, replaced_by: "r", revision: 2 })
     state.orders.put("r", Order { ..submitted, details: wanted, replaces: "o" })
     state.debits.put("o", Debit { ..fair_debit, amount: 72.00, cause: :change, found })
@@ -700,8 +739,8 @@ test "a pane that fits and isn't frozen may not be debited for a change of kind 
 
 test "a debit is never removed, and only its payer and passes change" {
   rule = "a debit is never removed, and only its payer and passes change"
-  expect broken_rule(with_remake(), :owner, state => state.debits.remove("o")) == rule
-  expect broken_rule(with_remake(), :owner, state => state.debits.put("o", Debit {
+  expect broken_by_recorded_edit(with_remake(), :owner, state => state.debits.remove("o")) == rule
+  expect broken_by_recorded_edit(with_remake(), :owner, state => state.debits.put("o", Debit {
     ..fair_debit,
     amount: 288.00,
   })) == rule
@@ -714,22 +753,22 @@ fn mended(order: Order) -> Order {
 test "a mended address keeps a survey, an approval or a cut, even in a new hazard zone" {
   approved_door = Order { ..plain_door, stage: :approved }
   order = each(submitted, surveyed, approved, approved_door, as_cut(approved_door))
-  expect broken_by(each(Role.installer, :staff, :owner), order, mended(order)) is none
+  expect broken_by_step(each(Role.installer, :staff, :owner), order, mended(order)) is none
 }
 
 test "an address isn't mended by a surveyor, once it's frozen or remade, or with a debit" {
-  expect broken_by(:surveyor, approved, mended(approved))
+  expect broken_by_step(:surveyor, approved, mended(approved))
     == "an approval is by the shop, of details that were surveyed"
-  expect broken_by(:owner, as_cut(approved), mended(as_cut(approved)))
+  expect broken_by_step(:owner, as_cut(approved), mended(as_cut(approved)))
     == "a cut tempered unit's order is frozen"
 
   cut = as_cut(Order { ..approved, details: window_of(:annealed) })
   closed = Order { ..cut, stage: :remade, replaced_by: "r" }
-  expect broken_by(:owner, closed, mended(closed)) == "an order is remade once, with a debit"
+  expect broken_by_step(:owner, closed, mended(closed)) == "an order is remade once, with a debit"
 
   var before = State {}
   before.orders.put("o", cut)
-  expect broken_rule(before, :staff, state => {
+  expect broken_by_recorded_edit(before, :staff, state => {
     state.orders.put("o", mended(cut))
     state.debits.put("o", Debit { ..fair_debit, amount: 72.00 })
   }) == "a debit is for a remake, to whoever was responsible"
@@ -749,9 +788,9 @@ test "nothing else gets past the rules along with a mended address" {
     Order { ..cut, pane: Pane { ..pane, measurers: shops_width } },
     Order { ..cut, pane: Pane { ..pane, cut_at: Moment.epoch() + 1s } },
   )
-  expect broken_by(:installer, cut, mended(changed))
+  expect broken_by_step(:installer, cut, mended(changed))
     == "a survey is by a surveyor, of the opening as it is"
-  expect broken_by(:staff, cut, mended(Order { ..cut, measurers: shops_width }))
+  expect broken_by_step(:staff, cut, mended(Order { ..cut, measurers: shops_width }))
     == "whoever supplies a side's figure is responsible for it"
 }
 
@@ -760,11 +799,10 @@ fn may_record(step: Step, was: Order, now: Order) -> Bool {
   var before = State { hazard_rules: door_rules }
   before.orders.put("o", was)
   before.histories.put(("o", 1), history.earlier(was))
-  broken = broken_by_edit(before, :installer, state => {
+  broken = broken_by_raw_edit(before, :installer, state => {
     state.orders.put("o", mended(now))
-    state.histories.put(("o", 2), history.entry(step, "installer", Moment.epoch(), mended(now)))
-    state.change_counts.put(("installer", 0), 1)
-    for who in was.named() { state.former_names.put(("o", who), ()) }
+    add_entry_and_count(edit state, :installer, "o", step, mended(now))
+    add_former_names(edit state, "o", was)
   })
 
   expect broken is none or broken == "each step adds a true entry to its order's history"
@@ -789,24 +827,25 @@ test "a payer disputes once, and the owner rules once" {
   rule = "a payer disputes once, and the owner rules once"
   (open, waived) = (Dispute { reason: "no" }, Dispute { reason: "no", ruling: :waived })
   var before = with_remake()
-  expect broken_rule(before, :installer, state => state.disputes.put("o", open)) is none
-  expect broken_rule(before, :surveyor, state => state.disputes.put("o", open)) == rule
-  expect broken_rule(before, :installer, state => state.disputes.put("o", waived)) == rule
+  expect broken_by_recorded_edit(before, :installer, state => state.disputes.put("o", open)) is none
+  expect broken_by_recorded_edit(before, :surveyor, state => state.disputes.put("o", open)) == rule
+  expect broken_by_recorded_edit(before, :installer, state => state.disputes.put("o", waived))
+    == rule
 
   before.disputes.put("o", open)
-  expect broken_rule(before, :owner, state => state.disputes.put("o", waived)) is none
-  expect broken_rule(before, :staff, state => state.disputes.put("o", waived)) == rule
-  expect broken_rule(before, :owner, state => state.disputes.remove("o")) == rule
+  expect broken_by_recorded_edit(before, :owner, state => state.disputes.put("o", waived)) is none
+  expect broken_by_recorded_edit(before, :staff, state => state.disputes.put("o", waived)) == rule
+  expect broken_by_recorded_edit(before, :owner, state => state.disputes.remove("o")) == rule
 
   before.disputes.put("o", waived)
-  expect broken_rule(before, :owner, state => state.disputes.put("o", open)) == rule
+  expect broken_by_recorded_edit(before, :owner, state => state.disputes.put("o", open)) == rule
 }
 
 // Returns the rule that's broken if the debit becomes this one, and its dispute is removed.
 fn broken_by_passing(role: Role, dispute: Dispute?, debit: Debit) -> Text? {
   var before = with_remake()
   if dispute is some(made) { before.disputes.put("o", made) }
-  broken_rule(before, role, state => {
+  broken_by_recorded_edit(before, role, state => {
     state.debits.put("o", debit)
     state.disputes.remove("o")
   })
@@ -841,13 +880,14 @@ test "a debit moves only by the owner's ruling on a dispute, to someone involved
   // The dispute is left open.
   var before = with_remake()
   before.disputes.put("o", open)
-  expect broken_rule(before, :owner, state => state.debits.put("o", passed)) == rule
+  expect broken_by_recorded_edit(before, :owner, state => state.debits.put("o", passed)) == rule
 }
 
 test "a payer can't dispute a debit again when it's passed back" {
   back = Pass { ..to_shop, from: :shop, to: fair_debit.payer }
   var before = with_remake()
   before.debits.put("o", Debit { ..fair_debit, passes: [to_shop, back] })
-  expect broken_rule(before, :installer, state => state.disputes.put("o", Dispute { reason: "no" }))
-    == "a payer disputes once, and the owner rules once"
+  expect broken_by_recorded_edit(before, :installer, state => state.disputes.put("o", Dispute {
+    reason: "no",
+  })) == "a payer disputes once, and the owner rules once"
 }
