@@ -6,6 +6,95 @@ import ./hazard { HazardRule }
 import ./order { Details, Pane }
 import ./samples { at_address, door, measured_by, size, window_of }
 
+// Orders
+
+const submitted = Order {
+  installer: "installer",
+  details: window_of(:tempered),
+  measurers: Measurers.both(:person("installer")),
+}
+
+const surveyed = Order { ..submitted, stage: :surveyed, surveyor: "surveyor" }
+const approved = Order { ..surveyed, stage: :approved }
+const cut_tempered = as_cut(approved)
+const cut_annealed = as_cut(Order { ..approved, details: window_of(:annealed) })
+const remade = as_remade(cut_tempered)
+
+// Ordinary glass in a door, which `door_rules` forbid.
+const plain_door = Order { ..surveyed, details: Details { opening: door(), glass: :annealed } }
+const approved_door = Order { ..plain_door, stage: :approved }
+const door_rules = RuleList { revision: 1, rules: [HazardRule { name: "door", kind: :door }] }
+
+const shops_width = measured_by(:shop, :person("installer"))
+const shops_height = measured_by(:person("installer"), :shop)
+
+fn as_cut(order: Order) -> Order {
+  Details { opening, glass } = order.details
+  pane = Pane {
+    size: opening.size,
+    first_size: order.pane?.first_size else opening.size,
+    glass,
+    measurers: order.measurers,
+    cutter: "staff",
+    cut_at: Moment.epoch(),
+  }
+
+  Order { ..order, stage: :cut, pane }
+}
+
+fn as_remade(cut: Order) -> Order {
+  Order { ..cut, stage: :remade, replaced_by: "r", revision: 2 }
+}
+
+fn mended(order: Order) -> Order {
+  Order { ..order, details: at_address("1A Elm St", order.details), revision: order.revision + 1 }
+}
+
+fn pane_of(order: Order) -> Pane { order.pane else panic("it was cut") }
+
+// A remake of the order "o", whose replacement is "r"
+
+const replacement = Order {
+  ..submitted,
+  details: window_of(:tempered, 1100),
+  measurers: shops_width,
+  replaces: "o",
+}
+
+// The installer's 1000 mm pane was cut well, and the opening takes 1100 mm.
+const fair_debit = Debit {
+  payer: :person("installer"),
+  amount: 144.00,
+  cause: :mismeasured,
+  cut_to: size(1000),
+  found: Inspection { pane: size(1000), opening: size(1100), opening_was_altered: false },
+  debited_at: Moment.epoch(),
+}
+
+const to_shop = Pass { from: fair_debit.payer, to: :shop, at: Moment.epoch(), reason: "no" }
+
+fn save_remake(edit state: State, debit: Debit?) {
+  state.orders.put("o", remade)
+  state.orders.put("r", replacement)
+  if debit is some(charge) { state.debits.put("o", charge) }
+}
+
+// States
+
+fn with_order(order: Order) -> State {
+  var state = State {}
+  state.orders.put("o", order)
+  state
+}
+
+fn with_remake() -> State {
+  var state = with_order(cut_tempered)
+  save_remake(edit state, fair_debit)
+  state
+}
+
+// Making a change
+
 // Each role's name is also its user's id, and every change is made on day 0.
 fn tx_of(role: Role) -> Tx { saved_state.fake_tx(role.name, Moment.epoch(), role.rank) }
 
@@ -84,18 +173,7 @@ test "a person is never removed or given another role" {
   expect broken_by_recorded_edit(before, :owner, state => state.people.remove("ann")) == rule
 }
 
-const door_rules = RuleList { revision: 1, rules: [HazardRule { name: "door", kind: :door }] }
-
 fn no_rules(revision: Int) -> RuleList { RuleList { revision, rules: [] } }
-
-const submitted = Order {
-  installer: "installer",
-  details: window_of(:tempered),
-  measurers: Measurers.both(:person("installer")),
-}
-
-const shops_width = measured_by(:shop, :person("installer"))
-const shops_height = measured_by(:person("installer"), :shop)
 
 test "an order stays with its installer" {
   rule = "an order stays with its installer"
@@ -119,8 +197,7 @@ test "an installer can't add to 10,000 orders that are waiting for a survey" {
 
 // Returns the rule that's broken by one more change, after this many by the same caller that day.
 fn broken_after_changes(made: Int, role: Role, is_submission: Bool) -> Text? {
-  var before = State {}
-  before.orders.put("o", submitted)
+  var before = with_order(submitted)
   before.change_counts.put((role.name, 0), made)
   broken_by_recorded_edit(before, role, state => {
     if is_submission {
@@ -157,8 +234,7 @@ test "a count changes only by its installer, on its day" {
 test "just an installer's amendments and readdresses are counted" {
   rule = "just an installer's amendments and readdresses are counted"
   (step, count) = (each(Step.amend, Step.readdress), each(4..=7))
-  var before = State {}
-  before.orders.put("o", submitted)
+  var before = with_order(submitted)
   before.histories.put(("o", 1), history.earlier(submitted))
   before.change_counts.put(("installer", 0), 5)
 
@@ -200,11 +276,10 @@ test "whoever supplies a side's figure is responsible for it" {
 
 test "whoever amends an order to another address answers for both sides" {
   rule = "whoever amends an order to another address answers for both sides"
-  cut = as_cut(Order { ..approved, details: window_of(:annealed) })
-  moved = Order { ..mended(cut), stage: :submitted, surveyor: none }
-  expect broken_by_step(:installer, cut, moved) is none
-  expect broken_by_step(:staff, cut, moved) == rule
-  expect broken_by_step(:staff, cut, all_the_shops(moved)) is none
+  moved = Order { ..mended(cut_annealed), stage: :submitted, surveyor: none }
+  expect broken_by_step(:installer, cut_annealed, moved) is none
+  expect broken_by_step(:staff, cut_annealed, moved) == rule
+  expect broken_by_step(:staff, cut_annealed, all_the_shops(moved)) is none
 }
 
 fn all_the_shops(order: Order) -> Order {
@@ -214,23 +289,20 @@ fn all_the_shops(order: Order) -> Order {
 
 test "an order is taken over only whole, by its amender, and with its pane otherwise as it was" {
   rule = "whoever supplies a side's figure is responsible for it"
-  cut = as_cut(Order { ..approved, details: window_of(:annealed) })
-  taken = all_the_shops(Order { ..mended(cut), stage: :submitted, surveyor: none })
-  pane = taken.pane else panic("it was cut")
-  expect broken_by_step(:installer, cut, taken) == rule
+  taken = all_the_shops(Order { ..mended(cut_annealed), stage: :submitted, surveyor: none })
+  pane = pane_of(taken)
+  expect broken_by_step(:installer, cut_annealed, taken) == rule
 
   wrong = each(
-    Order { ..taken, details: cut.details },
+    Order { ..taken, details: cut_annealed.details },
     Order { ..taken, measurers: shops_width },
-    Order { ..taken, pane: cut.pane },
+    Order { ..taken, pane: cut_annealed.pane },
     Order { ..taken, pane: none },
     Order { ..taken, pane: Pane { ..pane, first_size: size(2000) } },
-    all_the_shops(mended(cut)),
+    all_the_shops(mended(cut_annealed)),
   )
-  expect broken_by_step(:staff, cut, wrong) == rule
+  expect broken_by_step(:staff, cut_annealed, wrong) == rule
 }
-
-const surveyed = Order { ..submitted, stage: :surveyed, surveyor: "surveyor" }
 
 test "a survey is by a surveyor, of the opening as it is" {
   rule = "a survey is by a surveyor, of the opening as it is"
@@ -273,8 +345,7 @@ test "only an installer submits, and a surveyor only surveys" {
 }
 
 test "each change to an order raises its revision" {
-  var before = State {}
-  before.orders.put("o", submitted)
+  before = with_order(submitted)
   wider = Order { ..submitted, details: window_of(:tempered, 1010), revision: each(0, 1) }
   expect broken_by_recorded_edit(before, :installer, state => state.orders.put("o", wider))
     == "each change to an order raises its revision"
@@ -301,8 +372,6 @@ test "each change to the hazard rules raises their revision by one" {
   expect broken_by_recorded_edit(before, :staff, state => state.hazard_rules = misnumbered) == rule
 }
 
-const approved = Order { ..surveyed, stage: :approved }
-
 test "an approval is by the shop, of details that were surveyed" {
   rule = "an approval is by the shop, of details that were surveyed"
   expect broken_by_step(:staff, surveyed, approved) is none
@@ -317,8 +386,7 @@ const confirmation = history.entry(:confirm, "surveyor", Moment.epoch(), surveye
 
 // Returns the rule that's broken if the surveyor confirms an order, and these entries are put in.
 fn broken_by_confirming(has_history: Bool, revision: Int, entries: List<(Int, Entry)>) -> Text? {
-  var before = State {}
-  before.orders.put("o", submitted)
+  var before = with_order(submitted)
   if has_history { before.histories.put(("o", 1), submission) }
   broken_by_raw_edit(before, :surveyor, state => {
     state.orders.put("o", Order { ..surveyed, revision })
@@ -350,8 +418,7 @@ test "an entry is never changed or removed" {
   rule = "an entry is never changed or removed"
   expect broken_by_confirming(true, 2, [(1, history.earlier(submitted)), (2, confirmation)]) == rule
 
-  var before = State {}
-  before.orders.put("o", submitted)
+  var before = with_order(submitted)
   before.histories.put(("o", 1), submission)
   expect broken_by_raw_edit(before, :owner, state => state.histories.remove(("o", 1))) == rule
 }
@@ -372,8 +439,7 @@ test "nothing but a step adds to a history" {
   )
   expect broken_by_confirming(false, 2, [(1, untrue), (2, confirmation)]) == rule
 
-  var before = State {}
-  before.orders.put("o", submitted)
+  before = with_order(submitted)
   for id in ["o", "missing"] {
     expect broken_by_raw_edit(before, :owner, state => state.histories.put((id, 1), submission))
       == rule
@@ -381,8 +447,7 @@ test "nothing but a step adds to a history" {
 }
 
 test "a name that's taken off an order is kept" {
-  var before = State {}
-  before.orders.put("o", surveyed)
+  var before = with_order(surveyed)
   before.histories.put(("o", 1), confirmation)
   is_kept = each(false, true)
   broken = broken_by_raw_edit(before, :installer, state => {
@@ -401,8 +466,7 @@ test "a name that's taken off an order is kept" {
 
 test "a former name was on its order, and stays" {
   rule = "a former name was on its order, and stays"
-  var before = State {}
-  before.orders.put("o", surveyed)
+  var before = with_order(surveyed)
   before.former_names.put(("o", "surveyor"), ())
   expect broken_by_recorded_edit(before, :owner, state => state.former_names.put(("o", "sam"), ()))
     == rule
@@ -413,14 +477,11 @@ test "a former name was on its order, and stays" {
   ) == rule
 }
 
-const plain_door = Order { ..surveyed, details: Details { opening: door(), glass: :annealed } }
-
 test "a hazard zone gets safety glass" {
   rule = "a hazard zone gets safety glass"
-  expect broken_by_step(:staff, plain_door, Order { ..plain_door, stage: :approved }) == rule
+  expect broken_by_step(:staff, plain_door, approved_door) == rule
 
-  var without_rules = State {}
-  without_rules.orders.put("o", surveyed)
+  without_rules = with_order(surveyed)
   expect broken_by_recorded_edit(without_rules, :staff, state => state.orders.put("o", approved))
     == rule
 }
@@ -431,39 +492,26 @@ test "the hazard rules never change with an order" {
   expect broken_by_recorded_edit(before, :staff, state => state.hazard_rules = no_rules(2)) is none
   expect broken_by_recorded_edit(before, :staff, state => {
     state.hazard_rules = no_rules(2)
-    state.orders.put("o", Order { ..plain_door, stage: :approved, revision: 2 })
+    state.orders.put("o", Order { ..approved_door, revision: 2 })
   }) == "the hazard rules never change with an order"
 }
 
-fn as_cut(order: Order) -> Order {
-  Details { opening, glass } = order.details
-  pane = Pane {
-    size: opening.size,
-    first_size: order.pane?.first_size else opening.size,
-    glass,
-    measurers: order.measurers,
-    cutter: "staff",
-    cut_at: Moment.epoch(),
-  }
-
-  Order { ..order, stage: :cut, pane }
-}
-
 test "a hazard zone isn't cut in ordinary glass" {
-  approved_door = Order { ..plain_door, stage: :approved }
   expect broken_by_step(:staff, approved_door, as_cut(approved_door))
     == "a hazard zone gets safety glass"
 }
 
 test "a cut is by the shop, to the details that were approved" {
   rule = "a cut is by the shop, to the details that were approved"
-  cut = as_cut(approved)
-  pane = cut.pane else panic("it was cut")
-  expect broken_by_step(:staff, approved, cut) is none
-  expect broken_by_step(:installer, approved, cut) == rule
-  expect broken_by_step(:staff, surveyed, cut) == rule
-  expect broken_by_step(:staff, approved, Order { ..cut, pane: Pane { ..pane, size: size(990) } })
-    == rule
+  pane = pane_of(cut_tempered)
+  expect broken_by_step(:staff, approved, cut_tempered) is none
+  expect broken_by_step(:installer, approved, cut_tempered) == rule
+  expect broken_by_step(:staff, surveyed, cut_tempered) == rule
+  expect broken_by_step(:staff, approved, Order {
+    ..cut_tempered,
+    pane: Pane { ..pane, size: size(990) },
+  }) == rule
+
   misrecorded = each(
     Pane { ..pane, measurers: shops_width },
     Pane { ..pane, measurers: shops_height },
@@ -471,14 +519,13 @@ test "a cut is by the shop, to the details that were approved" {
     Pane { ..pane, cutter: "owner" },
     Pane { ..pane, cut_at: Moment.epoch() + 1s },
   )
-  expect broken_by_step(:staff, approved, Order { ..cut, pane: misrecorded }) == rule
+  expect broken_by_step(:staff, approved, Order { ..cut_tempered, pane: misrecorded }) == rule
   trimmable = Order { ..surveyed, details: window_of(:annealed) }
   expect broken_by_step(:staff, as_cut(trimmable), trimmable) == rule
 }
 
 test "a trim keeps the pane's first size" {
-  cut = as_cut(Order { ..approved, details: window_of(:annealed) })
-  to_trim = Order { ..cut, stage: :approved, details: window_of(:annealed, 900) }
+  to_trim = Order { ..cut_annealed, stage: :approved, details: window_of(:annealed, 900) }
   expect broken_by_step(:staff, to_trim, as_cut(to_trim)) is none
   expect broken_by_step(:staff, to_trim, as_cut(Order { ..to_trim, pane: none }))
     == "a cut is by the shop, to the details that were approved"
@@ -486,8 +533,7 @@ test "a trim keeps the pane's first size" {
 
 test "a side keeps its measurer until it's cut to another length" {
   rule = "a side keeps its measurer until it's cut to another length"
-  cut = as_cut(Order { ..approved, details: window_of(:annealed) })
-  retyped = Order { ..cut, stage: :approved, measurers: Measurers.both(:shop) }
+  retyped = Order { ..cut_annealed, stage: :approved, measurers: Measurers.both(:shop) }
   expect broken_by_step(:staff, retyped, as_cut(retyped)) == rule
 
   smaller = Order { ..retyped, details: window_of(:annealed, 999, 1199) }
@@ -498,89 +544,60 @@ test "a side keeps its measurer until it's cut to another length" {
     each((window_of(:annealed, 999), shops_width), (window_of(:annealed, 1000, 1199), shops_height))
   to_trim = Order { ..retyped, details }
   trimmed = as_cut(to_trim)
-  pane = trimmed.pane else panic("it was cut")
+  pane = pane_of(trimmed)
   expect broken_by_step(:staff, to_trim, Order { ..trimmed, pane: Pane { ..pane, measurers } })
     is none
   expect broken_by_step(:staff, to_trim, trimmed) == rule
   expect broken_by_step(:staff, to_trim, Order {
     ..trimmed,
-    pane: Pane { ..pane, measurers: cut.measurers },
+    pane: Pane { ..pane, measurers: cut_annealed.measurers },
   }) == "a cut is by the shop, to the details that were approved"
 }
 
 test "a cut tempered unit's order is frozen" {
   rule = "a cut tempered unit's order is frozen"
-  cut = as_cut(approved)
-  expect broken_by_step(:owner, cut, Order { ..cut, details: window_of(:tempered, 990) }) == rule
-  expect broken_by_step(:owner, cut, approved) == rule
+  expect broken_by_step(:owner, cut_tempered, Order {
+    ..cut_tempered,
+    details: window_of(:tempered, 990),
+  }) == rule
+
+  expect broken_by_step(:owner, cut_tempered, approved) == rule
 }
 
 test "a cut pane never becomes larger or another kind of glass" {
   rule = "a cut pane never becomes larger or another kind of glass"
-  cut = as_cut(Order { ..approved, details: window_of(:annealed) })
-  amended = Order { ..cut, stage: :submitted, surveyor: none }
-  expect broken_by_step(:installer, cut, Order { ..amended, details: window_of(:annealed, 999) })
-    is none
+  amended = Order { ..cut_annealed, stage: :submitted, surveyor: none }
+  expect broken_by_step(:installer, cut_annealed, Order {
+    ..amended,
+    details: window_of(:annealed, 999),
+  }) is none
 
   var taller = window_of(:annealed, 999)
   taller.opening.size.height_mm += 1
   details = each(window_of(:annealed, 1001), taller, window_of(:laminated))
-  expect broken_by_step(:installer, cut, Order { ..amended, details }) == rule
+  expect broken_by_step(:installer, cut_annealed, Order { ..amended, details }) == rule
 
   // Nor is it cut again to such details, or to a size that only the pane's record shows.
-  approved_again = Order { ..cut, stage: :approved, details }
+  approved_again = Order { ..cut_annealed, stage: :approved, details }
   expect broken_by_step(:staff, approved_again, as_cut(approved_again)) == rule
-  expect broken_by_step(:staff, cut, Order { ..cut, pane: as_cut(approved_again).pane }) == rule
-}
-
-// Ann's 1000 mm pane was cut well, and the opening takes 1100 mm.
-const fair_debit = Debit {
-  payer: :person("installer"),
-  amount: 144.00,
-  cause: :mismeasured,
-  cut_to: size(1000),
-  found: Inspection { pane: size(1000), opening: size(1100), opening_was_altered: false },
-  debited_at: Moment.epoch(),
-}
-
-const to_shop = Pass { from: fair_debit.payer, to: :shop, at: Moment.epoch(), reason: "no" }
-
-const replacement = Order {
-  ..submitted,
-  details: window_of(:tempered, 1100),
-  measurers: shops_width,
-  replaces: "o",
-}
-
-fn with_cut_order() -> State {
-  var state = State {}
-  state.orders.put("o", as_cut(approved))
-  state
-}
-
-const remade = Order { ..as_cut(approved), stage: :remade, replaced_by: "r", revision: 2 }
-
-fn save_remake(edit state: State, debit: Debit?) {
-  state.orders.put("o", remade)
-  state.orders.put("r", replacement)
-  if debit is some(charge) { state.debits.put("o", charge) }
-}
-
-fn with_remake() -> State {
-  var state = with_cut_order()
-  save_remake(edit state, fair_debit)
-  state
+  expect broken_by_step(:staff, cut_annealed, Order {
+    ..cut_annealed,
+    pane: as_cut(approved_again).pane,
+  }) == rule
 }
 
 test "an order is remade once, with a debit" {
   rule = "an order is remade once, with a debit"
   expect broken_by_recorded_edit(
-    with_cut_order(),
+    with_order(cut_tempered),
     :staff,
     state => save_remake(edit state, fair_debit),
   ) is none
-  expect broken_by_recorded_edit(with_cut_order(), :staff, state => save_remake(edit state, none))
-    == rule
+  expect broken_by_recorded_edit(
+    with_order(cut_tempered),
+    :staff,
+    state => save_remake(edit state, none),
+  ) == rule
   expect broken_by_recorded_edit(
     with_remake(),
     :staff,
@@ -596,7 +613,7 @@ test "a remake closes an order and opens its replacement" {
   expect broken_by_step(:installer, submitted, Order { ..submitted, replaced_by: "r" }) == rule
 
   // The order names no replacement, one that's missing, itself, or an order that was already there.
-  var before = with_cut_order()
+  var before = with_order(cut_tempered)
   before.orders.put("older", replacement)
   replaced_by: Text? = each(none, some("missing"), some("o"), some("older"))
   expect broken_by_recorded_edit(before, :staff, state => {
@@ -606,12 +623,10 @@ test "a remake closes an order and opens its replacement" {
 }
 
 test "an order's details aren't rewritten as it's remade" {
-  var before = State {}
-  cut = as_cut(Order { ..approved, details: window_of(:annealed) })
-  before.orders.put("o", cut)
+  before = with_order(cut_annealed)
   expect broken_by_recorded_edit(before, :staff, state => {
     save_remake(edit state, Debit { ..fair_debit, amount: 72.00 })
-    var rewritten = Order { ..cut, stage: :remade, replaced_by: "r", surveyor: none }
+    var rewritten = Order { ..cut_annealed, stage: :remade, replaced_by: "r", surveyor: none }
     rewritten.details.opening.location.address = "2 Oak St"
     state.orders.put("o", rewritten)
   }) == "a remake closes an order and opens its replacement"
@@ -631,14 +646,17 @@ test "a debit is for a remake, to whoever was responsible" {
     Debit { ..fair_debit, found: Inspection { ..fair_debit.found, opening: size(1200) } },
     Debit { ..fair_debit, found: Inspection { ..fair_debit.found, pane: size(990) } },
   )
-  expect broken_by_recorded_edit(with_cut_order(), :staff, state => save_remake(edit state, unfair))
-    == rule
   expect broken_by_recorded_edit(
-    with_cut_order(),
+    with_order(cut_tempered),
+    :staff,
+    state => save_remake(edit state, unfair),
+  ) == rule
+  expect broken_by_recorded_edit(
+    with_order(cut_tempered),
     :staff,
     state => state.debits.put("o", fair_debit),
   ) == rule
-  expect broken_by_recorded_edit(with_cut_order(), :installer, state => {
+  expect broken_by_recorded_edit(with_order(cut_tempered), :installer, state => {
     save_remake(edit state, fair_debit)
     state.orders.put("r", Order { ..replacement, measurers: submitted.measurers })
   }) == rule
@@ -646,10 +664,8 @@ test "a debit is for a remake, to whoever was responsible" {
 
 // Returns the rule that's broken if `fair_debit` has this amount, for a pane first cut this wide.
 fn broken_by_amount(first_mm: Side, amount: Money) -> Text? {
-  cut = as_cut(approved)
-  pane = Pane { ..(cut.pane else panic("it was cut")), first_size: size(first_mm) }
-  var before = State {}
-  before.orders.put("o", Order { ..cut, pane })
+  pane = Pane { ..pane_of(cut_tempered), first_size: size(first_mm) }
+  before = with_order(Order { ..cut_tempered, pane })
   broken_by_recorded_edit(before, :staff, state => {
     save_remake(edit state, Debit { ..fair_debit, amount })
     state.orders.put("o", Order { ..remade, pane })
@@ -667,15 +683,14 @@ test broken_by_amount {
 
 test "a wrong size is debited for the side that's furthest out, or in a tie for the width" {
   cut = as_cut(Order { ..approved, measurers: shops_height })
-  var before = State {}
-  before.orders.put("o", cut)
+  before = with_order(cut)
   (height_mm, responsible) =
     each((1299, fair_debit.payer), (1300, fair_debit.payer), (1301, Party.shop))
   payer = each(fair_debit.payer, Party.shop)
   details = window_of(:tempered, 1100, height_mm)
   found = Inspection { ..fair_debit.found, opening: details.opening.size }
   broken = broken_by_recorded_edit(before, :staff, state => {
-    state.orders.put("o", Order { ..cut, stage: :remade, replaced_by: "r", revision: 2 })
+    state.orders.put("o", as_remade(cut))
     state.orders.put("r", Order { ..replacement, details, measurers: Measurers.both(:shop) })
     state.debits.put("o", Debit { ..fair_debit, payer, found })
   })
@@ -692,7 +707,7 @@ test "a wrong size is debited for the side that's furthest out, or in a tie for 
 fn may_debit_for_change(wanted: Details, opening_was_altered: Bool) -> Bool {
   found = Inspection { pane: size(1000), opening: wanted.opening.size, opening_was_altered }
   measurers = if found.opening == size(1000) { submitted.measurers } else { shops_width }
-  broken = broken_by_recorded_edit(with_cut_order(), :staff, state => {
+  broken = broken_by_recorded_edit(with_order(cut_tempered), :staff, state => {
     save_remake(edit state, Debit { ..fair_debit, cause: :change, found })
     state.orders.put("r", Order { ..replacement, details: wanted, measurers })
   })
@@ -720,9 +735,8 @@ test "a pane that fits may be debited for a change of location" {
 }
 
 test "a pane that fits and isn't frozen may not be debited for a change of kind or location" {
-  cut = as_cut(Order { ..approved, details: window_of(:annealed) })
-  var before = State {}, wanted = cut.details
-  before.orders.put("o", cut)
+  before = with_order(cut_annealed)
+  var wanted = cut_annealed.details
   if each(false, true) {
     wanted.opening.kind = :door
   } else {
@@ -731,7 +745,7 @@ test "a pane that fits and isn't frozen may not be debited for a change of kind 
 
   found = Inspection { ..fair_debit.found, opening: size(1000) }
   expect broken_by_recorded_edit(before, :staff, state => {
-    state.orders.put("o", Order { ..cut, stage: :remade, replaced_by: "r", revision: 2 })
+    state.orders.put("o", as_remade(cut_annealed))
     state.orders.put("r", Order { ..submitted, details: wanted, replaces: "o" })
     state.debits.put("o", Debit { ..fair_debit, amount: 72.00, cause: :change, found })
   }) == "a debit is for a remake, to whoever was responsible"
@@ -746,12 +760,7 @@ test "a debit is never removed, and only its payer and passes change" {
   })) == rule
 }
 
-fn mended(order: Order) -> Order {
-  Order { ..order, details: at_address("1A Elm St", order.details), revision: order.revision + 1 }
-}
-
 test "a mended address keeps a survey, an approval or a cut, even in a new hazard zone" {
-  approved_door = Order { ..plain_door, stage: :approved }
   order = each(submitted, surveyed, approved, approved_door, as_cut(approved_door))
   expect broken_by_step(each(Role.installer, :staff, :owner), order, mended(order)) is none
 }
@@ -759,39 +768,38 @@ test "a mended address keeps a survey, an approval or a cut, even in a new hazar
 test "an address isn't mended by a surveyor, once it's frozen or remade, or with a debit" {
   expect broken_by_step(:surveyor, approved, mended(approved))
     == "an approval is by the shop, of details that were surveyed"
-  expect broken_by_step(:owner, as_cut(approved), mended(as_cut(approved)))
+  expect broken_by_step(:owner, cut_tempered, mended(cut_tempered))
     == "a cut tempered unit's order is frozen"
 
-  cut = as_cut(Order { ..approved, details: window_of(:annealed) })
-  closed = Order { ..cut, stage: :remade, replaced_by: "r" }
+  closed = Order { ..cut_annealed, stage: :remade, replaced_by: "r" }
   expect broken_by_step(:owner, closed, mended(closed)) == "an order is remade once, with a debit"
 
-  var before = State {}
-  before.orders.put("o", cut)
+  before = with_order(cut_annealed)
   expect broken_by_recorded_edit(before, :staff, state => {
-    state.orders.put("o", mended(cut))
+    state.orders.put("o", mended(cut_annealed))
     state.debits.put("o", Debit { ..fair_debit, amount: 72.00 })
   }) == "a debit is for a remake, to whoever was responsible"
 }
 
 test "nothing else gets past the rules along with a mended address" {
-  cut = as_cut(Order { ..approved, details: window_of(:annealed) })
-  pane = cut.pane else panic("it was cut")
-  var lower = cut.details
+  pane = pane_of(cut_annealed)
+  var lower = cut_annealed.details
   lower.opening.location.sill_mm = 100
   changed = each(
-    Order { ..cut, details: lower },
-    Order { ..cut, details: window_of(:annealed, 990) },
-    Order { ..cut, details: plain_door.details },
-    Order { ..cut, stage: :approved },
-    Order { ..cut, surveyor: "sam" },
-    Order { ..cut, pane: Pane { ..pane, measurers: shops_width } },
-    Order { ..cut, pane: Pane { ..pane, cut_at: Moment.epoch() + 1s } },
+    Order { ..cut_annealed, details: lower },
+    Order { ..cut_annealed, details: window_of(:annealed, 990) },
+    Order { ..cut_annealed, details: plain_door.details },
+    Order { ..cut_annealed, stage: :approved },
+    Order { ..cut_annealed, surveyor: "sam" },
+    Order { ..cut_annealed, pane: Pane { ..pane, measurers: shops_width } },
+    Order { ..cut_annealed, pane: Pane { ..pane, cut_at: Moment.epoch() + 1s } },
   )
-  expect broken_by_step(:installer, cut, mended(changed))
+  expect broken_by_step(:installer, cut_annealed, mended(changed))
     == "a survey is by a surveyor, of the opening as it is"
-  expect broken_by_step(:staff, cut, mended(Order { ..cut, measurers: shops_width }))
-    == "whoever supplies a side's figure is responsible for it"
+  expect broken_by_step(:staff, cut_annealed, mended(Order {
+    ..cut_annealed,
+    measurers: shops_width,
+  })) == "whoever supplies a side's figure is responsible for it"
 }
 
 // Whether the rules let the installer record this step as `was` becomes `now` at another address.
