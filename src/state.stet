@@ -1,4 +1,6 @@
 // The stored data, and the rules that every change to it has to follow.
+part rules/people, rules/orders
+
 import error
 import server/saved_state { Tx }
 import server/store
@@ -83,7 +85,7 @@ pub State is saved_state.Stored {
   fn rules(before: State, after: State, edit tx: Tx) {
     // A new table won't compile until it's listed here.
     State {
-      people,
+      people: _,
       orders,
       histories,
       former_names,
@@ -93,14 +95,8 @@ pub State is saved_state.Stored {
       hazard_rules,
     } = after
 
-    by_owner = people.all_changes(before.people, (_, _, _) => tx.role == Role.owner.rank)
-    kept_by_owner = tx.keeps_rule("only the owner manages people", by_owner)
-    proved require kept_by_owner
-
-    same_roles =
-      people.all_changes(before.people, (_, was, now) => was is none or was?.role == now?.role)
-    kept_same_roles = tx.keeps_rule("a person is never removed or given another role", same_roles)
-    proved require kept_same_roles
+    enforce_people(before, after, edit tx)
+    enforce_orders(before, after, edit tx)
 
     by_shop = is_shop(tx) or hazard_rules == before.hazard_rules
     kept_by_shop = tx.keeps_rule("only the shop sets the hazard rules", by_shop)
@@ -111,13 +107,6 @@ pub State is saved_state.Stored {
     kept_rules_revised =
       tx.keeps_rule("each change to the hazard rules raises their revision by one", rules_revised)
     proved require kept_rules_revised
-
-    own_orders = orders.all_changes(
-      before.orders,
-      (_, was, now) => is_own_order(tx, was else before.original_of(now), now),
-    )
-    kept_own_orders = tx.keeps_rule("an order stays with its installer", own_orders)
-    proved require kept_own_orders
 
     frozen = orders.all_changes(before.orders, (_, was, now) => stays_frozen(was, now))
     kept_frozen = tx.keeps_rule("a cut tempered unit's order is frozen", frozen)
@@ -191,11 +180,6 @@ pub State is saved_state.Stored {
     )
     kept_replaced = tx.keeps_rule("a remake closes an order and opens its replacement", replaced)
     proved require kept_replaced
-
-    own_work = orders.all_changes(before.orders, (_, was, now) => is_own_work(tx, was, now))
-    kept_own_work =
-      tx.keeps_rule("only an installer submits, and a surveyor only surveys", own_work)
-    proved require kept_own_work
 
     right_debits = debits.all_changes(before.debits, (id, was, now) => {
       was is not none or is_right_debit(tx, before, after, id, now)
@@ -355,13 +339,6 @@ fn has_next_revision(was: RuleList?, now: RuleList?) -> Bool {
   i128(list.revision) == i128(was?.revision else 0) + 1
 }
 
-// No order is removed or handed to another installer, and no installer changes another's.
-fn is_own_order(tx: Tx, was: Order?, now: Order?) -> Bool {
-  order = now else return false
-  if was is some(earlier) and earlier.installer != order.installer { return false }
-  tx.role != Role.installer.rank or order.installer == tx.user_id
-}
-
 fn stays_frozen(was: Order?, now: Order?) -> Bool {
   earlier = was else return true
   if earlier.pane?.glass != :tempered { return true }
@@ -500,13 +477,6 @@ fn has_true_replacement(before: State, after: State, id: Str, was: Order?, now: 
   was?.details == order.details
     and not before.orders.has(replacement_id)
     and after.orders.get(replacement_id)?.replaces == id
-}
-
-fn is_own_work(tx: Tx, was: Order?, now: Order?) -> Bool {
-  order = now else return true
-  earlier = was else return order.replaces is not none or tx.role == Role.installer.rank
-  tx.role != Role.surveyor.rank
-    or (order.surveyor == tx.user_id and order.details.glass == earlier.details.glass)
 }
 
 fn has_new_revision(was: Order?, now: Order?) -> Bool {

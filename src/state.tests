@@ -1,9 +1,7 @@
 // These tests break each rule in `State.rules` on purpose. The routes never do, so nothing else
 // would notice if a rule were weakened or removed.
-import ./blame { Inspection }
 import ./glass { Money }
 import ./hazard { HazardRule }
-import ./order { Details, Pane }
 import ./samples { at_address, door, measured_by, size, window_of }
 
 // Orders
@@ -148,42 +146,7 @@ fn broken_by_step(role: Role, was: Order?, now: Order?) -> Text? {
   })
 }
 
-test "only the owner manages people" {
-  ann = Person { name: "Ann", role: :staff, token_hash: none }
-  expect broken_by_recorded_edit(State {}, :owner, state => state.people.put("ann", ann)) is none
-  expect broken_by_recorded_edit(State {}, :staff, state => state.people.put("ann", ann))
-    == "only the owner manages people"
-}
-
-test "a person is never removed or given another role" {
-  rule = "a person is never removed or given another role"
-  ann = Person { name: "Ann", role: :installer, token_hash: "00" }
-  var before = State {}
-  before.people.put("ann", ann)
-  expect broken_by_recorded_edit(before, :owner, state => state.people.put("ann", Person {
-    ..ann,
-    token_hash: none,
-  })) is none
-
-  expect broken_by_recorded_edit(before, :owner, state => state.people.put("ann", Person {
-    ..ann,
-    role: :staff,
-  })) == rule
-
-  expect broken_by_recorded_edit(before, :owner, state => state.people.remove("ann")) == rule
-}
-
 fn no_rules(revision: Int) -> RuleList { RuleList { revision, rules: [] } }
-
-test "an order stays with its installer" {
-  rule = "an order stays with its installer"
-  others = Order { ..submitted, installer: "bo" }
-  expect broken_by_step(:installer, none, submitted) is none
-  expect broken_by_step(:installer, none, others) == rule
-  expect broken_by_step(:installer, others, others) == rule
-  expect broken_by_step(:staff, submitted, others) == rule
-  expect broken_by_step(:owner, submitted, none) == rule
-}
 
 test "an installer can't add to 10,000 orders that are waiting for a survey" {
   var full = State {}
@@ -313,35 +276,6 @@ test "a survey is by a surveyor, of the opening as it is" {
     ..surveyed,
     details: window_of(:tempered, 1010),
   }) == rule
-}
-
-test "only an installer submits, and a surveyor only surveys" {
-  rule = "only an installer submits, and a surveyor only surveys"
-  expect broken_by_step(each(Role.staff, :owner), none, Order {
-    ..submitted,
-    measurers: Measurers.both(:shop),
-  }) == rule
-
-  expect broken_by_step(:surveyor, none, Order {
-    ..surveyed,
-    measurers: Measurers.both(:person("surveyor")),
-  }) == rule
-
-  corrected = Order {
-    ..surveyed,
-    details: window_of(:tempered, 1010),
-    measurers: measured_by(:person("surveyor"), :person("installer")),
-  }
-
-  expect broken_by_step(:surveyor, submitted, corrected) is none
-  expect broken_by_step(:surveyor, submitted, Order {
-    ..corrected,
-    stage: :submitted,
-    surveyor: none,
-  }) == rule
-
-  expect broken_by_step(:surveyor, submitted, Order { ..surveyed, details: window_of(:annealed) })
-    == rule
 }
 
 test "each change to an order raises its revision" {
