@@ -1,5 +1,5 @@
 // The stored data, and the rules that every change to it has to follow.
-part rules/people, rules/orders
+part rules/people, rules/orders, rules/histories
 
 import error
 import server/saved_state { Tx }
@@ -88,7 +88,7 @@ pub State is saved_state.Stored {
       people: _,
       orders,
       histories,
-      former_names,
+      former_names: _,
       change_counts,
       debits,
       disputes,
@@ -97,6 +97,7 @@ pub State is saved_state.Stored {
 
     enforce_people(before, after, edit tx)
     enforce_orders(before, after, edit tx)
+    enforce_histories(before, after, edit tx)
 
     by_shop = is_shop(tx) or hazard_rules == before.hazard_rules
     kept_by_shop = tx.keeps_rule("only the shop sets the hazard rules", by_shop)
@@ -218,17 +219,7 @@ pub State is saved_state.Stored {
       tx.keeps_rule("a payer disputes once, and the owner rules once", fair_disputes)
     proved require kept_fair_disputes
 
-    // Otherwise someone could confirm, approve or cut details that changed after they looked.
-    revised = orders.all_changes(before.orders, (_, was, now) => has_new_revision(was, now))
-    kept_revised = tx.keeps_rule("each change to an order raises its revision", revised)
-    proved require kept_revised
-
-    recorded =
-      orders.all_changes(before.orders, (id, was, now) => is_recorded(tx, after, id, was, now))
-    kept_recorded = tx.keeps_rule("each step adds a true entry to its order's history", recorded)
-    proved require kept_recorded
-
-    // This goes by the step's entry, which the rule above has checked.
+    // This goes by the step's entry, which `enforce_histories` has checked.
     taken_over = orders.all_changes(before.orders, (id, was, now) => {
       not is_amended_elsewhere(after, id, was, now) or takes_over(tx, was, now)
     })
@@ -236,26 +227,6 @@ pub State is saved_state.Stored {
     kept_taken_over =
       tx.keeps_rule("whoever amends an order to another address answers for both sides", taken_over)
     proved require kept_taken_over
-
-    fixed_entries = histories.all_old_rows(before.histories, _ => false)
-    tx.guard_rule("an entry is never changed or removed", fixed_entries)
-
-    only_steps =
-      histories.all_changes(before.histories, (key, _, now) => is_for_step(before, after, key, now))
-    kept_only_steps = tx.keeps_rule("nothing but a step adds to a history", only_steps)
-    proved require kept_only_steps
-
-    no_name_lost =
-      orders.all_changes(before.orders, (id, was, now) => keeps_names(after, id, was, now))
-    kept_no_name_lost = tx.keeps_rule("a name that's taken off an order is kept", no_name_lost)
-    proved require kept_no_name_lost
-
-    true_names = former_names.all_changes(
-      before.former_names,
-      (key, _, now) => now is not none and was_named(before, key.0, key.1),
-    )
-    kept_true_names = tx.keeps_rule("a former name was on its order, and stays", true_names)
-    proved require kept_true_names
 
     today = (tx.user_id, history.utc_day(tx.now))
     own_count = change_counts.all_changes(
@@ -295,22 +266,12 @@ pub State is saved_state.Stored {
       proved require if before.is_valid() { after.is_valid() }
       proved require if before.is_valid() { only_trimmed }
       proved require if before.is_valid() { within_prices }
-      proved require if before.is_valid() { fixed_entries }
       proved require if before.is_valid() { true_count }
     }
   }
 }
 
 spec fn State.is_valid(self) -> Bool { @has_trimmable_panes() and @has_no_entry_ahead() }
-
-// No history has an entry for a revision that its order hasn't reached.
-spec fn State.has_no_entry_ahead(self) -> Bool {
-  every key: (Text, Int) {
-    if @histories.row(key) is not none {
-      @orders.row(key.0) is some(order) and key.1 <= order.revision
-    }
-  }
-}
 
 // Whatever is ordered for a pane that has been cut can be trimmed from it, as it was from its first
 // size.
@@ -477,70 +438,6 @@ fn has_true_replacement(before: State, after: State, id: Str, was: Order?, now: 
   was?.details == order.details
     and not before.orders.has(replacement_id)
     and after.orders.get(replacement_id)?.replaces == id
-}
-
-fn has_new_revision(was: Order?, now: Order?) -> Bool {
-  (earlier, order) = (was else return true, now else return true)
-  order.revision > earlier.revision
-}
-
-// The history has this step at the next revision, and has the revision before it too.
-fn is_recorded(tx: Tx, after: State, id: Str, was: Order?, now: Order?) -> Bool {
-  order = now else return true
-  entry = after.histories.get((id, order.revision)) else return false
-  i128(order.revision) == i128(was?.revision else 0) + 1
-    and (was is none or after.histories.has((id, order.revision - 1)))
-    and is_true_step(tx, was, order, entry.step)
-    and entry.by == tx.user_id
-    and entry.at == tx.now
-    and entry.stage == order.stage
-    and entry.details == order.details
-}
-
-// An order that's waiting for a survey has nothing to withdraw, so amending only its address does
-// the same as mending it.
-fn is_true_step(tx: Tx, was: Order?, order: Order, step: Step) -> Bool {
-  done = true_step(tx, was, order)
-  step == done or (step is :amend and done is :readdress and order.surveyor is none)
-}
-
-// Names a step by what it did to the order.
-fn true_step(tx: Tx, was: Order?, order: Order) -> Step {
-  earlier = was else return if order.replaces is none { :submit } else { :replace }
-  if only_mends_address(tx, was, order) { return :readdress }
-  match order.stage {
-    :approved => :approve
-    :cut => :cut
-    :remade => :remake
-    :submitted | :surveyed if tx.role != Role.surveyor.rank => :amend
-    :submitted | :surveyed => if order.details == earlier.details { :confirm } else { :correct }
-  }
-}
-
-// Besides its own entry, which `is_recorded` checks, a step may add one for the order as it was.
-fn is_for_step(before: State, after: State, key: (Text, Int), added: Entry?) -> Bool {
-  (id, revision) = key
-  (entry, order) = (added else return false, after.orders.get(id) else return false)
-  saved = before.orders.get(id) else return revision == order.revision
-  if saved.revision == order.revision { return false }
-  revision == order.revision
-    or (revision == saved.revision
-      and entry.step is :earlier
-      and entry.by is none
-      and entry.at is none
-      and entry.stage == saved.stage
-      and entry.details == saved.details)
-}
-
-// `named` is shared with the routes, and has a claim of its own.
-fn keeps_names(after: State, id: Str, was: Order?, now: Order?) -> Bool {
-  (earlier, order) = (was else return true, now else return true)
-  names = order.named()
-  earlier.named().all(who => names.has(who) or after.former_names.has((id, who)))
-}
-
-fn was_named(before: State, id: Str, who: Str) -> Bool {
-  before.orders.get(id) is some(order) and order.named().has(who)
 }
 
 // Every field of a new debit follows from the order that's being remade, from its replacement and

@@ -278,13 +278,6 @@ test "a survey is by a surveyor, of the opening as it is" {
   }) == rule
 }
 
-test "each change to an order raises its revision" {
-  before = with_order(submitted)
-  wider = Order { ..submitted, details: window_of(:tempered, 1010), revision: each(0, 1) }
-  expect broken_by_recorded_edit(before, :installer, state => state.orders.put("o", wider))
-    == "each change to an order raises its revision"
-}
-
 test "only the shop sets the hazard rules" {
   expect broken_by_recorded_edit(State {}, :staff, state => state.hazard_rules = no_rules(1))
     is none
@@ -315,108 +308,13 @@ test "an approval is by the shop, of details that were surveyed" {
     == rule
 }
 
-const submission = history.entry(:submit, "installer", Moment.epoch(), submitted)
-const confirmation = history.entry(:confirm, "surveyor", Moment.epoch(), surveyed)
-
-// Returns the rule that's broken if the surveyor confirms an order, and these entries are put in.
-fn broken_by_confirming(has_history: Bool, revision: Int, entries: List<(Int, Entry)>) -> Text? {
-  var before = with_order(submitted)
-  if has_history { before.histories.put(("o", 1), submission) }
-  broken_by_raw_edit(before, :surveyor, state => {
-    state.orders.put("o", Order { ..surveyed, revision })
-    for (at, entry) in entries { state.histories.put(("o", at), entry) }
-  })
-}
-
-test "each step adds a true entry to its order's history" {
-  rule = "each step adds a true entry to its order's history"
-  expect broken_by_confirming(true, 2, [(2, confirmation)]) is none
-  expect broken_by_confirming(true, 2, []) == rule
-  expect broken_by_confirming(true, 3, [(2, confirmation), (3, confirmation)]) == rule
-  expect broken_by_confirming(false, 2, [(2, confirmation)]) == rule
-  expect broken_by_raw_edit(State {}, :installer, state => state.orders.put("o", submitted)) == rule
-
-  untrue = each(
-    Entry { ..confirmation, step: :correct },
-    Entry { ..confirmation, step: :amend },
-    Entry { ..confirmation, step: :readdress },
-    Entry { ..confirmation, by: "installer" },
-    Entry { ..confirmation, at: none },
-    Entry { ..confirmation, stage: :submitted },
-    Entry { ..confirmation, details: window_of(:annealed) },
-  )
-  expect broken_by_confirming(true, 2, [(2, untrue)]) == rule
-}
-
-test "an entry is never changed or removed" {
-  rule = "an entry is never changed or removed"
-  expect broken_by_confirming(true, 2, [(1, history.earlier(submitted)), (2, confirmation)]) == rule
-
-  var before = with_order(submitted)
-  before.histories.put(("o", 1), submission)
-  expect broken_by_raw_edit(before, :owner, state => state.histories.remove(("o", 1))) == rule
-}
-
-test "nothing but a step adds to a history" {
-  rule = "nothing but a step adds to a history"
-  earlier = history.earlier(submitted)
-  expect broken_by_confirming(false, 2, [(1, earlier), (2, confirmation)]) is none
-  expect broken_by_confirming(true, 2, [(2, confirmation), (3, confirmation)]) == rule
-  expect broken_by_confirming(true, 2, [(0, earlier), (2, confirmation)]) == rule
-
-  untrue = each(
-    Entry { ..earlier, step: :submit },
-    Entry { ..earlier, by: "installer" },
-    Entry { ..earlier, at: Moment.epoch() },
-    Entry { ..earlier, stage: :surveyed },
-    Entry { ..earlier, details: window_of(:annealed) },
-  )
-  expect broken_by_confirming(false, 2, [(1, untrue), (2, confirmation)]) == rule
-
-  before = with_order(submitted)
-  for id in ["o", "missing"] {
-    expect broken_by_raw_edit(before, :owner, state => state.histories.put((id, 1), submission))
-      == rule
-  }
-}
-
-test "a name that's taken off an order is kept" {
-  var before = with_order(surveyed)
-  before.histories.put(("o", 1), confirmation)
-  is_kept = each(false, true)
-  broken = broken_by_raw_edit(before, :installer, state => {
-    amended = Order { ..submitted, details: window_of(:tempered, 1010), revision: 2 }
-    state.orders.put("o", amended)
-    add_entry_and_count(edit state, :installer, "o", :amend, amended)
-    if is_kept { state.former_names.put(("o", "surveyor"), ()) }
-  })
-
-  if is_kept {
-    expect broken is none
-  } else {
-    expect broken == "a name that's taken off an order is kept"
-  }
-}
-
-test "a former name was on its order, and stays" {
-  rule = "a former name was on its order, and stays"
-  var before = with_order(surveyed)
-  before.former_names.put(("o", "surveyor"), ())
-  expect broken_by_recorded_edit(before, :owner, state => state.former_names.put(("o", "sam"), ()))
-    == rule
-  expect broken_by_recorded_edit(
-    before,
-    :owner,
-    state => state.former_names.remove(("o", "surveyor")),
-  ) == rule
-}
-
 test "a hazard zone gets safety glass" {
   rule = "a hazard zone gets safety glass"
   expect broken_by_step(:staff, plain_door, approved_door) == rule
 
   without_rules = with_order(surveyed)
-  expect broken_by_recorded_edit(without_rules, :staff, state => state.orders.put("o", approved))
+  approval = Order { ..approved, revision: 2 }
+  expect broken_by_recorded_edit(without_rules, :staff, state => state.orders.put("o", approval))
     == rule
 }
 
@@ -538,7 +436,7 @@ test "an order is remade once, with a debit" {
     state => state.orders.put("second", replacement),
   ) == rule
   expect broken_by_recorded_edit(with_remake(), :staff, state => {
-    _ = state.orders.update("o", it => { it.replaced_by = "second" })
+    state.orders.put("o", Order { ..remade, replaced_by: "second", revision: 3 })
   }) == rule
 }
 
@@ -560,7 +458,7 @@ test "an order's details aren't rewritten as it's remade" {
   before = with_order(cut_annealed)
   expect broken_by_recorded_edit(before, :staff, state => {
     save_remake(edit state, Debit { ..fair_debit, amount: 72.00 })
-    var rewritten = Order { ..cut_annealed, stage: :remade, replaced_by: "r", surveyor: none }
+    var rewritten = Order { ..as_remade(cut_annealed), surveyor: none }
     rewritten.details.opening.location.address = "2 Oak St"
     state.orders.put("o", rewritten)
   }) == "a remake closes an order and opens its replacement"
@@ -734,35 +632,6 @@ test "nothing else gets past the rules along with a mended address" {
     ..cut_annealed,
     measurers: shops_width,
   })) == "whoever supplies a side's figure is responsible for it"
-}
-
-// Whether the rules let the installer record this step as `was` becomes `now` at another address.
-fn may_record(step: Step, was: Order, now: Order) -> Bool {
-  var before = State { hazard_rules: door_rules }
-  before.orders.put("o", was)
-  before.histories.put(("o", 1), history.earlier(was))
-  broken = broken_by_raw_edit(before, :installer, state => {
-    state.orders.put("o", mended(now))
-    add_entry_and_count(edit state, :installer, "o", step, mended(now))
-    add_former_names(edit state, "o", was)
-  })
-
-  expect broken is none or broken == "each step adds a true entry to its order's history"
-  broken is none
-}
-
-test may_record {
-  :readdress, submitted, submitted => true
-  :amend, submitted, submitted     => true
-  :correct, submitted, submitted   => false
-  :readdress, submitted, Order { ..submitted, details: window_of(:annealed) } => false
-  :readdress, surveyed, surveyed   => true
-  :amend, surveyed, surveyed       => false
-  :readdress, approved, approved   => true
-  :amend, approved, approved       => false
-  :approve, approved, approved     => false
-  :readdress, approved, submitted  => false
-  :amend, approved, submitted      => true
 }
 
 test "a payer disputes once, and the owner rules once" {
