@@ -1,5 +1,5 @@
 // The stored data, and the rules that every change to it has to follow.
-part rules/people, rules/orders, rules/histories
+part rules/people, rules/orders, rules/histories, rules/panes, rules/measurers
 
 import error
 import server/saved_state { Tx }
@@ -98,6 +98,8 @@ pub State is saved_state.Stored {
     enforce_people(before, after, edit tx)
     enforce_orders(before, after, edit tx)
     enforce_histories(before, after, edit tx)
+    enforce_panes(before, after, edit tx)
+    enforce_measurers(before, after, edit tx)
 
     by_shop = is_shop(tx) or hazard_rules == before.hazard_rules
     kept_by_shop = tx.keeps_rule("only the shop sets the hazard rules", by_shop)
@@ -108,21 +110,6 @@ pub State is saved_state.Stored {
     kept_rules_revised =
       tx.keeps_rule("each change to the hazard rules raises their revision by one", rules_revised)
     proved require kept_rules_revised
-
-    frozen = orders.all_changes(before.orders, (_, was, now) => stays_frozen(was, now))
-    kept_frozen = tx.keeps_rule("a cut tempered unit's order is frozen", frozen)
-    proved require kept_frozen
-
-    only_trimmed = orders.all_changes(before.orders, (_, was, now) => is_only_trimmed(was, now))
-    tx.guard_rule("a cut pane never becomes larger or another kind of glass", only_trimmed)
-
-    true_measurer = orders.all_changes(before.orders, (_, was, now) => {
-      has_true_measurer(tx, was else before.original_of(now), now) or takes_over(tx, was, now)
-    })
-
-    kept_true_measurer =
-      tx.keeps_rule("whoever supplies a side's figure is responsible for it", true_measurer)
-    proved require kept_true_measurer
 
     true_survey = orders.all_changes(before.orders, (_, was, now) => {
       has_true_survey(tx, was else before.original_of(now), now) or only_mends_address(tx, was, now)
@@ -161,14 +148,6 @@ pub State is saved_state.Stored {
     kept_true_cut =
       tx.keeps_rule("a cut is by the shop, to the details that were approved", true_cut)
     proved require kept_true_cut
-
-    same_blame = orders.all_changes(
-      before.orders,
-      (_, was, now) => keeps_blame(was, now) or takes_over(tx, was, now),
-    )
-    kept_same_blame =
-      tx.keeps_rule("a side keeps its measurer until it's cut to another length", same_blame)
-    proved require kept_same_blame
 
     remakes_debited =
       orders.all_changes(before.orders, (id, was, now) => is_true_remake(after, id, was, now))
@@ -219,15 +198,6 @@ pub State is saved_state.Stored {
       tx.keeps_rule("a payer disputes once, and the owner rules once", fair_disputes)
     proved require kept_fair_disputes
 
-    // This goes by the step's entry, which `enforce_histories` has checked.
-    taken_over = orders.all_changes(before.orders, (id, was, now) => {
-      not is_amended_elsewhere(after, id, was, now) or takes_over(tx, was, now)
-    })
-
-    kept_taken_over =
-      tx.keeps_rule("whoever amends an order to another address answers for both sides", taken_over)
-    proved require kept_taken_over
-
     today = (tx.user_id, history.utc_day(tx.now))
     own_count = change_counts.all_changes(
       before.change_counts,
@@ -264,7 +234,6 @@ pub State is saved_state.Stored {
     // an entry at its new revision. So their proofs rest on the changes before them.
     if not tx.skips_proof {
       proved require if before.is_valid() { after.is_valid() }
-      proved require if before.is_valid() { only_trimmed }
       proved require if before.is_valid() { within_prices }
       proved require if before.is_valid() { true_count }
     }
@@ -272,18 +241,6 @@ pub State is saved_state.Stored {
 }
 
 spec fn State.is_valid(self) -> Bool { @has_trimmable_panes() and @has_no_entry_ahead() }
-
-// Whatever is ordered for a pane that has been cut can be trimmed from it, as it was from its first
-// size.
-spec fn State.has_trimmable_panes(self) -> Bool {
-  every id: Text {
-    if @orders.row(id) is some(order) and order.pane is some(pane) {
-      comes_from(pane, order.details.glass, order.details.opening.size)
-        and pane.size.width_mm <= pane.first_size.width_mm
-        and pane.size.height_mm <= pane.first_size.height_mm
-    }
-  }
-}
 
 pub proof fn new_state_is_valid() { claim State {}.is_valid() }
 
@@ -298,55 +255,6 @@ fn has_next_revision(was: RuleList?, now: RuleList?) -> Bool {
   if now == was { return true }
   list = now else return false
   i128(list.revision) == i128(was?.revision else 0) + 1
-}
-
-fn stays_frozen(was: Order?, now: Order?) -> Bool {
-  earlier = was else return true
-  if earlier.pane?.glass != :tempered { return true }
-  now is some(order) and order.details == earlier.details and order.pane == earlier.pane
-}
-
-// This covers both what's ordered and what's cut. Other rules keep the two from being removed.
-fn is_only_trimmed(was: Order?, now: Order?) -> Bool {
-  pane = was?.pane else return true
-  order = now else return true
-  trimmed = order.pane else pane
-  comes_from(pane, order.details.glass, order.details.opening.size)
-    and comes_from(pane, trimmed.glass, trimmed.size)
-}
-
-fn comes_from(pane: Pane, glass: Glass, size: Dimensions) -> Bool {
-  glass == pane.glass
-    and size.width_mm <= pane.size.width_mm
-    and size.height_mm <= pane.size.height_mm
-}
-
-fn has_true_measurer(tx: Tx, was: Order?, now: Order?) -> Bool {
-  order = now else return true
-  caller = party_of(tx)
-  Measurers { width, height } = order.measurers
-  earlier = was else return width == caller and height == caller
-  (from, to) = (earlier.details.opening.size, order.details.opening.size)
-  width == (if to.width_mm == from.width_mm { earlier.measurers.width } else { caller })
-    and height == (if to.height_mm == from.height_mm { earlier.measurers.height } else { caller })
-}
-
-// Only its entry tells an amendment that left the measurers alone from a mended address.
-fn is_amended_elsewhere(after: State, id: Str, was: Order?, now: Order?) -> Bool {
-  (earlier, order) = (was else return false, now else return false)
-  order.details.opening.location.address != earlier.details.opening.location.address
-    and after.histories.get((id, order.revision))?.step == :amend
-}
-
-// The order waits for a survey at another address. The caller is the measurer of both of its sides,
-// and of its pane's, and the pane is otherwise as it was.
-fn takes_over(tx: Tx, was: Order?, now: Order?) -> Bool {
-  (earlier, order) = (was else return false, now else return false)
-  measurers = Measurers { width: party_of(tx), height: party_of(tx) }
-  order.stage is :submitted
-    and order.details.opening.location.address != earlier.details.opening.location.address
-    and order.measurers == measurers
-    and order.pane == earlier.pane.map(pane => Pane { ..pane, measurers })
 }
 
 // Such a change carries over the order's survey, approval and cut, and makes none of its own.
@@ -407,14 +315,6 @@ fn has_true_cut(tx: Tx, was: Order?, now: Order?) -> Bool {
     and (pane.measurers.height == earlier.measurers.height or is_same_height)
     and pane.cutter == tx.user_id
     and pane.cut_at == tx.now
-}
-
-// Nobody takes on the blame for a pane's side by typing in the length that it already has.
-fn keeps_blame(was: Order?, now: Order?) -> Bool {
-  (earlier, pane) = (was?.pane else return true, now?.pane else return true)
-  (from, to) = (earlier.size, pane.size)
-  (to.width_mm != from.width_mm or pane.measurers.width == earlier.measurers.width)
-    and (to.height_mm != from.height_mm or pane.measurers.height == earlier.measurers.height)
 }
 
 // A remade order is final and has a debit, and a replacement comes only from remaking an order.
@@ -527,7 +427,3 @@ fn is_fair_dispute(tx: Tx, debit_was: Debit?, debit: Debit?, was: Dispute?, now:
 }
 
 fn is_shop(tx: Tx) -> Bool { tx.role == Role.staff.rank or tx.role == Role.owner.rank }
-
-fn party_of(tx: Tx) -> Party {
-  if is_shop(tx) { :shop } else { :person(tx.user_id) }
-}

@@ -218,55 +218,6 @@ test "just an installer's amendments and readdresses are counted" {
   expect with_submission == if count == 5 { none } else { some(rule) }
 }
 
-test "whoever supplies a side's figure is responsible for it" {
-  rule = "whoever supplies a side's figure is responsible for it"
-  (details, measurers) = each(
-    (window_of(:tempered, 1010), shops_width),
-    (window_of(:tempered, 1000, 1210), shops_height),
-  )
-  resized = Order { ..submitted, details }
-  expect broken_by_step(:staff, submitted, Order { ..resized, measurers }) is none
-  expect broken_by_step(:staff, submitted, resized) == rule
-  expect broken_by_step(:staff, submitted, Order { ..resized, measurers: Measurers.both(:shop) })
-    == rule
-  expect broken_by_step(:installer, submitted, Order { ..submitted, measurers }) == rule
-  expect broken_by_step(:installer, none, Order { ..submitted, measurers }) == rule
-  expect broken_by_step(:installer, none, Order {
-    ..submitted,
-    measurers: Measurers.both(:person("bo")),
-  }) == rule
-}
-
-test "whoever amends an order to another address answers for both sides" {
-  rule = "whoever amends an order to another address answers for both sides"
-  moved = Order { ..mended(cut_annealed), stage: :submitted, surveyor: none }
-  expect broken_by_step(:installer, cut_annealed, moved) is none
-  expect broken_by_step(:staff, cut_annealed, moved) == rule
-  expect broken_by_step(:staff, cut_annealed, all_the_shops(moved)) is none
-}
-
-fn all_the_shops(order: Order) -> Order {
-  measurers = Measurers.both(:shop)
-  Order { ..order, measurers, pane: order.pane.map(pane => Pane { ..pane, measurers }) }
-}
-
-test "an order is taken over only whole, by its amender, and with its pane otherwise as it was" {
-  rule = "whoever supplies a side's figure is responsible for it"
-  taken = all_the_shops(Order { ..mended(cut_annealed), stage: :submitted, surveyor: none })
-  pane = pane_of(taken)
-  expect broken_by_step(:installer, cut_annealed, taken) == rule
-
-  wrong = each(
-    Order { ..taken, details: cut_annealed.details },
-    Order { ..taken, measurers: shops_width },
-    Order { ..taken, pane: cut_annealed.pane },
-    Order { ..taken, pane: none },
-    Order { ..taken, pane: Pane { ..pane, first_size: size(2000) } },
-    all_the_shops(mended(cut_annealed)),
-  )
-  expect broken_by_step(:staff, cut_annealed, wrong) == rule
-}
-
 test "a survey is by a surveyor, of the opening as it is" {
   rule = "a survey is by a surveyor, of the opening as it is"
   expect broken_by_step(:surveyor, submitted, surveyed) is none
@@ -361,61 +312,6 @@ test "a trim keeps the pane's first size" {
   expect broken_by_step(:staff, to_trim, as_cut(to_trim)) is none
   expect broken_by_step(:staff, to_trim, as_cut(Order { ..to_trim, pane: none }))
     == "a cut is by the shop, to the details that were approved"
-}
-
-test "a side keeps its measurer until it's cut to another length" {
-  rule = "a side keeps its measurer until it's cut to another length"
-  retyped = Order { ..cut_annealed, stage: :approved, measurers: Measurers.both(:shop) }
-  expect broken_by_step(:staff, retyped, as_cut(retyped)) == rule
-
-  smaller = Order { ..retyped, details: window_of(:annealed, 999, 1199) }
-  expect broken_by_step(:staff, smaller, as_cut(smaller)) is none
-
-  // Just one side is trimmed.
-  (details, measurers) =
-    each((window_of(:annealed, 999), shops_width), (window_of(:annealed, 1000, 1199), shops_height))
-  to_trim = Order { ..retyped, details }
-  trimmed = as_cut(to_trim)
-  pane = pane_of(trimmed)
-  expect broken_by_step(:staff, to_trim, Order { ..trimmed, pane: Pane { ..pane, measurers } })
-    is none
-  expect broken_by_step(:staff, to_trim, trimmed) == rule
-  expect broken_by_step(:staff, to_trim, Order {
-    ..trimmed,
-    pane: Pane { ..pane, measurers: cut_annealed.measurers },
-  }) == "a cut is by the shop, to the details that were approved"
-}
-
-test "a cut tempered unit's order is frozen" {
-  rule = "a cut tempered unit's order is frozen"
-  expect broken_by_step(:owner, cut_tempered, Order {
-    ..cut_tempered,
-    details: window_of(:tempered, 990),
-  }) == rule
-
-  expect broken_by_step(:owner, cut_tempered, approved) == rule
-}
-
-test "a cut pane never becomes larger or another kind of glass" {
-  rule = "a cut pane never becomes larger or another kind of glass"
-  amended = Order { ..cut_annealed, stage: :submitted, surveyor: none }
-  expect broken_by_step(:installer, cut_annealed, Order {
-    ..amended,
-    details: window_of(:annealed, 999),
-  }) is none
-
-  var taller = window_of(:annealed, 999)
-  taller.opening.size.height_mm += 1
-  details = each(window_of(:annealed, 1001), taller, window_of(:laminated))
-  expect broken_by_step(:installer, cut_annealed, Order { ..amended, details }) == rule
-
-  // Nor is it cut again to such details, or to a size that only the pane's record shows.
-  approved_again = Order { ..cut_annealed, stage: :approved, details }
-  expect broken_by_step(:staff, approved_again, as_cut(approved_again)) == rule
-  expect broken_by_step(:staff, cut_annealed, Order {
-    ..cut_annealed,
-    pane: as_cut(approved_again).pane,
-  }) == rule
 }
 
 test "an order is remade once, with a debit" {
@@ -623,15 +519,18 @@ test "nothing else gets past the rules along with a mended address" {
     Order { ..cut_annealed, details: plain_door.details },
     Order { ..cut_annealed, stage: :approved },
     Order { ..cut_annealed, surveyor: "sam" },
-    Order { ..cut_annealed, pane: Pane { ..pane, measurers: shops_width } },
     Order { ..cut_annealed, pane: Pane { ..pane, cut_at: Moment.epoch() + 1s } },
   )
   expect broken_by_step(:installer, cut_annealed, mended(changed))
     == "a survey is by a surveyor, of the opening as it is"
-  expect broken_by_step(:staff, cut_annealed, mended(Order {
-    ..cut_annealed,
-    measurers: shops_width,
-  })) == "whoever supplies a side's figure is responsible for it"
+
+  remeasured = Order { ..cut_annealed, measurers: shops_width }
+  expect broken_by_step(:staff, cut_annealed, mended(remeasured))
+    == "a side's measurer is whoever supplied its figure or took the order over"
+
+  reblamed = Order { ..cut_annealed, pane: Pane { ..pane, measurers: shops_width } }
+  expect broken_by_step(:installer, cut_annealed, mended(reblamed))
+    == "a pane's side keeps its measurer until it's trimmed or taken over"
 }
 
 test "a payer disputes once, and the owner rules once" {
