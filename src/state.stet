@@ -1,5 +1,11 @@
 // The stored data, and the rules that every change to it has to follow.
-part rules/people, rules/orders, rules/histories, rules/panes, rules/measurers
+part rules/people
+part rules/orders
+part rules/histories
+part rules/panes
+part rules/measurers
+part rules/stages
+part rules/hazards
 
 import error
 import server/saved_state { Tx }
@@ -92,7 +98,7 @@ pub State is saved_state.Stored {
       change_counts,
       debits,
       disputes,
-      hazard_rules,
+      hazard_rules: _,
     } = after
 
     enforce_people(before, after, edit tx)
@@ -100,54 +106,8 @@ pub State is saved_state.Stored {
     enforce_histories(before, after, edit tx)
     enforce_panes(before, after, edit tx)
     enforce_measurers(before, after, edit tx)
-
-    by_shop = is_shop(tx) or hazard_rules == before.hazard_rules
-    kept_by_shop = tx.keeps_rule("only the shop sets the hazard rules", by_shop)
-    proved require kept_by_shop
-
-    // Otherwise someone could replace rules that changed after they looked.
-    rules_revised = has_next_revision(before.hazard_rules, hazard_rules)
-    kept_rules_revised =
-      tx.keeps_rule("each change to the hazard rules raises their revision by one", rules_revised)
-    proved require kept_rules_revised
-
-    true_survey = orders.all_changes(before.orders, (_, was, now) => {
-      has_true_survey(tx, was else before.original_of(now), now) or only_mends_address(tx, was, now)
-    })
-
-    kept_true_survey =
-      tx.keeps_rule("a survey is by a surveyor, of the opening as it is", true_survey)
-    proved require kept_true_survey
-
-    true_approval = orders.all_changes(
-      before.orders,
-      (_, was, now) => has_true_approval(tx, was, now) or only_mends_address(tx, was, now),
-    )
-    kept_true_approval =
-      tx.keeps_rule("an approval is by the shop, of details that were surveyed", true_approval)
-    proved require kept_true_approval
-
-    // New hazard rules recall nothing, so they don't keep an address from being mended.
-    safe = orders.all_changes(
-      before.orders,
-      (_, was, now) => has_safe_glass(hazard_rules?.rules, now) or only_mends_address(tx, was, now),
-    )
-    kept_safe = tx.keeps_rule("a hazard zone gets safety glass", safe)
-    proved require kept_safe
-
-    // Otherwise a step could get past that rule by changing the hazard rules.
-    rules_apart =
-      hazard_rules == before.hazard_rules or orders.all_changes(before.orders, (_, _, _) => false)
-    kept_rules_apart = tx.keeps_rule("the hazard rules never change with an order", rules_apart)
-    proved require kept_rules_apart
-
-    true_cut = orders.all_changes(before.orders, (_, was, now) => {
-      has_true_cut(tx, was, now) or only_mends_address(tx, was, now) or takes_over(tx, was, now)
-    })
-
-    kept_true_cut =
-      tx.keeps_rule("a cut is by the shop, to the details that were approved", true_cut)
-    proved require kept_true_cut
+    enforce_stages(before, after, edit tx)
+    enforce_hazards(before, after, edit tx)
 
     remakes_debited =
       orders.all_changes(before.orders, (id, was, now) => is_true_remake(after, id, was, now))
@@ -250,72 +210,6 @@ fn State.original_of(self, order: Order?) -> Order? { @orders.get(try order?.rep
 // The functions below are each given a row as it `was` before a change and as it is `now`, with
 // none for a row that's missing. Except where one says so, they share no code with the routes, so
 // that one slip can't be in both.
-
-fn has_next_revision(was: RuleList?, now: RuleList?) -> Bool {
-  if now == was { return true }
-  list = now else return false
-  i128(list.revision) == i128(was?.revision else 0) + 1
-}
-
-// Such a change carries over the order's survey, approval and cut, and makes none of its own.
-fn only_mends_address(tx: Tx, was: Order?, now: Order?) -> Bool {
-  (earlier, order) = (was else return false, now else return false)
-  address = order.details.opening.location.address
-  if tx.role == Role.surveyor.rank or address == earlier.details.opening.location.address {
-    return false
-  }
-
-  var mended = Order { ..earlier, revision: order.revision }
-  mended.details.opening.location.address = address
-  order == mended
-}
-
-fn has_true_survey(tx: Tx, was: Order?, now: Order?) -> Bool {
-  order = now else return true
-  surveyor = order.surveyor else return true
-  if tx.role == Role.surveyor.rank and surveyor == tx.user_id { return true }
-  was is some(earlier)
-    and earlier.surveyor == surveyor
-    and earlier.details.opening == order.details.opening
-}
-
-fn has_true_approval(tx: Tx, was: Order?, now: Order?) -> Bool {
-  order = now else return true
-  if order.stage is not :approved { return true }
-  is_shop(tx)
-    and was is some(earlier)
-    and earlier.stage is :surveyed
-    and earlier.details == order.details
-}
-
-// `is_hazard_zone` is shared with the routes, and has claims of its own.
-fn has_safe_glass(rules: HazardRules?, now: Order?) -> Bool {
-  order = now else return true
-  if order.stage is not :approved | :cut { return true }
-  known = rules else return false
-  order.details.glass is :tempered | :laminated
-    or not hazard.is_hazard_zone(known, order.details.opening)
-}
-
-fn has_true_cut(tx: Tx, was: Order?, now: Order?) -> Bool {
-  order = now else return true
-  if order.stage is not :cut { return order.pane == was?.pane }
-  (earlier, pane) = (was else return false, order.pane else return false)
-
-  // `keeps_blame` says who the measurer is of a side that isn't trimmed.
-  is_same_width = pane.size.width_mm == earlier.pane?.size.width_mm
-  is_same_height = pane.size.height_mm == earlier.pane?.size.height_mm
-  is_shop(tx)
-    and earlier.stage is :approved
-    and earlier.details == order.details
-    and pane.size == earlier.details.opening.size
-    and pane.first_size == (earlier.pane?.first_size else pane.size)
-    and pane.glass == earlier.details.glass
-    and (pane.measurers.width == earlier.measurers.width or is_same_width)
-    and (pane.measurers.height == earlier.measurers.height or is_same_height)
-    and pane.cutter == tx.user_id
-    and pane.cut_at == tx.now
-}
 
 // A remade order is final and has a debit, and a replacement comes only from remaking an order.
 fn is_true_remake(after: State, id: Str, was: Order?, now: Order?) -> Bool {
