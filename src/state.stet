@@ -1,4 +1,9 @@
 // The stored data, and the rules that every change to it has to follow.
+//
+// Each subject's rules are in a part of their own, in rules/. There, `before` and `after` are the
+// whole state around a change, and `was` and `now` are one row, or none if it's missing. Except
+// where they say so, the rules share no code or constant with the routes, so that one slip can't be
+// in both.
 part rules/people
 part rules/orders
 part rules/histories
@@ -7,6 +12,8 @@ part rules/measurers
 part rules/stages
 part rules/hazards
 part rules/remakes
+part rules/disputes
+part rules/limits
 
 import error
 import server/saved_state { Tx }
@@ -88,17 +95,18 @@ pub State is saved_state.Stored {
     if @people.get(user.id)?.token_hash != hash { fail error.new(401, code: "token_revoked") }
   }
 
-  // This runs after every change, and nothing is saved if a rule is broken.
+  // This runs after every change, and nothing is saved if a rule is broken. The functions that it
+  // calls are `inline`, so that their rules are proved of each route's own change.
   fn rules(before: State, after: State, edit tx: Tx) {
-    // A new table won't compile until it's listed here.
+    // A new table won't compile until it's listed here, as a reminder to give it rules.
     State {
       people: _,
-      orders,
-      histories,
+      orders: _,
+      histories: _,
       former_names: _,
-      change_counts,
-      debits,
-      disputes,
+      change_counts: _,
+      debits: _,
+      disputes: _,
       hazard_rules: _,
     } = after
 
@@ -110,112 +118,21 @@ pub State is saved_state.Stored {
     enforce_stages(before, after, edit tx)
     enforce_hazards(before, after, edit tx)
     enforce_remakes(before, after, edit tx)
+    enforce_disputes(before, after, edit tx)
+    enforce_limits(before, after, edit tx)
 
-    fixed_debits = debits.all_changes(before.debits, (_, was, now) => is_same_debit(was, now))
-    kept_fixed_debits =
-      tx.keeps_rule("a debit is never removed, and only its payer and passes change", fixed_debits)
-    proved require kept_fixed_debits
-
-    fair_passes = debits.all_changes(
-      before.debits,
-      (id, was, now) => is_fair_pass(tx, before, after, id, was, now),
-    )
-    kept_fair_passes = tx.keeps_rule(
-      "a debit moves only by the owner's ruling on a dispute, to someone involved",
-      fair_passes,
-    )
-    proved require kept_fair_passes
-
-    fair_disputes = disputes.all_changes(
-      before.disputes,
-      (id, was, now) => is_fair_dispute(tx, before.debits.get(id), debits.get(id), was, now),
-    )
-    kept_fair_disputes =
-      tx.keeps_rule("a payer disputes once, and the owner rules once", fair_disputes)
-    proved require kept_fair_disputes
-
-    today = (tx.user_id, history.utc_day(tx.now))
-    own_count = change_counts.all_changes(
-      before.change_counts,
-      (key, _, _) => tx.role == Role.installer.rank and key == today,
-    )
-    kept_own_count = tx.keeps_rule("a count changes only by its installer, on its day", own_count)
-    proved require kept_own_count
-
-    // This goes by the entries, so no route can make such a step without its being counted.
-    made = histories.total_change(before.histories, entry => {
-      if entry.step is :amend | :readdress { 1 } else { 0 }
-    })
-
-    (count_was, count) = (before.change_counts.get(today) else 0, change_counts.get(today) else 0)
-    true_count = tx.role != Role.installer.rank or i128(count) == i128(count_was) + made
-    tx.guard_rule("just an installer's amendments and readdresses are counted", true_count)
-
-    few_changes = count == count_was or count <= 1_000
-    kept_few_changes =
-      tx.keeps_rule("an installer has 1,000 amendments and readdresses a day", few_changes)
-    proved require kept_few_changes
-
-    // A request may break this rule, so it has a message and isn't proved.
-    within_quota = tx.role != Role.installer.rank
-      or orders.size() == before.orders.size()
-      or orders.count_by(it => it.installer_and_stage, (tx.user_id, Stage.submitted.name)) <= 10_000
-    tx.guard_rule(
-      "an installer can't add to 10,000 orders that are waiting for a survey",
-      within_quota,
-      message: "You have too many orders waiting for a survey.",
-    )
-
-    // A trim's cut doesn't check the old pane's size, nor a remake its first size, nor a step for
-    // an entry at its new revision. So their proofs rest on the changes before them.
     if not tx.skips_proof {
       proved require if before.is_valid() { after.is_valid() }
-      proved require if before.is_valid() { true_count }
     }
   }
 }
 
+// What's true of any data that this program saved. A few rules are proved only for such data.
 spec fn State.is_valid(self) -> Bool { @has_trimmable_panes() and @has_no_entry_ahead() }
 
 pub proof fn new_state_is_valid() { claim State {}.is_valid() }
 
 // A remake's new order is judged as a change to the one that it replaces.
 fn State.original_of(self, order: Order?) -> Order? { @orders.get(try order?.replaces) }
-
-// The functions below are each given a row as it `was` before a change and as it is `now`, with
-// none for a row that's missing. Except where one says so, they share no code with the routes, so
-// that one slip can't be in both.
-
-fn is_same_debit(was: Debit?, now: Debit?) -> Bool {
-  (earlier, debit) = (was else return true, now else return false)
-  debit == Debit { ..earlier, payer: debit.payer, passes: debit.passes }
-}
-
-// A pass uses up an open dispute, and is added to the debit's record. `may_bear` is shared with the
-// routes, and has claims of its own.
-fn is_fair_pass(tx: Tx, before: State, after: State, id: Str, was: Debit?, now: Debit?) -> Bool {
-  (earlier, debit) = (was else return true, now else return true)
-  dispute = before.disputes.get(id) else return false
-  pass = Pass { from: earlier.payer, to: debit.payer, at: tx.now, reason: dispute.reason }
-  tx.role == Role.owner.rank
-    and dispute.ruling is none
-    and not after.disputes.has(id)
-    and debit.payer != earlier.payer
-    and debit.passes == earlier.passes + [pass]
-    and involvement.may_bear(before, id, earlier, debit.payer)
-}
-
-// A dispute is removed only as its debit is passed on, which leaves a record of who had made it.
-fn is_fair_dispute(tx: Tx, debit_was: Debit?, debit: Debit?, was: Dispute?, now: Dispute?) -> Bool {
-  dispute = now else return debit?.payer != debit_was?.payer
-  caller = Party.person(tx.user_id)
-  earlier = was
-    else return debit is some(disputed)
-      and disputed.payer == caller
-      and disputed.passes.all(pass => pass.from != caller)
-      and dispute.ruling is none
-
-  tx.role == Role.owner.rank and earlier.ruling is none and dispute.reason == earlier.reason
-}
 
 fn is_shop(tx: Tx) -> Bool { tx.role == Role.staff.rank or tx.role == Role.owner.rank }

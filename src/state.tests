@@ -1,5 +1,5 @@
-// These tests break each rule in `State.rules` on purpose. The routes never do, so nothing else
-// would notice if a rule were weakened or removed.
+// Fixtures and helpers for the tests in rules/, which break each rule in `State.rules` on purpose.
+// The routes never do, so nothing else would notice if a rule were weakened or removed.
 import ./hazard { HazardRule }
 import ./samples { at_address, door, measured_by, size, window_of }
 
@@ -143,152 +143,4 @@ fn broken_by_step(role: Role, was: Order?, now: Order?) -> Text? {
     later = now else return state.orders.remove("o")
     state.orders.put("o", Order { ..later, revision: (was?.revision else 0) + 1 })
   })
-}
-
-test "an installer can't add to 10,000 orders that are waiting for a survey" {
-  var full = State {}
-  for i in 1..10_000 { full.orders.put("{i}", submitted) }
-  expect broken_by_recorded_edit(full, :installer, state => state.orders.put("last", submitted))
-    is none
-  full.orders.put("last", submitted)
-  expect broken_by_recorded_edit(full, :installer, state => state.orders.put("extra", submitted))
-    == "You have too many orders waiting for a survey."
-}
-
-// Returns the rule that's broken by one more change, after this many by the same caller that day.
-fn broken_after_changes(made: Int, role: Role, is_submission: Bool) -> Text? {
-  var before = with_order(submitted)
-  before.change_counts.put((role.name, 0), made)
-  broken_by_recorded_edit(before, role, state => {
-    if is_submission {
-      state.orders.put("new", submitted)
-    } else {
-      state.orders.put("o", mended(submitted))
-    }
-  })
-}
-
-test broken_after_changes {
-  999, :installer, false   => none
-  1_000, :installer, false => "an installer has 1,000 amendments and readdresses a day"
-  1_001, :installer, false => "an installer has 1,000 amendments and readdresses a day"
-  1_001, :installer, true  => none
-  1_000, :staff, false     => none
-}
-
-test "a count changes only by its installer, on its day" {
-  (role, key) = each(
-    (Role.installer, (Text("bo"), 0)),
-    (Role.installer, (Text("installer"), 1)),
-    (Role.staff, (Text("installer"), 0)),
-    (Role.staff, (Text("staff"), 0)),
-  )
-
-  rule = "a count changes only by its installer, on its day"
-  var before = State {}
-  before.change_counts.put(key, 5)
-  expect broken_by_recorded_edit(before, role, state => state.change_counts.put(key, 6)) == rule
-  expect broken_by_recorded_edit(before, role, state => state.change_counts.remove(key)) == rule
-}
-
-test "just an installer's amendments and readdresses are counted" {
-  rule = "just an installer's amendments and readdresses are counted"
-  (step, count) = (each(Step.amend, Step.readdress), each(4..=7))
-  var before = with_order(submitted)
-  before.histories.put(("o", 1), history.earlier(submitted))
-  before.change_counts.put(("installer", 0), 5)
-
-  var changed = Order { ..submitted, revision: 2 }
-  if step is :amend { changed.details.glass = :laminated } else { changed = mended(submitted) }
-  with_step = broken_by_raw_edit(before, :installer, state => {
-    state.orders.put("o", changed)
-    add_entry_and_count(edit state, :installer, "o", step, changed)
-    state.change_counts.put(("installer", 0), count)
-  })
-
-  expect with_step == if count == 6 { none } else { some(rule) }
-  with_submission = broken_by_recorded_edit(before, :installer, state => {
-    state.orders.put("new", submitted)
-    state.change_counts.put(("installer", 0), count)
-  })
-
-  expect with_submission == if count == 5 { none } else { some(rule) }
-}
-
-test "a debit is never removed, and only its payer and passes change" {
-  rule = "a debit is never removed, and only its payer and passes change"
-  expect broken_by_recorded_edit(with_remake(), :owner, state => state.debits.remove("o")) == rule
-  expect broken_by_recorded_edit(with_remake(), :owner, state => state.debits.put("o", Debit {
-    ..fair_debit,
-    amount: 288.00,
-  })) == rule
-}
-
-test "a payer disputes once, and the owner rules once" {
-  rule = "a payer disputes once, and the owner rules once"
-  (open, waived) = (Dispute { reason: "no" }, Dispute { reason: "no", ruling: :waived })
-  var before = with_remake()
-  expect broken_by_recorded_edit(before, :installer, state => state.disputes.put("o", open)) is none
-  expect broken_by_recorded_edit(before, :surveyor, state => state.disputes.put("o", open)) == rule
-  expect broken_by_recorded_edit(before, :installer, state => state.disputes.put("o", waived))
-    == rule
-
-  before.disputes.put("o", open)
-  expect broken_by_recorded_edit(before, :owner, state => state.disputes.put("o", waived)) is none
-  expect broken_by_recorded_edit(before, :staff, state => state.disputes.put("o", waived)) == rule
-  expect broken_by_recorded_edit(before, :owner, state => state.disputes.remove("o")) == rule
-
-  before.disputes.put("o", waived)
-  expect broken_by_recorded_edit(before, :owner, state => state.disputes.put("o", open)) == rule
-}
-
-// Returns the rule that's broken if the debit becomes this one, and its dispute is removed.
-fn broken_by_passing(role: Role, dispute: Dispute?, debit: Debit) -> Text? {
-  var before = with_remake()
-  if dispute is some(made) { before.disputes.put("o", made) }
-  broken_by_recorded_edit(before, role, state => {
-    state.debits.put("o", debit)
-    state.disputes.remove("o")
-  })
-}
-
-test "a debit moves only by the owner's ruling on a dispute, to someone involved" {
-  rule = "a debit moves only by the owner's ruling on a dispute, to someone involved"
-  (open, passed) =
-    (Dispute { reason: "no" }, Debit { ..fair_debit, payer: :shop, passes: [to_shop] })
-  expect broken_by_passing(:owner, open, passed) is none
-  expect broken_by_passing(:staff, open, passed) == rule
-  expect broken_by_passing(:owner, none, passed) == rule
-  expect broken_by_passing(:owner, Dispute { ..open, ruling: :upheld }, passed) == rule
-
-  for payer in [fair_debit.payer, :person("surveyor")] {
-    moved = Debit { ..fair_debit, payer, passes: [Pass { ..to_shop, to: payer }] }
-    expect broken_by_passing(:owner, open, moved) == rule
-  }
-
-  misrecorded: List<List<Pass>> = [
-    [],
-    [to_shop, to_shop],
-    [Pass { ..to_shop, from: :shop }],
-    [Pass { ..to_shop, to: fair_debit.payer }],
-    [Pass { ..to_shop, at: Moment.epoch() + 1s }],
-    [Pass { ..to_shop, reason: "other" }],
-  ]
-  for passes in misrecorded {
-    expect broken_by_passing(:owner, open, Debit { ..passed, passes }) == rule
-  }
-
-  // The dispute is left open.
-  var before = with_remake()
-  before.disputes.put("o", open)
-  expect broken_by_recorded_edit(before, :owner, state => state.debits.put("o", passed)) == rule
-}
-
-test "a payer can't dispute a debit again when it's passed back" {
-  back = Pass { ..to_shop, from: :shop, to: fair_debit.payer }
-  var before = with_remake()
-  before.debits.put("o", Debit { ..fair_debit, passes: [to_shop, back] })
-  expect broken_by_recorded_edit(before, :installer, state => state.disputes.put("o", Dispute {
-    reason: "no",
-  })) == "a payer disputes once, and the owner rules once"
 }
