@@ -54,9 +54,6 @@ fn permit(id: Str, rank: Int, action: Action) -> Actor {
   Actor { id, role }
 }
 
-// Whether the caller's amendments and readdresses are counted and limited. The shop's aren't.
-pub fn has_daily_limit(actor: Actor) -> Bool { actor.role is :installer }
-
 // Returns the installer to whose orders this caller is limited, or none if they may see them all.
 pub fn only_orders_of(actor: Actor) -> Text? {
   if actor.role is :installer { actor.id } else { none }

@@ -29,10 +29,3 @@ pub fn entry(step: Step, by: Str, at: Moment, after: Order) -> Entry {
 pub fn earlier(saved: Order) -> Entry {
   Entry { step: :earlier, by: none, at: none, stage: saved.stage, details: saved.details }
 }
-
-// Counts days from the start of 1970.
-pub fn utc_day(at: Moment) -> Int {
-  claim result * 86_400 <= at.seconds() < (result + 1) * 86_400
-
-  at.seconds().floor_div(86_400)
-}

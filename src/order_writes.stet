@@ -8,6 +8,7 @@ import server/saved_state { Tx }
 import server/store
 import ./access
 import ./blame { Inspection }
+import ./daily_limit
 import ./debit
 import ./debit_reads { DebitReply }
 import ./hazard
@@ -268,20 +269,11 @@ fn take_step(
 ) -> OrderReply {
   var changed = next_revision(state, actor, id, revision)
   change(edit changed) catch refusal { fail refusal.error() }
-  if step is :amend | :readdress and access.has_daily_limit(actor) { count_change(edit state, tx) }
+  if step is :amend | :readdress { daily_limit.count_change(edit state, tx, actor) }
   record(edit state, tx, id, step, changed)
   keep_former_names(edit state, id, changed)
   state.orders.put(id, changed)
   reply_for(state.hazard_rules?.rules, id, changed)
-}
-
-// Uses up one of the caller's changes for today. Each one adds to a history in memory, so an
-// installer with no limit could fill that, and stop everyone's writes.
-fn count_change(edit state: State, tx: Tx) {
-  today = (tx.user_id, history.utc_day(tx.now))
-  made = state.change_counts.get(today) else 0
-  if made >= 1_000 { fail Refusal.too_many_changes.error() }
-  state.change_counts.put(today, made + 1)
 }
 
 // Adds a step to an order's history. `changed` is the order that's about to be saved.
@@ -321,7 +313,7 @@ spec fn may_change(state: State, tx: Tx, order: Order) -> Bool {
   is_shop(tx)
     or (tx.role == Role.installer.rank
       and order.installer == tx.user_id
-      and (state.change_counts.row((tx.user_id, history.utc_day(tx.now))) else 0) < 1_000)
+      and (state.change_counts.row((tx.user_id, daily_limit.utc_day(tx.now))) else 0) < 1_000)
 }
 
 spec fn may_become(order: Order, details: Details) -> Bool {

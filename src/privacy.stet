@@ -2,11 +2,11 @@
 // else's orders or debits. Nothing calls this code. The GETs' claims are in the `*_reads` modules.
 import error
 import server/saved_state { Tx }
+import ./daily_limit
 import ./debit { Debit }
 import ./debit_reads { DebitReply }
 import ./dispute { Dispute }
 import ./dispute_writes { Decision, Objection }
-import ./history
 import ./order { Details, Order }
 import ./order_reads { OrderReply }
 import ./order_writes { Amendment, Correction, NewAddress, RemakeReply, RemakeRequest, Seen }
@@ -58,7 +58,7 @@ pub fn others_data_changes_no_reply(
 ) -> ProofOnly<Bool> fails nothing {
   claim result
 
-  spec today = (tx_a.user_id, history.utc_day(tx_a.now))
+  spec today = (tx_a.user_id, daily_limit.utc_day(tx_a.now))
   spec look_alike = tx_a.role == Role.installer.rank
     and identical(tx_a, tx_b)
     and a.hazard_rules == b.hazard_rules

@@ -19,6 +19,7 @@ import error
 import server/saved_state { Tx }
 import server/store
 import ./blame { Cause, Inspection }
+import ./daily_limit
 import ./debit { Debit, Pass }
 import ./dispute { Dispute }
 import ./glass { Glass }

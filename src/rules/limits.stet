@@ -3,7 +3,7 @@ part of state
 
 inline fn enforce_limits(before: State, after: State, edit tx: Tx) {
   // `utc_day` is shared with the routes, and has a claim of its own.
-  today = (tx.user_id, history.utc_day(tx.now))
+  today = (tx.user_id, daily_limit.utc_day(tx.now))
   own_count = after.change_counts.all_changes(
     before.change_counts,
     (key, _, _) => tx.role == Role.installer.rank and key == today,
