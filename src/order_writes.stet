@@ -33,8 +33,7 @@ pub fn submit(edit state: State, edit tx: Tx, details: Details) -> OrderReply {
 
   installer = access.writer(tx, :submit)
   (id, submitted) = (tx.new_id(), order.submit(installer.id, details))
-  record(edit state, tx, id, :submit, submitted)
-  state.orders.insert(id, submitted)
+  save_new_order(edit state, tx, id, :submit, submitted)
   reply_for(state.hazard_rules?.rules, id, submitted)
 }
 
@@ -62,15 +61,10 @@ pub fn amend(edit state: State, tx: Tx, id: Str, body: Amendment) -> OrderReply 
   }
 
   actor = access.writer(tx, :amend)
-  take_step(
-    edit state,
-    tx,
-    actor,
-    id,
-    body.revision,
-    :amend,
-    it => it.amend(body.details, actor.party()),
-  )
+  amended = try_step(state, actor, id, body.revision, it => it.amend(body.details, actor.party()))
+  daily_limit.count_change(edit state, tx, actor)
+  save_step(edit state, tx, id, :amend, amended)
+  reply_for(state.hazard_rules?.rules, id, amended)
 }
 
 pub fn readdress(edit state: State, tx: Tx, id: Str, body: NewAddress) -> OrderReply {
@@ -96,7 +90,10 @@ pub fn readdress(edit state: State, tx: Tx, id: Str, body: NewAddress) -> OrderR
   }
 
   actor = access.writer(tx, :readdress)
-  take_step(edit state, tx, actor, id, body.revision, :readdress, it => it.readdress(body.address))
+  mended = try_step(state, actor, id, body.revision, it => it.readdress(body.address))
+  daily_limit.count_change(edit state, tx, actor)
+  save_step(edit state, tx, id, :readdress, mended)
+  reply_for(state.hazard_rules?.rules, id, mended)
 }
 
 pub fn confirm(edit state: State, tx: Tx, id: Str, body: Seen) -> OrderReply {
@@ -111,7 +108,9 @@ pub fn confirm(edit state: State, tx: Tx, id: Str, body: Seen) -> OrderReply {
   }
 
   surveyor = access.writer(tx, :survey)
-  take_step(edit state, tx, surveyor, id, body.revision, :confirm, it => it.confirm(surveyor.id))
+  confirmed = try_step(state, surveyor, id, body.revision, it => it.confirm(surveyor.id))
+  save_step(edit state, tx, id, :confirm, confirmed)
+  reply_for(state.hazard_rules?.rules, id, confirmed)
 }
 
 pub fn correct(edit state: State, tx: Tx, id: Str, body: Correction) -> OrderReply {
@@ -127,15 +126,10 @@ pub fn correct(edit state: State, tx: Tx, id: Str, body: Correction) -> OrderRep
   }
 
   surveyor = access.writer(tx, :survey)
-  take_step(
-    edit state,
-    tx,
-    surveyor,
-    id,
-    body.revision,
-    :correct,
-    it => it.correct(body.opening, surveyor.id),
-  )
+  corrected =
+    try_step(state, surveyor, id, body.revision, it => it.correct(body.opening, surveyor.id))
+  save_step(edit state, tx, id, :correct, corrected)
+  reply_for(state.hazard_rules?.rules, id, corrected)
 }
 
 pub fn approve(edit state: State, tx: Tx, id: Str, body: Seen) -> OrderReply {
@@ -148,7 +142,9 @@ pub fn approve(edit state: State, tx: Tx, id: Str, body: Seen) -> OrderReply {
   claim if succeeds { stepped(old state, state, id, result)?.stage == :approved }
 
   (actor, rules) = (access.writer(tx, :approve), state.hazard_rules?.rules)
-  take_step(edit state, tx, actor, id, body.revision, :approve, it => it.approve(rules))
+  approved = try_step(state, actor, id, body.revision, it => it.approve(rules))
+  save_step(edit state, tx, id, :approve, approved)
+  reply_for(rules, id, approved)
 }
 
 pub fn cut(edit state: State, tx: Tx, id: Str, body: Seen) -> OrderReply {
@@ -165,15 +161,9 @@ pub fn cut(edit state: State, tx: Tx, id: Str, body: Seen) -> OrderReply {
   }
 
   (cutter, rules) = (access.writer(tx, :cut), state.hazard_rules?.rules)
-  take_step(
-    edit state,
-    tx,
-    cutter,
-    id,
-    body.revision,
-    :cut,
-    it => it.record_cut(rules, cutter.id, tx.now),
-  )
+  made = try_step(state, cutter, id, body.revision, it => it.record_cut(rules, cutter.id, tx.now))
+  save_step(edit state, tx, id, :cut, made)
+  reply_for(rules, id, made)
 }
 
 // `details` are the replacement's, so their size is the one that the opening really takes.
@@ -230,10 +220,8 @@ pub fn remake(edit state: State, edit tx: Tx, id: Str, body: RemakeRequest) -> R
   replacement = original.close_for_remake(id, replacement_id, details)
   charge = debit.for_remake(original, details, found, tx.now) catch refusal { fail refusal.error() }
 
-  record(edit state, tx, id, :remake, original)
-  state.orders.put(id, original)
-  record(edit state, tx, replacement_id, :replace, replacement)
-  state.orders.insert(replacement_id, replacement)
+  save_step(edit state, tx, id, :remake, original)
+  save_new_order(edit state, tx, replacement_id, :replace, replacement)
   state.debits.insert(id, charge)
   RemakeReply {
     replacement: reply_for(state.hazard_rules?.rules, replacement_id, replacement),
@@ -257,23 +245,30 @@ fn next_revision(state: State, actor: Actor, id: Str, seen: Int) -> Order {
   Order { ..current, revision: seen + 1 }
 }
 
-// Takes one step with an order, saves it and returns its reply.
-fn take_step(
-  edit state: State,
-  tx: Tx,
+// Returns an order as it would be after a step, or fails with the step's refusal. It saves nothing.
+fn try_step(
+  state: State,
   actor: Actor,
   id: Str,
-  revision: Int,
-  step: Step,
+  seen: Int,
   change: fn(edit Order) fails Refusal,
-) -> OrderReply {
-  var changed = next_revision(state, actor, id, revision)
+) -> Order {
+  var changed = next_revision(state, actor, id, seen)
   change(edit changed) catch refusal { fail refusal.error() }
-  if step is :amend | :readdress { daily_limit.count_change(edit state, tx, actor) }
+  changed
+}
+
+// Saves an order as a step left it, along with the records of that step.
+fn save_step(edit state: State, tx: Tx, id: Str, step: Step, take changed: Order) {
   record(edit state, tx, id, step, changed)
   keep_former_names(edit state, id, changed)
   state.orders.put(id, changed)
-  reply_for(state.hazard_rules?.rules, id, changed)
+}
+
+// Saves a submission or a replacement, and begins its history.
+fn save_new_order(edit state: State, tx: Tx, id: Str, step: Step, take opened: Order) {
+  record(edit state, tx, id, step, opened)
+  state.orders.insert(id, opened)
 }
 
 // Adds a step to an order's history. `changed` is the order that's about to be saved.
@@ -285,7 +280,7 @@ fn record(edit state: State, tx: Tx, id: Str, step: Step, changed: Order) {
   state.histories.put((id, changed.revision), history.entry(step, tx.user_id, tx.now, changed))
 }
 
-// Keeps the names that a step takes off an order. A remake takes none off.
+// Keeps the names that a step takes off an order.
 fn keep_former_names(edit state: State, id: Str, changed: Order) {
   saved = state.orders.get(id) else return
   (names, left) = (saved.named(), changed.named())
