@@ -54,7 +54,8 @@ pub fn settle(edit state: State, tx: Tx, id: Str, body: Decision) -> DebitReply 
       and (old state).disputes.row(id) is some(was)
       and was.ruling is none
       and if body.to is some(to) {
-        party_of(to) != row.payer and involvement.is_listed(old state, id, row, party_of(to))
+        party_with_id(to) != row.payer
+          and involvement.is_listed(old state, id, row, party_with_id(to))
       })
 
   claim if succeeds { shows(state, id, result) }
@@ -66,7 +67,7 @@ pub fn settle(edit state: State, tx: Tx, id: Str, body: Decision) -> DebitReply 
 
   // `State.rules` says what becomes of the rest of the debit.
   claim if succeeds and body.to is some(to) {
-    state.debits.row(id)?.payer == party_of(to)
+    state.debits.row(id)?.payer == party_with_id(to)
       and state.disputes.row(id) is none
       and state.debits.differs_only_at((old state).debits, id)
       and changes_only(State { ..old state, debits: state.debits }, state, id)
@@ -90,7 +91,7 @@ pub fn settle(edit state: State, tx: Tx, id: Str, body: Decision) -> DebitReply 
   reply_for(id, disputed, state.disputes.get(id))
 }
 
-spec fn party_of(id: Str) -> Party {
+spec fn party_with_id(id: Str) -> Party {
   if id == "shop" { :shop } else { :person(id) }
 }
 

@@ -102,16 +102,16 @@ pub fn Order.named(self) -> List<Text> {
   named
 }
 
-// Changes the details on behalf of the installer or the shop. At another address, they're offering
-// the figures for another opening, and so answer for them all, even those that were cut to.
+// Changes the details on behalf of the installer or the shop.
 pub fn Order.amend(edit self, details: Details, by: Party) {
   @check_change(details)
-  if details.opening.location.address != @details.opening.location.address {
-    @measurers = Measurers.both(by)
-    if edit @pane is some(pane) { pane.measurers = Measurers.both(by) }
+  if details.opening.location.address == @details.opening.location.address {
+    @assign_changed_sides(details.opening.size, by)
+  } else {
+    @take_over(by)
   }
 
-  @revise(details, by)
+  @revise(details)
 }
 
 // Mends a mistyped address. It's still the same opening, so nothing is withdrawn. The address is
@@ -133,7 +133,8 @@ pub fn Order.confirm(edit self, surveyor: Str) {
 pub fn Order.correct(edit self, opening: Opening, surveyor: Str) {
   details = Details { opening, glass: @details.glass }
   @check_change(details)
-  @revise(details, :person(surveyor))
+  @assign_changed_sides(opening.size, :person(surveyor))
+  @revise(details)
   @confirm(surveyor)
 }
 
@@ -183,7 +184,8 @@ pub fn Order.close_for_remake(edit self, id: Str, replacement_id: Str, details: 
     replaces: id,
   }
 
-  replacement.revise(details, :shop)
+  replacement.assign_changed_sides(details.opening.size, :shop)
+  replacement.revise(details)
   replacement
 }
 
@@ -208,10 +210,22 @@ fn Order.check_change(self, details: Details) {
   if details == @details { fail Refusal.unchanged }
 }
 
+// Makes `by` the measurer of each side that `size` changes. Call it before `revise` replaces the
+// old size.
+fn Order.assign_changed_sides(edit self, size: Dimensions, by: Party) {
+  @measurers = @measurers.resized(@details.opening.size, size, Measurers.both(by))
+}
+
+// Whoever amends an order to another address is offering its figures for another opening, and so
+// answers for them all, even those that were cut to.
+fn Order.take_over(edit self, by: Party) {
+  @measurers = Measurers.both(by)
+  if edit @pane is some(pane) { pane.measurers = Measurers.both(by) }
+}
+
 // Replaces the details, and withdraws whatever was agreed about the old ones. A survey is of the
 // opening, so it outlasts a change of glass.
-fn Order.revise(edit self, details: Details, by: Party) {
-  @measurers = @measurers.resized(@details.opening.size, details.opening.size, Measurers.both(by))
+fn Order.revise(edit self, details: Details) {
   if details.opening != @details.opening { @surveyor = none }
   @stage = if @surveyor is none { :submitted } else { :surveyed }
   @details = details

@@ -187,7 +187,7 @@ pub fn remake(edit state: State, edit tx: Tx, id: Str, body: RemakeRequest) -> R
     == (is_shop(tx)
       and at_revision(old state, id, body.revision) is some(was)
       and was.stage is not :remade
-      and needs_remake(was, body))
+      and has_unusable_pane(was, body))
   claim if succeeds {
     state.orders.row(id)?.replaced_by == result.replacement.id
       and shown(state, result.replacement)?.details == body.details
@@ -340,7 +340,7 @@ spec fn is_safe(state: State, details: Details) -> Bool {
 }
 
 // A pane has been cut, and it doesn't fit or can't be used after a change.
-spec fn needs_remake(order: Order, body: RemakeRequest) -> Bool {
+spec fn has_unusable_pane(order: Order, body: RemakeRequest) -> Bool {
   pane = order.pane else return false
   (ordered, wanted) = (order.details.opening, body.details.opening)
   (body.measured_pane.width_mm - wanted.size.width_mm).abs() > 5
