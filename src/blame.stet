@@ -1,6 +1,6 @@
 // Works out why a pane doesn't fit.
 import json { Json }
-import ./opening { Dimensions, Side }
+import ./opening { Dimensions }
 
 // Both apply to each side, in either direction. The first is the larger, so that a pane which was
 // cut well to a size that's nearly right still fits.
@@ -15,6 +15,21 @@ pub data Inspection {
 }
 
 pub Inspection is Json
+
+// How far apart two sizes are on each side.
+pub data Gaps { width_mm: Int, height_mm: Int }
+
+fn gaps_between(a: Dimensions, b: Dimensions) -> Gaps {
+  Gaps { width_mm: (a.width_mm - b.width_mm).abs(), height_mm: (a.height_mm - b.height_mm).abs() }
+}
+
+fn Gaps.largest_mm(self) -> Int { max(@width_mm, @height_mm) }
+
+// How far the pane is from its opening.
+pub fn Inspection.gaps(self) -> Gaps { gaps_between(@pane, @opening) }
+
+// Whether a side fits if it's this far from the opening's.
+pub fn fits(gap_mm: Int) -> Bool { gap_mm <= fit_tolerance_mm }
 
 // Why a pane is remade.
 pub type Cause = miscut | mismeasured | change
@@ -32,18 +47,9 @@ pub fn cause_of_misfit(cut_to: Dimensions, found: Inspection) -> Cause? {
     gap(cut_to, found.opening) > 3 and not found.opening_was_altered
   }
 
-  if is_within(fit_tolerance_mm, found.pane, found.opening) { return none }
-  if not is_within(cut_tolerance_mm, found.pane, cut_to) { return :miscut }
+  if fits(found.gaps().largest_mm()) { return none }
+  if gaps_between(found.pane, cut_to).largest_mm() > cut_tolerance_mm { return :miscut }
   if found.opening_was_altered { :change } else { :mismeasured }
-}
-
-pub fn side_fits(pane_mm: Side, opening_mm: Side) -> Bool {
-  (pane_mm - opening_mm).abs() <= fit_tolerance_mm
-}
-
-fn is_within(tolerance_mm: Int, a: Dimensions, b: Dimensions) -> Bool {
-  (a.width_mm - b.width_mm).abs() <= tolerance_mm
-    and (a.height_mm - b.height_mm).abs() <= tolerance_mm
 }
 
 // The most by which a side differs.

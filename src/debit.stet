@@ -119,9 +119,8 @@ spec fn gave_wrong_figure(party: Party, cut: Pane, found: Inspection) -> Bool {
 
 // That's the side on which the measured pane is furthest from the opening, or in a tie the width.
 fn measurer_of_worst_side(pane: Pane, found: Inspection) -> Party {
-  width_gap = (found.pane.width_mm - found.opening.width_mm).abs()
-  height_gap = (found.pane.height_mm - found.opening.height_mm).abs()
-  if width_gap >= height_gap { pane.measurers.width } else { pane.measurers.height }
+  gaps = found.gaps()
+  if gaps.width_mm >= gaps.height_mm { pane.measurers.width } else { pane.measurers.height }
 }
 
 // Whether a pane that fits has to be replaced to get the `wanted` details. Unless it's tempered,

@@ -39,10 +39,9 @@ pub fn may_bear(state: State, id: Str, debit: Debit, party: Party) -> Bool {
 }
 
 fn measured_a_misfit(party: Party, pane: Pane, found: Inspection) -> Bool {
-  (pane.measurers.width == party
-      and not blame.side_fits(found.pane.width_mm, found.opening.width_mm))
-    or (pane.measurers.height == party
-      and not blame.side_fits(found.pane.height_mm, found.opening.height_mm))
+  gaps = found.gaps()
+  (pane.measurers.width == party and not blame.fits(gaps.width_mm))
+    or (pane.measurers.height == party and not blame.fits(gaps.height_mm))
 }
 
 // Whether they took part in this order or in one that it replaces, however far back.
