@@ -1,5 +1,6 @@
 // Works out why a pane doesn't fit.
 import json { Json }
+import ./fit_terms { both_sides_fit, was_miscut, was_wrong_height, was_wrong_width }
 import ./opening { Dimensions }
 
 // Both apply to each side, in either direction. The first is the larger, so that a pane which was
@@ -37,25 +38,17 @@ pub Cause is Json
 
 // Returns none if the pane fits. `cut_to` is the size that the shop was asked for.
 pub fn cause_of_misfit(cut_to: Dimensions, found: Inspection) -> Cause? {
-  spec is_misfit = gap(found.pane, found.opening) > 5
-  claim (result is not none) == is_misfit
-  claim (result == :miscut) == (is_misfit and gap(found.pane, cut_to) > 2)
+  claim (result is none) == both_sides_fit(found)
+  claim (result == :miscut) == (not both_sides_fit(found) and was_miscut(cut_to, found))
   claim if result == :change { found.opening_was_altered }
 
   // Nobody is blamed for a size that was right to within 3 mm, or for an opening that was altered.
   claim if result == :mismeasured {
-    gap(cut_to, found.opening) > 3 and not found.opening_was_altered
+    (was_wrong_width(cut_to, found) or was_wrong_height(cut_to, found))
+      and not found.opening_was_altered
   }
 
   if fits(found.gaps().largest_mm()) { return none }
   if gaps_between(found.pane, cut_to).largest_mm() > cut_tolerance_mm { return :miscut }
   if found.opening_was_altered { :change } else { :mismeasured }
-}
-
-// The most by which a side differs.
-spec fn gap(a: Dimensions, b: Dimensions) -> Int {
-  max(
-    max(a.width_mm - b.width_mm, b.width_mm - a.width_mm),
-    max(a.height_mm - b.height_mm, b.height_mm - a.height_mm),
-  )
 }

@@ -1,9 +1,12 @@
 // Who pays for a remake, and how much.
 import ./blame { Cause, Inspection }
 import ./dispute { Reason }
+import ./fit_terms {
+  both_sides_fit, height_fits, was_miscut, was_wrong_height, was_wrong_width, width_fits,
+}
 import ./glass { Money }
 import ./opening { Dimensions, Opening }
-import ./order { Details, Order, Pane }
+import ./order { Details, Measurers, Order, Pane }
 import ./person { Party }
 import ./refusal { Refusal }
 
@@ -32,24 +35,20 @@ pub fn Debit.pass_to(edit self, to: Party, reason: Reason, now: Moment) {
 // glass that's wasted, so nobody pays extra because its replacement is larger or of better glass.
 pub fn for_remake(original: Order, wanted: Details, found: Inspection, now: Moment) -> Debit {
   // A pane that doesn't fit can always be remade.
-  claim if original.pane is some(cut) and blame.cause_of_misfit(cut.size, found) is not none {
-    succeeds
-  }
+  claim if original.pane is not none and not both_sides_fit(found) { succeeds }
 
   // If the pane was ordered at just the size that the opening takes, nobody but the shop pays for
   // its not fitting.
   claim if succeeds and original.pane?.size == found.opening and result.payer != :shop {
-    (found.pane.width_mm - found.opening.width_mm).abs() <= 5
-      and (found.pane.height_mm - found.opening.height_mm).abs() <= 5
+    both_sides_fit(found)
   }
 
   // A wrong size is debited to the shop if it miscut, and otherwise only for a wrong figure.
   claim if succeeds
       and original.pane is some(cut)
-      and blame.cause_of_misfit(cut.size, found) is not none
+      and not both_sides_fit(found)
       and not found.opening_was_altered {
-    if (found.pane.width_mm - cut.size.width_mm).abs() > 2
-        or (found.pane.height_mm - cut.size.height_mm).abs() > 2 {
+    if was_miscut(cut.size, found) {
       result.payer == :shop
     } else {
       gave_wrong_figure(result.payer, cut, found)
@@ -69,8 +68,7 @@ pub fn for_remake(original: Order, wanted: Details, found: Inspection, now: Mome
     wanted.glass != cut.glass
       or (cut.glass == :tempered and wanted.opening.kind != original.details.opening.kind)
       or (cut.glass == :tempered and wanted.opening.location != original.details.opening.location)
-      or (found.pane.width_mm - found.opening.width_mm).abs() > 5
-      or (found.pane.height_mm - found.opening.height_mm).abs() > 5
+      or not both_sides_fit(found)
   }
 
   // Nobody pays for less glass than the pane has, or for more than was ever cut.
@@ -107,16 +105,6 @@ fn wasted_size(pane: Pane, opening: Dimensions) -> Dimensions {
   }
 }
 
-// A side that doesn't fit was cut to this party's figure, which was over 3 mm from the opening's.
-spec fn gave_wrong_figure(party: Party, cut: Pane, found: Inspection) -> Bool {
-  (cut.measurers.width == party
-      and (found.pane.width_mm - found.opening.width_mm).abs() > 5
-      and (cut.size.width_mm - found.opening.width_mm).abs() > 3)
-    or (cut.measurers.height == party
-      and (found.pane.height_mm - found.opening.height_mm).abs() > 5
-      and (cut.size.height_mm - found.opening.height_mm).abs() > 3)
-}
-
 // That's the side on which the measured pane is furthest from the opening, or in a tie the width.
 fn measurer_of_worst_side(pane: Pane, found: Inspection) -> Party {
   gaps = found.gaps()
@@ -129,4 +117,11 @@ fn measurer_of_worst_side(pane: Pane, found: Inspection) -> Party {
 fn needs_another(pane: Pane, ordered: Details, wanted: Details) -> Bool {
   is_moved = Opening { ..ordered.opening, size: wanted.opening.size } != wanted.opening
   wanted.glass != pane.glass or (is_moved and pane.glass is :tempered)
+}
+
+// A side that doesn't fit was cut to this party's figure, which was wrong.
+spec fn gave_wrong_figure(party: Party, cut: Pane, found: Inspection) -> Bool {
+  Measurers { width, height } = cut.measurers
+  (width == party and not width_fits(found) and was_wrong_width(cut.size, found))
+    or (height == party and not height_fits(found) and was_wrong_height(cut.size, found))
 }

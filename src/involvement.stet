@@ -1,6 +1,7 @@
 // To whom a debit may be passed on.
 import ./blame { Inspection }
 import ./debit { Debit }
+import ./fit_terms { height_fits, width_fits }
 import ./order { Order, Pane }
 import ./person { Party }
 import ./state { State }
@@ -23,8 +24,8 @@ pub fn may_bear(state: State, id: Str, debit: Debit, party: Party) -> Bool {
     debit.cause == :mismeasured
       and remade.pane is some(pane)
       and (pane.measurers.width == party or pane.measurers.height == party)
-      and (pane.measurers.width == party or height_gap(debit) > 5)
-      and (pane.measurers.height == party or width_gap(debit) > 5)
+      and (pane.measurers.width == party or not height_fits(debit.found))
+      and (pane.measurers.height == party or not width_fits(debit.found))
   }
 
   :person(who) = party else return true
@@ -70,17 +71,9 @@ pub spec fn is_listed(state: State, id: Str, debit: Debit, party: Party) -> Bool
   who == remade.installer
     or (is_surveyor
       and debit.cause == :mismeasured
-      and ((remade.pane?.measurers.width == party and width_gap(debit) > 5)
-        or (remade.pane?.measurers.height == party and height_gap(debit) > 5)))
+      and ((remade.pane?.measurers.width == party and not width_fits(debit.found))
+        or (remade.pane?.measurers.height == party and not height_fits(debit.found))))
     or (is_surveyor and debit.cause == :change and is_in_chain(state, id, who, state.orders.size()))
-}
-
-spec fn width_gap(debit: Debit) -> Int {
-  (debit.found.pane.width_mm - debit.found.opening.width_mm).abs()
-}
-
-spec fn height_gap(debit: Debit) -> Int {
-  (debit.found.pane.height_mm - debit.found.opening.height_mm).abs()
 }
 
 // This looks at `depth` orders at most.

@@ -11,6 +11,7 @@ import ./blame { Inspection }
 import ./daily_limit
 import ./debit
 import ./debit_reads { DebitReply }
+import ./fit_terms { both_sides_fit }
 import ./hazard
 import ./history { Step }
 import ./opening { Address, Dimensions, Location, Opening }
@@ -343,8 +344,13 @@ spec fn is_safe(state: State, details: Details) -> Bool {
 spec fn has_unusable_pane(order: Order, body: RemakeRequest) -> Bool {
   pane = order.pane else return false
   (ordered, wanted) = (order.details.opening, body.details.opening)
-  (body.measured_pane.width_mm - wanted.size.width_mm).abs() > 5
-    or (body.measured_pane.height_mm - wanted.size.height_mm).abs() > 5
+  found = Inspection {
+    pane: body.measured_pane,
+    opening: wanted.size,
+    opening_was_altered: body.opening_was_altered,
+  }
+
+  not both_sides_fit(found)
     or body.details.glass != pane.glass
     or (pane.glass is :tempered and wanted.kind != ordered.kind)
     or (pane.glass is :tempered and wanted.location != ordered.location)
