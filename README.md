@@ -1,14 +1,20 @@
 # Glass Order Verifier
 
-An HTTP service that keeps a glass shop's orders, and settles who pays when a pane doesn't fit. Installers submit openings, surveyors confirm or correct them, and the shop approves, cuts and remakes them.
+Replacement glass is cut to size, so when a pane doesn't fit, somebody has to pay for another. This HTTP service keeps a glass shop's orders, and settles who that is.
+
+An installer submits an opening's measurements, and a surveyor confirms or corrects them. The shop then approves the order and cuts the pane, in safety glass if the opening is a hazard. If the pane has to be remade, the service debits whoever was responsible. They can dispute that, and the shop's owner has the last word.
 
 ## Running it
+You need Stet to build it, and the example also uses curl and Python 3. Run these commands in bash, from the project's folder. The first build takes a few minutes.
 
     stet build
     export OWNER_TOKEN=$(python3 -c 'import secrets; print(secrets.token_hex(16))')
-    tmp/main &
+    tmp/main > server.log 2>&1 &
+    curl -s --retry 10 --retry-connrefused 127.0.0.1:8080/healthz; echo    # waits until it's listening
 
-It listens on `HOST` and `PORT` (127.0.0.1:8080), and keeps its data in the folder `DATA` (data/). The shop's owner signs in with `OWNER_TOKEN`, and gives everyone else a token. Once it's listening, this takes a door from its submission to a remake:
+The service listens on 127.0.0.1:8080, unless you set `HOST` or `PORT`. It keeps its data in data/, unless you set `DATA` to another folder. The shop's owner signs in with `OWNER_TOKEN`, and gives everyone else a token.
+
+This example takes a door from its submission to a remake, on a service that has no data yet. Ann orders a pane 800 mm wide, Sue confirms that, and Cy cuts it. The opening turns out to take 820 mm.
 
     call() { curl -s -X "$2" "127.0.0.1:8080$3" -H "Authorization: Bearer $1" ${4:+--json} ${4:+"$4"}; echo; }
     field() { python3 -c "import json, sys; print(json.load(sys.stdin)['$1'])"; }
@@ -27,7 +33,9 @@ It listens on `HOST` and `PORT` (127.0.0.1:8080), and keeps its data in the fold
     call $CY POST /orders/$ID/approve '{"revision": 2}'
     call $CY POST /orders/$ID/cut '{"revision": 3}'
     call $CY POST /orders/$ID/remake '{"revision": 4, "details": '"$(door 820)"', "measured_pane": {"width_mm": 800, "height_mm": 2000}}'
-    call $ANN GET /debits/$ID    # Ann's size was wrong, so she owes 192.00
+    call $ANN GET /debits/$ID
+
+The last reply is Ann's debit. Its `cause` is `mismeasured`, since the wrong width was hers, and its `amount` is 192.00, the price of the wasted pane. Run `kill %1` to stop the service.
 
 ## Routes
 "The shop" is staff and the owner. An installer sees only their own orders.
@@ -110,52 +118,49 @@ The present payer gets 409 `already_payer`, and any other id `not_involved`. A d
 - Histories are kept in memory with the rest of the data, and still grow over time. The daily limit only slows how fast an installer adds to them, and surveyors and the shop have none.
 
 ## What's proved
-These are proved for every route, and also checked before each change is saved. The proofs take the store and sign-in on trust, and some assume that the data was saved by this program.
-- An opening in a hazard zone, by the rules at that moment, is never approved or cut without safety glass. No change to an order alters those rules.
-- Only the shop approves an order, and only if a surveyor has checked its opening's kind, size and location. Only the shop records a cut, and only to the details that were approved, with who recorded it and when. The address is the exception: mending it keeps the survey and the approval, even if it then names another house.
-- Once a tempered unit is cut, its order's details never change.
-- Once any pane is cut, its order can't ask for a larger size or another kind of glass, and no later cut changes its glass, makes it larger or alters the record of its first size.
-- On an order, a side's measurer changes just when that side's figure does, to whoever changed it. A pane takes its order's measurer for a side when it's first cut or that side is trimmed. The one exception to both is an amendment to another address, which always makes its sender the measurer of both sides, on the order and on its pane, and changes nothing else about the pane.
-- An order is remade at most once. The same change saves its replacement and exactly one debit, which is never removed, and changes only in its payer and its passes.
-- A debit records the size that its pane was cut to, and the replacement's size as the opening's. Its cause and its first payer follow from those and the measured pane, as in the table above, so a pane that fits is debited only for one of the changes in that table's first row. Its amount is as under Prices above, and is never less than the pane's price as last cut, nor more than its price as first cut.
-- A debit moves only by the owner's ruling on an open dispute, and only to someone else who's listed above. That removes the dispute, and adds one true record to its passes. Nobody disputes a debit twice.
-- A surveyor's step always puts their name on the order, and they still count as having taken part if a later step takes it off.
-- Each change to an order adds one entry to its history, at the next revision, with the true step, person, time, stage and details. Nothing else is added, but for a true `earlier` entry where one is missing. This proof doesn't tell `amend` from `readdress` when only the address of an unsurveyed order changes.
+A promise that's proved holds for every request, and not just for those that a test tried. `stet prove` checks them all, and `stet prove --list-claims` prints their exact wording.
+
+### The main promises
+These six are proved for every route, and are checked again before each change is saved.
+
+1. **A hazard zone is never approved or cut without safety glass.** That goes by the hazard rules at that moment, so a new rule doesn't recall a pane that's already cut.
+2. **Nothing is cut unless a surveyor checked the opening and the shop approved those very details.** The address is the exception. Mending it keeps the survey and the approval, even if it then names another house.
+3. **Once a tempered unit is cut, its order's details never change.** Any other cut pane can be trimmed, but its order can't ask for a larger size or another kind of glass.
+4. **A remake is debited once, to whoever was responsible.** An order is remade at most once, and its replacement and its one debit are saved with it. The cause, the first payer and the amount are as under Remakes and Prices above. A pane that fits is debited only if the glass changes, or a tempered unit's kind or location does.
+5. **Each side is the responsibility of whoever supplied its figure.** A pane keeps a side's measurer until that side is trimmed. The exception is an amendment to another address, whose sender answers for both sides of the order and of its pane.
+6. **A debit is never removed, and its amount never changes.** It moves only by the owner's ruling on an open dispute, and only to someone who's listed under Disputes above. Each move is recorded, and nobody disputes a debit twice.
+
+### The rest
+These are also proved for every route, and checked before each change is saved:
+- People change only what their role allows, and no installer changes another's order. No order or person is removed, and nobody's role changes.
+- Each change to an order raises its revision and adds one true entry to its history, which is never changed or removed. This proof doesn't tell `amend` from `readdress` when only the address of an unsurveyed order changes.
 - A step that's recorded as `readdress` changes nothing in its order but the address and the revision, and doesn't debit it.
-- No entry is ever changed or removed.
-- An installer's count for a UTC day goes up by one with each of their amendments and readdresses that day, and never past 1,000. Nothing else changes it.
-- Each change to an order raises its revision, and each change to the hazard rules raises theirs by one. No order or person is removed, and nobody's role changes.
-- Only an installer submits an order, and no installer changes another's. A surveyor changes an order only by surveying it, and never its glass. Only the shop sets hazard rules, only a debit's payer disputes it, and only the owner rules on disputes or manages people.
+- A surveyor still counts as having taken part in an order after a later step takes their name off it.
+- An installer's amendments and readdresses are counted exactly, and no more than 1,000 are accepted in a UTC day.
 
-These are proved of the function that does a route's work, for any saved data. They don't cover reading the request or sending the reply, or a route that's added later. The store can still refuse a valid write, for a revoked token, the limit on waiting orders, full memory, or a disk that's full or failing.
-- A submission, an amendment, a mended address, a confirmation, a correction, an approval, a cut, a remake, a dispute or a ruling is accepted exactly when it's valid: the caller may take that step, it meets the shop's rules above, and any revision that it names is the latest. For an installer's amendment or mended address, their own count for the day also has to be under 1,000. No other count can refuse a write.
-- Each of those saves what was sent, along with the records above, changes no other record, and replies from what it saved. Passing a debit on changes no order. That a survey is kept when only the glass changes, or when a replacement is for the same opening, is only tested.
-- Mending an address changes only that order's address, revision and history, and an installer's count. It changes no debit, measurer or pane. It's always recorded as `readdress`, and an amendment as `amend`.
-- A list of hazard rules is accepted exactly when the shop sends it and names the latest revision. It's saved just as it was sent, at the next revision, and nothing else changes with it. That saving it doesn't panic is only tested.
-- An installer is shown only their own orders, by id or in a list, and only those orders' histories. An installer or a surveyor is shown only their own account, and only debits that are or once were theirs. Only the owner is shown the list of disputes.
-- Asking by id for an order, a history, a debit or an account that one may not see gets the same 404 as if it didn't exist.
-- The reply to an installer's write to an order or a dispute, even a refusal, doesn't depend on anyone else's orders, debits, disputes or daily count. A debit that was once theirs counts as their own. This doesn't cover how long the reply takes, or a new order's id, which the store makes from the time and a counter.
-- An account's `total` and `waived` add up to exactly that payer's debits, split by whether they were waived.
+These are proved of the functions that do today's routes' work. They don't cover reading the request or sending the reply, or a route that's added later.
+- A write to an order, a dispute or the hazard rules is accepted exactly when it meets the rules above and any revision that it names is the latest. It saves what was sent, and changes no unrelated record. The store can still refuse it for a revoked token, the limit on waiting orders, full memory, or a disk that's full or failing.
+- An installer is shown only their own orders and those orders' histories. An installer or a surveyor is shown only their own account, and only debits that are or once were theirs. Asking for any other gets the same 404 as if it didn't exist. Only the owner is shown the list of disputes.
+- The reply to an installer's write to an order or a dispute gives away nothing about anyone else's orders, debits, disputes or daily count. This doesn't cover how long the reply takes, or a new order's id, which the store makes from the time and a counter.
+- An account adds up to exactly its payer's debits, split by whether they were waived.
 
-These are proved of the functions that decide them:
-- Making a pane lower, larger or nearer to a door never takes it out of a hazard zone.
-- The check that each step begins with refuses a remade order as `already_remade`, if the caller may see it and names its latest revision.
-- A pane's price is its area at its glass's rate, rounded up to a cent.
-- A size that was right to within 3 mm is never blamed as mismeasured.
-- A pane that fits is never debited unless its glass changes, or it's tempered and its kind or location does.
-- If a pane doesn't fit an opening that wasn't altered, the shop is debited if it miscut. Otherwise the first payer is the pane's measurer of a side that doesn't fit, and whose figure was over 3 mm out.
-- If a pane was ordered at exactly the right size and doesn't fit, only the shop is debited at the remake.
-- A surveyor is a debit's first payer only for a wrong figure of their own.
+The functions that decide blame and hazards are also proved not to do these kinds of harm:
+- A size that was right to within 3 mm is never blamed as mismeasured, and a surveyor is a debit's first payer only for a wrong figure of their own.
 - A debit is never passed to another order's installer, or to a member of staff personally. One for a wrong size is never passed to a surveyor whose sides fit.
+- Making a pane lower, larger or nearer to a door never takes it out of a hazard zone.
+
+All of the proofs take the store and sign-in on trust, and some assume that the data was saved by this program. Nothing can check that the measurements which people type in are true, which is what disputes are for.
 
 ## What's only tested
-- That each handler passes on its request and sends back the answer, and that each saved field is shown in the right place.
-- That older data is read with its one measurer for both sides, its panes as first cut at their saved size, its hazard rules at revision 1, and its debits with no passes.
-- Which 409 any other refused step, dispute or ruling gets, and which bodies get 400, such as a bad address, a stray field or a pass with no `to`.
-- The price of a square meter of each glass, and that reads don't panic.
-- That a list or a history leaves nothing out and is in order, and that where its pages end, and its `next`, give nothing away.
-- Who may list people, and that replaced and revoked tokens stop working, even for a write that has already signed in.
-- That a retry under the same `Idempotency-Key` adds no entry and no pass, and isn't counted.
-- That requests which race are taken one at a time, and that what was acknowledged survives a crash or a failing disk.
+`stet test --scripts` runs the tests. They try each of these, but not for every request:
+- What the service acknowledged survives a crash or a failing disk, and requests that race are taken one at a time.
+- A retry under the same `Idempotency-Key` isn't saved or counted twice.
+- A token stops working once it's replaced or revoked, even for a write that has already signed in. Only the shop can list people.
+- Each route passes on its request, and shows each saved field in the right place. Reads don't panic, and nor does saving the hazard rules.
+- A refused request gets the right error, and a bad body gets 400.
+- A survey is kept when only the glass changes, or when a replacement is for the same opening.
+- Each kind of glass has the right price for a square meter.
+- A list or a history is in order and leaves nothing out, and its pages give nothing away.
+- Older data is read as described above.
 
-The limit on waiting orders is checked at run time. Nothing can check that the measurements which people type in are true, which is what disputes are for.
+The limit on waiting orders isn't proved, but is checked on every write.
