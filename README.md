@@ -65,8 +65,8 @@ The last reply is Ann's debit. Its `cause` is `mismeasured`, since the wrong wid
 
 - An opening's `kind` is window or door. Its `setting` is ordinary, bathroom, stairway, balcony, poolside or overhead. Its `address` has up to 500 characters, and can't be blank. Its `size` is that of the glass that it takes, at 1 to 20,000 mm a side. `sill_mm` is the glass's height above the floor, and `door_distance_mm` is how far it is from the nearest door.
 - Each step names the `revision` that its sender looked at, and is refused if the order has changed since. So record a cut just before making it.
-- The hazard rules have a `revision` too, which `GET` and `PUT` show beside `rules`. A `PUT` names the one that its sender looked at, or 0 while `GET` still gets 404. Any but the latest gets 409 `stale_revision`. Each list that's accepted raises it by one, even if it's the same list. Rules that were saved without a revision have revision 1.
-- A list takes `limit` (up to 200) and `from`, which is the previous page's `next`.
+- The hazard rules have a `revision` too, which `GET` and `PUT` show beside `rules`. A `PUT` names the one that its sender looked at, or 0 while `GET` still gets 404. Any but the latest gets 409 `stale_revision`. Each list that's accepted raises it by one, even if it's the same list.
+- A list takes `from`, which is the previous page's `next`, and a `limit` of 1 to 200, which is 50 if it's left out. A page of very large rows may end sooner, so follow `next` until there is none.
 - A write may have an `Idempotency-Key` header, which makes it safe to retry for a day. A repeat gets 409 `already_done` in place of the first reply if that had a token, or if memory was too short to keep it.
 - An error is `{"error": code, "message": text}`. src/refusal.stet lists the shop's reasons for a 409.
 - An installer may have 10,000 orders waiting for a survey, and the shop 100 hazard rules.
@@ -77,9 +77,9 @@ The last reply is Ann's debit. Its `cause` is `mismeasured`, since the wrong wid
 
 **Mending an address.** `readdress` is for a slip in the address of the same opening. The order takes the address just as it was sent, and keeps its stage, surveyor, measurers and pane. An order that it replaces isn't touched. It gets the first 409 that applies: `stale_revision`, `already_remade`, `unchanged` for the very same address, or `frozen` for a cut tempered unit.
 
-**Measurers.** Width and height are two measurements. An order's `width_measurer` and `height_measurer` are each whoever last supplied a different figure for that side. Repeating or confirming a figure changes nothing. Its `pane` takes both of them when it's first cut, and at a later cut only that of a side that's cut to another length. An order or a pane that was saved with a single `measurer` has that one for both sides.
+**Measurers.** Width and height are two measurements. An order's `width_measurer` and `height_measurer` are each whoever last supplied a different figure for that side. Repeating or confirming a figure changes nothing. Its `pane` takes both of them when it's first cut, and at a later cut only that of a side that's cut to another length.
 
-**Amending to another address.** Whoever amends an order to an address that differs at all offers its figures for another opening. They become the measurer of both sides, on the order and at once on any pane that it has. For staff and the owner, that's the shop. An amendment that was saved before this rule keeps the measurers that it had.
+**Amending to another address.** Whoever amends an order to an address that differs at all offers its figures for another opening. They become the measurer of both sides, on the order and at once on any pane that it has. For staff and the owner, that's the shop.
 
 **Hazard zones.** A rule has a `name`, and any of `kind`, `setting`, `max_sill_mm`, `max_door_distance_mm` and `min_area_cm2`. An opening is in a hazard zone if it meets all of the conditions of any one rule. Limits are inclusive, and a door is always at a door. Such an opening needs tempered or laminated glass, both to be approved and to be cut. Nothing is approved until the shop has supplied its rules.
 
@@ -97,9 +97,9 @@ The last reply is Ann's debit. Its `cause` is `mismeasured`, since the wrong wid
 
 If a side of the replacement is new, the shop is that side's measurer until someone changes it.
 
-**Histories.** An order's history has an entry for each revision, oldest first, with `revision`, `step`, `by`, `at`, and the order's `stage` and `details` just after that step. A `step` is submit, amend, readdress, confirm, correct, approve, cut or remake, and a replacement's history begins with replace. `by` is a person's id, or `owner`. An order that was saved before histories were kept begins with an `earlier` entry, which shows it as it was saved, and has no `by` or `at`.
+**Histories.** An order's history has an entry for each revision, oldest first, with `revision`, `step`, `by`, `at`, and the order's `stage` and `details` just after that step. A `step` is submit, amend, readdress, confirm, correct, approve, cut or remake, and a replacement's history begins with replace. `by` is a person's id, or `owner`.
 
-**Prices.** A square meter costs 60.00 in annealed glass, 120.00 in tempered and 140.00 in laminated, rounded up to a cent for each pane. A debit is the price of the wasted pane, along with as much of what was trimmed off as the opening needs. Whatever the cause, each side is priced at the opening's length, but no shorter than the pane's last cut and no longer than its first. The debit's `cut_to` is the last cut. A pane that was saved before first cuts were kept counts as first cut at its saved size.
+**Prices.** A square meter costs 60.00 in annealed glass, 120.00 in tempered and 140.00 in laminated, rounded up to a cent for each pane. A debit is the price of the wasted pane, along with as much of what was trimmed off as the opening needs. Whatever the cause, each side is priced at the opening's length, but no shorter than the pane's last cut and no longer than its first. The debit's `cut_to` is the last cut.
 
 **Disputes.** A debit's payer may dispute it, unless they have before or it's the shop's. The owner upholds it, waives it, which takes it out of the account's `total`, or passes it to one of these, whether or not their token has been revoked:
 - The shop.
@@ -110,12 +110,33 @@ If a side of the replacement is new, the shop is that side's measurer until some
 The present payer gets 409 `already_payer`, and any other id `not_involved`. A debit that's passed is the same debit in another account, and has no `dispute` until its new payer opens one. Its `passes` list each move, oldest first, with `from`, `to`, `at` and the dispute's `reason`.
 
 ## Limits
+Some debits can be unfair, because the service knows only what people type in:
 - A `change` is always debited to the installer, who can dispute it. The service can't tell a slip, even the shop's or a surveyor's, from a customer's change of mind, so the owner judges that from the history.
+- A remake that a new hazard rule forces is a `change` too, and so is debited to the installer.
+- A mistyped `measured_pane` can look like a miscut, and debit the shop for good. Nobody can dispute the shop's debit, so the owner can't pass it on or waive it.
 - Changing the address by a readdress, a correction or a remake makes nobody a measurer, since the service can't tell a slip from another house. So a figure that's carried to another house in one of those ways is still debited to whoever gave it, who can dispute it.
 - A cut tempered unit's address can't be mended. Changing it takes a remake.
 - A broken or lost pane that fitted isn't remade. The installer submits a new order.
-- A surveyor of an order that was saved before histories were kept is known only if it or its pane still named them then.
-- Histories are kept in memory with the rest of the data, and still grow over time. The daily limit only slows how fast an installer adds to them, and surveyors and the shop have none.
+
+Disputes have two limits:
+- A payer whose token is revoked needs a new one before their debit can be disputed, and so before it can be waived.
+- A former payer can still read a debit, including the next payer's dispute.
+
+Whoever runs the service should know these:
+- A short `OWNER_TOKEN` gets only a warning in the log, so make a long random one, as the example does.
+- `/healthz` says `ok` even while writes fail, as they do when the memory or the disk is full.
+- If the journal in the data folder is cut short after a crash, as by a copy that didn't finish, it still opens, without what was lost.
+- Histories are kept in memory with the rest of the data, and grow over time. The daily limit only slows how fast an installer adds to them, and surveyors and the shop have none.
+
+## Older data
+Data that an earlier release saved still opens. Back it up first, since the earlier release may not be able to open it afterward. Where it lacks something that's kept now, it's read like this:
+- An order or a pane that has a single `measurer` has that one for both sides.
+- An order that was amended to another address before that moved the blame keeps the measurers that it had.
+- A pane that has no record of its first cut counts as first cut at its saved size.
+- An order that has no history begins one with an `earlier` entry, which shows it as it was saved, and has no `by` or `at`. A surveyor counts as having taken part in it only if it or its pane still named them then, and goes on counting after a later step takes their name off.
+- Hazard rules that have no revision are at revision 1.
+- A debit that was saved before debits could be passed on has no passes.
+- An installer's daily count leaves out the steps that were saved before there was a limit.
 
 ## What's proved
 A promise that's proved holds for every request, and not just for those that a test tried. `stet prove` checks them all, and `stet prove --list-claims` prints their exact wording.
@@ -161,6 +182,6 @@ All of the proofs take the store and sign-in on trust, and some assume that the 
 - A survey is kept when only the glass changes, or when a replacement is for the same opening.
 - Each kind of glass has the right price for a square meter.
 - A list or a history is in order and leaves nothing out, and its pages give nothing away.
-- Older data is read as described above.
+- Data from earlier releases is read as under Older data above.
 
 The limit on waiting orders isn't proved, but is checked on every write.
