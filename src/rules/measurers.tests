@@ -44,7 +44,7 @@ test "a pane's side keeps its measurer until it's trimmed or taken over" {
   expect broken_by_step(:staff, to_trim, Order {
     ..trimmed,
     pane: Pane { ..pane, measurers: cut_annealed.measurers },
-  }) == "a cut is by the shop, as approved, but for a mended address or a takeover"
+  }) == "a cut is by the shop, as approved, and its pane outlasts a mended address or a takeover"
 }
 
 test "whoever amends an order to another address answers for both sides" {

@@ -2,7 +2,7 @@
 //
 // Each of those vouches for the details as they were, so changing them normally withdraws it. The
 // exception is mending a slip in the address. It's still the same opening, so the order keeps all
-// three, though whoever mends it may not be able to give any of them.
+// three, even though an installer could give none of them.
 part of state
 
 inline fn enforce_stages(before: State, after: State, edit tx: Tx) {
@@ -32,7 +32,7 @@ inline fn enforce_stages(before: State, after: State, edit tx: Tx) {
   })
 
   kept_true_cut = tx.keeps_rule(
-    "a cut is by the shop, as approved, but for a mended address or a takeover",
+    "a cut is by the shop, as approved, and its pane outlasts a mended address or a takeover",
     true_cut,
   )
   proved require kept_true_cut

@@ -20,8 +20,8 @@ test "an approval is by the shop, of the surveyed details but for a mended addre
     == rule
 }
 
-test "a cut is by the shop, as approved, but for a mended address or a takeover" {
-  rule = "a cut is by the shop, as approved, but for a mended address or a takeover"
+test "a cut is by the shop, as approved, and its pane outlasts a mended address or a takeover" {
+  rule = "a cut is by the shop, as approved, and its pane outlasts a mended address or a takeover"
   pane = pane_of(cut_tempered)
   expect broken_by_step(:staff, approved, cut_tempered) is none
   expect broken_by_step(:installer, approved, cut_tempered) == rule
@@ -47,7 +47,7 @@ test "a trim keeps the pane's first size" {
   to_trim = Order { ..cut_annealed, stage: :approved, details: window_of(:annealed, 900) }
   expect broken_by_step(:staff, to_trim, as_cut(to_trim)) is none
   expect broken_by_step(:staff, to_trim, as_cut(Order { ..to_trim, pane: none }))
-    == "a cut is by the shop, as approved, but for a mended address or a takeover"
+    == "a cut is by the shop, as approved, and its pane outlasts a mended address or a takeover"
 }
 
 test "a mended address keeps a survey, an approval or a cut, even in a new hazard zone" {
